@@ -1,0 +1,70 @@
+import ./slips { Readings }
+
+// With so few values, records often sit on an edge, on zero or on each other.
+type Small = i32 where -3 <= it <= 3
+data SmallBox { south: Small, north: Small, west: Small, east: Small }
+type Cells = [Small?; 4]  // The latitude as written and misread, and then the longitude.
+
+fn judge_cells(records: [Cells], boxes: [SmallBox]) -> List<Verdict> {
+  var columns = Columns.new()
+  for cells in records {
+    columns.push(Position {
+      latitude: Readings { written: cells[0], misread: cells[1] },
+      longitude: Readings { written: cells[2], misread: cells[3] },
+    })
+  }
+
+  judge(columns, boxes.map(b => Bounds {
+    south: b.south,
+    north: b.north,
+    west: b.west,
+    east: b.east,
+  }))
+}
+
+// The model shares nothing with the code. It lists every point inside the region that the cells
+// could stand for, with the number of its combination of slips.
+fn model_fits(cells: Cells, boxes: [SmallBox]) -> List<(Int, Int, Int)> {
+  var fits = List<(Int, Int, Int)>()
+  for n in 0..32 {
+    (swap, flip_y, flip_x, minutes_y, minutes_x) = (n % 2, n / 2 % 2, n / 4 % 2, n / 8 % 2, n / 16)
+    y = Int(cells[2 * swap + minutes_y] else continue) * (1 - 2 * flip_y)
+    x = Int(cells[2 * (1 - swap) + minutes_x] else continue) * (1 - 2 * flip_x)
+    if boxes.any(b => b.south <= y <= b.north and b.west <= x <= b.east) { fits.push((n, y, x)) }
+  }
+
+  fits
+}
+
+test "verdicts match a plain model" (records: List<Cells>, boxes: List<SmallBox>) {
+  verdicts = judge_cells(records, boxes)
+  expect verdicts.size == records.size
+  for at, cells in records {
+    fits = model_fits(cells, boxes)
+    is_inside = fits.any(fit => fit.0 == 0)
+    needed = fits.filter(
+      ((n, y, x)) => [1, 2, 4, 8, 16].all(bit => n / bit % 2 == 0 or not fits.has((n - bit, y, x)))
+    )
+    listed = verdicts[at].suggestions.map(
+      s => (Int(s.slips), Int(s.point.latitude), Int(s.point.longitude))
+    )
+    expect verdicts[at].is_inside() == is_inside
+    expect listed == if is_inside { [] } else { needed }
+  }
+}
+
+fn suggested(latitude: Small, longitude: Small, box: SmallBox) -> List<Slips> {
+  judge_cells([[latitude, none, longitude, none]], [box])[0].suggestions.map(s => s.slips)
+}
+
+test "a record that's inside gets nothing, even if every slip would fit" {
+  expect suggested(1, 2, SmallBox { south: -3, north: 3, west: -3, east: 3 }) == []
+}
+
+test "a swap and a pair of wrong signs are both listed, though they give one point" {
+  expect suggested(2, -2, SmallBox { south: -3, north: -1, west: 1, east: 3 }) == [1, 6]
+}
+
+test "the sign of zero isn't listed as a slip" {
+  expect suggested(0, 2, SmallBox { south: -1, north: 1, west: -3, east: -2 }) == [4]
+}
