@@ -208,3 +208,35 @@ pub fn parse(cell: Str) -> Coordinate {
     axis: hemisphere?.axis,
   }
 }
+
+// Adds as few decimals as will read back as exactly `size`, which is less than one `unit`. A
+// suggestion on the edge of its box would fall outside if it were rounded any further.
+fn add_decimals(edit out: Text, size: Int, unit: Int) {
+  if size == 0 { return }
+
+  var places = 1, scale = 10
+  loop {
+    decimals = (2 * size * scale + unit) / (2 * unit)
+    if (2 * decimals * unit + scale) / (2 * scale) == size {
+      out.push('.')
+      out.add_padded(decimals, places)
+      return
+    }
+
+    (places, scale) = (places + 1, scale * 10)
+  }
+}
+
+// Adds the angle with its hemisphere's letter, which is harder to overlook than a sign.
+pub fn add_angle(edit out: Text, angle: Angle, notation: Notation, axis: Axis) {
+  var rest = Int(angle).abs()
+  for part in Notation.all {
+    out.add_padded(rest / part.unit, if part is :degrees { 1 } else { 2 })
+    rest %= part.unit
+    if part == notation { add_decimals(edit out, rest, part.unit) }
+    out.add(part.mark)
+    if part == notation { break }
+  }
+
+  out.add(if angle < 0 { axis.negative } else { axis.positive })
+}

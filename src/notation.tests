@@ -96,3 +96,26 @@ table Piece | text: Str {
 test "no cell makes the parser panic" (pieces: List<Piece>, noise: Text) {
   _ = parse(pieces.map(piece => piece.text).join("") + each("", noise)) catch _ { return }
 }
+
+fn shown(angle: Angle, notation: Notation, axis: Axis) -> Text {
+  var out = ""
+  add_angle(edit out, angle, notation, axis)
+  out
+}
+
+test "an angle is written in each notation" {
+  expect shown(-dms(12, 5, 45), :seconds, :latitude) == "12°05′45\u{2033}S"
+  expect shown(dms(12, 5, 45), :minutes, :latitude) == "12°05.75′N"
+  expect shown(-millionths(120_050_000), :degrees, :longitude) == "120.05°W"
+  expect shown(dms(12, 40, 0), :degrees, :longitude) == "12.6666667°E"
+  expect shown(0, :degrees, :longitude) == "0°E"
+}
+
+test "what's written reads back as the same angle" (angle: Angle, notation: Notation, axis: Axis) {
+  expect written(shown(angle, notation, axis)) == angle
+}
+
+test "so does an angle that's just short of a whole degree" {
+  angle = dms(13, 0, 0) - i32(each(1..20))
+  expect written(shown(angle, each(Notation.all), :latitude)) == angle
+}
