@@ -1,0 +1,33 @@
+// Returns each row's line, and its cell in the column that's headed "b" or "bee".
+fn column_b(bytes: [u8]) -> List<(Int, Text)> {
+  source = Source.new(bytes)
+  var sheet = source.open(), cells = List<(Int, Text)>()
+  column = sheet.column(["b", "bee"])
+  while sheet.next() {
+    cells.push((sheet.line(), if sheet.has_extra_cells() { "extra" } else { sheet.cell(column) }))
+  }
+
+  cells
+}
+
+test "commas, semicolons and tabs separate cells" {
+  expect column_b(each("a,b\n1,2\n", "\u{feff}A; Bee \r\n1; 2\r\n", "a\tb\n1\t2", "a,b\r1,2\r"))
+    == [(2, "2")]
+  expect column_b("a;b\n1,5;2,5\n") == [(2, "2,5")]
+}
+
+test "the mark for seconds needs no quoting" {
+  expect column_b("a,b\n1°2'3\"S,4°5'6\"\n1,\"7°8'9\"\"E\"\n") == [(2, "4°5'6\""), (3, "7°8'9\"E")]
+}
+
+test "blank, short and long rows" {
+  expect column_b("\na,b\n,\n1\n\n1,2,\n1,2,3\n") == [(4, ""), (6, "2"), (7, "extra")]
+}
+
+test "a file that can't be used says where and why" {
+  expect column_b("") fails Unusable { line: 1, reason: "the file is empty" }
+  expect column_b("a,c\n") fails Unusable { line: 1, reason: "no column is headed \"b\"" }
+  expect column_b("b,B\n") fails Unusable { line: 1, reason: "two columns are headed \"b\"" }
+  expect column_b("a,b\n1,\"2\n") fails Unusable { line: 2, .. }
+  expect column_b(concat(["a,b\n1,2", [u8(0xb0)]])) fails Unusable { line: 2, .. }
+}
