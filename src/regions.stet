@@ -1,0 +1,70 @@
+// The editor's bounding boxes, by the name of their region.
+import unicode
+import ./globe { Angle, Bounds, Latitude }
+import ./notation { Axis }
+import ./sheets { Sheet, Unusable }
+
+pub data Region { name: Text, boxes: List<Bounds> }
+
+pub type Atlas {
+  pub readonly regions: List<Region> = [],
+  by_name: Map<Text, Size> = Map(),
+  // The lines whose box goes the long way around the globe. That's allowed, but it's more often a
+  // mix-up of west and east, which would let nearly every longitude pass.
+  pub readonly doubtful_lines: List<Size> = [],
+}
+
+// Returns an index into `regions`.
+pub fn Atlas.find(self, name: Str) -> Size? { @by_name.get(unicode.name_key(name)) }
+
+fn read_edge(sheet: Sheet, heading: Str, axis: Axis) -> Angle {
+  line = sheet.line()
+  edge = notation.parse(sheet.cell(sheet.column([heading]))) catch notation.Flaw(flaw) {
+    fail Unusable { line, reason: "the {heading} edge {flaw.message}" }
+  }
+
+  if edge.axis is some(marked) and marked != axis {
+    fail Unusable { line, reason: "the {heading} edge is marked as a {marked.name}" }
+  }
+
+  edge.readings.written else fail Unusable { line, reason: "the {heading} edge is out of range" }
+}
+
+fn read_latitude(sheet: Sheet, heading: Str) -> Latitude {
+  Latitude.of(read_edge(sheet, heading, :latitude))
+    else fail Unusable { line: sheet.line(), reason: "the {heading} edge is out of range" }
+}
+
+fn Atlas.add_row(edit self, name: Str, sheet: Sheet) {
+  line = sheet.line()
+  if sheet.has_extra_cells() {
+    fail Unusable { line, reason: "the row has more cells than there are headings" }
+  }
+
+  if name.is_empty() { fail Unusable { line, reason: "the region has no name" } }
+
+  (south, north) = (read_latitude(sheet, "south"), read_latitude(sheet, "north"))
+  (west, east) = (read_edge(sheet, "west", :longitude), read_edge(sheet, "east", :longitude))
+  if south > north {
+    fail Unusable { line, reason: "the south edge is north of the north edge" }
+  }
+
+  if 0 < Int(west) - east < globe.half_turn { @doubtful_lines.push(line) }
+
+  index = @by_name.get_or_insert(unicode.name_key(name), @regions.size)
+  if index == @regions.size { @regions.push(Region { name, boxes: [] }) }
+  @regions[index].boxes.append(globe.boxes_between(south, north, west, east))
+}
+
+// Each row is a box. A region has all the boxes whose rows name it.
+pub fn read_atlas(bytes: [u8]) -> Atlas {
+  source = sheets.Source.new(bytes)
+  var sheet = source.open(), atlas = Atlas {}
+  name_column = sheet.column(["region", "name", "country"])
+  while sheet.next() { atlas.add_row(sheet.cell(name_column), sheet) }
+  if atlas.regions.is_empty() {
+    fail Unusable { line: sheet.line(), reason: "there are no boxes" }
+  }
+
+  atlas
+}

@@ -1,0 +1,39 @@
+import ./globe { Point, degree }
+
+fn atlas_of(rows: Str) -> Atlas { read_atlas("region,south,north,west,east\n{rows}") }
+
+fn Atlas.holds(self, name: Str, latitude: Int, longitude: Int) -> Bool {
+  index = @find(name) else panic("no such region")
+  point = Point { latitude: i32(latitude * degree), longitude: i32(longitude * degree) }
+  globe.is_inside(point, @regions[index].boxes)
+}
+
+fn refusal(row: Str) -> Text {
+  _ = atlas_of(row) catch e { return e.reason }
+  "accepted"
+}
+
+test "a region has every box that names it, in any case" {
+  atlas = atlas_of("Perú,-19,0,-82,-68\nFiji,21°S,12°S,176°E,178°W\nPERÚ,5,6,7,8\n")
+  expect atlas.regions.map(region => region.name) == ["Perú", "Fiji"]
+  expect atlas.holds("perú", -10, -70) and atlas.holds("Perú", 5, 8)
+  expect atlas.holds("Fiji", -17, each(178, -179))
+  expect not atlas.holds("Fiji", -10, -70)
+  expect atlas.find("Peru") is none
+  expect atlas.doubtful_lines == []
+}
+
+test "a box whose west and east look mixed up is noted" {
+  expect atlas_of("A,0,1,2,3\nPeru,-19,0,-68,-82\n").doubtful_lines == [3]
+}
+
+test "a box that makes no sense is refused" {
+  expect refusal("A,2,1,3,4") == "the south edge is north of the north edge"
+  expect refusal(each("A,1,91,3,4", "A,1,2°75',3,4")) == "the north edge is out of range"
+  expect refusal("A,1,2,3,181") == "the east edge is out of range"
+  expect refusal("A,1,2,3N,4") == "the west edge is marked as a latitude"
+  expect refusal("A,1,2,3") == "the east edge is missing"
+  expect refusal("A,1,2,3,4,5") == "the row has more cells than there are headings"
+  expect refusal(",1,2,3,4") == "the region has no name"
+  expect refusal("") == "there are no boxes"
+}
