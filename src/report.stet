@@ -1,0 +1,194 @@
+// Puts a table's review into words.
+import printf
+import ./globe
+import ./notation { Axis, Coordinate, Notation }
+import ./regions { Atlas }
+import ./review { Query, Review }
+import ./slips { Slip, Slips, has }
+import ./specimens { Cells, Problem, Table }
+import ./verdicts { Suggestion }
+
+// Cells come from strangers, so they mustn't break a line or control the terminal.
+fn printable(cell: Str) -> Text { printf.replace_control_chars(cell) }
+
+fn add_count(edit out: Text, count: Int, label: Str) {
+  if count > 0 { out.add("  {count.with_commas()} {label}\n") }
+}
+
+fn add_summary(edit out: Text, name: Str, paper: Table, found: Review) {
+  out.add("{printable(name)}: {paper.row_count.with_noun("record")}\n")
+  add_count(edit out, found.inside_count, "inside the stated region")
+  add_count(edit out, found.explained_count, "outside, where a slip would explain it")
+  add_count(edit out, found.unexplained_count, "outside, where no slip would")
+  add_count(edit out, paper.problems.size, "unreadable or incomplete")
+  add_count(edit out, paper.unlocated_lines.size, "without coordinates")
+  for _, region in paper.unknown_regions {
+    add_count(
+      edit out,
+      region.lines.size,
+      "not checked, as there's no box for \"{printable(region.name)}\" (first on line {region.lines[0]})",
+    )
+  }
+}
+
+fn parse_again(cell: Str) -> Coordinate {
+  notation.parse(cell) catch _ { panic("a record that was tested has readable cells") }
+}
+
+// Adds the slip's name for one or both axes, as in "wrong sign in the latitude".
+fn add_slip(edit out: Text, start: Size, slip: Str, in_latitude: Bool, in_longitude: Bool) {
+  if not in_latitude and not in_longitude { return }
+  axes = if not in_longitude {
+    "the latitude"
+  } else if not in_latitude {
+    "the longitude"
+  } else {
+    "both"
+  }
+
+  if out.size > start { out.add("; ") }
+  out.add("{slip} in {axes}")
+}
+
+// `are_decimal` says whether the cells behind the corrected latitude and longitude are in decimal
+// degrees, which decides the way that their minutes were misread.
+fn add_slips(edit out: Text, combination: Slips, are_decimal: (Bool, Bool)) {
+  start = out.size
+  if has(combination, :swapped) { out.add("latitude and longitude swapped") }
+  add_slip(
+    edit out,
+    start,
+    "wrong sign",
+    has(combination, :latitude_sign),
+    has(combination, :longitude_sign),
+  )
+
+  (latitude, longitude) =
+    (has(combination, :latitude_minutes), has(combination, :longitude_minutes))
+  add_slip(
+    edit out,
+    start,
+    "minutes typed as decimals",
+    latitude and are_decimal.0,
+    longitude and are_decimal.1,
+  )
+  add_slip(
+    edit out,
+    start,
+    "decimals typed as minutes",
+    latitude and not are_decimal.0,
+    longitude and not are_decimal.1,
+  )
+}
+
+fn notation_for(cell: Coordinate, is_misread: Bool) -> Notation {
+  if is_misread { cell.misread_in } else { cell.written_in }
+}
+
+fn add_suggestion(edit out: Text, suggestion: Suggestion, first: Coordinate, second: Coordinate) {
+  Suggestion { slips: combination, point } = suggestion
+  (latitude, longitude) = if has(combination, :swapped) { (second, first) } else { (first, second) }
+  notation.add_angle(
+    edit out,
+    point.latitude,
+    notation_for(latitude, has(combination, :latitude_minutes)),
+    :latitude,
+  )
+  out.add(", ")
+  notation.add_angle(
+    edit out,
+    point.longitude,
+    notation_for(longitude, has(combination, :longitude_minutes)),
+    :longitude,
+  )
+  out.add(" (")
+  add_slips(
+    edit out,
+    combination,
+    (latitude.written_in == :degrees, longitude.written_in == :degrees),
+  )
+  out.add(")?\n")
+}
+
+fn is_possible(latitude: Coordinate, longitude: Coordinate) -> Bool {
+  latitude.readings.written is some(angle)
+    and globe.Latitude.of(angle) is not none
+    and longitude.readings.written is not none
+}
+
+fn add_outside(edit out: Text, cells: Cells, region: Str, suggestions: [Suggestion]) {
+  (first, second) = (parse_again(cells.latitude), parse_again(cells.longitude))
+  out.add("{printable(cells.latitude)}, {printable(cells.longitude)}")
+  out.add(
+    if is_possible(first, second) { " is outside " } else { " is not a possible position in " }
+  )
+  out.add("{printable(region)}.\n")
+  if suggestions.is_empty() {
+    out.add("  No common slip explains it. Could you check the coordinates and the region?\n")
+  }
+
+  // The simplest explanations come first.
+  var opening = "  Should it be "[..]
+  for slip_count in 1..=Slip.all.size {
+    for suggestion in suggestions {
+      if suggestion.slips.count_ones() != slip_count { continue }
+      out.add(opening)
+      add_suggestion(edit out, suggestion, first, second)
+      opening = "  Or "
+    }
+  }
+}
+
+fn add_flaw(edit out: Text, axis: Axis, cell: Str, flaw: notation.Flaw?) {
+  if flaw is some(found) {
+    out.add("the {axis.name} ")
+    if found is not :blank { out.add("\"{printable(cell)}\" ") }
+    out.add(found.message)
+  }
+}
+
+fn add_problem(edit out: Text, cells: Cells, problem: Problem) {
+  match problem {
+    :extra_cells => out.add(
+      "the row has more cells than there are headings.\n  Is there a stray separator in it?\n"
+    )
+    :no_region => out.add("no region is given.\n  Where was it collected?\n")
+    :bad_cells(latitude, longitude) => {
+      add_flaw(edit out, :latitude, cells.latitude, latitude)
+      if latitude is not none and longitude is not none { out.add(", and ") }
+      add_flaw(edit out, :longitude, cells.longitude, longitude)
+      out.add(".\n  Could you give the coordinates again?\n")
+    }
+  }
+}
+
+fn add_query(edit out: Text, query: Query, paper: Table, atlas: Atlas) {
+  cells = paper.cells_of(query.record)
+  out.add("\nLine {query.record.line}")
+  if not cells.name.is_empty() { out.add(", {printable(cells.name)}") }
+  out.add(": ")
+  match query.reason {
+    :untested(problem) => add_problem(edit out, cells, problem)
+    :outside(region, suggestions) =>
+      add_outside(edit out, cells, atlas.regions[region].name, suggestions)
+    :wrong_letter => {
+      out.add(
+        "{printable(cells.latitude)}, {printable(cells.longitude)} has a letter in the wrong column.\n"
+      )
+      out.add("  Could you check that the latitude has N or S, and the longitude E or W?\n")
+    }
+  }
+}
+
+// Passes the report to `emit` in pieces, since it can be many times the size of the table.
+pub fn write<E>(name: Str, paper: Table, found: Review, atlas: Atlas, emit: fn([u8]) fails E) {
+  var out = ""
+  add_summary(edit out, name, paper, found)
+  if not found.queries.is_empty() { out.add("\nQueries for the author\n") }
+  emit(out)
+  for query in found.queries {
+    out.clear()
+    add_query(edit out, query, paper, atlas)
+    emit(out)
+  }
+}
