@@ -92,6 +92,61 @@ test "records that get a query but no suggestion" with scenarios {
   })
 }
 
+// Returns the part of the report that's about batches.
+fn patterns_in(rows: [Str]) -> Text {
+  run = run_command("-r boxes -", input: "region,lat,lon,batch\n{rows.join("\n")}")
+  patterns = run.stdout.cut_text("Slips shared by a batch\n\n").1 else return ""
+  patterns.cut_text("\n\nQueries for the author").0
+}
+
+test "a slip that a whole table shares is pointed out once" with scenarios {
+  with_tool(() => {
+    expect patterns_in(["Peru,-70.7,-12.3", "Peru,-71.1,-9.2", "Madagascar,47.5,-18.9", "Peru,0,0"])
+      == """
+        The table: latitude and longitude swapped.
+          This would explain 3 of the 4 records outside.
+        """
+    expect patterns_in(["Peru,-70.7,-12.3", "Madagascar,18.9,47.7"]) == ""
+  })
+}
+
+test "batches are kept apart" with scenarios {
+  with_tool(() => {
+    expect patterns_in([
+      "Peru,9,-70,Li", "Peru,-9,70,", "Peru,8,-71,Li", "Peru,-8,71,", "Peru,7,-72,Wu",
+    ]) == """
+      Batch Li: wrong sign in the latitude.
+        This would explain 2 of the 2 records outside.
+
+      Rows with no batch: wrong sign in the longitude.
+        This would explain 2 of the 2 records outside.
+      """
+  })
+}
+
+test "dropped minus signs are found in each region" with scenarios {
+  with_tool(() => {
+    expect patterns_in(["Peru,9,70", "Peru,8,71", "Madagascar,18,47", "Madagascar,19,46"]) == """
+      The table, in Peru: wrong sign in both.
+        This would explain 2 of the 2 records outside.
+
+      The table, in Madagascar: wrong sign in the latitude.
+        This would explain 2 of the 2 records outside.
+      """
+  })
+}
+
+test "minutes typed as decimals may be hidden in the rest of a batch" with scenarios {
+  with_tool(() => {
+    expect patterns_in(["Mauritius,-20.1,57.22", "Mauritius,-20.2,57.25", "Mauritius,-20.3,57.4"])
+      == """
+        The table: minutes and decimals mixed up in the longitude.
+          This would explain 2 of the 2 records outside, with 1 more inside as written.
+          It wouldn't show in those inside, so please check how they were all typed.
+        """
+  })
+}
+
 test "a cell can't forge a line or control the terminal" with scenarios {
   with_tool(() => {
     expect query_for("\"A\n\u{1b}[2J\",,1,2").starts_with("Line 2, A\u{fffd}\u{fffd}[2J: no region")

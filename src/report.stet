@@ -3,7 +3,7 @@ import printf
 import ./globe
 import ./notation { Axis, Coordinate, Notation }
 import ./regions { Atlas }
-import ./review { Query, Review }
+import ./review { Pattern, Query, Review }
 import ./slips { Slip, Slips, has }
 import ./specimens { Cells, Problem, Table }
 import ./verdicts { Suggestion }
@@ -36,49 +36,58 @@ fn parse_again(cell: Str) -> Coordinate {
 }
 
 // Adds the slip's name for one or both axes, as in "wrong sign in the latitude".
-fn add_slip(edit out: Text, start: Size, slip: Str, in_latitude: Bool, in_longitude: Bool) {
-  if not in_latitude and not in_longitude { return }
-  axes = if not in_longitude {
-    "the latitude"
-  } else if not in_latitude {
-    "the longitude"
-  } else {
-    "both"
+fn add_slip(edit out: Text, start: Size, slip: Str, axes: (Bool, Bool)) {
+  place = match axes {
+    (false, false) => return
+    (true, false) => "the latitude"
+    (false, true) => "the longitude"
+    (true, true) => "both"
   }
 
   if out.size > start { out.add("; ") }
-  out.add("{slip} in {axes}")
+  out.add("{slip} in {place}")
 }
 
 // `are_decimal` says whether the cells behind the corrected latitude and longitude are in decimal
-// degrees, which decides the way that their minutes were misread.
-fn add_slips(edit out: Text, combination: Slips, are_decimal: (Bool, Bool)) {
+// degrees, which decides the way that their minutes were misread. A batch may have both kinds.
+fn add_slips(edit out: Text, combination: Slips, are_decimal: (Bool, Bool)?) {
   start = out.size
+  signs = (has(combination, :latitude_sign), has(combination, :longitude_sign))
+  minutes = (has(combination, :latitude_minutes), has(combination, :longitude_minutes))
   if has(combination, :swapped) { out.add("latitude and longitude swapped") }
-  add_slip(
-    edit out,
-    start,
-    "wrong sign",
-    has(combination, :latitude_sign),
-    has(combination, :longitude_sign),
-  )
+  add_slip(edit out, start, "wrong sign", signs)
+  if are_decimal is some(decimal) {
+    as_decimals = (minutes.0 and decimal.0, minutes.1 and decimal.1)
+    as_minutes = (minutes.0 and not decimal.0, minutes.1 and not decimal.1)
+    add_slip(edit out, start, "minutes typed as decimals", as_decimals)
+    add_slip(edit out, start, "decimals typed as minutes", as_minutes)
+  } else {
+    add_slip(edit out, start, "minutes and decimals mixed up", minutes)
+  }
+}
 
-  (latitude, longitude) =
-    (has(combination, :latitude_minutes), has(combination, :longitude_minutes))
-  add_slip(
-    edit out,
-    start,
-    "minutes typed as decimals",
-    latitude and are_decimal.0,
-    longitude and are_decimal.1,
-  )
-  add_slip(
-    edit out,
-    start,
-    "decimals typed as minutes",
-    latitude and not are_decimal.0,
-    longitude and not are_decimal.1,
-  )
+fn add_pattern(edit out: Text, pattern: Pattern, paper: Table, atlas: Atlas) {
+  batch = paper.batches[pattern.batch]
+  if not batch.is_empty() {
+    out.add("\nBatch {printable(batch)}")
+  } else {
+    out.add(if paper.batches.size == 1 { "\nThe table" } else { "\nRows with no batch" })
+  }
+
+  if pattern.region is some(region) { out.add(", in {printable(atlas.regions[region].name)}") }
+  out.add(": ")
+  shared = pattern.shared
+  add_slips(edit out, shared.slips, none)
+  out.add(".\n  This would explain {shared.explained.with_commas()} of the ")
+  out.add("{shared.outside.with_commas()} records outside")
+  if shared.inside > 0 {
+    out.add(", with {shared.inside.with_commas()} more inside as written")
+  }
+
+  out.add(".\n")
+  if shared.could_hide_inside {
+    out.add("  It wouldn't show in those inside, so please check how they were all typed.\n")
+  }
 }
 
 fn notation_for(cell: Coordinate, is_misread: Bool) -> Notation {
@@ -184,6 +193,8 @@ fn add_query(edit out: Text, query: Query, paper: Table, atlas: Atlas) {
 pub fn write<E>(name: Str, paper: Table, found: Review, atlas: Atlas, emit: fn([u8]) fails E) {
   var out = ""
   add_summary(edit out, name, paper, found)
+  if not found.patterns.is_empty() { out.add("\nSlips shared by a batch\n") }
+  for pattern in found.patterns { add_pattern(edit out, pattern, paper, atlas) }
   if not found.queries.is_empty() { out.add("\nQueries for the author\n") }
   emit(out)
   for query in found.queries {
