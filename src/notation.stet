@@ -37,8 +37,6 @@ data Hemisphere { axis: Axis, is_negative: Bool }
 type Whole = Int where 0 <= it <= 180
 data Part { whole: Whole, decimals: [u8] }
 
-const digits = ascii_set("0123456789")
-
 // Word processors and scanned pages put look-alikes in place of the real characters.
 const spaces: List<Text> = [" ", "\t", "\u{a0}", "\u{2009}", "\u{202f}"]
 const minus_signs: List<Text> = ["-", "−", "–"]
@@ -78,12 +76,19 @@ fn Cursor.hemisphere(edit self) -> Hemisphere? {
   found
 }
 
+// These runs are so short that a plain loop beats `skip`.
+fn skip_digits(text: [u8], start: Size) -> Size {
+  var at = start
+  while at < text.size and text[at].is_digit() { at += 1 }
+  at
+}
+
 // Reads a number, and the mark after it if there is one.
 fn Cursor.part(edit self, marks: [Text]) -> Part {
   text = @rest
-  point = text.skip(0, digits)
+  point = skip_digits(text, 0)
   has_point = text.get(point) is some('.' | ',')
-  end = if has_point { text.skip(point + 1, digits) } else { point }
+  end = if has_point { skip_digits(text, point + 1) } else { point }
   if end == 0 or end == point + 1 { fail Flaw.unreadable }
 
   var whole: Whole = 0

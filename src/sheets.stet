@@ -15,6 +15,11 @@ pub fn Source.new(bytes: [u8]) -> Source {
   text = bytes.utf8() else fail not_utf8(bytes)
   separator = csv.guess_separator(text)
 
+  // Repairing takes longer than reading does, and most tables have nothing that it would change.
+  if not text.has('"') and (not text.has('\r') or text.count("\r") == text.count("\r\n")) {
+    return Source { text, separator }
+  }
+
   // Authors type the mark for seconds as a bare quote, in a cell that isn't quoted.
   leniency = csv.Leniency { quotes: :allow_bare, trim_around_quotes: true, allow_lone_cr: true }
   Source { text: csv.repair(text, separator, leniency), separator }
