@@ -15,8 +15,23 @@ pub data SharedSlip {
   could_hide_inside: Bool,
 }
 
-// Counts the records that are outside as written, and inside under these slips.
+// The records that are outside as written, and inside under these slips.
+spec fn explained_by(batch: [Landings], combination: Slips) -> Int {
+  batch.count(landings => includes(landings, combination) and not includes(landings, as_written))
+}
+
+// Whether the counts are the batch's, and the slip explains most of the records that are outside.
+spec fn is_shared(shared: SharedSlip, batch: [Landings]) -> Bool {
+  shared.explained == explained_by(batch, shared.slips)
+    and shared.outside == batch.count(landings => not includes(landings, as_written))
+    and shared.inside == batch.size - shared.outside
+    and shared.explained >= 2
+    and 2 * shared.explained > shared.outside
+}
+
 simd fn count_explained(batch: [Landings], combination: Slips) -> Int {
+  claim result == explained_by(batch, combination)
+
   var count = 0
   for landings in batch {
     count += Int(includes(landings, combination) & (not includes(landings, as_written)))
@@ -38,9 +53,11 @@ fn beats_its_parts(combination: Slips, explained: [Int; combinations]) -> Bool {
 
 // Returns the slips that explain most of the records that are outside, the best first.
 pub fn shared_slips(batch: [Landings]) -> List<SharedSlip> {
-  var shared = List<SharedSlip>()
+  claim every shared in result { is_shared(shared, batch) }
+
+  var found = List<SharedSlip>()
   outside = batch.count(landings => not includes(landings, as_written))
-  if outside < min_records { return shared }
+  if outside < min_records { return found }
 
   inside = batch.size - outside
   var explained = [0; combinations]
@@ -52,7 +69,7 @@ pub fn shared_slips(batch: [Landings]) -> List<SharedSlip> {
       and batch.all(
         landings => includes(landings, combination) or not includes(landings, as_written)
       )
-    shared.push(SharedSlip {
+    found.push(SharedSlip {
       slips: combination,
       explained: explained[n],
       outside,
@@ -61,6 +78,6 @@ pub fn shared_slips(batch: [Landings]) -> List<SharedSlip> {
     })
   }
 
-  shared.sort_by(slip => -slip.explained)
-  shared
+  found.sort_by(shared => -shared.explained)
+  found
 }
