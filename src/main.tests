@@ -85,6 +85,7 @@ test "records that get a query but no suggestion" with scenarios {
     )
     expect query_for("A,Peru,1,200")
       .starts_with("Line 2, A: the longitude \"200\" is out of range.\n")
+    expect query_for("A;Peru;12;-70").contains(": the row ends before its coordinates.\n")
     expect query_for("A,,1,2").starts_with("Line 2, A: no region is given.\n")
     expect query_for("A,Peru,-12,5,-70,5").starts_with("Line 2, A: the row has more cells")
     expect query_for("A,Kenya,1E,36E")

@@ -161,6 +161,7 @@ fn add_problem(edit out: Text, cells: Cells, problem: Problem) {
     :extra_cells => out.add(
       "the row has more cells than there are headings.\n  Is there a stray separator in it?\n"
     )
+    :too_few_cells => out.add("the row ends before its coordinates.\n  Is part of it missing?\n")
     :no_region => out.add("no region is given.\n  Where was it collected?\n")
     :bad_cells(latitude, longitude) => {
       add_flaw(edit out, :latitude, cells.latitude, latitude)

@@ -6,14 +6,23 @@ import unicode
 // Why a file can't be used at all.
 pub data Unusable { line: Size, reason: Text }
 
-pub type Sheet { reader: csv.Reader, headings: List<Text>, heading_line: Size }
+pub type Sheet {
+  reader: csv.Reader,
+  separator: csv.Separator,
+  headings: List<Text>,
+  heading_line: Size,
+}
+
+const line_ends = ascii_set("\r\n")
 
 // A table's text, as strict CSV.
 pub type Source { text: Text, separator: csv.Separator }
 
 pub fn Source.new(bytes: [u8]) -> Source {
   text = bytes.utf8() else fail not_utf8(bytes)
-  separator = csv.guess_separator(text)
+
+  // Only the headings count, since a subheading such as "Smith, J." would mislead the guess.
+  separator = csv.guess_separator(text.trim_prefix("\u{feff}").trim_start().cut_in(line_ends).0)
 
   // Repairing takes longer than reading does, and most tables have nothing that it would change.
   if not text.has('"') and (not text.has('\r') or text.count("\r") == text.count("\r\n")) {
@@ -33,11 +42,24 @@ fn not_utf8(bytes: [u8]) -> Unusable {
 
 // Reads the headings. The rows follow, by `Sheet.next`.
 pub fn Source.open(self) -> Sheet {
-  var sheet = Sheet { reader: csv.reader(@text, @separator), headings: [], heading_line: 1 }
+  var sheet = Sheet {
+    reader: csv.reader(@text, @separator),
+    separator: @separator,
+    headings: [],
+    heading_line: 1,
+  }
+
   if not sheet.next() { fail Unusable { line: 1, reason: "the file is empty" } }
   sheet.headings = sheet.reader.row.map(heading => unicode.name_key(heading))
   sheet.heading_line = sheet.line()
   sheet
+}
+
+// A cell that's just a quote, as a ditto mark is, starts a quoted cell that runs to the next one.
+// That's valid CSV, but it would drop the rows in between without a trace.
+fn swallows_rows(cell: Str, separator: csv.Separator) -> Bool {
+  first = cell.get(0) else return false
+  (first == separator or line_ends.has(first)) and cell.has(separator) and cell.has('\n')
 }
 
 // Moves to the next row that isn't blank, or returns false at the end.
@@ -48,6 +70,13 @@ pub fn Sheet.next(edit self) -> Bool {
     }
 
     if not has_row { return false }
+    if @reader.row.any(cell => swallows_rows(cell, @separator)) {
+      fail Unusable {
+        line: @line(),
+        reason: "a lone quote, such as a ditto mark, joins this row to the next",
+      }
+    }
+
     if not @reader.row.all(cell => cell.is_blank()) { return true }
   }
 }
@@ -75,9 +104,11 @@ pub fn Sheet.column(self, names: [Str]) -> Size {
     else fail Unusable { line: @heading_line, reason: "no column is headed \"{names[0]}\"" }
 }
 
+pub fn Sheet.has_cell(self, column: Size) -> Bool { column < @reader.row.size }
+
 // A row may leave off its last cells, which are then blank.
 pub fn Sheet.cell(self, column: Size?) -> Str {
-  if column is some(at) and at < @reader.row.size { unicode.trim(@reader.row[at]) } else { "" }
+  if column is some(at) and @has_cell(at) { unicode.trim(@reader.row[at]) } else { "" }
 }
 
 // This usually means that a cell was split at a comma, and that the rest are in the wrong columns.

@@ -24,6 +24,17 @@ test "blank, short and long rows" {
   expect column_b("\na,b\n,\n1\n\n1,2,\n1,2,3\n") == [(4, ""), (6, "2"), (7, "extra")]
 }
 
+test "subheadings don't change the separator" {
+  expect column_b("a;b\nSmith, J\nJones, K\n1;2\n") == [(2, ""), (3, ""), (4, "2")]
+}
+
+test "ditto marks can't swallow a row, though a cell may have several lines" {
+  expect column_b(
+    each("a,b\n\",1\n\",2\n", "b,a\n1,\"\n2,\"\n", "b,a\r\n1,\"\r\n2,\"\r\n")
+  ) fails Unusable { line: 2, .. }
+  expect column_b("a,b\n\"Cusco,\nPeru\",1\n,2\n") == [(2, "1"), (4, "2")]
+}
+
 test "a file that can't be used says where and why" {
   expect column_b("") fails Unusable { line: 1, reason: "the file is empty" }
   expect column_b("a,c\n") fails Unusable { line: 1, reason: "no column is headed \"b\"" }

@@ -25,7 +25,11 @@ pub data Cells { name: Str, latitude: Str, longitude: Str }
 pub data Group { batch: Size, region: Size, records: List<Record>, positions: Columns }
 
 // Why a record can't be tested, when it's the author who can mend that.
-pub type Problem = extra_cells | no_region | bad_cells(latitude: Flaw?, longitude: Flaw?)
+pub type Problem =
+  | extra_cells
+  | too_few_cells
+  | no_region
+  | bad_cells(latitude: Flaw?, longitude: Flaw?)
 
 // A region that the editor gave no box for, and the lines that name it.
 pub data UnknownRegion { name: Text, lines: List<Size> }
@@ -118,6 +122,12 @@ fn Table.add_row(edit self, sheet: Sheet, layout: Layout, atlas: Atlas, edit ind
   record = @keep(sheet.line(), cells)
   if sheet.has_extra_cells() {
     @problems.push((record, :extra_cells))
+    return
+  }
+
+  // This isn't taken as a record without coordinates, since its separators may just be wrong.
+  if not sheet.has_cell(min(layout.latitude, layout.longitude)) {
+    @problems.push((record, :too_few_cells))
     return
   }
 
