@@ -12,3 +12,17 @@
 4. The vector code gives exactly the verdicts of a plain version, on whole-number coordinates.
 5. No record goes missing: each is inside, queried, or reported as not checked.
 6. A batch is only said to share a slip that explains most of its misplaced records.
+
+## Other rules
+- Coordinates and edges are rounded to the nearest unit in the same way, so a record less than 12 mm outside may count as inside. A suggestion's seventh decimal may differ from the author's.
+- When decimals are taken as minutes, 12.3 is 12°30′ and never 12°03′. Digits after the minutes are seconds if they're below 60, and otherwise decimals of a minute.
+- When minutes are taken as decimals, they're hundredths, so 12°5′ is 12.05.
+- In a suggestion's explanation, "latitude" and "longitude" are those of the suggested point.
+- A hemisphere's letter gives only the sign. A record that's inside, but has E or W in its latitude or N or S in its longitude, gets a query with no suggestion.
+- -12S is read as 12°S. -12N, +12S and anything beyond 180° get a query with no suggestion.
+- A record with both coordinates blank is counted, and not queried. One with a single coordinate, no region, too many cells or a row that ends before its coordinates is queried.
+- A region with no box is reported once in the summary, since that's for the editor to mend.
+- Accents count in names, so Perú isn't Peru.
+- A box that crosses the 180th meridian and is over 180° wide is used, with a warning that its west and east may be mixed up.
+- A combination of slips is shared if it explains more than half of a batch's records that are outside, and at least two more than any part of it does. A batch's records from each region are also tested alone.
+- A bad box, broken quoting or a quote used as a ditto mark stops the run before any report is printed.
