@@ -1,5 +1,7 @@
 // These tests run the real main on a simulated machine.
 import server/scenarios { CommandResult, run_command, start_command }
+import ./plain
+import ./samples
 
 const boxes = """
   region,south,north,west,east
@@ -197,5 +199,23 @@ test "a reader that goes away ends the tool with 141" with scenarios {
     process = start_command("-r boxes good")
     process.close_output()
     expect process.wait_for_exit(1m) == 141
+  })
+}
+
+fn plain_result(table: [u8]) -> CommandResult {
+  atlas = regions.read_atlas(samples.boxes) catch _ { panic("the boxes are valid") }
+  (stdout, needs_attention) = plain.report("table", table, atlas) catch e {
+    return CommandResult { exit_code: 2, stderr: "proofread: table, line {e.line}: {e.reason}\n" }
+  }
+
+  CommandResult { exit_code: Int(needs_attention), stdout }
+}
+
+test "any table gets the plain version's report" (row_count: u8) with scenarios {
+  table = samples.any_table(row_count % 64)
+  trace(table.utf8_lossy())
+  files = [("boxes", samples.boxes.bytes), ("table", table[..])]
+  scenarios.run(main, autostart: false, files: files, () => {
+    expect run_command("-r boxes table") == plain_result(table)
   })
 }

@@ -1,0 +1,272 @@
+// A plain version of the whole report, which the real one has to match byte for byte. It reads the
+// table whole with the CSV library, and tests one record and one combination at a time.
+import printf
+import unicode
+import ./globe { Angle, Bounds }
+import ./notation { Axis, Coordinate, Flaw, Notation }
+import ./regions { Atlas }
+import ./sheets { Sheet }
+import ./slips { Position, Slips, as_written, has }
+
+fn printable(cell: Str) -> Text { printf.replace_control_chars(cell) }
+
+fn all_slips() -> List<Slips> { List.filled_by(slips.combinations, n => u8(n)) }
+
+// Returns as few decimals as will read back as exactly `size`.
+fn decimals_of(size: Int, unit: Int) -> Text {
+  if size == 0 { return "" }
+
+  var places = 1, scale = 10
+  loop {
+    decimals = (2 * size * scale + unit) / (2 * unit)
+    if (2 * decimals * unit + scale) / (2 * scale) == size { return ".{decimals.zero_pad(places)}" }
+    (places, scale) = (places + 1, scale * 10)
+  }
+}
+
+pub fn angle_text(angle: Angle, notation: Notation, axis: Axis) -> Text {
+  var out = "", rest = Int(angle).abs()
+  for part in Notation.all {
+    out.add_padded(rest / part.unit, if part is :degrees { 1 } else { 2 })
+    rest %= part.unit
+    if part == notation { out.add(decimals_of(rest, part.unit)) }
+    out.add(part.mark)
+    if part == notation { break }
+  }
+
+  out + if angle < 0 { axis.negative } else { axis.positive }
+}
+
+fn slip_names(slip: Str, in_latitude: Bool, in_longitude: Bool) -> List<Text> {
+  match (in_latitude, in_longitude) {
+    (false, false) => []
+    (true, false) => ["{slip} in the latitude"]
+    (false, true) => ["{slip} in the longitude"]
+    (true, true) => ["{slip} in both"]
+  }
+}
+
+fn slips_text(n: Slips, are_decimal: (Bool, Bool)?) -> Text {
+  var names = List<Text>()
+  if has(n, :swapped) { names.push("latitude and longitude swapped") }
+  names += slip_names("wrong sign", has(n, :latitude_sign), has(n, :longitude_sign))
+  (y, x) = (has(n, :latitude_minutes), has(n, :longitude_minutes))
+  if are_decimal is some(decimal) {
+    names += slip_names("minutes typed as decimals", y and decimal.0, x and decimal.1)
+    names += slip_names("decimals typed as minutes", y and not decimal.0, x and not decimal.1)
+  } else {
+    names += slip_names("minutes and decimals mixed up", y, x)
+  }
+
+  names.join("; ")
+}
+
+fn suggestion_text(n: Slips, first: Coordinate, second: Coordinate) -> Text {
+  point = Position { latitude: first.readings, longitude: second.readings }.corrected(n)
+    else panic("only a possible reading lands")
+  (y, x) = if has(n, :swapped) { (second, first) } else { (first, second) }
+  y_in = if has(n, :latitude_minutes) { y.misread_in } else { y.written_in }
+  x_in = if has(n, :longitude_minutes) { x.misread_in } else { x.written_in }
+  latitude = angle_text(point.latitude, y_in, :latitude)
+  longitude = angle_text(point.longitude, x_in, :longitude)
+  "{latitude}, {longitude} ({slips_text(n, (y.written_in == :degrees, x.written_in == :degrees))})"
+}
+
+fn flaw_texts(axis: Axis, cell: Str) -> List<Text> {
+  _ = notation.parse(cell) catch Flaw(flaw) {
+    quoted = if flaw is :blank { "" } else { "\"{printable(cell)}\" " }
+    return ["the {axis.name} {quoted}{flaw.message}"]
+  }
+
+  []
+}
+
+// A record that was tested, with the combinations under which it's inside.
+data Record { batch: Text, region: Size, fits: List<Slips> }
+
+data Paper {
+  row_count: Int = 0,
+  explained: Int = 0,
+  unexplained: Int = 0,
+  untested: Int = 0,
+  unlocated: Int = 0,
+  unknown: Map<Text, List<(Text, Int)>> = Map(),
+  records: List<Record> = [],
+  queries: Text = "",
+}
+
+data Layout { name: Size?, batch: Size?, region: Size, latitude: Size, longitude: Size }
+
+fn problem_in(sheet: Sheet, layout: Layout) -> Text? {
+  (latitude, longitude) = (sheet.cell(layout.latitude), sheet.cell(layout.longitude))
+  if sheet.has_extra_cells() {
+    return "the row has more cells than there are headings.\n  Is there a stray separator in it?\n"
+  }
+
+  if not sheet.has_cell(min(layout.latitude, layout.longitude)) {
+    return "the row ends before its coordinates.\n  Is part of it missing?\n"
+  }
+
+  if latitude.is_empty() and longitude.is_empty() { return none }
+  flaws = flaw_texts(:latitude, latitude) + flaw_texts(:longitude, longitude)
+  if not flaws.is_empty() {
+    return "{flaws.join(", and ")}.\n  Could you give the coordinates again?\n"
+  }
+
+  if sheet.cell(layout.region).is_empty() {
+    return "no region is given.\n  Where was it collected?\n"
+  }
+
+  none
+}
+
+// Returns what to ask about the row, if anything.
+fn Paper.add_row(edit self, sheet: Sheet, layout: Layout, atlas: Atlas) -> Text? {
+  @row_count += 1
+  if problem_in(sheet, layout) is some(problem) {
+    @untested += 1
+    return problem
+  }
+
+  (latitude, longitude) = (sheet.cell(layout.latitude), sheet.cell(layout.longitude))
+  if latitude.is_empty() {
+    @unlocated += 1
+    return none
+  }
+
+  name = sheet.cell(layout.region)
+  region = atlas.find(name) else {
+    @unknown.get_or_insert(unicode.name_key(name), []).push((name, sheet.line()))
+    return none
+  }
+
+  (first, second) = (notation.parse(latitude), notation.parse(longitude)) catch _ {
+    panic("neither cell has a flaw")
+  }
+
+  position = Position { latitude: first.readings, longitude: second.readings }
+  fits = all_slips().filter(n => position.lands(n, atlas.regions[region].boxes))
+  @records.push(Record { batch: sheet.cell(layout.batch), region, fits })
+
+  var text = "{printable(latitude)}, {printable(longitude)}"
+  if fits.has(as_written) {
+    if first.axis != :longitude and second.axis != :latitude { return none }
+    return "{text} has a letter in the wrong column.\n"
+      + "  Could you check that the latitude has N or S, and the longitude E or W?\n"
+  }
+
+  is_possible =
+    position.corrected(as_written) is some(point) and globe.Latitude.of(point.latitude) is not none
+  text.add(if is_possible { " is outside " } else { " is not a possible position in " })
+  text.add("{printable(atlas.regions[region].name)}.\n")
+  listed = fits.filter(n => not position.has_idle_slip(n)).sorted_by(n => n.count_ones())
+  if listed.is_empty() {
+    @unexplained += 1
+    text.add("  No common slip explains it. Could you check the coordinates and the region?\n")
+  } else {
+    @explained += 1
+  }
+
+  for at, n in listed {
+    text.add(
+      "  {if at == 0 { "Should it be" } else { "Or" }} {suggestion_text(n, first, second)}?\n"
+    )
+  }
+
+  text
+}
+
+// Returns each combination that the records share, with the words for it.
+fn shared_by(records: [Record]) -> List<(Slips, Text)> {
+  inside = records.filter(record => record.fits.has(as_written))
+  outside = records.filter(record => not record.fits.has(as_written))
+  explained = all_slips().map(n => outside.count(record => record.fits.has(n)))
+  shared = all_slips().filter(
+    n => 2 * explained[n] > outside.size
+      and all_slips()
+        .all(part => part == n or part & n != part or explained[n] >= explained[part] + 2)
+  )
+
+  shared.sorted_by(n => -explained[n]).map(n => {
+    var text = "{slips_text(n, none)}.\n  This would explain {explained[n].with_commas()}"
+    text.add(" of the {outside.size.with_commas()} records outside")
+    if inside.size > 0 {
+      text.add(", with {inside.size.with_commas()} more inside as written")
+    }
+
+    text.add(".\n")
+    if inside.size > 0 and inside.all(record => record.fits.has(n)) {
+      text.add("  It wouldn't show in those inside, so please check how they were all typed.\n")
+    }
+
+    (n, text)
+  })
+}
+
+fn patterns_text(records: [Record], atlas: Atlas) -> Text {
+  var out = ""
+  batches = records.group_by(record => unicode.name_key(record.batch))
+  for _, batch in batches {
+    title = if not batch[0].batch.is_empty() {
+      "Batch {printable(batch[0].batch)}"
+    } else if batches.size == 1 {
+      "The table"
+    } else {
+      "Rows with no batch"
+    }
+
+    whole = shared_by(batch)
+    for (_, text) in whole { out.add("\n{title}: {text}") }
+    for region, share in batch.group_by(record => record.region) {
+      for (n, text) in shared_by(share) {
+        if whole.any(known => known.0 == n) { continue }
+        out.add("\n{title}, in {printable(atlas.regions[region].name)}: {text}")
+      }
+    }
+  }
+
+  out
+}
+
+fn count_line(count: Int, label: Str) -> Text {
+  if count > 0 { "  {count.with_commas()} {label}\n" } else { "" }
+}
+
+// Returns the report, and whether there's anything to follow up.
+pub fn report(name: Str, bytes: [u8], atlas: Atlas) -> (Text, Bool) {
+  source = sheets.Source.new(bytes)
+  var sheet = source.open(), paper = Paper {}
+  layout = Layout {
+    name: sheet.find_column(["specimen", "id", "voucher", "catalognumber"]),
+    batch: sheet.find_column(["batch"]),
+    region: sheet.column(["region", "country"]),
+    latitude: sheet.column(["latitude", "lat", "decimallatitude"]),
+    longitude: sheet.column(["longitude", "lon", "long", "lng", "decimallongitude"]),
+  }
+
+  while sheet.next() {
+    query = paper.add_row(sheet, layout, atlas) else continue
+    specimen = sheet.cell(layout.name)
+    paper.queries.add("\nLine {sheet.line()}")
+    if not specimen.is_empty() { paper.queries.add(", {printable(specimen)}") }
+    paper.queries.add(": {query}")
+  }
+
+  inside = paper.records.count(record => record.fits.has(as_written))
+  var out = "{printable(name)}: {paper.row_count.with_noun("record")}\n"
+  out.add(count_line(inside, "inside the stated region"))
+  out.add(count_line(paper.explained, "outside, where a slip would explain it"))
+  out.add(count_line(paper.unexplained, "outside, where no slip would"))
+  out.add(count_line(paper.untested, "unreadable or incomplete"))
+  out.add(count_line(paper.unlocated, "without coordinates"))
+  for _, rows in paper.unknown {
+    (region, line) = rows[0]
+    label = "not checked, as there's no box for \"{printable(region)}\" (first on line {line})"
+    out.add(count_line(rows.size, label))
+  }
+
+  patterns = patterns_text(paper.records, atlas)
+  if not patterns.is_empty() { out.add("\nSlips shared by a batch\n{patterns}") }
+  if not paper.queries.is_empty() { out.add("\nQueries for the author\n{paper.queries}") }
+  (out, not paper.queries.is_empty() or not paper.unknown.is_empty())
+}
