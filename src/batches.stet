@@ -1,6 +1,7 @@
 // Finds the slips that a batch of records has in common.
-import ./lanes { Landings, includes }
-import ./slips { Slips, as_written, combinations }
+import cpu/simd512
+import ./lanes { Combinations, Landings, includes }
+import ./slips { Slips, combinations }
 
 // One record fitting a slip is no pattern.
 const min_records = 2
@@ -15,29 +16,41 @@ pub data SharedSlip {
   could_hide_inside: Bool,
 }
 
-// The records that are outside as written, and inside under these slips.
-spec fn explained_by(batch: [Landings], combination: Slips) -> Int {
-  batch.count(landings => includes(landings, combination) and not includes(landings, as_written))
+// All that has to be kept of the records that are inside as written.
+pub data Inside {
+  count: Size = 0,
+  common: Combinations = 0xffff_ffff,  // Every one of them is inside under these too.
+}
+
+pub fn Inside.add(edit self, more: Inside) {
+  @count += more.count
+  @common &= more.common
+}
+
+spec fn explained_by(outside: [Landings], combination: Slips) -> Int {
+  outside.count(landings => includes(landings, combination))
 }
 
 // Whether the counts are the batch's, and the slip explains most of the records that are outside.
-spec fn is_shared(shared: SharedSlip, batch: [Landings]) -> Bool {
-  shared.explained == explained_by(batch, shared.slips)
-    and shared.outside == batch.count(landings => not includes(landings, as_written))
-    and shared.inside == batch.size - shared.outside
+spec fn is_shared(shared: SharedSlip, outside: [Landings], inside: Inside) -> Bool {
+  shared.explained == explained_by(outside, shared.slips)
+    and shared.outside == outside.size
+    and shared.inside == inside.count
     and shared.explained >= 2
     and 2 * shared.explained > shared.outside
 }
 
-simd fn count_explained(batch: [Landings], combination: Slips) -> Int {
-  claim result == explained_by(batch, combination)
+// Each combination is counted in a lane of its own.
+simd fn count_explained(outside: [Landings]) -> [Int; combinations] {
+  tested claim every n: Slips { result[n] == explained_by(outside, n) }
 
-  var count = 0
-  for landings in batch {
-    count += Int(includes(landings, combination) & (not includes(landings, as_written)))
+  simd512.enable()
+  var counts = [0; combinations]
+  for landings in outside {
+    for n in 0..combinations { counts[n] += (Int(landings) >> n) & 1 }
   }
 
-  count
+  counts
 }
 
 // Whether the combination does clearly better than each part of it. Otherwise a batch that lost its
@@ -52,29 +65,22 @@ fn beats_its_parts(combination: Slips, explained: [Int; combinations]) -> Bool {
 }
 
 // Returns the slips that explain most of the records that are outside, the best first.
-pub fn shared_slips(batch: [Landings]) -> List<SharedSlip> {
-  claim every shared in result { is_shared(shared, batch) }
+pub fn shared_slips(outside: [Landings], inside: Inside) -> List<SharedSlip> {
+  tested claim every shared in result { is_shared(shared, outside, inside) }
 
   var found = List<SharedSlip>()
-  outside = batch.count(landings => not includes(landings, as_written))
-  if outside < min_records { return found }
+  if outside.size < min_records { return found }
 
-  inside = batch.size - outside
-  var explained = [0; combinations]
-  for n in 0..combinations { explained[n] = count_explained(batch, u8(n)) }
+  explained = count_explained(outside)
   for n in 1..combinations {
     combination = u8(n)
-    if 2 * explained[n] <= outside or not beats_its_parts(combination, explained) { continue }
-    could_hide_inside = inside > 0
-      and batch.all(
-        landings => includes(landings, combination) or not includes(landings, as_written)
-      )
+    if 2 * explained[n] <= outside.size or not beats_its_parts(combination, explained) { continue }
     found.push(SharedSlip {
       slips: combination,
       explained: explained[n],
-      outside,
-      inside,
-      could_hide_inside,
+      outside: outside.size,
+      inside: inside.count,
+      could_hide_inside: inside.count > 0 and includes(inside.common, combination),
     })
   }
 

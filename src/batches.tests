@@ -1,6 +1,19 @@
+fn shared_in(batch: [Landings]) -> List<SharedSlip> {
+  var outside = List<Landings>(), inside = Inside {}
+  for landings in batch {
+    if includes(landings, 0) {
+      inside.add(Inside { count: 1, common: landings })
+    } else {
+      outside.push(landings)
+    }
+  }
+
+  shared_slips(outside, inside)
+}
+
 // Each record is given as the combinations that it lands under, where 0 means as written.
 fn shared_by(records: [List<Int>]) -> List<SharedSlip> {
-  shared_slips(records.map(record => u32(record.sum(n => 1 << n))))
+  shared_in(records.map(record => u32(record.sum(n => 1 << n))))
 }
 
 fn names(records: [List<Int>]) -> List<Slips> { shared_by(records).map(shared => shared.slips) }
@@ -38,6 +51,6 @@ type Single = Int where 0 <= it < 5
 test "a single slip that explains every record is always found" (noise: List<u32>, slip: Single) {
   combination = u8(1) << slip
   batch = (noise + [0, 0]).map(landings => (landings & ~1) | (u32(1) << combination))
-  expect shared_slips(batch)
+  expect shared_in(batch)
     .any(shared => shared.slips == combination and shared.explained == batch.size)
 }

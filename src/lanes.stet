@@ -4,19 +4,21 @@
 // read either way, with either sign. So 16 range tests settle all 32 combinations. Each test that
 // passes contributes a constant mask of the combinations that use its candidate, and the two axes'
 // masks are then intersected.
+import cpu/simd512
 import ./globe { Angle, Bounds, half_turn }
 import ./slips { Position, Readings, Slip, Slips }
 
-// Bit n is set if the record lands inside its region under the combination of slips n.
-pub type Landings = u32
+// A set of combinations of slips, in which bit n stands for the combination n.
+pub type Combinations = u32
 
-pub fn includes(landings: Landings, combination: Slips) -> Bool {
-  ((landings >> combination) & 1) == 1
-}
+// The combinations under which a record lands inside its region.
+pub type Landings = Combinations
+
+pub fn includes(set: Combinations, combination: Slips) -> Bool { ((set >> combination) & 1) == 1 }
 
 // Stands for an impossible reading. No box holds it, with either sign.
-const nowhere = half_turn + 1
-type Lane = i32 where -half_turn <= it <= nowhere
+pub const nowhere = half_turn + 1
+pub type Lane = i32 where -half_turn <= it <= nowhere
 
 fn to_lane(angle: Angle?) -> Lane { angle else nowhere }
 
@@ -31,36 +33,21 @@ fn position_of(first: Lane, first_misread: Lane, second: Lane, second_misread: L
   }
 }
 
+// The number of records that are tested together, which fill one vector of AVX-512 or two of AVX2.
+pub const width = 16
+
 // Positions that are stored by column, so that one load fills a vector.
-pub type Columns {
-  latitudes: List<Lane> = [],
-  misread_latitudes: List<Lane> = [],
-  longitudes: List<Lane> = [],
-  misread_longitudes: List<Lane> = [],
+pub data Columns {
+  latitudes: [Lane; width],
+  misread_latitudes: [Lane; width],
+  longitudes: [Lane; width],
+  misread_longitudes: [Lane; width],
 }
-  where misread_latitudes.size == latitudes.size,
-    longitudes.size == latitudes.size,
-    misread_longitudes.size == latitudes.size
-
-pub fn Columns.new() -> Columns { Columns {} }
-
-pub fn Columns.size(self) -> Size { @latitudes.size }
 
 pub fn Columns.get(self, at: Size) -> Position {
-  require at < @size()
+  require at < width
 
   position_of(@latitudes[at], @misread_latitudes[at], @longitudes[at], @misread_longitudes[at])
-}
-
-pub fn Columns.push(edit self, position: Position) {
-  claim @size() == old @size() + 1
-  claim @get(old @size()) == position
-  claim every at in 0..old @size() { @get(at) == (old self).get(at) }
-
-  @latitudes.push(to_lane(position.latitude.written))
-  @misread_latitudes.push(to_lane(position.latitude.misread))
-  @longitudes.push(to_lane(position.longitude.written))
-  @misread_longitudes.push(to_lane(position.longitude.misread))
 }
 
 spec fn lands_in(position: Position, combination: Slips, box: Bounds) -> Bool {
@@ -153,33 +140,74 @@ inline fn lane_landings(
   latitude_fits & longitude_fits
 }
 
-simd fn Columns.add_box(self, box: Bounds, edit found: [Landings]) {
-  require found.size == @size()
-  claim every at in 0..found.size {
-    every n: Slips {
-      includes(found[at], n) == (includes((old found)[at], n) or lands_in(@get(at), n, box))
-    }
-  }
-
-  for at in 0..found.size {
-    found[at] |= lane_landings(
-      @latitudes[at],
-      @misread_latitudes[at],
-      @longitudes[at],
-      @misread_longitudes[at],
-      box,
-    )
-  }
-}
-
-pub fn Columns.landings(self, region: [Bounds]) -> List<Landings> {
+pub inline fn Columns.landings(self, region: [Bounds]) -> [Landings; width] {
   // The vector code agrees with the plain version, for every record and combination.
-  claim result.size == @size()
-  claim every at in 0..@size() {
+  tested claim every at in 0..width {
     every n: Slips { includes(result[at], n) == @get(at).lands(n, region) }
   }
 
-  var found = List.filled(@size(), u32(0))
-  for box in region { @add_box(box, edit found) }
+  var found = [u32(0); width]
+  for box in region {
+    for at in 0..width {
+      found[at] |= lane_landings(
+        @latitudes[at],
+        @misread_latitudes[at],
+        @longitudes[at],
+        @misread_longitudes[at],
+        box,
+      )
+    }
+  }
+
   found
+}
+
+// Tests a record that has no others to share a vector with.
+pub simd fn landings_of(position: Position, region: [Bounds]) -> Landings {
+  tested claim every n: Slips { includes(result, n) == position.lands(n, region) }
+
+  simd512.enable()
+  columns = Columns {
+    latitudes: [to_lane(position.latitude.written); width],
+    misread_latitudes: [to_lane(position.latitude.misread); width],
+    longitudes: [to_lane(position.longitude.written); width],
+    misread_longitudes: [to_lane(position.longitude.misread); width],
+  }
+
+  columns.landings(region)[0]
+}
+
+inline fn mask_if(condition: Bool, mask: Combinations) -> Combinations {
+  if condition { mask } else { 0 }
+}
+
+// Returns the combinations under which one of an axis's slips makes no difference to this cell.
+inline fn idle_on_axis(cell: Readings, sign: u32, minutes: u32) -> Combinations {
+  (written, misread) = (to_lane(cell.written), to_lane(cell.misread))
+  mask_if(written == 0, sign & ~minutes)
+    | mask_if(misread == 0, sign & minutes)
+    | mask_if(written == misread, minutes)
+}
+
+// Returns the combinations that have an idle slip, among those that give a point.
+pub fn idle_combinations(position: Position) -> Combinations {
+  tested claim every n: Slips {
+    if position.corrected(n) is not none { includes(result, n) == position.has_idle_slip(n) }
+  }
+
+  Position { latitude: first, longitude: second } = position
+  in_latitude = by_swap(
+    idle_on_axis(first, latitude_sign, latitude_minutes),
+    idle_on_axis(second, latitude_sign, latitude_minutes),
+  )
+  in_longitude = by_swap(
+    idle_on_axis(second, longitude_sign, longitude_minutes),
+    idle_on_axis(first, longitude_sign, longitude_minutes),
+  )
+
+  // A swap is idle if the two cells agree in each reading that's used.
+  in_swap = swapped
+    & ~mask_if(first.written != second.written, ~latitude_minutes | ~longitude_minutes)
+    & ~mask_if(first.misread != second.misread, latitude_minutes | longitude_minutes)
+  in_latitude | in_longitude | in_swap
 }

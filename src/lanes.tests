@@ -11,14 +11,35 @@ fn SmallPosition.position(self) -> Position {
   }
 }
 
+// Fills the lanes with these positions, over and over.
+fn columns_of(positions: [Position]) -> Columns {
+  lanes = [to_lane(none); width]
+  var columns = Columns {
+    latitudes: lanes,
+    misread_latitudes: lanes,
+    longitudes: lanes,
+    misread_longitudes: lanes,
+  }
+
+  for at in 0..width {
+    Position { latitude, longitude } = positions[at % positions.size]
+    columns.latitudes[at] = to_lane(latitude.written)
+    columns.misread_latitudes[at] = to_lane(latitude.misread)
+    columns.longitudes[at] = to_lane(longitude.written)
+    columns.misread_longitudes[at] = to_lane(longitude.misread)
+  }
+
+  columns
+}
+
 fn expect_plain_answers(positions: [Position], region: [Bounds]) {
-  var columns = Columns.new()
-  for position in positions { columns.push(position) }
-  found = columns.landings(region)
-  expect found.size == positions.size
-  for at, position in positions {
-    for n in 0..slips.combinations {
-      expect includes(found[at], u8(n)) == position.lands(u8(n), region)
+  for chunk in positions.chunks(width) {
+    found = columns_of(chunk).landings(region)
+    for at, position in chunk {
+      expect landings_of(position, region) == found[at]
+      for n in 0..slips.combinations {
+        expect includes(found[at], u8(n)) == position.lands(u8(n), region)
+      }
     }
   }
 }
@@ -47,16 +68,10 @@ test "an impossible reading isn't even inside the whole globe" {
     east: half_turn,
   }
 
-  var columns = Columns.new()
-  columns.push(Position {
-    latitude: Readings { written: 0, misread: 0 },
-    longitude: Readings { written: none, misread: none },
-  })
-
-  columns.push(Position {
-    latitude: Readings { written: 0, misread: 0 },
-    longitude: Readings { written: 1, misread: 1 },
-  })
-
-  expect columns.landings([globe_box]) == [0, 0xffff_ffff]
+  latitude = Readings { written: 0, misread: 0 }
+  columns = columns_of([
+    Position { latitude, longitude: Readings { written: none, misread: none } },
+    Position { latitude, longitude: Readings { written: 1, misread: 1 } },
+  ])
+  expect columns.landings([globe_box])[..2] == [0, 0xffff_ffff]
 }

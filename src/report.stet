@@ -1,12 +1,12 @@
 // Puts a table's review into words.
 import printf
 import ./globe
+import ./lanes { Combinations }
 import ./notation { Axis, Coordinate, Notation }
 import ./regions { Atlas }
 import ./review { Pattern, Query, Review }
-import ./slips { Slip, Slips, has }
+import ./slips { Position, Slip, Slips, has }
 import ./specimens { Cells, Problem, Table }
-import ./verdicts { Suggestion }
 
 // Cells come from strangers, so they mustn't break a line or control the terminal.
 fn printable(cell: Str) -> Text { printf.replace_control_chars(cell) }
@@ -94,8 +94,9 @@ fn notation_for(cell: Coordinate, is_misread: Bool) -> Notation {
   if is_misread { cell.misread_in } else { cell.written_in }
 }
 
-fn add_suggestion(edit out: Text, suggestion: Suggestion, first: Coordinate, second: Coordinate) {
-  Suggestion { slips: combination, point } = suggestion
+fn add_suggestion(edit out: Text, combination: Slips, first: Coordinate, second: Coordinate) {
+  point = Position { latitude: first.readings, longitude: second.readings }.corrected(combination)
+    else panic("only a possible reading lands")
   (latitude, longitude) = if has(combination, :swapped) { (second, first) } else { (first, second) }
   notation.add_angle(
     edit out,
@@ -125,24 +126,24 @@ fn is_possible(latitude: Coordinate, longitude: Coordinate) -> Bool {
     and longitude.readings.written is not none
 }
 
-fn add_outside(edit out: Text, cells: Cells, region: Str, suggestions: [Suggestion]) {
+fn add_outside(edit out: Text, cells: Cells, region: Str, suggested: Combinations) {
   (first, second) = (parse_again(cells.latitude), parse_again(cells.longitude))
   out.add("{printable(cells.latitude)}, {printable(cells.longitude)}")
   out.add(
     if is_possible(first, second) { " is outside " } else { " is not a possible position in " }
   )
   out.add("{printable(region)}.\n")
-  if suggestions.is_empty() {
+  if suggested == 0 {
     out.add("  No common slip explains it. Could you check the coordinates and the region?\n")
   }
 
   // The simplest explanations come first.
   var opening = "  Should it be "[..]
   for slip_count in 1..=Slip.all.size {
-    for suggestion in suggestions {
-      if suggestion.slips.count_ones() != slip_count { continue }
+    for n in 0..slips.combinations {
+      if n.count_ones() != slip_count or not lanes.includes(suggested, u8(n)) { continue }
       out.add(opening)
-      add_suggestion(edit out, suggestion, first, second)
+      add_suggestion(edit out, u8(n), first, second)
       opening = "  Or "
     }
   }
@@ -179,8 +180,8 @@ fn add_query(edit out: Text, query: Query, paper: Table, atlas: Atlas) {
   out.add(": ")
   match query.reason {
     :untested(problem) => add_problem(edit out, cells, problem)
-    :outside(region, suggestions) =>
-      add_outside(edit out, cells, atlas.regions[region].name, suggestions)
+    :outside(region, suggested) =>
+      add_outside(edit out, cells, atlas.regions[region].name, suggested)
     :wrong_letter => {
       out.add(
         "{printable(cells.latitude)}, {printable(cells.longitude)} has a letter in the wrong column.\n"

@@ -1,6 +1,5 @@
 // Reads a table of specimens, and sorts its records into groups that have the same boxes.
 import unicode
-import ./lanes { Columns }
 import ./notation { Coordinate, Flaw }
 import ./regions { Atlas }
 import ./sheets { Sheet }
@@ -22,7 +21,7 @@ pub type Record {
 pub data Cells { name: Str, latitude: Str, longitude: Str }
 
 // The records of one batch and one region. `positions` has one item for each of `records`.
-pub data Group { batch: Size, region: Size, records: List<Record>, positions: Columns }
+pub data Group { batch: Size, region: Size, records: List<Record>, positions: List<Position> }
 
 // Why a record can't be tested, when it's the author who can mend that.
 pub type Problem =
@@ -100,7 +99,7 @@ fn Index.batch(edit self, name: Str, edit batches: List<Text>) -> Size {
 fn Index.group(edit self, batch: Size, region: Size, edit groups: List<Group>) -> Size {
   group = @groups.get_or_insert((batch, region), groups.size)
   if group == groups.size {
-    groups.push(Group { batch, region, records: [], positions: Columns.new() })
+    groups.push(Group { batch, region, records: [], positions: [] })
   }
 
   group

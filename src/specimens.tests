@@ -9,8 +9,8 @@ test "records are grouped by batch and region, however those are spelled" {
   expect found.batches == ["Li", ""]
   expect found.groups.map(group => (group.batch, group.region, group.records.map(r => r.line)))
     == [(0, 0, [2, 4]), (0, 1, [3]), (1, 0, [5])]
-  expect found.groups[0].positions.get(1).latitude.written == 5 * degree
-  expect found.groups[0].positions.get(1).longitude.written == 6 * degree
+  expect found.groups[0].positions[1].latitude.written == 5 * degree
+  expect found.groups[0].positions[1].longitude.written == 6 * degree
 }
 
 test "a record keeps its cells as they were typed" {

@@ -5,21 +5,20 @@ type Small = i32 where -3 <= it <= 3
 data SmallBox { south: Small, north: Small, west: Small, east: Small }
 type Cells = [Small?; 4]  // The latitude as written and misread, and then the longitude.
 
-fn judge_cells(records: [Cells], boxes: [SmallBox]) -> List<Verdict> {
-  var columns = Columns.new()
-  for cells in records {
-    columns.push(Position {
-      latitude: Readings { written: cells[0], misread: cells[1] },
-      longitude: Readings { written: cells[2], misread: cells[3] },
-    })
+fn position_of(cells: Cells) -> Position {
+  Position {
+    latitude: Readings { written: cells[0], misread: cells[1] },
+    longitude: Readings { written: cells[2], misread: cells[3] },
   }
+}
 
-  judge(columns, boxes.map(b => Bounds {
-    south: b.south,
-    north: b.north,
-    west: b.west,
-    east: b.east,
-  }))
+fn judge_cells(cells: Cells, boxes: [SmallBox]) -> Verdict {
+  region = boxes.map(b => Bounds { south: b.south, north: b.north, west: b.west, east: b.east })
+  judge(position_of(cells), region)
+}
+
+fn Verdict.listed(self) -> List<Slips> {
+  List.filled_by(slips.combinations, n => Slips(n)).filter(n => includes(@suggested, n))
 }
 
 // The model shares nothing with the code. It lists every point inside the region that the cells
@@ -37,24 +36,25 @@ fn model_fits(cells: Cells, boxes: [SmallBox]) -> List<(Int, Int, Int)> {
 }
 
 test "verdicts match a plain model" (records: List<Cells>, boxes: List<SmallBox>) {
-  verdicts = judge_cells(records, boxes)
-  expect verdicts.size == records.size
-  for at, cells in records {
+  for cells in records {
+    verdict = judge_cells(cells, boxes)
     fits = model_fits(cells, boxes)
-    is_inside = fits.any(fit => fit.0 == 0)
+    fits_as_written = fits.any(fit => fit.0 == 0)
     needed = fits.filter(
       ((n, y, x)) => [1, 2, 4, 8, 16].all(bit => n / bit % 2 == 0 or not fits.has((n - bit, y, x)))
     )
-    listed = verdicts[at].suggestions.map(
-      s => (Int(s.slips), Int(s.point.latitude), Int(s.point.longitude))
-    )
-    expect verdicts[at].is_inside() == is_inside
-    expect listed == if is_inside { [] } else { needed }
+    listed = verdict.listed().map(n => {
+      point = position_of(cells).corrected(n) else panic("a suggestion has a point")
+      (Int(n), Int(point.latitude), Int(point.longitude))
+    })
+
+    expect is_inside(verdict.landings) == fits_as_written
+    expect listed == if fits_as_written { [] } else { needed }
   }
 }
 
 fn suggested(latitude: Small, longitude: Small, box: SmallBox) -> List<Slips> {
-  judge_cells([[latitude, none, longitude, none]], [box])[0].suggestions.map(s => s.slips)
+  judge_cells([latitude, none, longitude, none], [box]).listed()
 }
 
 test "a record that's inside gets nothing, even if every slip would fit" {
