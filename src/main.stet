@@ -9,7 +9,7 @@ import ./regions { Atlas }
 import ./report
 import ./review
 import ./sheets { Unusable }
-import ./specimens { Table }
+import ./specimens { Findings }
 
 // Finds specimens whose coordinates are outside their stated region, tests whether a typing slip
 // would explain them, and writes queries for the author.
@@ -47,7 +47,7 @@ fn run(options: Options) -> Bool {
   atlas = read_atlas(options.regions)
 
   // Everything is read first, so that a bad file doesn't leave half a report.
-  var papers = List<(Text, Table)>()
+  var papers = List<(Text, Findings)>()
   for file in options.tables {
     name = if file.path() is none { "standard input" } else { file.text() }
     papers.push((name, read_input(name, file.path(), bytes => specimens.read_table(bytes, atlas))))
@@ -55,10 +55,10 @@ fn run(options: Options) -> Bool {
 
   var needs_attention = false
   io.with_stdout(emit => {
-    for at, (name, paper) in papers {
+    for at, (name, found) in papers {
       if at > 0 { emit("\n") }
-      found = review.review(paper, atlas)
-      if found.needs_attention(paper) { needs_attention = true }
+      paper = review.review(found)
+      if paper.needs_attention() { needs_attention = true }
       report.write(name, paper, found, atlas, emit)
     }
   }) catch e {

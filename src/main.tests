@@ -116,7 +116,7 @@ test "a slip that a whole table shares is pointed out once" with scenarios {
 test "batches are kept apart" with scenarios {
   with_tool(() => {
     expect patterns_in([
-      "Peru,9,-70,Li", "Peru,-9,70,", "Peru,8,-71,Li", "Peru,-8,71,", "Peru,7,-72,Wu",
+      "Peru,9,-70,Li", "Peru,-9,70,", "Peru,8,-71,LI", "Peru,-8,71,", "Peru,7,-72,Wu",
     ]) == """
       Batch Li: wrong sign in the latitude.
         This would explain 2 of the 2 records outside.

@@ -184,8 +184,8 @@ fn to_angle(size: Int?, is_negative: Bool) -> Angle? {
   if is_negative { -angle } else { angle }
 }
 
-pub fn parse(cell: Str) -> Coordinate {
-  var cursor = Cursor { rest: cell.bytes }
+pub fn parse(cell: [u8]) -> Coordinate {
+  var cursor = Cursor { rest: cell }
   cursor.skip_spaces()
   if cursor.rest.is_empty() { fail Flaw.blank }
 

@@ -1,37 +1,41 @@
 // Puts a table's review into words.
 import printf
 import ./globe
-import ./lanes { Combinations }
 import ./notation { Axis, Coordinate, Notation }
-import ./regions { Atlas }
-import ./review { Pattern, Query, Review }
+import ./queries { Cells, Query }
+import ./regions { Atlas, Region }
+import ./review { Pattern, Review }
 import ./slips { Position, Slip, Slips, has }
-import ./specimens { Cells, Problem, Table }
+import ./specimens { Findings }
+import ./verdicts
+import ./lanes
 
 // Cells come from strangers, so they mustn't break a line or control the terminal.
-fn printable(cell: Str) -> Text { printf.replace_control_chars(cell) }
+fn printable(cell: [u8]) -> Text {
+  printf.replace_control_chars(cell.utf8() else panic("the table was checked"))
+}
 
 fn add_count(edit out: Text, count: Int, label: Str) {
   if count > 0 { out.add("  {count.with_commas()} {label}\n") }
 }
 
-fn add_summary(edit out: Text, name: Str, paper: Table, found: Review) {
-  out.add("{printable(name)}: {paper.row_count.with_noun("record")}\n")
-  add_count(edit out, found.inside_count, "inside the stated region")
-  add_count(edit out, found.explained_count, "outside, where a slip would explain it")
-  add_count(edit out, found.unexplained_count, "outside, where no slip would")
-  add_count(edit out, paper.problems.size, "unreadable or incomplete")
-  add_count(edit out, paper.unlocated_lines.size, "without coordinates")
-  for _, region in paper.unknown_regions {
+fn add_summary(edit out: Text, name: Str, paper: Review) {
+  out.add("{printable(name)}: {paper.counts.rows.with_noun("record")}\n")
+  add_count(edit out, paper.counts.inside, "inside the stated region")
+  add_count(edit out, paper.counts.explained, "outside, where a slip would explain it")
+  add_count(edit out, paper.counts.unexplained, "outside, where no slip would")
+  add_count(edit out, paper.counts.untested, "unreadable or incomplete")
+  add_count(edit out, paper.counts.unlocated, "without coordinates")
+  for region in paper.unknown_regions {
     add_count(
       edit out,
-      region.lines.size,
-      "not checked, as there's no box for \"{printable(region.name)}\" (first on line {region.lines[0]})",
+      region.count,
+      "not checked, as there's no box for \"{printable(region.name)}\" (first on line {region.first_line})",
     )
   }
 }
 
-fn parse_again(cell: Str) -> Coordinate {
+fn parse_again(cell: [u8]) -> Coordinate {
   notation.parse(cell) catch _ { panic("a record that was tested has readable cells") }
 }
 
@@ -66,8 +70,7 @@ fn add_slips(edit out: Text, combination: Slips, are_decimal: (Bool, Bool)?) {
   }
 }
 
-fn add_pattern(edit out: Text, pattern: Pattern, paper: Table, atlas: Atlas) {
-  batch = paper.batches[pattern.batch]
+fn add_pattern(edit out: Text, batch: Str, pattern: Pattern, paper: Review, atlas: Atlas) {
   if not batch.is_empty() {
     out.add("\nBatch {printable(batch)}")
   } else {
@@ -126,13 +129,15 @@ fn is_possible(latitude: Coordinate, longitude: Coordinate) -> Bool {
     and longitude.readings.written is not none
 }
 
-fn add_outside(edit out: Text, cells: Cells, region: Str, suggested: Combinations) {
+fn add_outside(edit out: Text, cells: Cells, region: Region) {
   (first, second) = (parse_again(cells.latitude), parse_again(cells.longitude))
+  position = Position { latitude: first.readings, longitude: second.readings }
+  suggested = verdicts.judge(position, region.boxes).suggested
   out.add("{printable(cells.latitude)}, {printable(cells.longitude)}")
   out.add(
     if is_possible(first, second) { " is outside " } else { " is not a possible position in " }
   )
-  out.add("{printable(region)}.\n")
+  out.add("{printable(region.name)}.\n")
   if suggested == 0 {
     out.add("  No common slip explains it. Could you check the coordinates and the region?\n")
   }
@@ -149,39 +154,32 @@ fn add_outside(edit out: Text, cells: Cells, region: Str, suggested: Combination
   }
 }
 
-fn add_flaw(edit out: Text, axis: Axis, cell: Str, flaw: notation.Flaw?) {
-  if flaw is some(found) {
-    out.add("the {axis.name} ")
-    if found is not :blank { out.add("\"{printable(cell)}\" ") }
-    out.add(found.message)
+fn flaw_text(axis: Axis, cell: [u8]) -> Text? {
+  _ = notation.parse(cell) catch notation.Flaw(flaw) {
+    quoted = if flaw is :blank { "" } else { "\"{printable(cell)}\" " }
+    return "the {axis.name} {quoted}{flaw.message}"
   }
+
+  none
 }
 
-fn add_problem(edit out: Text, cells: Cells, problem: Problem) {
-  match problem {
+fn add_query(edit out: Text, query: Query, atlas: Atlas) {
+  cells = query.cells
+  out.add("\nLine {query.line}")
+  if not cells.name.is_empty() { out.add(", {printable(cells.name)}") }
+  out.add(": ")
+  match query.reason {
+    :outside(region) => add_outside(edit out, cells, atlas.regions[region])
     :extra_cells => out.add(
       "the row has more cells than there are headings.\n  Is there a stray separator in it?\n"
     )
     :too_few_cells => out.add("the row ends before its coordinates.\n  Is part of it missing?\n")
     :no_region => out.add("no region is given.\n  Where was it collected?\n")
-    :bad_cells(latitude, longitude) => {
-      add_flaw(edit out, :latitude, cells.latitude, latitude)
-      if latitude is not none and longitude is not none { out.add(", and ") }
-      add_flaw(edit out, :longitude, cells.longitude, longitude)
+    :bad_cells => {
+      flaws = [flaw_text(:latitude, cells.latitude), flaw_text(:longitude, cells.longitude)]
+      out.add(flaws.filter_map(flaw => flaw).join(", and "))
       out.add(".\n  Could you give the coordinates again?\n")
     }
-  }
-}
-
-fn add_query(edit out: Text, query: Query, paper: Table, atlas: Atlas) {
-  cells = paper.cells_of(query.record)
-  out.add("\nLine {query.record.line}")
-  if not cells.name.is_empty() { out.add(", {printable(cells.name)}") }
-  out.add(": ")
-  match query.reason {
-    :untested(problem) => add_problem(edit out, cells, problem)
-    :outside(region, suggested) =>
-      add_outside(edit out, cells, atlas.regions[region].name, suggested)
     :wrong_letter => {
       out.add(
         "{printable(cells.latitude)}, {printable(cells.longitude)} has a letter in the wrong column.\n"
@@ -192,16 +190,22 @@ fn add_query(edit out: Text, query: Query, paper: Table, atlas: Atlas) {
 }
 
 // Passes the report to `emit` in pieces, since it can be many times the size of the table.
-pub fn write<E>(name: Str, paper: Table, found: Review, atlas: Atlas, emit: fn([u8]) fails E) {
+pub fn write<E>(name: Str, paper: Review, found: Findings, atlas: Atlas, emit: fn([u8]) fails E) {
   var out = ""
-  add_summary(edit out, name, paper, found)
-  if not found.patterns.is_empty() { out.add("\nSlips shared by a batch\n") }
-  for pattern in found.patterns { add_pattern(edit out, pattern, paper, atlas) }
-  if not found.queries.is_empty() { out.add("\nQueries for the author\n") }
+  add_summary(edit out, name, paper)
+  if paper.batches.any(batch => not batch.patterns.is_empty()) {
+    out.add("\nSlips shared by a batch\n")
+  }
+
+  for batch in paper.batches {
+    for pattern in batch.patterns { add_pattern(edit out, batch.name, pattern, paper, atlas) }
+  }
+
+  if paper.has_queries { out.add("\nQueries for the author\n") }
   emit(out)
-  for query in found.queries {
+  for page in found.queries.pages {
     out.clear()
-    add_query(edit out, query, paper, atlas)
+    page.each_query(query => add_query(edit out, query, atlas))
     emit(out)
   }
 }

@@ -1,66 +1,43 @@
-// Reads a table of specimens, and sorts its records into groups that have the same boxes.
+// Tests a table's rows, and keeps only what the report needs: counts, queries, and how each group
+// of records fared.
 import unicode
-import ./notation { Coordinate, Flaw }
+import ./batches { Inside }
+import ./lanes { Landings }
+import ./queries { Cells, Queries, Query, Reason }
 import ./regions { Atlas }
 import ./sheets { Sheet }
 import ./slips { Position }
+import ./verdicts
+import ./notation
 
-// A row of the table. Its cells are kept end to end in `Table.cells`, so that a record costs no
-// allocation of its own.
-pub type Record {
-  pub readonly line: Size,
-  start: Size,
-  name_end: Size,
-  latitude_end: Size,
-  end: Size,
-  // The latitude is marked E or W, or the longitude N or S.
-  pub readonly has_wrong_letter: Bool = false,
+// Each row is in exactly one of the other counts, or in that of an unknown region.
+pub data Counts {
+  rows: Size = 0,
+  inside: Size = 0,
+  explained: Size = 0,
+  unexplained: Size = 0,
+  untested: Size = 0,
+  unlocated: Size = 0,
 }
 
-// A record's cells, as the author typed them.
-pub data Cells { name: Str, latitude: Str, longitude: Str }
-
-// The records of one batch and one region. `positions` has one item for each of `records`.
-pub data Group { batch: Size, region: Size, records: List<Record>, positions: List<Position> }
-
-// Why a record can't be tested, when it's the author who can mend that.
-pub type Problem =
-  | extra_cells
-  | too_few_cells
-  | no_region
-  | bad_cells(latitude: Flaw?, longitude: Flaw?)
-
-// A region that the editor gave no box for, and the lines that name it.
-pub data UnknownRegion { name: Text, lines: List<Size> }
-
-// Each row is in exactly one of `groups`, `problems`, `unknown_regions` and `unlocated_lines`.
-pub type Table {
-  pub readonly row_count: Size = 0,
-  pub readonly groups: List<Group> = [],
-  pub readonly problems: List<(Record, Problem)> = [],
-  pub readonly unknown_regions: Map<Text, UnknownRegion> = Map(),
-  pub readonly unlocated_lines: List<Size> = [],
-  // The first spelling of each batch's name, which is empty for rows that don't give one.
-  pub readonly batches: List<Text> = [],
-  cells: Text = "",
+// The records of one region whose batch is spelled one way.
+pub data Group {
+  batch: Size,
+  region: Size,
+  first_line: Size,
+  inside: Inside = Inside {},
+  outside: List<Landings> = [],
 }
 
-pub fn Table.cells_of(self, record: Record) -> Cells {
-  Cells {
-    name: @cells[record.start..record.name_end],
-    latitude: @cells[record.name_end..record.latitude_end],
-    longitude: @cells[record.latitude_end..record.end],
-  }
-}
+// A region that the editor gave no box for.
+pub data UnknownRegion { name: Text, first_line: Size, count: Size = 0 }
 
-fn Table.keep(edit self, line: Size, cells: Cells) -> Record {
-  start = @cells.size
-  @cells.add(cells.name)
-  name_end = @cells.size
-  @cells.add(cells.latitude)
-  latitude_end = @cells.size
-  @cells.add(cells.longitude)
-  Record { line, start, name_end, latitude_end, end: @cells.size }
+pub data Findings {
+  counts: Counts = Counts {},
+  queries: Queries = Queries.new(),
+  groups: List<Group> = [],
+  batches: List<Text> = [],  // Each spelling of a batch's name.
+  unknown_regions: Map<Text, UnknownRegion> = Map(),
 }
 
 data Layout { name: Size?, batch: Size?, region: Size, latitude: Size, longitude: Size }
@@ -76,97 +53,101 @@ fn find_layout(sheet: Sheet) -> Layout {
   }
 }
 
-// Comparing names properly is slow, so it's done once for each spelling.
-type Index {
-  regions_by_spelling: Map<Text, Size?> = Map(),
-  batches_by_spelling: Map<Text, Size> = Map(),
-  batches_by_key: Map<Text, Size> = Map(),
+// Takes rows in order, and adds each to its findings.
+pub type Tally {
+  pub readonly found: Findings = Findings {},
+  // Comparing names properly is slow, so it's done once for each spelling.
+  regions: Map<Text, Size?> = Map(),
+  batches: Map<Text, Size> = Map(),
   groups: Map<(Size, Size), Size> = Map(),
 }
 
-fn Index.region(edit self, name: Str, atlas: Atlas) -> Size? {
-  @regions_by_spelling.get_or_insert_by(name, () => atlas.find(name))
+fn Tally.region(edit self, name: Str, atlas: Atlas) -> Size? {
+  @regions.get_or_insert_by(name, () => atlas.find(name))
 }
 
-fn Index.batch(edit self, name: Str, edit batches: List<Text>) -> Size {
-  if @batches_by_spelling.get(name) is some(known) { return known }
-  batch = @batches_by_key.get_or_insert(unicode.name_key(name), batches.size)
-  if batch == batches.size { batches.push(name) }
-  @batches_by_spelling[name] = batch
+fn Tally.batch(edit self, name: Str) -> Size {
+  batch = @batches.get_or_insert(name, @found.batches.size)
+  if batch == @found.batches.size { @found.batches.push(name) }
   batch
 }
 
-fn Index.group(edit self, batch: Size, region: Size, edit groups: List<Group>) -> Size {
-  group = @groups.get_or_insert((batch, region), groups.size)
-  if group == groups.size {
-    groups.push(Group { batch, region, records: [], positions: [] })
+fn Tally.group(edit self, batch: Size, region: Size, line: Size) -> Size {
+  group = @groups.get_or_insert((batch, region), @found.groups.size)
+  if group == @found.groups.size {
+    @found.groups.push(Group { batch, region, first_line: line })
   }
 
   group
 }
 
-fn flaw_in(cell: Str) -> Flaw? {
-  _ = notation.parse(cell) catch flaw { return flaw }
-  none
+fn Tally.add_untested(edit self, line: Size, reason: Reason, cells: Cells) {
+  @found.counts.untested += 1
+  @found.queries.add(Query { line, reason, cells })
 }
 
-fn Table.add_row(edit self, sheet: Sheet, layout: Layout, atlas: Atlas, edit index: Index) {
-  @row_count += 1
+fn Tally.add_inside(edit self, group: Size, inside: Inside) {
+  @found.counts.inside += inside.count
+  @found.groups[group].inside.add(inside)
+}
+
+fn Tally.add_outside(edit self, group: Size, landings: Landings, line: Size, cells: Cells) {
+  if landings == 0 { @found.counts.unexplained += 1 } else { @found.counts.explained += 1 }
+  @found.groups[group].outside.push(landings)
+  @found.queries.add(Query { line, reason: :outside(@found.groups[group].region), cells })
+}
+
+fn Tally.add_row(edit self, sheet: Sheet, layout: Layout, atlas: Atlas) {
+  @found.counts.rows += 1
+  line = sheet.line()
+  (first, second) = (sheet.cell(layout.latitude), sheet.cell(layout.longitude))
   cells = Cells {
-    name: sheet.cell(layout.name),
-    latitude: sheet.cell(layout.latitude),
-    longitude: sheet.cell(layout.longitude),
+    name: sheet.cell(layout.name).bytes,
+    latitude: first.bytes,
+    longitude: second.bytes,
   }
 
-  record = @keep(sheet.line(), cells)
-  if sheet.has_extra_cells() {
-    @problems.push((record, :extra_cells))
-    return
-  }
+  if sheet.has_extra_cells() { return @add_untested(line, :extra_cells, cells) }
 
   // This isn't taken as a record without coordinates, since its separators may just be wrong.
   if not sheet.has_cell(min(layout.latitude, layout.longitude)) {
-    @problems.push((record, :too_few_cells))
+    return @add_untested(line, :too_few_cells, cells)
+  }
+
+  if first.is_empty() and second.is_empty() {
+    @found.counts.unlocated += 1
     return
   }
 
-  if cells.latitude.is_empty() and cells.longitude.is_empty() {
-    @unlocated_lines.push(record.line)
-    return
-  }
-
-  (latitude, longitude) = (
-    notation.parse(cells.latitude),
-    notation.parse(cells.longitude),
-  ) catch _ {
-    @problems.push((record, :bad_cells(flaw_in(cells.latitude), flaw_in(cells.longitude))))
-    return
+  (latitude, longitude) = (notation.parse(first), notation.parse(second)) catch _ {
+    return @add_untested(line, :bad_cells, cells)
   }
 
   name = sheet.cell(layout.region)
-  if name.is_empty() {
-    @problems.push((record, :no_region))
+  if name.is_empty() { return @add_untested(line, :no_region, cells) }
+
+  region = @region(name, atlas) else {
+    unknown = UnknownRegion { name, first_line: line }
+    @found.unknown_regions.get_or_insert(unicode.name_key(name), unknown).count += 1
     return
   }
 
-  region = index.region(name, atlas) else {
-    @unknown_regions.get_or_insert(unicode.name_key(name), UnknownRegion { name, lines: [] }).lines
-      .push(record.line)
-    return
-  }
+  batch = @batch(sheet.cell(layout.batch))
+  group = @group(batch, region, line)
+  position = Position { latitude: latitude.readings, longitude: longitude.readings }
+  landings = lanes.landings_of(position, atlas.regions[region].boxes)
+  if not verdicts.is_inside(landings) { return @add_outside(group, landings, line, cells) }
 
-  batch = index.batch(sheet.cell(layout.batch), edit @batches)
-  at = index.group(batch, region, edit @groups)
-  edit group = @groups[at]
-  has_wrong_letter = latitude.axis == :longitude or longitude.axis == :latitude
-  group.records.push(Record { ..record, has_wrong_letter })
-  group.positions.push(Position { latitude: latitude.readings, longitude: longitude.readings })
+  @add_inside(group, Inside { count: 1, common: landings })
+  if latitude.axis == :longitude or longitude.axis == :latitude {
+    @found.queries.add(Query { line, reason: :wrong_letter, cells })
+  }
 }
 
-pub fn read_table(bytes: [u8], atlas: Atlas) -> Table {
+pub fn read_table(bytes: [u8], atlas: Atlas) -> Findings {
   source = sheets.Source.new(bytes)
-  var sheet = source.open(), specimens = Table {}, index = Index {}
+  var sheet = source.open(), tally = Tally {}
   layout = find_layout(sheet)
-  while sheet.next() { specimens.add_row(sheet, layout, atlas, edit index) }
-  specimens
+  while sheet.next() { tally.add_row(sheet, layout, atlas) }
+  tally.found
 }

@@ -1,0 +1,49 @@
+pub data Kept { line: Size, reason: Reason, cells: List<Text> }
+
+pub fn kept_in(queries: Queries) -> List<Kept> {
+  var kept = List<Kept>()
+  for page in queries.pages {
+    page.each_query(query => {
+      Cells { name, latitude, longitude } = query.cells
+      cells = [name, latitude, longitude].map(cell => cell.utf8_lossy())
+      kept.push(Kept { line: query.line, reason: query.reason, cells })
+    })
+  }
+
+  kept
+}
+
+data Sample { step: u32, code: u16, name: Text, repeats: u8, latitude: Text, longitude: Text }
+
+test "queries come back as they were added" (samples: List<Sample>) {
+  var queries = Queries.new(), added = List<Kept>(), line = 0
+  for sample in samples {
+    line += sample.step
+    (reason, name) = (reason_of(sample.code), sample.name.repeat(sample.repeats))
+    cells = Cells {
+      name: name.bytes,
+      latitude: sample.latitude.bytes,
+      longitude: sample.longitude.bytes,
+    }
+
+    queries.add(Query { line, reason, cells })
+    added.push(Kept { line, reason, cells: [name, sample.latitude, sample.longitude] })
+  }
+
+  expect kept_in(queries) == added
+}
+
+test "a query can be larger than a page" {
+  var queries = Queries.new()
+  name = "x".repeat(page_size + 1)
+  for line in 1..=2 {
+    queries.add(Query {
+      line,
+      reason: :no_region,
+      cells: Cells { name: name.bytes, latitude: "1".bytes, longitude: [] },
+    })
+  }
+
+  expect kept_in(queries)
+    == [1, 2].map(line => Kept { line, reason: :no_region, cells: [name, "1", ""] })
+}
