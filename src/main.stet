@@ -10,6 +10,7 @@ import ./report
 import ./review
 import ./sheets { Unusable }
 import ./specimens { Findings }
+import ./tables
 
 // Finds specimens whose coordinates are outside their stated region, tests whether a typing slip
 // would explain them, and writes queries for the author.
@@ -26,13 +27,17 @@ Options is cli.Cli { regions as "-r --regions FILE", tables as "TABLE" }
 // The ways that a run can fail. Each one holds the message for the user.
 type Failure = bad_input(Text) | write_failed(Text)
 
-fn read_input<T: Owned>(name: Str, path: Path?, parse: fn([u8]) -> T fails Unusable) -> T {
-  bytes = io.reader_or_stdin(path).read_all() catch e { fail Failure.bad_input("{e}") }
-  parse(bytes) catch e { fail Failure.bad_input("{name}, line {e.line}: {e.reason}") }
+fn read_input<T: Owned>(name: Str, read: fn() -> T fails io.Error | Unusable) -> T {
+  read() catch e {
+    fail Failure.bad_input(match e {
+      io.Error(error) => "{error}"
+      Unusable(fault) => "{name}, line {fault.line}: {fault.reason}"
+    })
+  }
 }
 
 fn read_atlas(file: cli.File) -> Atlas {
-  atlas = read_input(file.text(), file.path(), bytes => regions.read_atlas(bytes))
+  atlas = read_input(file.text(), () => regions.read_atlas(io.reader(file.path()).read_all()))
   for line in atlas.doubtful_lines {
     Log.line(
       "proofread: {system.unquoted_line(file.text())}, line {line}: warning: this box goes more than halfway around the globe, so check its west and east"
@@ -50,7 +55,7 @@ fn run(options: Options) -> Bool {
   var papers = List<(Text, Findings)>()
   for file in options.tables {
     name = if file.path() is none { "standard input" } else { file.text() }
-    papers.push((name, read_input(name, file.path(), bytes => specimens.read_table(bytes, atlas))))
+    papers.push((name, read_input(name, () => tables.read(file.path(), atlas))))
   }
 
   var needs_attention = false

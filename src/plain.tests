@@ -98,12 +98,12 @@ data Paper {
 data Layout { name: Size?, batch: Size?, region: Size, latitude: Size, longitude: Size }
 
 fn problem_in(sheet: Sheet, layout: Layout) -> Text? {
-  (latitude, longitude) = (sheet.cell(layout.latitude), sheet.cell(layout.longitude))
-  if sheet.has_extra_cells() {
+  (latitude, longitude) = (sheet.row().cell(layout.latitude), sheet.row().cell(layout.longitude))
+  if sheet.row().has_extra_cells(sheet.headings.size) {
     return "the row has more cells than there are headings.\n  Is there a stray separator in it?\n"
   }
 
-  if not sheet.has_cell(min(layout.latitude, layout.longitude)) {
+  if not sheet.row().has_cell(min(layout.latitude, layout.longitude)) {
     return "the row ends before its coordinates.\n  Is part of it missing?\n"
   }
 
@@ -113,7 +113,7 @@ fn problem_in(sheet: Sheet, layout: Layout) -> Text? {
     return "{flaws.join(", and ")}.\n  Could you give the coordinates again?\n"
   }
 
-  if sheet.cell(layout.region).is_empty() {
+  if sheet.row().cell(layout.region).is_empty() {
     return "no region is given.\n  Where was it collected?\n"
   }
 
@@ -128,13 +128,13 @@ fn Paper.add_row(edit self, sheet: Sheet, layout: Layout, atlas: Atlas) -> Text?
     return problem
   }
 
-  (latitude, longitude) = (sheet.cell(layout.latitude), sheet.cell(layout.longitude))
+  (latitude, longitude) = (sheet.row().cell(layout.latitude), sheet.row().cell(layout.longitude))
   if latitude.is_empty() {
     @unlocated += 1
     return none
   }
 
-  name = sheet.cell(layout.region)
+  name = sheet.row().cell(layout.region)
   region = atlas.find(name) else {
     @unknown.get_or_insert(unicode.name_key(name), []).push((name, sheet.line()))
     return none
@@ -146,7 +146,7 @@ fn Paper.add_row(edit self, sheet: Sheet, layout: Layout, atlas: Atlas) -> Text?
 
   position = Position { latitude: first.readings, longitude: second.readings }
   fits = all_slips().filter(n => position.lands(n, atlas.regions[region].boxes))
-  @records.push(Record { batch: sheet.cell(layout.batch), region, fits })
+  @records.push(Record { batch: sheet.row().cell(layout.batch), region, fits })
 
   var text = "{printable(latitude)}, {printable(longitude)}"
   if fits.has(as_written) {
@@ -246,7 +246,7 @@ pub fn report(name: Str, bytes: [u8], atlas: Atlas) -> (Text, Bool) {
 
   while sheet.next() {
     query = paper.add_row(sheet, layout, atlas) else continue
-    specimen = sheet.cell(layout.name)
+    specimen = sheet.row().cell(layout.name)
     paper.queries.add("\nLine {sheet.line()}")
     if not specimen.is_empty() { paper.queries.add(", {printable(specimen)}") }
     paper.queries.add(": {query}")

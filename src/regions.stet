@@ -19,7 +19,7 @@ pub fn Atlas.find(self, name: Str) -> Size? { @by_name.get(unicode.name_key(name
 
 fn read_edge(sheet: Sheet, heading: Str, axis: Axis) -> Angle {
   line = sheet.line()
-  edge = notation.parse(sheet.cell(sheet.column([heading]))) catch notation.Flaw(flaw) {
+  edge = notation.parse(sheet.row().cell(sheet.column([heading]))) catch notation.Flaw(flaw) {
     fail Unusable { line, reason: "the {heading} edge {flaw.message}" }
   }
 
@@ -37,7 +37,7 @@ fn read_latitude(sheet: Sheet, heading: Str) -> Latitude {
 
 fn Atlas.add_row(edit self, name: Str, sheet: Sheet) {
   line = sheet.line()
-  if sheet.has_extra_cells() {
+  if sheet.row().has_extra_cells(sheet.headings.size) {
     fail Unusable { line, reason: "the row has more cells than there are headings" }
   }
 
@@ -61,7 +61,7 @@ pub fn read_atlas(bytes: [u8]) -> Atlas {
   source = sheets.Source.new(bytes)
   var sheet = source.open(), atlas = Atlas {}
   name_column = sheet.column(["region", "name", "country"])
-  while sheet.next() { atlas.add_row(sheet.cell(name_column), sheet) }
+  while sheet.next() { atlas.add_row(sheet.row().cell(name_column), sheet) }
   if atlas.regions.is_empty() {
     fail Unusable { line: sheet.line(), reason: "there are no boxes" }
   }

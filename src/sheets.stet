@@ -1,58 +1,130 @@
 // Reads a table that was saved from a spreadsheet or pasted from a paper, and finds its columns by
 // their headings.
 import csv
+import system
 import unicode
 
 // Why a file can't be used at all.
 pub data Unusable { line: Size, reason: Text }
 
+// For a fault in a part of a file, whose lines were counted from 1.
+pub fn Unusable.after(self, lines_before: Size) -> Unusable {
+  Unusable { ..self, line: lines_before + @line }
+}
+
 pub type Sheet {
   reader: csv.Reader,
   separator: csv.Separator,
-  headings: List<Text>,
-  heading_line: Size,
+  line_shift: Int = 0,  // From the reader's line to the table's.
+  pub readonly headings: List<Text> = [],
+  heading_line: Size = 1,
 }
 
 const line_ends = ascii_set("\r\n")
 
-// A table's text, as strict CSV.
-pub type Source { text: Text, separator: csv.Separator }
+// Authors type the mark for seconds as a bare quote, in a cell that isn't quoted.
+const leniency = csv.Leniency { quotes: :allow_bare, trim_around_quotes: true, allow_lone_cr: true }
+
+pub fn to_text(bytes: [u8]) -> Str {
+  bytes.utf8() else {
+    index = bytes.split('\n').list().find_where(line => line.utf8() is none)
+      else panic("a line break is never inside a character")
+    fail Unusable { line: index + 1, reason: "the text isn't UTF-8, so save it again as CSV UTF-8" }
+  }
+}
+
+// Only the headings count, since a subheading such as "Smith, J." would mislead the guess.
+fn guess_separator(text: Str) -> csv.Separator {
+  csv.guess_separator(text.trim_prefix("\u{feff}").trim_start().cut_in(line_ends).0)
+}
+
+pub fn has_lone_cr(text: Str) -> Bool { text.has('\r') and text.count("\r") != text.count("\r\n") }
+
+// A table's text, or some of its rows, as strict CSV.
+pub type Source { text: Text, pub readonly separator: csv.Separator }
 
 pub fn Source.new(bytes: [u8]) -> Source {
-  text = bytes.utf8() else fail not_utf8(bytes)
-
-  // Only the headings count, since a subheading such as "Smith, J." would mislead the guess.
-  separator = csv.guess_separator(text.trim_prefix("\u{feff}").trim_start().cut_in(line_ends).0)
+  text = to_text(bytes)
+  separator = guess_separator(text)
 
   // Repairing takes longer than reading does, and most tables have nothing that it would change.
-  if not text.has('"') and (not text.has('\r') or text.count("\r") == text.count("\r\n")) {
-    return Source { text, separator }
-  }
-
-  // Authors type the mark for seconds as a bare quote, in a cell that isn't quoted.
-  leniency = csv.Leniency { quotes: :allow_bare, trim_around_quotes: true, allow_lone_cr: true }
+  if not text.has('"') and not has_lone_cr(text) { return Source { text, separator } }
   Source { text: csv.repair(text, separator, leniency), separator }
 }
 
-fn not_utf8(bytes: [u8]) -> Unusable {
-  index = bytes.split('\n').list().find_where(line => line.utf8() is none)
-    else panic("a line break is never inside a character")
-  Unusable { line: index + 1, reason: "the text isn't UTF-8, so save it again as CSV UTF-8" }
+// Repairs `lines` up to the first row's end at or after `goal`. Returns where that is, or none if
+// the lines end inside quotes.
+fn repair_rows(edit repairer: csv.Repairer, lines: [u8], goal: Size, edit out: List<u8>) -> Size? {
+  var start: Size = 0, end = goal.clamp(1, max(lines.size, 1))
+  while start < lines.size {
+    end += lines[end - 1..].find_or_end('\n')
+    repairer.add(lines[start..end], edit out)
+    if not repairer.is_in_quotes() { return end }
+    (start, end) = (end, end + 1)
+  }
+
+  none
+}
+
+// Takes rows that come after the headings, from the start of `lines` to the first row's end at or
+// after `goal`, and returns them with their size. Returns none if that needs more lines.
+pub fn Source.of_rows(
+  lines: [u8],
+  goal: Size,
+  separator: csv.Separator,
+  is_last: Bool,
+) -> (Source, Size)? {
+  var repairer = csv.Repairer.new(separator, leniency, system.no_limit), out = List<u8>()
+
+  // The start of a file is special, both for a byte-order mark and for what a lone CR means.
+  repairer.add("\n", edit out)
+  size = repair_rows(edit repairer, lines, goal, edit out)
+    else if is_last { lines.size } else { return none }
+  repairer.end(edit out)
+  _ = to_text(lines[..size])
+  (Source { text: out.into_text() else panic("a repair keeps the characters"), separator }, size)
+}
+
+// For a Source that `of_rows` made. The rows follow, by `Sheet.next`.
+pub fn Source.resume(self, lines_before: Size) -> Sheet {
+  Sheet {
+    reader: csv.reader(@text, @separator),
+    separator: @separator,
+    line_shift: lines_before - 1,
+  }
+}
+
+fn Source.start(self) -> Sheet {
+  Sheet { reader: csv.reader(@text, @separator), separator: @separator }
 }
 
 // Reads the headings. The rows follow, by `Sheet.next`.
 pub fn Source.open(self) -> Sheet {
-  var sheet = Sheet {
-    reader: csv.reader(@text, @separator),
-    separator: @separator,
-    headings: [],
-    heading_line: 1,
-  }
-
+  var sheet = @start()
   if not sheet.next() { fail Unusable { line: 1, reason: "the file is empty" } }
   sheet.headings = sheet.reader.row.map(heading => unicode.name_key(heading))
   sheet.heading_line = sheet.line()
   sheet
+}
+
+// Given a table's first lines, returns some whole rows that include the headings, after which
+// `Source.of_rows` can take over. Returns none if that needs more lines.
+pub fn find_head(lines: [u8], is_last: Bool) -> [u8]? {
+  separator = guess_separator(to_text(lines))
+  var size: Size = 0
+  while size < lines.size {
+    var repairer = csv.Repairer.new(separator, leniency, system.no_limit), out = List<u8>()
+    size = repair_rows(edit repairer, lines, 2 * size, edit out) else break
+
+    // If a lone CR ends the first line, it ends others too, so such a table is read whole.
+    if has_lone_cr(to_text(lines[..size])) { break }
+
+    source = Source.new(lines[..size])
+    var sheet = source.start()
+    if sheet.next() { return lines[..size] }
+  }
+
+  if is_last { lines } else { none }
 }
 
 // A cell that's just a quote, as a ditto mark is, starts a quoted cell that runs to the next one.
@@ -66,7 +138,7 @@ fn swallows_rows(cell: Str, separator: csv.Separator) -> Bool {
 pub fn Sheet.next(edit self) -> Bool {
   loop {
     has_row = @reader.next() catch e {
-      fail Unusable { line: e.line, reason: "{e.kind.message()}" }
+      fail Unusable { line: e.line + @line_shift, reason: "{e.kind.message()}" }
     }
 
     if not has_row { return false }
@@ -77,11 +149,11 @@ pub fn Sheet.next(edit self) -> Bool {
       }
     }
 
-    if not @reader.row.all(cell => cell.is_blank()) { return true }
+    if not @row().is_blank() { return true }
   }
 }
 
-pub fn Sheet.line(self) -> Size { @reader.line }
+pub fn Sheet.line(self) -> Size { @reader.line + @line_shift }
 
 // Returns the column for the first of `names` that the table has.
 pub fn Sheet.find_column(self, names: [Str]) -> Size? {
@@ -104,15 +176,20 @@ pub fn Sheet.column(self, names: [Str]) -> Size {
     else fail Unusable { line: @heading_line, reason: "no column is headed \"{names[0]}\"" }
 }
 
-pub fn Sheet.has_cell(self, column: Size) -> Bool { column < @reader.row.size }
+pub data Row { cells: [Text] }
+
+pub fn Sheet.row(self) -> Row { Row { cells: @reader.row } }
+
+pub fn Row.is_blank(self) -> Bool { @cells.all(cell => cell.is_blank()) }
+
+pub fn Row.has_cell(self, column: Size) -> Bool { column < @cells.size }
 
 // A row may leave off its last cells, which are then blank.
-pub fn Sheet.cell(self, column: Size?) -> Str {
-  if column is some(at) and @has_cell(at) { unicode.trim(@reader.row[at]) } else { "" }
+pub fn Row.cell(self, column: Size?) -> Str {
+  if column is some(at) and @has_cell(at) { unicode.trim(@cells[at]) } else { "" }
 }
 
 // This usually means that a cell was split at a comma, and that the rest are in the wrong columns.
-pub fn Sheet.has_extra_cells(self) -> Bool {
-  @reader.row.size > @headings.size
-    and @reader.row[@headings.size..].any(cell => not cell.is_blank())
+pub fn Row.has_extra_cells(self, heading_count: Size) -> Bool {
+  @cells.size > heading_count and not Row { cells: @cells[heading_count..] }.is_blank()
 }

@@ -4,7 +4,16 @@ fn column_b(bytes: [u8]) -> List<(Int, Text)> {
   var sheet = source.open(), cells = List<(Int, Text)>()
   column = sheet.column(["b", "bee"])
   while sheet.next() {
-    cells.push((sheet.line(), if sheet.has_extra_cells() { "extra" } else { sheet.cell(column) }))
+    cells.push(
+      (
+        sheet.line(),
+        if sheet.row().has_extra_cells(sheet.headings.size) {
+          "extra"
+        } else {
+          sheet.row().cell(column)
+        },
+      )
+    )
   }
 
   cells

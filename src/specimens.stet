@@ -5,7 +5,7 @@ import ./batches { Inside }
 import ./lanes { Landings }
 import ./queries { Cells, Queries, Query, Reason }
 import ./regions { Atlas }
-import ./sheets { Sheet }
+import ./sheets { Row, Sheet }
 import ./slips { Position }
 import ./verdicts
 import ./notation
@@ -40,11 +40,20 @@ pub data Findings {
   unknown_regions: Map<Text, UnknownRegion> = Map(),
 }
 
-data Layout { name: Size?, batch: Size?, region: Size, latitude: Size, longitude: Size }
+// Which cell of a row is which, and how many headings there are.
+pub data Layout {
+  width: Size,
+  name: Size?,
+  batch: Size?,
+  region: Size,
+  latitude: Size,
+  longitude: Size,
+}
 
 // The last names in each list are Darwin Core's, which museums' exports use.
-fn find_layout(sheet: Sheet) -> Layout {
+pub fn find_layout(sheet: Sheet) -> Layout {
   Layout {
+    width: sheet.headings.size,
     name: sheet.find_column(["specimen", "id", "voucher", "catalognumber"]),
     batch: sheet.find_column(["batch"]),
     region: sheet.column(["region", "country"]),
@@ -55,12 +64,14 @@ fn find_layout(sheet: Sheet) -> Layout {
 
 // Takes rows in order, and adds each to its findings.
 pub type Tally {
-  pub readonly found: Findings = Findings {},
+  found: Findings = Findings {},
   // Comparing names properly is slow, so it's done once for each spelling.
   regions: Map<Text, Size?> = Map(),
   batches: Map<Text, Size> = Map(),
   groups: Map<(Size, Size), Size> = Map(),
 }
+
+pub fn Tally.new() -> Tally { Tally {} }
 
 fn Tally.region(edit self, name: Str, atlas: Atlas) -> Size? {
   @regions.get_or_insert_by(name, () => atlas.find(name))
@@ -97,20 +108,19 @@ fn Tally.add_outside(edit self, group: Size, landings: Landings, line: Size, cel
   @found.queries.add(Query { line, reason: :outside(@found.groups[group].region), cells })
 }
 
-fn Tally.add_row(edit self, sheet: Sheet, layout: Layout, atlas: Atlas) {
+pub fn Tally.add_row(edit self, row: Row, line: Size, layout: Layout, atlas: Atlas) {
   @found.counts.rows += 1
-  line = sheet.line()
-  (first, second) = (sheet.cell(layout.latitude), sheet.cell(layout.longitude))
+  (first, second) = (row.cell(layout.latitude), row.cell(layout.longitude))
   cells = Cells {
-    name: sheet.cell(layout.name).bytes,
+    name: row.cell(layout.name).bytes,
     latitude: first.bytes,
     longitude: second.bytes,
   }
 
-  if sheet.has_extra_cells() { return @add_untested(line, :extra_cells, cells) }
+  if row.has_extra_cells(layout.width) { return @add_untested(line, :extra_cells, cells) }
 
   // This isn't taken as a record without coordinates, since its separators may just be wrong.
-  if not sheet.has_cell(min(layout.latitude, layout.longitude)) {
+  if not row.has_cell(min(layout.latitude, layout.longitude)) {
     return @add_untested(line, :too_few_cells, cells)
   }
 
@@ -123,7 +133,7 @@ fn Tally.add_row(edit self, sheet: Sheet, layout: Layout, atlas: Atlas) {
     return @add_untested(line, :bad_cells, cells)
   }
 
-  name = sheet.cell(layout.region)
+  name = row.cell(layout.region)
   if name.is_empty() { return @add_untested(line, :no_region, cells) }
 
   region = @region(name, atlas) else {
@@ -132,7 +142,7 @@ fn Tally.add_row(edit self, sheet: Sheet, layout: Layout, atlas: Atlas) {
     return
   }
 
-  batch = @batch(sheet.cell(layout.batch))
+  batch = @batch(row.cell(layout.batch))
   group = @group(batch, region, line)
   position = Position { latitude: latitude.readings, longitude: longitude.readings }
   landings = lanes.landings_of(position, atlas.regions[region].boxes)
@@ -144,10 +154,4 @@ fn Tally.add_row(edit self, sheet: Sheet, layout: Layout, atlas: Atlas) {
   }
 }
 
-pub fn read_table(bytes: [u8], atlas: Atlas) -> Findings {
-  source = sheets.Source.new(bytes)
-  var sheet = source.open(), tally = Tally {}
-  layout = find_layout(sheet)
-  while sheet.next() { tally.add_row(sheet, layout, atlas) }
-  tally.found
-}
+pub fn Tally.into_findings(take self) -> Findings { take @found }

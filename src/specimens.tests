@@ -1,7 +1,12 @@
 import ./queries { Kept, kept_in }
 
 fn table_of(text: Str) -> Findings {
-  read_table(text, regions.read_atlas("region,south,north,west,east\nA,0,1,0,1\nB,2,3,2,3\n"))
+  atlas = regions.read_atlas("region,south,north,west,east\nA,0,1,0,1\nB,2,3,2,3\n")
+  source = sheets.Source.new(text)
+  var sheet = source.open(), tally = Tally.new()
+  layout = find_layout(sheet)
+  while sheet.next() { tally.add_row(sheet.row(), sheet.line(), layout, atlas) }
+  tally.into_findings()
 }
 
 test "records are grouped by batch and region, however the region is spelled" {

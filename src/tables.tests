@@ -1,0 +1,49 @@
+import system { FakeDisk }
+import ./plain
+import ./report
+import ./review
+import ./samples
+
+with Fs, Disk, FileInfo, FileControl = FakeDisk.new()
+
+fn report_on(table: [u8], sizes: Sizes, atlas: Atlas) -> Text {
+  io.save("table", table)
+  found = read("table", atlas, sizes) catch Unusable(e) { return "{e}" }
+  var out = List<u8>()
+  report.write("table", review.review(found), found, atlas, piece => out.extend(piece))
+  out.into_text() else panic("a report is text")
+}
+
+fn expect_plain_report(table: [u8], sizes: Sizes) {
+  atlas = regions.read_atlas(samples.boxes)
+  expected = plain.report("table", table, atlas).0 catch e { "{e}" }
+  expect report_on(table, sizes, atlas) == expected
+}
+
+test "a table gets the plain version's report, wherever it's cut" (row_count: u8, buffer: u8) {
+  table = samples.any_table(row_count % 64)
+  trace(table.utf8_lossy())
+  expect_plain_report(table, Sizes { buffer: 1 + 4 * Int(buffer) })
+}
+
+test "awkward tables, cut in every place" {
+  table = each(
+    "",
+    "\n \n",
+    "\u{feff}\"a,\nb\",region,lat,lon\n\u{feff}\"c,Kenya,1,2",
+    "region,lat,lon\rKenya,1,2\rKenya,3,4\nKenya,5\r,6\n",
+    "region,lat,lon\nKenya,1\r,2\r\r\n\r\"Kenya\",3,4\r",
+    "id,region,lat,lon\n\"a\nb,Kenya,1,2\n\",Kenya,3,4\n\"\"\"\n\",Kenya,5,6\n",
+    "id,region,lat,lon\nA,Kenya,1,2\n\",Kenya,3,4\n\",Kenya,5,6\n",
+    "id,region,lat,lon\nA,Kenya,1,2\n\"B,Kenya,3,4\nC,Kenya,5,6\n",
+  )
+  expect_plain_report(table, Sizes { buffer: each(1..40) })
+}
+
+test "text that isn't UTF-8 is reported before an earlier fault" {
+  start = each("region,lat\nA,1\n", "region,lat,lon\n\"A\"B,1,2\n", "region,lat,lon\n\"A,1,2\n")
+  io.save("table", concat([start, "A,1,2\n".repeat(20), [u8(0xb0)]]))
+  expect read("table", regions.read_atlas(samples.boxes), Sizes {
+    buffer: each(8, 30, 999),
+  }) fails Unusable { line: 23, .. }
+}
