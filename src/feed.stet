@@ -10,7 +10,7 @@ pub data Lines { bytes: [u8], start: Size, end: Size, is_last: Bool }
 pub fn Lines.text(self) -> [u8] { @bytes[@start..@end] }
 
 // Returns the end of the line that has the byte before `at`, or of the last line.
-pub fn Lines.line_end(self, at: Size) -> Size {
+pub fn Lines.line_end(self, at: Int) -> Size {
   if at >= @end { @end } else { at + @bytes[at - 1..@end].find_or_end('\n') }
 }
 
@@ -67,4 +67,11 @@ pub fn Feed.skip(edit self, progress: Progress) {
   @start += progress.size
   @offset += progress.size
   @line_count += progress.line_count
+}
+
+// Drops the rest of the current line, without counting it. Returns false if there's more to drop.
+pub fn Feed.skip_line(edit self) -> Bool {
+  end = @bytes[@start..@filled].find('\n')
+  @skip(Progress { size: if end is some(at) { at + 1 } else { @filled - @start }, line_count: 0 })
+  end is not none
 }

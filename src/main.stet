@@ -9,8 +9,7 @@ import ./regions { Atlas }
 import ./report
 import ./review
 import ./sheets { Unusable }
-import ./specimens { Findings }
-import ./tables
+import ./tables { Section }
 
 // Finds specimens whose coordinates are outside their stated region, tests whether a typing slip
 // would explain them, and writes queries for the author.
@@ -52,7 +51,7 @@ fn run(options: Options) -> Bool {
   atlas = read_atlas(options.regions)
 
   // Everything is read first, so that a bad file doesn't leave half a report.
-  var papers = List<(Text, Findings)>()
+  var papers = List<(Text, List<Section>)>()
   for file in options.tables {
     name = if file.path() is none { "standard input" } else { file.text() }
     papers.push((name, read_input(name, () => tables.read(file.path(), atlas))))
@@ -60,11 +59,11 @@ fn run(options: Options) -> Bool {
 
   var needs_attention = false
   io.with_stdout(emit => {
-    for at, (name, found) in papers {
+    for at, (name, sections) in papers {
       if at > 0 { emit("\n") }
-      paper = review.review(found)
+      paper = review.review(sections)
       if paper.needs_attention() { needs_attention = true }
-      report.write(name, paper, found, atlas, emit)
+      report.write(name, paper, sections, atlas, emit)
     }
   }) catch e {
     fail Failure.write_failed("the output is incomplete: {e.text()}")

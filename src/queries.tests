@@ -3,7 +3,7 @@ pub data Kept { line: Size, reason: Reason, cells: List<Text> }
 pub fn kept_in(queries: Queries) -> List<Kept> {
   var kept = List<Kept>()
   for page in queries.pages {
-    page.each_query(query => {
+    page.each_query(0, query => {
       Cells { name, latitude, longitude } = query.cells
       cells = [name, latitude, longitude].map(cell => cell.utf8_lossy())
       kept.push(Kept { line: query.line, reason: query.reason, cells })

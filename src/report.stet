@@ -6,7 +6,7 @@ import ./queries { Cells, Query }
 import ./regions { Atlas, Region }
 import ./review { Pattern, Review }
 import ./slips { Position, Slip, Slips, has }
-import ./specimens { Findings }
+import ./tables { Section }
 import ./verdicts
 import ./lanes
 
@@ -190,7 +190,13 @@ fn add_query(edit out: Text, query: Query, atlas: Atlas) {
 }
 
 // Passes the report to `emit` in pieces, since it can be many times the size of the table.
-pub fn write<E>(name: Str, paper: Review, found: Findings, atlas: Atlas, emit: fn([u8]) fails E) {
+pub fn write<E>(
+  name: Str,
+  paper: Review,
+  sections: [Section],
+  atlas: Atlas,
+  emit: fn([u8]) fails E,
+) {
   var out = ""
   add_summary(edit out, name, paper)
   if paper.batches.any(batch => not batch.patterns.is_empty()) {
@@ -203,9 +209,11 @@ pub fn write<E>(name: Str, paper: Review, found: Findings, atlas: Atlas, emit: f
 
   if paper.has_queries { out.add("\nQueries for the author\n") }
   emit(out)
-  for page in found.queries.pages {
-    out.clear()
-    page.each_query(query => add_query(edit out, query, atlas))
-    emit(out)
+  for section in sections {
+    for page in section.found.queries.pages {
+      out.clear()
+      page.each_query(section.lines_before, query => add_query(edit out, query, atlas))
+      emit(out)
+    }
   }
 }

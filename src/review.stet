@@ -1,8 +1,10 @@
-// Puts a table's groups together by batch, and finds the slips that each batch shares.
+// Puts the sections of a table together by batch, and finds the slips that each batch shares.
+import parallel
 import unicode
 import ./batches { Inside, SharedSlip }
 import ./lanes { Landings }
-import ./specimens { Counts, Findings, UnknownRegion }
+import ./specimens { Counts, UnknownRegion }
+import ./tables { Section }
 
 // A slip that's shared by a whole batch, or just by its records from one region.
 pub data Pattern { region: Size?, shared: SharedSlip }
@@ -43,34 +45,68 @@ fn patterns_in(shares: [Share]) -> List<Pattern> {
   patterns
 }
 
-// `members` are the batch's groups, of which there's one for each spelling of its name.
-fn review_batch(found: Findings, members: [Size]) -> Batch {
+// Where one of a batch's groups is. It has some in each section, for each spelling of its name.
+data Member { first_line: Size, section: Size, group: Size }
+
+fn review_batch(sections: [Section], members: [Member]) -> Batch {
   var shares = List<Share>(), by_region = Map<Size, Size>()
   for member in members {
-    group = found.groups[member]
+    group = sections[member.section].found.groups[member.group]
     at = by_region.get_or_insert(group.region, shares.size)
     if at == shares.size { shares.push(Share { region: group.region }) }
     shares[at].inside.add(group.inside)
     shares[at].outside.extend(group.outside)
   }
 
-  first = found.groups[members[0]]
-  Batch {
-    name: found.batches[first.batch],
-    first_line: first.first_line,
-    patterns: patterns_in(shares),
-  }
+  first = members[0]
+  found = sections[first.section].found
+  name = found.batches[found.groups[first.group].batch]
+  Batch { name, first_line: first.first_line, patterns: patterns_in(shares) }
 }
 
-pub fn review(found: Findings) -> Review {
-  keys = found.batches.map(name => unicode.name_key(name))
-  var members = Map<Text, List<Size>>()
-  for at, group in found.groups { members.get_or_insert(keys[group.batch], []).push(at) }
+fn members_by_batch(sections: [Section]) -> List<List<Member>> {
+  var by_spelling = Map<Text, Size>(), by_key = Map<Text, Size>(), members = List<List<Member>>()
+  for at, section in sections {
+    batch_of = section.found.batches.map(
+      name => by_spelling.get_or_insert_by(
+        name,
+        () => by_key.get_or_insert(unicode.name_key(name), by_key.size),
+      )
+    )
+    members.grow_to(by_key.size, [])
+    for index, group in section.found.groups {
+      first_line = section.lines_before + group.first_line
+      members[batch_of[group.batch]].push(Member { first_line, section: at, group: index })
+    }
+  }
+
+  members
+}
+
+fn unknown_regions(sections: [Section]) -> List<UnknownRegion> {
+  var regions = Map<Text, UnknownRegion>()
+  for section in sections {
+    for key, region in section.found.unknown_regions {
+      first = UnknownRegion {
+        name: region.name,
+        first_line: section.lines_before + region.first_line,
+      }
+
+      regions.get_or_insert(key, first).count += region.count
+    }
+  }
+
+  regions.values()
+}
+
+pub fn review(sections: [Section]) -> Review {
+  var counts = Counts {}
+  for section in sections { counts.add(section.found.counts) }
   Review {
-    counts: found.counts,
-    unknown_regions: found.unknown_regions.values(),
-    batches: members.map((_, groups) => review_batch(found, groups)),
-    has_queries: not found.queries.pages.is_empty(),
+    counts,
+    unknown_regions: unknown_regions(sections),
+    batches: parallel.map(members_by_batch(sections), members => review_batch(sections, members)),
+    has_queries: sections.any(section => not section.found.queries.pages.is_empty()),
   }
 }
 

@@ -2,19 +2,28 @@
 import csv
 import ./feed { Lines, Progress }
 import ./regions { Atlas }
-import ./sheets { Source, Unusable }
+import ./sheets { Sheet, Source, Unusable }
 import ./specimens { Findings, Layout, Tally }
 
-pub type Scanner { separator: csv.Separator, layout: Layout, tally: Tally = Tally.new() }
+// What the headings say about the rows.
+pub data Format { separator: csv.Separator, layout: Layout }
+
+pub type Scanner { pub readonly format: Format, tally: Tally = Tally.new() }
+
+pub fn Scanner.new(format: Format) -> Scanner { Scanner { format } }
+
+fn Scanner.add_rows(edit self, edit sheet: Sheet, atlas: Atlas) {
+  while sheet.next() {
+    @tally.add_row(sheet.row(), sheet.line(), @format.layout, atlas)
+  }
+}
 
 pub fn Scanner.of_head(head: [u8], atlas: Atlas) -> Scanner {
   source = Source.new(head)
   var sheet = source.open()
-  var scanner = Scanner { separator: source.separator, layout: specimens.find_layout(sheet) }
-  while sheet.next() {
-    scanner.tally.add_row(sheet.row(), sheet.line(), scanner.layout, atlas)
-  }
-
+  var scanner =
+    Scanner.new(Format { separator: source.separator, layout: specimens.find_layout(sheet) })
+  scanner.add_rows(edit sheet, atlas)
   scanner
 }
 
@@ -31,21 +40,28 @@ fn Scanner.add_stretch(
   (source, size) = Source.of_rows(
     lines.bytes[start..lines.end],
     goal - start,
-    @separator,
+    @format.separator,
     lines.is_last,
   ) else return Progress { size: 0, line_count: 0 }
 
   var sheet = source.resume(lines_before)
-  while sheet.next() { @tally.add_row(sheet.row(), sheet.line(), @layout, atlas) }
+  @add_rows(edit sheet, atlas)
   Progress { size, line_count: lines.bytes[start..start + size].count(byte => byte == '\n') }
 }
 
-// Tests the rows that are complete. `lines_before` is the number of lines that came earlier.
-pub fn Scanner.add(edit self, lines: Lines, lines_before: Size, atlas: Atlas) -> Progress {
+// Tests the rows that are complete, and that start in the first `max_size` bytes. `lines_before` is
+// the number of lines that came earlier.
+pub fn Scanner.add(
+  edit self,
+  lines: Lines,
+  max_size: Size,
+  lines_before: Size,
+  atlas: Atlas,
+) -> Progress {
+  end = lines.line_end(lines.start + max_size)
   var at = lines.start, line_count = 0
-  while at < lines.end {
-    progress =
-      @add_stretch(lines, at, min(at + 16 * 1024, lines.end), lines_before + line_count, atlas)
+  while at < end {
+    progress = @add_stretch(lines, at, min(at + 16 * 1024, end), lines_before + line_count, atlas)
     if progress.size == 0 { break }
     at += progress.size
     line_count += progress.line_count

@@ -20,6 +20,15 @@ pub data Counts {
   unlocated: Size = 0,
 }
 
+pub fn Counts.add(edit self, more: Counts) {
+  @rows += more.rows
+  @inside += more.inside
+  @explained += more.explained
+  @unexplained += more.unexplained
+  @untested += more.untested
+  @unlocated += more.unlocated
+}
+
 // The records of one region whose batch is spelled one way.
 pub data Group {
   batch: Size,

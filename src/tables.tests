@@ -8,9 +8,9 @@ with Fs, Disk, FileInfo, FileControl = FakeDisk.new()
 
 fn report_on(table: [u8], sizes: Sizes, atlas: Atlas) -> Text {
   io.save("table", table)
-  found = read("table", atlas, sizes) catch Unusable(e) { return "{e}" }
+  sections = read("table", atlas, sizes) catch Unusable(e) { return "{e}" }
   var out = List<u8>()
-  report.write("table", review.review(found), found, atlas, piece => out.extend(piece))
+  report.write("table", review.review(sections), sections, atlas, piece => out.extend(piece))
   out.into_text() else panic("a report is text")
 }
 
@@ -20,10 +20,17 @@ fn expect_plain_report(table: [u8], sizes: Sizes) {
   expect report_on(table, sizes, atlas) == expected
 }
 
-test "a table gets the plain version's report, wherever it's cut" (row_count: u8, buffer: u8) {
+test "a table gets the plain version's report, wherever it's cut" (
+  row_count: u8,
+  buffer: u8,
+  section: u8,
+) {
   table = samples.any_table(row_count % 64)
   trace(table.utf8_lossy())
-  expect_plain_report(table, Sizes { buffer: 1 + 4 * Int(buffer) })
+  expect_plain_report(table, Sizes {
+    buffer: 1 + 4 * Int(buffer),
+    min_section: 1 + 4 * Int(section),
+  })
 }
 
 test "awkward tables, cut in every place" {
@@ -37,13 +44,12 @@ test "awkward tables, cut in every place" {
     "id,region,lat,lon\nA,Kenya,1,2\n\",Kenya,3,4\n\",Kenya,5,6\n",
     "id,region,lat,lon\nA,Kenya,1,2\n\"B,Kenya,3,4\nC,Kenya,5,6\n",
   )
-  expect_plain_report(table, Sizes { buffer: each(1..40) })
+  expect_plain_report(table, Sizes { buffer: each(1, 7, 99), min_section: each(1..40) })
 }
 
 test "text that isn't UTF-8 is reported before an earlier fault" {
   start = each("region,lat\nA,1\n", "region,lat,lon\n\"A\"B,1,2\n", "region,lat,lon\n\"A,1,2\n")
   io.save("table", concat([start, "A,1,2\n".repeat(20), [u8(0xb0)]]))
-  expect read("table", regions.read_atlas(samples.boxes), Sizes {
-    buffer: each(8, 30, 999),
-  }) fails Unusable { line: 23, .. }
+  sizes = Sizes { buffer: each(8, 999), min_section: each(9, 40, 999) }
+  expect read("table", regions.read_atlas(samples.boxes), sizes) fails Unusable { line: 23, .. }
 }
