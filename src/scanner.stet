@@ -1,14 +1,20 @@
 // Cuts lines into rows, and has each row tested.
 import csv
 import ./feed { Lines, Progress }
+import ./grid { Grid }
 import ./regions { Atlas }
-import ./sheets { Sheet, Source, Unusable }
+import ./sheets { Row, Sheet, Source, Unusable }
 import ./specimens { Findings, Layout, Tally }
 
 // What the headings say about the rows.
 pub data Format { separator: csv.Separator, layout: Layout }
 
-pub type Scanner { pub readonly format: Format, tally: Tally = Tally.new() }
+pub type Scanner {
+  pub readonly format: Format,
+  tally: Tally = Tally.new(),
+  grid: Grid = Grid.new(),
+  cells: List<Text> = [],  // Scratch space for one row.
+}
 
 pub fn Scanner.new(format: Format) -> Scanner { Scanner { format } }
 
@@ -49,6 +55,22 @@ fn Scanner.add_stretch(
   Progress { size, line_count: lines.bytes[start..start + size].count(byte => byte == '\n') }
 }
 
+// Tests the grid's rows. `text` starts at the first one.
+fn Scanner.add_grid(edit self, text: [u8], lines_before: Size, atlas: Atlas) -> Progress {
+  for at in 0..@grid.row_count {
+    @grid.read_row(text, at, edit @cells)
+    row = Row { cells: @cells }
+    if not row.is_blank() {
+      @tally.add_row(row, lines_before + at + 1, @format.layout, atlas)
+    }
+  }
+
+  Progress { size: @grid.size(), line_count: @grid.row_count }
+}
+
+// The library gets one row at first, and more each time that the vector code soon gives up again.
+const max_stretch = 16 * 1024
+
 // Tests the rows that are complete, and that start in the first `max_size` bytes. `lines_before` is
 // the number of lines that came earlier.
 pub fn Scanner.add(
@@ -59,9 +81,18 @@ pub fn Scanner.add(
   atlas: Atlas,
 ) -> Progress {
   end = lines.line_end(lines.start + max_size)
-  var at = lines.start, line_count = 0
+  var at = lines.start, line_count = 0, stretch = 1
   while at < end {
-    progress = @add_stretch(lines, at, min(at + 16 * 1024, end), lines_before + line_count, atlas)
+    @grid.cut(lines.bytes, at, end, @format.separator)
+    if @grid.row_count >= 8 { stretch = 1 }
+    progress = if @grid.row_count > 0 {
+      @add_grid(lines.bytes[at..], lines_before + line_count, atlas)
+    } else {
+      goal = min(at + stretch, end)
+      stretch = min(8 * stretch, max_stretch)
+      @add_stretch(lines, at, goal, lines_before + line_count, atlas)
+    }
+
     if progress.size == 0 { break }
     at += progress.size
     line_count += progress.line_count
