@@ -1,0 +1,71 @@
+import ./samples
+
+fn parse_or_none(cell: [u8]) -> Coordinate? {
+  notation.parse(cell) catch _ { none }
+}
+
+fn words_in(cell: Str) -> [u32; 4]? {
+  if cell.size > max_size { return none }
+
+  // The shape is learned from the key alone, as if from another cell that shares it.
+  key = spellings.key_of<32>((cell + "1".repeat(32)).bytes, cell.size)
+  shape = try shape_of(shape_key(key).bytes[..cell.size], parse_or_none)
+  words_of(shape.digits(key))
+}
+
+fn expect_plain_reading(cell: Str) {
+  words = words_in(cell) else return
+  plain = parse_or_none(cell.bytes)
+  expect angles_of(words) == Angles {
+    written: plain?.readings.written else nowhere,
+    misread: plain?.readings.misread else nowhere,
+  }
+
+  if plain is some(coordinate) {
+    for axis in Axis.all { expect is_marked(words, axis) == (coordinate.axis == axis) }
+  }
+}
+
+test "the usual notations have shapes" {
+  cell = each(
+    "-18.9137",
+    "0",
+    "179.12345678",
+    " 18,9 S",
+    "18°54.8′S",
+    `8°4'49"W`,
+    "S 18 54 49.1234",
+    "-0.5",
+  )
+  expect words_in(cell) is not none
+  expect_plain_reading(cell)
+}
+
+test "other cells are left to the plain parser" {
+  expect words_in(each("", "?", ".5", "1.123456789", "0003", "1°100'", "1 2 3.12345", "-1N"))
+    is none
+}
+
+test "a shape gives the plain parser's readings" (count: u8) {
+  for _ in 0..count {
+    cell = samples.any_coordinate()
+    trace(cell)
+    expect_plain_reading(cell)
+  }
+}
+
+test "so it does at the limits" {
+  (whole, minutes) = (each("179", "180", "181", "999"), each("00", "59", "60", "61", "99"))
+  for seconds in ["00", "59", "60", "61"] {
+    for rest in ["0000", "0001", "0002", "0005", "0006", "9999"] {
+      expect_plain_reading("{whole}.{minutes}{seconds}{rest}")
+      expect_plain_reading("{whole} {minutes}.{seconds}{rest}")
+      expect_plain_reading("{whole} {minutes} {seconds}.{rest}W")
+    }
+  }
+}
+
+test "every last four digits are rounded alike" {
+  start = each("1.2345", "1.2375", "1 23.45", "1 23 45.")
+  for rest in 0..10_000 { expect_plain_reading("{start}{rest.zero_pad(4)}") }
+}
