@@ -203,3 +203,11 @@ pub fn Grid.read_row(self, text: [u8], row: Size, edit cells: List<Text>) {
   cells.grow_to(starts.size - 1, "")
   for at, edit cell in cells { unquote(text[starts[at]..starts[at + 1] - 1], edit cell) }
 }
+
+// Returns a cell just as it's typed.
+pub inline fn Grid.cell(self, text: [u8], row: Size, column: Size) -> [u8] {
+  from text
+
+  at = @row_starts[row] + column
+  text[@cell_starts[at]..@cell_starts[at + 1] - 1]
+}

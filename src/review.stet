@@ -48,7 +48,8 @@ fn patterns_in(shares: [Share]) -> List<Pattern> {
 // Where one of a batch's groups is. It has some in each section, for each spelling of its name.
 data Member { first_line: Size, section: Size, group: Size }
 
-fn review_batch(sections: [Section], members: [Member]) -> Batch {
+fn review_batch(sections: [Section], unsorted: [Member]) -> Batch {
+  members = unsorted.sorted_by(member => member.first_line)
   var shares = List<Share>(), by_region = Map<Size, Size>()
   for member in members {
     group = sections[member.section].found.groups[member.group]
@@ -75,12 +76,13 @@ fn members_by_batch(sections: [Section]) -> List<List<Member>> {
     )
     members.grow_to(by_key.size, [])
     for index, group in section.found.groups {
+      if group.is_empty() { continue }
       first_line = section.lines_before + group.first_line
       members[batch_of[group.batch]].push(Member { first_line, section: at, group: index })
     }
   }
 
-  members
+  members.into_filtered(batch => not batch.is_empty())
 }
 
 fn unknown_regions(sections: [Section]) -> List<UnknownRegion> {
@@ -102,10 +104,11 @@ fn unknown_regions(sections: [Section]) -> List<UnknownRegion> {
 pub fn review(sections: [Section]) -> Review {
   var counts = Counts {}
   for section in sections { counts.add(section.found.counts) }
+  reviewed = parallel.map(members_by_batch(sections), members => review_batch(sections, members))
   Review {
     counts,
     unknown_regions: unknown_regions(sections),
-    batches: parallel.map(members_by_batch(sections), members => review_batch(sections, members)),
+    batches: reviewed.sorted_by(batch => batch.first_line),
     has_queries: sections.any(section => not section.found.queries.pages.is_empty()),
   }
 }

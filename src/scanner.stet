@@ -1,5 +1,7 @@
 // Cuts lines into rows, and has each row tested.
 import csv
+import ./blocks { Tester }
+import ./queries { Cells }
 import ./feed { Lines, Progress }
 import ./grid { Grid }
 import ./regions { Atlas }
@@ -13,6 +15,7 @@ pub type Scanner {
   pub readonly format: Format,
   tally: Tally = Tally.new(),
   grid: Grid = Grid.new(),
+  tester: Tester = Tester.new(),
   cells: List<Text> = [],  // Scratch space for one row.
 }
 
@@ -55,16 +58,69 @@ fn Scanner.add_stretch(
   Progress { size, line_count: lines.bytes[start..start + size].count(byte => byte == '\n') }
 }
 
-// Tests the grid's rows. `text` starts at the first one.
-fn Scanner.add_grid(edit self, text: [u8], lines_before: Size, atlas: Atlas) -> Progress {
-  for at in 0..@grid.row_count {
-    @grid.read_row(text, at, edit @cells)
-    row = Row { cells: @cells }
-    if not row.is_blank() {
-      @tally.add_row(row, lines_before + at + 1, @format.layout, atlas)
-    }
+// Returns a cell that needs no trimming or unquoting, as nearly all don't.
+inline fn bare_cell(rows: Grid, text: [u8], row: Size, column: Size?) -> [u8]? {
+  cell = rows.cell(text, row, column else return text[..0])
+  if cell.is_empty() or (cell[0] is '#'..='~' and cell[cell.size - 1] is '!'..='~') {
+    cell
+  } else {
+    none
+  }
+}
+
+// Passes on the cells that a query shows.
+inline fn with_cells(
+  rows: Grid,
+  text: [u8],
+  row: Size,
+  layout: Layout,
+  edit scratch: List<Text>,
+  keep: fn(Cells),
+) {
+  if bare_cell(rows, text, row, layout.name) is some(name)
+      and bare_cell(rows, text, row, layout.latitude) is some(latitude)
+      and bare_cell(rows, text, row, layout.longitude) is some(longitude) {
+    return keep(Cells { name, latitude, longitude })
   }
 
+  rows.read_row(text, row, edit scratch)
+  keep(layout.cells_of(Row { cells: scratch }))
+}
+
+// Tests the grid's rows. `text` starts at the first one.
+fn Scanner.add_grid(edit self, text: [u8], lines_before: Size, atlas: Atlas) -> Progress {
+  layout = @format.layout
+  @tester.test_rows(@grid, text, lines_before, layout, edit @tally, atlas)
+  var usual_count = @grid.row_count
+  @tester.outcomes.each_row((at, outcome) => {
+    line = lines_before + at + 1
+    match outcome {
+      :outside(group, landings) => with_cells(
+        @grid,
+        text,
+        at,
+        layout,
+        edit @cells,
+        cells => @tally.add_outside(group, landings, line, cells),
+      )
+      :wrong_letter => with_cells(
+        @grid,
+        text,
+        at,
+        layout,
+        edit @cells,
+        cells => @tally.add_wrong_letter(line, cells),
+      )
+      :unusual => {
+        usual_count -= 1
+        @grid.read_row(text, at, edit @cells)
+        row = Row { cells: @cells }
+        if not row.is_blank() { @tally.add_row(row, line, layout, atlas) }
+      }
+    }
+  })
+
+  @tally.count_rows(usual_count)
   Progress { size: @grid.size(), line_count: @grid.row_count }
 }
 

@@ -1,5 +1,6 @@
 // Tests a table's rows, and keeps only what the report needs: counts, queries, and how each group
 // of records fared.
+import system { no_limit }
 import unicode
 import ./batches { Inside }
 import ./lanes { Landings }
@@ -33,10 +34,13 @@ pub fn Counts.add(edit self, more: Counts) {
 pub data Group {
   batch: Size,
   region: Size,
-  first_line: Size,
+  // A group can be made for a row that then turns out to be unreadable.
+  first_line: Size = no_limit,
   inside: Inside = Inside {},
   outside: List<Landings> = [],
 }
+
+pub fn Group.is_empty(self) -> Bool { @inside.count == 0 and @outside.is_empty() }
 
 // A region that the editor gave no box for.
 pub data UnknownRegion { name: Text, first_line: Size, count: Size = 0 }
@@ -71,6 +75,14 @@ pub fn find_layout(sheet: Sheet) -> Layout {
   }
 }
 
+pub fn Layout.cells_of(self, row: Row) -> Cells {
+  Cells {
+    name: row.cell(@name).bytes,
+    latitude: row.cell(@latitude).bytes,
+    longitude: row.cell(@longitude).bytes,
+  }
+}
+
 // Takes rows in order, and adds each to its findings.
 pub type Tally {
   found: Findings = Findings {},
@@ -86,17 +98,15 @@ fn Tally.region(edit self, name: Str, atlas: Atlas) -> Size? {
   @regions.get_or_insert_by(name, () => atlas.find(name))
 }
 
-fn Tally.batch(edit self, name: Str) -> Size {
+pub fn Tally.batch(edit self, name: Str) -> Size {
   batch = @batches.get_or_insert(name, @found.batches.size)
   if batch == @found.batches.size { @found.batches.push(name) }
   batch
 }
 
-fn Tally.group(edit self, batch: Size, region: Size, line: Size) -> Size {
+pub fn Tally.group(edit self, batch: Size, region: Size) -> Size {
   group = @groups.get_or_insert((batch, region), @found.groups.size)
-  if group == @found.groups.size {
-    @found.groups.push(Group { batch, region, first_line: line })
-  }
+  if group == @found.groups.size { @found.groups.push(Group { batch, region }) }
 
   group
 }
@@ -106,26 +116,31 @@ fn Tally.add_untested(edit self, line: Size, reason: Reason, cells: Cells) {
   @found.queries.add(Query { line, reason, cells })
 }
 
-fn Tally.add_inside(edit self, group: Size, inside: Inside) {
+// These needn't be added in order.
+pub fn Tally.add_inside(edit self, group: Size, inside: Inside, first_line: Size) {
   @found.counts.inside += inside.count
-  @found.groups[group].inside.add(inside)
+  edit records = @found.groups[group]
+  records.inside.add(inside)
+  records.first_line = min(records.first_line, first_line)
 }
 
-fn Tally.add_outside(edit self, group: Size, landings: Landings, line: Size, cells: Cells) {
-  if landings == 0 { @found.counts.unexplained += 1 } else { @found.counts.explained += 1 }
-  @found.groups[group].outside.push(landings)
-  @found.queries.add(Query { line, reason: :outside(@found.groups[group].region), cells })
+pub fn Tally.add_wrong_letter(edit self, line: Size, cells: Cells) {
+  @found.queries.add(Query { line, reason: :wrong_letter, cells })
 }
+
+pub fn Tally.add_outside(edit self, group: Size, landings: Landings, line: Size, cells: Cells) {
+  if landings == 0 { @found.counts.unexplained += 1 } else { @found.counts.explained += 1 }
+  edit records = @found.groups[group]
+  records.outside.push(landings)
+  records.first_line = min(records.first_line, line)
+  @found.queries.add(Query { line, reason: :outside(records.region), cells })
+}
+
+pub fn Tally.count_rows(edit self, count: Size) { @found.counts.rows += count }
 
 pub fn Tally.add_row(edit self, row: Row, line: Size, layout: Layout, atlas: Atlas) {
   @found.counts.rows += 1
-  (first, second) = (row.cell(layout.latitude), row.cell(layout.longitude))
-  cells = Cells {
-    name: row.cell(layout.name).bytes,
-    latitude: first.bytes,
-    longitude: second.bytes,
-  }
-
+  cells = layout.cells_of(row)
   if row.has_extra_cells(layout.width) { return @add_untested(line, :extra_cells, cells) }
 
   // This isn't taken as a record without coordinates, since its separators may just be wrong.
@@ -133,12 +148,15 @@ pub fn Tally.add_row(edit self, row: Row, line: Size, layout: Layout, atlas: Atl
     return @add_untested(line, :too_few_cells, cells)
   }
 
-  if first.is_empty() and second.is_empty() {
+  if cells.latitude.is_empty() and cells.longitude.is_empty() {
     @found.counts.unlocated += 1
     return
   }
 
-  (latitude, longitude) = (notation.parse(first), notation.parse(second)) catch _ {
+  (latitude, longitude) = (
+    notation.parse(cells.latitude),
+    notation.parse(cells.longitude),
+  ) catch _ {
     return @add_untested(line, :bad_cells, cells)
   }
 
@@ -152,15 +170,13 @@ pub fn Tally.add_row(edit self, row: Row, line: Size, layout: Layout, atlas: Atl
   }
 
   batch = @batch(row.cell(layout.batch))
-  group = @group(batch, region, line)
+  group = @group(batch, region)
   position = Position { latitude: latitude.readings, longitude: longitude.readings }
   landings = lanes.landings_of(position, atlas.regions[region].boxes)
   if not verdicts.is_inside(landings) { return @add_outside(group, landings, line, cells) }
 
-  @add_inside(group, Inside { count: 1, common: landings })
-  if latitude.axis == :longitude or longitude.axis == :latitude {
-    @found.queries.add(Query { line, reason: :wrong_letter, cells })
-  }
+  @add_inside(group, Inside { count: 1, common: landings }, line)
+  if latitude.axis == :longitude or longitude.axis == :latitude { @add_wrong_letter(line, cells) }
 }
 
 pub fn Tally.into_findings(take self) -> Findings { take @found }
