@@ -23,8 +23,8 @@ type Tables = List<cli.FileOrDash> where it.size > 0
 
 Options is cli.Cli { regions as "-r --regions FILE", tables as "TABLE" }
 
-// The ways that a run can fail. Each one holds the message for the user.
-type Failure = bad_input(Text) | write_failed(Text)
+// The ways that a run can fail. A Text is the message for the user.
+type Failure = bad_input(Text) | write_failed(Text) | output_closed
 
 fn read_input<T: Owned>(name: Str, read: fn() -> T fails io.Error | Unusable) -> T {
   read() catch e {
@@ -58,15 +58,16 @@ fn run(options: Options) -> Bool {
   }
 
   var needs_attention = false
-  io.with_stdout(emit => {
-    for at, (name, sections) in papers {
-      if at > 0 { emit("\n") }
-      paper = review.review(sections)
-      if paper.needs_attention() { needs_attention = true }
-      report.write(name, paper, sections, atlas, emit)
+  for at, (name, sections) in papers {
+    paper = review.review(sections)
+    if paper.needs_attention() { needs_attention = true }
+    {
+      if at > 0 { io.write_stdout("\n") }
+      report.write(name, paper, sections, atlas)
+    } catch e {
+      if e.reason is :closed { fail Failure.output_closed }
+      fail Failure.write_failed("the output is incomplete: {e.text()}")
     }
-  }) catch e {
-    fail Failure.write_failed("the output is incomplete: {e.text()}")
   }
 
   needs_attention
@@ -83,6 +84,7 @@ fn main() -> u8 {
     return match failure {
       :bad_input(message) => report_error(2, message)
       :write_failed(message) => report_error(3, message)
+      :output_closed => 141  // As if by SIGPIPE, after `| head`.
     }
   }
 

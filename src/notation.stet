@@ -1,5 +1,6 @@
 // Reads and writes coordinates as papers print them, such as -18.9137, 18°54.8′S and S 18 54 49.
 import ./globe { Angle, degree, minute, second }
+import ./output { Output, eight_digits, zeros }
 import ./slips { Readings }
 
 // A notation is named for its last part, which is the only one that may have decimals.
@@ -216,32 +217,52 @@ pub fn parse(cell: [u8]) -> Coordinate {
 
 // Adds as few decimals as will read back as exactly `size`, which is less than one `unit`. A
 // suggestion on the edge of its box would fall outside if it were rounded any further.
-fn add_decimals(edit out: Text, size: Int, unit: Int) {
-  if size == 0 { return }
-
-  var places = 1, scale = 10
-  loop {
-    decimals = (2 * size * scale + unit) / (2 * unit)
-    if (2 * decimals * unit + scale) / (2 * scale) == size {
-      out.push('.')
-      out.add_padded(decimals, places)
-      return
-    }
-
-    (places, scale) = (places + 1, scale * 10)
-  }
+//
+// `step` is the unit without its trailing zeros. Only a multiple of it can be written with as few
+// decimals as there were zeros, and two more decimals are always enough.
+inline fn add_decimals(edit out: Output, size: u32, unit: u32, step: u32) {
+  coarse = (20 * size + step) / (2 * step)
+  fine = (200 * size + step) / (2 * step)
+  decimals = if (coarse * step + 5) / 10 == size { 10 * coarse } else { fine }
+  digits = eight_digits(decimals * (1_000_000 / (unit / step)))
+  count = 8 - digits.leading_zeros() / 8
+  out.add_word('.', min(count, 1))
+  out.add_word(digits | zeros, count)
 }
 
+inline fn add_two_digits(edit out: Output, number: u32) {
+  out.add_word(u64(number / 10) | (u64(number % 10) << 8) | zeros, 2)
+}
+
+const whole_degrees: List<output.Snippet<4>> = List.filled_by(181, n => output.snippet<4>("{n}"))
+
+// The room that `add_angle` needs.
+pub const angle_room = 32
+
 // Adds the angle with its hemisphere's letter, which is harder to overlook than a sign.
-pub fn add_angle(edit out: Text, angle: Angle, notation: Notation, axis: Axis) {
-  var rest = Int(angle).abs()
-  for part in Notation.all {
-    out.add_padded(rest / part.unit, if part is :degrees { 1 } else { 2 })
-    rest %= part.unit
-    if part == notation { add_decimals(edit out, rest, part.unit) }
-    out.add(part.mark)
-    if part == notation { break }
+pub inline fn add_angle(edit out: Output, angle: Angle, notation: Notation, axis: Axis) {
+  size = u32(Int(angle).abs())
+  out.add(whole_degrees[size / degree])
+  match notation {
+    :degrees => {
+      add_decimals(edit out, size % degree, degree, 9)
+      out.add_bytes(Notation.degrees.mark)
+    }
+    :minutes => {
+      out.add_bytes(Notation.degrees.mark)
+      add_two_digits(edit out, size % degree / minute)
+      add_decimals(edit out, size % minute, minute, 15)
+      out.add_bytes(Notation.minutes.mark)
+    }
+    :seconds => {
+      out.add_bytes(Notation.degrees.mark)
+      add_two_digits(edit out, size % degree / minute)
+      out.add_bytes(Notation.minutes.mark)
+      add_two_digits(edit out, size % minute / second)
+      add_decimals(edit out, size % second, second, 25)
+      out.add_bytes(Notation.seconds.mark)
+    }
   }
 
-  out.add(if angle < 0 { axis.negative } else { axis.positive })
+  out.add_word(if angle < 0 { axis.negative[0] } else { axis.positive[0] }, 1)
 }

@@ -1,3 +1,5 @@
+import ./plain
+
 fn dms(degrees: Int, minutes: Int, seconds: Int) -> Angle {
   i32(degrees * degree + minutes * minute + seconds * second)
 }
@@ -98,9 +100,12 @@ test "no cell makes the parser panic" (pieces: List<Piece>, noise: Text) {
 }
 
 fn shown(angle: Angle, notation: Notation, axis: Axis) -> Text {
-  var out = ""
+  var out = Output.new()
+  out.make_room(angle_room)
   add_angle(edit out, angle, notation, axis)
-  out
+  text = out.into_bytes().into_text() else panic("an angle is text")
+  expect text == plain.angle_text(angle, notation, axis)
+  text
 }
 
 test "an angle is written in each notation" {
@@ -118,4 +123,9 @@ test "what's written reads back as the same angle" (angle: Angle, notation: Nota
 test "so does an angle that's just short of a whole degree" {
   angle = dms(13, 0, 0) - i32(each(1..20))
   expect written(shown(angle, each(Notation.all), :latitude)) == angle
+}
+
+test "every fraction of a second is written as the plain version writes it" {
+  (start, notation) = (each(0, dms(179, 59, 59)), each(Notation.all))
+  for size in 0..=second { _ = shown(start + i32(size), notation, :longitude) }
 }

@@ -62,6 +62,8 @@ const page_size = 16 * 1024
 // Some hundreds of queries, end to end. Each gives its line as a step from the one before.
 pub type Page { bytes: List<u8> = [], last_line: Size = 0 }
 
+pub fn Page.size(self) -> Size { @bytes.size }
+
 pub inline fn Page.each_query(self, lines_before: Size, visit: fn(Query)) {
   var cursor = Cursor { rest: @bytes }, line = lines_before
   while not cursor.rest.is_empty() {

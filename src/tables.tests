@@ -3,14 +3,20 @@ import ./plain
 import ./report
 import ./review
 import ./samples
+import ./wording
 
 with Fs, Disk, FileInfo, FileControl = FakeDisk.new()
 
 fn report_on(table: [u8], sizes: Sizes, atlas: Atlas) -> Text {
   io.save("table", table)
   sections = read("table", atlas, sizes) catch Unusable(e) { return "{e}" }
-  var out = List<u8>()
-  report.write("table", review.review(sections), sections, atlas, piece => out.extend(piece))
+  var out = report.opening("table", review.review(sections), atlas).into_bytes()
+  for section in sections {
+    for page in section.found.queries.pages {
+      out += wording.page_text(page, section.lines_before, atlas)
+    }
+  }
+
   out.into_text() else panic("a report is text")
 }
 
