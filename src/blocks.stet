@@ -1,21 +1,21 @@
-// Tests a Grid's ordinary rows, which is where nearly all of a long table's time goes.
+// Tests a Grid's ordinary rows, which is where most of a long table's time goes.
 //
-// Each record's digits are put in a block of others from the same batch and region. Vector code
-// then reads a whole block's coordinates and tests them. Only the rows that need more than a count
-// are looked at again.
+// Each record is given a lane in a block of others from the same batch and region. Vector code then
+// reads a whole block's coordinates and tests them, and only the rows that need more than a count
+// are looked at again. Each stage is a short loop of its own, so that the processor can overlap
+// many of its passes.
 import hint
 import masks { bitmask_x16 }
-import unicode
 import cpu/simd512
 import ./batches { Inside }
 import ./grid { Grid }
 import ./lanes { Columns, Landings, Lane, nowhere, width }
+import ./notation { Axis }
 import ./regions { Atlas }
-import ./shapes { Digits, Shape }
+import ./shapes { Digits, Shapes }
 import ./specimens { Layout, Tally }
-import ./spellings { Key, Spellings, key_of }
+import ./spellings { Pattern, Spellings }
 import ./verdicts
-import ./notation
 
 // What's left to do for a row.
 pub type Outcome =
@@ -49,150 +49,276 @@ pub inline fn Outcomes.each_row(self, visit: fn(Size, Outcome)) {
   }
 }
 
-const max_name_size = 64
-type NameKey = Key<max_name_size>
-
 // Blocks are tested once there are this many, while they're still in the fastest cache.
-const block_count = 32
-const lane_count = block_count * width
-type LaneIndex = u16 where it <= lane_count
+const max_blocks = 32
+const lane_count = max_blocks * width
+type LaneIndex = u16 where it < lane_count
+
+// A row that has been given a lane. `first_cell` is an index into the Grid's `cell_starts`.
+data Record { first_cell: u16 = 0, lane: LaneIndex = 0 }
+
+data Block { place: Size = 0, group: Size = 0 }
+
+// Returns where a cell starts, and its size.
+inline fn span(cell_starts: [u16], cell: Size) -> (Size, Int) {
+  next = cell_starts[cell + 1]
+  (cell_starts[cell], Int(next) - cell_starts[cell] - 1)
+}
+
+// The latitudes or the longitudes of the records in all the blocks.
+type Column {
+  shapes: Shapes = Shapes.new(),
+  digits: [Digits; lane_count] = [[0; 16]; lane_count],
+  written: [Lane; lane_count] = [0; lane_count],
+  misread: [Lane; lane_count] = [0; lane_count],
+  wrong_letters: [u16; max_blocks] = [0; max_blocks],  // A bit for each lane.
+}
+
+// `starts` is the Grid's `cell_starts`, from this column's first cell on.
+simd fn Column.read(
+  edit self,
+  records: [Record],
+  block_count: Size,
+  starts: [u16],
+  text: [u8],
+  other_axis: Axis,
+) {
+  require block_count <= max_blocks
+
+  simd512.enable()
+  for record in records {
+    (start, size) = span(starts, record.first_cell)
+    @digits[record.lane] = @shapes.digits_at(text, start, size)
+  }
+
+  wrong_flag = u32(shapes.flag_for(other_axis))
+  for block in 0..block_count {
+    digits = @digits[block * width..(block + 1) * width]
+    var written = [Lane(0); width], misread = [Lane(0); width], flags = [u32(0); width]
+    for k in 0..width {
+      words = shapes.words_of(digits[k])
+      angles = shapes.angles_of(words)
+      (written[k], misread[k], flags[k]) = (angles.written, angles.misread, words[3])
+    }
+
+    for k in 0..width { @written[block * width + k] = written[k] }
+    for k in 0..width { @misread[block * width + k] = misread[k] }
+    @wrong_letters[block] = bitmask_x16(k => flags[k] & wrong_flag != 0)
+  }
+}
+
+inline fn Column.is_unread(self, lane: LaneIndex) -> Bool {
+  (@written[lane] == nowhere) & (@misread[lane] == nowhere)
+}
+
+inline fn block_of(column: [Lane; lane_count], block: Size) -> [Lane; width] {
+  require block < max_blocks
+
+  var lanes = [Lane(0); width]
+  for k in 0..width { lanes[k] = column[block * width + k] }
+  lanes
+}
+
+// Longer names of regions and batches are left to the plain code.
+const max_name_size = 64
 
 // One spelling of a region's name, and where its next record goes.
 data Place {
-  region: Size?,
-  batch_and_group: (Size, Size)? = none,  // Those of its last block.
-  next_lane: LaneIndex = 0,  // It has no open block if this is a multiple of the width.
+  name: Pattern<max_name_size> = spellings.matching_nothing(),
+  region: Size = 0,
+  run: Int = -1,  // The last run of a batch that it was in, which `group` is for.
+  group: Size = 0,
+  next_lane: u16 = 0,  // It has no open block if this is a multiple of the width.
 }
 
-data Block { place: Size = 0, region: Size = 0, group: Size = 0 }
+// Mixes the first and last eight bytes, without any that are past the end of a short name.
+inline fn name_hash(text: [u8], size: Int) -> u64 {
+  require text.size >= max_name_size, 0 <= size <= max_name_size
+
+  tail = max(size - 8, 0)
+  (text.load_le64(0) *% 31 +% text.load_le64(tail)) <<% ((8 * (tail - size)) & 63)
+}
 
 const no_row = u16.max_value()
 
 pub type Tester {
   pub readonly outcomes: Outcomes = Outcomes {},
-  shapes: Spellings<32, Shape?> = Spellings.new(),
-  places: Spellings<max_name_size, Place> = Spellings.new(),
-  batch_key: NameKey = key_of<max_name_size>([u8(0); max_name_size], 0),
-  batch: Size? = none,  // What `batch_key` names, once that has been looked up.
-  blocks: List<Block> = [],
-  first_open_block: Size = 0,  // Those before it are from earlier runs of a batch.
+  places: Spellings<Place> = Spellings.new(Place {}),
+  batch_name: Pattern<max_name_size> = spellings.matching_nothing(),
+  batch: Size? = none,  // What `batch_name` names, once that has been looked up.
+  run: Int = 0,         // Goes up whenever the batch changes.
+  records: [Record; lane_count] = [Record {}; lane_count],
+  record_count: Size where it <= lane_count = 0,
+  blocks: [Block; max_blocks] = [Block {}; max_blocks],
+  block_count: Size where it <= max_blocks = 0,
   rows: [u16; lane_count] = [no_row; lane_count],
-  latitudes: [Digits; lane_count] = [[0; 16]; lane_count],
-  longitudes: [Digits; lane_count] = [[0; 16]; lane_count],
+  landings: [Landings; lane_count] = [0; lane_count],
+  latitudes: Column = Column {},
+  longitudes: Column = Column {},
 }
 
 pub fn Tester.new() -> Tester { Tester {} }
 
-// Returns the text of a cell, given as a key.
-fn text_of(key: [u8]) -> Text {
-  var text = ""
-  grid.unquote(key.cut('\n').0, edit text)
-  unicode.trim(text)
-}
-
-fn Tester.learn_shape(edit self, key: Key<32>) -> Size? {
-  hint.no_inline()
-  if @shapes.is_full() { @shapes = Spellings.new() }
-  shape = shapes.shape_of(
-    key.bytes.cut('\n').0,
-    cell => notation.parse(text_of(cell).bytes) catch _ { none },
-  )
-  @shapes.add(key, shape)
-}
-
-fn Tester.learn_place(edit self, key: NameKey, atlas: Atlas) -> Size? {
-  hint.no_inline()
-  name = text_of(key.bytes)
-  @places.add(key, Place { region: if name.is_empty() { none } else { atlas.find(name) } })
-}
-
 fn Tester.close_blocks(edit self) {
-  for block in @blocks[@first_open_block..] { @places.entries[block.place].value.next_lane = 0 }
-  @first_open_block = @blocks.size
+  for block in @blocks[..@block_count] { @places.entries[block.place].next_lane = 0 }
 }
 
-// Returns the first lane of a new block, or none if the place isn't a region with a box.
-fn Tester.open_block(
+// Makes the batch of this cell the current one. Returns false if its name is too long.
+fn Tester.start_run(edit self, text: [u8], start: Size, size: Int) -> Bool {
+  hint.no_inline()
+  if size > max_name_size { return false }
+
+  @close_blocks()
+  (@batch_name, @batch) = (spellings.pattern_for(text[start..start + size], false), none)
+  @run += 1
+  true
+}
+
+// Returns the index of the place that this cell names, or none if that has no box.
+fn Tester.find_place(edit self, text: [u8], start: Size, size: Int, atlas: Atlas) -> Size? {
+  require 0 <= size <= max_name_size
+
+  hint.no_inline()
+  cell = text[start..start + size]
+  at = @places.find(name_hash(text[start..], size), cell, () => {
+    name = grid.text_of(cell)
+    if name.is_empty() { return none }
+    Place { name: spellings.pattern_for(cell, false), region: try atlas.find(name) }
+  })
+
+  if at == 0 { none } else { at }
+}
+
+fn Tester.join_run(edit self, at: Size, edit tally: Tally) {
+  hint.no_inline()
+  batch = @batch else tally.batch(grid.text_of(@batch_name.lowest[..max(@batch_name.size, 0)]))
+  @batch = batch
+  edit place = @places.entries[at]
+  (place.run, place.group) = (@run, tally.group(batch, place.region))
+}
+
+inline fn Tester.enter_batch(edit self, text: [u8], cell: (Size, Int)) -> Bool {
+  (start, size) = cell
+  if @batch_name.matches(text[start..start + max_name_size], size) { return true }
+
+  hint.cold_path()
+  @start_run(text, start, size)
+}
+
+inline fn Tester.place_of(edit self, text: [u8], cell: (Size, Int), atlas: Atlas) -> Size? {
+  (start, size) = cell
+  if not 0 <= size <= max_name_size { return none }
+
+  name = text[start..start + max_name_size]
+  at = @places.guess(name_hash(name, size))
+  if @places.entries[at].name.matches(name, size) { return at }
+
+  hint.cold_path()
+  @find_place(text, start, size, atlas)
+}
+
+// Gives lanes to the rows from `first_row` on, until the blocks run out. Returns the next row.
+simd fn Tester.assign_lanes(
   edit self,
-  place: Size,
-  lines_before: Size,
+  rows: Grid,
+  first_row: Size,
+  text: [u8],
+  layout: Layout,
   edit tally: Tally,
   atlas: Atlas,
-) -> LaneIndex? {
-  hint.no_inline()
-  region = try @places.entries[place].value.region
-  if @blocks.size == block_count { @test_blocks(lines_before, edit tally, atlas) }
+) -> Size {
+  require rows.row_count < no_row, rows.row_count < rows.row_starts.size
 
-  batch = @batch else tally.batch(text_of(@batch_key.bytes))
-  @batch = batch
-  edit last = @places.entries[place].value.batch_and_group
-  group = if last is some((last_batch, known)) and last_batch == batch {
-    known
-  } else {
-    tally.group(batch, region)
+  simd512.enable()
+  min_cells = layout.last_column() + 1
+  var record_count: Size = 0
+  @block_count = 0
+  for row in first_row..rows.row_count {
+    first_cell = Int(rows.row_starts[row])
+    is_usual = min_cells <= rows.row_starts[row + 1] - first_cell <= layout.width
+      and (layout.batch is not some(column)
+        or @enter_batch(text, span(rows.cell_starts, first_cell + column)))
+    found = if is_usual {
+      @place_of(text, span(rows.cell_starts, first_cell + layout.region), atlas)
+    } else {
+      none
+    }
+
+    at = found else {
+      hint.cold_path()
+      @outcomes.add(row, :unusual)
+      continue
+    }
+
+    var lane = @places.entries[at].next_lane
+    if lane % width == 0 {
+      if @block_count == max_blocks {
+        @record_count = record_count
+        return row
+      }
+
+      if @places.entries[at].run != @run { @join_run(at, edit tally) }
+      @blocks[@block_count] = Block { place: at, group: @places.entries[at].group }
+      lane = u16(@block_count * width)
+      @block_count += 1
+    }
+
+    @places.entries[at].next_lane = lane + 1
+    @rows[lane] = u16(row)
+    @records[record_count] = Record { first_cell: u16(first_cell), lane }
+    record_count += 1
   }
 
-  last = (batch, group)
-
-  lane = @blocks.size * width
-  @blocks.push(Block { place, region, group })
-  @rows[lane..lane + width].fill(no_row)
-  u16(lane)
+  @record_count = record_count
+  rows.row_count
 }
 
-simd fn Tester.test_blocks(edit self, lines_before: Size, edit tally: Tally, atlas: Atlas) {
+simd fn Tester.find_landings(edit self, atlas: Atlas) {
   simd512.enable()
-  for index, block in @blocks {
-    (rows, latitudes, longitudes) =
-      (@rows.chunk(index, width), @latitudes.chunk(index, width), @longitudes.chunk(index, width))
-    blank = [Lane(0); width]
-    var columns = Columns {
-      latitudes: blank,
-      misread_latitudes: blank,
-      longitudes: blank,
-      misread_longitudes: blank,
+  for block in 0..@block_count {
+    columns = Columns {
+      latitudes: block_of(@latitudes.written, block),
+      misread_latitudes: block_of(@latitudes.misread, block),
+      longitudes: block_of(@longitudes.written, block),
+      misread_longitudes: block_of(@longitudes.misread, block),
     }
 
-    var misplaced = [u32(0); width]
-    for k in 0..width {
-      (first, second) = (shapes.words_of(latitudes[k]), shapes.words_of(longitudes[k]))
-      (latitude, longitude) = (shapes.angles_of(first), shapes.angles_of(second))
-      (columns.latitudes[k], columns.misread_latitudes[k]) = (latitude.written, latitude.misread)
-      (columns.longitudes[k], columns.misread_longitudes[k]) =
-        (longitude.written, longitude.misread)
-      misplaced[k] = u32(shapes.is_marked(first, :longitude) | shapes.is_marked(second, :latitude))
-    }
+    region = @places.entries[@blocks[block].place].region
+    found = columns.landings(atlas.regions[region].boxes)
+    for k in 0..width { @landings[block * width + k] = found[k] }
+  }
+}
 
-    landings = columns.landings(atlas.regions[block.region].boxes)
+// Counts the records that are inside, adds the others' outcomes, and empties the blocks.
+simd fn Tester.finish_blocks(edit self, lines_before: Size, edit tally: Tally) {
+  simd512.enable()
+  for block in 0..@block_count {
+    (first, group) = (block * width, @blocks[block].group)
+    (rows, landings) = (@rows[first..first + width], @landings[first..first + width])
     used = bitmask_x16(k => rows[k] != no_row)
-    out_of_range = bitmask_x16(
-      k => ((columns.latitudes[k] == nowhere) & (columns.misread_latitudes[k] == nowhere))
-        | ((columns.longitudes[k] == nowhere) & (columns.misread_longitudes[k] == nowhere))
-    )
     inside = used & bitmask_x16(k => verdicts.is_inside(landings[k]))
     if inside != 0 {
       var common = u32.max_value()
       for k in 0..width {
-        common &= if (rows[k] != no_row) & verdicts.is_inside(landings[k]) {
-          landings[k]
-        } else {
-          u32.max_value()
-        }
+        is_counted = (rows[k] != no_row) & verdicts.is_inside(landings[k])
+        common &= if is_counted { landings[k] } else { u32.max_value() }
       }
 
       first_line = lines_before + 1 + rows[inside.trailing_zeros()]
-      tally.add_inside(block.group, Inside { count: inside.count_ones(), common }, first_line)
+      tally.add_inside(group, Inside { count: inside.count_ones(), common }, first_line)
     }
 
-    var rest = u64(used & (~inside | bitmask_x16(k => misplaced[k] != 0)))
+    var rest =
+      u64(used & (~inside | @latitudes.wrong_letters[block] | @longitudes.wrong_letters[block]))
     while rest != 0 {
       k = masks.first_set_bit(rest)
-      outcome: Outcome = if (out_of_range >> k) & 1 == 1 {
+      lane = LaneIndex(first + k)
+      outcome: Outcome = if @latitudes.is_unread(lane) | @longitudes.is_unread(lane) {
         :unusual
-      } else if (inside >> k) & 1 == 1 {
+      } else if verdicts.is_inside(landings[k]) {
         :wrong_letter
       } else {
-        :outside(block.group, landings[k])
+        :outside(group, landings[k])
       }
 
       @outcomes.add(rows[k], outcome)
@@ -201,37 +327,12 @@ simd fn Tester.test_blocks(edit self, lines_before: Size, edit tally: Tally, atl
   }
 
   @close_blocks()
-  @blocks.clear()
-  @first_open_block = 0
-}
-
-// The start and size of a cell, given those of its row's cells.
-inline fn span(starts: [u16], column: Size) -> (Size, Int) {
-  (starts[column], Int(starts[column + 1]) - starts[column] - 1)
-}
-
-inline fn Tester.digits_in(edit self, text: [u8], cell: (Size, Int)) -> Digits? {
-  (start, size) = cell
-  if not 0 <= size <= shapes.max_size { return none }
-
-  key = key_of<32>(text[start..start + 32], size)
-  at = @shapes.find(shapes.shape_key(key)) else {
-    hint.cold_path()
-    try @learn_shape(shapes.shape_key(key))
-  }
-
-  (try @shapes.entries[at].value).digits(key)
-}
-
-inline fn name_key(text: [u8], cell: (Size, Int)) -> NameKey? {
-  (start, size) = cell
-  if not 0 <= size <= max_name_size { return none }
-  key_of<max_name_size>(text[start..start + max_name_size], size)
+  @rows[..@block_count * width].fill(no_row)
 }
 
 // Counts the rows that are inside their regions, and leaves the rest in `outcomes`. `text` starts
 // at the first row, and has a Feed's margin after the last.
-pub simd fn Tester.test_rows(
+pub fn Tester.test_rows(
   edit self,
   rows: Grid,
   text: [u8],
@@ -240,63 +341,29 @@ pub simd fn Tester.test_rows(
   edit tally: Tally,
   atlas: Atlas,
 ) {
-  simd512.enable()
   @outcomes.reset(rows.row_count)
-  if @places.is_full() { @places = Spellings.new() }
-  min_cells = 1 + max(
-    max(layout.latitude, layout.longitude),
-    max(layout.region, max(layout.name else 0, layout.batch else 0)),
-  )
-  for row in 0..rows.row_count {
-    starts = rows.cell_starts[rows.row_starts[row]..Int(rows.row_starts[row + 1]) + 1]
-    if min_cells < starts.size <= layout.width + 1
-        and @add_record(row, starts, text, lines_before, layout, edit tally, atlas) {
-      continue
-    }
+  if @places.is_full() { @places = Spellings.new(Place {}) }
 
-    hint.cold_path()
-    @outcomes.add(row, :unusual)
+  var row: Size = 0
+  while row < rows.row_count {
+    row = @assign_lanes(rows, row, text, layout, edit tally, atlas)
+    if @record_count == 0 { return }
+
+    @latitudes.read(
+      @records[..@record_count],
+      @block_count,
+      rows.cell_starts[layout.latitude..],
+      text,
+      :longitude,
+    )
+    @longitudes.read(
+      @records[..@record_count],
+      @block_count,
+      rows.cell_starts[layout.longitude..],
+      text,
+      :latitude,
+    )
+    @find_landings(atlas)
+    @finish_blocks(lines_before, edit tally)
   }
-
-  @test_blocks(lines_before, edit tally, atlas)
-}
-
-// Returns false if the row is unusual.
-inline fn Tester.add_record(
-  edit self,
-  row: Size,
-  starts: [u16],
-  text: [u8],
-  lines_before: Size,
-  layout: Layout,
-  edit tally: Tally,
-  atlas: Atlas,
-) -> Bool {
-  if layout.batch is some(column) {
-    key = name_key(text, span(starts, column)) else return false
-    if not key.matches(@batch_key) {
-      hint.cold_path()
-      @close_blocks()
-      (@batch_key, @batch) = (key, none)
-    }
-  }
-
-  region_key = name_key(text, span(starts, layout.region)) else return false
-  place = @places.find(region_key) else {
-    hint.cold_path()
-    @learn_place(region_key, atlas) else return false
-  }
-
-  latitude = @digits_in(text, span(starts, layout.latitude)) else return false
-  longitude = @digits_in(text, span(starts, layout.longitude)) else return false
-  var lane = @places.entries[place].value.next_lane
-  if lane % width == 0 {
-    hint.cold_path()
-    lane = @open_block(place, lines_before, edit tally, atlas) else return false
-  }
-
-  (@latitudes[lane], @longitudes[lane]) = (latitude, longitude)
-  @rows[lane] = u16(row)
-  @places.entries[place].value.next_lane = lane + 1
-  true
 }

@@ -5,6 +5,7 @@
 import csv
 import hint
 import masks { bitmask_x32, bitmask_x64 }
+import unicode
 import cpu/filters
 import cpu/simd512
 import ./sheets
@@ -194,6 +195,13 @@ pub fn unquote(cell: [u8], edit out: Text) {
 
   quoted = text[1..text.size - 1]
   if quoted.has('"') { out.add(quoted.replace("\"\"", "\"")) } else { out.add(quoted) }
+}
+
+// Returns what one of a Grid's cells says, without any space around it.
+pub fn text_of(cell: [u8]) -> Text {
+  var text = ""
+  unquote(cell, edit text)
+  unicode.trim(text)
 }
 
 // Puts a row's cells in `cells`. `text` starts at the first row.

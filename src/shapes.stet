@@ -4,13 +4,15 @@
 // has few of them. `notation.parse` reads each shape once, so it alone decides what's a coordinate.
 // For a cell of that shape, one shuffle then puts the digits in fixed places, where vector code can
 // work out the angles of many cells at once.
+import hint
+import masks
 import ./globe { degree, half_turn, minute, second }
 import ./lanes { Lane, nowhere }
 import ./notation { Axis, Coordinate, Notation }
-import ./spellings { Key }
+import ./spellings { Pattern, Spellings }
+import ./grid
 
-// The last byte of a key is then always padding, which gives the shuffle a zero to pick.
-pub const max_size = 31
+const max_size = 32
 
 // 12.34567, 12°34.567′ and 12°34′56.7" all have the digits 0012 3456 7000, and then their flags.
 // A slip in the minutes is just the mistaking of one of those notations for another.
@@ -24,28 +26,65 @@ const may_have_seconds: u8 = 8  // It's in degrees, with more than two decimals.
 const marked_latitude: u8 = 16
 const marked_longitude: u8 = 32
 
-pub data Shape {
-  sources: [u8; 16],  // Where each of the Digits is in the cell.
-  flags: Digits,
+// What a cell with no shape is given. It's out of range, so it will be read in the plain way.
+const unread: Digits = [9, 9, 9, 9, 0, 0, 0, 0, 0, 0, 0, 0, 0, 0, 0, 0]
+
+// Each of the Digits is the cell's digit at `sources`, masked by `kept`, with `fixed` added.
+data Shape {
+  pattern: Pattern<max_size> = spellings.matching_nothing(),
+  sources: [u8; max_size] = [0; max_size],
+  kept: [u8; 16] = [0; 16],
+  fixed: Digits = unread,
 }
 
-pub inline fn shape_key(cell: Key<32>) -> Key<32> {
-  var bytes = cell.bytes
-  for k in 0..32 {
-    bytes[k] = if bytes[k] -% '0' < 10 { '0' } else { bytes[k] }
-  }
+inline fn Shape.digits(self, text: [u8]) -> Digits {
+  require text.size >= max_size
 
-  Key { bytes }
-}
-
-pub inline fn Shape.digits(self, cell: Key<32>) -> Digits {
-  var values = [u8(0); 32], digits = [u8(0); 16]
-  for k in 0..32 {
-    values[k] = if cell.bytes[k] -% '0' < 10 { cell.bytes[k] -% '0' } else { 0 }
-  }
-
-  for k in 0..16 { digits[k] = values[Int(@sources[k] & 31)] | @flags[k] }
+  var values = [u8(0); max_size], digits = [u8(0); 16]
+  for k in 0..max_size { values[k] = text[k] -% @pattern.lowest[k] }
+  var picked = [u8(0); max_size]
+  for k in 0..max_size { picked[k] = values[Int(@sources[k] % max_size)] }
+  for k in 0..16 { digits[k] = (picked[k] & @kept[k]) | @fixed[k] }
   digits
+}
+
+// The shapes that have been seen in one column.
+pub type Shapes { known: Spellings<Shape> = Spellings.new(Shape {}) }
+
+pub fn Shapes.new() -> Shapes { Shapes {} }
+
+// All digits have the bit 0x10 set, and it tells them from signs, points and most marks. It also
+// tells N from S, and E from W.
+inline fn shape_hash(text: [u8], size: Int) -> u64 {
+  require text.size >= max_size
+
+  end = u64(1) << (size & 63)
+  (u64(masks.bitmask_x32(k => text[k] & 0x10 != 0)) & (end - 1)) | end
+}
+
+fn Shapes.find_digits(edit self, text: [u8], start: Size, size: Int) -> Digits {
+  hint.no_inline()
+  if not 0 < size <= max_size { return unread }
+  if @known.is_full() { @known = Spellings.new(Shape {}) }
+
+  cell = text[start..start + max_size]
+  var shape = [u8(0); max_size]
+  for k in 0..max_size {
+    shape[k] = if cell[k].is_digit() { '0' } else { cell[k] }
+  }
+
+  at = @known.find(shape_hash(cell, size), shape[..size], () => learn(shape[..size]))
+  @known.entries[at].digits(cell)
+}
+
+// Reads one of a Grid's cells, which has a margin after it.
+pub inline fn Shapes.digits_at(edit self, text: [u8], start: Size, size: Int) -> Digits {
+  cell = text[start..start + max_size]
+  guess = @known.entries[@known.guess(shape_hash(cell, size))]
+  if guess.pattern.matches(cell, size) { return guess.digits(cell) }
+
+  hint.cold_path()
+  @find_digits(text, start, size)
 }
 
 // Returns where each run of digits starts and ends.
@@ -59,9 +98,8 @@ fn digit_runs(cell: [u8]) -> List<(Size, Size)> {
   runs
 }
 
-// `read` parses a cell. Returns none if this one's shape isn't a coordinate, or has too many
-// digits.
-pub fn shape_of(cell: [u8], read: fn([u8]) -> Coordinate?) -> Shape? {
+// Returns none if the shape isn't a coordinate, or has too many digits.
+fn learn(cell: [u8]) -> Shape? {
   require cell.size <= max_size
 
   runs = digit_runs(cell)
@@ -69,12 +107,12 @@ pub fn shape_of(cell: [u8], read: fn([u8]) -> Coordinate?) -> Shape? {
   if start > 0 and cell[start - 1] is '.' | ',' { return none }
 
   // This is one degree, since zero wouldn't show its sign.
-  var example = cell.map(byte => if byte.is_digit() { u8('0') } else { byte })
+  var example = copy cell
   example[end - 1] = '1'
-  coordinate = try read(example)
+  coordinate = notation.parse(grid.text_of(example).bytes) catch _ { return none }
 
   // The whole degrees end at place 4, the minutes at 6 and the seconds at 8. Decimals follow on.
-  var sources = [u8(max_size); 16], place = 2
+  var shape = Shape { pattern: spellings.pattern_for(cell, true), fixed: [0; 16] }, place = 2
   part_count = Int(coordinate.written_in) + 1
   for at, (from, to) in runs {
     size = to - from
@@ -86,12 +124,13 @@ pub fn shape_of(cell: [u8], read: fn([u8]) -> Coordinate?) -> Shape? {
       if place > flags_place { return none }
     }
 
-    for k in 0..size { sources[place - size + k] = u8(from + k) }
+    for k in 0..size {
+      (shape.sources[place - size + k], shape.kept[place - size + k]) = (u8(from + k), 15)
+    }
   }
 
-  var flags = [u8(0); 16]
-  flags[flags_place] = flags_for(coordinate)
-  Shape { sources, flags }
+  shape.fixed[flags_place] = flags_for(coordinate)
+  shape
 }
 
 fn flags_for(example: Coordinate) -> u8 {
@@ -102,24 +141,23 @@ fn flags_for(example: Coordinate) -> u8 {
     :seconds => in_seconds
   }
 
-  letter = match example.axis {
-    none => 0
-    some(:latitude) => marked_latitude
-    some(:longitude) => marked_longitude
-  }
-
+  letter = if example.axis is some(axis) { flag_for(axis) } else { 0 }
   sign | notation | letter
 }
 
 // A cell that's out of range has neither reading.
 pub data Angles { written: Lane, misread: Lane }
 
-// Reads two of the four digits that a word has.
-inline fn two_digits(word: u32, first: Int) -> u32 {
-  require 0 <= first <= 2
-
-  ((word >> (8 * first)) & 15) * 10 + ((word >> (8 * first + 8)) & 15)
+// Returns the numbers that a word's first two digits make, and its last two.
+inline fn two_pairs(word: u32) -> (u32, u32) {
+  pairs = (word *% 10 +% (word >> 8)) & 0x007f_007f
+  (pairs & 0xffff, pairs >> 16)
 }
+
+// Returns `rest` ten-thousandths of `unit`, to the nearest whole number. The multiplier is rounded
+// up by too little to change any answer.
+inline fn scale_for(unit: Int) -> u32 { u32((unit << 20).ceil_div(10_000)) }
+inline fn scaled(rest: u32, scale: u32) -> u32 { (rest * scale + (1 << 19)) >> 20 }
 
 inline fn has(flags: u32, flag: u8) -> Bool { flags & u32(flag) != 0 }
 
@@ -134,23 +172,22 @@ inline fn to_lane(size: u32, is_possible: Bool, flags: u32) -> Lane {
 // This has no branches, so that a loop over it is vectorized. The words are those of a Digits.
 pub inline fn angles_of(words: [u32; 4]) -> Angles {
   [first_word, second_word, third_word, flags] = words
-  whole = two_digits(first_word, 0) * 100 + two_digits(first_word, 2)
-  (minutes, seconds) = (two_digits(second_word, 0), two_digits(second_word, 2))
-  rest = two_digits(third_word, 0) * 100 + two_digits(third_word, 2)
+  ((hundreds, ones), (minutes, seconds)) = (two_pairs(first_word), two_pairs(second_word))
+  rest = two_pairs(third_word).0 * 100 + two_pairs(third_word).1
 
   // Any number of degrees above 180 is equally out of range.
-  start = min(whole, 181) * degree
+  start = min(hundreds * 100 + ones, 181) * degree
   as_decimals = start
     + minutes * (degree / 100)
     + seconds * (degree / 10_000)
-    + (rest * (degree / 1_000_000) + 50) / 100
+    + scaled(rest, scale_for(degree / 10_000))
 
   is_decimal = not has(flags, in_minutes | in_seconds)
   has_seconds = has(flags, in_seconds) | (is_decimal & (seconds < 60))
   after_minutes = if has_seconds {
-    seconds * second + (rest * (second / 100) + 50) / 100
+    seconds * second + scaled(rest, scale_for(second))
   } else {
-    seconds * (minute / 100) + (rest * (minute / 10_000) + 50) / 100
+    seconds * (minute / 100) + scaled(rest, scale_for(minute / 100))
   }
 
   // Exactly 60 is accepted, as it is in `notation.parse`.
@@ -173,6 +210,6 @@ pub inline fn words_of(digits: Digits) -> [u32; 4] {
   [digits.load_le32(0), digits.load_le32(4), digits.load_le32(8), digits.load_le32(12)]
 }
 
-pub inline fn is_marked(words: [u32; 4], axis: Axis) -> Bool {
-  has(words[3], if axis is :latitude { marked_latitude } else { marked_longitude })
+pub fn flag_for(axis: Axis) -> u8 {
+  if axis is :latitude { marked_latitude } else { marked_longitude }
 }

@@ -5,12 +5,14 @@ fn parse_or_none(cell: [u8]) -> Coordinate? {
 }
 
 fn words_in(cell: Str) -> [u32; 4]? {
-  if cell.size > max_size { return none }
-
-  // The shape is learned from the key alone, as if from another cell that shares it.
-  key = spellings.key_of<32>((cell + "1".repeat(32)).bytes, cell.size)
-  shape = try shape_of(shape_key(key).bytes[..cell.size], parse_or_none)
-  words_of(shape.digits(key))
+  // The shape is learned from another cell that shares it.
+  var known = Shapes.new()
+  other =
+    concat([cell.bytes.map(byte => if byte.is_digit() { u8('7') } else { byte }), ",".repeat(32)])
+  _ = known.digits_at(other, 0, cell.size)
+  text = concat([cell, "1".repeat(32)])
+  digits = known.digits_at(text, 0, cell.size)
+  if digits == unread { none } else { words_of(digits) }
 }
 
 fn expect_plain_reading(cell: Str) {
@@ -22,7 +24,9 @@ fn expect_plain_reading(cell: Str) {
   }
 
   if plain is some(coordinate) {
-    for axis in Axis.all { expect is_marked(words, axis) == (coordinate.axis == axis) }
+    for axis in Axis.all {
+      expect (words[3] & flag_for(axis) != 0) == (coordinate.axis == axis)
+    }
   }
 }
 

@@ -75,6 +75,10 @@ pub fn find_layout(sheet: Sheet) -> Layout {
   }
 }
 
+pub fn Layout.last_column(self) -> Size {
+  max(max(@latitude, @longitude), max(@region, max(@name else 0, @batch else 0)))
+}
+
 pub fn Layout.cells_of(self, row: Row) -> Cells {
   Cells {
     name: row.cell(@name).bytes,

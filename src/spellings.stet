@@ -1,83 +1,73 @@
 // Remembers something about each short cell that has been seen, and finds it again with one hash
 // and one vector comparison.
-import hint
 
-// A cell of up to n bytes, padded with line feeds, which no cell of a Grid has.
-pub data Key<n> { bytes: [u8; n] }
+// Matches the cells of one size whose every byte is from `lowest` to `lowest + spread`.
+pub data Pattern<n> { lowest: [u8; n], spread: [u8; n], size: Int }
 
-// `text` starts with the cell, and may go on past it.
-pub inline fn key_of<n>(text: [u8], size: Int) -> Key<n> {
-  require n <= 64, 0 <= size <= n, text.size >= n
+pub fn matching_nothing<n>() -> Pattern<n> { Pattern { lowest: [0; n], spread: [0; n], size: -1 } }
 
-  var bytes = [u8(0); n]
-  for k in 0..n {
-    bytes[k] = if u8(k) < u8(size) { text[k] } else { '\n' }
+// With `any_digits`, each of the cell's zeros stands for any digit.
+pub fn pattern_for<n>(cell: [u8], any_digits: Bool) -> Pattern<n> {
+  require cell.size <= n
+
+  var pattern = Pattern { lowest: [u8(0); n], spread: [u8(255); n], size: cell.size }
+  for k, byte in cell {
+    pattern.lowest[k] = byte
+    pattern.spread[k] = if any_digits and byte == '0' { 9 } else { 0 }
   }
 
-  Key { bytes }
+  pattern
 }
 
-pub inline fn Key.matches<n>(self, other: Key<n>) -> Bool {
-  var differences: u64 = 0
+// `text` starts with a cell of `size` bytes, and may go on past it.
+pub inline fn Pattern.matches<n>(self, text: [u8], size: Int) -> Bool {
+  require n <= 64, text.size >= n
+
+  var misfits: u64 = 0
   for k in 0..n {
-    differences |= if @bytes[k] != other.bytes[k] { u64(1) << k } else { 0 }
+    misfits |= if text[k] -% @lowest[k] > @spread[k] { u64(1) << k } else { 0 }
   }
 
-  differences == 0
+  misfits == 0 and size == @size
 }
 
 const slot_bits = 12
 const slot_count = 1 << slot_bits
 const max_entries = slot_count / 4
 
-// Only a key's first bytes are hashed, so many keys could share a slot. The rest aren't remembered.
-const max_probes = 8
-
-inline fn Key.slot<n>(self) -> Size {
-  require n >= 24
-
-  words =
-    @bytes.load_le64(0) ^ @bytes.load_le64(8).rotate_left(21) ^ @bytes.load_le64(16).rotate_left(42)
-  Int((words *% 0x9e37_79b9_7f4a_7c15) >> (64 - slot_bits))
+pub inline fn slot_for(hash: u64) -> Int {
+  Int((hash *% 0x9e37_79b9_7f4a_7c15) >> (64 - slot_bits))
 }
 
-pub data Entry<n, V> { key: Key<n>, value: V }
-
-// This is only a cache, so it may decline a key.
-pub type Spellings<n, V> {
-  slots: [u16; slot_count] = [0; slot_count],  // One more than an index into `entries`, or zero.
-  pub entries: List<Entry<n, V>> = [],
+// A slot holds the entry that was last asked for with its hash. That's only a guess, which the
+// caller checks by a Pattern, so a poor hash can cost time but can't give a wrong answer.
+pub type Spellings<T> {
+  slots: [u16; slot_count] = [0; slot_count],
+  by_spelling: Map<List<u8>, u16> = Map(),
+  pub entries: List<T>,
 }
 
-pub fn Spellings.new<n, V>() -> Spellings<n, V> { Spellings {} }
+// `blank` is the entry at index 0, which stands for any spelling that there's no entry for.
+pub fn Spellings.new<T>(take blank: T) -> Spellings<T> { Spellings { entries: [blank] } }
 
-// Returns an index into `entries`.
-pub inline fn Spellings.find<n, V>(self, key: Key<n>) -> Size? {
-  home = key.slot()
-  var slot = home
-  while slot < home + max_probes {
-    at = Int(@slots[slot % slot_count]) - 1
-    if at < 0 { return none }
-    if @entries[at].key.matches(key) { return at }
-    hint.cold_path()
-    slot += 1
+pub inline fn Spellings.guess<T>(self, hash: u64) -> u16 { @slots[slot_for(hash)] }
+
+pub fn Spellings.is_full<T>(self) -> Bool { @by_spelling.size >= max_entries }
+
+// Returns the index of the spelling's entry, and makes that the guess for its hash.
+pub fn Spellings.find<T>(edit self, hash: u64, spelling: [u8], make: fn() -> T?) -> Size {
+  at = @by_spelling.get(spelling) else {
+    if @is_full() { return 0 }
+    var added: u16 = 0
+    if make() is some(entry) {
+      added = u16(@entries.size)
+      @entries.push(entry)
+    }
+
+    @by_spelling[spelling] = added
+    added
   }
 
-  none
-}
-
-pub fn Spellings.is_full<n, V>(self) -> Bool { @entries.size == max_entries }
-
-// Returns the new entry's index, if there's room for it.
-pub fn Spellings.add<n, V>(edit self, key: Key<n>, take value: V) -> Size? {
-  if @is_full() { return none }
-
-  for slot in key.slot()..key.slot() + max_probes {
-    if @slots[slot % slot_count] != 0 { continue }
-    @entries.push(Entry { key, value })
-    @slots[slot % slot_count] = u16(@entries.size)
-    return @entries.size - 1
-  }
-
-  none
+  if at != 0 { @slots[slot_for(hash)] = at }
+  at
 }

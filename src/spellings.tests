@@ -1,23 +1,26 @@
-fn key_for(cell: Str) -> Key<32> { key_of<32>((cell + ",".repeat(32)).bytes, cell.size) }
-
-test "a key is found only for the same cell" {
-  var known = Spellings<32, Int>.new()
-  cells = ["", "a", "a\u{0}", "a,", "x".repeat(32)]
-  for at, cell in cells {
-    expect known.find(key_for(cell)) is none
-    expect known.add(key_for(cell), at) == at
-  }
-
-  for at, cell in cells { expect known.find(key_for(cell)) == at }
+fn fits(cell: Str, example: Str, any_digits: Bool) -> Bool {
+  pattern_for<32>(example.bytes, any_digits).matches((cell + ",".repeat(32)).bytes, cell.size)
 }
 
-test "keys are declined when they crowd a slot or the table, and never confused" {
-  var known = Spellings<32, Int>.new()
-  prefix = each("", "x".repeat(24))
-  added = List.filled_by(2 * max_entries, n => known.add(key_for("{prefix}{n}"), n))
-  expect known.entries.size == if prefix.is_empty() { max_entries } else { max_probes }
-  for n, at in added {
-    expect known.find(key_for("{prefix}{n}")) == at
-    expect at is not some(index) or known.entries[index].value == n
+test "a name's pattern matches only the same cell" {
+  cells = ["", "a", "a\u{0}", "a,", "a0", "a1", "x".repeat(32)]
+  (cell, example) = (each(cells), each(cells))
+  expect fits(cell, example, false) == (cell == example)
+  expect not matching_nothing<32>().matches([u8(0); 32], each(0..=32))
+}
+
+test "a shape's pattern matches any digits, and nothing else" {
+  expect fits(each("-0.0", "-9.5"), "-0.0", true)
+  expect not fits(each("-/.0", "-:.0", "+1.0", "-1,0", "-1.00", "-1."), "-0.0", true)
+}
+
+test "spellings that share a hash are never confused, and are declined when the table is full" {
+  var known = Spellings<Int>.new(-1)
+  for _ in 0..2 {
+    for n in 0..2 * max_entries {
+      at = known.find(u64(n % 3), "{n}".bytes, () => if n % 5 == 0 { none } else { n })
+      expect known.entries[at] == if n < max_entries and n % 5 != 0 { n } else { -1 }
+      expect at == 0 or known.guess(u64(n % 3)) == at
+    }
   }
 }
