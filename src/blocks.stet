@@ -11,6 +11,7 @@ import ./batches { Inside }
 import ./grid { Grid }
 import ./lanes { Columns, Landings, Lane, nowhere, width }
 import ./notation { Axis }
+import ./queries { Angles }
 import ./regions { Atlas }
 import ./shapes { Digits, Shapes }
 import ./specimens { Layout, Tally }
@@ -21,7 +22,7 @@ import ./verdicts
 pub type Outcome =
   | unusual  // It hasn't been counted, and has to be read in the plain way.
   | wrong_letter
-  | outside(group: Size, landings: Landings)
+  | outside(group: Size, landings: Landings, angles: Angles)
 
 // The outcomes of some of a Grid's rows, which are added in any order.
 pub type Outcomes { flags: List<u64> = [], by_row: List<Outcome> = [] }
@@ -97,7 +98,7 @@ simd fn Column.read(
     var written = [Lane(0); width], misread = [Lane(0); width], flags = [u32(0); width]
     for k in 0..width {
       words = shapes.words_of(digits[k])
-      angles = shapes.angles_of(words)
+      angles = shapes.readings_of(words)
       (written[k], misread[k], flags[k]) = (angles.written, angles.misread, words[3])
     }
 
@@ -289,6 +290,20 @@ simd fn Tester.find_landings(edit self, atlas: Atlas) {
   }
 }
 
+inline fn Tester.angles_in(self, lane: LaneIndex) -> Angles {
+  (first, second) =
+    (shapes.notations_of(@latitudes.digits[lane]), shapes.notations_of(@longitudes.digits[lane]))
+  Angles {
+    values: [
+      @latitudes.written[lane],
+      @latitudes.misread[lane],
+      @longitudes.written[lane],
+      @longitudes.misread[lane],
+    ],
+    notations: [first.0, first.1, second.0, second.1],
+  }
+}
+
 // Counts the records that are inside, adds the others' outcomes, and empties the blocks.
 simd fn Tester.finish_blocks(edit self, lines_before: Size, edit tally: Tally) {
   simd512.enable()
@@ -318,7 +333,7 @@ simd fn Tester.finish_blocks(edit self, lines_before: Size, edit tally: Tally) {
       } else if verdicts.is_inside(landings[k]) {
         :wrong_letter
       } else {
-        :outside(group, landings[k])
+        :outside(group, landings[k], @angles_in(lane))
       }
 
       @outcomes.add(rows[k], outcome)

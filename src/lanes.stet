@@ -20,13 +20,18 @@ pub fn includes(set: Combinations, combination: Slips) -> Bool { ((set >> combin
 pub const nowhere = half_turn + 1
 pub type Lane = i32 where -half_turn <= it <= nowhere
 
-fn to_lane(angle: Angle?) -> Lane { angle else nowhere }
+pub fn to_lane(angle: Angle?) -> Lane { angle else nowhere }
 
-fn from_lane(lane: Lane) -> Angle? {
+pub fn from_lane(lane: Lane) -> Angle? {
   if lane == nowhere { none } else { lane }
 }
 
-fn position_of(first: Lane, first_misread: Lane, second: Lane, second_misread: Lane) -> Position {
+pub fn position_of(
+  first: Lane,
+  first_misread: Lane,
+  second: Lane,
+  second_misread: Lane,
+) -> Position {
   Position {
     latitude: Readings { written: from_lane(first), misread: from_lane(first_misread) },
     longitude: Readings { written: from_lane(second), misread: from_lane(second_misread) },

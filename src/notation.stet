@@ -1,6 +1,6 @@
 // Reads and writes coordinates as papers print them, such as -18.9137, 18°54.8′S and S 18 54 49.
 import ./globe { Angle, degree, minute, second }
-import ./output { Output, eight_digits, zeros }
+import ./output { Snippet, eight_digits, six_digits, zeros }
 import ./slips { Readings }
 
 // A notation is named for its last part, which is the only one that may have decimals.
@@ -215,54 +215,59 @@ pub fn parse(cell: [u8]) -> Coordinate {
   }
 }
 
+pub type AngleText = Snippet<32>
+
 // Adds as few decimals as will read back as exactly `size`, which is less than one `unit`. A
 // suggestion on the edge of its box would fall outside if it were rounded any further.
 //
-// `step` is the unit without its trailing zeros. Only a multiple of it can be written with as few
-// decimals as there were zeros, and two more decimals are always enough.
-inline fn add_decimals(edit out: Output, size: u32, unit: u32, step: u32) {
-  coarse = (20 * size + step) / (2 * step)
-  fine = (200 * size + step) / (2 * step)
-  decimals = if (coarse * step + 5) / 10 == size { 10 * coarse } else { fine }
-  digits = eight_digits(decimals * (1_000_000 / (unit / step)))
+// `step` is the unit without its trailing zeros. A multiple of it needs no more decimals than there
+// were zeros, and anything else needs one or two more.
+inline fn add_decimals(edit out: AngleText, size: u32, unit: u32, step: u32) {
+  scale = 1_000_000 / (unit / step)
+  digits = if size % step == 0 {
+    six_digits(size / step * scale)
+  } else {
+    coarse = (20 * size + step) / (2 * step)
+    fine = (200 * size + step) / (2 * step)
+    eight_digits(scale * if (coarse * step + 5) / 10 == size { 10 * coarse } else { fine })
+  }
+
   count = 8 - digits.leading_zeros() / 8
   out.add_word('.', min(count, 1))
   out.add_word(digits | zeros, count)
 }
 
-inline fn add_two_digits(edit out: Output, number: u32) {
-  out.add_word(u64(number / 10) | (u64(number % 10) << 8) | zeros, 2)
+inline fn add_two_digits(edit out: AngleText, number: u32) {
+  out.add_word((output.three_digits(number) | zeros) >> 8, 2)
 }
 
-const whole_degrees: List<output.Snippet<4>> = List.filled_by(181, n => output.snippet<4>("{n}"))
+inline fn add_mark(edit out: AngleText, part: Notation) {
+  out.add_word(part.mark.bytes.load_le64_padded(), part.mark.size)
+}
 
-// The room that `add_angle` needs.
-pub const angle_room = 32
-
-// Adds the angle with its hemisphere's letter, which is harder to overlook than a sign.
-pub inline fn add_angle(edit out: Output, angle: Angle, notation: Notation, axis: Axis) {
+// Returns the angle's size. Its sign is left to a hemisphere's letter, which is harder to overlook.
+pub inline fn angle_text(angle: Angle, notation: Notation) -> AngleText {
+  var out = AngleText { bytes: [0; 32], size: 0 }
   size = u32(Int(angle).abs())
-  out.add(whole_degrees[size / degree])
-  match notation {
-    :degrees => {
-      add_decimals(edit out, size % degree, degree, 9)
-      out.add_bytes(Notation.degrees.mark)
-    }
-    :minutes => {
-      out.add_bytes(Notation.degrees.mark)
-      add_two_digits(edit out, size % degree / minute)
-      add_decimals(edit out, size % minute, minute, 15)
-      out.add_bytes(Notation.minutes.mark)
-    }
-    :seconds => {
-      out.add_bytes(Notation.degrees.mark)
-      add_two_digits(edit out, size % degree / minute)
-      out.add_bytes(Notation.minutes.mark)
-      add_two_digits(edit out, size % minute / second)
-      add_decimals(edit out, size % second, second, 25)
-      out.add_bytes(Notation.seconds.mark)
-    }
+  skipped = Int(size < 100 * degree) + Int(size < 10 * degree)
+  out.add_word((output.three_digits(size / degree) | zeros) >> (8 * skipped), 3 - skipped)
+  if notation is :degrees {
+    add_decimals(edit out, size % degree, degree, 9)
+    add_mark(edit out, :degrees)
+    return out
   }
 
-  out.add_word(if angle < 0 { axis.negative[0] } else { axis.positive[0] }, 1)
+  add_mark(edit out, :degrees)
+  add_two_digits(edit out, size % degree / minute)
+  if notation is :minutes {
+    add_decimals(edit out, size % minute, minute, 15)
+    add_mark(edit out, :minutes)
+    return out
+  }
+
+  add_mark(edit out, :minutes)
+  add_two_digits(edit out, size % minute / second)
+  add_decimals(edit out, size % second, second, 25)
+  add_mark(edit out, :seconds)
+  out
 }

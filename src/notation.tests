@@ -100,10 +100,9 @@ test "no cell makes the parser panic" (pieces: List<Piece>, noise: Text) {
 }
 
 fn shown(angle: Angle, notation: Notation, axis: Axis) -> Text {
-  var out = Output.new()
-  out.make_room(angle_room)
-  add_angle(edit out, angle, notation, axis)
-  text = out.into_bytes().into_text() else panic("an angle is text")
+  size = angle_text(angle, notation)
+  text = size.bytes[..size.size].utf8_lossy()
+    + if angle < 0 { axis.negative } else { axis.positive }
   expect text == plain.angle_text(angle, notation, axis)
   text
 }
@@ -128,4 +127,11 @@ test "so does an angle that's just short of a whole degree" {
 test "every fraction of a second is written as the plain version writes it" {
   (start, notation) = (each(0, dms(179, 59, 59)), each(Notation.all))
   for size in 0..=second { _ = shown(start + i32(size), notation, :longitude) }
+}
+
+// A query prints a readable cell as it is, unless it has a tab.
+test "no other character of a coordinate is unsafe to print" {
+  for mark in spaces + minus_signs + degree_marks + minute_marks + second_marks {
+    expect mark == "\t" or not mark.char_list().any(char => char.is_unsafe_to_print())
+  }
 }

@@ -12,59 +12,57 @@ pub fn snippet<n>(text: Str) -> Snippet<n> {
   Snippet { bytes, size: u8(text.size) }
 }
 
-// The text is `bytes[..size]`. Whatever adds to it has to call `make_room` first, and count
-// padding.
-pub type Output { bytes: List<u8> = [], size: Size = 0 }
-
-pub fn Output.new() -> Output { Output {} }
-
-pub inline fn Output.make_room(edit self, more: Size) {
-  if @size + more > @bytes.size { @bytes.grow_to(@size + more + @size / 4, 0) }
-}
-
-pub inline fn Output.add<n>(edit self, piece: Snippet<n>) {
-  @bytes[@size..@size + n].copy_from(piece.bytes)
-  @size += piece.size
-}
-
-// Adds the first `size` bytes of a word, lowest first.
-pub inline fn Output.add_word(edit self, word: u64, size: Int) {
-  require 0 <= size <= 8
-
+// Adds the first `size` bytes of a word, lowest first. There has to be room for all eight.
+pub inline fn Snippet.add_word<n>(edit self, word: u64, size: Int) {
   @bytes.store_le64(@size, word)
-  @size += size
+  @size += u8(size)
 }
 
-pub inline fn Output.add_bytes(edit self, text: [u8]) {
-  @bytes[@size..@size + text.size].copy_from(text)
-  @size += text.size
+pub type Output { bytes: List<u8> }
+
+pub fn Output.new(expected_size: Size) -> Output {
+  var bytes = List<u8>()
+  bytes.reserve(expected_size)
+  Output { bytes }
 }
 
-pub fn Output.into_bytes(take self) -> List<u8> {
-  var bytes = take @bytes
-  bytes.truncate(@size)
-  bytes
+// Adds the first `size` bytes of `padded`.
+pub inline fn Output.add_start(edit self, padded: [u8], size: Size) {
+  end = @bytes.size + size
+  @bytes.extend(padded)
+  @bytes.truncate(end)
 }
+
+pub inline fn Output.add<n>(edit self, piece: Snippet<n>) { @add_start(piece.bytes, piece.size) }
+
+pub inline fn Output.add_bytes(edit self, text: [u8]) { @bytes.extend(text) }
+
+pub fn Output.into_bytes(take self) -> List<u8> { take @bytes }
 
 pub const zeros: u64 = 0x3030_3030_3030_3030
 
-// Returns the values of the eight digits, with the first in the lowest byte. Each multiplication
-// divides several fields at once, by 100 and then by 10.
+const digit_triples: List<u32> =
+  List.filled_by(1000, n => u32(n / 100 + n / 10 % 10 * 256 + n % 10 * 65_536))
+
+// These return the digits' values, with the first in the lowest byte. `zeros` makes them text.
+pub inline fn three_digits(number: u32) -> u64 { digit_triples[number] }
+
+pub inline fn six_digits(number: u32) -> u64 {
+  three_digits(number / 1000) | (three_digits(number % 1000) << 24)
+}
+
 pub inline fn eight_digits(number: u32) -> u64 {
   require number < 100_000_000
 
-  fours = u64(number / 10_000) | (u64(number % 10_000) << 32)
-  hundreds = ((fours * 10_486) >> 20) & 0x7f_0000_007f
-  pairs = hundreds | ((fours -% hundreds * 100) <<% 16)
-  tens = ((pairs *% 103) >> 10) & 0x000f_000f_000f_000f
-  tens | ((pairs -% tens * 10) <<% 8)
+  (three_digits(number / 1_000_000) >> 8) | (six_digits(number % 1_000_000) << 16)
 }
 
-// Needs 24 bytes of room.
 pub inline fn Output.add_number(edit self, number: Size) {
   if number >= 100_000_000 { return @add_bytes("{number}".bytes) }
 
   digits = eight_digits(u32(number))
   skipped = min(digits.trailing_zeros() / 8, 7)
-  @add_word((digits | zeros) >> (8 * skipped), 8 - skipped)
+  var piece = Snippet { bytes: [u8(0); 8], size: 0 }
+  piece.add_word((digits | zeros) >> (8 * skipped), 8 - skipped)
+  @add(piece)
 }

@@ -2,18 +2,41 @@
 // none can be written until the whole table has been read, and they're most of the program's
 // memory.
 
+import ./lanes { Lane, to_lane }
+import ./notation { Coordinate, Notation }
+
+// A record's latitude as written and as misread, and then its longitude. They're kept since reading
+// the cells again would take a third of the time of wording a query.
+pub data Angles { values: [Lane; 4], notations: [Notation; 4] }
+
+pub fn angles_of(latitude: Coordinate, longitude: Coordinate) -> Angles {
+  (first, second) = (latitude.readings, longitude.readings)
+  Angles {
+    values: [
+      to_lane(first.written),
+      to_lane(first.misread),
+      to_lane(second.written),
+      to_lane(second.misread),
+    ],
+    notations: [
+      latitude.written_in,
+      latitude.misread_in,
+      longitude.written_in,
+      longitude.misread_in,
+    ],
+  }
+}
+
 pub type Reason =
   | extra_cells
   | too_few_cells
   | bad_cells
   | no_region
   | wrong_letter  // The numbers are inside the region, so nothing is suggested.
-  | outside(region: Size)
+  | outside(region: Size, angles: Angles)
 
 // A record's cells, as the author typed them, in UTF-8.
 pub data Cells { name: [u8], latitude: [u8], longitude: [u8] }
-
-pub data Query { line: Size, reason: Reason, cells: Cells }
 
 const plain_reasons: [Reason; 5] = [
   :extra_cells,
@@ -23,17 +46,8 @@ const plain_reasons: [Reason; 5] = [
   :wrong_letter,
 ]
 
-fn code_of(reason: Reason) -> Size {
-  if reason is :outside(region) { return plain_reasons.size + region }
-  plain_reasons.find(reason) else panic("every other reason is listed")
-}
-
-fn reason_of(code: Size) -> Reason {
-  if code < plain_reasons.size { plain_reasons[code] } else { :outside(code - plain_reasons.size) }
-}
-
 // Adds seven bits in each byte, low bits first, and marks each byte but the last.
-inline fn put_number(edit bytes: List<u8>, number: Size) {
+inline fn put_number(edit bytes: List<u8>, number: Int) {
   var rest = number
   while rest >= 128 {
     bytes.push(u8(128 + rest % 128))
@@ -43,42 +57,87 @@ inline fn put_number(edit bytes: List<u8>, number: Size) {
   bytes.push(u8(rest))
 }
 
-type Cursor { rest: [u8] }
+inline fn put_reason(edit bytes: List<u8>, reason: Reason) {
+  :outside(region, angles) = reason else return put_number(
+    edit bytes,
+    plain_reasons.find(reason) else panic("the others are listed"),
+  )
 
-inline fn Cursor.number(edit self) -> Size {
-  var number: Size = 0, shift = 0
-  loop {
-    byte = @rest[0]
-    @rest = @rest[1..]
-    number += Int(byte % 128) << shift
-    if byte < 128 { return number }
-    shift += 7
+  put_number(edit bytes, plain_reasons.size + region)
+  var notations = 0
+  for k in 0..4 {
+    bytes.put_le32(u32.wrap(angles.values[k]))
+    notations += Int(angles.notations[k]) << (2 * k)
   }
+
+  bytes.push(u8(notations))
 }
 
-// A page's queries are written out together, as about ten times this many bytes.
+type Cursor { bytes: [u8], at: Size = 0 }
+
+inline fn Cursor.number(edit self) -> Int {
+  var number = Int(@bytes[@at]), shift = 0
+  while @bytes[@at] >= 128 {
+    (@at, shift) = (@at + 1, shift + 7)
+    number += (Int(@bytes[@at]) - 1) << shift  // This also takes off the mark of the byte before.
+  }
+
+  @at += 1
+  number
+}
+
+inline fn Cursor.reason(edit self) -> Reason {
+  code = @number()
+  if code < plain_reasons.size { return plain_reasons[code] }
+
+  packed = @bytes[@at..@at + 17]
+  @at += 17
+  var angles = Angles { values: [0; 4], notations: [:degrees; 4] }
+  for k in 0..4 {
+    angles.values[k] = i32.wrap(packed.load_le32(4 * k))
+    angles.notations[k] = Notation.all[(packed[16] >> (2 * k)) & 3]
+  }
+
+  :outside(code - plain_reasons.size, angles)
+}
+
+// So that a short cell can be tested and copied as one vector, there are at least this many bytes
+// from the start of any cell to the end of its page.
+pub const padding = 32
+
+// The cell is `padded[..size]`.
+pub data PaddedCell { padded: [u8], size: Size }
+
+pub fn PaddedCell.text(self) -> [u8] { @padded[..@size] }
+
+inline fn Cursor.cell(edit self) -> PaddedCell {
+  size = @number()
+  @at += size
+  PaddedCell { padded: @bytes[@at - size..], size }
+}
+
+pub data Query {
+  line: Size,
+  reason: Reason,
+  name: PaddedCell,
+  latitude: PaddedCell,
+  longitude: PaddedCell,
+}
+
+// A page's queries are written out together, as about seven times this many bytes.
 const page_size = 16 * 1024
 
-// Some hundreds of queries, end to end. Each gives its line as a step from the one before.
-pub type Page { bytes: List<u8> = [], last_line: Size = 0 }
-
-pub fn Page.size(self) -> Size { @bytes.size }
+// Some hundreds of queries, end to end in `bytes[..size]`. Each gives its line as a step from the
+// one before.
+pub type Page { bytes: List<u8> = [], pub readonly size: Size = 0, last_line: Size = 0 }
 
 pub inline fn Page.each_query(self, lines_before: Size, visit: fn(Query)) {
-  var cursor = Cursor { rest: @bytes }, line = lines_before
-  while not cursor.rest.is_empty() {
+  var cursor = Cursor { bytes: @bytes }, line = lines_before
+  while cursor.at < @size {
     line += cursor.number()
-    reason = reason_of(cursor.number())
-    (name, latitude, longitude) = (cursor.number(), cursor.number(), cursor.number())
-    text = cursor.rest
-    cursor.rest = text[name + latitude + longitude..]
-    cells = Cells {
-      name: text[..name],
-      latitude: text[name..name + latitude],
-      longitude: text[name + latitude..name + latitude + longitude],
-    }
-
-    visit(Query { line, reason, cells })
+    reason = cursor.reason()
+    (name, latitude, longitude) = (cursor.cell(), cursor.cell(), cursor.cell())
+    visit(Query { line, reason, name, latitude, longitude })
   }
 }
 
@@ -86,27 +145,30 @@ pub type Queries { pub readonly pages: List<Page> = [] }
 
 pub fn Queries.new() -> Queries { Queries {} }
 
-// The five numbers of a query take no more than this.
-const max_numbers_size = 5 * 9
+// What a query takes at most, apart from its cells: five numbers, its Angles and the padding.
+const max_overhead = 5 * 9 + 17 + padding
+
+inline fn put_cell(edit bytes: List<u8>, cell: [u8]) {
+  put_number(edit bytes, cell.size)
+  bytes.extend(cell)
+}
 
 // Queries have to be added in the order of their lines.
-pub fn Queries.add(edit self, query: Query) {
-  Cells { name, latitude, longitude } = query.cells
-  size = max_numbers_size + name.size + latitude.size + longitude.size
-  if @pages.is_empty() or @pages[@pages.size - 1].bytes.size + size > page_size {
+pub fn Queries.add(edit self, line: Size, reason: Reason, cells: Cells) {
+  size = max_overhead + cells.name.size + cells.latitude.size + cells.longitude.size
+  if @pages.is_empty() or @pages[@pages.size - 1].size + size > page_size {
     var page = Page {}
     page.bytes.reserve_exact(page_size)
     @pages.push(page)
   }
 
   edit page = @pages[@pages.size - 1]
-  put_number(edit page.bytes, query.line - page.last_line)
-  put_number(edit page.bytes, code_of(query.reason))
-  put_number(edit page.bytes, name.size)
-  put_number(edit page.bytes, latitude.size)
-  put_number(edit page.bytes, longitude.size)
-  page.bytes.extend(name)
-  page.bytes.extend(latitude)
-  page.bytes.extend(longitude)
-  page.last_line = query.line
+  page.bytes.truncate(page.size)
+  put_number(edit page.bytes, line - page.last_line)
+  put_reason(edit page.bytes, reason)
+  put_cell(edit page.bytes, cells.name)
+  put_cell(edit page.bytes, cells.latitude)
+  put_cell(edit page.bytes, cells.longitude)
+  (page.size, page.last_line) = (page.bytes.size, line)
+  page.bytes.extend([u8(0); padding])
 }

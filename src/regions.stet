@@ -1,10 +1,11 @@
 // The editor's bounding boxes, by the name of their region.
+import printf
 import unicode
 import ./globe { Angle, Bounds, Latitude }
 import ./notation { Axis }
 import ./sheets { Sheet, Unusable }
 
-pub data Region { name: Text, boxes: List<Bounds> }
+pub data Region { name: Text, printable_name: Text, boxes: List<Bounds> }
 
 pub type Atlas {
   pub readonly regions: List<Region> = [],
@@ -52,7 +53,10 @@ fn Atlas.add_row(edit self, name: Str, sheet: Sheet) {
   if 0 < Int(west) - east < globe.half_turn { @doubtful_lines.push(line) }
 
   index = @by_name.get_or_insert(unicode.name_key(name), @regions.size)
-  if index == @regions.size { @regions.push(Region { name, boxes: [] }) }
+  if index == @regions.size {
+    @regions.push(Region { name, printable_name: printf.replace_control_chars(name), boxes: [] })
+  }
+
   @regions[index].boxes.append(globe.boxes_between(south, north, west, east))
 }
 

@@ -36,7 +36,7 @@ fn add_pattern(edit out: Text, batch: Str, pattern: Pattern, paper: Review, atla
     out.add(if paper.batches.size == 1 { "\nThe table" } else { "\nRows with no batch" })
   }
 
-  if pattern.region is some(region) { out.add(", in {printable(atlas.regions[region].name)}") }
+  if pattern.region is some(region) { out.add(", in {atlas.regions[region].printable_name}") }
   out.add(": ")
   shared = pattern.shared
   out.add(shared_names[shared.slips])

@@ -95,13 +95,13 @@ fn Scanner.add_grid(edit self, text: [u8], lines_before: Size, atlas: Atlas) -> 
   @tester.outcomes.each_row((at, outcome) => {
     line = lines_before + at + 1
     match outcome {
-      :outside(group, landings) => with_cells(
+      :outside(group, landings, angles) => with_cells(
         @grid,
         text,
         at,
         layout,
         edit @cells,
-        cells => @tally.add_outside(group, landings, line, cells),
+        cells => @tally.add_outside(group, landings, angles, line, cells),
       )
       :wrong_letter => with_cells(
         @grid,

@@ -146,7 +146,7 @@ fn flags_for(example: Coordinate) -> u8 {
 }
 
 // A cell that's out of range has neither reading.
-pub data Angles { written: Lane, misread: Lane }
+pub data LanePair { written: Lane, misread: Lane }
 
 // Returns the numbers that a word's first two digits make, and its last two.
 inline fn two_pairs(word: u32) -> (u32, u32) {
@@ -170,7 +170,7 @@ inline fn to_lane(size: u32, is_possible: Bool, flags: u32) -> Lane {
 }
 
 // This has no branches, so that a loop over it is vectorized. The words are those of a Digits.
-pub inline fn angles_of(words: [u32; 4]) -> Angles {
+pub inline fn readings_of(words: [u32; 4]) -> LanePair {
   [first_word, second_word, third_word, flags] = words
   ((hundreds, ones), (minutes, seconds)) = (two_pairs(first_word), two_pairs(second_word))
   rest = two_pairs(third_word).0 * 100 + two_pairs(third_word).1
@@ -200,7 +200,7 @@ pub inline fn angles_of(words: [u32; 4]) -> Angles {
 
   (decimal, sexagesimal) =
     (to_lane(as_decimals, true, flags), to_lane(as_sixtieths, is_possible, flags))
-  Angles {
+  LanePair {
     written: if is_decimal { decimal } else { sexagesimal },
     misread: if is_decimal { sexagesimal } else { decimal },
   }
@@ -212,4 +212,15 @@ pub inline fn words_of(digits: Digits) -> [u32; 4] {
 
 pub fn flag_for(axis: Axis) -> u8 {
   if axis is :latitude { marked_latitude } else { marked_longitude }
+}
+
+// Returns the notations of the written reading and the misread one.
+pub inline fn notations_of(digits: Digits) -> (Notation, Notation) {
+  flags = u32(digits[flags_place])
+  if has(flags, in_minutes | in_seconds) {
+    return (if has(flags, in_minutes) { :minutes } else { :seconds }, :degrees)
+  }
+
+  // The third decimal is the tens of the seconds.
+  (:degrees, if has(flags, may_have_seconds) & (digits[6] < 6) { :seconds } else { :minutes })
 }

@@ -4,7 +4,7 @@ fn parse_or_none(cell: [u8]) -> Coordinate? {
   notation.parse(cell) catch _ { none }
 }
 
-fn words_in(cell: Str) -> [u32; 4]? {
+fn digits_in(cell: Str) -> Digits? {
   // The shape is learned from another cell that shares it.
   var known = Shapes.new()
   other =
@@ -12,18 +12,20 @@ fn words_in(cell: Str) -> [u32; 4]? {
   _ = known.digits_at(other, 0, cell.size)
   text = concat([cell, "1".repeat(32)])
   digits = known.digits_at(text, 0, cell.size)
-  if digits == unread { none } else { words_of(digits) }
+  if digits == unread { none } else { digits }
 }
 
 fn expect_plain_reading(cell: Str) {
-  words = words_in(cell) else return
+  digits = digits_in(cell) else return
+  words = words_of(digits)
   plain = parse_or_none(cell.bytes)
-  expect angles_of(words) == Angles {
+  expect readings_of(words) == LanePair {
     written: plain?.readings.written else nowhere,
     misread: plain?.readings.misread else nowhere,
   }
 
   if plain is some(coordinate) {
+    expect notations_of(digits) == (coordinate.written_in, coordinate.misread_in)
     for axis in Axis.all {
       expect (words[3] & flag_for(axis) != 0) == (coordinate.axis == axis)
     }
@@ -41,12 +43,12 @@ test "the usual notations have shapes" {
     "S 18 54 49.1234",
     "-0.5",
   )
-  expect words_in(cell) is not none
+  expect digits_in(cell) is not none
   expect_plain_reading(cell)
 }
 
 test "other cells are left to the plain parser" {
-  expect words_in(each("", "?", ".5", "1.123456789", "0003", "1°100'", "1 2 3.12345", "-1N"))
+  expect digits_in(each("", "?", ".5", "1.123456789", "0003", "1°100'", "1 2 3.12345", "-1N"))
     is none
 }
 

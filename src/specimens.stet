@@ -4,7 +4,7 @@ import system { no_limit }
 import unicode
 import ./batches { Inside }
 import ./lanes { Landings }
-import ./queries { Cells, Queries, Query, Reason }
+import ./queries { Angles, Cells, Queries, Reason }
 import ./regions { Atlas }
 import ./sheets { Row, Sheet }
 import ./slips { Position }
@@ -117,7 +117,7 @@ pub fn Tally.group(edit self, batch: Size, region: Size) -> Size {
 
 fn Tally.add_untested(edit self, line: Size, reason: Reason, cells: Cells) {
   @found.counts.untested += 1
-  @found.queries.add(Query { line, reason, cells })
+  @found.queries.add(line, reason, cells)
 }
 
 // These needn't be added in order.
@@ -129,15 +129,22 @@ pub fn Tally.add_inside(edit self, group: Size, inside: Inside, first_line: Size
 }
 
 pub fn Tally.add_wrong_letter(edit self, line: Size, cells: Cells) {
-  @found.queries.add(Query { line, reason: :wrong_letter, cells })
+  @found.queries.add(line, :wrong_letter, cells)
 }
 
-pub fn Tally.add_outside(edit self, group: Size, landings: Landings, line: Size, cells: Cells) {
+pub fn Tally.add_outside(
+  edit self,
+  group: Size,
+  landings: Landings,
+  angles: Angles,
+  line: Size,
+  cells: Cells,
+) {
   if landings == 0 { @found.counts.unexplained += 1 } else { @found.counts.explained += 1 }
   edit records = @found.groups[group]
   records.outside.push(landings)
   records.first_line = min(records.first_line, line)
-  @found.queries.add(Query { line, reason: :outside(records.region), cells })
+  @found.queries.add(line, :outside(records.region, angles), cells)
 }
 
 pub fn Tally.count_rows(edit self, count: Size) { @found.counts.rows += count }
@@ -177,7 +184,9 @@ pub fn Tally.add_row(edit self, row: Row, line: Size, layout: Layout, atlas: Atl
   group = @group(batch, region)
   position = Position { latitude: latitude.readings, longitude: longitude.readings }
   landings = lanes.landings_of(position, atlas.regions[region].boxes)
-  if not verdicts.is_inside(landings) { return @add_outside(group, landings, line, cells) }
+  if not verdicts.is_inside(landings) {
+    return @add_outside(group, landings, queries.angles_of(latitude, longitude), line, cells)
+  }
 
   @add_inside(group, Inside { count: 1, common: landings }, line)
   if latitude.axis == :longitude or longitude.axis == :latitude { @add_wrong_letter(line, cells) }

@@ -1,9 +1,11 @@
 // Puts queries into words. A long table has so many that this is built for speed.
+import hint
+import masks
 import printf
 import ./lanes { Combinations }
-import ./notation { Axis, Coordinate, Notation }
+import ./notation { AngleText, Axis }
 import ./output { Output, Snippet, snippet }
-import ./queries { Cells, Page, Query }
+import ./queries { Angles, PaddedCell, Page, Query }
 import ./regions { Atlas, Region }
 import ./slips { Position, Slips, combinations, has }
 import ./verdicts
@@ -12,26 +14,18 @@ import ./globe
 // Cells come from strangers, so they mustn't break a line or control the terminal.
 pub fn printable(cell: Str) -> Text { printf.replace_control_chars(cell) }
 
-inline fn is_surely_printable(cell: [u8]) -> Bool {
-  var at = 0
-  while at < cell.size {
-    if cell[at] is ' '..='~' {
-      at += 1
-      continue
-    }
-
-    (char, size) = cell.decode_char(at) else return false
-    if char.is_unsafe_to_print() { return false }
-    at += size
-  }
-
-  true
+fn printable_cell(cell: PaddedCell) -> Text {
+  printable(cell.text().utf8() else panic("the table was checked"))
 }
 
-// Needs room for three times the cell's size.
-fn add_cell(edit out: Output, cell: [u8]) {
-  if is_surely_printable(cell) { return out.add_bytes(cell) }
-  out.add_bytes(printable(cell.utf8() else panic("the table was checked")).bytes)
+// Bytes from a space up to `last_safe` are taken as safe to print.
+inline fn add_cell(edit out: Output, cell: PaddedCell, last_safe: u8) {
+  start = cell.padded[..queries.padding]
+  doubts = masks.bitmask_x32(k => (start[k] < ' ') | (start[k] > last_safe))
+  if cell.size <= doubts.trailing_zeros() { return out.add_start(start, cell.size) }
+
+  hint.cold_path()
+  out.add_bytes(printable_cell(cell))
 }
 
 // Returns the slip's name for one or both axes, as in "wrong sign in the latitude".
@@ -95,55 +89,53 @@ const first_opening = snippet<16>("  Should it be ")
 const later_opening = snippet<16>("  Or ")
 const comma = snippet<2>(", ")
 
-// The most that a query takes, apart from its cells and its region's name.
-const max_query_size = 256 + combinations * (16 + 2 * notation.angle_room + 160)
+const latitude_letters = [
+  snippet<4>("{Axis.latitude.positive}, "),
+  snippet<4>("{Axis.latitude.negative}, "),
+]
 
-inline fn add_suggestions(edit out: Output, suggested: Combinations, cells: [Coordinate; 2]) {
+const longitude_letters = [snippet<4>(Axis.longitude.positive), snippet<4>(Axis.longitude.negative)]
+
+// A reading that's impossible is never suggested, so its text doesn't matter.
+inline fn reading_text(angles: Angles, at: Size) -> AngleText {
+  notation.angle_text(lanes.from_lane(angles.values[at]) else 0, angles.notations[at])
+}
+
+// `texts` has the text of each of the angles.
+inline fn add_suggestions(
+  edit out: Output,
+  suggested: Combinations,
+  angles: Angles,
+  texts: [AngleText; 4],
+) {
   var ranks: u32 = 0, opening = first_opening
   for k in 0..4 {
     ranks |= rank_sets[256 * k + Int((suggested >> (8 * k)) & 255)]
   }
 
-  // These are indexed, since a branch on each slip would often be mispredicted.
-  readings = [
-    cells[0].readings.written,
-    cells[0].readings.misread,
-    cells[1].readings.written,
-    cells[1].readings.misread,
-  ]
-  notations = [cells[0].written_in, cells[0].misread_in, cells[1].written_in, cells[1].misread_in]
   while ranks != 0 {
     combination = by_rank[ranks.trailing_zeros()]
     ranks &= ranks - 1
 
-    swap = Int(has(combination, :swapped))
-    y = 2 * swap + Int(has(combination, :latitude_minutes))
-    x = 2 * (1 - swap) + Int(has(combination, :longitude_minutes))
-    (some(latitude), some(longitude)) =
-      (readings[y], readings[x]) else panic("only a possible reading lands")
+    // This is `Position.corrected` by indexes, since a branch on each slip would be mispredicted.
+    y_cell = 2 * Int(has(combination, :swapped))
+    x_cell = 2 - y_cell
+    y = y_cell + Int(has(combination, :latitude_minutes))
+    x = x_cell + Int(has(combination, :longitude_minutes))
+
+    // A zero never gets a wrong sign, since that slip would be idle.
+    is_south = (angles.values[y] < 0) != has(combination, :latitude_sign)
+    is_west = (angles.values[x] < 0) != has(combination, :longitude_sign)
     out.add(opening)
-    notation.add_angle(
-      edit out,
-      if has(combination, :latitude_sign) { -latitude } else { latitude },
-      notations[y],
-      :latitude,
-    )
-    out.add(comma)
-    notation.add_angle(
-      edit out,
-      if has(combination, :longitude_sign) { -longitude } else { longitude },
-      notations[x],
-      :longitude,
-    )
+    out.add(texts[y])
+    out.add(latitude_letters[Int(is_south)])
+    out.add(texts[x])
+    out.add(longitude_letters[Int(is_west)])
     are_decimal =
-      Int(notations[2 * swap] == :degrees) + 2 * Int(notations[2 * (1 - swap)] == :degrees)
+      Int(angles.notations[y_cell] == :degrees) + 2 * Int(angles.notations[x_cell] == :degrees)
     out.add(explanations[4 * Int(combination) + are_decimal])
     opening = later_opening
   }
-}
-
-fn parse_again(cell: [u8]) -> Coordinate {
-  notation.parse(cell) catch _ { panic("a record that was tested has readable cells") }
 }
 
 fn is_possible(position: Position) -> Bool {
@@ -152,10 +144,11 @@ fn is_possible(position: Position) -> Bool {
     and position.longitude.written is not none
 }
 
-inline fn add_coordinates(edit out: Output, cells: Cells) {
-  add_cell(edit out, cells.latitude)
+// These cells could be read, so a tab is the only character in them that could be unsafe to print.
+inline fn add_coordinates(edit out: Output, query: Query) {
+  add_cell(edit out, query.latitude, 0xff)
   out.add(comma)
-  add_cell(edit out, cells.longitude)
+  add_cell(edit out, query.longitude, 0xff)
 }
 
 const whereabouts: [Snippet<32>; 2] = [
@@ -163,49 +156,54 @@ const whereabouts: [Snippet<32>; 2] = [
   snippet<32>(" is outside "),
 ]
 
-simd fn add_outside(edit out: Output, cells: Cells, region: Region) {
-  (first, second) = (parse_again(cells.latitude), parse_again(cells.longitude))
-  position = Position { latitude: first.readings, longitude: second.readings }
+inline fn add_outside(edit out: Output, angles: Angles, region: Region) {
+  texts = [
+    reading_text(angles, 0),
+    reading_text(angles, 1),
+    reading_text(angles, 2),
+    reading_text(angles, 3),
+  ]
+  [a, b, c, d] = angles.values
+  position = lanes.position_of(a, b, c, d)
   suggested = verdicts.judge(position, region.boxes).suggested
-
-  out.make_room(
-    max_query_size + 3 * (cells.latitude.size + cells.longitude.size + region.name.size)
-  )
-  add_coordinates(edit out, cells)
   out.add(whereabouts[Int(is_possible(position))])
-  add_cell(edit out, region.name.bytes)
-  out.add_bytes(".\n".bytes)
+  out.add_bytes(region.printable_name)
+  out.add_bytes(".\n")
   if suggested == 0 {
-    out.add_bytes(
-      "  No common slip explains it. Could you check the coordinates and the region?\n".bytes
-    )
+    out.add_bytes("  No common slip explains it. Could you check the coordinates and the region?\n")
   }
 
-  add_suggestions(edit out, suggested, [first, second])
+  add_suggestions(edit out, suggested, angles, texts)
 }
 
-fn flaw_text(axis: Axis, cell: [u8]) -> Text? {
-  _ = notation.parse(cell) catch notation.Flaw(flaw) {
-    quoted = if flaw is :blank { "" } else { "\"{printable(cell.utf8_lossy())}\" " }
+fn flaw_text(axis: Axis, cell: PaddedCell) -> Text? {
+  _ = notation.parse(cell.text()) catch notation.Flaw(flaw) {
+    quoted = if flaw is :blank { "" } else { "\"{printable_cell(cell)}\" " }
     return "the {axis.name} {quoted}{flaw.message}"
   }
 
   none
 }
 
-fn add_query(edit out: Output, query: Query, atlas: Atlas) {
-  cells = query.cells
-  out.make_room(max_query_size + 3 * (cells.name.size + cells.latitude.size + cells.longitude.size))
-  out.add_bytes("\nLine ".bytes)
+inline fn add_query(edit out: Output, query: Query, atlas: Atlas) {
+  out.add_bytes("\nLine ")
   out.add_number(query.line)
-  if not cells.name.is_empty() {
+  if query.name.size > 0 {
     out.add(comma)
-    add_cell(edit out, cells.name)
+    add_cell(edit out, query.name, '~')
   }
 
-  out.add_bytes(": ".bytes)
+  out.add_bytes(": ")
   match query.reason {
-    :outside(region) => add_outside(edit out, cells, atlas.regions[region])
+    :outside(region, angles) => {
+      add_coordinates(edit out, query)
+      add_outside(edit out, angles, atlas.regions[region])
+    }
+    :wrong_letter => {
+      add_coordinates(edit out, query)
+      out.add_bytes(" has a letter in the wrong column.\n")
+      out.add_bytes("  Could you check that the latitude has N or S, and the longitude E or W?\n")
+    }
     :extra_cells => out.add_bytes(
       "the row has more cells than there are headings.\n  Is there a stray separator in it?\n"
     )
@@ -213,21 +211,15 @@ fn add_query(edit out: Output, query: Query, atlas: Atlas) {
       out.add_bytes("the row ends before its coordinates.\n  Is part of it missing?\n")
     :no_region => out.add_bytes("no region is given.\n  Where was it collected?\n")
     :bad_cells => {
-      flaws = [flaw_text(:latitude, cells.latitude), flaw_text(:longitude, cells.longitude)]
+      flaws = [flaw_text(:latitude, query.latitude), flaw_text(:longitude, query.longitude)]
       out.add_bytes(flaws.filter_map(flaw => flaw).join(", and "))
       out.add_bytes(".\n  Could you give the coordinates again?\n")
-    }
-    :wrong_letter => {
-      add_coordinates(edit out, cells)
-      out.add_bytes(" has a letter in the wrong column.\n")
-      out.add_bytes("  Could you check that the latitude has N or S, and the longitude E or W?\n")
     }
   }
 }
 
-pub fn page_text(page: Page, lines_before: Size, atlas: Atlas) -> List<u8> {
-  var out = Output.new()
-  out.make_room(10 * page.size())
+pub simd fn page_text(page: Page, lines_before: Size, atlas: Atlas) -> List<u8> {
+  var out = Output.new(8 * page.size)
   page.each_query(lines_before, query => add_query(edit out, query, atlas))
   out.into_bytes()
 }
