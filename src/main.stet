@@ -5,6 +5,7 @@
 import cli
 import io
 import system
+import ./printer { Printer }
 import ./regions { Atlas }
 import ./report
 import ./review
@@ -47,6 +48,20 @@ fn read_atlas(file: cli.File) -> Atlas {
 }
 
 // Returns whether there's anything to follow up.
+fn write_reports(papers: [(Text, List<Section>)], atlas: Atlas) -> Bool {
+  var out = Printer.new(), needs_attention = false
+  for at, (name, sections) in papers {
+    if at > 0 { out.add("\n") }
+    paper = review.review(sections)
+    if paper.needs_attention() { needs_attention = true }
+    report.write(name, paper, sections, atlas, edit out)
+  }
+
+  out.finish()
+  needs_attention
+}
+
+// Returns whether there's anything to follow up.
 fn run(options: Options) -> Bool {
   atlas = read_atlas(options.regions)
 
@@ -57,20 +72,10 @@ fn run(options: Options) -> Bool {
     papers.push((name, read_input(name, () => tables.read(file.path(), atlas))))
   }
 
-  var needs_attention = false
-  for at, (name, sections) in papers {
-    paper = review.review(sections)
-    if paper.needs_attention() { needs_attention = true }
-    {
-      if at > 0 { io.write_stdout("\n") }
-      report.write(name, paper, sections, atlas)
-    } catch e {
-      if e.reason is :closed { fail Failure.output_closed }
-      fail Failure.write_failed("the output is incomplete: {e.text()}")
-    }
+  write_reports(papers, atlas) catch e {
+    if e.reason is :closed { fail Failure.output_closed }
+    fail Failure.write_failed("the output is incomplete: {e.text()}")
   }
-
-  needs_attention
 }
 
 // Prints the message on standard error, with any control characters escaped, and returns the code.

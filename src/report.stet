@@ -1,6 +1,6 @@
 // Writes the report on one table.
 import cores
-import io
+import ./printer { Printer }
 import ./regions { Atlas }
 import ./review { Pattern, Review }
 import ./slips { combinations }
@@ -69,23 +69,23 @@ pub fn opening(name: Str, paper: Review, atlas: Atlas) -> Text {
 }
 
 // Pages of queries are put into words on all cores, while earlier ones are being written.
-pub fn write(name: Str, paper: Review, sections: [Section], atlas: Atlas) {
-  io.write_stdout(opening(name, paper, atlas))
+pub fn write(name: Str, paper: Review, sections: [Section], atlas: Atlas, edit out: Printer) {
+  out.add(opening(name, paper, atlas))
 
   var pages = List<(Size, Size)>()
   for at, section in sections {
     for page in 0..section.found.queries.pages.size { pages.push((at, page)) }
   }
 
-  _ = cores.fold(
+  out = cores.fold(
     pages,
     :in_order,
-    0,
+    replace(edit out, Printer.new()),
     ((at, page)) => wording.page_text(
       sections[at].found.queries.pages[page],
       sections[at].lines_before,
       atlas,
     ),
-    (edit _, take text) => io.write_stdout(text),
+    (edit writer, take text) => writer.add(text),
   )
 }
