@@ -192,10 +192,11 @@ fn Tester.find_place(edit self, text: [u8], start: Size, size: Int, atlas: Atlas
 
 fn Tester.join_run(edit self, at: Size, edit tally: Tally) {
   hint.no_inline()
-  batch = @batch else tally.batch(grid.text_of(@batch_name.lowest[..max(@batch_name.size, 0)]))
+  batch =
+    @batch else tally.groups.batch(grid.text_of(@batch_name.lowest[..max(@batch_name.size, 0)]))
   @batch = batch
   edit place = @places.entries[at]
-  (place.run, place.group) = (@run, tally.group(batch, place.region))
+  (place.run, place.group) = (@run, tally.groups.group(batch, place.region))
 }
 
 inline fn Tester.enter_batch(edit self, text: [u8], cell: (Size, Int)) -> Bool {

@@ -1,5 +1,6 @@
 // Writes the report on one table.
 import cores
+import parallel
 import ./printer { Printer }
 import ./regions { Atlas }
 import ./review { Pattern, Review }
@@ -60,9 +61,13 @@ pub fn opening(name: Str, paper: Review, atlas: Atlas) -> Text {
     out.add("\nSlips shared by a batch\n")
   }
 
-  for batch in paper.batches {
-    for pattern in batch.patterns { add_pattern(edit out, batch.name, pattern, paper, atlas) }
-  }
+  texts = parallel.map(paper.batches, batch => {
+    var text = ""
+    for pattern in batch.patterns { add_pattern(edit text, batch.name, pattern, paper, atlas) }
+    text
+  })
+
+  for text in texts { out.add(text) }
 
   if paper.has_queries { out.add("\nQueries for the author\n") }
   out

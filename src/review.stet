@@ -2,6 +2,7 @@
 import parallel
 import unicode
 import ./batches { Inside, SharedSlip }
+import ./groups { Group }
 import ./lanes { Landings }
 import ./specimens { Counts, UnknownRegion }
 import ./tables { Section }
@@ -19,70 +20,82 @@ pub data Review {
   has_queries: Bool,
 }
 
-// A batch's records from one region.
-data Share { region: Size, inside: Inside = Inside {}, outside: List<Landings> = [] }
+// One of a batch's groups. It has some in each section, for each spelling of its name.
+data Member { name: Str, first_line: Size, region: Size, inside: Inside, outside: [Landings] }
+
+fn shared_by(members: [Member], edit outside: List<Landings>) -> List<SharedSlip> {
+  var inside = Inside {}
+  outside.clear()
+  for member in members {
+    inside.add(member.inside)
+    outside.extend(member.outside)
+  }
+
+  batches.shared_slips(outside, inside)
+}
 
 // Each region is also looked at alone, since one mistake can be a different slip in each. Dropping
 // every minus sign spoils only the longitude in Mexico, and only the latitude in Madagascar.
-fn patterns_in(shares: [Share]) -> List<Pattern> {
-  var inside = Inside {}, outside = List<Landings>()
-  for share in shares {
-    inside.add(share.inside)
-    outside.extend(share.outside)
-  }
-
-  whole = batches.shared_slips(outside, inside)
-  var patterns = whole.map(shared => Pattern { region: none, shared })
-  if shares.size == 1 { return patterns }
-
-  for share in shares {
-    for shared in batches.shared_slips(share.outside, share.inside) {
+fn patterns_in(edit members: [Member]) -> List<Pattern> {
+  var scratch = List<Landings>(), by_region = List<(Size, Pattern)>()
+  whole = shared_by(members, edit scratch)
+  members.sort_by(member => member.region)
+  for share in members.chunks_by(member => member.region) {
+    for shared in shared_by(share, edit scratch) {
       if whole.any(known => known.slips == shared.slips) { continue }
-      patterns.push(Pattern { region: share.region, shared })
+      by_region.push((first_of(share).first_line, Pattern { region: share[0].region, shared }))
     }
   }
 
-  patterns
+  by_region.sort_by(found => found.0)
+  whole.map(shared => Pattern { region: none, shared }) + by_region.map(found => found.1)
 }
 
-// Where one of a batch's groups is. It has some in each section, for each spelling of its name.
-data Member { first_line: Size, section: Size, group: Size }
+fn first_of(members: [Member]) -> Member {
+  members.min_by(member => member.first_line) else panic("a batch has a record")
+}
 
-fn review_batch(sections: [Section], unsorted: [Member]) -> Batch {
-  members = unsorted.sorted_by(member => member.first_line)
-  var shares = List<Share>(), by_region = Map<Size, Size>()
-  for member in members {
-    group = sections[member.section].found.groups[member.group]
-    at = by_region.get_or_insert(group.region, shares.size)
-    if at == shares.size { shares.push(Share { region: group.region }) }
-    shares[at].inside.add(group.inside)
-    shares[at].outside.extend(group.outside)
+// Where one spelling of a batch's name is.
+data Mention { section: Size, batch: Size }
+
+fn review_batch(sections: [Section], mentions: [Mention]) -> Batch {
+  var members = List<Member>()
+  for mention in mentions {
+    section = sections[mention.section]
+    found = section.found.batches
+    (start, end) = found.groups_of(mention.batch)
+    for at in start..end {
+      Group { region, inside, first_line, .. } = found.groups[at]
+      members.push(Member {
+        name: found.name(mention.batch),
+        first_line: section.lines_before + first_line,
+        region,
+        inside,
+        outside: found.outside_of(at),
+      })
+    }
   }
 
-  first = members[0]
-  found = sections[first.section].found
-  name = found.batches[found.groups[first.group].batch]
-  Batch { name, first_line: first.first_line, patterns: patterns_in(shares) }
+  Member { name, first_line, .. } = first_of(members)
+  Batch { name, first_line, patterns: patterns_in(edit members) }
 }
 
-fn members_by_batch(sections: [Section]) -> List<List<Member>> {
-  var by_spelling = Map<Text, Size>(), by_key = Map<Text, Size>(), members = List<List<Member>>()
-  for at, section in sections {
-    batch_of = section.found.batches.map(
-      name => by_spelling.get_or_insert_by(
+fn mentions_by_batch(sections: [Section]) -> List<List<Mention>> {
+  var by_spelling = Map<Text, Size>(), by_key = Map<Text, Size>(), mentions = List<List<Mention>>()
+  for section in 0..sections.size {
+    found = sections[section].found.batches
+    for batch in 0..found.size() {
+      name = found.name(batch)
+      at = by_spelling.get_or_insert_by(
         name,
         () => by_key.get_or_insert(unicode.name_key(name), by_key.size),
       )
-    )
-    members.grow_to(by_key.size, [])
-    for index, group in section.found.groups {
-      if group.is_empty() { continue }
-      first_line = section.lines_before + group.first_line
-      members[batch_of[group.batch]].push(Member { first_line, section: at, group: index })
+      mentions.grow_to(by_key.size, [])
+      mentions[at].push(Mention { section, batch })
     }
   }
 
-  members.into_filtered(batch => not batch.is_empty())
+  mentions
 }
 
 fn unknown_regions(sections: [Section]) -> List<UnknownRegion> {
@@ -104,11 +117,13 @@ fn unknown_regions(sections: [Section]) -> List<UnknownRegion> {
 pub fn review(sections: [Section]) -> Review {
   var counts = Counts {}
   for section in sections { counts.add(section.found.counts) }
-  reviewed = parallel.map(members_by_batch(sections), members => review_batch(sections, members))
+  var reviewed =
+    parallel.map(mentions_by_batch(sections), mentions => review_batch(sections, mentions))
+  reviewed.sort_by_int(batch => batch.first_line)
   Review {
     counts,
     unknown_regions: unknown_regions(sections),
-    batches: reviewed.sorted_by(batch => batch.first_line),
+    batches: reviewed,
     has_queries: sections.any(section => not section.found.queries.pages.is_empty()),
   }
 }

@@ -1,8 +1,8 @@
 // Tests a table's rows, and keeps only what the report needs: counts, queries, and how each group
 // of records fared.
-import system { no_limit }
 import unicode
 import ./batches { Inside }
+import ./groups { Batches, Grouper }
 import ./lanes { Landings }
 import ./queries { Angles, Cells, Queries, Reason }
 import ./regions { Atlas }
@@ -30,26 +30,13 @@ pub fn Counts.add(edit self, more: Counts) {
   @unlocated += more.unlocated
 }
 
-// The records of one region whose batch is spelled one way.
-pub data Group {
-  batch: Size,
-  region: Size,
-  // A group can be made for a row that then turns out to be unreadable.
-  first_line: Size = no_limit,
-  inside: Inside = Inside {},
-  outside: List<Landings> = [],
-}
-
-pub fn Group.is_empty(self) -> Bool { @inside.count == 0 and @outside.is_empty() }
-
 // A region that the editor gave no box for.
 pub data UnknownRegion { name: Text, first_line: Size, count: Size = 0 }
 
 pub data Findings {
   counts: Counts = Counts {},
   queries: Queries = Queries.new(),
-  groups: List<Group> = [],
-  batches: List<Text> = [],  // Each spelling of a batch's name.
+  batches: Batches = Batches.new(),
   unknown_regions: Map<Text, UnknownRegion> = Map(),
 }
 
@@ -92,27 +79,13 @@ pub type Tally {
   found: Findings = Findings {},
   // Comparing names properly is slow, so it's done once for each spelling.
   regions: Map<Text, Size?> = Map(),
-  batches: Map<Text, Size> = Map(),
-  groups: Map<(Size, Size), Size> = Map(),
+  pub groups: Grouper = Grouper.new(),
 }
 
 pub fn Tally.new() -> Tally { Tally {} }
 
 fn Tally.region(edit self, name: Str, atlas: Atlas) -> Size? {
   @regions.get_or_insert_by(name, () => atlas.find(name))
-}
-
-pub fn Tally.batch(edit self, name: Str) -> Size {
-  batch = @batches.get_or_insert(name, @found.batches.size)
-  if batch == @found.batches.size { @found.batches.push(name) }
-  batch
-}
-
-pub fn Tally.group(edit self, batch: Size, region: Size) -> Size {
-  group = @groups.get_or_insert((batch, region), @found.groups.size)
-  if group == @found.groups.size { @found.groups.push(Group { batch, region }) }
-
-  group
 }
 
 fn Tally.add_untested(edit self, line: Size, reason: Reason, cells: Cells) {
@@ -123,9 +96,7 @@ fn Tally.add_untested(edit self, line: Size, reason: Reason, cells: Cells) {
 // These needn't be added in order.
 pub fn Tally.add_inside(edit self, group: Size, inside: Inside, first_line: Size) {
   @found.counts.inside += inside.count
-  edit records = @found.groups[group]
-  records.inside.add(inside)
-  records.first_line = min(records.first_line, first_line)
+  @groups.add_inside(group, inside, first_line)
 }
 
 pub fn Tally.add_wrong_letter(edit self, line: Size, cells: Cells) {
@@ -141,10 +112,8 @@ pub fn Tally.add_outside(
   cells: Cells,
 ) {
   if landings == 0 { @found.counts.unexplained += 1 } else { @found.counts.explained += 1 }
-  edit records = @found.groups[group]
-  records.outside.push(landings)
-  records.first_line = min(records.first_line, line)
-  @found.queries.add(line, :outside(records.region, angles), cells)
+  @groups.add_outside(group, landings, line)
+  @found.queries.add(line, :outside(@groups.region_of(group), angles), cells)
 }
 
 pub fn Tally.count_rows(edit self, count: Size) { @found.counts.rows += count }
@@ -180,8 +149,8 @@ pub fn Tally.add_row(edit self, row: Row, line: Size, layout: Layout, atlas: Atl
     return
   }
 
-  batch = @batch(row.cell(layout.batch))
-  group = @group(batch, region)
+  batch = @groups.batch(row.cell(layout.batch))
+  group = @groups.group(batch, region)
   position = Position { latitude: latitude.readings, longitude: longitude.readings }
   landings = lanes.landings_of(position, atlas.regions[region].boxes)
   if not verdicts.is_inside(landings) {
@@ -192,4 +161,6 @@ pub fn Tally.add_row(edit self, row: Row, line: Size, layout: Layout, atlas: Atl
   if latitude.axis == :longitude or longitude.axis == :latitude { @add_wrong_letter(line, cells) }
 }
 
-pub fn Tally.into_findings(take self) -> Findings { take @found }
+pub fn Tally.into_findings(take self) -> Findings {
+  Findings { ..take @found, batches: @groups.finish() }
+}

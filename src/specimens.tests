@@ -11,9 +11,11 @@ fn table_of(text: Str) -> Findings {
 
 test "records are grouped by batch and region, however the region is spelled" {
   found = table_of("lat,lon,region,batch\n1,2,A,Li\n3,3,B,Li\n5,6,a,Li\n7,8,A,\n")
-  expect found.batches == ["Li", ""]
-  expect found.groups.map(g => (g.batch, g.region, g.first_line, g.inside.count, g.outside.size))
-    == [(0, 0, 2, 0, 2), (0, 1, 3, 1, 0), (1, 0, 5, 0, 1)]
+  batches = found.batches
+  expect List.filled_by(batches.size(), at => (batches.name(at), batches.groups_of(at)))
+    == [("Li", (0, 2)), ("", (2, 3))]
+  expect batches.groups.map(g => (g.region, g.first_line, g.inside.count, g.outside_start))
+    == [(0, 2, 0, 0), (1, 3, 1, 2), (0, 5, 0, 2)]
 }
 
 test "a record keeps its cells as they were typed" {
