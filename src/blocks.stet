@@ -15,7 +15,7 @@ import ./queries { Angles }
 import ./regions { Atlas }
 import ./shapes { Digits, Shapes }
 import ./specimens { Layout, Tally }
-import ./spellings { Pattern, Spellings }
+import ./spellings { Pattern, Spellings, pattern_size }
 import ./verdicts
 
 // What's left to do for a row.
@@ -120,12 +120,9 @@ inline fn block_of(column: [Lane; lane_count], block: Size) -> [Lane; width] {
   lanes
 }
 
-// Longer names of regions and batches are left to the plain code.
-const max_name_size = 64
-
 // One spelling of a region's name, and where its next record goes.
 data Place {
-  name: Pattern<max_name_size> = spellings.matching_nothing(),
+  name: Pattern = spellings.no_pattern,
   region: Size = 0,
   run: Int = -1,  // The last run of a batch that it was in, which `group` is for.
   group: Size = 0,
@@ -134,7 +131,7 @@ data Place {
 
 // Mixes the first and last eight bytes, without any that are past the end of a short name.
 inline fn name_hash(text: [u8], size: Int) -> u64 {
-  require text.size >= max_name_size, 0 <= size <= max_name_size
+  require text.size >= pattern_size, 0 <= size <= pattern_size
 
   tail = max(size - 8, 0)
   (text.load_le64(0) *% 31 +% text.load_le64(tail)) <<% ((8 * (tail - size)) & 63)
@@ -145,8 +142,9 @@ const no_row = u16.max_value()
 pub type Tester {
   pub readonly outcomes: Outcomes = Outcomes {},
   places: Spellings<Place> = Spellings.new(Place {}),
-  batch_name: Pattern<max_name_size> = spellings.matching_nothing(),
-  batch: Size? = none,  // What `batch_name` names, once that has been looked up.
+  batch_cell: List<u8> = [],
+  batch_pattern: Pattern = spellings.no_pattern,
+  batch: Size? = none,  // What `batch_cell` names, once that has been looked up.
   run: Int = 0,         // Goes up whenever the batch changes.
   records: [Record; lane_count] = [Record {}; lane_count],
   record_count: Size where it <= lane_count = 0,
@@ -164,24 +162,24 @@ fn Tester.close_blocks(edit self) {
   for block in @blocks[..@block_count] { @places.entries[block.place].next_lane = 0 }
 }
 
-// Makes the batch of this cell the current one. Returns false if its name is too long.
-fn Tester.start_run(edit self, text: [u8], start: Size, size: Int) -> Bool {
+// Makes this cell's batch the current one.
+fn Tester.start_run(edit self, text: [u8], start: Size, size: Int) {
   hint.no_inline()
-  if size > max_name_size { return false }
+  cell = text[start..start + size]
+  @batch_pattern = spellings.pattern_for(cell, false)
+  if cell == @batch_cell { return }
 
   @close_blocks()
-  (@batch_name, @batch) = (spellings.pattern_for(text[start..start + size], false), none)
-  @run += 1
-  true
+  @batch_cell.clear()
+  @batch_cell.extend(cell)
+  (@batch, @run) = (none, @run + 1)
 }
 
 // Returns the index of the place that this cell names, or none if that has no box.
 fn Tester.find_place(edit self, text: [u8], start: Size, size: Int, atlas: Atlas) -> Size? {
-  require 0 <= size <= max_name_size
-
   hint.no_inline()
   cell = text[start..start + size]
-  at = @places.find(name_hash(text[start..], size), cell, () => {
+  at = @places.find(name_hash(text[start..], min(cell.size, pattern_size)), cell, () => {
     name = grid.text_of(cell)
     if name.is_empty() { return none }
     Place { name: spellings.pattern_for(cell, false), region: try atlas.find(name) }
@@ -192,28 +190,35 @@ fn Tester.find_place(edit self, text: [u8], start: Size, size: Int, atlas: Atlas
 
 fn Tester.join_run(edit self, at: Size, edit tally: Tally) {
   hint.no_inline()
-  batch =
-    @batch else tally.groups.batch(grid.text_of(@batch_name.lowest[..max(@batch_name.size, 0)]))
+  batch = @batch else tally.groups.batch(grid.text_of(@batch_cell))
   @batch = batch
   edit place = @places.entries[at]
   (place.run, place.group) = (@run, tally.groups.group(batch, place.region))
 }
 
-inline fn Tester.enter_batch(edit self, text: [u8], cell: (Size, Int)) -> Bool {
-  (start, size) = cell
-  if @batch_name.matches(text[start..start + max_name_size], size) { return true }
+// Returns the index of the row's place, or none if its region has no box.
+inline fn Tester.place_of(
+  edit self,
+  rows: Grid,
+  first_cell: Size,
+  text: [u8],
+  layout: Layout,
+  atlas: Atlas,
+) -> Size? {
+  if layout.batch is some(column) {
+    (start, size) = span(rows.cell_starts, first_cell + column)
+    if not @batch_pattern.matches(text[start..start + pattern_size], size) {
+      hint.cold_path()
+      @start_run(text, start, size)
+    }
+  }
 
-  hint.cold_path()
-  @start_run(text, start, size)
-}
-
-inline fn Tester.place_of(edit self, text: [u8], cell: (Size, Int), atlas: Atlas) -> Size? {
-  (start, size) = cell
-  if not 0 <= size <= max_name_size { return none }
-
-  name = text[start..start + max_name_size]
-  at = @places.guess(name_hash(name, size))
-  if @places.entries[at].name.matches(name, size) { return at }
+  (start, size) = span(rows.cell_starts, first_cell + layout.region)
+  if 0 <= size <= pattern_size {
+    name = text[start..start + pattern_size]
+    at = @places.guess(name_hash(name, size))
+    if @places.entries[at].name.matches(name, size) { return at }
+  }
 
   hint.cold_path()
   @find_place(text, start, size, atlas)
@@ -238,14 +243,7 @@ simd fn Tester.assign_lanes(
   for row in first_row..rows.row_count {
     first_cell = Int(rows.row_starts[row])
     is_usual = min_cells <= rows.row_starts[row + 1] - first_cell <= layout.width
-      and (layout.batch is not some(column)
-        or @enter_batch(text, span(rows.cell_starts, first_cell + column)))
-    found = if is_usual {
-      @place_of(text, span(rows.cell_starts, first_cell + layout.region), atlas)
-    } else {
-      none
-    }
-
+    found = if is_usual { @place_of(rows, first_cell, text, layout, atlas) } else { none }
     at = found else {
       hint.cold_path()
       @outcomes.add(row, :unusual)

@@ -9,10 +9,8 @@ import masks
 import ./globe { degree, half_turn, minute, second }
 import ./lanes { Lane, nowhere }
 import ./notation { Axis, Coordinate, Notation }
-import ./spellings { Pattern, Spellings }
+import ./spellings { Pattern, Spellings, pattern_size }
 import ./grid
-
-const max_size = 32
 
 // 12.34567, 12°34.567′ and 12°34′56.7" all have the digits 0012 3456 7000, and then their flags.
 // A slip in the minutes is just the mistaking of one of those notations for another.
@@ -31,19 +29,19 @@ const unread: Digits = [9, 9, 9, 9, 0, 0, 0, 0, 0, 0, 0, 0, 0, 0, 0, 0]
 
 // Each of the Digits is the cell's digit at `sources`, masked by `kept`, with `fixed` added.
 data Shape {
-  pattern: Pattern<max_size> = spellings.matching_nothing(),
-  sources: [u8; max_size] = [0; max_size],
+  pattern: Pattern = spellings.no_pattern,
+  sources: [u8; pattern_size] = [0; pattern_size],
   kept: [u8; 16] = [0; 16],
   fixed: Digits = unread,
 }
 
 inline fn Shape.digits(self, text: [u8]) -> Digits {
-  require text.size >= max_size
+  require text.size >= pattern_size
 
-  var values = [u8(0); max_size], digits = [u8(0); 16]
-  for k in 0..max_size { values[k] = text[k] -% @pattern.lowest[k] }
-  var picked = [u8(0); max_size]
-  for k in 0..max_size { picked[k] = values[Int(@sources[k] % max_size)] }
+  var values = [u8(0); pattern_size], digits = [u8(0); 16]
+  for k in 0..pattern_size { values[k] = text[k] -% @pattern.lowest[k] }
+  var picked = [u8(0); pattern_size]
+  for k in 0..pattern_size { picked[k] = values[Int(@sources[k] % pattern_size)] }
   for k in 0..16 { digits[k] = (picked[k] & @kept[k]) | @fixed[k] }
   digits
 }
@@ -56,20 +54,20 @@ pub fn Shapes.new() -> Shapes { Shapes {} }
 // All digits have the bit 0x10 set, and it tells them from signs, points and most marks. It also
 // tells N from S, and E from W.
 inline fn shape_hash(text: [u8], size: Int) -> u64 {
-  require text.size >= max_size
+  require text.size >= pattern_size
 
   end = u64(1) << (size & 63)
-  (u64(masks.bitmask_x32(k => text[k] & 0x10 != 0)) & (end - 1)) | end
+  (u64(masks.bitmask_x32(k => text[k] & 0x10 == 0)) & (end - 1)) | end
 }
 
 fn Shapes.find_digits(edit self, text: [u8], start: Size, size: Int) -> Digits {
   hint.no_inline()
-  if not 0 < size <= max_size { return unread }
+  if not 0 < size <= pattern_size { return unread }
   if @known.is_full() { @known = Spellings.new(Shape {}) }
 
-  cell = text[start..start + max_size]
-  var shape = [u8(0); max_size]
-  for k in 0..max_size {
+  cell = text[start..start + pattern_size]
+  var shape = [u8(0); pattern_size]
+  for k in 0..pattern_size {
     shape[k] = if cell[k].is_digit() { '0' } else { cell[k] }
   }
 
@@ -79,7 +77,7 @@ fn Shapes.find_digits(edit self, text: [u8], start: Size, size: Int) -> Digits {
 
 // Reads one of a Grid's cells, which has a margin after it.
 pub inline fn Shapes.digits_at(edit self, text: [u8], start: Size, size: Int) -> Digits {
-  cell = text[start..start + max_size]
+  cell = text[start..start + pattern_size]
   guess = @known.entries[@known.guess(shape_hash(cell, size))]
   if guess.pattern.matches(cell, size) { return guess.digits(cell) }
 
@@ -100,7 +98,7 @@ fn digit_runs(cell: [u8]) -> List<(Size, Size)> {
 
 // Returns none if the shape isn't a coordinate, or has too many digits.
 fn learn(cell: [u8]) -> Shape? {
-  require cell.size <= max_size
+  require cell.size <= pattern_size
 
   runs = digit_runs(cell)
   (start, end) = try runs.first()

@@ -1,16 +1,21 @@
 // Remembers something about each short cell that has been seen, and finds it again with one hash
 // and one vector comparison.
+import masks
+
+// A Pattern is one vector of AVX2.
+pub const pattern_size = 32
 
 // Matches the cells of one size whose every byte is from `lowest` to `lowest + spread`.
-pub data Pattern<n> { lowest: [u8; n], spread: [u8; n], size: Int }
+pub data Pattern { lowest: [u8; pattern_size], spread: [u8; pattern_size], size: Int }
 
-pub fn matching_nothing<n>() -> Pattern<n> { Pattern { lowest: [0; n], spread: [0; n], size: -1 } }
+pub const no_pattern = Pattern { lowest: [0; pattern_size], spread: [0; pattern_size], size: -1 }
 
-// With `any_digits`, each of the cell's zeros stands for any digit.
-pub fn pattern_for<n>(cell: [u8], any_digits: Bool) -> Pattern<n> {
-  require cell.size <= n
+// With `any_digits`, each of the cell's zeros stands for any digit. A long cell's pattern matches
+// nothing.
+pub fn pattern_for(cell: [u8], any_digits: Bool) -> Pattern {
+  if cell.size > pattern_size { return no_pattern }
 
-  var pattern = Pattern { lowest: [u8(0); n], spread: [u8(255); n], size: cell.size }
+  var pattern = Pattern { ..no_pattern, spread: [255; pattern_size], size: cell.size }
   for k, byte in cell {
     pattern.lowest[k] = byte
     pattern.spread[k] = if any_digits and byte == '0' { 9 } else { 0 }
@@ -20,15 +25,10 @@ pub fn pattern_for<n>(cell: [u8], any_digits: Bool) -> Pattern<n> {
 }
 
 // `text` starts with a cell of `size` bytes, and may go on past it.
-pub inline fn Pattern.matches<n>(self, text: [u8], size: Int) -> Bool {
-  require n <= 64, text.size >= n
+pub inline fn Pattern.matches(self, text: [u8], size: Int) -> Bool {
+  require text.size >= pattern_size
 
-  var misfits: u64 = 0
-  for k in 0..n {
-    misfits |= if text[k] -% @lowest[k] > @spread[k] { u64(1) << k } else { 0 }
-  }
-
-  misfits == 0 and size == @size
+  masks.bitmask_x32(k => text[k] -% @lowest[k] <= @spread[k]) == u32.max_value() and size == @size
 }
 
 const slot_bits = 12

@@ -1,12 +1,13 @@
 fn fits(cell: Str, example: Str, any_digits: Bool) -> Bool {
-  pattern_for<32>(example.bytes, any_digits).matches((cell + ",".repeat(32)).bytes, cell.size)
+  pattern_for(example.bytes, any_digits).matches((cell + ",".repeat(32)).bytes, cell.size)
 }
 
 test "a name's pattern matches only the same cell" {
   cells = ["", "a", "a\u{0}", "a,", "a0", "a1", "x".repeat(32)]
   (cell, example) = (each(cells), each(cells))
   expect fits(cell, example, false) == (cell == example)
-  expect not matching_nothing<32>().matches([u8(0); 32], each(0..=32))
+  expect not no_pattern.matches([u8(0); 32], each(0..=32))
+  expect not fits("x".repeat(33), "x".repeat(33), false)
 }
 
 test "a shape's pattern matches any digits, and nothing else" {
