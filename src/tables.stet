@@ -18,8 +18,20 @@ pub data Sizes {
   min_section: Size = 1024 * 1024,
 }
 
-// With several each, the cores finish at nearly the same time.
-const sections_per_core = 8
+// Cuts the offsets from `start` to `end` into spans that get shorter, so that the cores finish at
+// nearly the same time.
+fn spans_between(start: Size, end: Size, min_size: Size) -> List<(Size, Size)> {
+  require min_size > 0
+
+  var spans = List<(Size, Size)>(), at = start
+  while at < end {
+    next = min(at + max((end - at) / (3 * cores.count()), min_size), end)
+    spans.push((at, next))
+    at = next
+  }
+
+  spans
+}
 
 // A section's findings count lines from its own start.
 pub data Section { lines_before: Size, found: Findings }
@@ -163,11 +175,7 @@ fn TableFile.read(self, atlas: Atlas) -> List<Section> {
   var end = input.offset, lines_before = input.line_count
   if end >= @size { return sections }
 
-  size = max(@sizes.min_section, (@size - end).ceil_div(sections_per_core * cores.count()))
-  spans = List.filled_by(
-    (@size - end).ceil_div(size),
-    n => (end + n * size, min(end + (n + 1) * size, @size)),
-  )
+  spans = spans_between(end, @size, @sizes.min_section)
   attempts = cores.map(spans, span => @attempt(span.0, span.1, format, atlas))
   for n, guessed in take attempts {
     limit = spans[n].1
