@@ -48,13 +48,13 @@ fn read_atlas(file: cli.File) -> Atlas {
 }
 
 // Returns whether there's anything to follow up.
-fn write_reports(papers: [(Text, List<Section>)], atlas: Atlas) -> Bool {
+fn write_reports(take papers: List<(Text, List<Section>)>, atlas: Atlas) -> Bool {
   var out = Printer.new(), needs_attention = false
-  for at, (name, sections) in papers {
+  for at, (name, sections) in take papers {
     if at > 0 { out.add("\n") }
     paper = review.review(sections)
     if paper.needs_attention() { needs_attention = true }
-    report.write(name, paper, sections, atlas, edit out)
+    report.write(name, paper, take sections, atlas, edit out)
   }
 
   out.finish()

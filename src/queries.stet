@@ -145,6 +145,8 @@ pub type Queries { pub readonly pages: List<Page> = [] }
 
 pub fn Queries.new() -> Queries { Queries {} }
 
+pub fn Queries.into_pages(take self) -> List<Page> { take @pages }
+
 // What a query takes at most, apart from its cells: five numbers, its Angles and the padding.
 const max_overhead = 5 * 9 + 17 + padding
 

@@ -2,6 +2,7 @@
 import cores
 import parallel
 import ./printer { Printer }
+import ./queries { Page }
 import ./regions { Atlas }
 import ./review { Pattern, Review }
 import ./slips { combinations }
@@ -74,23 +75,28 @@ pub fn opening(name: Str, paper: Review, atlas: Atlas) -> Text {
 }
 
 // Pages of queries are put into words on all cores, while earlier ones are being written.
-pub fn write(name: Str, paper: Review, sections: [Section], atlas: Atlas, edit out: Printer) {
+pub fn write(
+  name: Str,
+  paper: Review,
+  take sections: List<Section>,
+  atlas: Atlas,
+  edit out: Printer,
+) {
   out.add(opening(name, paper, atlas))
 
-  var pages = List<(Size, Size)>()
-  for at, section in sections {
-    for page in 0..section.found.queries.pages.size { pages.push((at, page)) }
+  // The rest of each section is freed here, which makes room for the pages' text.
+  var pages = List<(Size, Page)>()
+  for section in take sections {
+    for page in take (take section.found.queries).into_pages() {
+      pages.push((section.lines_before, page))
+    }
   }
 
   out = cores.fold(
     pages,
     :in_order,
     replace(edit out, Printer.new()),
-    ((at, page)) => wording.page_text(
-      sections[at].found.queries.pages[page],
-      sections[at].lines_before,
-      atlas,
-    ),
+    ((lines_before, page)) => wording.page_text(page, lines_before, atlas),
     (edit writer, take text) => writer.add(text),
   )
 }
