@@ -38,7 +38,15 @@ fn guess_separator(text: Str) -> csv.Separator {
   csv.guess_separator(text.trim_prefix("\u{feff}").trim_start().cut_in(line_ends).0)
 }
 
-pub fn has_lone_cr(text: Str) -> Bool { text.has('\r') and text.count("\r") != text.count("\r\n") }
+pub fn has_lone_cr(text: [u8]) -> Bool {
+  var rest = text
+  while rest.cut('\r').1 is some(after) {
+    if not after.starts_with("\n") { return true }
+    rest = after
+  }
+
+  false
+}
 
 // A table's text, or some of its rows, as strict CSV.
 pub type Source { text: Text, pub readonly separator: csv.Separator }
@@ -81,7 +89,7 @@ pub fn Source.of_rows(
   size = repair_rows(edit repairer, lines, goal, edit out)
     else if is_last { lines.size } else { return none }
   repairer.end(edit out)
-  _ = to_text(lines[..size])
+  _ = to_text(lines[..size])  // A repair may drop a CR from the middle of a broken character.
   (Source { text: out.into_text() else panic("a repair keeps the characters"), separator }, size)
 }
 
@@ -112,12 +120,12 @@ pub fn Source.open(self) -> Sheet {
 pub fn find_head(lines: [u8], is_last: Bool) -> [u8]? {
   separator = guess_separator(to_text(lines))
   var size: Size = 0
-  while size < lines.size {
+
+  // If a lone CR ends the first line, it ends others too, so such a table is read whole.
+  while size < lines.size and not has_lone_cr(lines[..lines.find_or_end('\n') + 1]) {
     var repairer = csv.Repairer.new(separator, leniency, system.no_limit), out = List<u8>()
     size = repair_rows(edit repairer, lines, 2 * size, edit out) else break
-
-    // If a lone CR ends the first line, it ends others too, so such a table is read whole.
-    if has_lone_cr(to_text(lines[..size])) { break }
+    if has_lone_cr(lines[..size]) { break }  // The first line may have had a quoted line break.
 
     source = Source.new(lines[..size])
     var sheet = source.start()

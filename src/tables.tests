@@ -44,6 +44,7 @@ test "awkward tables, cut in every place" {
     "",
     "\n \n",
     "\u{feff}\"a,\nb\",region,lat,lon\n\u{feff}\"c,Kenya,1,2",
+    "\"a\nb\",region,lat,lon\rA,Kenya,1,2\nB,Kenya,3,4\rC,Kenya,5,6\n",
     "region,lat,lon\rKenya,1,2\rKenya,3,4\nKenya,5\r,6\n",
     "region,lat,lon\nKenya,1\r,2\r\r\n\r\"Kenya\",3,4\r",
     "id,region,lat,lon\n\"a\nb,Kenya,1,2\n\",Kenya,3,4\n\"\"\"\n\",Kenya,5,6\n",
