@@ -361,7 +361,7 @@ pub fn Tester.test_rows(
   var row: Size = 0
   while row < rows.row_count {
     row = @assign_lanes(rows, row, text, layout, edit tally, atlas)
-    if @record_count == 0 { return }
+    if @record_count == 0 { return }  // The rest were all unusual, and may lack these columns.
 
     @latitudes.read(
       @records[..@record_count],

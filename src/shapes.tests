@@ -75,3 +75,12 @@ test "every last four digits are rounded alike" {
   start = each("1.2345", "1.2375", "1 23.45", "1 23 45.")
   for rest in 0..10_000 { expect_plain_reading("{start}{rest.zero_pad(4)}") }
 }
+
+test "a column can have more shapes than are remembered" {
+  var known = Shapes.new()
+  for n in 0..1100 {
+    cell = "12.5{n.to_radix(2, 11).replace("0", " ").replace("1", "\t")}"
+    digits = known.digits_at(concat([cell, ",".repeat(32)]), 0, cell.size)
+    expect readings_of(words_of(digits)).written == 25 * degree / 2
+  }
+}

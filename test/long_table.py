@@ -1,0 +1,60 @@
+#!/usr/bin/env python3
+"""Runs long tables through the built program, with its real vector instructions and threads.
+
+Each table has to get the same report when it's read in sections as when it comes through a pipe
+with every row typed so that only the CSV library and the plain parser will take it.
+"""
+import os
+import re
+import subprocess
+import sys
+
+sys.dont_write_bytecode = True
+import museum
+
+ROWS = 50_000
+COMMAND = [os.environ["PROGRAM"], "--regions", "regions.csv", "-"]
+
+
+def report(**how):
+    run = subprocess.run(COMMAND, capture_output=True, **how)
+    assert (run.returncode, run.stderr) == (1, b""), (run.returncode, run.stderr)
+    return run.stdout
+
+
+def report_on_file(path):
+    with open(path, "rb") as file:
+        return report(stdin=file)
+
+
+def counts_in(text):
+    summary = text[: text.index(b"\n\n")]
+    return [int(count.replace(b",", b"")) for count in re.findall(rb"[\d,]*\d", summary)]
+
+
+def check_style(style):
+    museum.write(".", ROWS, style)
+    with open(f"{style}.csv", "rb") as file:
+        # The vector code leaves a row alone if there's a space before a quoted cell.
+        spaced, changed = re.subn(rb'(?m)^"?(MUS-\d+)"?', rb' "\1"', file.read())
+    assert changed == ROWS
+    assert report_on_file(f"{style}.csv") == report(input=spaced), style
+
+
+def check_five_million():
+    with open("typical.csv", "rb") as file:
+        headings, rows = file.readline(), file.read()
+    with open("long.csv", "wb") as file:
+        file.writelines([headings] + [rows] * 100)
+    short, long = report_on_file("typical.csv"), report_on_file("long.csv")
+    os.remove("long.csv")
+
+    assert counts_in(long) == [100 * count for count in counts_in(short)]
+    queries = [query.split(b",", 1) for query in short.split(b"\nLine ")[1:]]
+    expected = [b"%d,%s" % (int(line) + copy * ROWS, rest) for copy in range(100) for line, rest in queries]
+    assert long.split(b"\nLine ")[1:] == expected
+
+
+for style in ["typical", "quoted", "primes", "shuffled", "padded", "messy"]:
+    check_style(style)
+check_five_million()
