@@ -42,7 +42,7 @@ spec fn is_shared(shared: SharedSlip, outside: [Landings], inside: Inside) -> Bo
 
 // Each combination is counted in a lane of its own.
 simd fn count_explained(outside: [Landings]) -> [Int; combinations] {
-  tested claim every n: Slips { result[n] == explained_by(outside, n) }
+  claim every n: Slips { result[n] == explained_by(outside, n) }
 
   simd512.enable()
   var counts = [0; combinations]
@@ -66,7 +66,7 @@ fn beats_its_parts(combination: Slips, explained: [Int; combinations]) -> Bool {
 
 // Returns the slips that explain most of the records that are outside, the best first.
 pub fn shared_slips(outside: [Landings], inside: Inside) -> List<SharedSlip> {
-  tested claim every shared in result { is_shared(shared, outside, inside) }
+  claim every shared in result { is_shared(shared, outside, inside) }
 
   var found = List<SharedSlip>()
   if outside.size < min_records { return found }

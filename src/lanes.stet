@@ -145,23 +145,37 @@ inline fn lane_landings(
   latitude_fits & longitude_fits
 }
 
+inline fn Columns.add_box(self, box: Bounds, edit found: [Landings; width]) {
+  claim every at in 0..width {
+    every n: Slips {
+      includes(found[at], n) == (includes((old found)[at], n) or lands_in(@get(at), n, box))
+    }
+  }
+
+  for at in 0..width {
+    found[at] |= lane_landings(
+      @latitudes[at],
+      @misread_latitudes[at],
+      @longitudes[at],
+      @misread_longitudes[at],
+      box,
+    )
+  }
+}
+
 pub inline fn Columns.landings(self, region: [Bounds]) -> [Landings; width] {
   // The vector code agrees with the plain version, for every record and combination.
-  tested claim every at in 0..width {
+  claim every at in 0..width {
     every n: Slips { includes(result[at], n) == @get(at).lands(n, region) }
   }
 
   var found = [u32(0); width]
-  for box in region {
-    for at in 0..width {
-      found[at] |= lane_landings(
-        @latitudes[at],
-        @misread_latitudes[at],
-        @longitudes[at],
-        @misread_longitudes[at],
-        box,
-      )
+  for done, box in region {
+    invariant every at in 0..width {
+      every n: Slips { includes(found[at], n) == @get(at).lands(n, region[..done]) }
     }
+
+    @add_box(box, edit found)
   }
 
   found
@@ -169,7 +183,7 @@ pub inline fn Columns.landings(self, region: [Bounds]) -> [Landings; width] {
 
 // Tests a record that has no others to share a vector with.
 pub simd fn landings_of(position: Position, region: [Bounds]) -> Landings {
-  tested claim every n: Slips { includes(result, n) == position.lands(n, region) }
+  claim every n: Slips { includes(result, n) == position.lands(n, region) }
 
   simd512.enable()
   columns = Columns {
@@ -186,18 +200,73 @@ inline fn mask_if(condition: Bool, mask: Combinations) -> Combinations {
   if condition { mask } else { 0 }
 }
 
+spec fn is_idle_on_axis(cell: Readings, has_wrong_sign: Bool, is_misread: Bool) -> Bool {
+  has_wrong_sign and (if is_misread { cell.misread } else { cell.written }) == 0
+    or is_misread and cell.written == cell.misread
+}
+
 // Returns the combinations under which one of an axis's slips makes no difference to this cell.
 inline fn idle_on_axis(cell: Readings, sign: u32, minutes: u32) -> Combinations {
+  claim every n: Slips {
+    includes(result, n) == is_idle_on_axis(cell, includes(sign, n), includes(minutes, n))
+  }
+
   (written, misread) = (to_lane(cell.written), to_lane(cell.misread))
   mask_if(written == 0, sign & ~minutes)
     | mask_if(misread == 0, sign & minutes)
     | mask_if(written == misread, minutes)
 }
 
+spec fn agree(position: Position, is_misread: Bool) -> Bool {
+  if is_misread {
+    position.latitude.misread == position.longitude.misread
+  } else {
+    position.latitude.written == position.longitude.written
+  }
+}
+
+// A swap is idle if the two cells agree in each reading that's used.
+inline fn idle_swaps(position: Position) -> Combinations {
+  claim every n: Slips {
+    includes(result, n)
+      == (includes(swapped, n)
+        and agree(position, includes(latitude_minutes, n))
+        and agree(position, includes(longitude_minutes, n)))
+  }
+
+  Position { latitude: first, longitude: second } = position
+  swapped
+    & ~mask_if(first.written != second.written, ~latitude_minutes | ~longitude_minutes)
+    & ~mask_if(first.misread != second.misread, latitude_minutes | longitude_minutes)
+}
+
+proof fn when_a_slip_is_idle(position: Position, n: Slips) {
+  require position.corrected(n) is not none
+  claim position.has_idle_slip(n)
+      == (is_idle_on_axis(
+        if slips.has(n, :swapped) { position.longitude } else { position.latitude },
+        slips.has(n, :latitude_sign),
+        slips.has(n, :latitude_minutes),
+      )
+        or is_idle_on_axis(
+          if slips.has(n, :swapped) { position.latitude } else { position.longitude },
+          slips.has(n, :longitude_sign),
+          slips.has(n, :longitude_minutes),
+        )
+        or slips.has(n, :swapped)
+          and agree(position, slips.has(n, :latitude_minutes))
+          and agree(position, slips.has(n, :longitude_minutes))) by {
+    cases n
+  }
+}
+
 // Returns the combinations that have an idle slip, among those that give a point.
 pub fn idle_combinations(position: Position) -> Combinations {
-  tested claim every n: Slips {
+  claim every n: Slips {
     if position.corrected(n) is not none { includes(result, n) == position.has_idle_slip(n) }
+  } by {
+    masks_match_their_slips(n)
+    if position.corrected(n) is not none { when_a_slip_is_idle(position, n) }
   }
 
   Position { latitude: first, longitude: second } = position
@@ -209,10 +278,5 @@ pub fn idle_combinations(position: Position) -> Combinations {
     idle_on_axis(second, longitude_sign, longitude_minutes),
     idle_on_axis(first, longitude_sign, longitude_minutes),
   )
-
-  // A swap is idle if the two cells agree in each reading that's used.
-  in_swap = swapped
-    & ~mask_if(first.written != second.written, ~latitude_minutes | ~longitude_minutes)
-    & ~mask_if(first.misread != second.misread, latitude_minutes | longitude_minutes)
-  in_latitude | in_longitude | in_swap
+  in_latitude | in_longitude | idle_swaps(position)
 }

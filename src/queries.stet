@@ -4,6 +4,7 @@
 
 import ./lanes { Lane, to_lane }
 import ./notation { Coordinate, Notation }
+import ./slips { Position, Slips, has }
 
 // A record's latitude as written and as misread, and then its longitude. They're kept since reading
 // the cells again would take a third of the time of wording a query.
@@ -25,6 +26,33 @@ pub fn angles_of(latitude: Coordinate, longitude: Coordinate) -> Angles {
       longitude.misread_in,
     ],
   }
+}
+
+pub inline fn Angles.position(self) -> Position {
+  lanes.position_of(@values[0], @values[1], @values[2], @values[3])
+}
+
+// Which of the Angles gives one coordinate of a suggested point, and the sign that it then has.
+pub data Choice { at: Size where it < 4, is_negative: Bool }
+
+spec fn Angles.chosen(self, choice: Choice) -> Int {
+  size = Int(@values[choice.at]).abs()
+  if choice.is_negative { -size } else { size }
+}
+
+// Returns the latitude and longitude of `Position.corrected`, with no branch on each slip.
+pub inline fn Angles.choose(self, combination: Slips) -> (Choice, Choice) {
+  claim if @position().corrected(combination) is some(point) {
+    point.latitude == @chosen(result.0) and point.longitude == @chosen(result.1)
+  }
+
+  swap = Int(has(combination, :swapped))
+  y = 2 * swap + Int(has(combination, :latitude_minutes))
+  x = 2 * (1 - swap) + Int(has(combination, :longitude_minutes))
+  (
+    Choice { at: y, is_negative: (@values[y] < 0) != has(combination, :latitude_sign) },
+    Choice { at: x, is_negative: (@values[x] < 0) != has(combination, :longitude_sign) },
+  )
 }
 
 pub type Reason =

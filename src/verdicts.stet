@@ -22,15 +22,15 @@ spec fn lists_fits(suggested: Combinations, position: Position, region: [Bounds]
 
 pub fn judge(position: Position, region: [Bounds]) -> Verdict {
   // The verdict is exactly the plain version's.
-  tested claim every n: Slips { includes(result.landings, n) == position.lands(n, region) }
-  tested claim position.lands(as_written, region) or lists_fits(result.suggested, position, region)
+  claim every n: Slips { includes(result.landings, n) == position.lands(n, region) }
+  claim position.lands(as_written, region) or lists_fits(result.suggested, position, region)
 
   // A record that's already inside its region never gets a suggestion.
-  tested claim is_inside(result.landings) == is_inside_as_written(position, region)
-  tested claim if is_inside_as_written(position, region) { result.suggested == 0 }
+  claim is_inside(result.landings) == is_inside_as_written(position, region)
+  claim if is_inside_as_written(position, region) { result.suggested == 0 }
 
   // Every suggestion lands inside the region.
-  tested claim every n: Slips {
+  claim every n: Slips {
     if includes(result.suggested, n) {
       position.corrected(n) is some(point) and globe.is_inside(point, region)
     }

@@ -117,22 +117,16 @@ inline fn add_suggestions(
     combination = by_rank[ranks.trailing_zeros()]
     ranks &= ranks - 1
 
-    // This is `Position.corrected` by indexes, since a branch on each slip would be mispredicted.
-    y_cell = 2 * Int(has(combination, :swapped))
-    x_cell = 2 - y_cell
-    y = y_cell + Int(has(combination, :latitude_minutes))
-    x = x_cell + Int(has(combination, :longitude_minutes))
-
-    // A zero never gets a wrong sign, since that slip would be idle.
-    is_south = (angles.values[y] < 0) != has(combination, :latitude_sign)
-    is_west = (angles.values[x] < 0) != has(combination, :longitude_sign)
+    (y, x) = angles.choose(combination)
     out.add(opening)
-    out.add(texts[y])
-    out.add(latitude_letters[Int(is_south)])
-    out.add(texts[x])
-    out.add(longitude_letters[Int(is_west)])
+    out.add(texts[y.at])
+    out.add(latitude_letters[Int(y.is_negative)])
+    out.add(texts[x.at])
+    out.add(longitude_letters[Int(x.is_negative)])
+
+    // Each cell's written notation is at an even index.
     are_decimal =
-      Int(angles.notations[y_cell] == :degrees) + 2 * Int(angles.notations[x_cell] == :degrees)
+      Int(angles.notations[y.at & 2] == :degrees) + 2 * Int(angles.notations[x.at & 2] == :degrees)
     out.add(explanations[4 * Int(combination) + are_decimal])
     opening = later_opening
   }
@@ -163,8 +157,7 @@ inline fn add_outside(edit out: Output, angles: Angles, region: Region) {
     reading_text(angles, 2),
     reading_text(angles, 3),
   ]
-  [a, b, c, d] = angles.values
-  position = lanes.position_of(a, b, c, d)
+  position = angles.position()
   suggested = verdicts.judge(position, region.boxes).suggested
   out.add(whereabouts[Int(is_possible(position))])
   out.add_bytes(region.printable_name)
