@@ -6,7 +6,7 @@
 // masks are then intersected.
 import cpu/simd512
 import ./globe { Angle, Bounds, half_turn }
-import ./slips { Position, Readings, Slip, Slips }
+import ./slips { Position, Readings, Slip, Slips, has }
 
 // A set of combinations of slips, in which bit n stands for the combination n.
 pub type Combinations = u32
@@ -79,11 +79,11 @@ spec fn is_within(
 }
 
 proof fn masks_match_their_slips(combination: Slips) {
-  claim includes(swapped, combination) == slips.has(combination, :swapped)
-  claim includes(latitude_sign, combination) == slips.has(combination, :latitude_sign)
-  claim includes(longitude_sign, combination) == slips.has(combination, :longitude_sign)
-  claim includes(latitude_minutes, combination) == slips.has(combination, :latitude_minutes)
-  claim includes(longitude_minutes, combination) == slips.has(combination, :longitude_minutes)
+  claim includes(swapped, combination) == has(combination, :swapped)
+  claim includes(latitude_sign, combination) == has(combination, :latitude_sign)
+  claim includes(longitude_sign, combination) == has(combination, :longitude_sign)
+  claim includes(latitude_minutes, combination) == has(combination, :latitude_minutes)
+  claim includes(longitude_minutes, combination) == has(combination, :longitude_minutes)
 }
 
 // Returns the combinations under which one cell is within one axis's range. `sign` and `minutes`
@@ -218,20 +218,20 @@ inline fn idle_on_axis(cell: Readings, sign: u32, minutes: u32) -> Combinations 
 }
 
 spec fn agree(position: Position, is_misread: Bool) -> Bool {
-  if is_misread {
-    position.latitude.misread == position.longitude.misread
-  } else {
-    position.latitude.written == position.longitude.written
-  }
+  Position { latitude: first, longitude: second } = position
+  if is_misread { first.misread == second.misread } else { first.written == second.written }
 }
 
 // A swap is idle if the two cells agree in each reading that's used.
+spec fn has_idle_swap(position: Position, n: Slips) -> Bool {
+  has(n, :swapped)
+    and agree(position, has(n, :latitude_minutes))
+    and agree(position, has(n, :longitude_minutes))
+}
+
 inline fn idle_swaps(position: Position) -> Combinations {
-  claim every n: Slips {
-    includes(result, n)
-      == (includes(swapped, n)
-        and agree(position, includes(latitude_minutes, n))
-        and agree(position, includes(longitude_minutes, n)))
+  claim every n: Slips { includes(result, n) == has_idle_swap(position, n) } by {
+    masks_match_their_slips(n)
   }
 
   Position { latitude: first, longitude: second } = position
@@ -240,24 +240,18 @@ inline fn idle_swaps(position: Position) -> Combinations {
     & ~mask_if(first.misread != second.misread, latitude_minutes | longitude_minutes)
 }
 
-proof fn when_a_slip_is_idle(position: Position, n: Slips) {
+spec fn has_idle_part(position: Position, n: Slips) -> Bool {
+  Position { latitude: first, longitude: second } = position
+  (y, x) = if has(n, :swapped) { (second, first) } else { (first, second) }
+  is_idle_on_axis(y, has(n, :latitude_sign), has(n, :latitude_minutes))
+    or is_idle_on_axis(x, has(n, :longitude_sign), has(n, :longitude_minutes))
+    or has_idle_swap(position, n)
+}
+
+// Each axis, and the swap, can be looked at by itself.
+proof fn idle_slips_are_independent(position: Position, n: Slips) {
   require position.corrected(n) is not none
-  claim position.has_idle_slip(n)
-      == (is_idle_on_axis(
-        if slips.has(n, :swapped) { position.longitude } else { position.latitude },
-        slips.has(n, :latitude_sign),
-        slips.has(n, :latitude_minutes),
-      )
-        or is_idle_on_axis(
-          if slips.has(n, :swapped) { position.latitude } else { position.longitude },
-          slips.has(n, :longitude_sign),
-          slips.has(n, :longitude_minutes),
-        )
-        or slips.has(n, :swapped)
-          and agree(position, slips.has(n, :latitude_minutes))
-          and agree(position, slips.has(n, :longitude_minutes))) by {
-    cases n
-  }
+  claim position.has_idle_slip(n) == has_idle_part(position, n)
 }
 
 // Returns the combinations that have an idle slip, among those that give a point.
@@ -266,7 +260,7 @@ pub fn idle_combinations(position: Position) -> Combinations {
     if position.corrected(n) is not none { includes(result, n) == position.has_idle_slip(n) }
   } by {
     masks_match_their_slips(n)
-    if position.corrected(n) is not none { when_a_slip_is_idle(position, n) }
+    if position.corrected(n) is not none { idle_slips_are_independent(position, n) }
   }
 
   Position { latitude: first, longitude: second } = position
