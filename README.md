@@ -57,23 +57,29 @@ A coordinate can be written as `-18.9137`, `18,9137 S`, `18°54.8′S`, `18°54'
 - A wrong sign or hemisphere, in either coordinate.
 - Minutes typed as decimals (12.30 for 12°30′), or decimals typed as minutes (12°75′ for 12.75), in either coordinate.
 
-These make 32 combinations. Each one that lands inside the region is listed, simplest first, unless it includes a slip that changes nothing, such as the sign of zero. Coordinates are whole numbers of nine-millionths of a degree, about 12 mm, and the vector code tests all 32 combinations for eight records at once on AVX2.
+These make 32 combinations. Each one that lands inside the region is listed, simplest first, unless it includes a slip that changes nothing, such as the sign of zero. Coordinates are whole numbers of nine-millionths of a degree, about 12 mm, and the vector code tests all 32 combinations for 16 records at once.
 
-A typical table of a million records takes about 0.4 s and 200 MB, nearly all of it for reading.
+## Speed
+A table of five million records (500 MB), one in twenty of them outside its region, takes about 0.09 s and 30 MB on four cores with AVX-512. It takes 0.12 s with AVX2, 0.3 s on one core, and 0.35 s through a pipe, which can't be read on several cores. `python3 test/museum.py FOLDER` writes such a table.
+
+A table passes through a small buffer, so memory grows with the number of queries, at about 50 bytes each, and with the number of batches. The exception is a table whose lines end in a lone CR, which is read whole, and slowly.
 
 ## What's proved, and what's tested
 These are proved, for any coordinates and boxes once they've been read as whole numbers:
 - A record that's inside its region as written gets no suggestion.
 - Every suggested point is inside the region.
 - For a record that's outside, every slip that fits by itself is suggested, and so is every point inside the region that a combination would give.
-- The vector code gives exactly the verdicts of the plain version, `Position.lands`.
+- The vector code that tests a block of records gives exactly the verdicts of the plain version, `Position.lands`.
 - A region's boxes cover exactly the area between the edges that were given, even across the 180th meridian.
-- A slip is only called shared if it explains at least two of the records outside, and more than half, and the counts that go with it are right.
+- A slip is only called shared if it explains at least two of the records that were gathered as outside, and more than half, and those two counts are right.
 
 These are only tested:
 - That the plain version does what each slip's name says.
-- Reading tables and coordinates, matching records to their regions and batches, and that no row goes missing.
+- Reading tables and coordinates, which vector code does for ordinary rows, and cutting a long file into sections.
+- Matching records to their regions and batches, putting them into blocks, and that no row goes missing.
+- Gathering each batch's records that are outside, and counting those that are inside.
 - That a slip which a batch does share is found.
-- The report's wording, and that a printed suggestion reads back as exactly the suggested point.
+- That a query keeps its record's coordinates until the report is written.
+- The report's wording, that each suggestion is printed, and that it reads back as exactly the suggested point.
 
-test/planted.py compares the built program's queries with an independent model's, on 50,000 records with planted slips.
+src/plain.tests has a plain version of the whole report, which the tests compare with the program's on generated tables. test/planted.py compares the built program's queries with an independent model's, on 50,000 records with planted slips. test/long_table.py checks that the built program's vector code reads tables as its plain code does, and runs it on five million rows.
