@@ -230,9 +230,7 @@ spec fn has_idle_swap(position: Position, n: Slips) -> Bool {
 }
 
 inline fn idle_swaps(position: Position) -> Combinations {
-  claim every n: Slips { includes(result, n) == has_idle_swap(position, n) } by {
-    masks_match_their_slips(n)
-  }
+  claim every n: Slips { includes(result, n) == has_idle_swap(position, n) }
 
   Position { latitude: first, longitude: second } = position
   swapped
