@@ -4,7 +4,6 @@
 // reads a whole block's coordinates and tests them, and only the rows that need more than a count
 // are looked at again. Each stage is a short loop of its own, so that the processor can overlap
 // many of its passes.
-import hint
 import masks { bitmask_x16 }
 import cpu/simd512
 import ./batches { Inside }
@@ -164,7 +163,6 @@ fn Tester.close_blocks(edit self) {
 
 // Makes this cell's batch the current one.
 fn Tester.start_run(edit self, text: [u8], start: Size, size: Int) {
-  hint.no_inline()
   cell = text[start..start + size]
   @batch_pattern = spellings.pattern_for(cell, false)
   if cell == @batch_cell { return }
@@ -177,7 +175,6 @@ fn Tester.start_run(edit self, text: [u8], start: Size, size: Int) {
 
 // Returns the index of the place that this cell names, or none if that has no box.
 fn Tester.find_place(edit self, text: [u8], start: Size, size: Int, atlas: Atlas) -> Size? {
-  hint.no_inline()
   cell = text[start..start + size]
   at = @places.find(name_hash(text[start..], min(cell.size, pattern_size)), cell, () => {
     name = grid.text_of(cell)
@@ -189,7 +186,6 @@ fn Tester.find_place(edit self, text: [u8], start: Size, size: Int, atlas: Atlas
 }
 
 fn Tester.join_run(edit self, at: Size, edit tally: Tally) {
-  hint.no_inline()
   batch = @batch else tally.groups.batch(grid.text_of(@batch_cell))
   @batch = batch
   edit place = @places.entries[at]
@@ -208,7 +204,6 @@ inline fn Tester.place_of(
   if layout.batch is some(column) {
     (start, size) = span(rows.cell_starts, first_cell + column)
     if not @batch_pattern.matches(text[start..start + pattern_size], size) {
-      hint.cold_path()
       @start_run(text, start, size)
     }
   }
@@ -220,7 +215,6 @@ inline fn Tester.place_of(
     if @places.entries[at].name.matches(name, size) { return at }
   }
 
-  hint.cold_path()
   @find_place(text, start, size, atlas)
 }
 
@@ -245,7 +239,6 @@ simd fn Tester.assign_lanes(
     is_usual = min_cells <= rows.row_starts[row + 1] - first_cell <= layout.width
     found = if is_usual { @place_of(rows, first_cell, text, layout, atlas) } else { none }
     at = found else {
-      hint.cold_path()
       @outcomes.add(row, :unusual)
       continue
     }

@@ -3,7 +3,6 @@
 // It stops before any row that it isn't sure of, and leaves that to the CSV library: one with a
 // line break inside quotes, a space beside a quoted cell, a lone CR or a fault.
 import csv
-import hint
 import masks { bitmask_x32, bitmask_x64 }
 import unicode
 import cpu/filters
@@ -119,7 +118,6 @@ simd fn mark_cells(text: [u8], size: Size, separator: u8, edit marks: [u16]) -> 
 
     var quoting = with_bare_quotes(kinds, before), cuts = stops & ~quoting.quoted
     if quoting.doubts != 0 {
-      hint.cold_path()
       strict = with_strict_quotes(kinds, before)
       if strict.doubts == 0 {
         (quoting, cuts) = (strict, stops & ~strict.quoted)

@@ -4,7 +4,6 @@
 // has few of them. `notation.parse` reads each shape once, so it alone decides what's a coordinate.
 // For a cell of that shape, one shuffle then puts the digits in fixed places, where vector code can
 // work out the angles of many cells at once.
-import hint
 import masks
 import ./globe { degree, half_turn, minute, second }
 import ./lanes { Lane, nowhere }
@@ -61,7 +60,6 @@ inline fn shape_hash(text: [u8], size: Int) -> u64 {
 }
 
 fn Shapes.find_digits(edit self, text: [u8], start: Size, size: Int) -> Digits {
-  hint.no_inline()
   if not 0 < size <= pattern_size { return unread }
   if @known.is_full() { @known = Spellings.new(Shape {}) }
 
@@ -81,7 +79,6 @@ pub inline fn Shapes.digits_at(edit self, text: [u8], start: Size, size: Int) ->
   guess = @known.entries[@known.guess(shape_hash(cell, size))]
   if guess.pattern.matches(cell, size) { return guess.digits(cell) }
 
-  hint.cold_path()
   @find_digits(text, start, size)
 }
 

@@ -1,5 +1,4 @@
 // Puts queries into words. A long table has so many that this is built for speed.
-import hint
 import masks
 import printf
 import ./lanes { Combinations }
@@ -24,7 +23,6 @@ inline fn add_cell(edit out: Output, cell: PaddedCell, last_safe: u8) {
   doubts = masks.bitmask_x32(k => (start[k] < ' ') | (start[k] > last_safe))
   if cell.size <= doubts.trailing_zeros() { return out.add_start(start, cell.size) }
 
-  hint.cold_path()
   out.add_bytes(printable_cell(cell))
 }
 
