@@ -1,7 +1,7 @@
 // Finds the slips that a batch of records has in common.
 import cpu/simd512
 import ./lanes { Combinations, Landings, includes }
-import ./slips { Slips, combinations }
+import ./slips { Slip, Slips, as_written, combinations }
 
 // One record fitting a slip is no pattern.
 const min_records = 2
@@ -40,6 +40,16 @@ spec fn is_shared(shared: SharedSlip, outside: [Landings], inside: Inside) -> Bo
     and 2 * shared.explained > shared.outside
 }
 
+// Whether the combination explains most of the records, and two more than any part of it does.
+spec fn deserves_mention(outside: [Landings], combination: Slips) -> Bool {
+  explained = explained_by(outside, combination)
+  2 * explained > outside.size and combination != as_written and every part: Slips {
+    if part != combination and (part & combination) == part {
+      explained >= explained_by(outside, part) + 2
+    }
+  }
+}
+
 // Each combination is counted in a lane of its own.
 simd fn count_explained(outside: [Landings]) -> [Int; combinations] {
   claim every n: Slips { result[n] == explained_by(outside, n) }
@@ -56,6 +66,12 @@ simd fn count_explained(outside: [Landings]) -> [Int; combinations] {
 // Whether the combination does clearly better than each part of it. Otherwise a batch that lost its
 // signs would also be said to have misread minutes, which rarely move a point out of its box.
 fn beats_its_parts(combination: Slips, explained: [Int; combinations]) -> Bool {
+  claim result == every part: Slips {
+    if part != combination and (part & combination) == part {
+      explained[combination] >= explained[part] + 2
+    }
+  }
+
   for part in 0..combination {
     is_part = (part & combination) == part
     if is_part and explained[combination] < explained[part] + min_records { return false }
@@ -68,11 +84,22 @@ fn beats_its_parts(combination: Slips, explained: [Int; combinations]) -> Bool {
 pub fn shared_slips(outside: [Landings], inside: Inside) -> List<SharedSlip> {
   claim every shared in result { is_shared(shared, outside, inside) }
 
+  // Each slip that the records share is found, just once, and no other is.
+  claim every n: Slips {
+    result.count(shared => shared.slips == n) == Int(deserves_mention(outside, n))
+  }
+
+  claim every at in 1..result.size { result[at - 1].explained >= result[at].explained }
+
   var found = List<SharedSlip>()
   if outside.size < min_records { return found }
 
   explained = count_explained(outside)
   for n in 1..combinations {
+    invariant every m: Slips {
+      found.count(shared => shared.slips == m) == Int(m < n and deserves_mention(outside, m))
+    }
+
     combination = u8(n)
     if 2 * explained[n] <= outside.size or not beats_its_parts(combination, explained) { continue }
     found.push(SharedSlip {
@@ -86,4 +113,12 @@ pub fn shared_slips(outside: [Landings], inside: Inside) -> List<SharedSlip> {
 
   found.sort_by(shared => -shared.explained)
   found
+}
+
+// Asking that a combination beat its parts never hides a single slip that explains most of the
+// records, and more than one.
+pub proof fn lone_slips_are_mentioned(outside: [Landings], slip: Slip) {
+  require every landings in outside { not includes(landings, as_written) }
+  require explained_by(outside, slip.bit) >= 2, 2 * explained_by(outside, slip.bit) > outside.size
+  claim deserves_mention(outside, slip.bit)
 }
