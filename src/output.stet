@@ -4,6 +4,8 @@
 // A short text, padded to n bytes.
 pub data Snippet<n> { bytes: [u8; n], size: u8 }
 
+pub spec fn Snippet.text<n>(self) -> [u8] { @bytes[..min(Int(@size), n)] }
+
 pub fn snippet<n>(text: Str) -> Snippet<n> {
   require text.size <= n < 256
 
@@ -18,7 +20,7 @@ pub inline fn Snippet.add_word<n>(edit self, word: u64, size: Int) {
   @size += u8(size)
 }
 
-pub type Output { bytes: List<u8> }
+pub type Output { pub readonly bytes: List<u8> }
 
 pub fn Output.new(expected_size: Size) -> Output {
   var bytes = List<u8>()
@@ -33,7 +35,11 @@ pub inline fn Output.add_start(edit self, padded: [u8], size: Size) {
   @bytes.truncate(end)
 }
 
-pub inline fn Output.add<n>(edit self, piece: Snippet<n>) { @add_start(piece.bytes, piece.size) }
+pub inline fn Output.add<n>(edit self, piece: Snippet<n>) {
+  claim @bytes == old @bytes + piece.text()
+
+  @add_start(piece.bytes, piece.size)
+}
 
 pub inline fn Output.add_bytes(edit self, text: [u8]) { @bytes.extend(text) }
 

@@ -4,7 +4,7 @@ import printf
 import ./lanes { Combinations }
 import ./notation { AngleText, Axis }
 import ./output { Output, Snippet, snippet }
-import ./queries { Angles, PaddedCell, Page, Query }
+import ./queries { Angles, Choice, PaddedCell, Page, Query }
 import ./regions { Atlas, Region }
 import ./slips { Position, Slips, combinations, has }
 import ./verdicts
@@ -83,6 +83,38 @@ fn ranks_of(set: Combinations) -> u32 {
   ranks
 }
 
+// The set's combinations whose ranks are below `end`, in order.
+spec fn ranked(set: Combinations, end: Int) -> [Slips] {
+  if not 0 < end <= combinations { return [] }
+  last = by_rank[end - 1]
+  if lanes.includes(set, last) { ranked(set, end - 1) + [last] } else { ranked(set, end - 1) }
+}
+
+spec fn in_order(set: Combinations) -> [Slips] { ranked(set, combinations) }
+
+// Putting a set in order loses none of its combinations, repeats none and adds none.
+pub proof fn each_comes_out_once(set: Combinations, n: Slips) {
+  claim in_order(set).count_of(n) == Int(lanes.includes(set, n))
+
+  prove every end in 0..combinations + 1 {
+    ranked(set, end).count_of(n)
+      == if lanes.includes(set, n) { by_rank[..end].count_of(n) } else { 0 }
+  }
+
+  prove by_rank.count_of(n) == 1 by { cases n }
+}
+
+inline fn rank_set(set: Combinations) -> u32 {
+  claim every rank in 0..combinations {
+    has_bit32(result, rank) == lanes.includes(set, by_rank[rank])
+  }
+
+  var ranks: u32 = 0
+  for k in 0..4 { ranks |= rank_sets[256 * k + Int((set >> (8 * k)) & 255)] }
+
+  ranks
+}
+
 const first_opening = snippet<16>("  Should it be ")
 const later_opening = snippet<16>("  Or ")
 const comma = snippet<2>(", ")
@@ -99,6 +131,59 @@ inline fn reading_text(angles: Angles, at: Size) -> AngleText {
   notation.angle_text(lanes.from_lane(angles.values[at]) else 0, angles.notations[at])
 }
 
+inline fn reading_texts(angles: Angles) -> [AngleText; 4] {
+  [
+    reading_text(angles, 0),
+    reading_text(angles, 1),
+    reading_text(angles, 2),
+    reading_text(angles, 3),
+  ]
+}
+
+spec fn coordinate_text(texts: [AngleText; 4], choice: Choice, axis: Axis) -> [u8] {
+  texts[choice.at].text() + (if choice.is_negative { axis.negative } else { axis.positive }).bytes
+}
+
+spec fn suggestion_text(combination: Slips, angles: Angles, texts: [AngleText; 4]) -> [u8] {
+  opaque
+
+  (y, x) = angles.choose(combination)
+  coordinate_text(texts, y, :latitude)
+    + ", ".bytes
+    + coordinate_text(texts, x, :longitude)
+    + explanations[explanation_index(combination, angles, y, x)].text()
+}
+
+spec fn suggestion_lines(listed: [Slips], angles: Angles, texts: [AngleText; 4]) -> [u8] {
+  last = listed.last() else return []
+  suggestion_lines(listed[..listed.size - 1], angles, texts)
+    + (if listed.size == 1 { first_opening } else { later_opening }).text()
+    + suggestion_text(last, angles, texts)
+}
+
+inline fn explanation_index(combination: Slips, angles: Angles, y: Choice, x: Choice) -> Int {
+  // Each cell's written notation is at an even index.
+  are_decimal =
+    Int(angles.notations[y.at & 2] == :degrees) + 2 * Int(angles.notations[x.at & 2] == :degrees)
+  4 * Int(combination) + are_decimal
+}
+
+inline fn add_suggestion(
+  edit out: Output,
+  combination: Slips,
+  angles: Angles,
+  texts: [AngleText; 4],
+) {
+  claim out.bytes == old out.bytes + suggestion_text(combination, angles, texts)
+
+  (y, x) = angles.choose(combination)
+  out.add(texts[y.at])
+  out.add(latitude_letters[Int(y.is_negative)])
+  out.add(texts[x.at])
+  out.add(longitude_letters[Int(x.is_negative)])
+  out.add(explanations[explanation_index(combination, angles, y, x)])
+}
+
 // `texts` has the text of each of the angles.
 inline fn add_suggestions(
   edit out: Output,
@@ -106,28 +191,34 @@ inline fn add_suggestions(
   angles: Angles,
   texts: [AngleText; 4],
 ) {
-  var ranks: u32 = 0, opening = first_opening
-  for k in 0..4 {
-    ranks |= rank_sets[256 * k + Int((suggested >> (8 * k)) & 255)]
-  }
+  claim out.bytes == old out.bytes + suggestion_lines(in_order(suggested), angles, texts)
 
+  var ranks = rank_set(suggested), opening = first_opening
+  spec var done = 0
   while ranks != 0 {
-    combination = by_rank[ranks.trailing_zeros()]
+    spec listed = ranked(suggested, done)
+
+    invariant 0 <= done <= combinations
+    invariant every rank in 0..combinations {
+      has_bit32(ranks, rank) == (rank >= done and lanes.includes(suggested, by_rank[rank]))
+    }
+
+    invariant out.bytes == old out.bytes + suggestion_lines(listed, angles, texts)
+    invariant opening == if listed.size == 0 { first_opening } else { later_opening }
+
+    rank = ranks.trailing_zeros()
+    prove done <= rank < combinations and has_bit32(ranks, rank)
+    prove every skipped in done..rank { not has_bit32(ranks, skipped) }
+    prove every end in done..rank + 1 { ranked(suggested, end) == ranked(suggested, done) }
+    prove ranked(suggested, rank + 1) == ranked(suggested, done) + [by_rank[rank]]
     ranks &= ranks - 1
-
-    (y, x) = angles.choose(combination)
     out.add(opening)
-    out.add(texts[y.at])
-    out.add(latitude_letters[Int(y.is_negative)])
-    out.add(texts[x.at])
-    out.add(longitude_letters[Int(x.is_negative)])
-
-    // Each cell's written notation is at an even index.
-    are_decimal =
-      Int(angles.notations[y.at & 2] == :degrees) + 2 * Int(angles.notations[x.at & 2] == :degrees)
-    out.add(explanations[4 * Int(combination) + are_decimal])
+    add_suggestion(edit out, by_rank[rank], angles, texts)
     opening = later_opening
+    spec done = rank + 1
   }
+
+  prove every end in done..combinations + 1 { ranked(suggested, end) == ranked(suggested, done) }
 }
 
 fn is_possible(position: Position) -> Bool {
@@ -148,22 +239,27 @@ const whereabouts: [Snippet<32>; 2] = [
   snippet<32>(" is outside "),
 ]
 
+const no_suggestion =
+  "  No common slip explains it. Could you check the coordinates and the region?\n"
+
 inline fn add_outside(edit out: Output, angles: Angles, region: Region) {
-  texts = [
-    reading_text(angles, 0),
-    reading_text(angles, 1),
-    reading_text(angles, 2),
-    reading_text(angles, 3),
-  ]
+  // The query ends with a line for each of the verdict's suggestions, and has no others.
+  spec verdict = verdicts.judge(angles.position(), region.boxes)
+  claim out.bytes
+    == old out.bytes
+      + whereabouts[Int(is_possible(angles.position()))].text()
+      + region.printable_name.bytes
+      + ".\n".bytes
+      + (if verdict.suggested == 0 { no_suggestion } else { "" }).bytes
+      + suggestion_lines(in_order(verdict.suggested), angles, reading_texts(angles))
+
+  texts = reading_texts(angles)
   position = angles.position()
   suggested = verdicts.judge(position, region.boxes).suggested
   out.add(whereabouts[Int(is_possible(position))])
   out.add_bytes(region.printable_name)
   out.add_bytes(".\n")
-  if suggested == 0 {
-    out.add_bytes("  No common slip explains it. Could you check the coordinates and the region?\n")
-  }
-
+  if suggested == 0 { out.add_bytes(no_suggestion) }
   add_suggestions(edit out, suggested, angles, texts)
 }
 
