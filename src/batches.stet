@@ -1,7 +1,8 @@
 // Finds the slips that a batch of records has in common.
 import cpu/simd512
-import ./lanes { Combinations, Landings, includes }
+import ./lanes { Combinations, Landings, includes, width }
 import ./slips { Slip, Slips, as_written, combinations }
+import ./verdicts { Outside, is_inside }
 
 // One record fitting a slip is no pattern.
 const min_records = 2
@@ -17,42 +18,120 @@ pub data SharedSlip {
 }
 
 // All that has to be kept of the records that are inside as written.
-pub data Inside {
-  count: Size = 0,
-  common: Combinations = 0xffff_ffff,  // Every one of them is inside under these too.
+pub type Inside {
+  pub readonly count: Size,
+  pub readonly common: Combinations,  // Every one of them is inside under these too.
+  pub readonly records: ProofOnly<List<Landings>>,
+}
+  claim @count == @records.size
+  claim every landings in @records { is_inside(landings) }
+  claim every n: Slips {
+    includes(@common, n) == @records.all(landings => includes(landings, n))
+  }
+
+pub fn Inside.new() -> Inside {
+  claim result.records == []
+
+  Inside { count: 0, common: 0xffff_ffff, records: proof_only([]) }
+}
+
+pub fn Inside.of(landings: Landings) -> Inside {
+  proved require is_inside(landings)
+  claim result.records == [landings]
+
+  Inside { count: 1, common: landings, records: proof_only([landings]) }
+}
+
+// The first `end` lanes' landings, for those that the mask has.
+pub spec fn selected(landings: [Landings], mask: u16, end: Int) -> [Landings] {
+  if not 0 < end <= landings.size { return [] }
+  earlier = selected(landings, mask, end - 1)
+  if has_bit(mask, end - 1) { earlier + [landings[end - 1]] } else { earlier }
+}
+
+// Sums up the lanes of a block that the mask has.
+pub inline fn Inside.of_lanes(landings: [Landings], mask: u16) -> Inside {
+  require landings.size == width
+  proved require every k in 0..width {
+    if has_bit(mask, k) { is_inside(landings[k]) }
+  }
+
+  claim result.records == selected(landings, mask, width)
+
+  var common = u32.max_value()
+  for k in 0..width {
+    spec so_far = selected(landings, mask, k)
+
+    invariant every each in so_far { is_inside(each) }
+    invariant every n: Slips { includes(common, n) == so_far.all(each => includes(each, n)) }
+    invariant so_far.size == ones_below(mask, k)
+
+    common &= if (u32(mask) >> k) & 1 == 1 { landings[k] } else { u32.max_value() }
+  }
+
+  proof ones_are_counted(mask)
+  Inside { count: mask.count_ones(), common, records: proof_only(selected(landings, mask, width)) }
+}
+
+spec fn ones_below(mask: u16, end: Int) -> Int {
+  if end <= 0 { 0 } else { ones_below(mask, end - 1) + Int(has_bit(mask, end - 1)) }
+}
+
+proof fn ones_are_counted(mask: u16) {
+  claim mask.count_ones() == ones_below(mask, width) by { unfold ones_below 17 }
 }
 
 pub fn Inside.add(edit self, more: Inside) {
+  claim @records == old @records + more.records
+
   @count += more.count
   @common &= more.common
+  @records = proof_only(@records + more.records)
 }
 
-spec fn explained_by(outside: [Landings], combination: Slips) -> Int {
-  outside.count(landings => includes(landings, combination))
+spec fn fit_count(records: [Landings], combination: Slips) -> Int {
+  records.count(landings => includes(landings, combination))
+}
+
+// These count a batch's records, which are given by their landings.
+pub spec fn inside_count(batch: [Landings]) -> Int { batch.count(each => is_inside(each)) }
+
+pub spec fn explained_by(batch: [Landings], combination: Slips) -> Int {
+  batch.count(each => not is_inside(each) and includes(each, combination))
 }
 
 // Whether the counts are the batch's, and the slip explains most of the records that are outside.
-spec fn is_shared(shared: SharedSlip, outside: [Landings], inside: Inside) -> Bool {
-  shared.explained == explained_by(outside, shared.slips)
-    and shared.outside == outside.size
-    and shared.inside == inside.count
+pub spec fn is_shared(shared: SharedSlip, batch: [Landings]) -> Bool {
+  shared.explained == explained_by(batch, shared.slips)
+    and shared.inside == inside_count(batch)
+    and shared.outside == batch.size - inside_count(batch)
     and shared.explained >= 2
     and 2 * shared.explained > shared.outside
 }
 
-// Whether the combination explains most of the records, and two more than any part of it does.
-spec fn deserves_mention(outside: [Landings], combination: Slips) -> Bool {
-  explained = explained_by(outside, combination)
-  2 * explained > outside.size and combination != as_written and every part: Slips {
-    if part != combination and (part & combination) == part {
-      explained >= explained_by(outside, part) + 2
+// Whether the combination explains most of the records that are outside, and two more than any part
+// of it does.
+pub spec fn deserves_mention(batch: [Landings], combination: Slips) -> Bool {
+  explained = explained_by(batch, combination)
+  2 * explained > batch.size - inside_count(batch)
+    and combination != as_written
+    and every part: Slips {
+      if part != combination and (part & combination) == part {
+        explained >= explained_by(batch, part) + 2
+      }
     }
+}
+
+proof fn counts_are_the_batchs(outside: [Outside], inside: Inside) {
+  claim inside_count(inside.records + outside) == inside.count
+  claim every n: Slips {
+    explained_by(inside.records + outside, n) == fit_count(outside, n)
   }
 }
 
 // Each combination is counted in a lane of its own.
-simd fn count_explained(outside: [Landings]) -> [Int; combinations] {
-  claim every n: Slips { result[n] == explained_by(outside, n) }
+simd fn count_explained(outside: [Outside]) -> [Int; combinations] {
+  claim every n: Slips { result[n] == fit_count(outside, n) }
 
   simd512.enable()
   var counts = [0; combinations]
@@ -81,23 +160,29 @@ fn beats_its_parts(combination: Slips, explained: [Int; combinations]) -> Bool {
 }
 
 // Returns the slips that explain most of the records that are outside, the best first.
-pub fn shared_slips(outside: [Landings], inside: Inside) -> List<SharedSlip> {
-  claim every shared in result { is_shared(shared, outside, inside) }
+pub fn shared_slips(outside: [Outside], inside: Inside) -> List<SharedSlip> {
+  spec batch = inside.records + outside
+  claim every shared in result { is_shared(shared, batch) }
+  claim every shared in result {
+    shared.could_hide_inside
+      == (inside.count > 0 and inside.records.all(each => includes(each, shared.slips)))
+  }
 
   // Each slip that the records share is found, just once, and no other is.
   claim every n: Slips {
-    result.count(shared => shared.slips == n) == Int(deserves_mention(outside, n))
+    result.count(shared => shared.slips == n) == Int(deserves_mention(batch, n))
   }
 
   claim every at in 1..result.size { result[at - 1].explained >= result[at].explained }
 
+  proof counts_are_the_batchs(outside, inside)
   var found = List<SharedSlip>()
   if outside.size < min_records { return found }
 
   explained = count_explained(outside)
   for n in 1..combinations {
     invariant every m: Slips {
-      found.count(shared => shared.slips == m) == Int(m < n and deserves_mention(outside, m))
+      found.count(shared => shared.slips == m) == Int(m < n and deserves_mention(batch, m))
     }
 
     combination = u8(n)
@@ -117,8 +202,10 @@ pub fn shared_slips(outside: [Landings], inside: Inside) -> List<SharedSlip> {
 
 // Asking that a combination beat its parts never hides a single slip that explains most of the
 // records, and more than one.
-pub proof fn lone_slips_are_mentioned(outside: [Landings], slip: Slip) {
-  require every landings in outside { not includes(landings, as_written) }
-  require explained_by(outside, slip.bit) >= 2, 2 * explained_by(outside, slip.bit) > outside.size
-  claim deserves_mention(outside, slip.bit)
+pub proof fn lone_slips_are_mentioned(batch: [Landings], slip: Slip) {
+  explained = explained_by(batch, slip.bit)
+
+  require explained >= 2, 2 * explained > batch.size - inside_count(batch)
+
+  claim deserves_mention(batch, slip.bit)
 }

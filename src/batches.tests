@@ -1,11 +1,7 @@
 fn shared_in(batch: [Landings]) -> List<SharedSlip> {
-  var outside = List<Landings>(), inside = Inside {}
+  var outside = List<Outside>(), inside = Inside.new()
   for landings in batch {
-    if includes(landings, 0) {
-      inside.add(Inside { count: 1, common: landings })
-    } else {
-      outside.push(landings)
-    }
+    if includes(landings, 0) { inside.add(Inside.of(landings)) } else { outside.push(landings) }
   }
 
   shared_slips(outside, inside)

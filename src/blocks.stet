@@ -15,13 +15,13 @@ import ./regions { Atlas }
 import ./shapes { Digits, Shapes }
 import ./specimens { Layout, Tally }
 import ./spellings { Pattern, Spellings, pattern_size }
-import ./verdicts
+import ./verdicts { Outside }
 
 // What's left to do for a row.
 pub type Outcome =
   | unusual  // It hasn't been counted, and has to be read in the plain way.
   | wrong_letter
-  | outside(group: Size, landings: Landings, angles: Angles)
+  | outside(group: Size, landings: Outside, angles: Angles)
 
 // The outcomes of some of a Grid's rows, which are added in any order.
 pub type Outcomes { flags: List<u64> = [], by_row: List<Outcome> = [] }
@@ -305,14 +305,8 @@ simd fn Tester.finish_blocks(edit self, lines_before: Size, edit tally: Tally) {
     used = bitmask_x16(k => rows[k] != no_row)
     inside = used & bitmask_x16(k => verdicts.is_inside(landings[k]))
     if inside != 0 {
-      var common = u32.max_value()
-      for k in 0..width {
-        is_counted = (rows[k] != no_row) & verdicts.is_inside(landings[k])
-        common &= if is_counted { landings[k] } else { u32.max_value() }
-      }
-
       first_line = lines_before + 1 + rows[inside.trailing_zeros()]
-      tally.add_inside(group, Inside { count: inside.count_ones(), common }, first_line)
+      tally.add_inside(group, Inside.of_lanes(landings, inside), first_line)
     }
 
     var rest =

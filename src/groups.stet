@@ -1,7 +1,7 @@
 // Sums up how the records of each batch fared in each region.
 import system { no_limit }
 import ./batches { Inside }
-import ./lanes { Landings }
+import ./verdicts { Outside }
 
 // The records of one region whose batch is spelled one way.
 pub data Group { region: u32, inside: Inside, first_line: Size, outside_start: Size }
@@ -15,7 +15,7 @@ pub type Batches {
   // The last is only an end.
   spellings: List<Spelling> = [Spelling { name_start: 0, groups_start: 0 }],
   pub readonly groups: List<Group> = [],
-  outside: List<Landings> = [],
+  outside: List<Outside> = [],
 }
 
 pub fn Batches.new() -> Batches { Batches {} }
@@ -32,7 +32,7 @@ pub fn Batches.groups_of(self, batch: Size) -> (Size, Size) {
 }
 
 // Returns the landings of the group's records that are outside.
-pub fn Batches.outside_of(self, group: Size) -> [Landings] {
+pub fn Batches.outside_of(self, group: Size) -> [Outside] {
   @outside[@groups[group].outside_start..@groups.get(group + 1)?.outside_start else @outside.size]
 }
 
@@ -41,7 +41,7 @@ data OpenGroup {
   batch: Size,
   region: Size,
   first_line: Size = no_limit,
-  inside: Inside = Inside {},
+  inside: Inside = Inside.new(),
   outside_count: Size = 0,
 }
 
@@ -50,7 +50,7 @@ pub type Grouper {
   batches: Map<Text, Size> = Map(),
   by_key: Map<(Size, Size), Size> = Map(),
   groups: List<OpenGroup> = [],
-  outside: List<(u32, Landings)> = [],  // With the group of each.
+  outside: List<(u32, Outside)> = [],  // With the group of each.
 }
 
 pub fn Grouper.new() -> Grouper { Grouper {} }
@@ -71,7 +71,7 @@ pub fn Grouper.add_inside(edit self, group: Size, inside: Inside, first_line: Si
   open.first_line = min(open.first_line, first_line)
 }
 
-pub fn Grouper.add_outside(edit self, group: Size, landings: Landings, line: Size) {
+pub fn Grouper.add_outside(edit self, group: Size, landings: Outside, line: Size) {
   edit open = @groups[group]
   open.outside_count += 1
   open.first_line = min(open.first_line, line)

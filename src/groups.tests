@@ -1,3 +1,5 @@
+import ./lanes { Landings }
+
 type Few = Int where 0 <= it < 4
 data Sample { batch: Few, region: Few, landings: Landings, is_unreadable: Bool }
 
@@ -11,7 +13,7 @@ test "each record is in its own group, and no group is empty" (samples: List<Sam
 
     expected.get_or_insert((name, sample.region), []).push((line, sample.landings))
     if sample.landings % 2 == 1 {
-      grouper.add_inside(group, Inside { count: 1, common: sample.landings }, line)
+      grouper.add_inside(group, Inside.of(sample.landings), line)
     } else {
       grouper.add_outside(group, sample.landings, line)
     }

@@ -3,9 +3,9 @@ import parallel
 import unicode
 import ./batches { Inside, SharedSlip }
 import ./groups { Group }
-import ./lanes { Landings }
 import ./specimens { Counts, UnknownRegion }
 import ./tables { Section }
+import ./verdicts { Outside }
 
 // A slip that's shared by a whole batch, or just by its records from one region.
 pub data Pattern { region: Size?, shared: SharedSlip }
@@ -21,10 +21,10 @@ pub data Review {
 }
 
 // One of a batch's groups. It has some in each section, for each spelling of its name.
-data Member { name: Str, first_line: Size, region: Size, inside: Inside, outside: [Landings] }
+data Member { name: Str, first_line: Size, region: Size, inside: Inside, outside: [Outside] }
 
-fn shared_by(members: [Member], edit outside: List<Landings>) -> List<SharedSlip> {
-  var inside = Inside {}
+fn shared_by(members: [Member], edit outside: List<Outside>) -> List<SharedSlip> {
+  var inside = Inside.new()
   outside.clear()
   for member in members {
     inside.add(member.inside)
@@ -37,7 +37,7 @@ fn shared_by(members: [Member], edit outside: List<Landings>) -> List<SharedSlip
 // Each region is also looked at alone, since one mistake can be a different slip in each. Dropping
 // every minus sign spoils only the longitude in Mexico, and only the latitude in Madagascar.
 fn patterns_in(edit members: [Member]) -> List<Pattern> {
-  var scratch = List<Landings>(), by_region = List<(Size, Pattern)>()
+  var scratch = List<Outside>(), by_region = List<(Size, Pattern)>()
   whole = shared_by(members, edit scratch)
   members.sort_by(member => member.region)
   for share in members.chunks_by(member => member.region) {

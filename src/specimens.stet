@@ -3,12 +3,12 @@
 import unicode
 import ./batches { Inside }
 import ./groups { Batches, Grouper }
-import ./lanes { Landings }
+import ./lanes
 import ./queries { Angles, Cells, Queries, Reason }
 import ./regions { Atlas }
 import ./sheets { Row, Sheet }
 import ./slips { Position }
-import ./verdicts
+import ./verdicts { Outside }
 import ./notation
 
 // Each row is in exactly one of the other counts, or in that of an unknown region.
@@ -106,7 +106,7 @@ pub fn Tally.add_wrong_letter(edit self, line: Size, cells: Cells) {
 pub fn Tally.add_outside(
   edit self,
   group: Size,
-  landings: Landings,
+  landings: Outside,
   angles: Angles,
   line: Size,
   cells: Cells,
@@ -157,7 +157,7 @@ pub fn Tally.add_row(edit self, row: Row, line: Size, layout: Layout, atlas: Atl
     return @add_outside(group, landings, queries.angles_of(latitude, longitude), line, cells)
   }
 
-  @add_inside(group, Inside { count: 1, common: landings }, line)
+  @add_inside(group, Inside.of(landings), line)
   if latitude.axis == :longitude or longitude.axis == :latitude { @add_wrong_letter(line, cells) }
 }
 

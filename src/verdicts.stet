@@ -7,6 +7,9 @@ pub data Verdict { landings: Landings, suggested: Combinations }
 
 pub fn is_inside(landings: Landings) -> Bool { includes(landings, as_written) }
 
+// The landings of a record that's outside its region as written.
+pub type Outside = Landings where not is_inside(it)
+
 spec fn is_inside_as_written(position: Position, region: [Bounds]) -> Bool {
   position.latitude.written is some(latitude)
     and position.longitude.written is some(longitude)
