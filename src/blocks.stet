@@ -8,6 +8,7 @@ import masks { bitmask_x16 }
 import cpu/simd512
 import ./batches { Inside }
 import ./grid { Grid }
+import ./groups { Tested }
 import ./lanes { Columns, Landings, Lane, nowhere, width }
 import ./notation { Axis }
 import ./queries { Angles }
@@ -296,6 +297,26 @@ inline fn Tester.angles_in(self, lane: LaneIndex) -> Angles {
   }
 }
 
+// The records in a block's first `end` lanes, for those that the mask has.
+spec fn tested_in(
+  rows: [u16],
+  landings: [Landings],
+  mask: u16,
+  group: Size,
+  lines_before: Size,
+  end: Int,
+) -> [Tested] {
+  claim groups.are_all_in(result, group)
+  claim if rows.size == landings.size {
+    result.map(each => each.landings) == batches.selected(landings, mask, end)
+  }
+
+  if not 0 < end <= min(rows.size, landings.size) { return [] }
+  earlier = tested_in(rows, landings, mask, group, lines_before, end - 1)
+  if not has_bit(mask, end - 1) { return earlier }
+  earlier + [Tested { line: lines_before + 1 + rows[end - 1], group, landings: landings[end - 1] }]
+}
+
 // Counts the records that are inside, adds the others' outcomes, and empties the blocks.
 simd fn Tester.finish_blocks(edit self, lines_before: Size, edit tally: Tally) {
   simd512.enable()
@@ -306,7 +327,12 @@ simd fn Tester.finish_blocks(edit self, lines_before: Size, edit tally: Tally) {
     inside = used & bitmask_x16(k => verdicts.is_inside(landings[k]))
     if inside != 0 {
       first_line = lines_before + 1 + rows[inside.trailing_zeros()]
-      tally.add_inside(group, Inside.of_lanes(landings, inside), first_line)
+      tally.add_inside(
+        group,
+        Inside.of_lanes(landings, inside),
+        first_line,
+        proof_only(tested_in(rows, landings, inside, group, lines_before, width)),
+      )
     }
 
     var rest =

@@ -1,5 +1,3 @@
-import ./lanes { Landings }
-
 type Few = Int where 0 <= it < 4
 data Sample { batch: Few, region: Few, landings: Landings, is_unreadable: Bool }
 
@@ -13,7 +11,12 @@ test "each record is in its own group, and no group is empty" (samples: List<Sam
 
     expected.get_or_insert((name, sample.region), []).push((line, sample.landings))
     if sample.landings % 2 == 1 {
-      grouper.add_inside(group, Inside.of(sample.landings), line)
+      grouper.add_inside(
+        group,
+        Inside.of(sample.landings),
+        line,
+        proof_only([Tested { line, group, landings: sample.landings }]),
+      )
     } else {
       grouper.add_outside(group, sample.landings, line)
     }

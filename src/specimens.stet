@@ -2,7 +2,7 @@
 // of records fared.
 import unicode
 import ./batches { Inside }
-import ./groups { Batches, Grouper }
+import ./groups { Batches, Grouper, Tested }
 import ./lanes
 import ./queries { Angles, Cells, Queries, Reason }
 import ./regions { Atlas }
@@ -94,9 +94,17 @@ fn Tally.add_untested(edit self, line: Size, reason: Reason, cells: Cells) {
 }
 
 // These needn't be added in order.
-pub fn Tally.add_inside(edit self, group: Size, inside: Inside, first_line: Size) {
+pub fn Tally.add_inside(
+  edit self,
+  group: Size,
+  inside: Inside,
+  first_line: Size,
+  records: ProofOnly<List<Tested>>,
+) {
+  proved require groups.sums_up(inside, records, group)
+
   @found.counts.inside += inside.count
-  @groups.add_inside(group, inside, first_line)
+  @groups.add_inside(group, inside, first_line, records)
 }
 
 pub fn Tally.add_wrong_letter(edit self, line: Size, cells: Cells) {
@@ -157,7 +165,7 @@ pub fn Tally.add_row(edit self, row: Row, line: Size, layout: Layout, atlas: Atl
     return @add_outside(group, landings, queries.angles_of(latitude, longitude), line, cells)
   }
 
-  @add_inside(group, Inside.of(landings), line)
+  @add_inside(group, Inside.of(landings), line, proof_only([Tested { line, group, landings }]))
   if latitude.axis == :longitude or longitude.axis == :latitude { @add_wrong_letter(line, cells) }
 }
 
