@@ -5,7 +5,13 @@ import ./lanes { Landings }
 import ./verdicts { Outside, is_inside }
 
 // The records of one region whose batch is spelled one way.
-pub data Group { region: u32, inside: Inside, first_line: Size, outside_start: Size }
+pub data Group {
+  region: u32,
+  inside: Inside,
+  first_line: Size,
+  outside_start: Size,
+  source: ProofOnly<Size>,  // Which of the Grouper's groups it was.
+}
 
 // One spelling of a batch's name. Its groups go up to where the next one's start.
 data Spelling { name_start: Size, groups_start: Size }
@@ -88,6 +94,7 @@ pub type Grouper {
   }
 
   claim every record in @records { @groups[record.group].first_line != no_limit }
+  claim every each in @outside { @groups[each.0].first_line != no_limit }
 
 pub fn Grouper.new() -> Grouper {
   claim result.records == []
@@ -163,31 +170,216 @@ pub fn Grouper.add_outside(edit self, group: Size, landings: Outside, line: Size
   @records = proof_only(@records + [Tested { line, group, landings }])
 }
 
-pub fn Grouper.finish(self) -> Batches {
-  var order =
-    List.filled_by(@groups.size, at => at).into_filtered(at => @groups[at].first_line != no_limit)
-  order.sort_by_int(at => @groups[at].batch)
+// Returns the groups that have records, with each batch's together.
+fn Grouper.used_groups(self) -> List<Size> {
+  claim every at in result { at < @groups.size }
+  claim every at, open in @groups { open.first_line == no_limit or result.has(at) }
+  claim are_distinct(result)
 
-  names = @batches.keys()
-  var done = Batches { outside: List.filled(@outside.size, 0) }
-  var next_outside = List.filled(@groups.size, 0), outside_start = 0
-  done.groups.reserve_exact(order.size)
-  for members in order.chunks_by(at => @groups[at].batch) {
-    for at in members {
-      OpenGroup { region, inside, first_line, outside_count, .. } = @groups[at]
-      done.groups.push(Group { region: u32(region), inside, first_line, outside_start })
-      next_outside[at] = outside_start
-      outside_start += outside_count
+  var order = List<Size>()
+  for at, open in @groups {
+    invariant are_distinct(order) and every each in order { each < at }
+    invariant every k in 0..at { @groups[k].first_line == no_limit or order.has(k) }
+
+    if open.first_line != no_limit { order.push(at) }
+  }
+
+  order.sort_by_int(at => @groups[at].batch)
+  order
+}
+
+spec fn are_distinct(order: [Size]) -> Bool {
+  every later in 0..order.size {
+    every earlier in 0..later { order[earlier] != order[later] }
+  }
+}
+
+// Whether each batch has some groups, and each group is in one batch.
+spec fn Batches.is_divided(self) -> Bool {
+  @spellings.size > 0
+    and @spellings[0].groups_start == 0
+    and @spellings[@spellings.size - 1].groups_start == @groups.size
+    and every at in 1..@spellings.size {
+      @spellings[at - 1].groups_start < @spellings[at].groups_start
+    }
+}
+
+// Whether each of the groups from `first` to `last` is of the batch that's named between them.
+spec fn Grouper.are_named(
+  self,
+  order: [Size],
+  names: [u8],
+  first: Spelling,
+  last: Spelling,
+) -> Bool {
+  first.name_start <= last.name_start <= names.size
+    and last.groups_start <= order.size
+    and every at in first.groups_start..last.groups_start {
+      order[at] < @groups.size
+        and @is_batch(@groups[order[at]].batch, names[first.name_start..last.name_start])
+    }
+}
+
+// Returns the names of these groups' batches, and where each starts.
+fn Grouper.spell(self, order: [Size]) -> (Text, List<Spelling>) {
+  claim result.1.size > 0
+    and result.1[0].groups_start == 0
+    and result.1[result.1.size - 1].groups_start == order.size
+  claim every at in 1..result.1.size {
+    result.1[at - 1].groups_start < result.1[at].groups_start
+      and @are_named(order, result.0.bytes, result.1[at - 1], result.1[at])
+  }
+
+  keys = @batches.keys()
+  var names = "", spellings: List<Spelling> = [Spelling { name_start: 0, groups_start: 0 }]
+  for at, group in order {
+    spec last = spellings[spellings.size - 1]
+
+    invariant spellings.size > 0 and spellings[0].groups_start == 0
+    invariant last.name_start == names.size and last.groups_start <= at
+    invariant at < order.size or last.groups_start == at
+    invariant every k in last.groups_start..at {
+      order[k] < @groups.size
+        and order[at] < @groups.size
+        and @groups[order[k]].batch == @groups[order[at]].batch
     }
 
-    done.names.add(names[@groups[members[0]].batch])
-    done.spellings.push(Spelling { name_start: done.names.size, groups_start: done.groups.size })
+    invariant every k in 1..spellings.size {
+      spellings[k - 1].groups_start < spellings[k].groups_start
+        and @are_named(order, names.bytes, spellings[k - 1], spellings[k])
+    }
+
+    batch = @groups[group].batch
+    if order.get(at + 1) is some(next) and @groups[next].batch == batch { continue }
+    names.add(keys[batch])
+    spellings.push(Spelling { name_start: names.size, groups_start: at + 1 })
   }
 
-  for (group, landings) in @outside {
-    done.outside[next_outside[group]] = landings
-    next_outside[group] += 1
+  (names, spellings)
+}
+
+// Where the landings of the group at `at` start, if the groups are laid out in this order.
+spec fn Grouper.start_of(self, order: [Size], at: Int) -> Int {
+  claim result >= 0
+
+  if not 0 < at <= order.size { return 0 }
+  @start_of(order, at - 1) + listed_for(@outside, order[at - 1]).size
+}
+
+proof fn groups_do_not_overlap(grouper: Grouper, order: [Size]) {
+  claim every later in 0..order.size + 1 {
+    every earlier in 0..later {
+      grouper.start_of(order, earlier + 1) <= grouper.start_of(order, later)
+    }
+  }
+}
+
+spec fn is_at(landings: [Outside], part: [Landings], start: Int) -> Bool {
+  0 <= start
+    and start + part.size <= landings.size
+    and every k in 0..part.size { landings[start + k] == part[k] }
+}
+
+// Sorts the landings by group. `next` has the place for each group's first one.
+fn Grouper.sort_outside(
+  self,
+  take next: List<Size>,
+  size: Size,
+  order: ProofOnly<List<Size>>,
+) -> List<Outside> {
+  proved require are_distinct(order) and size == @start_of(order, order.size)
+  proved require every at, group in order {
+    group < next.size and next[group] == @start_of(order, at)
   }
 
-  done
+  proved require every each in @outside { order.has(each.0) }
+  claim result.size == size
+  claim every at, group in order {
+    is_at(result, listed_for(@outside, group), @start_of(order, at))
+  }
+
+  proof groups_do_not_overlap(self, order)
+  var sorted = List.filled(size, Outside(0))
+  for done, (group, landings) in @outside {
+    invariant sorted.size == size
+    invariant every at, each in order {
+      each < next.size
+        and next[each] == @start_of(order, at) + listed_for(@outside[..done], each).size
+    }
+
+    invariant every at, each in order {
+      is_at(sorted, listed_for(@outside[..done], each), @start_of(order, at))
+    }
+
+    prove every each in order {
+      listed_for(@outside[..done + 1], each)
+        == listed_for(@outside[..done], each) + if each == group { [landings] } else { [] }
+    }
+
+    prove every each in order {
+      listed_for(@outside[..done + 1], each).size <= listed_for(@outside, each).size
+    }
+
+    sorted[next[group]] = landings
+    next[group] += 1
+  }
+
+  sorted
+}
+
+pub fn Grouper.finish(self) -> Batches {
+  // Each record's group comes out once, with its own region and just its own records.
+  claim every record in @records { result.groups.any(group => group.source == record.group) }
+  claim are_distinct(result.groups.map(group => group.source))
+  claim every at, group in result.groups {
+    group.source < @groups.size
+      and group.region == @groups[group.source].region
+      and group.inside.records == inside_in(@records, group.source)
+      and result.outside_of(at) == outside_in(@records, group.source)
+  }
+
+  // It's in one batch, which has its own name.
+  claim result.is_divided()
+  claim every at in 1..result.spellings.size {
+    @are_named(
+      result.groups.map(group => group.source),
+      result.names.bytes,
+      result.spellings[at - 1],
+      result.spellings[at],
+    )
+  }
+
+  order = @used_groups()
+  var groups = List<Group>(), starts = List.filled(@groups.size, Size(0)), outside_start: Size = 0
+  groups.reserve_exact(order.size)
+  for done, at in order {
+    invariant outside_start == @start_of(order, done) and starts.size == @groups.size
+    invariant groups.map(group => group.source) == order[..done]
+    invariant every k in 0..done { starts[order[k]] == @start_of(order, k) }
+    invariant every k, group in groups {
+      group.outside_start == @start_of(order, k)
+        and group.region == @groups[order[k]].region
+        and group.inside.records == @groups[order[k]].inside.records
+    }
+
+    OpenGroup { region, inside, first_line, outside_count, .. } = @groups[at]
+    groups.push(Group {
+      region: u32(region),
+      inside,
+      first_line,
+      outside_start,
+      source: proof_only(at),
+    })
+
+    starts[at] = outside_start
+    outside_start += outside_count
+  }
+
+  (names, spellings) = @spell(order)
+  Batches {
+    names,
+    spellings,
+    groups,
+    outside: @sort_outside(starts, outside_start, proof_only(order)),
+  }
 }
