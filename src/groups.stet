@@ -29,6 +29,8 @@ pub fn Batches.new() -> Batches { Batches {} }
 
 pub fn Batches.size(self) -> Size { @spellings.size - 1 }
 
+pub spec fn Batches.count(self) -> Int { @spellings.size - 1 }
+
 pub fn Batches.name(self, batch: Size) -> Str {
   @names[@spellings[batch].name_start..@spellings[batch + 1].name_start]
 }
@@ -41,6 +43,31 @@ pub fn Batches.groups_of(self, batch: Size) -> (Size, Size) {
 // Returns the landings of the group's records that are outside.
 pub fn Batches.outside_of(self, group: Size) -> [Outside] {
   @outside[@groups[group].outside_start..@groups.get(group + 1)?.outside_start else @outside.size]
+}
+
+// What a group holds, for claims.
+pub spec data Share { region: Int, inside: List<Landings>, outside: List<Landings> }
+
+pub spec fn Batches.share(self, group: Int) -> Share {
+  if not 0 <= group < @groups.size { return Share { region: 0, inside: [], outside: [] } }
+  start = @groups[group].outside_start
+  end = if group + 1 < @groups.size { @groups[group + 1].outside_start } else { @outside.size }
+  Share {
+    region: @groups[group].region,
+    inside: @groups[group].inside.records,
+    outside: if start <= end <= @outside.size { @outside[start..end] } else { [] },
+  }
+}
+
+pub spec fn Batches.shares(self, batch: Int) -> [Share] {
+  if not 0 <= batch < @spellings.size - 1 { return [] }
+  @shares_between(@spellings[batch].groups_start, @spellings[batch + 1].groups_start)
+}
+
+pub spec fn Batches.shares_between(self, start: Int, end: Int) -> [Share] {
+  decreases max(end - start, 0)
+
+  if end <= start { [] } else { @shares_between(start, end - 1) + [@share(end - 1)] }
 }
 
 // A record that has been tested. The proofs keep a list of these, which the program doesn't.
@@ -333,9 +360,11 @@ pub fn Grouper.finish(self) -> Batches {
   claim are_distinct(result.groups.map(group => group.source))
   claim every at, group in result.groups {
     group.source < @groups.size
-      and group.region == @groups[group.source].region
-      and group.inside.records == inside_in(@records, group.source)
-      and result.outside_of(at) == outside_in(@records, group.source)
+      and result.share(at) == Share {
+        region: @groups[group.source].region,
+        inside: inside_in(@records, group.source),
+        outside: outside_in(@records, group.source),
+      }
   }
 
   // It's in one batch, which has its own name.
