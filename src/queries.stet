@@ -74,10 +74,25 @@ const plain_reasons: [Reason; 5] = [
   :wrong_letter,
 ]
 
-// Adds seven bits in each byte, low bits first, and marks each byte but the last.
+// A number takes seven bits in each byte, low bits first, and each byte but the last is marked.
+spec fn number_bytes(number: Int) -> [u8] {
+  claim result.size >= 1
+
+  if number < 128 {
+    [u8.wrap(number)]
+  } else {
+    [u8.wrap(128 + number % 128)] + number_bytes(number / 128)
+  }
+}
+
 inline fn put_number(edit bytes: List<u8>, number: Int) {
+  claim number >= 0 and bytes == old bytes + number_bytes(number)
+
   var rest = number
   while rest >= 128 {
+    invariant bytes + number_bytes(rest) == old bytes + number_bytes(number)
+    invariant number >= 0 or rest == number
+
     bytes.push(u8(128 + rest % 128))
     rest /= 128
   }
@@ -85,28 +100,68 @@ inline fn put_number(edit bytes: List<u8>, number: Int) {
   bytes.push(u8(rest))
 }
 
+// Each value takes four bytes, and then the notations share one.
+const packed_size = 17
+
+inline fn pack(angles: Angles) -> [u8; packed_size] {
+  var packed = [u8(0); packed_size], notations = 0
+  for k in 0..4 {
+    packed.store_le32(4 * k, u32.wrap(angles.values[k]))
+    notations += Int(angles.notations[k]) << (2 * k)
+  }
+
+  packed[16] = u8(notations)
+  packed
+}
+
+inline fn unpack(packed: [u8]) -> Angles {
+  require packed.size == packed_size
+  claim every angles: Angles {
+    if packed == pack(angles) { result == angles }
+  }
+
+  var angles = Angles { values: [0; 4], notations: [:degrees; 4] }
+  for k in 0..4 {
+    angles.values[k] = i32.wrap(packed.load_le32(4 * k))
+    angles.notations[k] = Notation.all[(packed[16] >> (2 * k)) & 3]
+  }
+
+  angles
+}
+
+spec fn reason_bytes(reason: Reason) -> [u8] {
+  :outside(region, angles) = reason else return number_bytes(plain_reasons.find(reason) else 0)
+  number_bytes(plain_reasons.size + region) + pack(angles)
+}
+
 inline fn put_reason(edit bytes: List<u8>, reason: Reason) {
+  claim bytes == old bytes + reason_bytes(reason)
+
   :outside(region, angles) = reason else return put_number(
     edit bytes,
     plain_reasons.find(reason) else panic("the others are listed"),
   )
 
   put_number(edit bytes, plain_reasons.size + region)
-  var notations = 0
-  for k in 0..4 {
-    bytes.put_le32(u32.wrap(angles.values[k]))
-    notations += Int(angles.notations[k]) << (2 * k)
-  }
-
-  bytes.push(u8(notations))
+  bytes.extend(pack(angles))
 }
 
 type Cursor { bytes: [u8], at: Size = 0 }
 
-inline fn Cursor.number(edit self) -> Int {
+// Each reader is told what was written where it's about to read, and claims to return that.
+inline fn Cursor.number(edit self, written: ProofOnly<Int>) -> Int {
+  proved require written >= 0 and appears_at(@bytes, number_bytes(written), @at)
+  claim result == written and @at == old @at + number_bytes(written).size and @bytes == old @bytes
+
   var number = Int(@bytes[@at]), shift = 0
+  spec var rest = written
   while @bytes[@at] >= 128 {
+    invariant rest >= 0 and shift >= 0 and appears_at(@bytes, number_bytes(rest), @at)
+    invariant @at + number_bytes(rest).size == old @at + number_bytes(written).size
+    invariant written == number + ((rest - @bytes[@at]) << shift)
+
     (@at, shift) = (@at + 1, shift + 7)
+    spec rest /= 128
     number += (Int(@bytes[@at]) - 1) << shift  // This also takes off the mark of the byte before.
   }
 
@@ -114,19 +169,24 @@ inline fn Cursor.number(edit self) -> Int {
   number
 }
 
-inline fn Cursor.reason(edit self) -> Reason {
-  code = @number()
+spec fn code_of(reason: Reason) -> Int {
+  if reason is :outside(region, _) {
+    plain_reasons.size + region
+  } else {
+    plain_reasons.find(reason) else 0
+  }
+}
+
+inline fn Cursor.reason(edit self, written: ProofOnly<Reason>) -> Reason {
+  proved require appears_at(@bytes, reason_bytes(written), @at)
+  claim result == written and @at == old @at + reason_bytes(written).size and @bytes == old @bytes
+
+  code = @number(proof_only(code_of(written)))
   if code < plain_reasons.size { return plain_reasons[code] }
 
-  packed = @bytes[@at..@at + 17]
-  @at += 17
-  var angles = Angles { values: [0; 4], notations: [:degrees; 4] }
-  for k in 0..4 {
-    angles.values[k] = i32.wrap(packed.load_le32(4 * k))
-    angles.notations[k] = Notation.all[(packed[16] >> (2 * k)) & 3]
-  }
-
-  :outside(code - plain_reasons.size, angles)
+  packed = @bytes[@at..@at + packed_size]
+  @at += packed_size
+  :outside(code - plain_reasons.size, unpack(packed))
 }
 
 // So that a short cell can be tested and copied as one vector, there are at least this many bytes
@@ -136,10 +196,21 @@ pub const padding = 32
 // The cell is `padded[..size]`.
 pub data PaddedCell { padded: [u8], size: Size }
 
+spec fn PaddedCell.spells(self, cell: [u8]) -> Bool {
+  @size == cell.size and appears_at(@padded, cell, 0)
+}
+
 pub fn PaddedCell.text(self) -> [u8] { @padded[..@size] }
 
-inline fn Cursor.cell(edit self) -> PaddedCell {
-  size = @number()
+spec fn cell_bytes(cell: [u8]) -> [u8] { number_bytes(cell.size) + cell }
+
+inline fn Cursor.cell(edit self, written: ProofOnly<List<u8>>) -> PaddedCell {
+  proved require appears_at(@bytes, cell_bytes(written), @at)
+  claim result.spells(written)
+    and @at == old @at + cell_bytes(written).size
+    and @bytes == old @bytes
+
+  size = @number(proof_only(written.size))
   @at += size
   PaddedCell { padded: @bytes[@at - size..], size }
 }
@@ -152,26 +223,133 @@ pub data Query {
   longitude: PaddedCell,
 }
 
+// A query as it was added.
+pub spec data Added {
+  line: Size,
+  reason: Reason,
+  name: List<u8>,
+  latitude: List<u8>,
+  longitude: List<u8>,
+}
+
+pub spec fn added(line: Size, reason: Reason, cells: Cells) -> Added {
+  Added { line, reason, name: cells.name, latitude: cells.latitude, longitude: cells.longitude }
+}
+
+pub spec fn Query.equals_added(self, query: Added, lines_before: Int) -> Bool {
+  @line == lines_before + query.line
+    and @reason == query.reason
+    and @name.spells(query.name)
+    and @latitude.spells(query.latitude)
+    and @longitude.spells(query.longitude)
+}
+
+spec fn query_bytes(query: Added, last_line: Int) -> [u8] {
+  opaque
+
+  claim result.size > 0
+
+  number_bytes(query.line - last_line)
+    + reason_bytes(query.reason)
+    + cell_bytes(query.name)
+    + cell_bytes(query.latitude)
+    + cell_bytes(query.longitude)
+}
+
+inline fn Cursor.query(
+  edit self,
+  last_line: Size,
+  lines_before: ProofOnly<Size>,
+  written: ProofOnly<Added>,
+) -> Query {
+  proved require lines_before + written.line >= last_line >= lines_before
+  proved require appears_at(@bytes, query_bytes(written, last_line - lines_before), @at)
+  claim result.equals_added(written, lines_before) and @bytes == old @bytes
+  claim @at == old @at + query_bytes(written, last_line - lines_before).size
+
+  proof unfold query_bytes(written, last_line - lines_before)
+  line = last_line + @number(proof_only(lines_before + written.line - last_line))
+  reason = @reason(proof_only(written.reason))
+  name = @cell(proof_only(written.name))
+  latitude = @cell(proof_only(written.latitude))
+  Query { line, reason, name, latitude, longitude: @cell(proof_only(written.longitude)) }
+}
+
+// The line of the query before the one at `at`.
+spec fn line_before(held: [Added], at: Int) -> Int {
+  if 0 < at <= held.size { held[at - 1].line } else { 0 }
+}
+
+// Where the query at `at` starts in its page.
+spec fn offset_of(held: [Added], at: Int) -> Int {
+  if not 0 < at <= held.size { return 0 }
+  offset_of(held, at - 1) + query_bytes(held[at - 1], line_before(held, at - 1)).size
+}
+
+proof fn offsets_rise(held: [Added]) {
+  claim every at in 0..held.size {
+    0 <= offset_of(held, at) < offset_of(held, at + 1) <= offset_of(held, held.size)
+  }
+}
+
+proof fn offsets_stay(held: [Added], query: Added) {
+  claim every at in 0..held.size + 1 { offset_of(held + [query], at) == offset_of(held, at) }
+}
+
 // A page's queries are written out together, as about seven times this many bytes.
 const page_size = 16 * 1024
 
 // Some hundreds of queries, end to end in `bytes[..size]`. Each gives its line as a step from the
 // one before.
-pub type Page { bytes: List<u8> = [], pub readonly size: Size = 0, last_line: Size = 0 }
+pub type Page {
+  bytes: List<u8> = [],
+  pub readonly size: Size = 0,
+  last_line: Size = 0,
+  pub readonly held: ProofOnly<List<Added>> = proof_only([]),
+}
+  claim @size == offset_of(@held, @held.size) <= @bytes.size
+    and @last_line == line_before(@held, @held.size)
+  claim every at, query in @held {
+    query.line >= line_before(@held, at)
+      and appears_at(@bytes, query_bytes(query, line_before(@held, at)), offset_of(@held, at))
+  }
+
+// A claim can't name a closure's calls, but it can name this function's.
+inline fn pass_on(query: Query, visit: fn(Query)) { visit(query) }
 
 pub inline fn Page.each_query(self, lines_before: Size, visit: fn(Query)) {
+  // Each query comes out just as it went in, once and in order.
+  claim before pass_on(query, _) {
+    pass_on.calls.size < @held.size and query.equals_added(@held[pass_on.calls.size], lines_before)
+  } except [visit]
+
+  claim if succeeds { pass_on.calls.size == @held.size } except [visit]
+
   var cursor = Cursor { bytes: @bytes }, line = lines_before
+  spec var count = 0
+  proof offsets_rise(@held)
   while cursor.at < @size {
-    line += cursor.number()
-    reason = cursor.reason()
-    (name, latitude, longitude) = (cursor.cell(), cursor.cell(), cursor.cell())
-    visit(Query { line, reason, name, latitude, longitude })
+    invariant pass_on.calls.size == count <= @held.size
+      and cursor.at == offset_of(@held, count)
+      and cursor.bytes == @bytes
+    invariant line == lines_before + line_before(@held, count) >= lines_before
+
+    query = cursor.query(line, proof_only(lines_before), proof_only(@held[count]))
+    line = query.line
+    pass_on(query, visit)
+    spec count += 1
   }
 }
 
 pub type Queries { pub readonly pages: List<Page> = [] }
 
-pub fn Queries.new() -> Queries { Queries {} }
+pub spec fn Queries.held(self) -> [Added] { @pages.flat_map(page => page.held) }
+
+pub fn Queries.new() -> Queries {
+  claim result.held() == []
+
+  Queries {}
+}
 
 pub fn Queries.into_pages(take self) -> List<Page> { take @pages }
 
@@ -179,12 +357,49 @@ pub fn Queries.into_pages(take self) -> List<Page> { take @pages }
 const max_overhead = 5 * 9 + 17 + padding
 
 inline fn put_cell(edit bytes: List<u8>, cell: [u8]) {
+  claim bytes == old bytes + cell_bytes(cell)
+
   put_number(edit bytes, cell.size)
   bytes.extend(cell)
 }
 
+inline fn put_query(
+  edit bytes: List<u8>,
+  last_line: Size,
+  line: Size,
+  reason: Reason,
+  cells: Cells,
+) {
+  claim line >= last_line
+    and bytes == old bytes + query_bytes(added(line, reason, cells), last_line)
+
+  proof unfold query_bytes(added(line, reason, cells), last_line)
+  put_number(edit bytes, line - last_line)
+  put_reason(edit bytes, reason)
+  put_cell(edit bytes, cells.name)
+  put_cell(edit bytes, cells.latitude)
+  put_cell(edit bytes, cells.longitude)
+}
+
+inline fn Page.add(edit self, line: Size, reason: Reason, cells: Cells) {
+  claim @held == old @held + [added(line, reason, cells)]
+
+  proof {
+    offsets_rise(@held)
+    offsets_stay(@held, added(line, reason, cells))
+  }
+
+  @bytes.truncate(@size)
+  put_query(edit @bytes, @last_line, line, reason, cells)
+  (@size, @last_line) = (@bytes.size, line)
+  @bytes.extend([u8(0); padding])
+  @held = proof_only(@held + [added(line, reason, cells)])
+}
+
 // Queries have to be added in the order of their lines.
 pub fn Queries.add(edit self, line: Size, reason: Reason, cells: Cells) {
+  claim @held() == (old self).held() + [added(line, reason, cells)]
+
   size = max_overhead + cells.name.size + cells.latitude.size + cells.longitude.size
   if @pages.is_empty() or @pages[@pages.size - 1].size + size > page_size {
     var page = Page {}
@@ -192,13 +407,5 @@ pub fn Queries.add(edit self, line: Size, reason: Reason, cells: Cells) {
     @pages.push(page)
   }
 
-  edit page = @pages[@pages.size - 1]
-  page.bytes.truncate(page.size)
-  put_number(edit page.bytes, line - page.last_line)
-  put_reason(edit page.bytes, reason)
-  put_cell(edit page.bytes, cells.name)
-  put_cell(edit page.bytes, cells.latitude)
-  put_cell(edit page.bytes, cells.longitude)
-  (page.size, page.last_line) = (page.bytes.size, line)
-  page.bytes.extend([u8(0); padding])
+  @pages[@pages.size - 1].add(line, reason, cells)
 }

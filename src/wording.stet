@@ -7,7 +7,7 @@ import ./output { Output, Snippet, snippet }
 import ./queries { Angles, Choice, PaddedCell, Page, Query }
 import ./regions { Atlas, Region }
 import ./slips { Position, Slips, combinations, has }
-import ./verdicts
+import ./verdicts { Verdict }
 import ./globe
 
 // Cells come from strangers, so they mustn't break a line or control the terminal.
@@ -242,16 +242,18 @@ const whereabouts: [Snippet<32>; 2] = [
 const no_suggestion =
   "  No common slip explains it. Could you check the coordinates and the region?\n"
 
+// A query ends with a line for each of its verdict's suggestions, and has no others.
+spec fn outside_text(angles: Angles, region: Region, verdict: Verdict) -> [u8] {
+  whereabouts[Int(is_possible(angles.position()))].text()
+    + region.printable_name.bytes
+    + ".\n".bytes
+    + (if verdict.suggested == 0 { no_suggestion } else { "" }).bytes
+    + suggestion_lines(in_order(verdict.suggested), angles, reading_texts(angles))
+}
+
 inline fn add_outside(edit out: Output, angles: Angles, region: Region) {
-  // The query ends with a line for each of the verdict's suggestions, and has no others.
-  spec verdict = verdicts.judge(angles.position(), region.boxes)
   claim out.bytes
-    == old out.bytes
-      + whereabouts[Int(is_possible(angles.position()))].text()
-      + region.printable_name.bytes
-      + ".\n".bytes
-      + (if verdict.suggested == 0 { no_suggestion } else { "" }).bytes
-      + suggestion_lines(in_order(verdict.suggested), angles, reading_texts(angles))
+    == old out.bytes + outside_text(angles, region, verdicts.judge(angles.position(), region.boxes))
 
   texts = reading_texts(angles)
   position = angles.position()
@@ -273,6 +275,17 @@ fn flaw_text(axis: Axis, cell: PaddedCell) -> Text? {
 }
 
 inline fn add_query(edit out: Output, query: Query, atlas: Atlas) {
+  // A record is judged by its own angles, against its own region's boxes.
+  claim before add_outside(_, angles, region) {
+    query.reason is :outside(at, kept)
+      and angles == kept
+      and at < atlas.regions.size
+      and region == atlas.regions[at]
+  }
+
+  claim add_outside.calls.size <= 1
+  claim if succeeds and query.reason is :outside(_, _) { add_outside called }
+
   out.add_bytes("\nLine ")
   out.add_number(query.line)
   if query.name.size > 0 {
