@@ -187,10 +187,10 @@ fn Tester.find_place(edit self, text: [u8], start: Size, size: Int, atlas: Atlas
 }
 
 fn Tester.join_run(edit self, at: Size, edit tally: Tally) {
-  batch = @batch else tally.groups.batch(grid.text_of(@batch_cell))
+  batch = @batch else tally.batch(grid.text_of(@batch_cell))
   @batch = batch
   edit place = @places.entries[at]
-  (place.run, place.group) = (@run, tally.groups.group(batch, place.region))
+  (place.run, place.group) = (@run, tally.group(batch, place.region))
 }
 
 // Returns the index of the row's place, or none if its region has no box.

@@ -138,6 +138,13 @@ pub spec fn Grouper.is_group(self, group: Size, batch: Size, region: Size) -> Bo
   group < @groups.size and @groups[group].batch == batch and @groups[group].region == region
 }
 
+// The same, given the batch's name.
+pub spec fn Grouper.is_group_for(self, group: Size, batch: [u8], region: Size) -> Bool {
+  group < @groups.size
+    and @is_batch(@groups[group].batch, batch)
+    and @groups[group].region == region
+}
+
 // Whether each batch and group that `earlier` has still means the same.
 pub spec fn Grouper.extends(self, earlier: Grouper) -> Bool {
   (every at, entry in earlier.batches.entry_list() { @is_batch(at, entry.key.bytes) })

@@ -186,6 +186,8 @@ fn to_angle(size: Int?, is_negative: Bool) -> Angle? {
 }
 
 pub fn parse(cell: [u8]) -> Coordinate {
+  claim if cell.is_empty() { fails }
+
   var cursor = Cursor { rest: cell }
   cursor.skip_spaces()
   if cursor.rest.is_empty() { fail Flaw.blank }

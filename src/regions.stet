@@ -18,6 +18,11 @@ pub type Atlas {
 // Returns an index into `regions`.
 pub fn Atlas.find(self, name: Str) -> Size? { @by_name.get(unicode.name_key(name)) }
 
+// A region that isn't there has no boxes.
+pub spec fn Atlas.boxes_of(self, region: Size) -> [Bounds] {
+  if region < @regions.size { @regions[region].boxes } else { [] }
+}
+
 fn read_edge(sheet: Sheet, heading: Str, axis: Axis) -> Angle {
   line = sheet.line()
   edge = notation.parse(sheet.row().cell(sheet.column([heading]))) catch notation.Flaw(flaw) {

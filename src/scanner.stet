@@ -19,15 +19,29 @@ pub type Scanner {
   cells: List<Text> = [],  // Scratch space for one row.
 }
 
-pub fn Scanner.new(format: Format) -> Scanner { Scanner { format } }
+// Whether all that it remembers about regions is true of this atlas.
+pub spec fn Scanner.is_for(self, atlas: Atlas) -> Bool { @tally.is_for(atlas) }
+
+pub fn Scanner.new(format: Format) -> Scanner {
+  claim every atlas: Atlas { result.is_for(atlas) }
+
+  Scanner { format }
+}
 
 fn Scanner.add_rows(edit self, edit sheet: Sheet, atlas: Atlas) {
+  proved require @is_for(atlas)
+  claim @is_for(atlas)
+
   while sheet.next() {
+    invariant @is_for(atlas)
+
     @tally.add_row(sheet.row(), sheet.line(), @format.layout, atlas)
   }
 }
 
 pub fn Scanner.of_head(head: [u8], atlas: Atlas) -> Scanner {
+  claim if succeeds { result.is_for(atlas) }
+
   source = Source.new(head)
   var sheet = source.open()
   var scanner =
@@ -46,6 +60,9 @@ fn Scanner.add_stretch(
   lines_before: Size,
   atlas: Atlas,
 ) -> Progress {
+  proved require @is_for(atlas)
+  claim @is_for(atlas)
+
   (source, size) = Source.of_rows(
     lines.bytes[start..lines.end],
     goal - start,
@@ -89,10 +106,14 @@ inline fn with_cells(
 
 // Tests the grid's rows. `text` starts at the first one.
 fn Scanner.add_grid(edit self, text: [u8], lines_before: Size, atlas: Atlas) -> Progress {
+  proved require @is_for(atlas)
+  claim @is_for(atlas)
+
   layout = @format.layout
   @tester.test_rows(@grid, text, lines_before, layout, edit @tally, atlas)
-  var usual_count = @grid.row_count
   @tester.outcomes.each_row((at, outcome) => {
+    invariant @is_for(atlas)
+
     line = lines_before + at + 1
     match outcome {
       :outside(group, landings, angles) => with_cells(
@@ -112,7 +133,6 @@ fn Scanner.add_grid(edit self, text: [u8], lines_before: Size, atlas: Atlas) -> 
         cells => @tally.add_wrong_letter(line, cells),
       )
       :unusual => {
-        usual_count -= 1
         @grid.read_row(text, at, edit @cells)
         row = Row { cells: @cells }
         if not row.is_blank() { @tally.add_row(row, line, layout, atlas) }
@@ -120,7 +140,6 @@ fn Scanner.add_grid(edit self, text: [u8], lines_before: Size, atlas: Atlas) -> 
     }
   })
 
-  @tally.count_rows(usual_count)
   Progress { size: @grid.size(), line_count: @grid.row_count }
 }
 
@@ -136,9 +155,14 @@ pub fn Scanner.add(
   lines_before: Size,
   atlas: Atlas,
 ) -> Progress {
+  proved require @is_for(atlas)
+  claim @is_for(atlas)
+
   end = lines.line_end(lines.start + max_size)
   var at = lines.start, line_count = 0, stretch = 1
   while at < end {
+    invariant @is_for(atlas)
+
     @grid.cut(lines.bytes, at, end, @format.separator)
     if @grid.row_count >= 8 { stretch = 1 }
     progress = if @grid.row_count > 0 {

@@ -42,6 +42,8 @@ fn read_head(
   atlas: Atlas,
   read: fn(Size, edit [u8]) -> Size fails io.Error,
 ) -> Scanner {
+  claim if succeeds { result.is_for(atlas) }
+
   loop {
     input.refill(read)
     lines = input.lines()
@@ -60,7 +62,11 @@ fn read_rows(
   atlas: Atlas,
   read: fn(Size, edit [u8]) -> Size fails io.Error,
 ) {
+  proved require scanner.is_for(atlas)
+
   while input.offset < limit {
+    invariant scanner.is_for(atlas)
+
     progress = scanner.add(input.lines(), limit - input.offset, input.line_count, atlas)
     input.skip(progress)
     if input.is_finished() or input.offset >= limit { return }

@@ -10,6 +10,13 @@ pub fn is_inside(landings: Landings) -> Bool { includes(landings, as_written) }
 // The landings of a record that's outside its region as written.
 pub type Outside = Landings where not is_inside(it)
 
+// Whether these are exactly the combinations that the plain version finds.
+pub spec fn are_landings(landings: Landings, position: Position, region: [Bounds]) -> Bool {
+  opaque
+
+  every n: Slips { includes(landings, n) == position.lands(n, region) }
+}
+
 spec fn is_inside_as_written(position: Position, region: [Bounds]) -> Bool {
   position.latitude.written is some(latitude)
     and position.longitude.written is some(longitude)
