@@ -1,5 +1,6 @@
 // Reads and writes coordinates as papers print them, such as -18.9137, 18°54.8′S and S 18 54 49.
 import ./globe { Angle, degree, minute, second }
+import ./outlines { Numbers, Span }
 import ./output { Snippet, eight_digits, six_digits, zeros }
 import ./slips { Readings }
 
@@ -29,78 +30,19 @@ pub table Flaw  | message: Str {
   too_large     | "is out of range"
 }
 
-// The part of a cell that hasn't been read yet.
-type Cursor { rest: [u8] }
-
-data Hemisphere { axis: Axis, is_negative: Bool }
-
 // Degrees, minutes or seconds. No reading of a coordinate has a larger part than this.
 type Whole = Int where 0 <= it <= 180
 data Part { whole: Whole, decimals: [u8] }
 
-// Word processors and scanned pages put look-alikes in place of the real characters.
-const spaces: List<Text> = [" ", "\t", "\u{a0}", "\u{2009}", "\u{202f}"]
-const minus_signs: List<Text> = ["-", "−", "–"]
-const degree_marks: List<Text> = ["°", "º", "˚", ":"]
-const minute_marks: List<Text> = ["'", "′", "’", "´", ":"]
-const second_marks: List<Text> = ["\"", "\u{2033}", "”", "''", "′′", "’’", "´´"]
-
-fn Cursor.eat(edit self, choices: [Text]) -> Bool {
-  first = @rest.first() else return false
-  for choice in choices {
-    if choice[0] == first and @rest.strip_prefix(choice) is some(rest) {
-      @rest = rest
-      return true
-    }
-  }
-
-  false
-}
-
-fn Cursor.skip_spaces(edit self) {
-  while @eat(spaces) {}
-}
-
-fn Cursor.is_at_digit(self) -> Bool { @rest.first() is some(byte) and byte.is_digit() }
-
-fn Cursor.hemisphere(edit self) -> Hemisphere? {
-  found = match (try @rest.first()).lower_ascii() {
-    'n' => Hemisphere { axis: :latitude, is_negative: false }
-    's' => Hemisphere { axis: :latitude, is_negative: true }
-    'e' => Hemisphere { axis: :longitude, is_negative: false }
-    'w' => Hemisphere { axis: :longitude, is_negative: true }
-    else => return none
-  }
-
-  @rest = @rest[1..]
-  @skip_spaces()
-  found
-}
-
-// These runs are so short that a plain loop beats `skip`.
-fn skip_digits(text: [u8], start: Size) -> Size {
-  var at = start
-  while at < text.size and text[at].is_digit() { at += 1 }
-  at
-}
-
-// Reads a number, and the mark after it if there is one.
-fn Cursor.part(edit self, marks: [Text]) -> Part {
-  text = @rest
-  point = skip_digits(text, 0)
-  has_point = text.get(point) is some('.' | ',')
-  end = if has_point { skip_digits(text, point + 1) } else { point }
-  if end == 0 or end == point + 1 { fail Flaw.unreadable }
+fn read_part(cell: [u8], span: Span) -> Part {
+  from cell
 
   var whole: Whole = 0
-  for digit in text[..point] {
+  for digit in cell[span.start..span.point] {
     whole = Whole.of(whole * 10 + Int(digit - '0')) else fail Flaw.too_large
   }
 
-  @rest = text[end..]
-  @skip_spaces()
-  if @eat(marks) { @skip_spaces() }
-  Part { whole, decimals: if has_point { text[point + 1..end] } else { text[..0] } }
+  Part { whole, decimals: cell[span.end - span.decimal_count()..span.end] }
 }
 
 // Returns 0.`decimals` times `unit`, to the nearest whole number. Every digit counts, so rounding
@@ -169,15 +111,14 @@ fn sexagesimal_sizes(degrees: Part, minutes: Part, seconds: Part?) -> Sizes {
   }
 }
 
-fn Cursor.sizes(edit self) -> Sizes {
-  degrees = @part(degree_marks)
-  if degrees.decimals.size > 0 or not @is_at_digit() { return decimal_sizes(degrees) }
-  minutes = @part(minute_marks)
-  if minutes.decimals.size > 0 or not @is_at_digit() {
-    return sexagesimal_sizes(degrees, minutes, none)
-  }
+fn read_sizes(cell: [u8], numbers: Numbers) -> Sizes {
+  degrees = read_part(cell, numbers.degrees)
+  if numbers.last is :degrees { return decimal_sizes(degrees) }
 
-  sexagesimal_sizes(degrees, minutes, @part(second_marks))
+  minutes = read_part(cell, numbers.minutes)
+  if numbers.last is :minutes { return sexagesimal_sizes(degrees, minutes, none) }
+
+  sexagesimal_sizes(degrees, minutes, read_part(cell, numbers.seconds))
 }
 
 fn to_angle(size: Int?, is_negative: Bool) -> Angle? {
@@ -188,24 +129,13 @@ fn to_angle(size: Int?, is_negative: Bool) -> Angle? {
 pub fn parse(cell: [u8]) -> Coordinate {
   claim if cell.is_empty() { fails }
 
-  var cursor = Cursor { rest: cell }
-  cursor.skip_spaces()
-  if cursor.rest.is_empty() { fail Flaw.blank }
-
-  leading = cursor.hemisphere()
-  has_minus = cursor.eat(minus_signs)
-  has_plus = not has_minus and cursor.eat(["+"])
-  cursor.skip_spaces()
-  sizes = cursor.sizes()
-  hemisphere = leading else cursor.hemisphere()
-  if not cursor.rest.is_empty() { fail Flaw.unreadable }
-
-  is_negative = hemisphere?.is_negative else has_minus
-  if if is_negative { has_plus } else { has_minus } { fail Flaw.contradictory }
+  outline = outlines.outline_of(cell)
+  sizes = read_sizes(cell, outline.numbers)
+  if outline.flaw is some(flaw) { fail flaw }
 
   readings = Readings {
-    written: to_angle(sizes.written, is_negative),
-    misread: to_angle(sizes.misread, is_negative),
+    written: to_angle(sizes.written, outline.is_negative),
+    misread: to_angle(sizes.misread, outline.is_negative),
   }
 
   if readings.written is none and readings.misread is none { fail Flaw.too_large }
@@ -213,7 +143,7 @@ pub fn parse(cell: [u8]) -> Coordinate {
     readings,
     written_in: sizes.written_in,
     misread_in: sizes.misread_in,
-    axis: hemisphere?.axis,
+    axis: outline.axis,
   }
 }
 

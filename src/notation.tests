@@ -67,6 +67,7 @@ test "a cell that isn't a coordinate is refused" {
     )
   ) fails :unreadable
   expect parse(each("-12N", "+12W")) fails :contradictory
+  expect parse(each("200?", "1°200'2.", "-200N")) fails :too_large  // That's seen first.
   expect parse(each("180.000001", "181", "99999999999999999999", "12°100'")) fails :too_large
 }
 
@@ -127,11 +128,4 @@ test "so does an angle that's just short of a whole degree" {
 test "every fraction of a second is written as the plain version writes it" {
   (start, notation) = (each(0, dms(179, 59, 59)), each(Notation.all))
   for size in 0..=second { _ = shown(start + i32(size), notation, :longitude) }
-}
-
-// A query prints a readable cell as it is, unless it has a tab.
-test "no other character of a coordinate is unsafe to print" {
-  for mark in spaces + minus_signs + degree_marks + minute_marks + second_marks {
-    expect mark == "\t" or not mark.char_list().any(char => char.is_unsafe_to_print())
-  }
 }
