@@ -1,6 +1,9 @@
 // Reads and writes coordinates as papers print them, such as -18.9137, 18°54.8′S and S 18 54 49.
+part proofs/notation
+
+import ./figures { Figures, figures_in, have_places, signed }
 import ./globe { Angle, degree, minute, second }
-import ./outlines { Numbers, Span }
+import ./outlines { Numbers, Outline, Span }
 import ./output { Snippet, eight_digits, six_digits, zeros }
 import ./slips { Readings }
 
@@ -36,9 +39,25 @@ data Part { whole: Whole, decimals: [u8] }
 
 fn read_part(cell: [u8], span: Span) -> Part {
   from cell
+  proved require span.is_number_in(cell)
+  spec digits = cell[span.start..span.point]
+  claim if digits.size <= 3 {
+    if whole_before(digits, digits.size) > 180 {
+      fails
+    } else {
+      succeeds and result.whole == whole_before(digits, digits.size)
+    }
+  }
+
+  claim if succeeds {
+    result.decimals == cell[span.end - span.decimal_count()..span.end]
+      and are_digits(result.decimals)
+  }
 
   var whole: Whole = 0
-  for digit in cell[span.start..span.point] {
+  for at, digit in cell[span.start..span.point] {
+    invariant at > 3 or whole == whole_before(cell[span.start..span.point], at)
+
     whole = Whole.of(whole * 10 + Int(digit - '0')) else fail Flaw.too_large
   }
 
@@ -49,8 +68,19 @@ fn read_part(cell: [u8], span: Span) -> Part {
 // never reverses the order of two coordinates, even in different notations. That keeps a record on
 // the very edge of its box inside it.
 fn fraction_of(unit: Int, decimals: [u8]) -> Int {
+  claim if unit >= 0 and are_digits(decimals) and decimals.size <= 8 {
+    result == (unit * eight_decimals(decimals) + 50_000_000) / 100_000_000
+  } by {
+    halves_are_exact(unit, decimals)
+  }
+
   var halves = 0
-  for digit in reverse decimals { halves = (Int(digit - '0') * 2 * unit + halves) / 10 }
+  for at, digit in reverse decimals {
+    invariant if unit >= 0 and are_digits(decimals) { halves == halves_from(unit, decimals, at) }
+
+    halves = (Int(digit - '0') * 2 * unit + halves) / 10
+  }
+
   (halves + 1) / 2
 }
 
@@ -58,6 +88,10 @@ fn Part.times(self, unit: Int) -> Int { @whole * unit + fraction_of(unit, @decim
 
 // Exactly 60 is accepted, since that's what 59.7 is often rounded to.
 fn Part.is_within_sixty(self) -> Bool {
+  claim if @is_short(8) {
+    result == (@whole < 60 or @whole == 60 and eight_decimals(@decimals) == 0)
+  }
+
   @whole < 60 or @whole == 60 and @decimals.all(digit => digit == '0')
 }
 
@@ -67,6 +101,13 @@ data Sizes { written: Int?, misread: Int?, written_in: Notation, misread_in: Not
 // Returns the next two decimals as a number, and those that follow. Spreadsheets drop trailing
 // zeros, so a single 3 is 30.
 fn two_decimals(decimals: [u8]) -> (Int, [u8]) {
+  claim result.1 == decimals[min(2, decimals.size)..]
+  claim if are_digits(decimals) {
+    result.0 == pair_at(decimals, 0)
+      and are_digits(result.1)
+      and every at in 0..8 { digit_at(result.1, at) == digit_at(decimals, at + 2) }
+  }
+
   match decimals {
     [] => (0, decimals)
     [tens] => (Int(tens - '0') * 10, decimals[1..])
@@ -76,6 +117,16 @@ fn two_decimals(decimals: [u8]) -> (Int, [u8]) {
 
 // 12.3045 may be 12°30′45". 12.3075 can't have 75 seconds, so it may be 12°30.75′.
 fn decimal_sizes(degrees: Part) -> Sizes {
+  claim if degrees.is_short(8) {
+    result.follow(decimal_figures(degrees), :degrees)
+      and result.misread_in
+        == if degrees.decimals.size > 2 and pair_at(degrees.decimals, 2) < 60 {
+          Notation.seconds
+        } else {
+          Notation.minutes
+        }
+  }
+
   (minutes, after_minutes) = two_decimals(degrees.decimals)
   (seconds, after_seconds) = two_decimals(after_minutes)
   has_seconds = after_minutes.size > 0 and seconds < 60
@@ -95,6 +146,19 @@ fn decimal_sizes(degrees: Part) -> Sizes {
 
 // 12°30′45" may be 12.3045.
 fn sexagesimal_sizes(degrees: Part, minutes: Part, seconds: Part?) -> Sizes {
+  claim result.misread_in == :degrees
+  claim if minutes.whole < 100 and minutes.is_short(6) and seconds is none {
+    result.follow(sexagesimal_figures(degrees, minutes, seconds), :minutes)
+  }
+
+  claim if minutes.whole < 100
+      and minutes.is_short(0)
+      and seconds is some(given)
+      and given.whole < 100
+      and given.is_short(4) {
+    result.follow(sexagesimal_figures(degrees, minutes, seconds), :seconds)
+  }
+
   last = seconds else Part { whole: 0, decimals: [] }
   start = degrees.whole * degree
   is_possible = minutes.is_within_sixty() and last.is_within_sixty()
@@ -112,6 +176,18 @@ fn sexagesimal_sizes(degrees: Part, minutes: Part, seconds: Part?) -> Sizes {
 }
 
 fn read_sizes(cell: [u8], numbers: Numbers) -> Sizes {
+  proved require numbers.are_in(cell)
+  spec figures = figures_in(cell, numbers)
+  claim if have_places(numbers) {
+    if figures.whole > 180 {
+      fails
+    } else {
+      succeeds
+        and result.follow(figures, numbers.last)
+        and result.misread_in == figures.misread_in(numbers)
+    }
+  }
+
   degrees = read_part(cell, numbers.degrees)
   if numbers.last is :degrees { return decimal_sizes(degrees) }
 
@@ -126,8 +202,28 @@ fn to_angle(size: Int?, is_negative: Bool) -> Angle? {
   if is_negative { -angle } else { angle }
 }
 
+pub spec fn is_out_of_range(cell: [u8], outline: Outline) -> Bool {
+  figures = figures_in(cell, outline.numbers)
+  signed(figures.written(outline.numbers.last), outline.is_negative) is none
+    and signed(figures.misread(outline.numbers.last), outline.is_negative) is none
+}
+
+pub spec fn Coordinate.is_read_from(self, cell: [u8], outline: Outline) -> Bool {
+  figures = figures_in(cell, outline.numbers)
+  @readings.written == signed(figures.written(outline.numbers.last), outline.is_negative)
+    and @readings.misread == signed(figures.misread(outline.numbers.last), outline.is_negative)
+    and @written_in == outline.numbers.last
+    and @misread_in == figures.misread_in(outline.numbers)
+    and @axis == outline.axis
+}
+
 pub fn parse(cell: [u8]) -> Coordinate {
   claim if cell.is_empty() { fails }
+  claim if outlines.outline_of(cell) returns found
+      and found.flaw is none
+      and have_places(found.numbers) {
+    if is_out_of_range(cell, found) { fails } else { succeeds and result.is_read_from(cell, found) }
+  }
 
   outline = outlines.outline_of(cell)
   sizes = read_sizes(cell, outline.numbers)

@@ -1,5 +1,7 @@
 // Finds where a coordinate's numbers are, and what its sign and letter say. It doesn't matter here
 // which digits a cell has, so one Outline serves for all the cells of a shape.
+part proofs/outlines
+
 import ./notation { Axis, Flaw, Notation }
 
 // Word processors and scanned pages put look-alikes in place of the real characters.
@@ -8,6 +10,13 @@ const minus_signs: List<Text> = ["-", "−", "–"]
 const degree_marks: List<Text> = ["°", "º", "˚", ":"]
 const minute_marks: List<Text> = ["'", "′", "’", "´", ":"]
 const second_marks: List<Text> = ["\"", "\u{2033}", "”", "''", "′′", "’’", "´´"]
+
+// A cell's shape is its text with every digit made 0, such as -00.0000 or 00°00′00"S.
+pub spec fn has_shape(cell: [u8], shape: [u8]) -> Bool {
+  cell.size == shape.size and every at in 0..cell.size {
+    shape[at] == if cell[at].is_digit() { '0' } else { cell[at] }
+  }
+}
 
 // A number's whole part is from `start` to `point`, and any decimals are between that and `end`.
 pub data Span { start: Size = 0, point: Size = 0, end: Size = 0 }
