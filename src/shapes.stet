@@ -1,20 +1,23 @@
 // Reads coordinates quickly, by their shapes.
 //
 // A cell's shape is its text with every digit made 0, such as -00.0000 or 00°00′00"S, and a table
-// has few of them. `notation.parse` reads each shape once, so it alone decides what's a coordinate.
+// has few of them. The plain parser outlines each shape once, so it decides what's a coordinate.
 // For a cell of that shape, one shuffle then puts the digits in fixed places, where vector code can
 // work out the angles of many cells at once.
+part proofs/shapes
+
 import masks
+import ./figures { Figures, digit_in, figures_in, have_places, place_count, signed }
 import ./globe { degree, half_turn, minute, second }
 import ./lanes { Lane, nowhere }
-import ./notation { Axis, Coordinate, Notation }
+import ./notation { Axis, Notation }
+import ./outlines { Outline, has_shape }
 import ./spellings { Pattern, Spellings, pattern_size }
 import ./grid
 
-// 12.34567, 12°34.567′ and 12°34′56.7" all have the digits 0012 3456 7000, and then their flags.
-// A slip in the minutes is just the mistaking of one of those notations for another.
+// A cell's Figures, a digit to each byte, and then its flags.
 pub type Digits = [u8; 16]
-const flags_place = 12
+const flags_place = place_count
 
 const is_negative: u8 = 1
 const in_minutes: u8 = 2
@@ -82,61 +85,67 @@ pub inline fn Shapes.digits_at(edit self, text: [u8], start: Size, size: Int) ->
   @find_digits(text, start, size)
 }
 
-// Returns where each run of digits starts and ends.
-fn digit_runs(cell: [u8]) -> List<(Size, Size)> {
-  var runs = List<(Size, Size)>()
-  for at, byte in cell {
-    if not byte.is_digit() { continue }
-    if edit runs.last() is some(run) and run.1 == at { run.1 += 1 } else { runs.push((at, at + 1)) }
+// Returns where a cell's digits are.
+fn digit_positions(cell: [u8]) -> List<Size> {
+  claim result.size == digits_in(cell).size
+  claim every k, at in result {
+    at < cell.size and cell[at] == digits_in(cell)[k] and digits_in(cell[..at]).size == k
   }
 
-  runs
+  var positions = List<Size>()
+  for at, byte in cell {
+    invariant positions.size == digits_in(cell[..at]).size
+    invariant every k, each in positions {
+      each < at and cell[each].is_digit() and digits_in(cell[..each]).size == k
+    }
+
+    if byte.is_digit() { positions.push(at) }
+  }
+
+  proof digits_keep_their_order(cell)
+  positions
 }
 
 // Returns none if the shape isn't a coordinate, or has too many digits.
 fn learn(cell: [u8]) -> Shape? {
   require cell.size <= pattern_size
 
-  runs = digit_runs(cell)
-  (start, end) = try runs.first()
-  if start > 0 and cell[start - 1] is '.' | ',' { return none }
+  learn_from(cell, grid.text_of(cell).bytes)
+}
 
-  // This is one degree, since zero wouldn't show its sign.
-  var example = copy cell
-  example[end - 1] = '1'
-  coordinate = notation.parse(grid.text_of(example).bytes) catch _ { return none }
+// `text` is the cell without any quotes or spaces around it, so it has the same digits.
+fn learn_from(cell: [u8], text: [u8]) -> Shape? {
+  require cell.size <= pattern_size
+  claim if result is some(shape) { shape.reads(cell, text, outlines.outline_of(text)) }
 
-  // The whole degrees end at place 4, the minutes at 6 and the seconds at 8. Decimals follow on.
-  var shape = Shape { pattern: spellings.pattern_for(cell, true), fixed: [0; 16] }, place = 2
-  part_count = Int(coordinate.written_in) + 1
-  for at, (from, to) in runs {
-    size = to - from
-    if at < part_count {
-      if size > (if at == 0 { 3 } else { 2 }) { return none }
-      place += 2
-    } else {
-      place += size
-      if place > flags_place { return none }
+  outline = outlines.outline_of(text)
+  if outline.flaw is not none or not have_places(outline.numbers) { return none }
+
+  positions = digit_positions(cell)
+  var shape = Shape { pattern: spellings.pattern_for(cell, true), fixed: [0; 16] }
+  for place in 0..place_count {
+    invariant every k in 0..16 {
+      if k < place { shape.takes(k, cell, text, outline) } else { shape.kept[k] == 0 }
     }
 
-    for k in 0..size {
-      (shape.sources[place - size + k], shape.kept[place - size + k]) = (u8(from + k), 15)
-    }
+    source = figures.source_of(outline.numbers, place) else continue
+    rank = text[..source].filter(byte => byte.is_digit()).size
+    (shape.sources[place], shape.kept[place]) = (u8(positions[rank]), 15)
   }
 
-  shape.fixed[flags_place] = flags_for(coordinate)
+  shape.fixed[flags_place] = flags_for(outline)
   shape
 }
 
-fn flags_for(example: Coordinate) -> u8 {
-  sign = if example.readings.written is some(angle) and angle < 0 { is_negative } else { 0 }
-  notation = match example.written_in {
-    :degrees => if example.misread_in is :seconds { may_have_seconds } else { 0 }
+fn flags_for(outline: Outline) -> u8 {
+  sign = if outline.is_negative { is_negative } else { 0 }
+  notation = match outline.numbers.last {
+    :degrees => if outline.numbers.degrees.decimal_count() > 2 { may_have_seconds } else { 0 }
     :minutes => in_minutes
     :seconds => in_seconds
   }
 
-  letter = if example.axis is some(axis) { flag_for(axis) } else { 0 }
+  letter = if outline.axis is some(axis) { flag_for(axis) } else { 0 }
   sign | notation | letter
 }
 
@@ -145,6 +154,10 @@ pub data LanePair { written: Lane, misread: Lane }
 
 // Returns the numbers that a word's first two digits make, and its last two.
 inline fn two_pairs(word: u32) -> (u32, u32) {
+  claim if has_four_digits(word) {
+    result == (10 * byte_of(word, 0) + byte_of(word, 1), 10 * byte_of(word, 2) + byte_of(word, 3))
+  }
+
   pairs = (word *% 10 +% (word >> 8)) & 0x007f_007f
   (pairs & 0xffff, pairs >> 16)
 }
@@ -166,6 +179,10 @@ inline fn to_lane(size: u32, is_possible: Bool, flags: u32) -> Lane {
 
 // This has no branches, so that a loop over it is vectorized. The words are those of a Digits.
 pub inline fn readings_of(words: [u32; 4]) -> LanePair {
+  claim if has_four_digits(words[0]) and has_four_digits(words[1]) and has_four_digits(words[2]) {
+    result.follows(figures_of(words), notation_in(words[3]), has(words[3], is_negative))
+  }
+
   [first_word, second_word, third_word, flags] = words
   ((hundreds, ones), (minutes, seconds)) = (two_pairs(first_word), two_pairs(second_word))
   rest = two_pairs(third_word).0 * 100 + two_pairs(third_word).1

@@ -1,3 +1,4 @@
+import ./notation { Coordinate }
 import ./samples
 
 fn parse_or_none(cell: [u8]) -> Coordinate? {
