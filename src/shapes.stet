@@ -6,11 +6,12 @@
 // work out the angles of many cells at once.
 part proofs/shapes
 
+import arrays
 import masks
 import ./figures { Figures, digit_in, figures_in, have_places, place_count, signed }
 import ./globe { degree, half_turn, minute, second }
 import ./lanes { Lane, nowhere }
-import ./notation { Axis, Notation }
+import ./notation { Axis, Coordinate, Notation }
 import ./outlines { Outline, has_shape }
 import ./spellings { Pattern, Spellings, pattern_size }
 import ./grid
@@ -39,6 +40,12 @@ data Shape {
 
 inline fn Shape.digits(self, text: [u8]) -> Digits {
   require text.size >= pattern_size
+  claim every k in 0..16 {
+    result[k]
+      == ((text[@sources[k] % pattern_size] -% @pattern.lowest[@sources[k] % pattern_size])
+          & @kept[k])
+        | @fixed[k]
+  }
 
   var values = [u8(0); pattern_size], digits = [u8(0); 16]
   for k in 0..pattern_size { values[k] = text[k] -% @pattern.lowest[k] }
@@ -48,8 +55,33 @@ inline fn Shape.digits(self, text: [u8]) -> Digits {
   digits
 }
 
+// A cell's digits, as learning its shape afresh would give them.
+pub spec fn digits_of(cell: [u8]) -> Digits {
+  opaque
+
+  if not 0 < cell.size <= pattern_size { return unread }
+  shape = learn(shape_of(cell)) else return unread
+  arrays.filled_by(k => shape.pick(cell, k))
+}
+
+pub spec fn cell_at(text: [u8], start: Int, size: Int) -> [u8] {
+  if 0 <= start <= start + size <= text.size { text[start..start + size] } else { [] }
+}
+
 // The shapes that have been seen in one column.
 pub type Shapes { known: Spellings<Shape> = Spellings.new(Shape {}) }
+  // What it remembers is what learning each shape again would give.
+  claim @known.entries.size > 0 and @known.entries[0] == Shape {}
+  claim every at in 1..@known.entries.size { @known.entries[at].is_learned() }
+  claim every spelling, at in @known.by_spelling {
+    spelling.size <= pattern_size
+      and at < @known.entries.size
+      and if at == 0 {
+        learn(spelling) is none
+      } else {
+        @known.entries[at].pattern.example() == spelling
+      }
+  }
 
 pub fn Shapes.new() -> Shapes { Shapes {} }
 
@@ -63,6 +95,8 @@ inline fn shape_hash(text: [u8], size: Int) -> u64 {
 }
 
 fn Shapes.find_digits(edit self, text: [u8], start: Size, size: Int) -> Digits {
+  claim result == digits_of(cell_at(text, start, size))
+
   if not 0 < size <= pattern_size { return unread }
   if @known.is_full() { @known = Spellings.new(Shape {}) }
 
@@ -72,15 +106,26 @@ fn Shapes.find_digits(edit self, text: [u8], start: Size, size: Int) -> Digits {
     shape[k] = if cell[k].is_digit() { '0' } else { cell[k] }
   }
 
+  prove shape[..size] == shape_of(cell[..size])
   at = @known.find(shape_hash(cell, size), shape[..size], () => learn(shape[..size]))
+  proof if at != 0 { picks_its_digits(@known.entries[at], cell, size) }
   @known.entries[at].digits(cell)
 }
 
 // Reads one of a Grid's cells, which has a margin after it.
 pub inline fn Shapes.digits_at(edit self, text: [u8], start: Size, size: Int) -> Digits {
+  claim result == digits_of(cell_at(text, start, size))
+
   cell = text[start..start + pattern_size]
   guess = @known.entries[@known.guess(shape_hash(cell, size))]
-  if guess.pattern.matches(cell, size) { return guess.digits(cell) }
+  if guess.pattern.matches(cell, size) {
+    proof if size > 0 {
+      matches_its_shape(guess, cell, size)
+      picks_its_digits(guess, cell, size)
+    }
+
+    return guess.digits(cell)
+  }
 
   @find_digits(text, start, size)
 }
@@ -109,6 +154,8 @@ fn digit_positions(cell: [u8]) -> List<Size> {
 // Returns none if the shape isn't a coordinate, or has too many digits.
 fn learn(cell: [u8]) -> Shape? {
   require cell.size <= pattern_size
+  claim if result is some(shape) { shape.is_for(cell) }
+  claim if result is some(shape) { learn_from(cell, grid.text_of(cell).bytes) == shape }
 
   learn_from(cell, grid.text_of(cell).bytes)
 }
@@ -116,7 +163,9 @@ fn learn(cell: [u8]) -> Shape? {
 // `text` is the cell without any quotes or spaces around it, so it has the same digits.
 fn learn_from(cell: [u8], text: [u8]) -> Shape? {
   require cell.size <= pattern_size
-  claim if result is some(shape) { shape.reads(cell, text, outlines.outline_of(text)) }
+  claim if result is some(shape) {
+    shape.is_for(cell) and shape.reads(cell, text, outlines.outline_of(text))
+  }
 
   outline = outlines.outline_of(text)
   if outline.flaw is not none or not have_places(outline.numbers) { return none }
@@ -235,4 +284,44 @@ pub inline fn notations_of(digits: Digits) -> (Notation, Notation) {
 
   // The third decimal is the tens of the seconds.
   (:degrees, if has(flags, may_have_seconds) & (digits[6] < 6) { :seconds } else { :minutes })
+}
+
+spec fn are_read_as(digits: Digits, plain: Coordinate) -> Bool {
+  LanePair { written, misread } = readings_of(words_of(digits))
+  written == lanes.to_lane(plain.readings.written)
+    and misread == lanes.to_lane(plain.readings.misread)
+    and notations_of(digits) == (plain.written_in, plain.misread_in)
+    and has(words_of(digits)[3], marked_latitude) == (plain.axis == :latitude)
+    and has(words_of(digits)[3], marked_longitude) == (plain.axis == :longitude)
+}
+
+pub spec fn are_unread(digits: Digits) -> Bool {
+  readings_of(words_of(digits)) == LanePair { written: nowhere, misread: nowhere }
+}
+
+// The vector code gives a cell just what the plain parser does, or else leaves it unread. `text` is
+// the cell without its quotes and spaces, which is usually the cell itself. It's only tested that
+// taking those off keeps a cell's digits, and treats them all alike.
+pub proof fn agrees_with_the_parser(cell: [u8], text: [u8]) {
+  require has_shape(text, grid.text_of(shape_of(cell)).bytes), digits_in(text) == digits_in(cell)
+  claim if notation.parse(text) returns plain {
+    are_unread(digits_of(cell)) or are_read_as(digits_of(cell), plain)
+  }
+
+  claim if notation.parse(text) fails _ { are_unread(digits_of(cell)) }
+
+  unfold digits_of(cell)
+  if 0 < cell.size <= pattern_size and learn(shape_of(cell)) is some(shape) {
+    shape_text = grid.text_of(shape_of(cell)).bytes
+    outlines.same_outline(text, shape_text)
+    outline = outlines.outline_of(text)
+    prove shape.reads(shape_of(cell), shape_text, outline)
+    prove every place in 0..place_count {
+      digits_of(cell)[place] == digit_in(text, outline.numbers, place)
+    } by {
+      takes_the_right_digit(shape, cell, text, shape_text, outline, place)
+    }
+
+    follows_its_figures(digits_of(cell), text, outline)
+  }
 }

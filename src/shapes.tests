@@ -61,7 +61,23 @@ test "a shape gives the plain parser's readings" (count: u8) {
   }
 }
 
-test "so it does at the limits" {
+fn is_digit(byte: u8) -> Bool { byte.is_digit() }
+
+fn with_zeros(cell: [u8]) -> List<u8> {
+  cell.map(byte => if byte.is_digit() { u8('0') } else { byte })
+}
+
+// This is what `agrees_with_the_parser` takes for granted.
+test "taking off quotes and spaces keeps a cell's digits, and treats them all alike" (noise: Text) {
+  (before, after) = (each("", " ", "\u{a0}"), each("", "\t", "\u{2003}"))
+  bare = "{before}{each(samples.any_coordinate(), noise.replace("\"", "'"))}{after}"
+  cell = each(bare, "\"{bare.replace("\"", "\"\"")}\"") + each("", "\r")
+  text = grid.text_of(cell.bytes).bytes
+  expect with_zeros(text) == grid.text_of(with_zeros(cell.bytes)).bytes
+  expect text.filter(is_digit) == cell.bytes.filter(is_digit)
+}
+
+test "a shape gives the plain parser's readings at the limits" {
   (whole, minutes) = (each("179", "180", "181", "999"), each("00", "59", "60", "61", "99"))
   for seconds in ["00", "59", "60", "61"] {
     for rest in ["0000", "0001", "0002", "0005", "0006", "9999"] {

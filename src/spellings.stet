@@ -10,9 +10,26 @@ pub data Pattern { lowest: [u8; pattern_size], spread: [u8; pattern_size], size:
 
 pub const no_pattern = Pattern { lowest: [0; pattern_size], spread: [0; pattern_size], size: -1 }
 
+// The cell that it was made from.
+pub spec fn Pattern.example(self) -> [u8] {
+  if 0 <= @size <= pattern_size { @lowest[..@size] } else { [] }
+}
+
+pub spec fn Pattern.is_for(self, cell: [u8], any_digits: Bool) -> Bool {
+  @size == cell.size <= pattern_size and @example() == cell and every k in 0..pattern_size {
+    @spread[k] == if k >= cell.size { 255 } else if any_digits and cell[k] == '0' { 9 } else { 0 }
+  }
+}
+
 // With `any_digits`, each of the cell's zeros stands for any digit. A long cell's pattern matches
 // nothing.
 pub fn pattern_for(cell: [u8], any_digits: Bool) -> Pattern {
+  claim if cell.size > pattern_size {
+    result == no_pattern
+  } else {
+    result.is_for(cell, any_digits)
+  }
+
   if cell.size > pattern_size { return no_pattern }
 
   var pattern = Pattern { ..no_pattern, spread: [255; pattern_size], size: cell.size }
@@ -27,6 +44,11 @@ pub fn pattern_for(cell: [u8], any_digits: Bool) -> Pattern {
 // `text` starts with a cell of `size` bytes, and may go on past it.
 pub inline fn Pattern.matches(self, text: [u8], size: Int) -> Bool {
   require text.size >= pattern_size
+  claim result
+    == (size == @size and every k in 0..pattern_size { text[k] -% @lowest[k] <= @spread[k] })
+
+  // A name's pattern matches only that name.
+  claim if result and @is_for(@example(), false) { text[..size] == @example() }
 
   masks.bitmask_x32(k => text[k] -% @lowest[k] <= @spread[k]) == u32.max_value() and size == @size
 }
@@ -43,7 +65,7 @@ pub inline fn slot_for(hash: u64) -> Int {
 // caller checks by a Pattern, so a poor hash can cost time but can't give a wrong answer.
 pub type Spellings<T> {
   slots: [u16; slot_count] = [0; slot_count],
-  by_spelling: Map<List<u8>, u16> = Map(),
+  pub readonly by_spelling: Map<List<u8>, u16> = Map(),
   pub entries: List<T>,
 }
 

@@ -15,6 +15,46 @@ proof fn digits_keep_their_order(text: [u8]) {
   }
 }
 
+spec fn shape_of(cell: [u8]) -> [u8] {
+  cell.map(byte => if byte.is_digit() { u8('0') } else { byte })
+}
+
+// Whether it matches the cells of this shape, and takes nothing from them but digits.
+spec fn Shape.is_for(self, cell: [u8]) -> Bool {
+  @pattern.is_for(cell, true) and every k in 0..16 {
+    @kept[k] == 0
+      or @kept[k] == 15
+        and @fixed[k] == 0
+        and @sources[k] < cell.size
+        and cell[@sources[k]].is_digit()
+  }
+}
+
+spec fn Shape.is_learned(self) -> Bool {
+  example = @pattern.example()
+  example.size > 0 and has_shape(example, example) and @is_for(example) and learn(example) == self
+}
+
+spec fn Shape.pick(self, cell: [u8], k: Int) -> u8 {
+  require 0 <= k < 16
+
+  if @kept[k] != 0 and @sources[k] < cell.size { cell[@sources[k]] -% '0' } else { @fixed[k] }
+}
+
+proof fn matches_its_shape(shape: Shape, text: [u8], size: Int) {
+  require shape.is_learned(), text.size == pattern_size, shape.pattern.matches(text, size)
+  claim shape_of(text[..size]) == shape.pattern.example()
+}
+
+proof fn picks_its_digits(shape: Shape, text: [u8], size: Int) {
+  require shape.is_learned(), 0 < size <= text.size == pattern_size
+  require shape_of(text[..size]) == shape.pattern.example()
+  claim shape.digits(text) == digits_of(text[..size])
+
+  unfold digits_of(text[..size])
+  prove every k in 0..16 { shape.digits(text)[k] == shape.pick(text[..size], k) }
+}
+
 // Whether the shape takes the digit for a place from where it is in the cell.
 spec fn Shape.takes(self, place: Int, cell: [u8], text: [u8], outline: Outline) -> Bool {
   require 0 <= place < place_count
@@ -76,4 +116,53 @@ spec fn notation_in(flags: u32) -> Notation {
 spec fn LanePair.follows(self, figures: Figures, notation: Notation, is_below_zero: Bool) -> Bool {
   @written == (signed(figures.written(notation), is_below_zero) else nowhere)
     and @misread == (signed(figures.misread(notation), is_below_zero) else nowhere)
+}
+
+proof fn shapes_have_as_many_digits(cell: [u8], shape: [u8]) {
+  require has_shape(cell, shape)
+  claim every end in 0..cell.size + 1 {
+    digits_in(cell[..end]).size == digits_in(shape[..end]).size
+  }
+}
+
+proof fn takes_the_right_digit(
+  shape: Shape,
+  cell: [u8],
+  text: [u8],
+  shape_text: [u8],
+  outline: Outline,
+  place: Int,
+) {
+  require 0 <= place < place_count, shape.fixed[place] == 0, outline.numbers.are_in(text)
+  require shape.takes(place, shape_of(cell), shape_text, outline)
+  require has_shape(text, shape_text), digits_in(text) == digits_in(cell)
+  claim shape.pick(cell, place) == digit_in(text, outline.numbers, place)
+
+  shapes_have_as_many_digits(cell, shape_of(cell))
+  shapes_have_as_many_digits(text, shape_text)
+  digits_keep_their_order(cell)
+  digits_keep_their_order(text)
+}
+
+proof fn words_have_their_bytes(digits: Digits) {
+  claim every k in 0..16 { byte_of(words_of(digits)[k / 4], k % 4) == digits[k] } by { cases k }
+}
+
+proof fn follows_its_figures(digits: Digits, text: [u8], outline: Outline) {
+  require outline.flaw is none,
+    have_places(outline.numbers),
+    digits[flags_place] == flags_for(outline)
+  require every place in 0..place_count { digits[place] == digit_in(text, outline.numbers, place) }
+  claim are_unread(digits) == notation.is_out_of_range(text, outline)
+  claim every plain: Coordinate {
+    if plain.is_read_from(text, outline) { are_read_as(digits, plain) }
+  }
+
+  words_have_their_bytes(digits)
+  words = words_of(digits)
+  prove has_four_digits(words[0]) and has_four_digits(words[1]) and has_four_digits(words[2])
+  prove figures_of(words) == figures_in(text, outline.numbers)
+  prove words[3] & 255 == flags_for(outline)
+  prove notation_in(words[3]) == outline.numbers.last
+    and has(words[3], is_negative) == outline.is_negative
 }
