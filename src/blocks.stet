@@ -4,11 +4,13 @@
 // reads a whole block's coordinates and tests them, and only the rows that need more than a count
 // are looked at again. Each stage is a short loop of its own, so that the processor can overlap
 // many of its passes.
+part proofs/blocks
+
 import masks { bitmask_x16 }
 import cpu/simd512
 import ./batches { Inside }
 import ./grid { Grid }
-import ./groups { Tested }
+import ./groups { Grouper, Tested }
 import ./lanes { Columns, Landings, Lane, nowhere, width }
 import ./notation { Axis }
 import ./queries { Angles }
@@ -27,13 +29,28 @@ pub type Outcome =
 // The outcomes of some of a Grid's rows, which are added in any order.
 pub type Outcomes { flags: List<u64> = [], by_row: List<Outcome> = [] }
 
+pub spec fn Outcomes.get(self, row: Int) -> Outcome? {
+  opaque
+
+  if 0 <= row < @by_row.size and row / 64 < @flags.size and has_bit(@flags[row / 64], row % 64) {
+    @by_row[row]
+  } else {
+    none
+  }
+}
+
 fn Outcomes.reset(edit self, row_count: Size) {
+  claim every row: Int { @get(row) is none }
+
   @flags.clear()
   @flags.grow_to(row_count.ceil_div(64), 0)
   @by_row.grow_to(row_count, :unusual)
 }
 
 fn Outcomes.add(edit self, row: Size, outcome: Outcome) {
+  claim @get(row) == outcome
+  claim every other: Int { other == row or @get(other) == (old self).get(other) }
+
   @flags[row / 64] |= u64(1) << (row % 64)
   @by_row[row] = outcome
 }
@@ -49,6 +66,36 @@ pub inline fn Outcomes.each_row(self, visit: fn(Size, Outcome)) {
     }
   }
 }
+
+// What `test_rows` is given, for claims.
+pub spec data Input { rows: Grid, text: List<u8>, layout: Layout, atlas: Atlas }
+
+pub spec fn Input.first_cell(self, row: Int) -> Int {
+  if 0 <= row < @rows.row_starts.size { @rows.row_starts[row] } else { 0 }
+}
+
+// Whether the row has each column that's needed, and no more cells than there are headings.
+pub spec fn Input.is_usual(self, row: Int) -> Bool {
+  @layout.last_column() < @first_cell(row + 1) - @first_cell(row) <= @layout.width
+}
+
+pub spec fn Input.cell(self, row: Int, column: Size?) -> [u8] {
+  if column is some(at) { cell_of(@rows.cell_starts, @text, @first_cell(row) + at) } else { [] }
+}
+
+pub spec fn Input.region(self, row: Int) -> Size? {
+  region_named(@cell(row, @layout.region), @atlas)
+}
+
+pub spec fn Input.batch(self, row: Int) -> [u8] { batch_named(@cell(row, @layout.batch)) }
+
+// Returns none for a blank cell.
+fn name_in(cell: [u8]) -> Text? {
+  name = grid.text_of(cell)
+  if name.is_empty() { none } else { name }
+}
+
+fn region_named(cell: [u8], atlas: Atlas) -> Size? { atlas.find(try name_in(cell)) }
 
 // Blocks are tested once there are this many, while they're still in the fastest cache.
 const max_blocks = 32
@@ -151,19 +198,67 @@ pub type Tester {
   blocks: [Block; max_blocks] = [Block {}; max_blocks],
   block_count: Size where it <= max_blocks = 0,
   rows: [u16; lane_count] = [no_row; lane_count],
+  lanes: ProofOnly<List<LaneIndex>> = proof_only([]),  // The last that each row was given.
   landings: [Landings; lane_count] = [0; lane_count],
   latitudes: Column = Column {},
   longitudes: Column = Column {},
 }
 
-pub fn Tester.new() -> Tester { Tester {} }
+// Whether all that it remembers is true, and it holds no records.
+pub spec fn Tester.is_ready(self, layout: Layout, groups: Grouper, atlas: Atlas) -> Bool {
+  are_places(@places, atlas)
+    and @knows_batch(groups)
+    and (layout.batch is not none or @batch_cell == [])
+    and @has_closed_blocks()
+    and every row in @rows { row == no_row }
+}
+
+pub fn Tester.new() -> Tester {
+  claim every layout: Layout {
+    every atlas: Atlas {
+      every groups: Grouper { result.is_ready(layout, groups, atlas) }
+    }
+  }
+
+  Tester {}
+}
 
 fn Tester.close_blocks(edit self) {
-  for block in @blocks[..@block_count] { @places.entries[block.place].next_lane = 0 }
+  claim @places.entries.size == (old @places.entries).size
+  claim every at, place in @places.entries {
+    place == Place { ..(old @places.entries)[at], next_lane: place.next_lane }
+  }
+
+  claim if (old self).has_open_blocks() { @has_closed_blocks() }
+
+  for done, block in @blocks[..@block_count] {
+    invariant @places.entries.size == (old @places.entries).size
+    invariant every at, place in @places.entries {
+      place == (old @places.entries)[at]
+        or place == Place { ..(old @places.entries)[at], next_lane: 0 }
+    }
+
+    invariant every k in 0..done {
+      @blocks[k].place < @places.entries.size and @places.entries[@blocks[k].place].next_lane == 0
+    }
+
+    @places.entries[block.place].next_lane = 0
+  }
 }
 
 // Makes this cell's batch the current one.
 fn Tester.start_run(edit self, text: [u8], start: Size, size: Int) {
+  proved require @has_open_blocks()
+  claim @has_open_blocks() and @batch_cell == text[start..start + size]
+  claim keeps_places(@places.entries, old @places.entries)
+  claim every atlas: Atlas {
+    if are_places(old @places, atlas) { are_places(@places, atlas) }
+  }
+
+  claim every groups: Grouper {
+    if (old self).knows_batch(groups) { @knows_batch(groups) }
+  }
+
   cell = text[start..start + size]
   @batch_pattern = spellings.pattern_for(cell, false)
   if cell == @batch_cell { return }
@@ -176,18 +271,38 @@ fn Tester.start_run(edit self, text: [u8], start: Size, size: Int) {
 
 // Returns the index of the place that this cell names, or none if that has no box.
 fn Tester.find_place(edit self, text: [u8], start: Size, size: Int, atlas: Atlas) -> Size? {
+  proved require are_places(@places, atlas)
+  claim are_places(@places, atlas) and (old @places.entries).is_prefix_of(@places.entries)
+  claim every at in (old @places.entries).size..@places.entries.size {
+    @places.entries[at].next_lane == 0 and @places.entries[at].run == -1
+  }
+
+  claim if result is some(at) {
+    at < @places.entries.size
+      and region_named(text[start..start + size], atlas) == @places.entries[at].region
+  }
+
   cell = text[start..start + size]
-  at = @places.find(name_hash(text[start..], min(cell.size, pattern_size)), cell, () => {
-    name = grid.text_of(cell)
-    if name.is_empty() { return none }
-    Place { name: spellings.pattern_for(cell, false), region: try atlas.find(name) }
+  at = @places.find(name_hash(text[start..], min(cell.size, pattern_size)), cell, () => Place {
+    name: spellings.pattern_for(cell, false),
+    region: try region_named(cell, atlas),
   })
 
   if at == 0 { none } else { at }
 }
 
 fn Tester.join_run(edit self, at: Size, edit tally: Tally) {
-  batch = @batch else tally.batch(grid.text_of(@batch_cell))
+  proved require @knows_batch(tally.groups)
+  claim @knows_batch(tally.groups) and tally.extends(old tally) and tally.has_same_rows(old tally)
+  claim at < @places.entries.size
+    and @places.entries == (old @places.entries).with_item_at(at, Place {
+      ..(old @places.entries)[at],
+      run: @run,
+      group: @places.entries[at].group,
+    })
+
+  proof unfold batch_named(@batch_cell)
+  batch = @batch else tally.batch(name_in(@batch_cell) else "")
   @batch = batch
   edit place = @places.entries[at]
   (place.run, place.group) = (@run, tally.group(batch, place.region))
@@ -202,6 +317,28 @@ inline fn Tester.place_of(
   layout: Layout,
   atlas: Atlas,
 ) -> Size? {
+  proved require are_places(@places, atlas) and @has_open_blocks() and @run >= 0
+  proved require @batch_pattern == spellings.no_pattern or @batch_pattern.is_for(@batch_cell, false)
+  claim are_places(@places, atlas)
+    and @has_open_blocks()
+    and keeps_places(@places.entries, old @places.entries)
+  claim every groups: Grouper {
+    if (old self).knows_batch(groups) { @knows_batch(groups) }
+  }
+
+  claim @batch_cell
+    == if layout.batch is some(column) {
+      cell_of(rows.cell_starts, text, first_cell + column)
+    } else {
+      old @batch_cell
+    }
+
+  claim if result is some(at) {
+    at < @places.entries.size
+      and region_named(cell_of(rows.cell_starts, text, first_cell + layout.region), atlas)
+        == @places.entries[at].region
+  }
+
   if layout.batch is some(column) {
     (start, size) = span(rows.cell_starts, first_cell + column)
     if not @batch_pattern.matches(text[start..start + pattern_size], size) {
@@ -219,6 +356,50 @@ inline fn Tester.place_of(
   @find_place(text, start, size, atlas)
 }
 
+// Starts a block for a place that has no open one, and returns its first lane.
+inline fn Tester.open_block(edit self, at: Size, edit tally: Tally) -> u16 {
+  proved require @knows_batch(tally.groups) and @has_open_blocks() and @has_own_lanes()
+  proved require at < @places.entries.size and @places.entries[at].next_lane % width == 0
+  claim @knows_batch(tally.groups) and tally.extends(old tally) and tally.has_same_rows(old tally)
+  claim @has_open_blocks()
+    and @is_free(at, result)
+    and result == old @block_count * width
+    and @block_count == old @block_count + 1
+  claim every block in 0..old @block_count { @blocks[block] == (old @blocks)[block] }
+  claim keeps_places(@places.entries, old @places.entries)
+  claim every atlas: Atlas {
+    if are_places(old @places, atlas) { are_places(@places, atlas) }
+  }
+
+  if @places.entries[at].run != @run { @join_run(at, edit tally) }
+  @blocks[@block_count] = Block { place: at, group: @places.entries[at].group }
+  @block_count += 1
+  u16((@block_count - 1) * width)
+}
+
+inline fn Tester.take_lane(edit self, at: Size, lane: u16, row: Size) {
+  proved require @has_open_blocks() and @is_free(at, lane) and row < @lanes.size
+  claim @has_open_blocks() and keeps_places(@places.entries, old @places.entries)
+  claim every atlas: Atlas {
+    if are_places(old @places, atlas) { are_places(@places, atlas) }
+  }
+
+  claim every groups: Grouper {
+    if (old self).knows_batch(groups) { @knows_batch(groups) }
+  }
+
+  // The row goes into this lane, which was free, and the others are left alone.
+  claim every each in 0..lane_count {
+    @rows[each] == if each == lane { row } else { (old @rows)[each] }
+  }
+
+  claim @lanes == (old @lanes).with_item_at(row, lane)
+
+  @places.entries[at].next_lane = lane + 1
+  @rows[lane] = u16(row)
+  @lanes = proof_only(@lanes.with_item_at(row, LaneIndex(lane)))
+}
+
 // Gives lanes to the rows from `first_row` on, until the blocks run out. Returns the next row.
 simd fn Tester.assign_lanes(
   edit self,
@@ -230,12 +411,44 @@ simd fn Tester.assign_lanes(
   atlas: Atlas,
 ) -> Size {
   require rows.row_count < no_row, rows.row_count < rows.row_starts.size
+  spec input = Input { rows, text, layout, atlas }
+  proved require @is_ready(layout, tally.groups, atlas) and first_row <= rows.row_count
+  proved require every row: Int { row < first_row or @outcomes.get(row) is none }
+  claim first_row <= result <= rows.row_count and (result == rows.row_count or @record_count > 0)
+  claim tally.extends(old tally) and tally.has_same_rows(old tally)
+  claim are_places(@places, atlas)
+    and @knows_batch(tally.groups)
+    and (layout.batch is not none or @batch_cell == [])
+  claim @has_open_blocks()
+
+  // Each row gets a lane of its own in a block for its own batch and region, or is left as unusual.
+  claim @has_own_lanes() and @has_sorted(first_row, result)
+  claim @has_own_blocks(input, tally.groups) and @has_records(@record_count, input)
+  claim every row: Int {
+    first_row <= row < result or @outcomes.get(row) == (old @outcomes).get(row)
+  }
+
+  claim @record_count > 0 or @block_count == 0
 
   simd512.enable()
   min_cells = layout.last_column() + 1
   var record_count: Size = 0
   @block_count = 0
+  @lanes = proof_only(range_list(0, rows.row_count).map(_ => LaneIndex(0)))
   for row in first_row..rows.row_count {
+    invariant tally.extends(old tally) and tally.has_same_rows(old tally)
+    invariant are_places(@places, atlas)
+      and @knows_batch(tally.groups)
+      and (layout.batch is not none or @batch_cell == [])
+    invariant @has_open_blocks() and @lanes.size == rows.row_count
+    invariant @has_own_lanes() and @has_sorted(first_row, row)
+    invariant @has_own_blocks(input, tally.groups) and @has_records(record_count, input)
+    invariant every other: Int {
+      first_row <= other < row or @outcomes.get(other) == (old @outcomes).get(other)
+    }
+
+    invariant record_count > 0 or @block_count == 0
+
     first_cell = Int(rows.row_starts[row])
     is_usual = min_cells <= rows.row_starts[row + 1] - first_cell <= layout.width
     found = if is_usual { @place_of(rows, first_cell, text, layout, atlas) } else { none }
@@ -251,14 +464,10 @@ simd fn Tester.assign_lanes(
         return row
       }
 
-      if @places.entries[at].run != @run { @join_run(at, edit tally) }
-      @blocks[@block_count] = Block { place: at, group: @places.entries[at].group }
-      lane = u16(@block_count * width)
-      @block_count += 1
+      lane = @open_block(at, edit tally)
     }
 
-    @places.entries[at].next_lane = lane + 1
-    @rows[lane] = u16(row)
+    @take_lane(at, lane, row)
     @records[record_count] = Record { first_cell: u16(first_cell), lane }
     record_count += 1
   }
@@ -319,8 +528,27 @@ spec fn tested_in(
 
 // Counts the records that are inside, adds the others' outcomes, and empties the blocks.
 simd fn Tester.finish_blocks(edit self, lines_before: Size, edit tally: Tally) {
+  proved require @has_open_blocks() and @has_own_lanes()
+  claim tally.extends(old tally) and @has_closed_blocks() and every row in @rows { row == no_row }
+  claim every atlas: Atlas {
+    if are_places(old @places, atlas) { are_places(@places, atlas) }
+  }
+
+  claim every groups: Grouper {
+    if (old self).knows_batch(groups) { @knows_batch(groups) }
+  }
+
+  claim every row: Int {
+    (old self).lane_of(row) is not none or @outcomes.get(row) == (old @outcomes).get(row)
+  }
+
   simd512.enable()
   for block in 0..@block_count {
+    invariant tally.extends(old tally)
+    invariant every row: Int {
+      (old self).lane_of(row) is not none or @outcomes.get(row) == (old @outcomes).get(row)
+    }
+
     (first, group) = (block * width, @blocks[block].group)
     (rows, landings) = (@rows[first..first + width], @landings[first..first + width])
     used = bitmask_x16(k => rows[k] != no_row)
@@ -338,6 +566,14 @@ simd fn Tester.finish_blocks(edit self, lines_before: Size, edit tally: Tally) {
     var rest =
       u64(used & (~inside | @latitudes.wrong_letters[block] | @longitudes.wrong_letters[block]))
     while rest != 0 {
+      invariant every k in 0..64 {
+        if has_bit(rest, k) { k < width and rows[k] != no_row }
+      }
+
+      invariant every row: Int {
+        (old self).lane_of(row) is not none or @outcomes.get(row) == (old @outcomes).get(row)
+      }
+
       k = masks.first_set_bit(rest)
       lane = LaneIndex(first + k)
       outcome: Outcome = if @latitudes.is_unread(lane) | @longitudes.is_unread(lane) {
@@ -368,11 +604,17 @@ pub fn Tester.test_rows(
   edit tally: Tally,
   atlas: Atlas,
 ) {
+  proved require @is_ready(layout, tally.groups, atlas)
+  claim @is_ready(layout, tally.groups, atlas) and tally.extends(old tally)
+
   @outcomes.reset(rows.row_count)
   if @places.is_full() { @places = Spellings.new(Place {}) }
 
   var row: Size = 0
   while row < rows.row_count {
+    invariant @is_ready(layout, tally.groups, atlas) and tally.extends(old tally)
+    invariant every other: Int { other < row or @outcomes.get(other) is none }
+
     row = @assign_lanes(rows, row, text, layout, edit tally, atlas)
     if @record_count == 0 { return }  // The rest were all unusual, and may lack these columns.
 

@@ -19,8 +19,10 @@ pub type Scanner {
   cells: List<Text> = [],  // Scratch space for one row.
 }
 
-// Whether all that it remembers about regions is true of this atlas.
-pub spec fn Scanner.is_for(self, atlas: Atlas) -> Bool { @tally.is_for(atlas) }
+// Whether all that it remembers is true, with this atlas.
+pub spec fn Scanner.is_for(self, atlas: Atlas) -> Bool {
+  @tally.is_for(atlas) and @tester.is_ready(@format.layout, @tally.groups, atlas)
+}
 
 pub fn Scanner.new(format: Format) -> Scanner {
   claim every atlas: Atlas { result.is_for(atlas) }

@@ -8,7 +8,11 @@ pub const pattern_size = 32
 // Matches the cells of one size whose every byte is from `lowest` to `lowest + spread`.
 pub data Pattern { lowest: [u8; pattern_size], spread: [u8; pattern_size], size: Int }
 
-pub const no_pattern = Pattern { lowest: [0; pattern_size], spread: [0; pattern_size], size: -1 }
+pub const no_pattern = Pattern {
+  lowest: [0; pattern_size],
+  spread: [0; pattern_size],
+  size: Int.min_value(),
+}
 
 // The cell that it was made from.
 pub spec fn Pattern.example(self) -> [u8] {
