@@ -15,10 +15,11 @@ import ./lanes { Columns, Landings, Lane, nowhere, width }
 import ./notation { Axis }
 import ./queries { Angles }
 import ./regions { Atlas }
-import ./shapes { Digits, Shapes }
+import ./shapes { Digits, Shapes, digits_of, is_marked, readings_in }
+import ./slips { Position }
 import ./specimens { Layout, Tally }
 import ./spellings { Pattern, Spellings, pattern_size }
-import ./verdicts { Outside }
+import ./verdicts { Outside, are_landings, is_inside }
 
 // What's left to do for a row.
 pub type Outcome =
@@ -27,7 +28,7 @@ pub type Outcome =
   | outside(group: Size, landings: Outside, angles: Angles)
 
 // The outcomes of some of a Grid's rows, which are added in any order.
-pub type Outcomes { flags: List<u64> = [], by_row: List<Outcome> = [] }
+pub type Outcomes { flags: List<u64> = [], pub readonly by_row: List<Outcome> = [] }
 
 pub spec fn Outcomes.get(self, row: Int) -> Outcome? {
   opaque
@@ -55,16 +56,29 @@ fn Outcomes.add(edit self, row: Size, outcome: Outcome) {
   @by_row[row] = outcome
 }
 
-// Visits the rows in order.
-pub inline fn Outcomes.each_row(self, visit: fn(Size, Outcome)) {
-  for at, flags in @flags {
-    var rest = flags
-    while rest != 0 {
-      row = 64 * at + masks.first_set_bit(rest)
-      visit(row, @by_row[row])
-      rest = masks.clear_first_set_bit(rest)
+// Returns the first row from `start` on that has an outcome.
+pub inline fn Outcomes.next_row(self, start: Size) -> Size? {
+  claim every row: Int {
+    if start <= row and (result is none or result is some(found) and row < found) {
+      @get(row) is none
     }
   }
+
+  claim if result is some(row) {
+    row >= start and (row >= @by_row.size or @get(row) == @by_row[row])
+  }
+
+  var at = start
+  while at / 64 < @flags.size {
+    invariant at >= start and every row in start..at { @get(row) is none }
+
+    rest = @flags[at / 64] >> (at % 64)
+    prove every k in 0..64 - at % 64 { has_bit(rest, k) == has_bit(@flags[at / 64], at % 64 + k) }
+    if rest != 0 { return at + masks.first_set_bit(rest) }
+    at += 64 - at % 64
+  }
+
+  none
 }
 
 // What `test_rows` is given, for claims.
@@ -88,6 +102,87 @@ pub spec fn Input.region(self, row: Int) -> Size? {
 }
 
 pub spec fn Input.batch(self, row: Int) -> [u8] { batch_named(@cell(row, @layout.batch)) }
+
+pub spec fn Input.digits(self, row: Int, axis: Axis) -> Digits {
+  digits_of(@cell(row, if axis is :latitude { @layout.latitude } else { @layout.longitude }))
+}
+
+pub spec fn Input.angles(self, row: Int) -> Angles {
+  angles_from(@digits(row, :latitude), @digits(row, :longitude))
+}
+
+spec fn angles_from(latitude: Digits, longitude: Digits) -> Angles {
+  (first, second) = (readings_in(latitude), readings_in(longitude))
+  (first_in, second_in) = (shapes.notations_of(latitude), shapes.notations_of(longitude))
+  Angles {
+    values: [first.written, first.misread, second.written, second.misread],
+    notations: [first_in.0, first_in.1, second_in.0, second_in.1],
+  }
+}
+
+// Whether these are the row's own group, and the plain version's verdict on its own coordinates
+// and its own region's boxes.
+pub spec fn Input.is_right(
+  self,
+  row: Int,
+  group: Size,
+  landings: Landings,
+  groups: Grouper,
+) -> Bool {
+  region = @region(row) else return false
+  @is_usual(row)
+    and not shapes.are_unread(@digits(row, :latitude))
+    and not shapes.are_unread(@digits(row, :longitude))
+    and groups.is_group_for(group, @batch(row), region)
+    and are_landings(landings, @angles(row).position(), @atlas.boxes_of(region))
+}
+
+pub spec fn Input.has_wrong_letter(self, row: Int) -> Bool {
+  is_marked(@digits(row, :latitude), :longitude) or is_marked(@digits(row, :longitude), :latitude)
+}
+
+// Whether a row with this outcome has been counted as inside.
+pub spec fn is_counted(outcome: Outcome?) -> Bool { outcome is none or outcome == :wrong_letter }
+
+pub spec fn Input.allows(self, row: Int, outcome: Outcome?, groups: Grouper) -> Bool {
+  match outcome {
+    some(:unusual) => true
+    some(:outside(group, landings, angles)) =>
+      angles == @angles(row) and @is_right(row, group, landings, groups)
+    some(:wrong_letter) => @has_wrong_letter(row)
+    none => not @has_wrong_letter(row)
+  }
+}
+
+// Whether the rows from `first` to `end` have their outcomes, and those without one, or with just a
+// wrong letter, are what the tally has gained since `earlier`.
+pub spec fn Input.has_sorted(
+  self,
+  first: Int,
+  end: Int,
+  outcomes: Outcomes,
+  tally: Tally,
+  earlier: Tally,
+  lines_before: Size,
+) -> Bool {
+  records = tally.groups.records
+  (every row in first..end { @allows(row, outcomes.get(row), tally.groups) })
+    and (every line: Int {
+      row = line - lines_before - 1
+      tally.times_counted(line)
+        == earlier.times_counted(line) + Int(first <= row < end and is_counted(outcomes.get(row)))
+    })
+    and earlier.groups.records.is_prefix_of(records)
+    and every at in earlier.groups.records.size..records.size {
+      is_inside(records[at].landings)
+        and @is_right(
+          records[at].line - lines_before - 1,
+          records[at].group,
+          records[at].landings,
+          tally.groups,
+        )
+    }
+}
 
 // Returns none for a blank cell.
 fn name_in(cell: [u8]) -> Text? {
@@ -132,18 +227,40 @@ simd fn Column.read(
   other_axis: Axis,
 ) {
   require block_count <= max_blocks
+  proved require every a in records {
+    every b in records { a.lane != b.lane or a.first_cell == b.first_cell }
+  }
+
+  claim every record in records {
+    @digits[record.lane] == digits_of(cell_of(starts, text, record.first_cell))
+  }
+
+  claim every lane in 0..block_count * width { @has_read(lane, other_axis) }
 
   simd512.enable()
-  for record in records {
+  for done, record in records {
+    invariant every each in records[..done] {
+      @digits[each.lane] == digits_of(cell_of(starts, text, each.first_cell))
+    }
+
     (start, size) = span(starts, record.first_cell)
     @digits[record.lane] = @shapes.digits_at(text, start, size)
   }
 
   wrong_flag = u32(shapes.flag_for(other_axis))
   for block in 0..block_count {
+    invariant every lane in 0..block * width { @has_read(lane, other_axis) }
+
     digits = @digits[block * width..(block + 1) * width]
     var written = [Lane(0); width], misread = [Lane(0); width], flags = [u32(0); width]
     for k in 0..width {
+      invariant every j in 0..k {
+        written[j] == readings_in(digits[j]).written
+          and misread[j] == readings_in(digits[j]).misread
+          and flags[j] == shapes.words_of(digits[j])[3]
+      }
+
+      proof unfold readings_in(digits[k])
       words = shapes.words_of(digits[k])
       angles = shapes.readings_of(words)
       (written[k], misread[k], flags[k]) = (angles.written, angles.misread, words[3])
@@ -422,7 +539,7 @@ simd fn Tester.assign_lanes(
   claim @has_open_blocks()
 
   // Each row gets a lane of its own in a block for its own batch and region, or is left as unusual.
-  claim @has_own_lanes() and @has_sorted(first_row, result)
+  claim @has_own_lanes() and @has_placed(first_row, result)
   claim @has_own_blocks(input, tally.groups) and @has_records(@record_count, input)
   claim every row: Int {
     first_row <= row < result or @outcomes.get(row) == (old @outcomes).get(row)
@@ -441,7 +558,7 @@ simd fn Tester.assign_lanes(
       and @knows_batch(tally.groups)
       and (layout.batch is not none or @batch_cell == [])
     invariant @has_open_blocks() and @lanes.size == rows.row_count
-    invariant @has_own_lanes() and @has_sorted(first_row, row)
+    invariant @has_own_lanes() and @has_placed(first_row, row)
     invariant @has_own_blocks(input, tally.groups) and @has_records(record_count, input)
     invariant every other: Int {
       first_row <= other < row or @outcomes.get(other) == (old @outcomes).get(other)
@@ -477,8 +594,12 @@ simd fn Tester.assign_lanes(
 }
 
 simd fn Tester.find_landings(edit self, atlas: Atlas) {
+  claim every lane in 0..@block_count * width { @has_landings(lane, atlas) }
+
   simd512.enable()
   for block in 0..@block_count {
+    invariant every lane in 0..block * width { @has_landings(lane, atlas) }
+
     columns = Columns {
       latitudes: block_of(@latitudes.written, block),
       misread_latitudes: block_of(@latitudes.misread, block),
@@ -488,6 +609,10 @@ simd fn Tester.find_landings(edit self, atlas: Atlas) {
 
     region = @places.entries[@blocks[block].place].region
     found = columns.landings(atlas.regions[region].boxes)
+    prove every k in 0..width {
+      are_landings(found[k], @position_in(block * width + k), atlas.boxes_of(region))
+    }
+
     for k in 0..width { @landings[block * width + k] = found[k] }
   }
 }
@@ -506,30 +631,88 @@ inline fn Tester.angles_in(self, lane: LaneIndex) -> Angles {
   }
 }
 
-// The records in a block's first `end` lanes, for those that the mask has.
-spec fn tested_in(
-  rows: [u16],
-  landings: [Landings],
-  mask: u16,
-  group: Size,
-  lines_before: Size,
-  end: Int,
-) -> [Tested] {
-  claim groups.are_all_in(result, group)
-  claim if rows.size == landings.size {
-    result.map(each => each.landings) == batches.selected(landings, mask, end)
+// Counts a block's records that are inside, and returns their lanes.
+inline fn Tester.count_inside(self, block: Size, lines_before: Size, edit tally: Tally) -> u16 {
+  require block < max_blocks
+  proved require @has_own_lanes()
+  claim every k in 0..width { has_bit(result, k) == @holds_inside(block * width + k) }
+  claim tally.extends(old tally) and tally.has_same_queries(old tally)
+  claim @has_counted(tally, old tally, lines_before, block * width, (block + 1) * width)
+
+  first = block * width
+  (rows, landings) = (@rows[first..first + width], @landings[first..first + width])
+  inside = bitmask_x16(k => rows[k] != no_row) & bitmask_x16(k => is_inside(landings[k]))
+  if inside != 0 {
+    group = @blocks[block].group
+    first_line = lines_before + 1 + rows[inside.trailing_zeros()]
+    spec records = tested_in(rows, landings, inside, group, lines_before, width)
+    proof each_lane_is_listed_once(self, block, inside, lines_before, width)
+    tally.add_inside(group, Inside.of_lanes(landings, inside), first_line, proof_only(records))
   }
 
-  if not 0 < end <= min(rows.size, landings.size) { return [] }
-  earlier = tested_in(rows, landings, mask, group, lines_before, end - 1)
-  if not has_bit(mask, end - 1) { return earlier }
-  earlier + [Tested { line: lines_before + 1 + rows[end - 1], group, landings: landings[end - 1] }]
+  inside
+}
+
+// Adds the outcomes of a block's records, apart from those that only had to be counted.
+inline fn Tester.add_outcomes(edit self, block: Size, inside: u16) {
+  require block < max_blocks
+  proved require @has_own_lanes()
+    and every k in 0..width { has_bit(inside, k) == @holds_inside(block * width + k) }
+  claim every row: Int {
+    @outcomes.get(row)
+      == if @lane_of(row) is some(lane)
+          and lane / width == block
+          and @outcome_in(lane) is some(outcome) {
+            outcome
+          } else {
+            (old @outcomes).get(row)
+          }
+  }
+
+  first = block * width
+  (rows, landings) = (@rows[first..first + width], @landings[first..first + width])
+  used = bitmask_x16(k => rows[k] != no_row)
+  var rest =
+    u64(used & (~inside | @latitudes.wrong_letters[block] | @longitudes.wrong_letters[block]))
+  while rest != 0 {
+    invariant every k in 0..64 {
+      if has_bit(rest, k) {
+        k < width and rows[k] != no_row and @outcome_in(first + k) is not none
+      }
+    }
+
+    invariant every row: Int {
+      @outcomes.get(row)
+        == if @lane_of(row) is some(lane)
+            and lane / width == block
+            and not has_bit(rest, lane - first)
+            and @outcome_in(lane) is some(outcome) {
+              outcome
+            } else {
+              (old @outcomes).get(row)
+            }
+    }
+
+    k = masks.first_set_bit(rest)
+    lane = LaneIndex(first + k)
+    outcome: Outcome = if @latitudes.is_unread(lane) | @longitudes.is_unread(lane) {
+      :unusual
+    } else if is_inside(landings[k]) {
+      :wrong_letter
+    } else {
+      :outside(@blocks[block].group, landings[k], @angles_in(lane))
+    }
+
+    @outcomes.add(rows[k], outcome)
+    rest = masks.clear_first_set_bit(rest)
+  }
 }
 
 // Counts the records that are inside, adds the others' outcomes, and empties the blocks.
 simd fn Tester.finish_blocks(edit self, lines_before: Size, edit tally: Tally) {
   proved require @has_open_blocks() and @has_own_lanes()
-  claim tally.extends(old tally) and @has_closed_blocks() and every row in @rows { row == no_row }
+  claim tally.extends(old tally) and tally.has_same_queries(old tally)
+  claim @has_closed_blocks() and every row in @rows { row == no_row }
   claim every atlas: Atlas {
     if are_places(old @places, atlas) { are_places(@places, atlas) }
   }
@@ -538,59 +721,103 @@ simd fn Tester.finish_blocks(edit self, lines_before: Size, edit tally: Tally) {
     if (old self).knows_batch(groups) { @knows_batch(groups) }
   }
 
+  // Each record is sorted by its own verdict.
+  claim (old self).has_counted(tally, old tally, lines_before, 0, lane_count)
   claim every row: Int {
-    (old self).lane_of(row) is not none or @outcomes.get(row) == (old @outcomes).get(row)
+    @outcomes.get(row)
+      == if (old self).lane_of(row) is some(lane) and (old self).outcome_in(lane) is some(outcome) {
+        outcome
+      } else {
+        (old @outcomes).get(row)
+      }
   }
 
   simd512.enable()
   for block in 0..@block_count {
-    invariant tally.extends(old tally)
+    invariant tally.extends(old tally) and tally.has_same_queries(old tally)
+    invariant (old self).has_counted(tally, old tally, lines_before, 0, block * width)
     invariant every row: Int {
-      (old self).lane_of(row) is not none or @outcomes.get(row) == (old @outcomes).get(row)
+      @outcomes.get(row)
+        == if (old self).lane_of(row) is some(lane)
+            and lane / width < block
+            and (old self).outcome_in(lane) is some(outcome) {
+              outcome
+            } else {
+              (old @outcomes).get(row)
+            }
     }
 
-    (first, group) = (block * width, @blocks[block].group)
-    (rows, landings) = (@rows[first..first + width], @landings[first..first + width])
-    used = bitmask_x16(k => rows[k] != no_row)
-    inside = used & bitmask_x16(k => verdicts.is_inside(landings[k]))
-    if inside != 0 {
-      first_line = lines_before + 1 + rows[inside.trailing_zeros()]
-      tally.add_inside(
-        group,
-        Inside.of_lanes(landings, inside),
-        first_line,
-        proof_only(tested_in(rows, landings, inside, group, lines_before, width)),
-      )
-    }
-
-    var rest =
-      u64(used & (~inside | @latitudes.wrong_letters[block] | @longitudes.wrong_letters[block]))
-    while rest != 0 {
-      invariant every k in 0..64 {
-        if has_bit(rest, k) { k < width and rows[k] != no_row }
-      }
-
-      invariant every row: Int {
-        (old self).lane_of(row) is not none or @outcomes.get(row) == (old @outcomes).get(row)
-      }
-
-      k = masks.first_set_bit(rest)
-      lane = LaneIndex(first + k)
-      outcome: Outcome = if @latitudes.is_unread(lane) | @longitudes.is_unread(lane) {
-        :unusual
-      } else if verdicts.is_inside(landings[k]) {
-        :wrong_letter
-      } else {
-        :outside(group, landings[k], @angles_in(lane))
-      }
-
-      @outcomes.add(rows[k], outcome)
-      rest = masks.clear_first_set_bit(rest)
-    }
+    inside = @count_inside(block, lines_before, edit tally)
+    @add_outcomes(block, inside)
   }
 
   @close_blocks()
   @rows[..@block_count * width].fill(no_row)
+}
+
+// Reads and tests the records that have been given lanes.
+inline fn Tester.test_lanes(
+  edit self,
+  rows: Grid,
+  text: [u8],
+  layout: Layout,
+  atlas: Atlas,
+  groups: ProofOnly<Grouper>,
+) {
+  spec input = Input { rows, text, layout, atlas }
+  proved require @has_own_lanes()
+    and @has_own_blocks(input, groups)
+    and @has_records(@record_count, input)
+  claim every lane in 0..lane_count { @rows[lane] == no_row or @is_right_in(lane, input, groups) }
+
+  records = @records[..@record_count]
+  @latitudes.read(records, @block_count, rows.cell_starts[layout.latitude..], text, :longitude)
+  @longitudes.read(records, @block_count, rows.cell_starts[layout.longitude..], text, :latitude)
+  proof {
+    columns_are_offsets(rows.cell_starts, text, layout.latitude)
+    columns_are_offsets(rows.cell_starts, text, layout.longitude)
+  }
+
+  @find_landings(atlas)
+  prove every lane in 0..lane_count {
+    if @rows[lane] != no_row { @is_right_in(lane, input, groups) }
+  } by {
+    prove @latitudes.digits[lane] == input.digits(@rows[lane], :latitude)
+    prove @longitudes.digits[lane] == input.digits(@rows[lane], :longitude)
+    lane_is_right(self, lane, input, groups)
+  }
+}
+
+// Tests the rows from `first_row` on, until the blocks run out. Returns the next row.
+inline fn Tester.test_blocks(
+  edit self,
+  rows: Grid,
+  first_row: Size,
+  text: [u8],
+  lines_before: Size,
+  layout: Layout,
+  edit tally: Tally,
+  atlas: Atlas,
+) -> Size {
+  spec input = Input { rows, text, layout, atlas }
+  proved require @is_ready(layout, tally.groups, atlas) and first_row <= rows.row_count
+  proved require every row: Int { row < first_row or @outcomes.get(row) is none }
+  claim @is_ready(layout, tally.groups, atlas)
+    and tally.extends(old tally)
+    and tally.has_same_queries(old tally)
+  claim first_row <= result <= rows.row_count
+  claim every row: Int {
+    first_row <= row < result or @outcomes.get(row) == (old @outcomes).get(row)
+  }
+
+  claim input.has_sorted(first_row, result, @outcomes, tally, old tally, lines_before)
+
+  end = @assign_lanes(rows, first_row, text, layout, edit tally, atlas)
+  if @record_count == 0 { return end }  // These were all unusual, and may lack the columns.
+
+  @test_lanes(rows, text, layout, atlas, proof_only(tally.groups))
+  @finish_blocks(lines_before, edit tally)
+  end
 }
 
 // Counts the rows that are inside their regions, and leaves the rest in `outcomes`. `text` starts
@@ -605,34 +832,27 @@ pub fn Tester.test_rows(
   atlas: Atlas,
 ) {
   proved require @is_ready(layout, tally.groups, atlas)
-  claim @is_ready(layout, tally.groups, atlas) and tally.extends(old tally)
+  spec input = Input { rows, text, layout, atlas }
+  claim @is_ready(layout, tally.groups, atlas)
+    and tally.extends(old tally)
+    and tally.has_same_queries(old tally)
+
+  // Each row is either counted once, because it's inside, or else left with the right outcome.
+  claim input.has_sorted(0, rows.row_count, @outcomes, tally, old tally, lines_before)
+  claim every row: Int { 0 <= row < rows.row_count or @outcomes.get(row) is none }
 
   @outcomes.reset(rows.row_count)
   if @places.is_full() { @places = Spellings.new(Place {}) }
 
   var row: Size = 0
   while row < rows.row_count {
-    invariant @is_ready(layout, tally.groups, atlas) and tally.extends(old tally)
-    invariant every other: Int { other < row or @outcomes.get(other) is none }
+    invariant @is_ready(layout, tally.groups, atlas)
+      and tally.extends(old tally)
+      and tally.has_same_queries(old tally)
+    invariant row <= rows.row_count
+      and input.has_sorted(0, row, @outcomes, tally, old tally, lines_before)
+    invariant every other: Int { 0 <= other < row or @outcomes.get(other) is none }
 
-    row = @assign_lanes(rows, row, text, layout, edit tally, atlas)
-    if @record_count == 0 { return }  // The rest were all unusual, and may lack these columns.
-
-    @latitudes.read(
-      @records[..@record_count],
-      @block_count,
-      rows.cell_starts[layout.latitude..],
-      text,
-      :longitude,
-    )
-    @longitudes.read(
-      @records[..@record_count],
-      @block_count,
-      rows.cell_starts[layout.longitude..],
-      text,
-      :latitude,
-    )
-    @find_landings(atlas)
-    @finish_blocks(lines_before, edit tally)
+    row = @test_blocks(rows, row, text, lines_before, layout, edit tally, atlas)
   }
 }

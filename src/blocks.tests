@@ -13,18 +13,18 @@ fn test_text(text: Str, boxes: Str) -> (Size, List<(Size, Text)>) {
   // The second time, the spellings are already known.
   tester.test_rows(rows, bytes[margin..], 0, layout, edit tally, atlas)
   tester.test_rows(rows, bytes[margin..], 0, layout, edit tally, atlas)
-  tester.outcomes.each_row(
-    (row, outcome) => left.push(
-      (
-        row,
-        match outcome {
-          :unusual => "unusual"
-          :wrong_letter => "wrong letter"
-          :outside(_, landings, _) => "outside, fits {landings & 0xff}"
-        },
-      )
-    )
-  )
+  var start: Size = 0
+  while tester.outcomes.next_row(start) is some(row) {
+    outcome: Text = match tester.outcomes.by_row[row] {
+      :unusual => "unusual"
+      :wrong_letter => "wrong letter"
+      :outside(_, landings, _) => "outside, fits {landings & 0xff}"
+    }
+
+    left.push((row, outcome))
+    start = row + 1
+  }
+
   (tally.into_findings().counts.inside, left)
 }
 

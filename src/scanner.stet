@@ -1,6 +1,7 @@
 // Cuts lines into rows, and has each row tested.
 import csv
-import ./blocks { Tester }
+import ./blocks { Input, Outcome, Tester, is_counted }
+import ./groups { Tested }
 import ./queries { Cells }
 import ./feed { Lines, Progress }
 import ./grid { Grid }
@@ -17,11 +18,17 @@ pub type Scanner {
   grid: Grid = Grid.new(),
   tester: Tester = Tester.new(),
   cells: List<Text> = [],  // Scratch space for one row.
+  blank_lines: ProofOnly<List<Size>> = proof_only([]),
 }
 
 // Whether all that it remembers is true, with this atlas.
 pub spec fn Scanner.is_for(self, atlas: Atlas) -> Bool {
   @tally.is_for(atlas) and @tester.is_ready(@format.layout, @tally.groups, atlas)
+}
+
+// How often a line has been counted, or passed over as blank.
+spec fn Scanner.times_seen(self, line: Int) -> Int {
+  @tally.times_counted(line) + @blank_lines.count(each => each == line)
 }
 
 pub fn Scanner.new(format: Format) -> Scanner {
@@ -106,41 +113,119 @@ inline fn with_cells(
   keep(layout.cells_of(Row { cells: scratch }))
 }
 
+// Reads one of the grid's rows in the plain way.
+fn Scanner.add_unusual(edit self, text: [u8], at: Size, line: Size, atlas: Atlas) {
+  proved require @tally.is_for(atlas)
+  claim @tally.is_for(atlas) and @tally.follows(old @tally)
+  claim every other: Int {
+    @times_seen(other) == (old self).times_seen(other) + Int(other == line)
+  }
+
+  claim @blank_lines == old @blank_lines or Row { cells: @cells }.is_blank()
+
+  @grid.read_row(text, at, edit @cells)
+  row = Row { cells: @cells }
+  if row.is_blank() {
+    @blank_lines = proof_only(@blank_lines + [line])
+  } else {
+    @tally.add_row(row, line, @format.layout, atlas)
+  }
+}
+
+// Whether a row has the query that its outcome calls for. One for a record that's outside has
+// the row's own region and angles.
+spec fn has_query(tally: Tally, input: Input, row: Int, line: Int, outcome: Outcome?) -> Bool {
+  match outcome {
+    some(:outside(group, landings, _)) => tally.groups.records.has(Tested { line, group, landings })
+      and any query in tally.found.queries.held() {
+        query.line == line
+          and query.reason is :outside(region, angles)
+          and input.region(row) == region
+          and angles == input.angles(row)
+      }
+    some(:wrong_letter) => any query in tally.found.queries.held() {
+      query.line == line and query.reason == :wrong_letter
+    }
+    else => true
+  }
+}
+
+// Does what's left to do for one of the grid's rows.
+inline fn Scanner.add_outcome(
+  edit self,
+  text: [u8],
+  at: Size,
+  line: Size,
+  outcome: Outcome,
+  atlas: Atlas,
+) {
+  spec input = Input { rows: old @grid, text, layout: (old @format).layout, atlas }
+  proved require @tally.is_for(atlas) and input.allows(at, outcome, @tally.groups)
+  claim @tally.is_for(atlas)
+    and @tally.follows(old @tally)
+    and has_query(@tally, input, at, line, outcome)
+  claim every other: Int {
+    @times_seen(other)
+      == (old self).times_seen(other) + Int(other == line and not is_counted(outcome))
+  }
+
+  match outcome {
+    :outside(group, landings, angles) => with_cells(
+      @grid,
+      text,
+      at,
+      @format.layout,
+      edit @cells,
+      cells => @tally.add_outside(group, landings, angles, line, cells),
+    )
+    :wrong_letter => with_cells(
+      @grid,
+      text,
+      at,
+      @format.layout,
+      edit @cells,
+      cells => @tally.add_wrong_letter(line, cells),
+    )
+    :unusual => @add_unusual(text, at, line, atlas)
+  }
+}
+
 // Tests the grid's rows. `text` starts at the first one.
 fn Scanner.add_grid(edit self, text: [u8], lines_before: Size, atlas: Atlas) -> Progress {
+  spec input = Input { rows: old @grid, text, layout: (old @format).layout, atlas }
   proved require @is_for(atlas)
-  claim @is_for(atlas)
+  claim @is_for(atlas) and result.line_count == @grid.row_count
 
-  layout = @format.layout
-  @tester.test_rows(@grid, text, lines_before, layout, edit @tally, atlas)
-  @tester.outcomes.each_row((at, outcome) => {
-    invariant @is_for(atlas)
+  // No row goes missing or is counted twice, and each that's outside has its query.
+  claim every line: Int {
+    @times_seen(line)
+      == (old self).times_seen(line) + Int(lines_before < line <= lines_before + @grid.row_count)
+  }
 
-    line = lines_before + at + 1
-    match outcome {
-      :outside(group, landings, angles) => with_cells(
-        @grid,
-        text,
-        at,
-        layout,
-        edit @cells,
-        cells => @tally.add_outside(group, landings, angles, line, cells),
-      )
-      :wrong_letter => with_cells(
-        @grid,
-        text,
-        at,
-        layout,
-        edit @cells,
-        cells => @tally.add_wrong_letter(line, cells),
-      )
-      :unusual => {
-        @grid.read_row(text, at, edit @cells)
-        row = Row { cells: @cells }
-        if not row.is_blank() { @tally.add_row(row, line, layout, atlas) }
-      }
+  claim every row in 0..@grid.row_count {
+    has_query(@tally, input, row, lines_before + row + 1, @tester.outcomes.get(row))
+  }
+
+  @tester.test_rows(@grid, text, lines_before, @format.layout, edit @tally, atlas)
+  spec sorted = @tally
+  var start: Size = 0
+  while @tester.outcomes.next_row(start) is some(at) {
+    invariant @tally.is_for(atlas) and @tally.follows(sorted)
+    invariant every line: Int {
+      row = line - lines_before - 1
+      @times_seen(line)
+        == (old self).times_seen(line) + Int(
+          0 <= row < @grid.row_count and (row < start or is_counted(@tester.outcomes.get(row)))
+        )
     }
-  })
+
+    invariant every row in 0..start {
+      has_query(@tally, input, row, lines_before + row + 1, @tester.outcomes.get(row))
+    }
+
+    @add_outcome(text, at, lines_before + at + 1, @tester.outcomes.by_row[at], atlas)
+    start = at + 1
+  }
 
   Progress { size: @grid.size(), line_count: @grid.row_count }
 }

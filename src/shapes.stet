@@ -286,17 +286,28 @@ pub inline fn notations_of(digits: Digits) -> (Notation, Notation) {
   (:degrees, if has(flags, may_have_seconds) & (digits[6] < 6) { :seconds } else { :minutes })
 }
 
+pub spec fn readings_in(digits: Digits) -> LanePair {
+  opaque
+
+  readings_of(words_of(digits))
+}
+
+// Whether the cell has a letter for this axis.
+pub spec fn is_marked(digits: Digits, axis: Axis) -> Bool {
+  has(words_of(digits)[3], flag_for(axis))
+}
+
 spec fn are_read_as(digits: Digits, plain: Coordinate) -> Bool {
-  LanePair { written, misread } = readings_of(words_of(digits))
+  LanePair { written, misread } = readings_in(digits)
   written == lanes.to_lane(plain.readings.written)
     and misread == lanes.to_lane(plain.readings.misread)
     and notations_of(digits) == (plain.written_in, plain.misread_in)
-    and has(words_of(digits)[3], marked_latitude) == (plain.axis == :latitude)
-    and has(words_of(digits)[3], marked_longitude) == (plain.axis == :longitude)
+    and is_marked(digits, :latitude) == (plain.axis == :latitude)
+    and is_marked(digits, :longitude) == (plain.axis == :longitude)
 }
 
 pub spec fn are_unread(digits: Digits) -> Bool {
-  readings_of(words_of(digits)) == LanePair { written: nowhere, misread: nowhere }
+  readings_in(digits) == LanePair { written: nowhere, misread: nowhere }
 }
 
 // The vector code gives a cell just what the plain parser does, or else leaves it unread. `text` is

@@ -120,6 +120,13 @@ pub spec fn Tally.extends(self, earlier: Tally) -> Bool {
   @groups.extends(earlier.groups) and identical(@regions, earlier.regions)
 }
 
+// Whether it still has all the groups, records and queries that `earlier` has.
+pub spec fn Tally.follows(self, earlier: Tally) -> Bool {
+  @groups.extends(earlier.groups)
+    and earlier.groups.records.is_prefix_of(@groups.records)
+    and earlier.found.queries.held().is_prefix_of(@found.queries.held())
+}
+
 // Whether it has the same rows and queries as `earlier`.
 pub spec fn Tally.has_same_rows(self, earlier: Tally) -> Bool {
   @groups.records == earlier.groups.records and @has_same_queries(earlier)
@@ -265,7 +272,7 @@ fn Tally.add_record(
     angles: queries.angles_of(latitude, longitude),
   }
 
-  claim @has_tested(old self, line, reading, atlas) and @extends(old self)
+  claim @has_tested(old self, line, reading, atlas) and @extends(old self) and @follows(old self)
   claim @untested_lines == old @untested_lines
 
   batch_index = @batch(batch)
@@ -283,7 +290,7 @@ fn Tally.add_record(
 
 pub fn Tally.add_row(edit self, row: Row, line: Size, layout: Layout, atlas: Atlas) {
   proved require @is_for(atlas)
-  claim @is_for(atlas) and @groups.extends(old @groups)
+  claim @is_for(atlas) and @follows(old self)
 
   // The row is counted once.
   claim every other: Int {

@@ -159,10 +159,15 @@ proof fn follows_its_figures(digits: Digits, text: [u8], outline: Outline) {
   }
 
   words_have_their_bytes(digits)
+  unfold readings_in(digits)
   words = words_of(digits)
   prove has_four_digits(words[0]) and has_four_digits(words[1]) and has_four_digits(words[2])
   prove figures_of(words) == figures_in(text, outline.numbers)
   prove words[3] & 255 == flags_for(outline)
   prove notation_in(words[3]) == outline.numbers.last
     and has(words[3], is_negative) == outline.is_negative
+  prove is_marked(digits, :latitude) == (outline.axis == :latitude)
+  prove is_marked(digits, :longitude) == (outline.axis == :longitude)
+  prove notations_of(digits)
+    == (outline.numbers.last, figures_in(text, outline.numbers).misread_in(outline.numbers))
 }
