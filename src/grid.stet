@@ -168,6 +168,8 @@ simd fn find_rows(edit marks: [u16], count: Size, edit row_starts: [u16]) -> Siz
 // Finds some of the first rows of `bytes[start..end]`, which are lines with a Feed's margins. There
 // may be none.
 pub fn Grid.cut(edit self, bytes: [u8], start: Size, end: Size, separator: csv.Separator) {
+  claim @row_count == 0 or @size() <= end - start
+
   size = min(end - start, window)
   @cell_starts.grow_to(size + 192, 0)
   @row_starts.grow_to(size + 192, 0)

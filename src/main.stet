@@ -49,6 +49,10 @@ fn read_atlas(file: cli.File) -> Atlas {
 
 // Returns whether there's anything to follow up.
 fn write_reports(take papers: List<(Text, List<Section>)>, atlas: Atlas) -> Bool {
+  proved require every paper in papers {
+    every section in paper.1 { section.found.adds_up() }
+  }
+
   var out = Printer.new(), needs_attention = false
   for at, (name, sections) in take papers {
     if at > 0 { out.add("\n") }

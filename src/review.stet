@@ -246,9 +246,19 @@ fn mentions_by_batch(sections: [Section]) -> List<List<Mention>> {
 }
 
 fn unknown_regions(sections: [Section]) -> List<UnknownRegion> {
+  claim result.sum(region => region.count) == sections.sum(section => section.found.unknown_count())
+
   var regions = Map<Text, UnknownRegion>()
-  for section in sections {
-    for key, region in section.found.unknown_regions {
+  for done, section in sections {
+    invariant regions.values().sum(each => each.count)
+      == sections[..done].sum(each => each.found.unknown_count())
+
+    entries = section.found.unknown_regions.entry_list()
+    for at, MapEntry { key, value: region } in entries {
+      invariant regions.values().sum(each => each.count)
+        == sections[..done].sum(each => each.found.unknown_count())
+          + entries[..at].sum(each => each.value.count)
+
       first = UnknownRegion {
         name: region.name,
         first_line: section.lines_before + region.first_line,
@@ -262,6 +272,9 @@ fn unknown_regions(sections: [Section]) -> List<UnknownRegion> {
 }
 
 pub fn review(sections: [Section]) -> Review {
+  // The summary's lines add up to the number of rows.
+  proved require every section in sections { section.found.adds_up() }
+  claim result.counts.left_over() == result.unknown_regions.sum(region => region.count)
   claim result.counts.rows == sections.sum(section => section.found.counts.rows)
 
   // Each batch gets the patterns that its own records have.
@@ -276,7 +289,12 @@ pub fn review(sections: [Section]) -> Review {
   }
 
   var counts = Counts {}
-  for section in sections { counts.add(section.found.counts) }
+  for done, section in sections {
+    invariant counts.left_over() == sections[..done].sum(each => each.found.unknown_count())
+
+    counts.add(section.found.counts)
+  }
+
   var reviewed =
     parallel.map(mentions_by_batch(sections), mentions => review_batch(sections, mentions))
   reviewed.sort_by_int(batch => batch.first_line)

@@ -17,7 +17,8 @@ pub type Scanner {
   tally: Tally = Tally.new(),
   grid: Grid = Grid.new(),
   tester: Tester = Tester.new(),
-  cells: List<Text> = [],  // Scratch space for one row.
+  cells: List<Text> = [],                                    // Scratch space for one row.
+  pub readonly taken: ProofOnly<List<u8>> = proof_only([]),  // The text of the rows so far.
   blank_lines: ProofOnly<List<Size>> = proof_only([]),
 }
 
@@ -26,6 +27,8 @@ pub spec fn Scanner.is_for(self, atlas: Atlas) -> Bool {
   @tally.is_for(atlas) and @tester.is_ready(@format.layout, @tally.groups, atlas)
 }
 
+spec fn Scanner.row_count(self) -> Int { @tally.found.counts.rows }
+
 // How often a line has been counted, or passed over as blank.
 spec fn Scanner.times_seen(self, line: Int) -> Int {
   @tally.times_counted(line) + @blank_lines.count(each => each == line)
@@ -33,6 +36,7 @@ spec fn Scanner.times_seen(self, line: Int) -> Int {
 
 pub fn Scanner.new(format: Format) -> Scanner {
   claim every atlas: Atlas { result.is_for(atlas) }
+  claim result.taken == []
 
   Scanner { format }
 }
@@ -41,21 +45,27 @@ fn Scanner.add_rows(edit self, edit sheet: Sheet, atlas: Atlas) {
   proved require @is_for(atlas)
   claim @is_for(atlas)
 
+  // Each row that the CSV library gives is counted once.
+  claim if succeeds {
+    @row_count() == (old self).row_count() + Sheet.next.calls.size - 1
+  }
+
   while sheet.next() {
-    invariant @is_for(atlas)
+    invariant @is_for(atlas) and @row_count() == (old self).row_count() + Sheet.next.calls.size
 
     @tally.add_row(sheet.row(), sheet.line(), @format.layout, atlas)
   }
 }
 
 pub fn Scanner.of_head(head: [u8], atlas: Atlas) -> Scanner {
-  claim if succeeds { result.is_for(atlas) }
+  claim if succeeds { result.is_for(atlas) and result.taken == head }
 
   source = Source.new(head)
   var sheet = source.open()
   var scanner =
     Scanner.new(Format { separator: source.separator, layout: specimens.find_layout(sheet) })
   scanner.add_rows(edit sheet, atlas)
+  scanner.taken = proof_only(head)
   scanner
 }
 
@@ -71,6 +81,10 @@ fn Scanner.add_stretch(
 ) -> Progress {
   proved require @is_for(atlas)
   claim @is_for(atlas)
+  claim if succeeds {
+    start + result.size <= lines.end <= lines.bytes.size
+      and @taken == old @taken + lines.bytes[start..start + result.size]
+  }
 
   (source, size) = Source.of_rows(
     lines.bytes[start..lines.end],
@@ -81,6 +95,7 @@ fn Scanner.add_stretch(
 
   var sheet = source.resume(lines_before)
   @add_rows(edit sheet, atlas)
+  @taken = proof_only(@taken + lines.bytes[start..start + size])
   Progress { size, line_count: lines.bytes[start..start + size].count(byte => byte == '\n') }
 }
 
@@ -195,6 +210,7 @@ fn Scanner.add_grid(edit self, text: [u8], lines_before: Size, atlas: Atlas) -> 
   spec input = Input { rows: old @grid, text, layout: (old @format).layout, atlas }
   proved require @is_for(atlas)
   claim @is_for(atlas) and result.line_count == @grid.row_count
+  claim result.size == @grid.size() and @taken == old @taken + text.first_items(result.size)
 
   // No row goes missing or is counted twice, and each that's outside has its query.
   claim every line: Int {
@@ -227,7 +243,9 @@ fn Scanner.add_grid(edit self, text: [u8], lines_before: Size, atlas: Atlas) -> 
     start = at + 1
   }
 
-  Progress { size: @grid.size(), line_count: @grid.row_count }
+  size = @grid.size()
+  @taken = proof_only(@taken + text.first_items(size))
+  Progress { size, line_count: @grid.row_count }
 }
 
 // The library gets one row at first, and more each time that the vector code soon gives up again.
@@ -243,12 +261,19 @@ pub fn Scanner.add(
   atlas: Atlas,
 ) -> Progress {
   proved require @is_for(atlas)
+  proved require lines.are_whole()
   claim @is_for(atlas)
+
+  // The grids and the stretches follow on from each other, with no gap or overlap.
+  claim if succeeds {
+    lines.start + result.size <= lines.end and @taken == old @taken + lines.text()[..result.size]
+  }
 
   end = lines.line_end(lines.start + max_size)
   var at = lines.start, line_count = 0, stretch = 1
   while at < end {
     invariant @is_for(atlas)
+    invariant lines.start <= at <= lines.end and @taken == old @taken + lines.bytes[lines.start..at]
 
     @grid.cut(lines.bytes, at, end, @format.separator)
     if @grid.row_count >= 8 { stretch = 1 }
@@ -268,4 +293,8 @@ pub fn Scanner.add(
   Progress { size: at - lines.start, line_count }
 }
 
-pub fn Scanner.finish(take self) -> Findings { @tally.into_findings() }
+pub fn Scanner.finish(take self) -> Findings {
+  claim result.adds_up() and result.counts.rows == @row_count()
+
+  @tally.into_findings()
+}

@@ -82,6 +82,8 @@ pub fn Source.of_rows(
   separator: csv.Separator,
   is_last: Bool,
 ) -> (Source, Size)? {
+  claim if succeeds and result is some(found) { found.1 <= lines.size }
+
   var repairer = csv.Repairer.new(separator, leniency, system.no_limit), out = List<u8>()
 
   // The start of a file is special, both for a byte-order mark and for what a lone CR means.
@@ -118,6 +120,8 @@ pub fn Source.open(self) -> Sheet {
 // Given a table's first lines, returns some whole rows that include the headings, after which
 // `Source.of_rows` can take over. Returns none if that needs more lines.
 pub fn find_head(lines: [u8], is_last: Bool) -> [u8]? {
+  claim if succeeds and result is some(head) { head.is_prefix_of(lines) }
+
   separator = guess_separator(to_text(lines))
   var size: Size = 0
 

@@ -40,12 +40,16 @@ pub data Findings {
   unknown_regions: Map<Text, UnknownRegion> = Map(),
 }
 
-// Whether the counts of each kind of row add up to the number of rows.
-pub spec fn Findings.adds_up(self) -> Bool {
-  Counts { rows, inside, explained, unexplained, untested, unlocated } = @counts
-  unknown = @unknown_regions.values().sum(region => region.count)
-  rows == inside + explained + unexplained + untested + unlocated + unknown
+// The rows that are in none of the other counts.
+pub spec fn Counts.left_over(self) -> Int {
+  @rows - @inside - @explained - @unexplained - @untested - @unlocated
 }
+
+pub spec fn Findings.unknown_count(self) -> Int {
+  @unknown_regions.values().sum(region => region.count)
+}
+
+pub spec fn Findings.adds_up(self) -> Bool { @counts.left_over() == @unknown_count() }
 
 // Which cell of a row is which, and how many headings there are.
 pub data Layout {
@@ -293,6 +297,7 @@ pub fn Tally.add_row(edit self, row: Row, line: Size, layout: Layout, atlas: Atl
   claim @is_for(atlas) and @follows(old self)
 
   // The row is counted once.
+  claim @found.counts.rows == old @found.counts.rows + 1
   claim every other: Int {
     @times_counted(other) == (old self).times_counted(other) + Int(other == line)
   }

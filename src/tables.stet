@@ -22,9 +22,12 @@ pub data Sizes {
 // nearly the same time.
 fn spans_between(start: Size, end: Size, min_size: Size) -> List<(Size, Size)> {
   require min_size > 0
+  claim start >= end or result.last()?.1 == end
 
   var spans = List<(Size, Size)>(), at = start
   while at < end {
+    invariant at == start or at <= end and spans.last()?.1 == at
+
     next = min(at + max((end - at) / (3 * cores.count()), min_size), end)
     spans.push((at, next))
     at = next
@@ -34,7 +37,23 @@ fn spans_between(start: Size, end: Size, min_size: Size) -> List<(Size, Size)> {
 }
 
 // A section's findings count lines from its own start.
-pub data Section { lines_before: Size, found: Findings }
+pub data Section {
+  lines_before: Size,
+  found: Findings,
+  text: ProofOnly<List<u8>>,  // What its rows were read from.
+  start: ProofOnly<Size>,     // Where that is in the input.
+}
+
+spec fn Section.end(self) -> Int { @start + @text.size }
+
+// Whether they cover the input up to `end`, with no gap or overlap, and each one's counts add up.
+spec fn reach(sections: [Section], end: Int) -> Bool {
+  sections.size > 0
+    and sections[0].start == 0
+    and sections[sections.size - 1].end() == end
+    and (every at in 1..sections.size { sections[at].start == sections[at - 1].end() })
+    and every section in sections { section.found.adds_up() }
+}
 
 // Reads the headings, and any rows that have to be read with them.
 fn read_head(
@@ -42,9 +61,13 @@ fn read_head(
   atlas: Atlas,
   read: fn(Size, edit [u8]) -> Size fails io.Error,
 ) -> Scanner {
-  claim if succeeds { result.is_for(atlas) }
+  claim if succeeds {
+    result.is_for(atlas) and input.has_used(result.taken, old input)
+  }
 
   loop {
+    invariant input.has_used([], old input)
+
     input.refill(read)
     lines = input.lines()
     head = sheets.find_head(lines.text(), lines.is_last) else continue
@@ -52,6 +75,16 @@ fn read_head(
     input.skip(Progress { size: head.size, line_count: head.count(byte => byte == '\n') })
     return scanner
   }
+}
+
+spec fn has_passed_on(
+  input: Feed,
+  old_input: Feed,
+  scanner: Scanner,
+  old_scanner: Scanner,
+) -> Bool {
+  old_scanner.taken.is_prefix_of(scanner.taken)
+    and input.has_used(scanner.taken[old_scanner.taken.size..], old_input)
 }
 
 // Reads the rows that start before the offset `limit`.
@@ -63,9 +96,13 @@ fn read_rows(
   read: fn(Size, edit [u8]) -> Size fails io.Error,
 ) {
   proved require scanner.is_for(atlas)
+  claim if succeeds { input.offset >= limit or input.is_finished() }
+
+  // The scanner gets each byte that leaves the buffer, once and in order.
+  claim if succeeds { has_passed_on(input, old input, scanner, old scanner) }
 
   while input.offset < limit {
-    invariant scanner.is_for(atlas)
+    invariant scanner.is_for(atlas) and has_passed_on(input, old input, scanner, old scanner)
 
     progress = scanner.add(input.lines(), limit - input.offset, input.line_count, atlas)
     input.skip(progress)
@@ -99,6 +136,10 @@ fn read_start(
   atlas: Atlas,
   read: fn(Size, edit [u8]) -> Size fails io.Error,
 ) -> Scanner {
+  claim if succeeds {
+    input.has_used(result.taken, old input) and (input.offset >= limit or input.is_finished())
+  }
+
   {
     var scanner = read_head(edit input, atlas, read)
     read_rows(edit input, edit scanner, limit, atlas, read)
@@ -106,6 +147,13 @@ fn read_start(
   } catch Unusable(fault) {
     fail first_fault(fault, 0, edit input, read)
   }
+}
+
+fn first_section(take scanner: Scanner) -> Section {
+  claim reach([result], scanner.taken.size)
+
+  text: ProofOnly<List<u8>> = scanner.taken
+  Section { lines_before: 0, found: scanner.finish(), text, start: proof_only(0) }
 }
 
 fn fill_from_stream(edit reader: io.Reader, edit into: [u8]) -> Size {
@@ -121,6 +169,8 @@ fn fill_from_stream(edit reader: io.Reader, edit into: [u8]) -> Size {
 }
 
 fn read_stream(take reader: io.Reader, atlas: Atlas, sizes: Sizes) -> List<Section> {
+  claim if succeeds { result.size == 1 and result[0].found.adds_up() }
+
   var input = Feed.new(0, sizes.buffer)
   scanner = read_start(
     edit input,
@@ -128,7 +178,7 @@ fn read_stream(take reader: io.Reader, atlas: Atlas, sizes: Sizes) -> List<Secti
     atlas,
     (_, edit into) => fill_from_stream(edit reader, edit into),
   )
-  [Section { lines_before: 0, found: scanner.finish() }]
+  [first_section(scanner)]
 }
 
 // What's added to a file after it was opened is left out, so that the input always ends.
@@ -143,7 +193,15 @@ fn TableFile.fill(self, at: Size, edit into: [u8]) -> Size {
 fn TableFile.feed(self, offset: Size) -> Feed { Feed.new(offset, min(@sizes.buffer, @size + 1)) }
 
 // The result of reading from one offset up to another. After a fault, `end` is somewhere before it.
-data Attempt { start: Size, end: Size, line_count: Size, found: Findings, fault: Unusable? }
+type Attempt {
+  start: Size,
+  end: Size,
+  line_count: Size,
+  found: Findings,
+  fault: Unusable?,
+  text: ProofOnly<List<u8>>,
+}
+  claim @fault is not none or @found.adds_up() and @end == @start + @text.size
 
 // Reads the rows that start after a line feed at or after `offset - 1`, and before `limit`.
 fn TableFile.attempt(self, offset: Size, limit: Size, format: Format, atlas: Atlas) -> Attempt {
@@ -164,10 +222,23 @@ fn TableFile.attempt(self, offset: Size, limit: Size, format: Format, atlas: Atl
     fault = e
   }
 
-  Attempt { start, end: input.offset, line_count: input.line_count, found: scanner.finish(), fault }
+  text: ProofOnly<List<u8>> = scanner.taken
+  Attempt {
+    start,
+    end: input.offset,
+    line_count: input.line_count,
+    found: scanner.finish(),
+    fault,
+    text,
+  }
 }
 
 fn TableFile.read(self, atlas: Atlas) -> List<Section> {
+  // The sections cover the file, with no gap or overlap.
+  claim if succeeds {
+    result.last() is some(last) and last.end() >= @size and reach(result, last.end())
+  }
+
   var input = @feed(0)
   is_short = @size < 2 * @sizes.min_section
   head = read_start(
@@ -177,13 +248,15 @@ fn TableFile.read(self, atlas: Atlas) -> List<Section> {
     (at, edit into) => @fill(at, edit into),
   )
   format = head.format
-  var sections: List<Section> = [Section { lines_before: 0, found: head.finish() }]
+  var sections: List<Section> = [first_section(head)]
   var end = input.offset, lines_before = input.line_count
   if end >= @size { return sections }
 
   spans = spans_between(end, @size, @sizes.min_section)
   attempts = cores.map(spans, span => @attempt(span.0, span.1, format, atlas))
   for n, guessed in take attempts {
+    invariant reach(sections, end) and (n == 0 or end >= spans[n - 1].1)
+
     limit = spans[n].1
     if end >= limit { continue }
 
@@ -198,7 +271,16 @@ fn TableFile.read(self, atlas: Atlas) -> List<Section> {
       ).after(lines_before)
     }
 
-    sections.push(Section { lines_before, found: take attempt.found })
+    // The line feed that ended the last section is gone, so the file changed while it was read.
+    if attempt.start != end or attempt.end < limit { fail @file.error(:busy) }
+
+    sections.push(Section {
+      lines_before,
+      found: take attempt.found,
+      text: attempt.text,
+      start: proof_only(attempt.start),
+    })
+
     (end, lines_before) = (attempt.end, lines_before + attempt.line_count)
   }
 
@@ -207,6 +289,10 @@ fn TableFile.read(self, atlas: Atlas) -> List<Section> {
 
 // Reads standard input if there's no path.
 pub fn read(path: Path?, atlas: Atlas, sizes: Sizes = Sizes {}) -> List<Section> {
+  claim if succeeds {
+    every section in result { section.found.adds_up() }
+  }
+
   file = if path is some(name) {
     io.open(name)
   } else {
