@@ -4,7 +4,7 @@ part proofs/notation
 import ./figures { Figures, figures_in, have_places, signed }
 import ./globe { Angle, degree, minute, second }
 import ./outlines { Numbers, Outline, Span }
-import ./output { Snippet, eight_digits, six_digits, zeros }
+import ./output { Snippet, eight_digits, six_digits, spells, zeros }
 import ./slips { Readings }
 
 // A notation is named for its last part, which is the only one that may have decimals.
@@ -245,40 +245,74 @@ pub fn parse(cell: [u8]) -> Coordinate {
 
 pub type AngleText = Snippet<32>
 
-// Adds as few decimals as will read back as exactly `size`, which is less than one `unit`. A
+// Returns as few decimals as will read back as exactly `size`, which is less than one `unit`. A
 // suggestion on the edge of its box would fall outside if it were rounded any further.
 //
 // `step` is the unit without its trailing zeros. A multiple of it needs no more decimals than there
 // were zeros, and anything else needs one or two more.
-inline fn add_decimals(edit out: AngleText, size: u32, unit: u32, step: u32) {
+inline fn decimals_for(size: u32, unit: u32, step: u32) -> u64 {
+  proved require size < unit and is_step_for(step, unit)
+  claim are_decimals_of(result, size, unit) by { ends_in_zeros(result) }
+
   scale = 1_000_000 / (unit / step)
-  digits = if size % step == 0 {
-    six_digits(size / step * scale)
-  } else {
-    coarse = (20 * size + step) / (2 * step)
-    fine = (200 * size + step) / (2 * step)
-    eight_digits(scale * if (coarse * step + 5) / 10 == size { 10 * coarse } else { fine })
+  if size % step == 0 { return six_digits(size / step * scale) }
+
+  coarse = (20 * size + step) / (2 * step)
+  fine = (200 * size + step) / (2 * step)
+  decimals = scale * if (coarse * step + 5) / 10 == size { 10 * coarse } else { fine }
+  prove round_to(decimals, size, unit)
+      and (unit == degree or decimals % 100 == 0)
+      and (unit != second or decimals % 10_000 == 0) by {
+    cases unit == degree, unit == minute
   }
 
+  eight_digits(decimals)
+}
+
+inline fn add_decimals(edit out: AngleText, size: u32, unit: u32, step: u32) {
+  proved require size < unit and is_step_for(step, unit)
+  claim continues(out, old out) and has_decimals(out.bytes, old out.size, out.size, size, unit)
+
+  digits = decimals_for(size, unit, step)
   count = 8 - digits.leading_zeros() / 8
+  proof digits_become_text(digits)
   out.add_word('.', min(count, 1))
   out.add_word(digits | zeros, count)
 }
 
 inline fn add_two_digits(edit out: AngleText, number: u32) {
+  proved require number < 100
+  claim continues(out, old out)
+    and out.size == old out.size + 2
+    and has_whole(out.bytes, old out.size, out.size, number)
+
+  proof digits_become_text(output.three_digits(number))
   out.add_word((output.three_digits(number) | zeros) >> 8, 2)
 }
 
+inline fn add_degrees(edit out: AngleText, size: u32) {
+  proved require out.size == 0
+  claim out.size == digit_count(size / degree) and has_whole(out.bytes, 0, out.size, size / degree)
+
+  proof digits_become_text(output.three_digits(size / degree))
+  skipped = Int(size < 100 * degree) + Int(size < 10 * degree)
+  out.add_word((output.three_digits(size / degree) | zeros) >> (8 * skipped), 3 - skipped)
+}
+
 inline fn add_mark(edit out: AngleText, part: Notation) {
+  claim continues(out, old out) and out.size == old out.size + part.mark.size
+  claim appears_at(out.bytes, part.mark.bytes, old out.size)
+
   out.add_word(part.mark.bytes.load_le64_padded(), part.mark.size)
 }
 
 // Returns the angle's size. Its sign is left to a hemisphere's letter, which is harder to overlook.
 pub inline fn angle_text(angle: Angle, notation: Notation) -> AngleText {
+  claim is_written(result.text(), Int(angle).abs(), notation)
+
   var out = AngleText { bytes: [0; 32], size: 0 }
   size = u32(Int(angle).abs())
-  skipped = Int(size < 100 * degree) + Int(size < 10 * degree)
-  out.add_word((output.three_digits(size / degree) | zeros) >> (8 * skipped), 3 - skipped)
+  add_degrees(edit out, size)
   if notation is :degrees {
     add_decimals(edit out, size % degree, degree, 9)
     add_mark(edit out, :degrees)
@@ -298,4 +332,28 @@ pub inline fn angle_text(angle: Angle, notation: Notation) -> AngleText {
   add_decimals(edit out, size % second, second, 25)
   add_mark(edit out, :seconds)
   out
+}
+
+// With its letter, what's written reads back as exactly the same angle.
+pub proof fn reads_back(
+  cell: [u8],
+  angle: Angle,
+  notation: Notation,
+  axis: Axis,
+  is_negative: Bool,
+) {
+  require cell
+    == angle_text(angle, notation).text()
+      + (if is_negative { axis.negative } else { axis.positive }).bytes
+  claim not (parse(cell) fails _)
+  claim if parse(cell) returns back {
+    back.readings.written == (if is_negative { -Int(angle).abs() } else { Int(angle).abs() })
+      and back.axis == axis
+  }
+
+  text = angle_text(angle, notation).text()
+  numbers = numbers_for(text.size, Int(angle).abs(), notation)
+  prove cell[..cell.size - 1] == text
+  figures_are_written(cell, text, Int(angle).abs(), notation)
+  outlines.finds_printed_numbers(cell, numbers, axis, is_negative)
 }

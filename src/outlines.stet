@@ -166,6 +166,26 @@ fn sign_at(text: [u8], at: Size) -> (Sign, Size) {
   if end == at { (:unsigned, at) } else { (:minus, skip_spaces(text, end)) }
 }
 
+spec fn Span.is_printed_in(self, text: [u8], start: Int, mark: Str) -> Bool {
+  @is_number_in(text)
+    and start == @start < @point
+    and appears_at(text, mark.bytes, @end)
+    and (@end == @point or @end > @point + 1 and text[@point] == '.')
+}
+
+// Whether the text is these numbers, each with its usual mark, and nothing else.
+pub spec fn Numbers.are_printed_in(self, text: [u8]) -> Bool {
+  @are_in(text)
+    and @degrees.is_printed_in(text, 0, "°")
+    and (@last is :degrees or @minutes.is_printed_in(text, @degrees.end + 2, "′"))
+    and (@last is not :seconds or @seconds.is_printed_in(text, @minutes.end + 3, "\u{2033}"))
+    and text.size == match @last {
+      :degrees => @degrees.end + 2
+      :minutes => @minutes.end + 3
+      :seconds => @seconds.end + 3
+    }
+}
+
 pub fn outline_of(cell: [u8]) -> Outline {
   claim result.numbers.are_in(cell)
   claim if cell.is_empty() { result.flaw is not none }

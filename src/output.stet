@@ -14,8 +14,18 @@ pub fn snippet<n>(text: Str) -> Snippet<n> {
   Snippet { bytes, size: u8(text.size) }
 }
 
+pub spec fn byte_of(word: u64, at: Int) -> Int {
+  require 0 <= at < 8
+
+  (word >> (8 * at)) & 255
+}
+
 // Adds the first `size` bytes of a word, lowest first. There has to be room for all eight.
 pub inline fn Snippet.add_word<n>(edit self, word: u64, size: Int) {
+  claim @size == old @size + size and old @size + 8 <= n
+  claim every at in 0..old @size { @bytes[at] == (old @bytes)[at] }
+  claim every k in 0..8 { @bytes[old @size + k] == byte_of(word, k) }
+
   @bytes.store_le64(@size, word)
   @size += u8(size)
 }
@@ -50,15 +60,38 @@ pub const zeros: u64 = 0x3030_3030_3030_3030
 const digit_triples: List<u32> =
   List.filled_by(1000, n => u32(n / 100 + n / 10 % 10 * 256 + n % 10 * 65_536))
 
+// The number that a word's bytes make, as eight digits.
+pub spec fn number_in(word: u64) -> Int {
+  10_000_000 * byte_of(word, 0)
+    + 1_000_000 * byte_of(word, 1)
+    + 100_000 * byte_of(word, 2)
+    + 10_000 * byte_of(word, 3)
+    + 1000 * byte_of(word, 4)
+    + 100 * byte_of(word, 5)
+    + 10 * byte_of(word, 6)
+    + byte_of(word, 7)
+}
+
+pub spec fn spells(word: u64, number: Int) -> Bool {
+  number_in(word) == number and every k in 0..8 { byte_of(word, k) <= 9 }
+}
+
 // These return the digits' values, with the first in the lowest byte. `zeros` makes them text.
-pub inline fn three_digits(number: u32) -> u64 { digit_triples[number] }
+pub inline fn three_digits(number: u32) -> u64 {
+  claim number < 1000 and result < 1 << 24 and spells(result, number * 100_000)
+
+  digit_triples[number]
+}
 
 pub inline fn six_digits(number: u32) -> u64 {
+  claim result < 1 << 48 and spells(result, number * 100)
+
   three_digits(number / 1000) | (three_digits(number % 1000) << 24)
 }
 
 pub inline fn eight_digits(number: u32) -> u64 {
   require number < 100_000_000
+  claim spells(result, number)
 
   (three_digits(number / 1_000_000) >> 8) | (six_digits(number % 1_000_000) << 16)
 }

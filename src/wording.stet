@@ -144,6 +144,28 @@ spec fn coordinate_text(texts: [AngleText; 4], choice: Choice, axis: Axis) -> [u
   texts[choice.at].text() + (if choice.is_negative { axis.negative } else { axis.positive }).bytes
 }
 
+// Each coordinate that's printed for a suggestion reads back as that of its point.
+pub proof fn suggestions_read_back(angles: Angles, combination: Slips, axis: Axis, cell: [u8]) {
+  choice = if axis is :latitude {
+    angles.choose(combination).0
+  } else {
+    angles.choose(combination).1
+  }
+
+  require angles.position().corrected(combination) is not none
+  require cell == coordinate_text(reading_texts(angles), choice, axis)
+
+  claim not (notation.parse(cell) fails _)
+  claim if notation.parse(cell) returns back
+      and angles.position().corrected(combination) is some(point) {
+    back.axis == axis
+      and back.readings.written == if axis is :latitude { point.latitude } else { point.longitude }
+  }
+
+  angle = lanes.from_lane(angles.values[choice.at]) else 0
+  notation.reads_back(cell, angle, angles.notations[choice.at], axis, choice.is_negative)
+}
+
 spec fn suggestion_text(combination: Slips, angles: Angles, texts: [AngleText; 4]) -> [u8] {
   opaque
 

@@ -1,4 +1,5 @@
-// Shows that an Outline doesn't depend on which digits a cell has.
+// Shows that an Outline doesn't depend on which digits a cell has, and what it is for a printed
+// angle.
 part of outlines
 
 spec fn have_no_digits(marks: [Text]) -> Bool {
@@ -95,4 +96,40 @@ pub proof fn same_outline(cell: [u8], shape: [u8]) {
   numbers_start = sign_at(cell, sign_start).1
   same_numbers(cell, shape, numbers_start)
   if numbers_at(cell, numbers_start).1 is some(after) { same_hemisphere(cell, shape, after) }
+}
+
+proof fn finds_printed_number(cell: [u8], span: Span, mark: Str, marks: [Text]) {
+  require span.is_printed_in(cell, span.start, mark), span.end + mark.size < cell.size
+  require (mark, marks) == ("°", degree_marks)
+    or (mark, marks) == ("′", minute_marks)
+    or (mark, marks) == ("\u{2033}", second_marks)
+  require cell[span.end + mark.size] is '0'..='9' | 'A'..='Z'
+  claim number_at(cell, span.start) == span and skip_unit(cell, span, marks) == span.end + mark.size
+
+  prove skip_digits(cell, span.start) == span.point
+  prove span.end == span.point or skip_digits(cell, span.point + 1) == span.end
+  prove mark_end(cell, span.end, spaces) == span.end by { unfold mark_end 6 }
+  prove mark_end(cell, span.end, marks) == span.end + mark.size by { unfold mark_end 3 }
+  prove mark_end(cell, span.end + mark.size, spaces) == span.end + mark.size by {
+    unfold mark_end 6
+  }
+}
+
+pub proof fn finds_printed_numbers(cell: [u8], numbers: Numbers, axis: Axis, is_negative: Bool) {
+  require cell.size > 0, numbers.are_printed_in(cell[..cell.size - 1])
+  require cell[cell.size - 1] == (if is_negative { axis.negative } else { axis.positive })[0]
+  claim outline_of(cell) == Outline { numbers, is_negative, axis }
+
+  finds_printed_number(cell, numbers.degrees, "°", degree_marks)
+  if numbers.last is not :degrees {
+    finds_printed_number(cell, numbers.minutes, "′", minute_marks)
+  }
+
+  if numbers.last is :seconds {
+    finds_printed_number(cell, numbers.seconds, "\u{2033}", second_marks)
+  }
+
+  prove mark_end(cell, 0, spaces) == 0 by { unfold mark_end 6 }
+  prove mark_end(cell, 0, minus_signs) == 0 by { unfold mark_end 4 }
+  prove numbers_at(cell, 0) == (numbers, some(cell.size - 1))
 }
