@@ -6,7 +6,6 @@
 // work out the angles of many cells at once.
 part proofs/shapes
 
-import arrays
 import masks
 import ./figures { Figures, digit_in, figures_in, have_places, place_count, signed }
 import ./globe { degree, half_turn, minute, second }
@@ -61,7 +60,7 @@ pub spec fn digits_of(cell: [u8]) -> Digits {
 
   if not 0 < cell.size <= pattern_size { return unread }
   shape = learn(shape_of(cell)) else return unread
-  arrays.filled_by(k => shape.pick(cell, k))
+  shape.pick_all(cell)
 }
 
 pub spec fn cell_at(text: [u8], start: Int, size: Int) -> [u8] {

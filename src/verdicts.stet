@@ -46,8 +46,15 @@ pub fn judge(position: Position, region: [Bounds]) -> Verdict {
     }
   }
 
+  // A record that the summary counts as explained always gets a suggestion.
+  claim is_inside(result.landings) or (result.suggested == 0) == (result.landings == 0)
+
   landings = lanes.landings_of(position, region)
   suggested = if is_inside(landings) { 0 } else { landings & ~lanes.idle_combinations(position) }
+  proof if landings != 0 and not is_inside(landings) {
+    no_point_is_hidden(suggested, position, region, u8(landings.trailing_zeros()))
+  }
+
   Verdict { landings, suggested }
 }
 

@@ -341,6 +341,8 @@ inline fn add_query(edit out: Output, query: Query, atlas: Atlas) {
 }
 
 pub simd fn page_text(page: Page, lines_before: Size, atlas: Atlas) -> List<u8> {
+  claim if succeeds { add_query.calls.size == page.held.size }
+
   var out = Output.new(8 * page.size)
   page.each_query(lines_before, query => add_query(edit out, query, atlas))
   out.into_bytes()

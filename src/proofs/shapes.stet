@@ -41,6 +41,14 @@ spec fn Shape.pick(self, cell: [u8], k: Int) -> u8 {
   if @kept[k] != 0 and @sources[k] < cell.size { cell[@sources[k]] -% '0' } else { @fixed[k] }
 }
 
+spec fn Shape.pick_all(self, cell: [u8]) -> Digits {
+  claim every k in 0..16 { result[k] == @pick(cell, k) }
+
+  var digits = unread
+  for k in 0..16 { digits[k] = @pick(cell, k) }
+  digits
+}
+
 proof fn matches_its_shape(shape: Shape, text: [u8], size: Int) {
   require shape.is_learned(), text.size == pattern_size, shape.pattern.matches(text, size)
   claim shape_of(text[..size]) == shape.pattern.example()
