@@ -1,5 +1,6 @@
 // These tests run the real main on a simulated machine.
-import server/scenarios { CommandResult, run_command, start_command }
+import sim
+import server/scenarios { CommandResult, run_command, start_command, write_file }
 import ./plain
 import ./samples
 
@@ -217,5 +218,39 @@ test "any table gets the plain version's report" (row_count: u8) with scenarios 
   files = [("boxes", samples.boxes.bytes), ("table", table[..])]
   scenarios.run(main, autostart: false, files: files, () => {
     expect run_command("-r boxes table") == plain_result(table)
+  })
+}
+
+// A command that prints how many of the table's records are inside, or exits with 2 if it changed.
+fn count_inside() -> u8 {
+  sizes = tables.Sizes { min_section: 20 }
+  sections = tables.read("table", regions.read_atlas(samples.boxes), sizes) catch e {
+    return if e is io.Error(error) and error.reason is :busy { 2 } else { 1 }
+  }
+
+  Console.print("{review.review(sections).counts.inside}")
+  0
+}
+
+test "no row is dropped between sections if the file is rewritten meanwhile" with scenarios {
+  // The quoted line break makes a section guess wrongly, so that it's read again at the end.
+  before = "region,lat,lon\nKenya,1.0,36\n\"Kenya \n\",1,36\n" + "Kenya,1,36\n".repeat(4)
+  after = "region,lat,lon\n" + "Kenya,1,36\n".repeat(6) + "\n".repeat(6)
+  scenarios.run(count_inside, autostart: false, () => {
+    var answers = Set<(Int, Text)>()
+    for operation in 1..=20 {
+      write_file("table", before)
+      (run, rewrite) = sim.pause_at_file_operation(
+        operation,
+        1m,
+        () => run_command(""),
+        _ => io.open_to_write("table").write_at(0, after),
+      )
+
+      if operation == 20 { expect rewrite is none }  // So no operation was left out.
+      answers.add((run.exit_code, run.stdout))
+    }
+
+    expect answers.keys().sorted() == [(0, "6\n"), (2, "")]
   })
 }

@@ -10,6 +10,10 @@ with Fs, Disk, FileInfo, FileControl = FakeDisk.new()
 fn report_on(table: [u8], sizes: Sizes, atlas: Atlas) -> Text {
   io.save("table", table)
   sections = read("table", atlas, sizes) catch Unusable(e) { return "{e}" }
+  report_from(sections, atlas)
+}
+
+fn report_from(sections: [Section], atlas: Atlas) -> Text {
   var out = report.opening("table", review.review(sections), atlas).into_bytes()
   for section in sections {
     for page in section.found.queries.pages {
@@ -59,4 +63,30 @@ test "text that isn't UTF-8 is reported before an earlier fault" {
   io.save("table", concat([start, "A,1,2\n".repeat(20), [u8(0xb0)]]))
   sizes = Sizes { buffer: each(8, 999), min_section: each(9, 40, 999) }
   expect read("table", regions.read_atlas(samples.boxes), sizes) fails Unusable { line: 23, .. }
+}
+
+test "a file that's cut short while it's read isn't reported on" {
+  atlas = regions.read_atlas(samples.boxes)
+  table = "region,lat,lon\n" + "Kenya,1,36\n".repeat(9)
+  io.save("table", table)
+  file = io.open("table")
+  sizes = Sizes { buffer: each(8, 999), min_section: each(9, 999) }
+  expect TableFile { file, size: table.size + 1, sizes }.read(atlas) fails io.Error {
+    reason: :busy,
+    ..,
+  }
+}
+
+test "whatever the disk does, no report is made from part of a table" {
+  atlas = regions.read_atlas(samples.boxes)
+  table = "id,region,lat,lon\n" + "A,Kenya,1,36\n\"B\nC\",Kenya,36,1\n".repeat(3)
+  io.save("table", table)
+  sections = simulate(() => read("table", atlas, Sizes {
+    buffer: 32,
+    min_section: 20,
+  })) catch io.Error(_) {
+    return
+  }
+
+  expect report_from(sections, atlas) == plain.report("table", table, atlas).0
 }
