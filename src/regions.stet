@@ -14,6 +14,9 @@ pub type Atlas {
   // mix-up of west and east, which would let nearly every longitude pass.
   pub readonly doubtful_lines: List<Size> = [],
 }
+  // No two names share a region.
+  claim @by_name.size == @regions.size
+    and every at, entry in @by_name.entry_list() { entry.value == at }
 
 // Returns an index into `regions`.
 pub fn Atlas.find(self, name: Str) -> Size? { @by_name.get(unicode.name_key(name)) }
@@ -41,6 +44,25 @@ fn read_latitude(sheet: Sheet, heading: Str) -> Latitude {
     else fail Unusable { line: sheet.line(), reason: "the {heading} edge is out of range" }
 }
 
+spec fn Atlas.boxes_for(self, key: Text) -> [Bounds] {
+  if @by_name.get(key) is some(region) { @boxes_of(region) } else { [] }
+}
+
+fn Atlas.add_boxes(edit self, name: Str, key: Text, take boxes: List<Bounds>) {
+  // They go to the region of this name, and to no other.
+  claim @boxes_for(key) == (old self).boxes_for(key) + boxes
+  claim every other: Text {
+    other == key or @boxes_for(other) == (old self).boxes_for(other)
+  }
+
+  index = @by_name.get_or_insert(key, @regions.size)
+  if index == @regions.size {
+    @regions.push(Region { name, printable_name: printf.replace_control_chars(name), boxes: [] })
+  }
+
+  @regions[index].boxes.append(boxes)
+}
+
 fn Atlas.add_row(edit self, name: Str, sheet: Sheet) {
   line = sheet.line()
   if sheet.row().has_extra_cells(sheet.headings.size) {
@@ -56,13 +78,7 @@ fn Atlas.add_row(edit self, name: Str, sheet: Sheet) {
   }
 
   if 0 < Int(west) - east < globe.half_turn { @doubtful_lines.push(line) }
-
-  index = @by_name.get_or_insert(unicode.name_key(name), @regions.size)
-  if index == @regions.size {
-    @regions.push(Region { name, printable_name: printf.replace_control_chars(name), boxes: [] })
-  }
-
-  @regions[index].boxes.append(globe.boxes_between(south, north, west, east))
+  @add_boxes(name, unicode.name_key(name), globe.boxes_between(south, north, west, east))
 }
 
 // Each row is a box. A region has all the boxes whose rows name it.
