@@ -140,6 +140,25 @@ test "dropped minus signs are found in each region" with scenarios {
   })
 }
 
+test "a batch's regions come in the order of their first records" with scenarios {
+  with_tool(() => {
+    // Peru is seen first, but only in a row that can't be tested.
+    patterns =
+      patterns_in(["Peru,999,70", "Madagascar,18,47", "Madagascar,19,46", "Peru,9,70", "Peru,8,71"])
+    expect patterns.lines().filter(line => line.starts_with("The table")) == [
+      "The table, in Madagascar: wrong sign in the latitude.",
+      "The table, in Peru: wrong sign in both.",
+    ]
+  })
+}
+
+test "case doesn't matter in a batch's name, in any alphabet" with scenarios {
+  with_tool(() => {
+    expect patterns_in(["Peru,9,-70,Åberg", "Peru,8,-71,åBERG"])
+      .starts_with("Batch Åberg: wrong sign")
+  })
+}
+
 test "minutes typed as decimals may be hidden in the rest of a batch" with scenarios {
   with_tool(() => {
     expect patterns_in(["Mauritius,-20.1,57.22", "Mauritius,-20.2,57.25", "Mauritius,-20.3,57.4"])
@@ -154,6 +173,25 @@ test "minutes typed as decimals may be hidden in the rest of a batch" with scena
 test "a cell can't forge a line or control the terminal" with scenarios {
   with_tool(() => {
     expect query_for("\"A\n\u{1b}[2J\",,1,2").starts_with("Line 2, A\u{fffd}\u{fffd}[2J: no region")
+  })
+}
+
+test "nor can the name of a batch or a region" with scenarios {
+  with_tool(() => {
+    write_file("odd", "region,south,north,west,east\nP\u{1b},-18.4,0,-81.4,-68.6\n")
+    rows = "P\u{1b},9,-70,B\u{1b}\n".repeat(2) + "Q\u{1b},1,1,\n"
+    stdout = run_command("-r odd -", input: "region,lat,lon,batch\n{rows}").stdout
+    expect not stdout.has('\u{1b}')
+    expect stdout.contains(
+      each("is outside P\u{fffd}.", "Batch B\u{fffd}:", "no box for \"Q\u{fffd}\"")
+    )
+  })
+}
+
+test "a query shows its cells without any kind of space around them" with scenarios {
+  with_tool(() => {
+    expect query_for(each("A\u{a0},Peru,12,-70", "A,Peru,12\u{a0},-70", "A,Peru,12,-70\u{2009}"))
+      .starts_with("Line 2, A: 12, -70 is outside Peru.")
   })
 }
 

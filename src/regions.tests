@@ -25,6 +25,7 @@ test "a region has every box that names it, in any case" {
 
 test "a box whose west and east look mixed up is noted" {
   expect atlas_of("A,0,1,2,3\nPeru,-19,0,-68,-82\n").doubtful_lines == [3]
+  expect atlas_of("A,0,1,89.9,-90\nB,0,1,90,-90\nC,0,1,1,1\n").doubtful_lines == [2]
 }
 
 test "a box that makes no sense is refused" {

@@ -77,6 +77,7 @@ fn any_words() -> Text {
     "",
     " B ",
     "Å",
+    "D\u{a0}",
     "\u{feff}C",
     "a;b|c",
     "5\" pipe",
@@ -91,7 +92,7 @@ fn any_words() -> Text {
 }
 
 fn any_batch() -> Text {
-  pick(["Li", "LI ", "Wu", "", "O\"Neil, J", "batch ".repeat(12)])
+  pick(["Li", "LI ", "Wu", "Åberg", "åBERG", "\u{1b}", "", "O\"Neil, J", "batch ".repeat(12)])
 }
 
 // How one table is typed.
