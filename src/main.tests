@@ -142,9 +142,9 @@ test "dropped minus signs are found in each region" with scenarios {
 
 test "a batch's regions come in the order of their first records" with scenarios {
   with_tool(() => {
-    // Peru is seen first, but only in a row that can't be tested.
-    patterns =
-      patterns_in(["Peru,999,70", "Madagascar,18,47", "Madagascar,19,46", "Peru,9,70", "Peru,8,71"])
+    // Peru's group is made first, for a row that then turns out to be unreadable.
+    rows = ["Peru,999,70,", "Madagascar,18,47,", "Madagascar,19,46,", "Peru,9,70,", "Peru,8,71,"]
+    patterns = patterns_in(rows)
     expect patterns.lines().filter(line => line.starts_with("The table")) == [
       "The table, in Madagascar: wrong sign in the latitude.",
       "The table, in Peru: wrong sign in both.",
