@@ -4,7 +4,7 @@
 // reads a whole block's coordinates and tests them, and only the rows that need more than a count
 // are looked at again. Each stage is a short loop of its own, so that the processor can overlap
 // many of its passes.
-part proofs/blocks
+part places, sorting, proofs/blocks
 
 import masks { bitmask_x16 }
 import cpu/simd512
@@ -13,6 +13,7 @@ import ./grid { Grid }
 import ./groups { Grouper, Tested }
 import ./lanes { Columns, Landings, Lane, nowhere, width }
 import ./notation { Axis }
+import ./outcomes { Outcome, Outcomes }
 import ./queries { Angles }
 import ./regions { Atlas }
 import ./shapes { Digits, Shapes, digits_of, is_marked, readings_in }
@@ -20,177 +21,6 @@ import ./slips { Position }
 import ./specimens { Layout, Tally }
 import ./spellings { Pattern, Spellings, pattern_size }
 import ./verdicts { Outside, are_landings, is_inside }
-
-// What's left to do for a row.
-pub type Outcome =
-  | unusual  // It hasn't been counted, and has to be read in the plain way.
-  | wrong_letter
-  | outside(group: Size, landings: Outside, angles: Angles)
-
-// The outcomes of some of a Grid's rows, which are added in any order.
-pub type Outcomes { flags: List<u64> = [], pub readonly by_row: List<Outcome> = [] }
-
-pub spec fn Outcomes.get(self, row: Int) -> Outcome? {
-  opaque
-
-  if 0 <= row < @by_row.size and row / 64 < @flags.size and has_bit(@flags[row / 64], row % 64) {
-    @by_row[row]
-  } else {
-    none
-  }
-}
-
-fn Outcomes.reset(edit self, row_count: Size) {
-  claim every row: Int { @get(row) is none }
-
-  @flags.clear()
-  @flags.grow_to(row_count.ceil_div(64), 0)
-  @by_row.grow_to(row_count, :unusual)
-}
-
-fn Outcomes.add(edit self, row: Size, outcome: Outcome) {
-  claim @get(row) == outcome
-  claim every other: Int { other == row or @get(other) == (old self).get(other) }
-
-  @flags[row / 64] |= u64(1) << (row % 64)
-  @by_row[row] = outcome
-}
-
-// Returns the first row from `start` on that has an outcome.
-pub inline fn Outcomes.next_row(self, start: Size) -> Size? {
-  claim every row: Int {
-    if start <= row and (result is none or result is some(found) and row < found) {
-      @get(row) is none
-    }
-  }
-
-  claim if result is some(row) {
-    row >= start and (row >= @by_row.size or @get(row) == @by_row[row])
-  }
-
-  var at = start
-  while at / 64 < @flags.size {
-    invariant at >= start and every row in start..at { @get(row) is none }
-
-    rest = @flags[at / 64] >> (at % 64)
-    prove every k in 0..64 - at % 64 { has_bit(rest, k) == has_bit(@flags[at / 64], at % 64 + k) }
-    if rest != 0 { return at + masks.first_set_bit(rest) }
-    at += 64 - at % 64
-  }
-
-  none
-}
-
-// What `test_rows` is given, for claims.
-pub spec data Input { rows: Grid, text: List<u8>, layout: Layout, atlas: Atlas }
-
-pub spec fn Input.first_cell(self, row: Int) -> Int {
-  if 0 <= row < @rows.row_starts.size { @rows.row_starts[row] } else { 0 }
-}
-
-// Whether the row has each column that's needed, and no more cells than there are headings.
-pub spec fn Input.is_usual(self, row: Int) -> Bool {
-  @layout.last_column() < @first_cell(row + 1) - @first_cell(row) <= @layout.width
-}
-
-pub spec fn Input.cell(self, row: Int, column: Size?) -> [u8] {
-  if column is some(at) { cell_of(@rows.cell_starts, @text, @first_cell(row) + at) } else { [] }
-}
-
-pub spec fn Input.region(self, row: Int) -> Size? {
-  region_named(@cell(row, @layout.region), @atlas)
-}
-
-pub spec fn Input.batch(self, row: Int) -> [u8] { batch_named(@cell(row, @layout.batch)) }
-
-pub spec fn Input.digits(self, row: Int, axis: Axis) -> Digits {
-  digits_of(@cell(row, if axis is :latitude { @layout.latitude } else { @layout.longitude }))
-}
-
-pub spec fn Input.angles(self, row: Int) -> Angles {
-  angles_from(@digits(row, :latitude), @digits(row, :longitude))
-}
-
-spec fn angles_from(latitude: Digits, longitude: Digits) -> Angles {
-  (first, second) = (readings_in(latitude), readings_in(longitude))
-  (first_in, second_in) = (shapes.notations_of(latitude), shapes.notations_of(longitude))
-  Angles {
-    values: [first.written, first.misread, second.written, second.misread],
-    notations: [first_in.0, first_in.1, second_in.0, second_in.1],
-  }
-}
-
-// Whether these are the row's own group, and the plain version's verdict on its own coordinates
-// and its own region's boxes.
-pub spec fn Input.is_right(
-  self,
-  row: Int,
-  group: Size,
-  landings: Landings,
-  groups: Grouper,
-) -> Bool {
-  region = @region(row) else return false
-  @is_usual(row)
-    and not shapes.are_unread(@digits(row, :latitude))
-    and not shapes.are_unread(@digits(row, :longitude))
-    and groups.is_group_for(group, @batch(row), region)
-    and are_landings(landings, @angles(row).position(), @atlas.boxes_of(region))
-}
-
-pub spec fn Input.has_wrong_letter(self, row: Int) -> Bool {
-  is_marked(@digits(row, :latitude), :longitude) or is_marked(@digits(row, :longitude), :latitude)
-}
-
-// Whether a row with this outcome has been counted as inside.
-pub spec fn is_counted(outcome: Outcome?) -> Bool { outcome is none or outcome == :wrong_letter }
-
-pub spec fn Input.allows(self, row: Int, outcome: Outcome?, groups: Grouper) -> Bool {
-  match outcome {
-    some(:unusual) => true
-    some(:outside(group, landings, angles)) =>
-      angles == @angles(row) and @is_right(row, group, landings, groups)
-    some(:wrong_letter) => @has_wrong_letter(row)
-    none => not @has_wrong_letter(row)
-  }
-}
-
-// Whether the rows from `first` to `end` have their outcomes, and those without one, or with just a
-// wrong letter, are what the tally has gained since `earlier`.
-pub spec fn Input.has_sorted(
-  self,
-  first: Int,
-  end: Int,
-  outcomes: Outcomes,
-  tally: Tally,
-  earlier: Tally,
-  lines_before: Size,
-) -> Bool {
-  records = tally.groups.records
-  (every row in first..end { @allows(row, outcomes.get(row), tally.groups) })
-    and (every line: Int {
-      row = line - lines_before - 1
-      tally.times_counted(line)
-        == earlier.times_counted(line) + Int(first <= row < end and is_counted(outcomes.get(row)))
-    })
-    and earlier.groups.records.is_prefix_of(records)
-    and every at in earlier.groups.records.size..records.size {
-      is_inside(records[at].landings)
-        and @is_right(
-          records[at].line - lines_before - 1,
-          records[at].group,
-          records[at].landings,
-          tally.groups,
-        )
-    }
-}
-
-// Returns none for a blank cell.
-fn name_in(cell: [u8]) -> Text? {
-  name = grid.text_of(cell)
-  if name.is_empty() { none } else { name }
-}
-
-fn region_named(cell: [u8], atlas: Atlas) -> Size? { atlas.find(try name_in(cell)) }
 
 // Blocks are tested once there are this many, while they're still in the fastest cache.
 const max_blocks = 32
@@ -284,27 +114,10 @@ inline fn block_of(column: [Lane; lane_count], block: Size) -> [Lane; width] {
   lanes
 }
 
-// One spelling of a region's name, and where its next record goes.
-data Place {
-  name: Pattern = spellings.no_pattern,
-  region: Size = 0,
-  run: Int = -1,  // The last run of a batch that it was in, which `group` is for.
-  group: Size = 0,
-  next_lane: u16 = 0,  // It has no open block if this is a multiple of the width.
-}
-
-// Mixes the first and last eight bytes, without any that are past the end of a short name.
-inline fn name_hash(text: [u8], size: Int) -> u64 {
-  require text.size >= pattern_size, 0 <= size <= pattern_size
-
-  tail = max(size - 8, 0)
-  (text.load_le64(0) *% 31 +% text.load_le64(tail)) <<% ((8 * (tail - size)) & 63)
-}
-
 const no_row = u16.max_value()
 
 pub type Tester {
-  pub readonly outcomes: Outcomes = Outcomes {},
+  pub readonly outcomes: Outcomes = Outcomes.new(),
   places: Spellings<Place> = Spellings.new(Place {}),
   batch_cell: List<u8> = [],
   batch_pattern: Pattern = spellings.no_pattern,
@@ -338,139 +151,6 @@ pub fn Tester.new() -> Tester {
   }
 
   Tester {}
-}
-
-fn Tester.close_blocks(edit self) {
-  claim @places.entries.size == (old @places.entries).size
-  claim every at, place in @places.entries {
-    place == Place { ..(old @places.entries)[at], next_lane: place.next_lane }
-  }
-
-  claim if (old self).has_open_blocks() { @has_closed_blocks() }
-
-  for done, block in @blocks[..@block_count] {
-    invariant @places.entries.size == (old @places.entries).size
-    invariant every at, place in @places.entries {
-      place == (old @places.entries)[at]
-        or place == Place { ..(old @places.entries)[at], next_lane: 0 }
-    }
-
-    invariant every k in 0..done {
-      @blocks[k].place < @places.entries.size and @places.entries[@blocks[k].place].next_lane == 0
-    }
-
-    @places.entries[block.place].next_lane = 0
-  }
-}
-
-// Makes this cell's batch the current one.
-fn Tester.start_run(edit self, text: [u8], start: Size, size: Int) {
-  proved require @has_open_blocks()
-  claim @has_open_blocks() and @batch_cell == text[start..start + size]
-  claim keeps_places(@places.entries, old @places.entries)
-  claim every atlas: Atlas {
-    if are_places(old @places, atlas) { are_places(@places, atlas) }
-  }
-
-  claim every groups: Grouper {
-    if (old self).knows_batch(groups) { @knows_batch(groups) }
-  }
-
-  cell = text[start..start + size]
-  @batch_pattern = spellings.pattern_for(cell, false)
-  if cell == @batch_cell { return }
-
-  @close_blocks()
-  @batch_cell.clear()
-  @batch_cell.extend(cell)
-  (@batch, @run) = (none, @run + 1)
-}
-
-// Returns the index of the place that this cell names, or none if that has no box.
-fn Tester.find_place(edit self, text: [u8], start: Size, size: Int, atlas: Atlas) -> Size? {
-  proved require are_places(@places, atlas)
-  claim are_places(@places, atlas) and (old @places.entries).is_prefix_of(@places.entries)
-  claim every at in (old @places.entries).size..@places.entries.size {
-    @places.entries[at].next_lane == 0 and @places.entries[at].run == -1
-  }
-
-  claim if result is some(at) {
-    at < @places.entries.size
-      and region_named(text[start..start + size], atlas) == @places.entries[at].region
-  }
-
-  cell = text[start..start + size]
-  at = @places.find(name_hash(text[start..], min(cell.size, pattern_size)), cell, () => Place {
-    name: spellings.pattern_for(cell, false),
-    region: try region_named(cell, atlas),
-  })
-
-  if at == 0 { none } else { at }
-}
-
-fn Tester.join_run(edit self, at: Size, edit tally: Tally) {
-  proved require @knows_batch(tally.groups)
-  claim @knows_batch(tally.groups) and tally.extends(old tally) and tally.has_same_rows(old tally)
-  claim at < @places.entries.size
-    and @places.entries == (old @places.entries).with_item_at(at, Place {
-      ..(old @places.entries)[at],
-      run: @run,
-      group: @places.entries[at].group,
-    })
-
-  proof unfold batch_named(@batch_cell)
-  batch = @batch else tally.batch(name_in(@batch_cell) else "")
-  @batch = batch
-  edit place = @places.entries[at]
-  (place.run, place.group) = (@run, tally.group(batch, place.region))
-}
-
-// Returns the index of the row's place, or none if its region has no box.
-inline fn Tester.place_of(
-  edit self,
-  rows: Grid,
-  first_cell: Size,
-  text: [u8],
-  layout: Layout,
-  atlas: Atlas,
-) -> Size? {
-  proved require are_places(@places, atlas) and @has_open_blocks() and @run >= 0
-  proved require @batch_pattern == spellings.no_pattern or @batch_pattern.is_for(@batch_cell, false)
-  claim are_places(@places, atlas)
-    and @has_open_blocks()
-    and keeps_places(@places.entries, old @places.entries)
-  claim every groups: Grouper {
-    if (old self).knows_batch(groups) { @knows_batch(groups) }
-  }
-
-  claim @batch_cell
-    == if layout.batch is some(column) {
-      cell_of(rows.cell_starts, text, first_cell + column)
-    } else {
-      old @batch_cell
-    }
-
-  claim if result is some(at) {
-    at < @places.entries.size
-      and region_named(cell_of(rows.cell_starts, text, first_cell + layout.region), atlas)
-        == @places.entries[at].region
-  }
-
-  if layout.batch is some(column) {
-    (start, size) = span(rows.cell_starts, first_cell + column)
-    if not @batch_pattern.matches(text[start..start + pattern_size], size) {
-      @start_run(text, start, size)
-    }
-  }
-
-  (start, size) = span(rows.cell_starts, first_cell + layout.region)
-  if 0 <= size <= pattern_size {
-    name = text[start..start + pattern_size]
-    at = @places.guess(name_hash(name, size))
-    if @places.entries[at].name.matches(name, size) { return at }
-  }
-
-  @find_place(text, start, size, atlas)
 }
 
 // Starts a block for a place that has no open one, and returns its first lane.

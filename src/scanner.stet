@@ -1,10 +1,11 @@
 // Cuts lines into rows, and has each row tested.
 import csv
-import ./blocks { Input, Outcome, Tester, is_counted }
-import ./groups { Tested }
-import ./queries { Cells }
+import ./blocks { Input, Tester, is_counted }
 import ./feed { Lines, Progress }
 import ./grid { Grid }
+import ./groups { Tested }
+import ./outcomes { Outcome }
+import ./queries { Cells }
 import ./regions { Atlas }
 import ./sheets { Row, Sheet, Source, Unusable }
 import ./specimens { Findings, Layout, Tally }

@@ -1,6 +1,8 @@
 // What a Tester's fields mean at each stage.
 part of blocks
 
+import ../outcomes
+
 spec fn cell_of(starts: [u16], text: [u8], at: Int) -> [u8] {
   opaque
 
