@@ -64,21 +64,11 @@ pub inline fn Inside.of_lanes(landings: [Landings], mask: u16) -> Inside {
 
     invariant every each in so_far { is_inside(each) }
     invariant every n: Slips { includes(common, n) == so_far.all(each => includes(each, n)) }
-    invariant so_far.size == ones_below(mask, k)
 
     common &= if (u32(mask) >> k) & 1 == 1 { landings[k] } else { u32.max_value() }
   }
 
-  proof ones_are_counted(mask)
   Inside { count: mask.count_ones(), common, records: proof_only(selected(landings, mask, width)) }
-}
-
-spec fn ones_below(mask: u16, end: Int) -> Int {
-  if end <= 0 { 0 } else { ones_below(mask, end - 1) + Int(has_bit(mask, end - 1)) }
-}
-
-proof fn ones_are_counted(mask: u16) {
-  claim mask.count_ones() == ones_below(mask, width) by { unfold ones_below 17 }
 }
 
 pub fn Inside.add(edit self, more: Inside) {

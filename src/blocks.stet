@@ -414,7 +414,6 @@ simd fn Tester.finish_blocks(edit self, lines_before: Size, edit tally: Tally) {
 
   simd512.enable()
   for block in 0..@block_count {
-    invariant tally.extends(old tally) and tally.has_same_queries(old tally)
     invariant (old self).has_counted(tally, old tally, lines_before, 0, block * width)
     invariant every row: Int {
       @outcomes.get(row)
@@ -462,8 +461,6 @@ inline fn Tester.test_lanes(
   prove every lane in 0..lane_count {
     if @rows[lane] != no_row { @is_right_in(lane, input, groups) }
   } by {
-    prove @latitudes.digits[lane] == input.digits(@rows[lane], :latitude)
-    prove @longitudes.digits[lane] == input.digits(@rows[lane], :longitude)
     lane_is_right(self, lane, input, groups)
   }
 }

@@ -212,7 +212,6 @@ fn Grouper.used_groups(self) -> List<Size> {
 
   var order = List<Size>()
   for at, open in @groups {
-    invariant are_distinct(order) and every each in order { each < at }
     invariant every k in 0..at { @groups[k].first_line == no_limit or order.has(k) }
 
     if open.first_line != no_limit { order.push(at) }
@@ -269,18 +268,12 @@ fn Grouper.spell(self, order: [Size]) -> (Text, List<Spelling>) {
   for at, group in order {
     spec last = spellings[spellings.size - 1]
 
-    invariant spellings.size > 0 and spellings[0].groups_start == 0
     invariant last.name_start == names.size and last.groups_start <= at
     invariant at < order.size or last.groups_start == at
     invariant every k in last.groups_start..at {
       order[k] < @groups.size
         and order[at] < @groups.size
         and @groups[order[k]].batch == @groups[order[at]].batch
-    }
-
-    invariant every k in 1..spellings.size {
-      spellings[k - 1].groups_start < spellings[k].groups_start
-        and @are_named(order, names.bytes, spellings[k - 1], spellings[k])
     }
 
     batch = @groups[group].batch

@@ -55,9 +55,7 @@ fn read_part(cell: [u8], span: Span) -> Part {
   }
 
   var whole: Whole = 0
-  for at, digit in cell[span.start..span.point] {
-    invariant at > 3 or whole == whole_before(cell[span.start..span.point], at)
-
+  for digit in cell[span.start..span.point] {
     whole = Whole.of(whole * 10 + Int(digit - '0')) else fail Flaw.too_large
   }
 
@@ -261,10 +259,8 @@ inline fn decimals_for(size: u32, unit: u32, step: u32) -> u64 {
   fine = (200 * size + step) / (2 * step)
   decimals = scale * if (coarse * step + 5) / 10 == size { 10 * coarse } else { fine }
   prove round_to(decimals, size, unit)
-      and (unit == degree or decimals % 100 == 0)
-      and (unit != second or decimals % 10_000 == 0) by {
-    cases unit == degree, unit == minute
-  }
+    and (unit == degree or decimals % 100 == 0)
+    and (unit != second or decimals % 10_000 == 0)
 
   eight_digits(decimals)
 }
@@ -353,7 +349,6 @@ pub proof fn reads_back(
 
   text = angle_text(angle, notation).text()
   numbers = numbers_for(text.size, Int(angle).abs(), notation)
-  prove cell[..cell.size - 1] == text
   figures_are_written(cell, text, Int(angle).abs(), notation)
   outlines.finds_printed_numbers(cell, numbers, axis, is_negative)
 }

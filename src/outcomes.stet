@@ -57,7 +57,6 @@ pub inline fn Outcomes.next_row(self, start: Size) -> Size? {
     invariant at >= start and every row in start..at { @get(row) is none }
 
     rest = @flags[at / 64] >> (at % 64)
-    prove every k in 0..64 - at % 64 { has_bit(rest, k) == has_bit(@flags[at / 64], at % 64 + k) }
     if rest != 0 { return at + masks.first_set_bit(rest) }
     at += 64 - at % 64
   }

@@ -64,9 +64,7 @@ fn skip_mark(text: [u8], at: Size, marks: [Text]) -> Size {
   claim result == mark_end(text, at, marks)
 
   first = text.get(at) else return at
-  for done, mark in marks {
-    invariant mark_end(text, at, marks[done..]) == mark_end(text, at, marks)
-
+  for mark in marks {
     if mark[0] == first and text[at..].starts_with(mark) { return at + mark.size }
   }
 
@@ -86,8 +84,6 @@ fn skip_spaces(text: [u8], start: Size) -> Size {
 
   var at = start
   loop {
-    invariant spaces_end(text, at) == spaces_end(text, start)
-
     next = skip_mark(text, at, spaces)
     if next == at { return at }
     at = next

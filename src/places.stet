@@ -34,19 +34,7 @@ fn Tester.close_blocks(edit self) {
 
   claim if (old self).has_open_blocks() { @has_closed_blocks() }
 
-  for done, block in @blocks[..@block_count] {
-    invariant @places.entries.size == (old @places.entries).size
-    invariant every at, place in @places.entries {
-      place == (old @places.entries)[at]
-        or place == Place { ..(old @places.entries)[at], next_lane: 0 }
-    }
-
-    invariant every k in 0..done {
-      @blocks[k].place < @places.entries.size and @places.entries[@blocks[k].place].next_lane == 0
-    }
-
-    @places.entries[block.place].next_lane = 0
-  }
+  for block in @blocks[..@block_count] { @places.entries[block.place].next_lane = 0 }
 }
 
 // Makes this cell's batch the current one.

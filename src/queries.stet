@@ -90,8 +90,8 @@ inline fn put_number(edit bytes: List<u8>, number: Int) {
 
   var rest = number
   while rest >= 128 {
+    // What's been added, and what's left to add, make the whole number.
     invariant bytes + number_bytes(rest) == old bytes + number_bytes(number)
-    invariant number >= 0 or rest == number
 
     bytes.push(u8(128 + rest % 128))
     rest /= 128
@@ -267,7 +267,6 @@ inline fn Cursor.query(
   claim result.equals_added(written, lines_before) and @bytes == old @bytes
   claim @at == old @at + query_bytes(written, last_line - lines_before).size
 
-  proof unfold query_bytes(written, last_line - lines_before)
   line = last_line + @number(proof_only(lines_before + written.line - last_line))
   reason = @reason(proof_only(written.reason))
   name = @cell(proof_only(written.name))
@@ -284,12 +283,6 @@ spec fn line_before(held: [Added], at: Int) -> Int {
 spec fn offset_of(held: [Added], at: Int) -> Int {
   if not 0 < at <= held.size { return 0 }
   offset_of(held, at - 1) + query_bytes(held[at - 1], line_before(held, at - 1)).size
-}
-
-proof fn offsets_rise(held: [Added]) {
-  claim every at in 0..held.size {
-    0 <= offset_of(held, at) < offset_of(held, at + 1) <= offset_of(held, held.size)
-  }
 }
 
 proof fn offsets_stay(held: [Added], query: Added) {
@@ -327,7 +320,6 @@ pub inline fn Page.each_query(self, lines_before: Size, visit: fn(Query)) {
 
   var cursor = Cursor { bytes: @bytes }, line = lines_before
   spec var count = 0
-  proof offsets_rise(@held)
   while cursor.at < @size {
     invariant pass_on.calls.size == count <= @held.size
       and cursor.at == offset_of(@held, count)
@@ -373,7 +365,6 @@ inline fn put_query(
   claim line >= last_line
     and bytes == old bytes + query_bytes(added(line, reason, cells), last_line)
 
-  proof unfold query_bytes(added(line, reason, cells), last_line)
   put_number(edit bytes, line - last_line)
   put_reason(edit bytes, reason)
   put_cell(edit bytes, cells.name)
@@ -384,10 +375,7 @@ inline fn put_query(
 inline fn Page.add(edit self, line: Size, reason: Reason, cells: Cells) {
   claim @held == old @held + [added(line, reason, cells)]
 
-  proof {
-    offsets_rise(@held)
-    offsets_stay(@held, added(line, reason, cells))
-  }
+  proof { offsets_stay(@held, added(line, reason, cells)) }
 
   @bytes.truncate(@size)
   put_query(edit @bytes, @last_line, line, reason, cells)

@@ -218,11 +218,6 @@ fn mentions_by_batch(sections: [Section]) -> List<List<Mention>> {
 
   var by_spelling = Map<Text, Size>(), by_key = Map<Text, Size>(), mentions = List<List<Mention>>()
   for section in 0..sections.size {
-    invariant every each: Mention {
-      times_in(mentions, each)
-        == Int(each.section < section and each.batch < sections[each.section].found.batches.count())
-    }
-
     found = sections[section].found.batches
     for batch in 0..found.size() {
       invariant every each: Mention {
@@ -289,11 +284,7 @@ pub fn review(sections: [Section]) -> Review {
   }
 
   var counts = Counts {}
-  for done, section in sections {
-    invariant counts.left_over() == sections[..done].sum(each => each.found.unknown_count())
-
-    counts.add(section.found.counts)
-  }
+  for section in sections { counts.add(section.found.counts) }
 
   var reviewed =
     parallel.map(mentions_by_batch(sections), mentions => review_batch(sections, mentions))

@@ -118,10 +118,7 @@ pub inline fn Shapes.digits_at(edit self, text: [u8], start: Size, size: Int) ->
   cell = text[start..start + pattern_size]
   guess = @known.entries[@known.guess(shape_hash(cell, size))]
   if guess.pattern.matches(cell, size) {
-    proof if size > 0 {
-      matches_its_shape(guess, cell, size)
-      picks_its_digits(guess, cell, size)
-    }
+    proof if size > 0 { picks_its_digits(guess, cell, size) }
 
     return guess.digits(cell)
   }
@@ -146,7 +143,6 @@ fn digit_positions(cell: [u8]) -> List<Size> {
     if byte.is_digit() { positions.push(at) }
   }
 
-  proof digits_keep_their_order(cell)
   positions
 }
 

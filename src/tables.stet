@@ -26,8 +26,6 @@ fn spans_between(start: Size, end: Size, min_size: Size) -> List<(Size, Size)> {
 
   var spans = List<(Size, Size)>(), at = start
   while at < end {
-    invariant at == start or at <= end and spans.last()?.1 == at
-
     next = min(at + max((end - at) / (3 * cores.count()), min_size), end)
     spans.push((at, next))
     at = next
@@ -66,8 +64,6 @@ fn read_head(
   }
 
   loop {
-    invariant input.has_used([], old input)
-
     input.refill(read)
     lines = input.lines()
     head = sheets.find_head(lines.text(), lines.is_last) else continue
@@ -102,8 +98,6 @@ fn read_rows(
   claim if succeeds { has_passed_on(input, old input, scanner, old scanner) }
 
   while input.offset < limit {
-    invariant scanner.is_for(atlas) and has_passed_on(input, old input, scanner, old scanner)
-
     progress = scanner.add(input.lines(), limit - input.offset, input.line_count, atlas)
     input.skip(progress)
     if input.is_finished() or input.offset >= limit { return }

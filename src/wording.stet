@@ -101,7 +101,7 @@ pub proof fn each_comes_out_once(set: Combinations, n: Slips) {
       == if lanes.includes(set, n) { by_rank[..end].count_of(n) } else { 0 }
   }
 
-  prove by_rank.count_of(n) == 1 by { cases n }
+  prove by_rank.count_of(n) == 1
 }
 
 inline fn rank_set(set: Combinations) -> u32 {
@@ -229,9 +229,10 @@ inline fn add_suggestions(
     invariant opening == if listed.size == 0 { first_opening } else { later_opening }
 
     rank = ranks.trailing_zeros()
-    prove done <= rank < combinations and has_bit32(ranks, rank)
     prove every skipped in done..rank { not has_bit32(ranks, skipped) }
     prove every end in done..rank + 1 { ranked(suggested, end) == ranked(suggested, done) }
+
+    // So this is the next combination in the list.
     prove ranked(suggested, rank + 1) == ranked(suggested, done) + [by_rank[rank]]
     ranks &= ranks - 1
     out.add(opening)

@@ -278,9 +278,6 @@ proof fn lane_is_right(tester: Tester, lane: Int, input: Input, groups: Grouper)
   require tester.has_landings(lane, input.atlas)
   claim tester.is_right_in(lane, input, groups)
 
-  prove tester.angles_in(LaneIndex(lane)) == input.angles(tester.rows[lane])
-
   boxes = input.atlas.boxes_of(tester.places.entries[tester.blocks[lane / width].place].region)
-  unfold are_landings(tester.landings[lane], tester.position_in(lane), boxes)
   prove is_inside(tester.landings[lane]) == tester.position_in(lane).lands(slips.as_written, boxes)
 }

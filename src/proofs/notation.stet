@@ -47,14 +47,6 @@ proof fn halves_are_exact(unit: Int, decimals: [u8]) {
     halves_from(unit, decimals, at)
       == (digit_at(decimals, at) * 2 * unit + halves_from(unit, decimals, at + 1)) / 10
   }
-
-  prove halves_from(unit, decimals, 6) == 2 * unit * pair_at(decimals, 6) / 100
-  prove halves_from(unit, decimals, 4)
-    == 2 * unit * (100 * pair_at(decimals, 4) + pair_at(decimals, 6)) / 10_000
-  prove halves_from(unit, decimals, 2)
-    == 2 * unit
-      * (10_000 * pair_at(decimals, 2) + 100 * pair_at(decimals, 4) + pair_at(decimals, 6))
-      / 1_000_000
 }
 
 // Whether the part has at most `count` decimals.
@@ -130,14 +122,10 @@ proof fn digits_become_text(word: u64) {
   require every k in 0..8 { output.byte_of(word, k) <= 9 }
   claim every k in 0..8 {
     output.byte_of(word | zeros, k) == '0' + output.byte_of(word, k)
-  } by {
-    cases k
   }
 
   claim every k in 0..8 {
     (k >= 8 - word.leading_zeros() / 8) == every later in k..8 { output.byte_of(word, later) == 0 }
-  } by {
-    cases k
   }
 }
 
@@ -229,5 +217,5 @@ proof fn figures_are_written(cell: [u8], text: [u8], size: Int, notation: Notati
 
   numbers = numbers_for(text.size, size, notation)
   claim numbers.are_printed_in(text) and have_places(numbers)
-  claim figures_in(cell, numbers).written(notation) == size by { cases notation }
+  claim figures_in(cell, numbers).written(notation) == size
 }

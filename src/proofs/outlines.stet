@@ -8,6 +8,8 @@ spec fn have_no_digits(marks: [Text]) -> Bool {
   }
 }
 
+// From here on there's a lemma for each of the parser's functions, with a step for each call that
+// the function makes. The prover could do without some of those, but they show why it holds.
 proof fn same_mark(cell: [u8], shape: [u8], at: Int, marks: [Text]) {
   require has_shape(cell, shape), have_no_digits(marks)
   claim mark_end(cell, at, marks) == mark_end(shape, at, marks)
@@ -116,7 +118,7 @@ proof fn finds_printed_number(cell: [u8], span: Span, mark: Str, marks: [Text]) 
 }
 
 pub proof fn finds_printed_numbers(cell: [u8], numbers: Numbers, axis: Axis, is_negative: Bool) {
-  require cell.size > 0, numbers.are_printed_in(cell[..cell.size - 1])
+  require 0 < cell.size <= 64, numbers.are_printed_in(cell[..cell.size - 1])
   require cell[cell.size - 1] == (if is_negative { axis.negative } else { axis.positive })[0]
   claim outline_of(cell) == Outline { numbers, is_negative, axis }
 

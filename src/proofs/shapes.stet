@@ -9,9 +9,6 @@ proof fn digits_keep_their_order(text: [u8]) {
       digits_in(text[..at]).size < digits_in(text).size
         and digits_in(text)[digits_in(text[..at]).size] == byte
     }
-  } by {
-    prove digits_in(text)
-      == digits_in(text[..at]) + digits_in([text[at]]) + digits_in(text[at + 1..])
   }
 }
 
@@ -49,17 +46,11 @@ spec fn Shape.pick_all(self, cell: [u8]) -> Digits {
   digits
 }
 
-proof fn matches_its_shape(shape: Shape, text: [u8], size: Int) {
-  require shape.is_learned(), text.size == pattern_size, shape.pattern.matches(text, size)
-  claim shape_of(text[..size]) == shape.pattern.example()
-}
-
 proof fn picks_its_digits(shape: Shape, text: [u8], size: Int) {
   require shape.is_learned(), 0 < size <= text.size == pattern_size
   require shape_of(text[..size]) == shape.pattern.example()
   claim shape.digits(text) == digits_of(text[..size])
 
-  unfold digits_of(text[..size])
   prove every k in 0..16 { shape.digits(text)[k] == shape.pick(text[..size], k) }
 }
 
@@ -153,7 +144,7 @@ proof fn takes_the_right_digit(
 }
 
 proof fn words_have_their_bytes(digits: Digits) {
-  claim every k in 0..16 { byte_of(words_of(digits)[k / 4], k % 4) == digits[k] } by { cases k }
+  claim every k in 0..16 { byte_of(words_of(digits)[k / 4], k % 4) == digits[k] }
 }
 
 proof fn follows_its_figures(digits: Digits, text: [u8], outline: Outline) {
@@ -167,7 +158,6 @@ proof fn follows_its_figures(digits: Digits, text: [u8], outline: Outline) {
   }
 
   words_have_their_bytes(digits)
-  unfold readings_in(digits)
   words = words_of(digits)
   prove has_four_digits(words[0]) and has_four_digits(words[1]) and has_four_digits(words[2])
   prove figures_of(words) == figures_in(text, outline.numbers)
