@@ -65,21 +65,33 @@ A table of five million records (500 MB), one in twenty of them outside its regi
 A table passes through a small buffer, so memory grows with the number of queries, at about 50 bytes each, and with the number of batches. The exception is a table whose lines end in a lone CR, which is read whole, and slowly.
 
 ## What's proved, and what's tested
-These are proved, for any coordinates and boxes once they've been read as whole numbers:
+The proofs are about runs that finish. That the program doesn't panic or hang is only tested.
+
+**Proved about a record,** for any coordinates and boxes:
 - A record that's inside its region as written gets no suggestion.
 - Every suggested point is inside the region.
-- For a record that's outside, every slip that fits by itself is suggested, and so is every point inside the region that a combination would give.
-- The vector code that tests a block of records gives exactly the verdicts of the plain version, `Position.lands`.
-- A region's boxes cover exactly the area between the edges that were given, even across the 180th meridian.
-- A slip is only called shared if it explains at least two of the records that were gathered as outside, and more than half, and those two counts are right.
+- For a record that's outside, every slip that fits by itself is suggested, and so is every point inside the region that a combination would give. One that the summary counts as explained has a suggestion.
+- The vector code that tests a block of records gives exactly the verdicts of the plain version, `Position.lands`. That this does what each slip's name says is only tested.
+- A box covers exactly the area between its edges, even across the 180th meridian, and is added to the region that its row names and to no other. Reading the edges from their columns is only tested.
 
-These are only tested:
-- That the plain version does what each slip's name says.
-- Reading tables and coordinates, which vector code does for ordinary rows, and cutting a long file into sections.
-- Matching records to their regions and batches, putting them into blocks, and that no row goes missing.
-- Gathering each batch's records that are outside, and counting those that are inside.
-- That a slip which a batch does share is found.
-- That a query keeps its record's coordinates until the report is written.
-- The report's wording, that each suggestion is printed, and that it reads back as exactly the suggested point.
+**Proved about reading a table:**
+- The vector code reads a coordinate just as the plain parser does, or leaves it to that parser. For a cell in quotes or with spaces around it, this takes for granted that removing those leaves its digits alone, which is tested. Which notations the plain parser accepts is only tested.
+- Each record that the vector code tests has a lane to itself, in a block for its own batch and region.
+- On both the vector path and the plain one, a record is tested with its own coordinates against its own region's boxes. It's counted as inside just if the plain version says so, and otherwise gets a query with its own region and angles. Which spellings of a name are the same is only tested.
+- Once text has been cut into rows, each row that isn't blank is counted exactly once, also where blocks meet. The summary's counts add up to the number of records. Cutting text into rows and cells, and numbering its lines, are only tested.
+- The text that's read passes through the buffer and on to be cut once and in order. A file's sections cover it with no gap or overlap, which holds because it's checked as each section is added. Filling the buffer from a file or a pipe, and the guess at where a section's first row starts, are only tested.
+
+**Proved about batches:**
+- A shared slip's counts are those of its batch's records that really are outside and inside, or of the ones from the region that it names. It explains at least two of those outside, and more than half.
+- Every combination that's shared, as NOTES.md defines that, is found, for the whole batch and for each of its regions. A single slip that explains most of the records outside, and at least two, is always one of those.
+- Each spelling of a batch's name, in each section, goes into just one batch. That it's the right one is only tested.
+
+**Proved about queries:**
+- A query comes out of its page once and in order, with the line, region, angles and cells that went in, and is judged by that region's boxes.
+- Its text has one line for each suggestion of its verdict, and no others.
+- Each coordinate on such a line reads back, by the plain parser, as exactly that of the suggested point.
+- The rest of the report's wording is only tested, including the names of the slips, the order of suggestions and the printing of counts and shared slips. So is sending every page to the output.
+
+The claims are at the top of the functions that they're about, and the longer proofs are in src/proofs.
 
 src/plain.tests has a plain version of the whole report, which the tests compare with the program's on generated tables. test/planted.py compares the built program's queries with an independent model's, on 50,000 records with planted slips. test/long_table.py checks that the built program's vector code reads tables as its plain code does, and runs it on five million rows.
