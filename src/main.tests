@@ -233,6 +233,25 @@ test "input that can't be used" with scenarios {
   })
 }
 
+test "a CR ends a line, however the first line ends" with scenarios {
+  with_tool(() => {
+    start = each("\nregion,lat,lon,notes\r", "\rregion,lat,lon,notes\n")
+    run = run_command("-r boxes -", input: "{start}Peru,-12,-70,a\rPeru,12,70,b\r")
+    expect run.stdout.starts_with("standard input: 2 records\n")
+    expect run.stdout.contains("Line 4: 12, 70 is outside Peru.") and run.exit_code == 1
+  })
+}
+
+test "faults are found on their own lines when lines end in CR" with scenarios {
+  with_tool(() => {
+    write_file("mac", concat(["region,lat,lon\rPeru,-12,-70\rPeru,12", [u8(0xa1)], ",70\r"]))
+    expect run_command("-r boxes mac").stderr.starts_with("proofread: mac, line 3: the text isn't")
+
+    write_file("mac", "region,place,lat,lon\rPeru,\",12,70\rPeru,\",-12,-70\r")
+    expect run_command("-r boxes mac").stderr.starts_with("proofread: mac, line 2: a lone quote")
+  })
+}
+
 test "a reader that goes away ends the tool with 141" with scenarios {
   with_tool(() => {
     process = start_command("-r boxes good")
