@@ -23,6 +23,14 @@ test "a region has every box that names it, in any case" {
   expect atlas.doubtful_lines == []
 }
 
+test "each box is read, however its line ends" {
+  ends = ["\n", "\r\n", "\r"]
+  atlas = read_atlas(
+    "region,south,north,west,east,notes{each(ends)}A,0,1,2,3,x{each(ends)}B,0,1,3,2,y{each(ends)}"
+  )
+  expect atlas.regions.map(region => region.name) == ["A", "B"] and atlas.doubtful_lines == [3]
+}
+
 test "a box whose west and east look mixed up is noted" {
   expect atlas_of("A,0,1,2,3\nPeru,-19,0,-68,-82\n").doubtful_lines == [3]
   expect atlas_of("A,0,1,89.9,-90\nB,0,1,90,-90\nC,0,1,1,1\n").doubtful_lines == [2]

@@ -1,3 +1,4 @@
+import sim
 import system { FakeDisk }
 import ./plain
 import ./report
@@ -10,6 +11,12 @@ with Fs, Disk, FileInfo, FileControl = FakeDisk.new()
 fn report_on(table: [u8], sizes: Sizes, atlas: Atlas) -> Text {
   io.save("table", table)
   sections = read("table", atlas, sizes) catch Unusable(e) { return "{e}" }
+  report_from(sections, atlas)
+}
+
+fn report_on_stream(table: [u8], sizes: Sizes, atlas: Atlas) -> Text {
+  io.save("table", table)
+  sections = read_stream(io.reader("table"), atlas, sizes) catch Unusable(e) { return "{e}" }
   report_from(sections, atlas)
 }
 
@@ -28,6 +35,7 @@ fn expect_plain_report(table: [u8], sizes: Sizes) {
   atlas = regions.read_atlas(samples.boxes)
   expected = plain.report("table", table, atlas).0 catch e { "{e}" }
   expect report_on(table, sizes, atlas) == expected
+  expect report_on_stream(table, sizes, atlas) == expected
 }
 
 test "a table gets the plain version's report, wherever it's cut" (
@@ -41,6 +49,27 @@ test "a table gets the plain version's report, wherever it's cut" (
     buffer: 1 + 4 * Int(buffer),
     min_section: 1 + 4 * Int(section),
   })
+}
+
+// Makes some of the LFs into CRs, other than where that would make or break a CR LF.
+fn with_some_crs(take table: List<u8>) -> List<u8> {
+  for at in reverse 0..table.size {
+    is_alone = table[at] == '\n' and table.get(at - 1) != '\r' and table.get(at + 1) != '\n'
+    if is_alone and Sim.below(2) == 0 { table[at] = '\r' }
+  }
+
+  table
+}
+
+test "a report doesn't depend on which lines end in CR" (row_count: u8, buffer: u8, section: u8) {
+  atlas = regions.read_atlas(samples.boxes)
+  sizes = Sizes { buffer: 1 + Int(buffer), min_section: 1 + Int(section) }
+  table = samples.any_table(row_count % 16)
+  mixed = with_some_crs(table)
+  trace(mixed.utf8_lossy())
+  expected = report_on(table, sizes, atlas)
+  expect report_on(mixed, sizes, atlas) == expected
+  expect report_on_stream(mixed, sizes, atlas) == expected
 }
 
 test "awkward tables, cut in every place" {
