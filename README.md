@@ -62,7 +62,7 @@ These make 32 combinations. Each one that lands inside the region is listed, sim
 ## Speed
 A table of five million records (500 MB), one in twenty of them outside its region, takes about 0.09 s and 30 MB on four cores with AVX-512. It takes 0.12 s with AVX2, 0.3 s on one core, and 0.35 s through a pipe, which can't be read on several cores. `python3 test/museum.py FOLDER` writes such a table.
 
-A table passes through a small buffer, so memory grows with the number of queries, at about 50 bytes each, and with the number of batches. The exception is a table whose lines end in a lone CR, which is read whole, and slowly.
+A table passes through a small buffer, so memory grows with the number of queries, at about 50 bytes each, and with the number of batches.
 
 ## What's proved, and what's tested
 The proofs are about runs that finish. That the program doesn't panic or hang is only tested.

@@ -96,7 +96,7 @@ test "the rows that are found are the library's" (cell_count: u8, after: List<u8
   text.add("\n")
   trace(text)
   (rows, size) = cut_rows(text.bytes, separator, after)
-  leniency = csv.Leniency { quotes: :allow_bare, trim_around_quotes: true, allow_lone_cr: true }
+  leniency = csv.Leniency { quotes: :allow_bare, trim_around_quotes: true }
   strict = csv.repair("\n{text[..size]}", separator, leniency)
   expect rows.filter(row => row != [""]) == csv.rows(strict, separator).filter(row => row != [""])
   expect rows.size == text[..size].count("\n")

@@ -23,7 +23,7 @@ pub type Sheet {
 const line_ends = ascii_set("\r\n")
 
 // Authors type the mark for seconds as a bare quote, in a cell that isn't quoted.
-const leniency = csv.Leniency { quotes: :allow_bare, trim_around_quotes: true, allow_lone_cr: true }
+const leniency = csv.Leniency { quotes: :allow_bare, trim_around_quotes: true }
 
 pub fn to_text(bytes: [u8]) -> Str {
   bytes.utf8() else {
@@ -38,25 +38,37 @@ fn guess_separator(text: Str) -> csv.Separator {
   csv.guess_separator(text.trim_prefix("\u{feff}").trim_start().cut_in(line_ends).0)
 }
 
-pub fn has_lone_cr(text: [u8]) -> Bool {
-  var rest = text
-  while rest.cut('\r').1 is some(after) {
-    if not after.starts_with("\n") { return true }
-    rest = after
-  }
+// This has no early exit, so that it's vectorized.
+pub simd fn has_lone_cr(text: [u8]) -> Bool {
+  claim result == any at in 0..text.size { text[at] == '\r' and text.get(at + 1) != '\n' }
 
-  false
+  var found: u8 = 0
+  for at in 1..text.size { found |= u8((text[at - 1] == '\r') & (text[at] != '\n')) }
+  found != 0 or text.last() == '\r'
+}
+
+// A CR that no LF follows ends a line, as it does in a spreadsheet. Making it an LF as the text is
+// read leaves the rest of the program with one kind of line end to count and to cut at.
+pub fn replace_lone_crs(edit text: [u8], is_lf_next: Bool) {
+  if not has_lone_cr(text) { return }
+
+  for at in 0..text.size {
+    is_before_lf = if at + 1 < text.size { text[at + 1] == '\n' } else { is_lf_next }
+    if text[at] == '\r' and not is_before_lf { text[at] = '\n' }
+  }
 }
 
 // A table's text, or some of its rows, as strict CSV.
 pub type Source { text: Text, pub readonly separator: csv.Separator }
 
 pub fn Source.new(bytes: [u8]) -> Source {
-  text = to_text(bytes)
+  var lines = copy bytes
+  replace_lone_crs(edit lines, false)
+  text = to_text(lines)
   separator = guess_separator(text)
 
   // Repairing takes longer than reading does, and most tables have nothing that it would change.
-  if not text.has('"') and not has_lone_cr(text) { return Source { text, separator } }
+  if not text.has('"') { return Source { text, separator } }
   Source { text: csv.repair(text, separator, leniency), separator }
 }
 
@@ -86,12 +98,12 @@ pub fn Source.of_rows(
 
   var repairer = csv.Repairer.new(separator, leniency, system.no_limit), out = List<u8>()
 
-  // The start of a file is special, both for a byte-order mark and for what a lone CR means.
+  // Only the start of a file may have a byte-order mark.
   repairer.add("\n", edit out)
   size = repair_rows(edit repairer, lines, goal, edit out)
     else if is_last { lines.size } else { return none }
   repairer.end(edit out)
-  _ = to_text(lines[..size])  // A repair may drop a CR from the middle of a broken character.
+  _ = to_text(lines[..size])
   (Source { text: out.into_text() else panic("a repair keeps the characters"), separator }, size)
 }
 
@@ -124,13 +136,9 @@ pub fn find_head(lines: [u8], is_last: Bool) -> [u8]? {
 
   separator = guess_separator(to_text(lines))
   var size: Size = 0
-
-  // If a lone CR ends the first line, it ends others too, so such a table is read whole.
-  while size < lines.size and not has_lone_cr(lines[..lines.find_or_end('\n') + 1]) {
+  while size < lines.size {
     var repairer = csv.Repairer.new(separator, leniency, system.no_limit), out = List<u8>()
     size = repair_rows(edit repairer, lines, 2 * size, edit out) else break
-    if has_lone_cr(lines[..size]) { break }  // The first line may have had a quoted line break.
-
     source = Source.new(lines[..size])
     var sheet = source.start()
     if sheet.next() { return lines[..size] }

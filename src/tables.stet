@@ -159,6 +159,8 @@ fn fill_from_stream(edit reader: io.Reader, edit into: [u8]) -> Size {
     size += count
   }
 
+  is_lf_next = into[..size].last() == '\r' and reader.fill(1) > 0 and reader.buffered()[0] == '\n'
+  sheets.replace_lone_crs(edit into[..size], is_lf_next)
   size
 }
 
@@ -181,6 +183,9 @@ data TableFile { file: read io.File, size: Size, sizes: Sizes }
 fn TableFile.fill(self, at: Size, edit into: [u8]) -> Size {
   size = (@size - at).clamp(0, into.size)
   if @file.read_at(at, edit into[..size]) < size { fail @file.error(:busy) }
+
+  is_lf_next = into[..size].last() == '\r' and @file.read_exact(at + size, 1)?.first() == '\n'
+  sheets.replace_lone_crs(edit into[..size], is_lf_next)
   size
 }
 

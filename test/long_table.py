@@ -41,6 +41,16 @@ def check_style(style):
     assert report_on_file(f"{style}.csv") == report(input=spaced), style
 
 
+def check_line_ends():
+    with open("messy.csv", "rb") as file:
+        table = file.read()
+    expected = report(input=table)
+    for end in [b"\r", b"\r\n"]:
+        with open("ends.csv", "wb") as file:
+            file.write(table.replace(b"\n", end))
+        assert report_on_file("ends.csv") == expected == report(input=table.replace(b"\n", end)), end
+
+
 def check_five_million():
     with open("typical.csv", "rb") as file:
         headings, rows = file.readline(), file.read()
@@ -57,4 +67,5 @@ def check_five_million():
 
 for style in ["typical", "quoted", "primes", "shuffled", "padded", "messy"]:
     check_style(style)
+check_line_ends()
 check_five_million()
