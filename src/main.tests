@@ -252,6 +252,34 @@ test "faults are found on their own lines when lines end in CR" with scenarios {
   })
 }
 
+test "a stray quote can't hide a record" with scenarios {
+  with_tool(() => {
+    (line, table) = each(
+      (2, "region,place,lat,lon\nPeru,\" ,12,70\nPeru,\" ,-12,-70\n"),
+      (2, "region,place,lat,lon\nPeru,\"Cusco,12,70\nPeru,by the pipe of 5\",-12,-70\n"),
+      (2, "region,lat,lon,notes\nPeru,-12,-70,\"old road\nPeru,12,70°30'45\"\n"),
+      (1, "region,lat,lon,\"notes\nPeru,12,70°30'45\"\n"),
+    )
+    run = run_command("-r boxes -", input: table)
+    expect (run.exit_code, run.stdout) == (2, "")
+    expect run.stderr.starts_with("proofread: standard input, line {line}: a ")
+    expect run.stderr.ends_with(" joins this row to the next\n")
+  })
+}
+
+test "nor a box" with scenarios {
+  with_tool(() => {
+    write_file(
+      "two",
+      "region,south,north,west,east,source\nPeru,-19,0,-82,-68,\"atlas\nPeru,-13,-12,70,71°0'0\"\n",
+    )
+    expect run_command("-r two bad") == CommandResult {
+      exit_code: 2,
+      stderr: "proofread: two, line 2: a stray quote joins this row to the next\n",
+    }
+  })
+}
+
 test "a reader that goes away ends the tool with 141" with scenarios {
   with_tool(() => {
     process = start_command("-r boxes good")
