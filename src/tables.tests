@@ -72,6 +72,57 @@ test "a report doesn't depend on which lines end in CR" (row_count: u8, buffer: 
   expect report_on_stream(mixed, sizes, atlas) == expected
 }
 
+// Returns how many records the report counts, or none if the table is refused.
+fn records_in(table: Str) -> Int? {
+  io.save("table", table)
+  sections = read("table", regions.read_atlas(samples.boxes)) catch Unusable(_) { return none }
+  review.review(sections).counts.rows
+}
+
+fn any_headings() -> List<Text> {
+  var headings: List<Text> = ["region", "lat", "lon"]
+  for n in 0..1 + Sim.below(4) { headings.insert(Sim.below(headings.size + 1), "notes {n}") }
+  headings
+}
+
+// Returns a record that can be tested, with `notes` in its other cells.
+fn any_record(headings: [Text], notes: [Str]) -> List<Text> {
+  headings.map(heading => match heading {
+    "region" => sim.one_of(["Kenya", "Fiji"])
+    "lat" | "lon" => sim.one_of(["1", "36.5", "1°2'3", "1°2'3\""])
+    else => sim.one_of(notes)
+  })
+}
+
+fn typed(rows: [List<Text>], separator: Str) -> Text {
+  line_end = sim.one_of(["\n", "\r\n", "\r"])
+  rows.map(row => row.join(separator) + line_end).join("")
+}
+
+test "wherever quotes stray, each record is counted or the table is refused" (count: u8) {
+  (headings, separator) = (any_headings(), sim.one_of([",", ";", "\t"]))
+  var rows = [headings] + List.filled_by(1 + count % 4, _ => any_record(headings, ["", "x", "5\""]))
+  for _ in 0..1 + Sim.below(2) {
+    row = Sim.below(rows.size)
+    column = headings.find("notes 0") else panic("there are notes")
+    rows[row][column] = sim.one_of(["\"", "\" ", " \"", "\"\u{a0}", "\"old road", "\" 2 km N"])
+  }
+
+  table = typed(rows, separator)
+  trace(table)
+  if records_in(table) is some(counted) { expect counted == rows.size - 1 }
+}
+
+test "a cell that really has several lines is accepted" (count: u8) {
+  (headings, separator) = (any_headings(), sim.one_of([",", ";", "\t"]))
+  prose = ["Nairobi,\nKenya", "given as\n1.5, 36.5", "a, 1, 2, 3,\n4; 5; 6; 7\n8\t9\t1\t2"]
+  notes = prose.map(text => "\"{text}\"") + ["", "x"]
+  rows = List.filled_by(count % 4, _ => any_record(headings, notes.map(text => text[..])))
+  table = typed([headings] + rows, separator)
+  trace(table)
+  expect records_in(table) == rows.size
+}
+
 test "awkward tables, cut in every place" {
   table = each(
     "",
