@@ -241,6 +241,11 @@ pub fn parse(cell: [u8]) -> Coordinate {
   }
 }
 
+pub fn is_coordinate(cell: [u8]) -> Bool {
+  _ = parse(cell) catch _ { return false }
+  true
+}
+
 pub type AngleText = Snippet<32>
 
 // Returns as few decimals as will read back as exactly `size`, which is less than one `unit`. A

@@ -5,7 +5,7 @@ import unicode
 import ./globe { Angle, Bounds }
 import ./notation { Axis, Coordinate, Flaw, Notation }
 import ./regions { Atlas }
-import ./sheets { Sheet }
+import ./sheets { Row, Sheet }
 import ./slips { Position, Slips, as_written, has }
 
 fn printable(cell: Str) -> Text { printf.replace_control_chars(cell) }
@@ -96,6 +96,12 @@ data Paper {
 }
 
 data Layout { name: Size?, batch: Size?, region: Size, latitude: Size, longitude: Size }
+
+fn is_record(row: Row, layout: Layout, atlas: Atlas) -> Bool {
+  atlas.find(row.cell(layout.region)) is not none
+    and flaw_texts(:latitude, row.cell(layout.latitude)).is_empty()
+    and flaw_texts(:longitude, row.cell(layout.longitude)).is_empty()
+}
 
 fn problem_in(sheet: Sheet, layout: Layout) -> Text? {
   (latitude, longitude) = (sheet.row().cell(layout.latitude), sheet.row().cell(layout.longitude))
@@ -244,7 +250,9 @@ pub fn report(name: Str, bytes: [u8], atlas: Atlas) -> (Text, Bool) {
     longitude: sheet.column(["longitude", "lon", "long", "lng", "decimallongitude"]),
   }
 
+  sheet.check_quotes(row => is_record(row, layout, atlas))
   while sheet.next() {
+    sheet.check_quotes(row => is_record(row, layout, atlas))
     query = paper.add_row(sheet, layout, atlas) else continue
     specimen = sheet.row().cell(layout.name)
     paper.queries.add("\nLine {sheet.line()}")

@@ -3,7 +3,7 @@ import printf
 import unicode
 import ./globe { Angle, Bounds, Latitude }
 import ./notation { Axis }
-import ./sheets { Sheet, Unusable }
+import ./sheets { Row, Sheet, Unusable }
 
 pub data Region { name: Text, printable_name: Text, boxes: List<Bounds> }
 
@@ -81,12 +81,24 @@ fn Atlas.add_row(edit self, name: Str, sheet: Sheet) {
   @add_boxes(name, unicode.name_key(name), globe.boxes_between(south, north, west, east))
 }
 
+const edges: List<Text> = ["south", "north", "west", "east"]
+
+fn is_box(row: Row, edge_columns: [Size]) -> Bool {
+  edge_columns.all(column => notation.is_coordinate(row.cell(column)))
+}
+
 // Each row is a box. A region has all the boxes whose rows name it.
 pub fn read_atlas(bytes: [u8]) -> Atlas {
   source = sheets.Source.new(bytes)
   var sheet = source.open(), atlas = Atlas {}
   name_column = sheet.column(["region", "name", "country"])
-  while sheet.next() { atlas.add_row(sheet.row().cell(name_column), sheet) }
+  edge_columns = edges.map(heading => sheet.column([heading]))
+  sheet.check_quotes(row => is_box(row, edge_columns))  // The headings may have a stray one too.
+  while sheet.next() {
+    sheet.check_quotes(row => is_box(row, edge_columns))
+    atlas.add_row(sheet.row().cell(name_column), sheet)
+  }
+
   if atlas.regions.is_empty() {
     fail Unusable { line: sheet.line(), reason: "there are no boxes" }
   }

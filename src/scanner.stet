@@ -54,6 +54,7 @@ fn Scanner.add_rows(edit self, edit sheet: Sheet, atlas: Atlas) {
   while sheet.next() {
     invariant @is_for(atlas) and @row_count() == (old self).row_count() + Sheet.next.calls.size
 
+    sheet.check_quotes(row => @format.layout.is_record(row, atlas))
     @tally.add_row(sheet.row(), sheet.line(), @format.layout, atlas)
   }
 }
@@ -63,8 +64,9 @@ pub fn Scanner.of_head(head: [u8], atlas: Atlas) -> Scanner {
 
   source = Source.new(head)
   var sheet = source.open()
-  var scanner =
-    Scanner.new(Format { separator: source.separator, layout: specimens.find_layout(sheet) })
+  layout = specimens.find_layout(sheet)
+  sheet.check_quotes(row => layout.is_record(row, atlas))  // The headings may have a stray one too.
+  var scanner = Scanner.new(Format { separator: source.separator, layout })
   scanner.add_rows(edit sheet, atlas)
   scanner.taken = proof_only(head)
   scanner

@@ -3,6 +3,7 @@
 import csv
 import system
 import unicode
+import ./quotes
 
 // Why a file can't be used at all.
 pub data Unusable { line: Size, reason: Text }
@@ -147,13 +148,6 @@ pub fn find_head(lines: [u8], is_last: Bool) -> [u8]? {
   if is_last { lines } else { none }
 }
 
-// A cell that's just a quote, as a ditto mark is, starts a quoted cell that runs to the next one.
-// That's valid CSV, but it would drop the rows in between without a trace.
-fn swallows_rows(cell: Str, separator: csv.Separator) -> Bool {
-  first = cell.get(0) else return false
-  (first == separator or line_ends.has(first)) and cell.has(separator) and cell.has('\n')
-}
-
 // Moves to the next row that isn't blank, or returns false at the end.
 pub fn Sheet.next(edit self) -> Bool {
   loop {
@@ -162,15 +156,13 @@ pub fn Sheet.next(edit self) -> Bool {
     }
 
     if not has_row { return false }
-    if @reader.row.any(cell => swallows_rows(cell, @separator)) {
-      fail Unusable {
-        line: @line(),
-        reason: "a lone quote, such as a ditto mark, joins this row to the next",
-      }
-    }
-
     if not @row().is_blank() { return true }
   }
+}
+
+// See `quotes.check`.
+pub fn Sheet.check_quotes(self, is_record: fn(Row) -> Bool) {
+  quotes.check(@row(), @line(), @separator, is_record)
 }
 
 pub fn Sheet.line(self) -> Size { @reader.line + @line_shift }

@@ -4,6 +4,7 @@ fn column_b(bytes: [u8]) -> List<(Int, Text)> {
   var sheet = source.open(), cells = List<(Int, Text)>()
   column = sheet.column(["b", "bee"])
   while sheet.next() {
+    sheet.check_quotes(_ => false)
     cells.push(
       (
         sheet.line(),
@@ -39,7 +40,7 @@ test "subheadings don't change the separator" {
 
 test "ditto marks can't swallow a row, though a cell may have several lines" {
   expect column_b(
-    each("a,b\n\",1\n\",2\n", "b,a\n1,\"\n2,\"\n", "b,a\r\n1,\"\r\n2,\"\r\n")
+    each("a,b\n\",1\n\",2\n", "b,a\n1,\"\n2,\"\n", "b,a\r\n1,\"\r\n2,\"\r\n", "a,b\n \" ,1\n\",2\n")
   ) fails Unusable { line: 2, .. }
   expect column_b("a,b\n\"Cusco,\nPeru\",1\n,2\n") == [(2, "1"), (4, "2")]
 }

@@ -85,6 +85,13 @@ pub fn Layout.cells_of(self, row: Row) -> Cells {
   }
 }
 
+// Whether the row has two coordinates, and a region that has a box.
+pub fn Layout.is_record(self, row: Row, atlas: Atlas) -> Bool {
+  notation.is_coordinate(row.cell(@latitude))
+    and notation.is_coordinate(row.cell(@longitude))
+    and atlas.find(row.cell(@region)) is not none
+}
+
 // Takes rows in order, and adds each to its findings.
 pub type Tally {
   pub readonly found: Findings = Findings {},

@@ -123,6 +123,16 @@ test "a cell that really has several lines is accepted" (count: u8) {
   expect records_in(table) == rows.size
 }
 
+test "the end of one cell and the start of the next aren't taken for a record" {
+  table = "region,a,lat,lon,b,c\nFiji,x,1,1,\"Nairobi,\nKenya\",\"a, 1, 2,\n3\"\n"
+  expect records_in(table) == 1
+}
+
+test "a hidden record is found even if it has a stray quote of its own" {
+  table = "region,a,lat,b,lon\nKenya,x,1,\"old road,1\nKenya,5\",1,\"new road,1°2'3\"\n"
+  expect records_in(table) is none
+}
+
 test "awkward tables, cut in every place" {
   table = each(
     "",

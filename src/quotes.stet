@@ -1,0 +1,54 @@
+// Finds quotes that weren't meant to open a cell.
+//
+// A stray quote, such as a ditto mark, starts a quoted cell that runs to the next one, which may be
+// a mark for seconds. That's valid CSV, but it would drop the rows in between without a trace.
+import csv
+import ./sheets { Row, Unusable }
+
+// Whether the quote that opened the cell stood alone between two separators.
+fn starts_with_ditto(cell: Str, separator: csv.Separator) -> Bool {
+  (first, rest) = cell.cut(separator)
+  rest is not none and first.cut('\n').0.is_blank()
+}
+
+// Returns the rows that there would be if the cells of several lines hadn't been quoted, or with
+// `is_all`, if none had.
+fn unquoted_rows(row: Row, separator: csv.Separator, is_all: Bool) -> List<List<Text>> {
+  var rows = List<List<Text>>(), cells = List<Text>()
+  for cell in row.cells {
+    if not is_all and not cell.has('\n') {
+      cells.push(cell)
+      continue
+    }
+
+    for at, line in cell.split('\n').list() {
+      if at > 0 { rows.push(replace(edit cells, [])) }
+
+      // A line that bridges two cells of several lines is more likely to be prose from both.
+      if at == 0 and not rows.is_empty() and cell.has('\n') {
+        cells.push(line)
+      } else {
+        for piece in line.split(separator) { cells.push(piece) }
+      }
+    }
+  }
+
+  rows + [cells]
+}
+
+// Fails if the row has a ditto mark, or would be more records without its quotes. A cell may really
+// have several lines, so `is_record` should only be true of what prose wouldn't look like.
+pub fn check(row: Row, line: Size, separator: csv.Separator, is_record: fn(Row) -> Bool) {
+  if not row.cells.any(cell => cell.has('\n')) { return }
+
+  if row.cells.any(cell => cell.has('\n') and starts_with_ditto(cell, separator)) {
+    fail Unusable { line, reason: "a lone quote, such as a ditto mark, joins this row to the next" }
+  }
+
+  for is_all in [false, true] {
+    count = unquoted_rows(row, separator, is_all).count(cells => is_record(Row { cells }))
+    if count > 1 or count == 1 and not is_record(row) {
+      fail Unusable { line, reason: "a stray quote joins this row to the next" }
+    }
+  }
+}
