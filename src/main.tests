@@ -280,6 +280,16 @@ test "nor a box" with scenarios {
   })
 }
 
+test "two quotes in one row can't shift its coordinates" with scenarios {
+  with_tool(() => {
+    row = each("Kenya,\",\",50,1,36", "Kenya,x,\"old road,50,1°2'3\",")
+    run = run_command("-r boxes -", input: "region,species,place,lat,lon,height\n{row}\n")
+    expect (run.exit_code, run.stdout) == (2, "")
+    expect run.stderr.starts_with("proofread: standard input, line 2: a ")
+    expect run.stderr.ends_with(" joins two of this row's cells\n")
+  })
+}
+
 test "a reader that goes away ends the tool with 141" with scenarios {
   with_tool(() => {
     process = start_command("-r boxes good")
