@@ -113,11 +113,32 @@ test "wherever quotes stray, each record is counted or the table is refused" (co
   if records_in(table) is some(counted) { expect counted == rows.size - 1 }
 }
 
-test "a cell that really has several lines is accepted" (count: u8) {
+test "ditto marks beside a record's cells never change its verdict" (count: u8) {
   (headings, separator) = (any_headings(), sim.one_of([",", ";", "\t"]))
-  prose = ["Nairobi,\nKenya", "given as\n1.5, 36.5", "a, 1, 2, 3,\n4; 5; 6; 7\n8\t9\t1\t2"]
+  rows = List.filled_by(1 + count % 4, _ => any_record(headings, ["1", "36", "ditto"]))
+  in_words = typed([headings] + rows, separator)
+  table = in_words.replace("ditto", sim.one_of(["\"", "\" "]))
+  trace(table)
+  if records_in(table) is none { return }
+
+  (sizes, atlas) = (Sizes {}, regions.read_atlas(samples.boxes))
+  expect report_on(table, sizes, atlas) == report_on(in_words, sizes, atlas)
+}
+
+test "a cell that really has several lines or separators is accepted" (count: u8) {
+  (headings, separator) = (any_headings(), sim.one_of([",", ";", "\t"]))
+  prose = [
+    "Nairobi, Kenya",
+    "Nairobi,\nKenya",
+    "given as\n1.5, 36.5",
+    "a, 1, 2, 3,\n4; 5; 6; 7\n8\t9\t1\t2",
+  ]
   notes = prose.map(text => "\"{text}\"") + ["", "x"]
-  rows = List.filled_by(count % 4, _ => any_record(headings, notes.map(text => text[..])))
+  var rows = List.filled_by(count % 4, _ => any_record(headings, notes.map(text => text[..])))
+  for edit row in rows {
+    if row.last() == "" and Sim.below(2) == 0 { row.pop() }
+  }
+
   table = typed([headings] + rows, separator)
   trace(table)
   expect records_in(table) == rows.size
