@@ -26,5 +26,6 @@
 - A box that crosses the 180th meridian and is over 180° wide is used, with a warning that its west and east may be mixed up.
 - A combination of slips is shared if it explains more than half of a batch's records that are outside, and at least two more than any part of it does. A batch's records from each region are also tested alone.
 - A line ends at an LF, a CR LF or a lone CR, in any mix. A query's line number counts line breaks inside quotes too.
-- A bad box, broken quoting or a quote used as a ditto mark stops the run before any report is printed. So does a quoted cell of several lines that takes in another record: a line that, read by itself, has two coordinates and a region with a box, or in the boxes' file has four edges.
+- A bad box, broken quoting or a quote used as a ditto mark stops the run before any report is printed.
+- So does a quoted cell that hides a record, if it has several lines or its row is short of cells. It hides one if the row would be more records without its quotes. Here a record has two coordinates and a region with a box, or in the boxes' file has four edges.
 - A table's file mustn't change while it's read. If it's seen to, by getting shorter or by its sections no longer meeting, the run stops with 2 and says that the file is busy. Rows that are added at its end meanwhile are left out.

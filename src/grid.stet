@@ -26,6 +26,10 @@ pub fn Grid.row_offset(self, row: Size) -> Size { @cell_starts[@row_starts[row]]
 
 pub fn Grid.size(self) -> Size { @row_offset(@row_count) }
 
+pub inline fn Grid.cell_count(self, row: Size) -> Int {
+  Int(@row_starts[row + 1]) - @row_starts[row]
+}
+
 // Which of a block's bytes are of each kind.
 data Kinds {
   line_feeds: u64,

@@ -1,7 +1,8 @@
 // Finds quotes that weren't meant to open a cell.
 //
 // A stray quote, such as a ditto mark, starts a quoted cell that runs to the next one, which may be
-// a mark for seconds. That's valid CSV, but it would drop the rows in between without a trace.
+// a mark for seconds. That's valid CSV, but it would drop the rows in between without a trace, or
+// move a row's later cells into the wrong columns.
 import csv
 import ./sheets { Row, Unusable }
 
@@ -36,19 +37,35 @@ fn unquoted_rows(row: Row, separator: csv.Separator, is_all: Bool) -> List<List<
   rows + [cells]
 }
 
-// Fails if the row has a ditto mark, or would be more records without its quotes. A cell may really
-// have several lines, so `is_record` should only be true of what prose wouldn't look like.
-pub fn check(row: Row, line: Size, separator: csv.Separator, is_record: fn(Row) -> Bool) {
-  if not row.cells.any(cell => cell.has('\n')) { return }
+// Fails if the row has a ditto mark, or would be more records without its quotes. `width` is the
+// number of headings. A cell may really have several lines, so `is_record` should only be true of
+// what prose wouldn't look like.
+pub fn check(
+  row: Row,
+  line: Size,
+  separator: csv.Separator,
+  width: Size,
+  is_record: fn(Row) -> Bool,
+) {
+  // A stray quote that's closed on its own line leaves the row short of cells.
+  is_short = row.cells.size < width
+  suspects = row.cells.filter(cell => cell.has('\n') or is_short and cell.has(separator))
+  if suspects.is_empty() { return }
 
-  if row.cells.any(cell => cell.has('\n') and starts_with_ditto(cell, separator)) {
-    fail Unusable { line, reason: "a lone quote, such as a ditto mark, joins this row to the next" }
+  harm = if suspects.any(cell => cell.has('\n')) {
+    "joins this row to the next"
+  } else {
+    "joins two of this row's cells"
+  }
+
+  if suspects.any(cell => starts_with_ditto(cell, separator)) {
+    fail Unusable { line, reason: "a lone quote, such as a ditto mark, {harm}" }
   }
 
   for is_all in [false, true] {
     count = unquoted_rows(row, separator, is_all).count(cells => is_record(Row { cells }))
     if count > 1 or count == 1 and not is_record(row) {
-      fail Unusable { line, reason: "a stray quote joins this row to the next" }
+      fail Unusable { line, reason: "a stray quote {harm}" }
     }
   }
 }

@@ -6,6 +6,7 @@ import ./grid { Grid }
 import ./groups { Tested }
 import ./outcomes { Outcome }
 import ./queries { Cells }
+import ./quotes
 import ./regions { Atlas }
 import ./sheets { Row, Sheet, Source, Unusable }
 import ./specimens { Findings, Layout, Tally }
@@ -96,7 +97,7 @@ fn Scanner.add_stretch(
     lines.is_last,
   ) else return Progress { size: 0, line_count: 0 }
 
-  var sheet = source.resume(lines_before)
+  var sheet = source.resume(lines_before, @format.layout.width)
   @add_rows(edit sheet, atlas)
   @taken = proof_only(@taken + lines.bytes[start..start + size])
   Progress { size, line_count: lines.bytes[start..start + size].count(byte => byte == '\n') }
@@ -208,6 +209,20 @@ inline fn Scanner.add_outcome(
   }
 }
 
+// Each of the grid's rows is one line, so only one that's short of cells can have a stray quote.
+fn Scanner.check_quotes(self, text: [u8], lines_before: Size, atlas: Atlas) {
+  Format { separator, layout } = @format
+  var cells = List<Text>()
+  for at in 0..@grid.row_count {
+    if @grid.cell_count(at) >= layout.width { continue }
+    if not text[@grid.row_offset(at)..@grid.row_offset(at + 1)].has('"') { continue }
+
+    @grid.read_row(text, at, edit cells)
+    line = lines_before + at + 1
+    quotes.check(Row { cells }, line, separator, layout.width, row => layout.is_record(row, atlas))
+  }
+}
+
 // Tests the grid's rows. `text` starts at the first one.
 fn Scanner.add_grid(edit self, text: [u8], lines_before: Size, atlas: Atlas) -> Progress {
   spec input = Input { rows: old @grid, text, layout: (old @format).layout, atlas }
@@ -281,6 +296,7 @@ pub fn Scanner.add(
     @grid.cut(lines.bytes, at, end, @format.separator)
     if @grid.row_count >= 8 { stretch = 1 }
     progress = if @grid.row_count > 0 {
+      @check_quotes(lines.bytes[at..], lines_before + line_count, atlas)
       @add_grid(lines.bytes[at..], lines_before + line_count, atlas)
     } else {
       goal = min(at + stretch, end)

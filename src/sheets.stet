@@ -19,6 +19,7 @@ pub type Sheet {
   line_shift: Int = 0,  // From the reader's line to the table's.
   pub readonly headings: List<Text> = [],
   heading_line: Size = 1,
+  width: Size = 0,  // The number of headings, which is known even if they aren't.
 }
 
 const line_ends = ascii_set("\r\n")
@@ -109,11 +110,12 @@ pub fn Source.of_rows(
 }
 
 // For a Source that `of_rows` made. The rows follow, by `Sheet.next`.
-pub fn Source.resume(self, lines_before: Size) -> Sheet {
+pub fn Source.resume(self, lines_before: Size, width: Size) -> Sheet {
   Sheet {
     reader: csv.reader(@text, @separator),
     separator: @separator,
     line_shift: lines_before - 1,
+    width,
   }
 }
 
@@ -126,7 +128,7 @@ pub fn Source.open(self) -> Sheet {
   var sheet = @start()
   if not sheet.next() { fail Unusable { line: 1, reason: "the file is empty" } }
   sheet.headings = sheet.reader.row.map(heading => unicode.name_key(heading))
-  sheet.heading_line = sheet.line()
+  (sheet.heading_line, sheet.width) = (sheet.line(), sheet.headings.size)
   sheet
 }
 
@@ -162,7 +164,7 @@ pub fn Sheet.next(edit self) -> Bool {
 
 // See `quotes.check`.
 pub fn Sheet.check_quotes(self, is_record: fn(Row) -> Bool) {
-  quotes.check(@row(), @line(), @separator, is_record)
+  quotes.check(@row(), @line(), @separator, @width, is_record)
 }
 
 pub fn Sheet.line(self) -> Size { @reader.line + @line_shift }
