@@ -290,6 +290,14 @@ test "two quotes in one row can't shift its coordinates" with scenarios {
   })
 }
 
+test "another column's heading doesn't change the separator" with scenarios {
+  with_tool(() => {
+    heading = each("\"Height\n(m)\"", "Locality (town, district, province, state, code)")
+    expect run_command("-r boxes -", input: "region;lat;lon;{heading}\nPeru;-12;-70;1\n")
+      == CommandResult { stdout: "standard input: 1 record\n  1 inside the stated region\n" }
+  })
+}
+
 test "a reader that goes away ends the tool with 141" with scenarios {
   with_tool(() => {
     process = start_command("-r boxes good")
