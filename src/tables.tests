@@ -144,6 +144,25 @@ test "a cell that really has several lines or separators is accepted" (count: u8
   expect records_in(table) == rows.size
 }
 
+test "a table is read with its own separator, whatever its other headings say" (buffer: u8) {
+  separator = sim.one_of([",", ";", "\t"])
+  words = ["a", " ", ",", ",", ";", "\t", "|", "\n", "\"", "region", "lat"]
+  headings = any_headings().map(heading => {
+    if not heading.starts_with("notes") { return heading }
+
+    text = "a" + List.filled_by(Sim.below(12), _ => sim.one_of(words)).join("")
+    is_bare = not text.contains(separator) and not text.has('\n') and not text.has('"')
+    if is_bare { text } else { "\"{text.replace("\"", "\"\"")}\"" }
+  })
+
+  start = sim.one_of(["", "\u{feff}", "\n", "\u{a0}\n", "\"\"\n", "{separator}\n"])
+  record = any_record(headings, ["x"])
+  table = start + typed([headings, record], separator)
+  trace(table)
+  sizes = Sizes { buffer: 1 + Int(buffer) }
+  expect report_on(table, sizes, regions.read_atlas(samples.boxes)).starts_with("table: 1 record\n")
+}
+
 test "the end of one cell and the start of the next aren't taken for a record" {
   table = "region,a,lat,lon,b,c\nFiji,x,1,1,\"Nairobi,\nKenya\",\"a, 1, 2,\n3\"\n"
   expect records_in(table) == 1
