@@ -6,6 +6,7 @@ import ./globe { Angle, Bounds }
 import ./notation { Axis, Coordinate, Flaw, Notation }
 import ./regions { Atlas }
 import ./sheets { Row, Sheet }
+import ./specimens
 import ./slips { Position, Slips, as_written, has }
 
 fn printable(cell: Str) -> Text { printf.replace_control_chars(cell) }
@@ -240,7 +241,7 @@ fn count_line(count: Int, label: Str) -> Text {
 
 // Returns the report, and whether there's anything to follow up.
 pub fn report(name: Str, bytes: [u8], atlas: Atlas) -> (Text, Bool) {
-  source = sheets.Source.new(bytes)
+  source = sheets.Source.new(bytes, specimens.known_headings)
   var sheet = source.open(), paper = Paper {}
   layout = Layout {
     name: sheet.find_column(["specimen", "id", "voucher", "catalognumber"]),

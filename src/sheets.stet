@@ -35,11 +35,6 @@ pub fn to_text(bytes: [u8]) -> Str {
   }
 }
 
-// Only the headings count, since a subheading such as "Smith, J." would mislead the guess.
-fn guess_separator(text: Str) -> csv.Separator {
-  csv.guess_separator(text.trim_prefix("\u{feff}").trim_start().cut_in(line_ends).0)
-}
-
 // This has no early exit, so that it's vectorized.
 pub simd fn has_lone_cr(text: [u8]) -> Bool {
   claim result == any at in 0..text.size { text[at] == '\r' and text.get(at + 1) != '\n' }
@@ -63,19 +58,24 @@ pub fn replace_lone_crs(edit text: [u8], is_lf_next: Bool) {
 // A table's text, or some of its rows, as strict CSV.
 pub type Source { text: Text, pub readonly separator: csv.Separator }
 
-pub fn Source.new(bytes: [u8]) -> Source {
-  var lines = copy bytes
-  replace_lone_crs(edit lines, false)
-  text = to_text(lines)
-  separator = guess_separator(text)
-
+fn Source.of_text(text: Str, separator: csv.Separator) -> Source {
   // Repairing takes longer than reading does, and most tables have nothing that it would change.
   if not text.has('"') { return Source { text, separator } }
   Source { text: csv.repair(text, separator, leniency), separator }
 }
 
-// Repairs `lines` up to the first row's end at or after `goal`. Returns where that is, or none if
-// the lines end inside quotes.
+// `known` has the headings that show which separator the table uses.
+pub fn Source.new(bytes: [u8], known: [Text]) -> Source {
+  var lines = copy bytes
+  replace_lone_crs(edit lines, false)
+  if lines.last() != '\n' { lines.push('\n') }
+
+  separator = find_separator(lines, true, known) else panic("there are no more lines to wait for")
+  Source.of_text(to_text(lines), separator)
+}
+
+// Repairs `lines`, which each end in an LF, up to the first row's end at or after `goal`. Returns
+// where that is, or none if the lines end inside quotes.
 fn repair_rows(edit repairer: csv.Repairer, lines: [u8], goal: Size, edit out: List<u8>) -> Size? {
   var start: Size = 0, end = goal.clamp(1, max(lines.size, 1))
   while start < lines.size {
@@ -132,22 +132,52 @@ pub fn Source.open(self) -> Sheet {
   sheet
 }
 
-// Given a table's first lines, returns some whole rows that include the headings, after which
-// `Source.of_rows` can take over. Returns none if that needs more lines.
-pub fn find_head(lines: [u8], is_last: Bool) -> [u8]? {
+// Returns some whole rows that include the first one that isn't blank, or none if that needs more
+// lines.
+fn head_with(separator: csv.Separator, lines: [u8], is_last: Bool) -> [u8]? {
   claim if succeeds and result is some(head) { head.is_prefix_of(lines) }
 
-  separator = guess_separator(to_text(lines))
   var size: Size = 0
   while size < lines.size {
     var repairer = csv.Repairer.new(separator, leniency, system.no_limit), out = List<u8>()
     size = repair_rows(edit repairer, lines, 2 * size, edit out) else break
-    source = Source.new(lines[..size])
+    source = Source.of_text(to_text(lines[..size]), separator)
     var sheet = source.start()
     if sheet.next() { return lines[..size] }
   }
 
   if is_last { lines } else { none }
+}
+
+// Returns how many of the `known` headings this separator gives, or none if that needs more lines.
+fn known_count(separator: csv.Separator, lines: [u8], is_last: Bool, known: [Text]) -> Int? {
+  source = Source.of_text(to_text(try head_with(separator, lines, is_last)), separator)
+  sheet = source.open()
+  known.count(heading => sheet.headings.has(heading))
+}
+
+const separators: [csv.Separator; 4] = [',', ';', '\t', '|']
+
+// Returns the separator that gives the most `known` headings, or none if that needs more lines.
+fn find_separator(lines: [u8], is_last: Bool, known: [Text]) -> csv.Separator? {
+  // If none gives any, the table will be refused, and this guess only decides the reason.
+  first_line = to_text(lines).trim_prefix("\u{feff}").trim_start().cut_in(line_ends).0
+  var best = csv.guess_separator(first_line), best_count = 0
+  for separator in separators {
+    // With the wrong separator, the quoting may well look broken.
+    count = try (known_count(separator, lines, is_last, known) catch Unusable(_) { continue })
+    if count > best_count { (best, best_count) = (separator, count) }
+  }
+
+  best
+}
+
+// Given a table's first lines, returns some whole rows that include the headings, after which
+// `Source.of_rows` can take over. Returns none if that needs more lines.
+pub fn find_head(lines: [u8], is_last: Bool, known: [Text]) -> [u8]? {
+  claim if succeeds and result is some(head) { head.is_prefix_of(lines) }
+
+  head_with(try find_separator(lines, is_last, known), lines, is_last)
 }
 
 // Moves to the next row that isn't blank, or returns false at the end.
@@ -170,7 +200,7 @@ pub fn Sheet.check_quotes(self, is_record: fn(Row) -> Bool) {
 pub fn Sheet.line(self) -> Size { @reader.line + @line_shift }
 
 // Returns the column for the first of `names` that the table has.
-pub fn Sheet.find_column(self, names: [Str]) -> Size? {
+pub fn Sheet.find_column(self, names: [Text]) -> Size? {
   for name in names {
     column = @headings.find_where(heading => heading == name) else continue
     if @headings.count(heading => heading == name) > 1 {
@@ -183,7 +213,7 @@ pub fn Sheet.find_column(self, names: [Str]) -> Size? {
   none
 }
 
-pub fn Sheet.column(self, names: [Str]) -> Size {
+pub fn Sheet.column(self, names: [Text]) -> Size {
   require names.size > 0
 
   @find_column(names)

@@ -62,14 +62,19 @@ pub data Layout {
 }
 
 // The last names in each list are Darwin Core's, which museums' exports use.
+const region_headings: List<Text> = ["region", "country"]
+const latitude_headings: List<Text> = ["latitude", "lat", "decimallatitude"]
+const longitude_headings: List<Text> = ["longitude", "lon", "long", "lng", "decimallongitude"]
+pub const known_headings: List<Text> = region_headings + latitude_headings + longitude_headings
+
 pub fn find_layout(sheet: Sheet) -> Layout {
   Layout {
     width: sheet.headings.size,
     name: sheet.find_column(["specimen", "id", "voucher", "catalognumber"]),
     batch: sheet.find_column(["batch"]),
-    region: sheet.column(["region", "country"]),
-    latitude: sheet.column(["latitude", "lat", "decimallatitude"]),
-    longitude: sheet.column(["longitude", "lon", "long", "lng", "decimallongitude"]),
+    region: sheet.column(region_headings),
+    latitude: sheet.column(latitude_headings),
+    longitude: sheet.column(longitude_headings),
   }
 }
 
