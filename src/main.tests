@@ -357,3 +357,22 @@ test "no row is dropped between sections if the file is rewritten meanwhile" wit
     expect answers.keys().sorted() == [(0, "6\n"), (2, "")]
   })
 }
+
+test "a table that's rewritten or added to while it's read isn't reported on" with scenarios {
+  before = "region,lat,lon\n" + "Kenya,1,36\n".repeat(3) + "Kenya,9,36\n".repeat(3)
+  after = each(
+    "region,lat,lon\n" + "Kenya,9,36\n".repeat(3) + "Kenya,1,36\n".repeat(3),
+    before + "Kenya,1,36\n",
+  )
+  scenarios.run(count_inside, autostart: false, () => {
+    write_file("table", before)
+    (run, rewrite) = sim.pause_at_file_operation(
+      5,
+      1m,
+      () => run_command(""),
+      _ => io.open_to_write("table").write_at(0, after),
+    )
+
+    expect rewrite is not none and (run.exit_code, run.stdout) == (2, "")
+  })
+}
