@@ -376,3 +376,53 @@ test "a table that's rewritten or added to while it's read isn't reported on" wi
     expect rewrite is not none and (run.exit_code, run.stdout) == (2, "")
   })
 }
+
+// Overwrites a file just before each of the command's file operations in turn. The command has to
+// give the answer for one version of the file, or else stop with 2.
+fn expect_one_version(arguments: Str, name: Str, before: Str, after: Str) {
+  answers = [after, before].map(version => {
+    write_file(name, version)
+    run_command(arguments)
+  })
+
+  for operation in 1..100 {
+    write_file(name, before)
+    (run, rewrite) = sim.pause_at_file_operation(
+      operation,
+      1m,
+      () => run_command(arguments),
+      _ => io.open_to_write("./{name}").write_at(0, after),
+    )
+
+    if rewrite is none { return }
+    expect answers.has(run) or (run.exit_code, run.stdout) == (2, "")
+  }
+
+  panic("some operations were left out")
+}
+
+fn kenyan_table(are_inside: [Bool]) -> Text {
+  "region,lat,lon\n" + are_inside.map(is_in => "Kenya,{if is_in { 1 } else { 9 }},36\n").join("")
+}
+
+test "a report is true of one version of its table" (
+  before: [Bool; 6],
+  after: [Bool; 6],
+  added: Bool?,
+) with scenarios {
+  var longer = copy after[..]
+  if added is some(row) { longer.push(row) }
+  scenarios.run(count_inside, autostart: false, () => {
+    expect_one_version("", "table", kenyan_table(before), kenyan_table(longer))
+  })
+}
+
+// The record in "good" is inside the box at `at`, which is 0 or 1, and the boxes are far apart.
+fn two_boxes(at: Int) -> Text {
+  rows = [0, 1].map(n => "Peru,-19,0,{if n == at { "-82,-68" } else { "+68,+82" }}\n")
+  "region,south,north,west,east\n" + rows.join("\n".repeat(10_000))
+}
+
+test "and of one version of the boxes" with scenarios {
+  with_tool(() => expect_one_version("-r two good", "two", two_boxes(1), two_boxes(0)))
+}
