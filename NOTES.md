@@ -28,4 +28,4 @@
 - A line ends at an LF, a CR LF or a lone CR, in any mix. A query's line number counts line breaks inside quotes too.
 - A bad box, broken quoting or a quote used as a ditto mark stops the run before any report is printed.
 - So does a quoted cell that hides a record, if it has several lines or its row is short of cells. It hides one if the row would be more records without its quotes. Here a record has two coordinates and a region with a box, or in the boxes' file has four edges.
-- A table's file mustn't change while it's read. If it's seen to, by getting shorter or by its sections no longer meeting, the run stops with 2 and says that the file is busy. Rows that are added at its end meanwhile are left out.
+- If a table's file changes or grows while it's read, the run stops with 2 and says so. The boxes are read again instead. A change is known by the file's size and time, so one that keeps both can be missed.

@@ -37,7 +37,7 @@ fn read_input<T: Owned>(name: Str, read: fn() -> T fails io.Error | Unusable) ->
 }
 
 fn read_atlas(file: cli.File) -> Atlas {
-  atlas = read_input(file.text(), () => regions.read_atlas(io.reader(file.path()).read_all()))
+  atlas = read_input(file.text(), () => regions.read_atlas(io.read(file.path())))
   for line in atlas.doubtful_lines {
     Log.line(
       "proofread: {system.unquoted_line(file.text())}, line {line}: warning: this box goes more than halfway around the globe, so check its west and east"

@@ -1,5 +1,6 @@
 // These tests run the real main on a simulated machine.
 import sim
+import tasks
 import server/scenarios { CommandResult, run_command, start_command, write_file }
 import ./plain
 import ./samples
@@ -328,7 +329,7 @@ test "any table gets the plain version's report" (row_count: u8) with scenarios 
 fn count_inside() -> u8 {
   sizes = tables.Sizes { min_section: 20 }
   sections = tables.read("table", regions.read_atlas(samples.boxes), sizes) catch e {
-    return if e is io.Error(error) and error.reason is :busy { 2 } else { 1 }
+    return if e is io.Error(error) and error.reason is :changed { 2 } else { 1 }
   }
 
   Console.print("{review.review(sections).counts.inside}")
@@ -358,6 +359,12 @@ test "no row is dropped between sections if the file is rewritten meanwhile" wit
   })
 }
 
+// Two writes within one tick of the disk's clock get the same time, so this lets the tick pass.
+fn write_old_file(name: Str, text: Str) {
+  write_file(name, text)
+  _ = tasks.sleep(1s)
+}
+
 test "a table that's rewritten or added to while it's read isn't reported on" with scenarios {
   before = "region,lat,lon\n" + "Kenya,1,36\n".repeat(3) + "Kenya,9,36\n".repeat(3)
   after = each(
@@ -365,7 +372,7 @@ test "a table that's rewritten or added to while it's read isn't reported on" wi
     before + "Kenya,1,36\n",
   )
   scenarios.run(count_inside, autostart: false, () => {
-    write_file("table", before)
+    write_old_file("table", before)
     (run, rewrite) = sim.pause_at_file_operation(
       5,
       1m,
@@ -386,7 +393,7 @@ fn expect_one_version(arguments: Str, name: Str, before: Str, after: Str) {
   })
 
   for operation in 1..100 {
-    write_file(name, before)
+    write_old_file(name, before)
     (run, rewrite) = sim.pause_at_file_operation(
       operation,
       1m,

@@ -177,12 +177,12 @@ fn read_stream(take reader: io.Reader, atlas: Atlas, sizes: Sizes) -> List<Secti
   [first_section(scanner)]
 }
 
-// What's added to a file after it was opened is left out, so that the input always ends.
+// It's only read up to the size that it had when it was opened, so that the input always ends.
 data TableFile { file: read io.File, size: Size, sizes: Sizes }
 
 fn TableFile.fill(self, at: Size, edit into: [u8]) -> Size {
   size = (@size - at).clamp(0, into.size)
-  if @file.read_at(at, edit into[..size]) < size { fail @file.error(:busy) }
+  if @file.read_at(at, edit into[..size]) < size { fail @file.error(:changed) }
 
   is_lf_next = into[..size].last() == '\r' and @file.read_exact(at + size, 1)?.first() == '\n'
   sheets.replace_lone_crs(edit into[..size], is_lf_next)
@@ -271,7 +271,7 @@ fn TableFile.read(self, atlas: Atlas) -> List<Section> {
     }
 
     // The line feed that ended the last section is gone, so the file changed while it was read.
-    if attempt.start != end or attempt.end < limit { fail @file.error(:busy) }
+    if attempt.start != end or attempt.end < limit { fail @file.error(:changed) }
 
     sections.push(Section {
       lines_before,
@@ -304,5 +304,7 @@ pub fn read(path: Path?, atlas: Atlas, sizes: Sizes = Sizes {}) -> List<Section>
     return read_stream(file.into_reader(), atlas, sizes)
   }
 
-  TableFile { file, size: stat.size, sizes }.read(atlas)
+  sections = TableFile { file, size: stat.size, sizes }.read(atlas)
+  if file.stat() != stat { fail file.error(:changed) }
+  sections
 }

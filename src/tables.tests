@@ -202,7 +202,7 @@ test "a file that's cut short while it's read isn't reported on" {
   file = io.open("table")
   sizes = Sizes { buffer: each(8, 999), min_section: each(9, 999) }
   expect TableFile { file, size: table.size + 1, sizes }.read(atlas) fails io.Error {
-    reason: :busy,
+    reason: :changed,
     ..,
   }
 }
