@@ -72,14 +72,14 @@ The proofs are about runs that finish. That the program doesn't panic or hang is
 - Every suggested point is inside the region.
 - For a record that's outside, every slip that fits by itself is suggested, and so is every point inside the region that a combination would give. One that the summary counts as explained has a suggestion.
 - The vector code that tests a block of records gives exactly the verdicts of the plain version, `Position.lands`. That this does what each slip's name says is only tested.
-- A box covers exactly the area between its edges, even across the 180th meridian, and is added to the region that its row names and to no other. Reading the edges from their columns is only tested.
+- A box covers exactly the area between its edges, even across the 180th meridian, and is added to the region that its row names and to no other. Reading the name and the edges from their columns is only tested.
 
 **Proved about reading a table:**
 - The vector code reads a coordinate just as the plain parser does, or leaves it to that parser. For a cell in quotes or with spaces around it, this takes for granted that removing those leaves its digits alone, which is tested. Which notations the plain parser accepts is only tested.
 - Each record that the vector code tests has a lane to itself, in a block for its own batch and region.
-- On both the vector path and the plain one, a record is tested with its own coordinates against its own region's boxes. It's counted as inside just if the plain version says so, and otherwise gets a query with its own region and angles. Which spellings of a name are the same is only tested.
-- Once text has been cut into rows, each row that isn't blank is counted exactly once, also where blocks meet. The summary's counts add up to the number of records. Cutting text into rows and cells, and numbering its lines, are only tested.
-- The text that's read passes through the buffer and on to be cut once and in order. A file's sections cover it with no gap or overlap, which holds because it's checked as each section is added. Filling the buffer from a file or a pipe, and the guess at where a section's first row starts, are only tested.
+- On both the vector path and the plain one, a record is tested with its own coordinates against its own region's boxes. It's counted as inside just if the plain version says so, and otherwise gets a query with its own region and angles. Finding the columns by their headings, and which spellings of a name are the same, are only tested.
+- Once text has been cut into rows, each row that isn't blank is counted exactly once, also where blocks meet. The summary's counts add up to the number of records. Cutting text into rows and cells, catching stray quotes, telling which rows are blank and numbering the lines are only tested.
+- The text that's read passes through the buffer and on to be cut once and in order. A file's sections cover it with no gap or overlap, which holds because it's checked as each section is added. Filling the buffer from a file or a pipe, reading a pipe to its end, noticing that a file has changed and the guess at where a section's first row starts are only tested.
 
 **Proved about batches:**
 - A shared slip's counts are those of its batch's records that really are outside and inside, or of the ones from the region that it names. It explains at least two of those outside, and more than half.
@@ -88,7 +88,7 @@ The proofs are about runs that finish. That the program doesn't panic or hang is
 
 **Proved about queries:**
 - A query comes out of its page once and in order, with the line, region, angles and cells that went in, and is judged by that region's boxes.
-- Its text has one line for each suggestion of its verdict, and no others.
+- The text for a record that's outside has one line for each suggestion of its verdict, and no others. That other kinds of query suggest nothing is only tested.
 - Each coordinate on such a line reads back, by the plain parser, as exactly that of the suggested point.
 - The rest of the report's wording is only tested, including the names of the slips, the order of suggestions and the printing of counts and shared slips. So is sending every page to the output.
 

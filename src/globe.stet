@@ -40,6 +40,8 @@ pub fn boxes_between(south: Latitude, north: Latitude, west: Angle, east: Angle)
       == (south <= point.latitude <= north and is_on_the_way(point.longitude, west, east))
   }
 
+  claim result.size > 0
+
   box = Bounds { south, north, west, east }
   if west > east {
     return [Bounds { ..box, east: half_turn }, Bounds { ..box, west: -half_turn }]

@@ -19,7 +19,12 @@ pub type Atlas {
     and every at, entry in @by_name.entry_list() { entry.value == at }
 
 // Returns an index into `regions`.
-pub fn Atlas.find(self, name: Str) -> Size? { @by_name.get(unicode.name_key(name)) }
+pub fn Atlas.find(self, name: Str) -> Size? {
+  // It finds the boxes that were added under this name.
+  claim @boxes_for(unicode.name_key(name)) == if result is some(at) { @boxes_of(at) } else { [] }
+
+  @by_name.get(unicode.name_key(name))
+}
 
 // A region that isn't there has no boxes.
 pub spec fn Atlas.boxes_of(self, region: Size) -> [Bounds] {
@@ -64,6 +69,17 @@ fn Atlas.add_boxes(edit self, name: Str, key: Text, take boxes: List<Bounds>) {
 }
 
 fn Atlas.add_row(edit self, name: Str, sheet: Sheet) {
+  // The region of this name gains a box and keeps those that it had, and no other changes.
+  spec key = unicode.name_key(name)
+  claim if succeeds {
+    (old self).boxes_for(key).is_prefix_of(@boxes_for(key))
+      and @boxes_for(key).size > (old self).boxes_for(key).size
+  }
+
+  claim every other: Text {
+    other == key or @boxes_for(other) == (old self).boxes_for(other)
+  }
+
   line = sheet.line()
   if sheet.row().has_extra_cells(sheet.headings.size) {
     fail Unusable { line, reason: "the row has more cells than there are headings" }

@@ -182,6 +182,14 @@ pub fn find_head(lines: [u8], is_last: Bool, known: [Text]) -> [u8]? {
 
 // Moves to the next row that isn't blank, or returns false at the end.
 pub fn Sheet.next(edit self) -> Bool {
+  // It only moves past a row that it has found to be blank, and only gives up at the end.
+  claim before csv.Reader.next(_) {
+    Row.is_blank.calls.size == csv.Reader.next.calls.size
+      and (Row.is_blank never called or last Row.is_blank returned true)
+  }
+
+  claim if succeeds and not result { last csv.Reader.next returned false }
+
   loop {
     has_row = @reader.next() catch e {
       fail Unusable { line: e.line + @line_shift, reason: "{e.kind.message()}" }

@@ -165,7 +165,7 @@ fn fill_from_stream(edit reader: io.Reader, edit into: [u8]) -> Size {
 }
 
 fn read_stream(take reader: io.Reader, atlas: Atlas, sizes: Sizes) -> List<Section> {
-  claim if succeeds { result.size == 1 and result[0].found.adds_up() }
+  claim if succeeds { result.size == 1 and reach(result, result[0].end()) }
 
   var input = Feed.new(0, sizes.buffer)
   scanner = read_start(
@@ -288,9 +288,7 @@ fn TableFile.read(self, atlas: Atlas) -> List<Section> {
 
 // Reads standard input if there's no path.
 pub fn read(path: Path?, atlas: Atlas, sizes: Sizes = Sizes {}) -> List<Section> {
-  claim if succeeds {
-    every section in result { section.found.adds_up() }
-  }
+  claim if succeeds { result.last() is some(last) and reach(result, last.end()) }
 
   file = if path is some(name) {
     io.open(name)
