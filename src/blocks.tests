@@ -58,3 +58,18 @@ test "no row is lost when there are more regions than blocks, or than can be rem
   expect left.all(outcome => outcome.1 == "unusual") and left.size == max(count - 1024, 0)
   expect inside == 2 * (count - left.size)
 }
+
+test "once too many regions have been seen, room is made for those that come next" {
+  set_time_limit(120s)
+  boxes = List.filled_by(1100, n => "R{n},0,1,0,1\n").join("")
+  atlas = regions.read_atlas("region,south,north,west,east\n{boxes}")
+  var rows = Grid.new(), tester = Tester.new(), tally = Tally.new()
+  for (first, count) in [(0, 1024), (1024, 76)] {
+    text = List.filled_by(count, n => ",R{first + n},0,0\n").join("")
+    bytes = concat(["\n".repeat(margin), text, "\n".repeat(margin)])
+    rows.cut(bytes, margin, margin + text.size, ',')
+    tester.test_rows(rows, bytes[margin..], first, layout, edit tally, atlas)
+  }
+
+  expect tally.into_findings().counts.inside == 1100
+}

@@ -173,6 +173,11 @@ test "a hidden record is found even if it has a stray quote of its own" {
   expect records_in(table) is none
 }
 
+test "or a cell that's rightly quoted" {
+  table = "a,region,lat,lon,b\n\"Nairobi, 3 km N\",Kenya,1,36,\"old road\nx,Kenya,9,36,5\"\n"
+  expect records_in(table) is none
+}
+
 test "awkward tables, cut in every place" {
   table = each(
     "",
