@@ -163,6 +163,11 @@ test "a table is read with its own separator, whatever its other headings say" (
   expect report_on(table, sizes, regions.read_atlas(samples.boxes)).starts_with("table: 1 record\n")
 }
 
+test "a bad coordinate with a quoted comma gets a query, and doesn't stop the run" {
+  coordinates = each("1,\"-180,79\"", "\"1,5\",", "\"1.5, 36.5\",")
+  expect records_in("region,lat,lon,notes\nKenya,{coordinates}{each("", ",\"a\nb\"")}\n") == 1
+}
+
 test "the end of one cell and the start of the next aren't taken for a record" {
   table = "region,a,lat,lon,b,c\nFiji,x,1,1,\"Nairobi,\nKenya\",\"a, 1, 2,\n3\"\n"
   expect records_in(table) == 1
