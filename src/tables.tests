@@ -144,6 +144,24 @@ test "a cell that really has several lines or separators is accepted" (count: u8
   expect records_in(table) == rows.size
 }
 
+test "so is a row whose coordinates are bad, though they're rightly quoted" (count: u8) {
+  headings = any_headings()
+  notes: List<Str> = ["", "x", "\"Nairobi, Kenya\"", "\"Nairobi,\nKenya\""]
+  var rows = List.filled_by(count % 4, _ => any_record(headings, notes))
+  for edit row in rows {
+    for heading in ["lat", "lon"] {
+      column = headings.find(heading) else panic("there are coordinates")
+      row[column] = sim.one_of(["1", "", "?", "\"1,5\"", "\"-180,5\"", "\"1.5, 36.5\""])
+    }
+
+    if row.last() == "" and Sim.below(2) == 0 { row.pop() }
+  }
+
+  table = typed([headings] + rows, ",")
+  trace(table)
+  expect records_in(table) == rows.size
+}
+
 test "a table is read with its own separator, whatever its other headings say" (buffer: u8) {
   separator = sim.one_of([",", ";", "\t"])
   words = ["a", " ", ",", ",", ";", "\t", "|", "\n", "\"", "region", "lat"]
