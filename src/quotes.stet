@@ -4,6 +4,7 @@
 // a mark for seconds. That's valid CSV, but it would drop the rows in between without a trace, or
 // move a row's later cells into the wrong columns.
 import csv
+import ./notation
 import ./sheets { Row, Unusable }
 
 // Whether the quote that opened the cell stood alone between two separators.
@@ -13,11 +14,12 @@ fn starts_with_ditto(cell: Str, separator: csv.Separator) -> Bool {
 }
 
 // Returns the rows that there would be if the cells of several lines hadn't been quoted, or with
-// `is_all`, if none had.
+// `is_all`, if no others had either. A quote before a number is trusted, as in "12,5".
 fn unquoted_rows(row: Row, separator: csv.Separator, is_all: Bool) -> List<List<Text>> {
   var rows = List<List<Text>>(), cells = List<Text>()
   for cell in row.cells {
-    if not is_all and not cell.has('\n') {
+    is_cut = cell.has('\n') or is_all and not notation.is_coordinate(cell.cut(separator).0)
+    if not is_cut {
       cells.push(cell)
       continue
     }
