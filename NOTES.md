@@ -3,7 +3,11 @@
 ## Open questions
 - **What is a batch?** SPEC.md doesn't say. Here it's one table, or the rows of a table that have the same value in its `batch` column.
 - **Does "several slips" include combinations?** Here it does. A record that a lost sign explains also lists that sign together with misread minutes, if that lands inside too. This makes queries longer, but hides nothing.
-- **Is 12°75′ inside a region that holds 13°15′?** Here it isn't, since no position has 75 minutes, so it can be queried as 12.75. Exactly 60 minutes or seconds is taken as rounding, and carried.
+- **Is 12°75′ inside a region that holds 13°15′?** Here it isn't, since no position has 75 minutes, so it can be queried as 12.75. Exactly 60 minutes or seconds is taken as rounding, and carried. That lets 12°60′30″ pass as 13°00′30″, though rounding can't give it and 12°60.5′ is queried. Should it be queried too?
+- **Could 12.3045 be 12°30.45′?** Here it's only tried as 12°30′45″, so a box that holds just the first gets no suggestion. Trying both would add a line to most queries about minutes.
+- **Is a pole inside every box that reaches it?** Here it isn't, unless its longitude is in the box too. So -90, 100 can get a suggestion that's the same spot. Counting it as inside would also pass -90, 0, which may only stand for "somewhere in Antarctica".
+- **Should a small batch be told of a combination that explains all its misplaced records?** Here that takes two more records than any part of it explains. If both signs explain two records, and one sign explains one of them, nothing is said about the batch.
+- **Should every cell of several lines be refused, or warned of?** A stray quote looks just like the start of one. Here it's caught if it's a ditto mark or hides a record that could be tested. It can still hide rows that are unreadable or have no box, against rule 5. And a valid cell whose text reads as a record stops the run.
 
 ## Rules that must always hold
 1. A record that is already inside its region never gets a suggested correction.
@@ -19,6 +23,7 @@
 - When minutes are taken as decimals, they're hundredths, so 12°5′ is 12.05.
 - In a suggestion's explanation, "latitude" and "longitude" are those of the suggested point.
 - A hemisphere's letter gives only the sign. A record that's inside, but has E or W in its latitude or N or S in its longitude, gets a query with no suggestion.
+- 180°E and 180°W are both inside a box that has either, so a suggestion on that meridian is listed with each sign.
 - -12S is read as 12°S. -12N, +12S and anything beyond 180° get a query with no suggestion.
 - A record with both coordinates blank is counted, and not queried. One with a single coordinate, no region, too many cells or a row that ends before its coordinates is queried.
 - A region with no box is reported once in the summary, since that's for the editor to mend.
@@ -27,5 +32,5 @@
 - A combination of slips is shared if it explains more than half of a batch's records that are outside, and at least two more than any part of it does. A batch's records from each region are also tested alone.
 - A line ends at an LF, a CR LF or a lone CR, in any mix. A query's line number counts line breaks inside quotes too.
 - A bad box, broken quoting or a quote used as a ditto mark stops the run before any report is printed.
-- So does a quoted cell that hides a record, if it has several lines or its row is short of cells. It hides one if the row would be more records without its quotes. Here a record has two coordinates and a region with a box, or in the boxes' file has four edges.
+- So does a row that has several lines or is short of cells, if it would be more records without its quotes. A record here has two coordinates and a region with a box, or in the boxes' file has four edges.
 - If a table's file changes or grows while it's read, the run stops with 2 and says so. The boxes are read again instead. A change is known by the file's size and time, so one that keeps both can be missed.

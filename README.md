@@ -35,7 +35,7 @@ That prints:
     Line 8, B-07: -33.87, 151.21 is outside Fiji.
       No common slip explains it. Could you check the coordinates and the region?
 
-It exits with 0 if there's nothing to follow up, 1 if there are queries or a region has no box, 2 if an input can't be used, and 3 if output was lost.
+It exits with 0 if there's nothing to follow up, 1 if there are queries or a region has no box, 2 if an input can't be used, 3 if output was lost, and 141 if its reader went away, as after `| head`.
 
 ## Input
 Name one or more tables, or `-` for standard input. Files are UTF-8, with commas, semicolons or tabs between cells and headings in the first row. Case doesn't matter in headings or names, and other columns are ignored.
@@ -60,7 +60,7 @@ A coordinate can be written as `-18.9137`, `18,9137 S`, `18°54.8′S`, `18°54'
 These make 32 combinations. Each one that lands inside the region is listed, simplest first, unless it includes a slip that changes nothing, such as the sign of zero. Coordinates are whole numbers of nine-millionths of a degree, about 12 mm, and the vector code tests all 32 combinations for 16 records at once.
 
 ## Speed
-A table of five million records (500 MB), one in twenty of them outside its region, takes about 0.09 s and 30 MB on four cores with AVX-512. It takes 0.12 s with AVX2, 0.3 s on one core, and 0.35 s through a pipe, which can't be read on several cores. `python3 test/museum.py FOLDER` writes such a table.
+A table of five million records (500 MB), one in twenty of them outside its region, takes about 0.1 s and 30 MB on four cores with AVX-512. It takes 0.12 s with AVX2, 0.3 s on one core, and 0.35 s through a pipe, which can't be read on several cores. `python3 test/museum.py FOLDER` writes such a table.
 
 A table passes through a small buffer, so memory grows with the number of queries, at about 50 bytes each, and with the number of batches.
 
@@ -94,4 +94,4 @@ The proofs are about runs that finish. That the program doesn't panic or hang is
 
 The claims are at the top of the functions that they're about, and the longer proofs are in src/proofs.
 
-src/plain.tests has a plain version of the whole report, which the tests compare with the program's on generated tables. test/planted.py compares the built program's queries with an independent model's, on 50,000 records with planted slips. test/long_table.py checks that the built program's vector code reads tables as its plain code does, and runs it on five million rows.
+src/plain.tests has a plain version of the whole report, which the tests compare with the program's on generated tables. It cuts rows with the program's own code, so src/tables.tests also checks line ends, separators and stray quotes on tables whose answers are known. test/planted.py compares the built program's queries with an independent model's, on 50,000 records with planted slips. test/long_table.py checks that the built program's vector code reads tables as its plain code does, and runs it on five million rows.
