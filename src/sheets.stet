@@ -19,7 +19,7 @@ pub type Sheet {
   line_shift: Int = 0,  // From the reader's line to the table's.
   pub readonly headings: List<Text> = [],
   heading_line: Size = 1,
-  width: Size = 0,  // The number of headings, which is known even if they aren't.
+  width: Size = 0,  // The number of headings. A resumed Sheet has this, but no `headings`.
 }
 
 const line_ends = ascii_set("\r\n")
@@ -105,7 +105,7 @@ pub fn Source.of_rows(
   size = repair_rows(edit repairer, lines, goal, edit out)
     else if is_last { lines.size } else { return none }
   repairer.end(edit out)
-  _ = to_text(lines[..size])
+  _ = to_text(lines[..size])  // This fails unless it's UTF-8.
   (Source { text: out.into_text() else panic("a repair keeps the characters"), separator }, size)
 }
 
