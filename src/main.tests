@@ -281,6 +281,24 @@ test "nor a box" with scenarios {
   })
 }
 
+const several_lines = "  Rows of several lines, which may hide records: lines"
+
+test "a row that hides records which couldn't be tested is named" with scenarios {
+  with_tool(() => {
+    table = """
+      id,region,lat,lon,note
+      A,Peru,-1,-70,"old road
+      B,Peru,12°3O′S,70°W,litter
+      C,Chile,30,-70,pipe 5"
+      D,Peru,-2,-70,litter
+      """
+    expect run_command("-r boxes -", input: table) == CommandResult {
+      exit_code: 1,
+      stdout: "standard input: 2 records\n  2 inside the stated region\n{several_lines} 2-4\n",
+    }
+  })
+}
+
 test "two quotes in one row can't shift its coordinates" with scenarios {
   with_tool(() => {
     row = each("Kenya,\",\",50,1,36", "Kenya,x,\"old road,50,1°2'3\",")
