@@ -113,6 +113,56 @@ test "wherever quotes stray, each record is counted or the table is refused" (co
   if records_in(table) is some(counted) { expect counted == rows.size - 1 }
 }
 
+// Returns the first and last lines of each row that a report names.
+fn named_rows(report: Str) -> List<(Int, Int)> {
+  list = report.cut_text("which may hide records: lines ").1 else return []
+  list.cut('\n').0.split_text(", ").map(row => {
+    (first, last) = row.cut('-')
+    (first.to_int() else panic("it's a number"), last?.to_int() else panic("so is this"))
+  })
+}
+
+// Returns a row of one line, which may be blank, or a record with any verdict.
+fn any_line(headings: [Text]) -> List<Text> {
+  if Sim.below(8) == 0 { return headings.map(_ => "") }
+
+  var cells = any_record(headings, ["", "x", "pipe 5\"", "\"old road"])
+  for heading in ["region", "lat", "lon"] {
+    column = headings.find(heading) else panic("it's one of the headings")
+    if Sim.below(3) == 0 {
+      cells[column] = sim.one_of(["", "Chad", "12°3O′S", "\"Chad", "?\""])
+    }
+  }
+
+  cells
+}
+
+test "whatever quotes hide, no line is passed over in silence" (
+  count: u8,
+  buffer: u8,
+  section: u8,
+) {
+  (headings, separator) = (any_headings(), sim.one_of([",", ";", "\t"]))
+  first_row = headings + [sim.one_of(["more", "more", "\"more"])]
+  rows = [first_row] + List.filled_by(count % 12, _ => any_line(headings))
+  table = typed(rows, separator)
+  trace(table)
+  if records_in(table) is none { return }
+
+  sizes = Sizes { buffer: 1 + Int(buffer), min_section: 1 + Int(section) }
+  report = report_on(table, sizes, regions.read_atlas(samples.boxes))
+  named = named_rows(report)
+
+  // Each line that isn't blank starts the headings or a counted record, or carries on a named row.
+  var starts = 0
+  for at, cells in rows {
+    is_carried_on = named.any(((first, last)) => first < at + 1 <= last)
+    if not is_carried_on and cells.any(cell => not cell.is_empty()) { starts += 1 }
+  }
+
+  expect report.starts_with("table: {(starts - 1).with_noun("record")}\n")
+}
+
 test "ditto marks beside a record's cells never change its verdict" (count: u8) {
   (headings, separator) = (any_headings(), sim.one_of([",", ";", "\t"]))
   rows = List.filled_by(1 + count % 4, _ => any_record(headings, ["1", "36", "ditto"]))
