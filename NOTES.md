@@ -7,15 +7,15 @@
 - **Could 12.3045 be 12°30.45′?** Here it's only tried as 12°30′45″, so a box that holds just the first gets no suggestion. Trying both would add a line to most queries about minutes.
 - **Is a pole inside every box that reaches it?** Here it isn't, unless its longitude is in the box too. So -90, 100 can get a suggestion that's the same spot. Counting it as inside would also pass -90, 0, which may only stand for "somewhere in Antarctica".
 - **Should a small batch be told of a combination that explains all its misplaced records?** Here that takes two more records than any part of it explains. If both signs explain two records, and one sign explains one of them, nothing is said about the batch.
-- **Should every cell of several lines be refused, or warned of?** A stray quote looks just like the start of one. Here it's caught if it's a ditto mark or hides a record that could be tested. It can still hide rows that are unreadable or have no box, against rule 5. And a valid cell whose text reads as a record stops the run.
 
 ## Rules that must always hold
 1. A record that is already inside its region never gets a suggested correction.
 2. Every suggestion lands inside the region.
 3. When several slips fit, all are listed.
 4. The vector code gives exactly the verdicts of a plain version, on whole-number coordinates.
-5. No record goes missing: each is inside, queried, or reported as not checked.
+5. No record goes missing: each is inside, queried, or reported as not checked. If a report is printed, each line of a table is a counted record, the headings or part of a blank row, or belongs to a row of several lines that the summary names or counts.
 6. A batch is only said to share a slip that explains most of its misplaced records.
+7. The summary's line on rows of several lines is the same from a file of any length and through a pipe.
 
 ## Other rules
 - Coordinates and edges are rounded to the nearest unit in the same way, so a record less than 12 mm outside may count as inside. A suggestion's seventh decimal may differ from the author's.
@@ -33,4 +33,5 @@
 - A line ends at an LF, a CR LF or a lone CR, in any mix. A query's line number counts line breaks inside quotes too.
 - A bad box, broken quoting or a quote used as a ditto mark stops the run before any report is printed.
 - So does a row that has several lines or is short of cells, if it would be more records without its quotes. A record here has two coordinates and a region with a box, or in the boxes' file has four edges.
+- Any other row of several lines is named in the last line of its table's summary, whatever its verdict and whichever cell has the line break. That includes the headings, but not a blank row or a row of the boxes' file. It changes no count, query or shared slip.
 - If a table's file changes or grows while it's read, the run stops with 2 and says so. The boxes are read again instead. A change is known by the file's size and time, so one that keeps both can be missed.

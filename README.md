@@ -35,7 +35,7 @@ That prints:
     Line 8, B-07: -33.87, 151.21 is outside Fiji.
       No common slip explains it. Could you check the coordinates and the region?
 
-It exits with 0 if there's nothing to follow up, 1 if there are queries or a region has no box, 2 if an input can't be used, 3 if output was lost, and 141 if its reader went away, as after `| head`.
+It exits with 0 if there's nothing to follow up, 1 if there are queries, a region has no box or a row has several lines, 2 if an input can't be used, 3 if output was lost, and 141 if its reader went away, as after `| head`.
 
 ## Input
 Name one or more tables, or `-` for standard input. Files are UTF-8, with commas, semicolons or tabs between cells and headings in the first row. Case doesn't matter in headings or names, and other columns are ignored.
@@ -51,6 +51,15 @@ Name one or more tables, or `-` for standard input. Files are UTF-8, with commas
 | | `batch` (optional) | |
 
 A coordinate can be written as `-18.9137`, `18,9137 S`, `18°54.8′S`, `18°54'49"S` or `S 18 54 49`. A box includes its edges, and runs east from `west`, so it can cross the 180th meridian. Give a scattered region several rows.
+
+### Rows of several lines
+A stray quote, as in `"old road`, starts a cell that runs on to the next quote, and takes in any records between. Nothing in a file tells that from a real note of several lines, so a table's summary ends by naming every such row for the editor to look at:
+
+      Rows of several lines, which may hide records: lines 2-4, 9-10
+
+It gives the first and last lines of the first ten, and counts the rest, as in `and 1,234 more`.
+
+The run stops instead if the quote looks like a ditto mark, or if the row would be more records without its quotes, each with two coordinates and a region that has a box. That's a guess, with two limits. A valid note that reads as such a record is refused. And a hidden row that couldn't be tested, as it's unreadable or has no box, isn't counted or queried, and is only pointed to by this line.
 
 ## The slips
 - Latitude and longitude swapped.

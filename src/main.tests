@@ -259,6 +259,7 @@ test "a stray quote can't hide a record" with scenarios {
       (2, "region,place,lat,lon\nPeru,\" ,12,70\nPeru,\" ,-12,-70\n"),
       (2, "region,place,lat,lon\nPeru,\"Cusco,12,70\nPeru,by the pipe of 5\",-12,-70\n"),
       (2, "region,lat,lon,notes\nPeru,-12,-70,\"old road\nPeru,12,70°30'45\"\n"),
+      (2, "id,region,lat,lon,note\nA,Peru,-1,-70,\"old road\nB,Peru,1,2,pipe 5\"\n"),
       (1, "region,lat,lon,\"notes\nPeru,12,70°30'45\"\n"),
     )
     run = run_command("-r boxes -", input: table)
@@ -299,6 +300,59 @@ test "a row that hides records which couldn't be tested is named" with scenarios
   })
 }
 
+test "so are the headings and any record, whichever cell has the line break" with scenarios {
+  with_tool(() => {
+    table = "\r\nid;region;note;lat;lon;\"Height\r\n(m)\"\r\n"
+      + "A;Peru;\"under bark\r\n\r\nat night\";12,75;-70;200\r\n"
+      + "B;Chile;\"wet\rlog\";-30;-70;10\r\n"
+      + "C;Peru;\"no\nlabel\";;;\r\n"
+      + "D;Peru;litter;-1;;5\r\n"
+    stdout = """
+      standard input: 4 records
+        1 outside, where a slip would explain it
+        1 unreadable or incomplete
+        1 without coordinates
+        1 not checked, as there's no box for "Chile" (first on line 7)
+        Rows of several lines, which may hide records: lines 2-3, 4-6, 7-8, 9-10
+
+      Queries for the author
+
+      Line 4, A: 12,75, -70 is outside Peru.
+        Should it be 12.75°S, 70°W (wrong sign in the latitude)?
+
+      Line 11, D: the longitude is missing.
+        Could you give the coordinates again?
+
+      """
+    expect run_command("-r boxes -", input: table) == CommandResult { exit_code: 1, stdout }
+  })
+}
+
+test "the first ten rows of several lines are named, and the rest are counted" with scenarios {
+  with_tool(() => {
+    (count, more) =
+      each((10, ""), (11, " and 1 more"), (12, " and 2 more"), (1244, " and 1,234 more"))
+    table = "region,lat,lon,note\n" + "Peru,-1,-70,\"under\nbark\"\n".repeat(count)
+    run = run_command("-r boxes -", input: table)
+    named = "2-3, 4-5, 6-7, 8-9, 10-11, 12-13, 14-15, 16-17, 18-19, 20-21"
+    expect run.exit_code == 1
+    expect run.stdout.ends_with(" inside the stated region\n{several_lines} {named}{more}\n")
+  })
+}
+
+test "a blank row of several lines isn't named, and nor is a box" with scenarios {
+  with_tool(() => {
+    write_file(
+      "noted",
+      "region,south,north,west,east,source\nPeru,-18.4,0,-81.4,-68.6,\"an old\natlas\"\n",
+    )
+    table =
+      "region,lat,lon,note\nPeru,-1,-70,\"river, left bank\"\n,,,\" \n \"\nPeru,-2,-70,litter\n"
+    expect run_command("-r noted -", input: table)
+      == CommandResult { stdout: "standard input: 2 records\n  2 inside the stated region\n" }
+  })
+}
+
 test "two quotes in one row can't shift its coordinates" with scenarios {
   with_tool(() => {
     row = each("Kenya,\",\",50,1,36", "Kenya,x,\"old road,50,1°2'3\",")
@@ -311,9 +365,15 @@ test "two quotes in one row can't shift its coordinates" with scenarios {
 
 test "another column's heading doesn't change the separator" with scenarios {
   with_tool(() => {
-    heading = each("\"Height\n(m)\"", "Locality (town, district, province, state, code)")
+    (heading, exit_code, last_line) = each(
+      ("\"Height\n(m)\"", 1, "{several_lines} 1-2\n"),
+      ("Locality (town, district, province, state, code)", 0, ""),
+    )
     expect run_command("-r boxes -", input: "region;lat;lon;{heading}\nPeru;-12;-70;1\n")
-      == CommandResult { stdout: "standard input: 1 record\n  1 inside the stated region\n" }
+      == CommandResult {
+        exit_code,
+        stdout: "standard input: 1 record\n  1 inside the stated region\n{last_line}",
+      }
   })
 }
 

@@ -92,6 +92,7 @@ data Paper {
   untested: Int = 0,
   unlocated: Int = 0,
   unknown: Map<Text, List<(Text, Int)>> = Map(),
+  long_rows: List<Text> = [],
   records: List<Record> = [],
   queries: Text = "",
 }
@@ -125,6 +126,13 @@ fn problem_in(sheet: Sheet, layout: Layout) -> Text? {
   }
 
   none
+}
+
+fn Paper.note_lines(edit self, sheet: Sheet) {
+  line_count = sheet.row().cells.join("").split('\n').count()
+  if line_count > 1 {
+    @long_rows.push("{sheet.line()}-{sheet.line() + line_count - 1}")
+  }
 }
 
 // Returns what to ask about the row, if anything.
@@ -239,6 +247,12 @@ fn count_line(count: Int, label: Str) -> Text {
   if count > 0 { "  {count.with_commas()} {label}\n" } else { "" }
 }
 
+fn long_rows_line(rows: [Text]) -> Text {
+  if rows.is_empty() { return "" }
+  more = if rows.size > 10 { " and {(rows.size - 10).with_commas()} more" } else { "" }
+  "  Rows of several lines, which may hide records: lines {rows.first_items(10).join(", ")}{more}\n"
+}
+
 // Returns the report, and whether there's anything to follow up.
 pub fn report(name: Str, bytes: [u8], atlas: Atlas) -> (Text, Bool) {
   source = sheets.Source.new(bytes, specimens.known_headings)
@@ -252,8 +266,10 @@ pub fn report(name: Str, bytes: [u8], atlas: Atlas) -> (Text, Bool) {
   }
 
   sheet.check_quotes(row => is_record(row, layout, atlas))
+  paper.note_lines(sheet)
   while sheet.next() {
     sheet.check_quotes(row => is_record(row, layout, atlas))
+    paper.note_lines(sheet)
     query = paper.add_row(sheet, layout, atlas) else continue
     specimen = sheet.row().cell(layout.name)
     paper.queries.add("\nLine {sheet.line()}")
@@ -274,8 +290,9 @@ pub fn report(name: Str, bytes: [u8], atlas: Atlas) -> (Text, Bool) {
     out.add(count_line(rows.size, label))
   }
 
+  out.add(long_rows_line(paper.long_rows))
   patterns = patterns_text(paper.records, atlas)
   if not patterns.is_empty() { out.add("\nSlips shared by a batch\n{patterns}") }
   if not paper.queries.is_empty() { out.add("\nQueries for the author\n{paper.queries}") }
-  (out, not paper.queries.is_empty() or not paper.unknown.is_empty())
+  (out, not (paper.queries.is_empty() and paper.unknown.is_empty() and paper.long_rows.is_empty()))
 }

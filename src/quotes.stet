@@ -2,7 +2,8 @@
 //
 // A stray quote, such as a ditto mark, starts a quoted cell that runs to the next one, which may be
 // a mark for seconds. That's valid CSV, but it would drop the rows in between without a trace, or
-// move a row's later cells into the wrong columns.
+// move a row's later cells into the wrong columns. This is only a guess, so a table's rows of
+// several lines that get past it are named in the report.
 import csv
 import ./notation
 import ./sheets { Row, Unusable }
@@ -24,7 +25,7 @@ fn unquoted_rows(row: Row, separator: csv.Separator, is_all: Bool) -> List<List<
       continue
     }
 
-    for at, line in cell.split('\n').list() {
+    for at, line in cell.split('\n') {
       if at > 0 { rows.push(replace(edit cells, [])) }
 
       // A line that bridges two cells of several lines is more likely to be prose from both.
@@ -36,7 +37,8 @@ fn unquoted_rows(row: Row, separator: csv.Separator, is_all: Bool) -> List<List<
     }
   }
 
-  rows + [cells]
+  rows.push(cells)
+  rows
 }
 
 // Fails if the row has a ditto mark, or would be more records without its quotes. `width` is the

@@ -1,6 +1,7 @@
 // Writes the report on one table.
 import cores
 import parallel
+import ./long_rows { LongRows }
 import ./printer { Printer }
 import ./queries { Page }
 import ./regions { Atlas }
@@ -11,6 +12,16 @@ import ./wording { printable }
 
 fn add_count(edit out: Text, count: Int, label: Str) {
   if count > 0 { out.add("  {count.with_commas()} {label}\n") }
+}
+
+fn add_long_rows(edit out: Text, rows: LongRows) {
+  if rows.count == 0 { return }
+
+  out.add("  Rows of several lines, which may hide records: lines ")
+  out.add(rows.named.map(row => "{row.first}-{row.last}").join(", "))
+  unnamed = rows.count - rows.named.size
+  if unnamed > 0 { out.add(" and {unnamed.with_commas()} more") }
+  out.add("\n")
 }
 
 fn add_summary(edit out: Text, name: Str, paper: Review) {
@@ -27,6 +38,8 @@ fn add_summary(edit out: Text, name: Str, paper: Review) {
       "not checked, as there's no box for \"{printable(region.name)}\" (first on line {region.first_line})",
     )
   }
+
+  add_long_rows(edit out, paper.long_rows)
 }
 
 const shared_names: List<Text> = List.filled_by(combinations, n => wording.slip_names(u8(n), none))

@@ -4,6 +4,7 @@ import unicode
 import ./batches { Inside, SharedSlip, deserves_mention, is_shared }
 import ./groups { Group, Share }
 import ./lanes { Landings }
+import ./long_rows { LongRows }
 import ./slips { Slips }
 import ./specimens { Counts, UnknownRegion }
 import ./tables { Section }
@@ -18,6 +19,7 @@ pub data Batch { name: Text, first_line: Size, patterns: List<Pattern> }
 pub data Review {
   counts: Counts,
   unknown_regions: List<UnknownRegion>,
+  long_rows: LongRows,
   batches: List<Batch>,  // In the order of their first records.
   has_queries: Bool,
 }
@@ -266,6 +268,12 @@ fn unknown_regions(sections: [Section]) -> List<UnknownRegion> {
   regions.values()
 }
 
+fn long_rows_in(sections: [Section]) -> LongRows {
+  var rows = LongRows.new()
+  for section in sections { rows.append(section.found.long_rows, section.lines_before) }
+  rows
+}
+
 pub fn review(sections: [Section]) -> Review {
   // The summary's lines add up to the number of rows.
   proved require every section in sections { section.found.adds_up() }
@@ -292,10 +300,13 @@ pub fn review(sections: [Section]) -> Review {
   Review {
     counts,
     unknown_regions: unknown_regions(sections),
+    long_rows: long_rows_in(sections),
     batches: reviewed,
     has_queries: sections.any(section => not section.found.queries.pages.is_empty()),
   }
 }
 
 // Whether anyone has to do anything about this table.
-pub fn Review.needs_attention(self) -> Bool { @has_queries or not @unknown_regions.is_empty() }
+pub fn Review.needs_attention(self) -> Bool {
+  @has_queries or not @unknown_regions.is_empty() or @long_rows.count > 0
+}

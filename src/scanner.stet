@@ -56,6 +56,7 @@ fn Scanner.add_rows(edit self, edit sheet: Sheet, atlas: Atlas) {
     invariant @is_for(atlas) and @row_count() == (old self).row_count() + Sheet.next.calls.size
 
     sheet.check_quotes(row => @format.layout.is_record(row, atlas))
+    @tally.add_extent(sheet.extent())
     @tally.add_row(sheet.row(), sheet.line(), @format.layout, atlas)
   }
 }
@@ -68,6 +69,7 @@ pub fn Scanner.of_head(head: [u8], atlas: Atlas) -> Scanner {
   layout = specimens.find_layout(sheet)
   sheet.check_quotes(row => layout.is_record(row, atlas))  // The headings may have a stray one too.
   var scanner = Scanner.new(Format { separator: source.separator, layout })
+  scanner.tally.add_extent(sheet.extent())
   scanner.add_rows(edit sheet, atlas)
   scanner.taken = proof_only(head)
   scanner

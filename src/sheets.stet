@@ -3,6 +3,7 @@
 import csv
 import system
 import unicode
+import ./long_rows { Extent }
 import ./quotes
 
 // Why a file can't be used at all.
@@ -19,7 +20,8 @@ pub type Sheet {
   line_shift: Int = 0,  // From the reader's line to the table's.
   pub readonly headings: List<Text> = [],
   heading_line: Size = 1,
-  width: Size = 0,  // The number of headings. A resumed Sheet has this, but no `headings`.
+  width: Size = 0,        // The number of headings. A resumed Sheet has this, but no `headings`.
+  line_breaks: Size = 0,  // Those within the current row.
 }
 
 const line_ends = ascii_set("\r\n")
@@ -196,16 +198,25 @@ pub fn Sheet.next(edit self) -> Bool {
     }
 
     if not has_row { return false }
-    if not @row().is_blank() { return true }
+    if not @row().is_blank() { break }
   }
+
+  // Looking for one is much quicker than counting them, and few cells have any.
+  @line_breaks = @reader.row.sum(cell => if cell.has('\n') { cell.count("\n") } else { 0 })
+  true
 }
 
 // See `quotes.check`.
 pub fn Sheet.check_quotes(self, is_record: fn(Row) -> Bool) {
+  // Nearly every row is one line with all its cells, and this saves looking through them again.
+  if @line_breaks == 0 and @reader.row.size >= @width { return }
+
   quotes.check(@row(), @line(), @separator, @width, is_record)
 }
 
 pub fn Sheet.line(self) -> Size { @reader.line + @line_shift }
+
+pub fn Sheet.extent(self) -> Extent { Extent { first: @line(), last: @line() + @line_breaks } }
 
 // Returns the column for the first of `names` that the table has.
 pub fn Sheet.find_column(self, names: [Text]) -> Size? {

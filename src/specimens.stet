@@ -4,6 +4,7 @@ import unicode
 import ./batches { Inside }
 import ./groups { Batches, Grouper, Tested }
 import ./lanes
+import ./long_rows { Extent, LongRows }
 import ./queries { Angles, Cells, Queries, Reason, added }
 import ./regions { Atlas }
 import ./sheets { Row, Sheet }
@@ -38,6 +39,7 @@ pub data Findings {
   queries: Queries = Queries.new(),
   batches: Batches = Batches.new(),
   unknown_regions: Map<Text, UnknownRegion> = Map(),
+  long_rows: LongRows = LongRows.new(),
 }
 
 // The rows that are in none of the other counts.
@@ -206,6 +208,8 @@ fn Tally.add_unknown(edit self, line: Size, region: Str) {
   @found.unknown_regions.get_or_insert(unicode.name_key(region), unknown).count += 1
   @untested_lines = proof_only(@untested_lines + [line])
 }
+
+pub fn Tally.add_extent(edit self, row: Extent) { @found.long_rows.add(row) }
 
 // These needn't be added in order.
 pub fn Tally.add_inside(
