@@ -116,7 +116,7 @@ test "wherever quotes stray, each record is counted or the table is refused" (co
 // Returns the first and last lines of each row that a report names.
 fn named_rows(report: Str) -> List<(Int, Int)> {
   list = report.cut_text("which may hide records: lines ").1 else return []
-  list.cut('\n').0.split_text(", ").map(row => {
+  list.cut('\n').0.cut_text(" and ").0.split_text(", ").map(row => {
     (first, last) = row.cut('-')
     (first.to_int() else panic("it's a number"), last?.to_int() else panic("so is this"))
   })
@@ -161,6 +161,51 @@ test "whatever quotes hide, no line is passed over in silence" (
   }
 
   expect report.starts_with("table: {(starts - 1).with_noun("record")}\n")
+}
+
+// Quotes the cell, and ends it with one or two line breaks. Returns how many.
+fn add_line_breaks(edit cell: Text) -> Int {
+  count = 1 + Sim.below(2)
+  cell = "\"{cell.replace("\"", "\"\"")}{sim.one_of(["\n", "\r\n", "\r"]).repeat(count)}\""
+  count
+}
+
+test "the same rows are named wherever a table is cut, and through a pipe" (
+  count: u8,
+  buffer: u8,
+  section: u8,
+) {
+  headings = any_headings()
+  var rows: List<List<Text>> = [headings]
+  for _ in 0..count % 40 {
+    rows.push(
+      if Sim.below(6) == 0 { headings.map(_ => "") } else { any_record(headings, ["", "x"]) }
+    )
+  }
+
+  var expected = List<(Int, Int)>(), line = 1
+  for edit cells in rows {
+    (first, is_blank) = (line, cells.all(cell => cell.is_empty()))
+    for edit cell in cells {
+      if Sim.below(8) == 0 { line += add_line_breaks(edit cell) }
+    }
+
+    if line > first and not is_blank { expected.push((first, line)) }
+    line += 1
+  }
+
+  table = typed(rows, sim.one_of([",", ";", "\t"]))
+  trace(table)
+  atlas = regions.read_atlas(samples.boxes)
+  sizes = Sizes { buffer: 1 + Int(buffer), min_section: 1 + Int(section) }
+  report = report_on(table, sizes, atlas)
+  expect report_on_stream(table, sizes, atlas) == report
+  expect named_rows(report) == expected.first_items(10)
+  if expected.size > 10 {
+    expect report.contains(" and {expected.size - 10} more\n")
+  } else {
+    expect not report.contains(" more\n")
+  }
 }
 
 test "ditto marks beside a record's cells never change its verdict" (count: u8) {

@@ -51,6 +51,22 @@ def check_line_ends():
         assert report_on_file("ends.csv") == expected == report(input=table.replace(b"\n", end)), end
 
 
+def check_long_rows(gap):
+    """Five million rows, of which one in `gap` has two lines. The first ten may be in many sections."""
+    count = 5_000_000 // gap
+    with open("long.csv", "wb") as file:
+        file.write(b"region,lat,lon,note\n")
+        file.writelines([b"Nowhere,,,litter\n" * (gap - 1) + b'Nowhere,,,"under\nbark"\n'] * count)
+    named = ", ".join(f"{n * (gap + 1)}-{n * (gap + 1) + 1}" for n in range(1, 11))
+    expected = (
+        "standard input: 5,000,000 records\n  5,000,000 without coordinates\n"
+        f"  Rows of several lines, which may hide records: lines {named} and {count - 10:,} more\n"
+    )
+    with open("long.csv", "rb") as file:
+        assert report_on_file("long.csv") == report(input=file.read()) == expected.encode(), gap
+    os.remove("long.csv")
+
+
 def check_five_million():
     with open("typical.csv", "rb") as file:
         headings, rows = file.readline(), file.read()
@@ -68,4 +84,6 @@ def check_five_million():
 for style in ["typical", "quoted", "primes", "shuffled", "padded", "messy"]:
     check_style(style)
 check_line_ends()
+for gap in [50, 250_000]:
+    check_long_rows(gap)
 check_five_million()
