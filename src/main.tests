@@ -79,6 +79,54 @@ test "every slip that fits is listed, simplest first" with scenarios {
   })
 }
 
+test "60 minutes and then some seconds are queried, as decimals typed as minutes" with scenarios {
+  with_tool(() => {
+    table = """
+      id,region,lat,lon
+      A,Peru,12°60′30\u{2033}S,70°W
+      B,Peru,12°60′00\u{2033}S,70°W
+      C,Peru,12°59′60\u{2033}S,70°60′W
+      D,Peru,S 12 30 00,W 70 60 60
+      E,Peru,12°60'00.5"S,-70
+      """
+    stdout = """
+      standard input: 5 records
+        2 inside the stated region
+        3 outside, where a slip would explain it
+
+      Slips shared by a batch
+
+      The table: minutes and decimals mixed up in the latitude.
+        This would explain 2 of the 3 records outside, with 2 more inside as written.
+        It wouldn't show in those inside, so please check how they were all typed.
+
+      Queries for the author
+
+      Line 2, A: 12°60′30\u{2033}S, 70°W is not a possible position in Peru.
+        Should it be 12.603°S, 70°W (decimals typed as minutes in the latitude)?
+
+      Line 5, D: S 12 30 00, W 70 60 60 is not a possible position in Peru.
+        Should it be 12°30′00\u{2033}S, 70.606°W (decimals typed as minutes in the longitude)?
+        Or 12.3°S, 70.606°W (decimals typed as minutes in both)?
+
+      Line 6, E: 12°60'00.5"S, -70 is not a possible position in Peru.
+        Should it be 12.60005°S, 70°W (decimals typed as minutes in the latitude)?
+
+      """
+    expect run_command("-r boxes -", input: table) == CommandResult { exit_code: 1, stdout }
+  })
+}
+
+test "such an edge of a box stops the run" with scenarios {
+  with_tool(() => {
+    write_file("sixty", "region,south,north,west,east\nPeru,12°60′30\u{2033}S,0,-81.4,-68.6\n")
+    expect run_command("-r sixty good") == CommandResult {
+      exit_code: 2,
+      stderr: "proofread: sixty, line 2: the south edge is out of range\n",
+    }
+  })
+}
+
 test "records that get a query but no suggestion" with scenarios {
   with_tool(() => {
     expect query_for("A,Peru,48.8,2.3").ends_with(
