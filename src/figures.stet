@@ -113,3 +113,17 @@ pub spec fn signed(size: Int?, is_negative: Bool) -> Int? {
     none
   }
 }
+
+// Rounding can carry seconds to a whole minute, or minutes to a whole degree, but never past it. So
+// that's just how far a position's parts may go.
+pub proof fn carries_no_further_than_rounding(cell: [u8], numbers: Numbers) {
+  figures = figures_in(cell, numbers)
+
+  // These are millionths of a minute, or ten-thousandths of a second.
+  after_minutes = 10_000 * figures.second_pair + figures.rest
+  claim (figures.written(:minutes) is not none)
+    == (1_000_000 * figures.first_pair + after_minutes <= 60 * 1_000_000)
+  claim (figures.written(:seconds) is not none)
+    == (after_minutes <= 60 * 10_000
+      and 600_000 * figures.first_pair + after_minutes <= 3600 * 10_000)
+}

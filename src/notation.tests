@@ -26,6 +26,29 @@ test "minutes and seconds" {
   expect written(each("12°60'", "12°59'60.0''")) == dms(13, 0, 0)
 }
 
+test "however they're written, minutes and seconds come to at most a degree" {
+  (start, first_mark, second_mark, end) =
+    each(("12°", "′", "\u{2033}", "S"), ("W 12 ", " ", "", ""), ("-12:0", ":", "", ""))
+  (decimals, billionths) = each(
+    ("", 0),
+    (".0", 0),
+    (",000000000", 0),
+    (".5", 500_000_000),
+    (",0001", 100_000),
+    (".000000001", 1),
+  )
+  for minutes in 0..100 {
+    for seconds in 0..100 {
+      cell = "{start}{minutes}{first_mark}{seconds}{decimals}{second_mark}{end}"
+      exact = seconds * 1_000_000_000 + billionths
+      is_position =
+        exact <= 60_000_000_000 and minutes * 60_000_000_000 + exact <= 3_600_000_000_000
+      expect (cell, written(cell) is not none) == (cell, is_position)
+      expect misread(cell) is not none
+    }
+  }
+}
+
 test "a letter tells which axis a cell is for" {
   expect parse(each("1N", "S1")).axis == :latitude
   expect parse(each("1E", "W1")).axis == :longitude
