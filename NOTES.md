@@ -3,7 +3,6 @@
 ## Open questions
 - **What is a batch?** SPEC.md doesn't say. Here it's one table, or the rows of a table that have the same value in its `batch` column.
 - **Does "several slips" include combinations?** Here it does. A record that a lost sign explains also lists that sign together with misread minutes, if that lands inside too. This makes queries longer, but hides nothing.
-- **Is 12°75′ inside a region that holds 13°15′?** Here it isn't, since no position has 75 minutes, so it can be queried as 12.75. Exactly 60 minutes or seconds is taken as rounding, and carried. That lets 12°60′30″ pass as 13°00′30″, though rounding can't give it and 12°60.5′ is queried. Should it be queried too?
 - **Could 12.3045 be 12°30.45′?** Here it's only tried as 12°30′45″, so a box that holds just the first gets no suggestion. Trying both would add a line to most queries about minutes.
 - **Is a pole inside every box that reaches it?** Here it isn't, unless its longitude is in the box too. So -90, 100 can get a suggestion that's the same spot. Counting it as inside would also pass -90, 0, which may only stand for "somewhere in Antarctica".
 - **Should a small batch be told of a combination that explains all its misplaced records?** Here that takes two more records than any part of it explains. If both signs explain two records, and one sign explains one of them, nothing is said about the batch.
@@ -19,6 +18,8 @@
 
 ## Other rules
 - Coordinates and edges are rounded to the nearest unit in the same way, so a record less than 12 mm outside may count as inside. A suggestion's seventh decimal may differ from the author's.
+- 12°75′ is no position, even in a region that holds 13°15′. Nor is 60 minutes followed by anything but zero, as in 12°60.5′ or 12°60′30″. Such a record is queried, and tried as decimals typed as minutes. Such an edge of a box stops the run.
+- Exactly 60 minutes or seconds is taken as rounding, so 12°60′, 12°60′00″ and 12°59′60″ are carried to 13°.
 - When decimals are taken as minutes, 12.3 is 12°30′ and never 12°03′. Digits after the minutes are seconds if they're below 60, and otherwise decimals of a minute.
 - When minutes are taken as decimals, they're hundredths, so 12°5′ is 12.05.
 - In a suggestion's explanation, "latitude" and "longitude" are those of the suggested point.

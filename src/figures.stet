@@ -78,7 +78,7 @@ pub spec fn Figures.as_seconds(self) -> Int {
   @whole * degree + @first_pair * minute + @second_pair * second + (@rest * second + 5000) / 10_000
 }
 
-// Exactly 60 minutes or seconds is accepted.
+// Exactly 60 minutes or seconds is accepted, if all that follows is zero.
 pub spec fn Figures.written(self, notation: Notation) -> Int? {
   match notation {
     :degrees => @as_decimals()
@@ -87,7 +87,8 @@ pub spec fn Figures.written(self, notation: Notation) -> Int? {
     } else {
       none
     }
-    :seconds => if @first_pair <= 60 and (@second_pair < 60 or @second_pair == 60 and @rest == 0) {
+    :seconds => if (@first_pair < 60 or @first_pair == 60 and @second_pair + @rest == 0)
+        and (@second_pair < 60 or @second_pair == 60 and @rest == 0) {
       @as_seconds()
     } else {
       none

@@ -84,6 +84,12 @@ fn fraction_of(unit: Int, decimals: [u8]) -> Int {
 
 fn Part.times(self, unit: Int) -> Int { @whole * unit + fraction_of(unit, @decimals) }
 
+fn Part.is_zero(self) -> Bool {
+  claim if @is_short(8) { result == (@whole == 0 and eight_decimals(@decimals) == 0) }
+
+  @whole == 0 and @decimals.all(digit => digit == '0')
+}
+
 // Exactly 60 is accepted, since that's what 59.7 is often rounded to.
 fn Part.is_within_sixty(self) -> Bool {
   claim if @is_short(8) {
@@ -159,7 +165,10 @@ fn sexagesimal_sizes(degrees: Part, minutes: Part, seconds: Part?) -> Sizes {
 
   last = seconds else Part { whole: 0, decimals: [] }
   start = degrees.whole * degree
-  is_possible = minutes.is_within_sixty() and last.is_within_sixty()
+
+  // No rounding gives 60 minutes and then some seconds.
+  is_possible = minutes.is_within_sixty()
+    and if minutes.whole == 60 { last.is_zero() } else { last.is_within_sixty() }
   are_decimals = minutes.whole < 100 and last.whole < 100
   Sizes {
     written: if is_possible { start + minutes.times(minute) + last.times(second) } else { none },

@@ -248,11 +248,9 @@ pub inline fn readings_of(words: [u32; 4]) -> LanePair {
 
   // Exactly 60 is accepted, as it is in `notation.parse`.
   as_sixtieths = start + minutes * minute + after_minutes
-  is_possible = if has(flags, in_seconds) {
-    (minutes <= 60) & (seconds * 10_000 + rest <= 600_000)
-  } else {
-    (minutes < 60) | (has(flags, in_minutes) & (minutes == 60) & (seconds + rest == 0))
-  }
+  minutes_fit = (minutes < 60) | ((not is_decimal) & (minutes == 60) & (seconds + rest == 0))
+  seconds_fit = (not has(flags, in_seconds)) | (seconds * 10_000 + rest <= 600_000)
+  is_possible = minutes_fit & seconds_fit
 
   (decimal, sexagesimal) =
     (to_lane(as_decimals, true, flags), to_lane(as_sixtieths, is_possible, flags))

@@ -50,7 +50,7 @@ def make_cell(angle, rng):
         misread = None if a >= 60 else with_seconds if b < 60 else whole * DEGREE + a * 6000 + b * 60
     else:
         text, misread = f"{minus}{whole}°{a}'{b}\"", decimal
-        written = with_seconds if a <= 60 and b <= 60 else None
+        written = with_seconds if b <= 60 and a * 60 + b <= 3600 else None
     return text, [None if size is None or size > 180 * DEGREE else sign * size for size in (written, misread)]
 
 
