@@ -1,11 +1,7 @@
 # Notes
 
 ## Open questions
-- **What is a batch?** SPEC.md doesn't say. Here it's one table, or the rows of a table that have the same value in its `batch` column.
-- **Does "several slips" include combinations?** Here it does. A record that a lost sign explains also lists that sign together with misread minutes, if that lands inside too. This makes queries longer, but hides nothing.
-- **Could 12.3045 be 12°30.45′?** Here it's only tried as 12°30′45″, so a box that holds just the first gets no suggestion. Trying both would add a line to most queries about minutes.
-- **Is a pole inside every box that reaches it?** Here it isn't, unless its longitude is in the box too. So -90, 100 can get a suggestion that's the same spot. Counting it as inside would also pass -90, 0, which may only stand for "somewhere in Antarctica".
-- **Should a small batch be told of a combination that explains all its misplaced records?** Here that takes two more records than any part of it explains. If both signs explain two records, and one sign explains one of them, nothing is said about the batch.
+None.
 
 ## Rules that must always hold
 1. A record that is already inside its region never gets a suggested correction.
@@ -20,17 +16,20 @@
 - Coordinates and edges are rounded to the nearest unit in the same way, so a record less than 12 mm outside may count as inside. A suggestion's seventh decimal may differ from the author's.
 - 12°75′ is no position, even in a region that holds 13°15′. Nor is 60 minutes followed by anything but zero, as in 12°60.5′ or 12°60′30″. Such a record is queried, and tried as decimals typed as minutes. Such an edge of a box stops the run.
 - Exactly 60 minutes or seconds is taken as rounding, so 12°60′, 12°60′00″ and 12°59′60″ are carried to 13°.
-- When decimals are taken as minutes, 12.3 is 12°30′ and never 12°03′. Digits after the minutes are seconds if they're below 60, and otherwise decimals of a minute.
+- When decimals are taken as minutes, 12.3 is 12°30′ and never 12°03′. Digits after the minutes are seconds if they're below 60, and otherwise decimals of a minute. So 12.3045 is tried as 12°30′45″ alone, and never as 12°30.45′.
 - When minutes are taken as decimals, they're hundredths, so 12°5′ is 12.05.
+- Combinations of slips are listed too. A record that a lost sign explains also lists that sign together with misread minutes, if that lands inside.
 - In a suggestion's explanation, "latitude" and "longitude" are those of the suggested point.
 - A hemisphere's letter gives only the sign. A record that's inside, but has E or W in its latitude or N or S in its longitude, gets a query with no suggestion.
 - 180°E and 180°W are both inside a box that has either, so a suggestion on that meridian is listed with each sign.
+- At a pole, the longitude counts as it does anywhere else. So -90, 100 is outside a box that reaches the pole at other longitudes, and can get a suggestion that's the same spot.
 - -12S is read as 12°S. -12N, +12S and anything beyond 180° get a query with no suggestion.
 - A record with both coordinates blank is counted, and not queried. One with a single coordinate, no region, too many cells or a row that ends before its coordinates is queried.
 - A region with no box is reported once in the summary, since that's for the editor to mend.
 - Accents count in names, so Perú isn't Peru.
 - A box that crosses the 180th meridian and is over 180° wide is used, with a warning that its west and east may be mixed up.
-- A combination of slips is shared if it explains more than half of a batch's records that are outside, and at least two more than any part of it does. A batch's records from each region are also tested alone.
+- A batch is a table, or the rows of a table that share a value in its `batch` column.
+- A combination of slips is shared if it explains more than half of a batch's records that are outside, and at least two more than any part of it does. That holds in a small batch too, so if both signs explain two records and one sign explains one of them, nothing is said. A batch's records from each region are also tested alone.
 - A line ends at an LF, a CR LF or a lone CR, in any mix. A query's line number counts line breaks inside quotes too.
 - A bad box, broken quoting or a quote used as a ditto mark stops the run before any report is printed.
 - So does a row that has several lines or is short of cells, if it would be more records without its quotes. A record here has two coordinates and a region with a box, or in the boxes' file has four edges.

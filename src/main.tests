@@ -219,6 +219,40 @@ test "minutes typed as decimals may be hidden in the rest of a batch" with scena
   })
 }
 
+test "decimals of a minute, a pole and a batch of two get no special treatment" with scenarios {
+  with_tool(() => {
+    write_file("more", "{boxes}\nPlot,12.506,12.509,10,11\nSector,-90,-60,-70,-55\n")
+    table = """
+      id,region,lat,lon,batch
+      A,Plot,12.3045,10.5,Li
+      B,Sector,-90,0,Li
+      C,Peru,12,70,Quispe
+      D,Peru,0,70,Quispe
+      """
+    stdout = """
+      standard input: 4 records
+        2 outside, where a slip would explain it
+        2 outside, where no slip would
+
+      Queries for the author
+
+      Line 2, A: 12.3045, 10.5 is outside Plot.
+        No common slip explains it. Could you check the coordinates and the region?
+
+      Line 3, B: -90, 0 is outside Sector.
+        No common slip explains it. Could you check the coordinates and the region?
+
+      Line 4, C: 12, 70 is outside Peru.
+        Should it be 12°S, 70°W (wrong sign in both)?
+
+      Line 5, D: 0, 70 is outside Peru.
+        Should it be 0°N, 70°W (wrong sign in the longitude)?
+
+      """
+    expect run_command("-r more -", input: table) == CommandResult { exit_code: 1, stdout }
+  })
+}
+
 test "a cell can't forge a line or control the terminal" with scenarios {
   with_tool(() => {
     expect query_for("\"A\n\u{1b}[2J\",,1,2").starts_with("Line 2, A\u{fffd}\u{fffd}[2J: no region")
