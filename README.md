@@ -50,7 +50,7 @@ Name one or more tables, or `-` for standard input. Files are UTF-8, with commas
 | | `specimen` (optional) | `id`, `voucher`, `catalogNumber` |
 | | `batch` (optional) | |
 
-A coordinate can be written as `-18.9137`, `18,9137 S`, `18°54.8′S`, `18°54'49"S` or `S 18 54 49`. A box includes its edges, and runs east from `west`, so it can cross the 180th meridian. Give a scattered region several rows.
+A coordinate can be written as `-18.9137`, `18,9137 S`, `18°54.8′S`, `18°54'49"S` or `S 18 54 49`. Exactly 60 minutes or seconds is taken as rounding, but `12°75′` and `12°60′30″` are no positions. A box includes its edges, and runs east from `west`, so it can cross the 180th meridian. Give a scattered region several rows.
 
 ### Rows of several lines
 A stray quote, as in `"old road`, starts a cell that runs on to the next quote, and takes in any records between. Nothing in a file tells that from a real note of several lines, so a table's summary ends by naming every such row for the editor to look at:
@@ -85,9 +85,11 @@ The proofs are about runs that finish. That the program doesn't panic or hang is
 
 **Proved about reading a table:**
 - The vector code reads a coordinate just as the plain parser does, or leaves it to that parser. For a cell in quotes or with spaces around it, this takes for granted that removing those leaves its digits alone, which is tested. Which notations the plain parser accepts is only tested.
+- Minutes and seconds that come to more than a degree are never read as a position. That's proved for as many digits as 179°59′59.9999″ or 179°59.999999′ has, and only tested for more.
 - Each record that the vector code tests has a lane to itself, in a block for its own batch and region.
 - On both the vector path and the plain one, a record is tested with its own coordinates against its own region's boxes. It's counted as inside just if the plain version says so, and otherwise gets a query with its own region and angles. Finding the columns by their headings, and which spellings of a name are the same, are only tested.
 - Once text has been cut into rows, each row that isn't blank is counted exactly once, also where blocks meet. The summary's counts add up to the number of records. Cutting text into rows and cells, catching stray quotes, telling which rows are blank and numbering the lines are only tested.
+- The rows of several lines that were found in a table's sections are all counted, and the first ten are kept to be named, in order. Any of them marks the table for following up. Finding those rows, numbering their lines and printing them are only tested, and so is the rule that no line is passed over in silence.
 - The text that's read passes through the buffer and on to be cut once and in order. A file's sections cover it with no gap or overlap, which holds because it's checked as each section is added. Filling the buffer from a file or a pipe, reading a pipe to its end, noticing that a file has changed and the guess at where a section's first row starts are only tested.
 
 **Proved about batches:**
@@ -103,4 +105,4 @@ The proofs are about runs that finish. That the program doesn't panic or hang is
 
 The claims are at the top of the functions that they're about, and the longer proofs are in src/proofs.
 
-src/plain.tests has a plain version of the whole report, which the tests compare with the program's on generated tables. It cuts rows with the program's own code, so src/tables.tests also checks line ends, separators and stray quotes on tables whose answers are known. test/planted.py compares the built program's queries with an independent model's, on 50,000 records with planted slips. test/long_table.py checks that the built program's vector code reads tables as its plain code does, and runs it on five million rows.
+src/plain.tests has a plain version of the whole report, which the tests compare with the program's on generated tables. It cuts rows with the program's own code, so src/tables.tests also checks line ends, separators, stray quotes and rows of several lines on tables whose answers are known. test/planted.py compares the built program's queries with an independent model's, on 50,000 records with planted slips. test/long_table.py checks that the built program's vector code reads tables as its plain code does, and runs it on five million rows.

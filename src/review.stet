@@ -4,7 +4,7 @@ import unicode
 import ./batches { Inside, SharedSlip, deserves_mention, is_shared }
 import ./groups { Group, Share }
 import ./lanes { Landings }
-import ./long_rows { LongRows }
+import ./long_rows { Extent, LongRows }
 import ./slips { Slips }
 import ./specimens { Counts, UnknownRegion }
 import ./tables { Section }
@@ -268,7 +268,13 @@ fn unknown_regions(sections: [Section]) -> List<UnknownRegion> {
   regions.values()
 }
 
+spec fn all_long_rows(sections: [Section]) -> [Extent] {
+  sections.flat_map(section => section.found.long_rows.all_after(section.lines_before))
+}
+
 fn long_rows_in(sections: [Section]) -> LongRows {
+  claim result.all == all_long_rows(sections)
+
   var rows = LongRows.new()
   for section in sections { rows.append(section.found.long_rows, section.lines_before) }
   rows
@@ -279,6 +285,9 @@ pub fn review(sections: [Section]) -> Review {
   proved require every section in sections { section.found.adds_up() }
   claim result.counts.left_over() == result.unknown_regions.sum(region => region.count)
   claim result.counts.rows == sections.sum(section => section.found.counts.rows)
+
+  // It has every section's rows of several lines, in order.
+  claim result.long_rows.all == all_long_rows(sections)
 
   // Each batch gets the patterns that its own records have.
   spec lists = mentions_by_batch(sections)
@@ -308,5 +317,7 @@ pub fn review(sections: [Section]) -> Review {
 
 // Whether anyone has to do anything about this table.
 pub fn Review.needs_attention(self) -> Bool {
+  claim if @long_rows.all.size > 0 { result }
+
   @has_queries or not @unknown_regions.is_empty() or @long_rows.count > 0
 }
