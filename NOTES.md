@@ -1,7 +1,8 @@
 # Notes
 
 ## Open questions
-None.
+1. With `--paper`, is a row that holds nothing but `NA` or `-` in its coordinates a blank row? For now it's counted as a record without coordinates, so that rule 5 holds of the table as it's printed. Tidied by hand, it would be blank and not counted.
+2. Should `º` and `˚` do for `°` in a heading, as they do in a coordinate? The ticket names only `°` and ignores anything else, so for now `Lat (ºS)` gives no hemisphere.
 
 ## Rules that must always hold
 1. A record that is already inside its region never gets a suggested correction.
@@ -11,6 +12,8 @@ None.
 5. No record goes missing: each is inside, queried, or reported as not checked. If a report is printed, each line of a table is a counted record, the headings or part of a blank row, or belongs to a row of several lines that the summary names or counts.
 6. A batch is only said to share a slip that explains most of its misplaced records.
 7. The summary's line on rows of several lines is the same from a file of any length and through a pipe.
+8. With `--paper`, a cell that can be cut into coordinates in several ways is never tested. It's queried.
+9. With `--paper`, each record gets just the verdict and suggestions that it would get without, had it been tidied by README.md's rules.
 
 ## Other rules
 - Coordinates and edges are rounded to the nearest unit in the same way, so a record less than 12 mm outside may count as inside. A suggestion's seventh decimal may differ from the author's.
@@ -35,3 +38,12 @@ None.
 - So does a row that has several lines or is short of cells, if it would be more records without its quotes. A record here has two coordinates and a region with a box, or in the boxes' file has four edges.
 - Any other row of several lines is named in the last line of its table's summary, whatever its verdict and whichever cell has the line break. That includes the headings, but not a blank row or a row of the boxes' file. It changes no count, query or shared slip.
 - If a table's file changes or grows while it's read, the run stops with 2 and says so. The boxes are read again instead. A change is known by the file's size and time, so one that keeps both can be missed.
+
+With `--paper`:
+- A heading loses only its last pair of brackets, with any that are nested in it. Two headings that then match, such as `Lat (°S)` and `Lat. (decimal)`, stop the run if that column is needed.
+- The separator is the one that gives the most of a region, a latitude and a longitude. `coordinates` gives the last two.
+- A locality with no box and nothing before its first colon is named whole in the summary.
+- Any kind of space can cut a pair, including a line break. A run of spaces is one cut, and spaces beside a comma, semicolon or slash belong to its cut. So `12.5 ,70` is 12.5 and 70, and never 12.5 and 0.70.
+- A signed number doesn't take the heading's letter, but that letter still says which of a pair is the latitude. Separate latitude and longitude columns are never exchanged.
+- A number that's out of range takes the heading's letter too, so its query quotes `200 W`.
+- In the check for stray quotes, a record is one that has two coordinates and a region with a box once it's tidied. A quote before a pair is trusted, as one before a number is.
