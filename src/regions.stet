@@ -105,7 +105,7 @@ fn is_box(row: Row, edge_columns: [Size]) -> Bool {
 
 // Each row is a box. A region has all the boxes whose rows name it.
 pub fn read_atlas(bytes: [u8]) -> Atlas {
-  source = sheets.Source.new(bytes, edges)
+  source = sheets.Source.new(bytes, headings => edges.count(edge => headings.has(edge)))
   var sheet = source.open(), atlas = Atlas {}
   name_column = sheet.column(["region", "name", "country"])
   edge_columns = edges.map(heading => sheet.column([heading]))

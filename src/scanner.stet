@@ -64,7 +64,7 @@ fn Scanner.add_rows(edit self, edit sheet: Sheet, atlas: Atlas) {
 pub fn Scanner.of_head(head: [u8], atlas: Atlas) -> Scanner {
   claim if succeeds { result.is_for(atlas) and result.taken == head }
 
-  source = Source.new(head, specimens.known_headings)
+  source = Source.new(head, specimens.score)
   var sheet = source.open()
   layout = specimens.find_layout(sheet)
   sheet.check_quotes(row => layout.is_record(row, atlas))  // The headings may have a stray one too.

@@ -66,13 +66,13 @@ fn Source.of_text(text: Str, separator: csv.Separator) -> Source {
   Source { text: csv.repair(text, separator, leniency), separator }
 }
 
-// `known` has the headings that show which separator the table uses.
-pub fn Source.new(bytes: [u8], known: [Text]) -> Source {
+// `score` says how well some headings suit the table, which shows the separator that it uses.
+pub fn Source.new(bytes: [u8], score: fn([Text]) -> Int) -> Source {
   var lines = copy bytes
   replace_lone_crs(edit lines, false)
   if lines.last() != '\n' { lines.push('\n') }
 
-  separator = find_separator(lines, true, known) else panic("there are no more lines to wait for")
+  separator = find_separator(lines, true, score) else panic("there are no more lines to wait for")
   Source.of_text(to_text(lines), separator)
 }
 
@@ -151,24 +151,29 @@ fn head_with(separator: csv.Separator, lines: [u8], is_last: Bool) -> [u8]? {
   if is_last { lines } else { none }
 }
 
-// Returns how many of the `known` headings this separator gives, or none if that needs more lines.
-fn known_count(separator: csv.Separator, lines: [u8], is_last: Bool, known: [Text]) -> Int? {
+// Returns the score of the headings that this separator gives, or none if that needs more lines.
+fn score_with(
+  separator: csv.Separator,
+  lines: [u8],
+  is_last: Bool,
+  score: fn([Text]) -> Int,
+) -> Int? {
   source = Source.of_text(to_text(try head_with(separator, lines, is_last)), separator)
   sheet = source.open()
-  known.count(heading => sheet.headings.has(heading))
+  score(sheet.headings)
 }
 
 const separators: [csv.Separator; 4] = [',', ';', '\t', '|']
 
-// Returns the separator that gives the most `known` headings, or none if that needs more lines.
-fn find_separator(lines: [u8], is_last: Bool, known: [Text]) -> csv.Separator? {
-  // If none gives any, the table will be refused, and this guess only decides the reason.
+// Returns the separator whose headings have the best score, or none if that needs more lines.
+fn find_separator(lines: [u8], is_last: Bool, score: fn([Text]) -> Int) -> csv.Separator? {
+  // If none scores, the table will be refused, and this guess only decides the reason.
   first_line = to_text(lines).trim_prefix("\u{feff}").trim_start().cut_in(line_ends).0
-  var best = csv.guess_separator(first_line), best_count = 0
+  var best = csv.guess_separator(first_line), best_score = 0
   for separator in separators {
     // With the wrong separator, the quoting may well look broken.
-    count = try (known_count(separator, lines, is_last, known) catch Unusable(_) { continue })
-    if count > best_count { (best, best_count) = (separator, count) }
+    points = try (score_with(separator, lines, is_last, score) catch Unusable(_) { continue })
+    if points > best_score { (best, best_score) = (separator, points) }
   }
 
   best
@@ -176,10 +181,10 @@ fn find_separator(lines: [u8], is_last: Bool, known: [Text]) -> csv.Separator? {
 
 // Given a table's first lines, returns some whole rows that include the headings, after which
 // `Source.of_rows` can take over. Returns none if that needs more lines.
-pub fn find_head(lines: [u8], is_last: Bool, known: [Text]) -> [u8]? {
+pub fn find_head(lines: [u8], is_last: Bool, score: fn([Text]) -> Int) -> [u8]? {
   claim if succeeds and result is some(head) { head.is_prefix_of(lines) }
 
-  head_with(try find_separator(lines, is_last, known), lines, is_last)
+  head_with(try find_separator(lines, is_last, score), lines, is_last)
 }
 
 // Moves to the next row that isn't blank, or returns false at the end.

@@ -67,7 +67,10 @@ pub data Layout {
 const region_headings: List<Text> = ["region", "country"]
 const latitude_headings: List<Text> = ["latitude", "lat", "decimallatitude"]
 const longitude_headings: List<Text> = ["longitude", "lon", "long", "lng", "decimallongitude"]
-pub const known_headings: List<Text> = region_headings + latitude_headings + longitude_headings
+const known_headings: List<Text> = region_headings + latitude_headings + longitude_headings
+
+// Says how well some headings suit a table of specimens.
+pub fn score(headings: [Text]) -> Int { known_headings.count(known => headings.has(known)) }
 
 pub fn find_layout(sheet: Sheet) -> Layout {
   Layout {

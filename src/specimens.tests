@@ -2,7 +2,7 @@ import ./queries { Kept, kept_in }
 
 fn table_of(text: Str) -> Findings {
   atlas = regions.read_atlas("region,south,north,west,east\nA,0,1,0,1\nB,2,3,2,3\n")
-  source = sheets.Source.new(text, known_headings)
+  source = sheets.Source.new(text, score)
   var sheet = source.open(), tally = Tally.new()
   layout = find_layout(sheet)
   while sheet.next() { tally.add_row(sheet.row(), sheet.line(), layout, atlas) }

@@ -66,7 +66,7 @@ fn read_head(
   loop {
     input.refill(read)
     lines = input.lines()
-    head = sheets.find_head(lines.text(), lines.is_last, specimens.known_headings) else continue
+    head = sheets.find_head(lines.text(), lines.is_last, specimens.score) else continue
     scanner = Scanner.of_head(head, atlas)
     input.skip(Progress { size: head.size, line_count: head.count(byte => byte == '\n') })
     return scanner
