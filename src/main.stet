@@ -1,4 +1,4 @@
-// proofread --regions FILE TABLE...
+// proofread [--paper] --regions FILE TABLE...
 //
 // Exits with 0 if there's nothing to follow up, 1 if there is, 2 if an input can't be used, and 3
 // if output was lost.
@@ -16,6 +16,7 @@ import ./tables { Section }
 // would explain them, and writes queries for the author.
 data Options {
   regions: cli.File,  // bounding boxes, under the headings region, south, north, west and east
+  paper: Bool,        // read the tables as a paper prints them
   // specimens, under region, latitude, longitude, and optionally specimen and batch
   tables: Tables,
 }
@@ -73,7 +74,9 @@ fn run(options: Options) -> Bool {
   var papers = List<(Text, List<Section>)>()
   for file in options.tables {
     name = if file.path() is none { "standard input" } else { file.text() }
-    papers.push((name, read_input(name, () => tables.read(file.path(), atlas))))
+    papers.push(
+      (name, read_input(name, () => tables.read(file.path(), atlas, is_paper: options.paper)))
+    )
   }
 
   write_reports(papers, atlas) catch e {

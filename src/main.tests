@@ -593,3 +593,36 @@ fn two_boxes(at: Int) -> Text {
 test "and of one version of the boxes" with scenarios {
   with_tool(() => expect_one_version("-r two good", "two", two_boxes(1), two_boxes(0)))
 }
+
+fn run_paper(table: Str) -> CommandResult { run_command("--paper -r boxes -", input: table) }
+
+test "a paper's headings are matched without their brackets and full stops" with scenarios {
+  with_tool(() => {
+    table = """
+      ID (museum),Country.,Lat. (WGS84),LONG.,Batch (collector)
+      A,Peru,9,-70,Li
+      B,Peru,8,-71,Li
+      """.replace(",", each(",", ";", "\t"))
+    run = run_paper(table)
+    expect run.stdout.contains("Batch Li: wrong sign")
+      and run.stdout.contains("Line 3, B: 8, -71 is")
+    expect run_command("-r boxes -", input: table).exit_code == 2
+  })
+}
+
+test "two of a paper's headings can't match one name" with scenarios {
+  with_tool(() => {
+    expect run_paper("Country,Lat (DMS),Lat. (decimal),Long\n") == CommandResult {
+      exit_code: 2,
+      stderr: "proofread: standard input, line 1: two columns are headed \"lat\"\n",
+    }
+  })
+}
+
+test "the boxes' headings are read as ever" with scenarios {
+  with_tool(() => {
+    write_file("noted", "region,south (°),north,west,east\nPeru,-18.4,0,-81.4,-68.6\n")
+    expect run_command("--paper -r noted good").stderr
+      == "proofread: noted, line 1: no column is headed \"south\"\n"
+  })
+}

@@ -255,7 +255,7 @@ fn long_rows_line(rows: [Text]) -> Text {
 
 // Returns the report, and whether there's anything to follow up.
 pub fn report(name: Str, bytes: [u8], atlas: Atlas) -> (Text, Bool) {
-  source = sheets.Source.new(bytes, specimens.score)
+  source = sheets.Source.new(bytes, headings => specimens.score(headings, false))
   var sheet = source.open(), paper = Paper {}
   layout = Layout {
     name: sheet.find_column(["specimen", "id", "voucher", "catalognumber"]),

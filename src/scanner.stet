@@ -61,12 +61,12 @@ fn Scanner.add_rows(edit self, edit sheet: Sheet, atlas: Atlas) {
   }
 }
 
-pub fn Scanner.of_head(head: [u8], atlas: Atlas) -> Scanner {
+pub fn Scanner.of_head(head: [u8], is_paper: Bool, atlas: Atlas) -> Scanner {
   claim if succeeds { result.is_for(atlas) and result.taken == head }
 
-  source = Source.new(head, specimens.score)
+  source = Source.new(head, headings => specimens.score(headings, is_paper))
   var sheet = source.open()
-  layout = specimens.find_layout(sheet)
+  layout = specimens.find_layout(sheet, is_paper)
   sheet.check_quotes(row => layout.is_record(row, atlas))  // The headings may have a stray one too.
   var scanner = Scanner.new(Format { separator: source.separator, layout })
   scanner.tally.add_extent(sheet.extent())

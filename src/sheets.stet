@@ -223,6 +223,9 @@ pub fn Sheet.line(self) -> Size { @reader.line + @line_shift }
 
 pub fn Sheet.extent(self) -> Extent { Extent { first: @line(), last: @line() + @line_breaks } }
 
+// Returns a Sheet whose columns are found by these names instead.
+pub fn Sheet.with_headings(self, take headings: List<Text>) -> Sheet { Sheet { ..self, headings } }
+
 // Returns the column for the first of `names` that the table has.
 pub fn Sheet.find_column(self, names: [Text]) -> Size? {
   for name in names {

@@ -9,6 +9,7 @@ import ./queries { Angles, Cells, Queries, Reason, added }
 import ./regions { Atlas }
 import ./sheets { Row, Sheet }
 import ./slips { Position }
+import ./tidying
 import ./verdicts { Outside, are_landings, is_inside }
 import ./notation { Coordinate }
 
@@ -70,9 +71,25 @@ const longitude_headings: List<Text> = ["longitude", "lon", "long", "lng", "deci
 const known_headings: List<Text> = region_headings + latitude_headings + longitude_headings
 
 // Says how well some headings suit a table of specimens.
-pub fn score(headings: [Text]) -> Int { known_headings.count(known => headings.has(known)) }
+pub fn score(headings: [Text], is_paper: Bool) -> Int {
+  if not is_paper { return known_headings.count(known => headings.has(known)) }
 
-pub fn find_layout(sheet: Sheet) -> Layout {
+  // Synonyms count once, since a wrong separator can find several in one heading's brackets.
+  names = headings.map(heading => tidying.heading_name(heading))
+  Int(has_any(names, region_headings))
+    + Int(has_any(names, latitude_headings))
+    + Int(has_any(names, longitude_headings))
+}
+
+fn has_any(names: [Text], wanted: [Text]) -> Bool { wanted.any(name => names.has(name)) }
+
+pub fn find_layout(sheet: Sheet, is_paper: Bool) -> Layout {
+  if not is_paper { return find_columns(sheet) }
+
+  find_columns(sheet.with_headings(sheet.headings.map(heading => tidying.heading_name(heading))))
+}
+
+fn find_columns(sheet: Sheet) -> Layout {
   Layout {
     width: sheet.headings.size,
     name: sheet.find_column(["specimen", "id", "voucher", "catalognumber"]),

@@ -2,9 +2,9 @@ import ./queries { Kept, kept_in }
 
 fn table_of(text: Str) -> Findings {
   atlas = regions.read_atlas("region,south,north,west,east\nA,0,1,0,1\nB,2,3,2,3\n")
-  source = sheets.Source.new(text, score)
+  source = sheets.Source.new(text, headings => score(headings, false))
   var sheet = source.open(), tally = Tally.new()
-  layout = find_layout(sheet)
+  layout = find_layout(sheet, false)
   while sheet.next() { tally.add_row(sheet.row(), sheet.line(), layout, atlas) }
   tally.into_findings()
 }

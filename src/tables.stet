@@ -56,6 +56,7 @@ spec fn reach(sections: [Section], end: Int) -> Bool {
 // Reads the headings, and any rows that have to be read with them.
 fn read_head(
   edit input: Feed,
+  is_paper: Bool,
   atlas: Atlas,
   read: fn(Size, edit [u8]) -> Size fails io.Error,
 ) -> Scanner {
@@ -66,8 +67,12 @@ fn read_head(
   loop {
     input.refill(read)
     lines = input.lines()
-    head = sheets.find_head(lines.text(), lines.is_last, specimens.score) else continue
-    scanner = Scanner.of_head(head, atlas)
+    head = sheets.find_head(
+      lines.text(),
+      lines.is_last,
+      headings => specimens.score(headings, is_paper),
+    ) else continue
+    scanner = Scanner.of_head(head, is_paper, atlas)
     input.skip(Progress { size: head.size, line_count: head.count(byte => byte == '\n') })
     return scanner
   }
@@ -127,6 +132,7 @@ fn first_fault(
 fn read_start(
   edit input: Feed,
   limit: Size,
+  is_paper: Bool,
   atlas: Atlas,
   read: fn(Size, edit [u8]) -> Size fails io.Error,
 ) -> Scanner {
@@ -135,7 +141,7 @@ fn read_start(
   }
 
   {
-    var scanner = read_head(edit input, atlas, read)
+    var scanner = read_head(edit input, is_paper, atlas, read)
     read_rows(edit input, edit scanner, limit, atlas, read)
     scanner
   } catch Unusable(fault) {
@@ -164,13 +170,19 @@ fn fill_from_stream(edit reader: io.Reader, edit into: [u8]) -> Size {
   size
 }
 
-fn read_stream(take reader: io.Reader, atlas: Atlas, sizes: Sizes) -> List<Section> {
+fn read_stream(
+  take reader: io.Reader,
+  atlas: Atlas,
+  sizes: Sizes,
+  is_paper: Bool = false,
+) -> List<Section> {
   claim if succeeds { result.size == 1 and reach(result, result[0].end()) }
 
   var input = Feed.new(0, sizes.buffer)
   scanner = read_start(
     edit input,
     no_limit,
+    is_paper,
     atlas,
     (_, edit into) => fill_from_stream(edit reader, edit into),
   )
@@ -232,7 +244,7 @@ fn TableFile.attempt(self, offset: Size, limit: Size, format: Format, atlas: Atl
   }
 }
 
-fn TableFile.read(self, atlas: Atlas) -> List<Section> {
+fn TableFile.read(self, atlas: Atlas, is_paper: Bool = false) -> List<Section> {
   // The sections cover the file, with no gap or overlap.
   claim if succeeds {
     result.last() is some(last) and last.end() >= @size and reach(result, last.end())
@@ -243,6 +255,7 @@ fn TableFile.read(self, atlas: Atlas) -> List<Section> {
   head = read_start(
     edit input,
     if is_short { no_limit } else { 0 },
+    is_paper,
     atlas,
     (at, edit into) => @fill(at, edit into),
   )
@@ -287,22 +300,27 @@ fn TableFile.read(self, atlas: Atlas) -> List<Section> {
 }
 
 // Reads standard input if there's no path.
-pub fn read(path: Path?, atlas: Atlas, sizes: Sizes = Sizes {}) -> List<Section> {
+pub fn read(
+  path: Path?,
+  atlas: Atlas,
+  sizes: Sizes = Sizes {},
+  is_paper: Bool = false,
+) -> List<Section> {
   claim if succeeds { result.last() is some(last) and reach(result, last.end()) }
 
   file = if path is some(name) {
     io.open(name)
   } else {
-    io.open_stdin() else return read_stream(io.stdin(), atlas, sizes)
+    io.open_stdin() else return read_stream(io.stdin(), atlas, sizes, is_paper)
   }
 
   // Some files, such as those in /proc, have contents but no size.
   stat = file.stat()
   if stat.kind is not :file or stat.size == 0 {
-    return read_stream(file.into_reader(), atlas, sizes)
+    return read_stream(file.into_reader(), atlas, sizes, is_paper)
   }
 
-  sections = TableFile { file, size: stat.size, sizes }.read(atlas)
+  sections = TableFile { file, size: stat.size, sizes }.read(atlas, is_paper)
   if file.stat() != stat { fail file.error(:changed) }
   sections
 }
