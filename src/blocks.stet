@@ -519,6 +519,13 @@ pub fn Tester.test_rows(
   claim every row: Int { 0 <= row < rows.row_count or @outcomes.get(row) is none }
 
   @outcomes.reset(rows.row_count)
+
+  // The blocks read cells just as they're typed, and a paper's have to be tidied first.
+  if layout.is_paper {
+    for row in 0..rows.row_count { @outcomes.add(row, :unusual) }
+    return
+  }
+
   if @places.is_full() { @places = Spellings.new(Place {}) }
 
   var row: Size = 0

@@ -626,3 +626,21 @@ test "the boxes' headings are read as ever" with scenarios {
       == "proofread: noted, line 1: no column is headed \"south\"\n"
   })
 }
+
+test "a paper's NA or dash is a blank coordinate" with scenarios {
+  with_tool(() => {
+    stdout = """
+      standard input: 3 records
+        1 unreadable or incomplete
+        2 without coordinates
+
+      Queries for the author
+
+      Line 2, A: the latitude is missing.
+        Could you give the coordinates again?
+
+      """
+    expect run_paper("{headings}A,Peru,NA,-72\nB,Chile, ? ,Unknown\n,,-,—\n")
+      == CommandResult { exit_code: 1, stdout }
+  })
+}

@@ -62,6 +62,7 @@ pub data Layout {
   region: Size,
   latitude: Size,
   longitude: Size,
+  is_paper: Bool = false,  // Its cells are tidied before they're read.
 }
 
 // The last names in each list are Darwin Core's, which museums' exports use.
@@ -86,7 +87,8 @@ fn has_any(names: [Text], wanted: [Text]) -> Bool { wanted.any(name => names.has
 pub fn find_layout(sheet: Sheet, is_paper: Bool) -> Layout {
   if not is_paper { return find_columns(sheet) }
 
-  find_columns(sheet.with_headings(sheet.headings.map(heading => tidying.heading_name(heading))))
+  names = sheet.headings.map(heading => tidying.heading_name(heading))
+  Layout { ..find_columns(sheet.with_headings(names)), is_paper }
 }
 
 fn find_columns(sheet: Sheet) -> Layout {
@@ -110,6 +112,11 @@ pub fn Layout.cells_of(self, row: Row) -> Cells {
     latitude: row.cell(@latitude).bytes,
     longitude: row.cell(@longitude).bytes,
   }
+}
+
+// Returns the latitude and longitude of a paper's row.
+fn Layout.tidy_coordinates(self, row: Row) -> (Text, Text) {
+  (tidying.coordinate(row.cell(@latitude)), tidying.coordinate(row.cell(@longitude)))
 }
 
 // Whether the row has two coordinates, and a region that has a box.
@@ -328,6 +335,26 @@ fn Tally.add_record(
   if latitude.axis == :longitude or longitude.axis == :latitude { @add_wrong_letter(line, cells) }
 }
 
+// Adds a row that has the right number of cells. `name` is its region's.
+fn Tally.add_cells(edit self, line: Size, batch: Str, name: Str, cells: Cells, atlas: Atlas) {
+  proved require @is_for(atlas)
+  claim @is_for(atlas) and @follows(old self)
+
+  if cells.latitude.is_empty() and cells.longitude.is_empty() { return @add_unlocated(line) }
+
+  (latitude, longitude) = (
+    notation.parse(cells.latitude),
+    notation.parse(cells.longitude),
+  ) catch _ {
+    return @add_untested(line, :bad_cells, cells)
+  }
+
+  if name.is_empty() { return @add_untested(line, :no_region, cells) }
+
+  region = @region(name, atlas) else return @add_unknown(line, name)
+  @add_record(line, batch, region, latitude, longitude, cells, atlas)
+}
+
 pub fn Tally.add_row(edit self, row: Row, line: Size, layout: Layout, atlas: Atlas) {
   proved require @is_for(atlas)
   claim @is_for(atlas) and @follows(old self)
@@ -339,7 +366,8 @@ pub fn Tally.add_row(edit self, row: Row, line: Size, layout: Layout, atlas: Atl
   }
 
   // It's tested if it can be read and its region has a box.
-  claim if not row.has_extra_cells(layout.width)
+  claim if not layout.is_paper
+      and not row.has_extra_cells(layout.width)
       and notation.parse(row.cell(layout.latitude).bytes) returns latitude
       and notation.parse(row.cell(layout.longitude).bytes) returns longitude
       and not row.cell(layout.region).is_empty()
@@ -364,20 +392,12 @@ pub fn Tally.add_row(edit self, row: Row, line: Size, layout: Layout, atlas: Atl
     return @add_untested(line, :too_few_cells, cells)
   }
 
-  if cells.latitude.is_empty() and cells.longitude.is_empty() { return @add_unlocated(line) }
+  (batch, name) = (row.cell(layout.batch), row.cell(layout.region))
+  if not layout.is_paper { return @add_cells(line, batch, name, cells, atlas) }
 
-  (latitude, longitude) = (
-    notation.parse(cells.latitude),
-    notation.parse(cells.longitude),
-  ) catch _ {
-    return @add_untested(line, :bad_cells, cells)
-  }
-
-  name = row.cell(layout.region)
-  if name.is_empty() { return @add_untested(line, :no_region, cells) }
-
-  region = @region(name, atlas) else return @add_unknown(line, name)
-  @add_record(line, row.cell(layout.batch), region, latitude, longitude, cells, atlas)
+  (latitude, longitude) = layout.tidy_coordinates(row)
+  tidied = Cells { ..cells, latitude: latitude.bytes, longitude: longitude.bytes }
+  @add_cells(line, batch, name, tidied, atlas)
 }
 
 pub fn Tally.into_findings(take self) -> Findings {

@@ -19,3 +19,15 @@ fn cut_brackets(heading: Str) -> (Str, Str) {
 pub fn heading_name(heading: Str) -> Text {
   unicode.trim(unicode.trim(cut_brackets(heading).0).trim_suffix("."))
 }
+
+const placeholders: List<Text> = ["NA", "N/A", "unknown", "?", "-", "–", "—"]
+
+// Whether the cell gives no coordinates, or just says that there are none.
+fn is_blank(cell: Str) -> Bool {
+  cell.is_empty() or placeholders.any(word => cell.equals_no_case_ascii(word))
+}
+
+// Tidies a cell of a latitude or longitude column.
+pub fn coordinate(cell: Str) -> Text {
+  if is_blank(cell) { "" } else { cell }
+}

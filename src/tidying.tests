@@ -11,3 +11,10 @@ test "other brackets stay" {
   heading = each("", ")", "lat (s", "lat s)", "lat (s))", "(s) lat", "lat [s]")
   expect heading_name(heading) == heading
 }
+
+test "a cell that just says there are no coordinates is blank" {
+  expect coordinate(each("", "NA", "na", "N/A", "n/A", "Unknown", "?", "-", "–", "—")) == ""
+
+  cell = each("N.A.", "N / A", "??", "--", "−", "unknown?", "none", "-1")
+  expect coordinate(cell) == cell
+}
