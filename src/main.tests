@@ -644,3 +644,66 @@ test "a paper's NA or dash is a blank coordinate" with scenarios {
       == CommandResult { exit_code: 1, stdout }
   })
 }
+
+test "a paper's region is found in its locality" with scenarios {
+  with_tool(() => {
+    more = "Peru: Cusco,-15.5,-11.1,-74,-70.3\n\"Korea, South\",33,38.7,124.5,131\n"
+    write_file("more", "{boxes}\n{more}Georgia,41,43.6,40,46.8\n")
+    table = """
+      Voucher,Locality,Lat.,Long.
+      M1,"PERU: Cusco, Río Urubamba",-3.75,-73.85
+      M2,"PERU: Loreto, Iquitos",-3.75,-73.85
+      M3,"Korea, South: Jeju",33.4,126.5
+      M4,"Tbilisi; old town, Georgia",41.7,44.8
+      M5,"USA: Atlanta, Georgia",33.7,-84.4
+      M6,Chile: Arica,-18.5,-70.3
+      M7,"CHILE : Río Loa, mouth",-21.4,-70.1
+      M8,"Río Loa, Chile",-21.4,-70.1
+      M9,Peruvian coast,-12,-77
+      M10,,-12,-77
+      """
+    stdout = """
+      standard input: 10 records
+        3 inside the stated region
+        1 outside, where no slip would
+        1 unreadable or incomplete
+        1 not checked, as there's no box for "USA" (first on line 6)
+        2 not checked, as there's no box for "Chile" (first on line 7)
+        1 not checked, as there's no box for "Río Loa, Chile" (first on line 9)
+        1 not checked, as there's no box for "Peruvian coast" (first on line 10)
+
+      Queries for the author
+
+      Line 2, M1: -3.75, -73.85 is outside Peru: Cusco.
+        No common slip explains it. Could you check the coordinates and the region?
+
+      Line 11, M10: no region is given.
+        Where was it collected?
+
+      """
+    expect run_command("--paper -r more -", input: table) == CommandResult { exit_code: 1, stdout }
+  })
+}
+
+test "without the option, nothing is tidied" with scenarios {
+  with_tool(() => {
+    table = """
+      Voucher,Country,Lat,Long,Lat (°S)
+      M1,Peru: Cusco,-12.83,-72.29,12.83
+      M2,Peru,NA,-72.29,NA
+      """
+    stdout = """
+      standard input: 2 records
+        1 unreadable or incomplete
+        1 not checked, as there's no box for "Peru: Cusco" (first on line 2)
+
+      Queries for the author
+
+      Line 3, M2: the latitude "NA" can't be read as a coordinate.
+        Could you give the coordinates again?
+
+      """
+    expect run_command("-r boxes -", input: table) == CommandResult { exit_code: 1, stdout }
+    expect run_command("-r boxes -", input: "locality,lat,lon\n").exit_code == 2
+  })
+}

@@ -7,12 +7,16 @@ import ./sheets { Row, Sheet, Unusable }
 
 pub data Region { name: Text, printable_name: Text, boxes: List<Bounds> }
 
+// What may follow a region's name in a paper's locality. A name may have these in it too.
+pub const name_marks = ascii_set(":;,")
+
 pub type Atlas {
   pub readonly regions: List<Region> = [],
   by_name: Map<Text, Size> = Map(),
   // The lines whose box goes the long way around the globe. That's allowed, but it's more often a
   // mix-up of west and east, which would let nearly every longitude pass.
   pub readonly doubtful_lines: List<Size> = [],
+  pub readonly most_marks: Size = 0,  // No name has more of the `name_marks` than this.
 }
   // No two names share a region.
   claim @by_name.size == @regions.size
@@ -66,6 +70,7 @@ fn Atlas.add_boxes(edit self, name: Str, key: Text, take boxes: List<Bounds>) {
   }
 
   @regions[index].boxes.append(boxes)
+  @most_marks = max(@most_marks, key.bytes.count(byte => name_marks.has(byte)))
 }
 
 fn Atlas.add_row(edit self, name: Str, sheet: Sheet) {

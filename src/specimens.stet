@@ -69,6 +69,7 @@ pub data Layout {
 const region_headings: List<Text> = ["region", "country"]
 const latitude_headings: List<Text> = ["latitude", "lat", "decimallatitude"]
 const longitude_headings: List<Text> = ["longitude", "lon", "long", "lng", "decimallongitude"]
+const locality_headings: List<Text> = region_headings + ["locality"]
 const known_headings: List<Text> = region_headings + latitude_headings + longitude_headings
 
 // Says how well some headings suit a table of specimens.
@@ -77,7 +78,7 @@ pub fn score(headings: [Text], is_paper: Bool) -> Int {
 
   // Synonyms count once, since a wrong separator can find several in one heading's brackets.
   names = headings.map(heading => tidying.heading_name(heading))
-  Int(has_any(names, region_headings))
+  Int(has_any(names, locality_headings))
     + Int(has_any(names, latitude_headings))
     + Int(has_any(names, longitude_headings))
 }
@@ -85,18 +86,18 @@ pub fn score(headings: [Text], is_paper: Bool) -> Int {
 fn has_any(names: [Text], wanted: [Text]) -> Bool { wanted.any(name => names.has(name)) }
 
 pub fn find_layout(sheet: Sheet, is_paper: Bool) -> Layout {
-  if not is_paper { return find_columns(sheet) }
+  if not is_paper { return find_columns(sheet, region_headings) }
 
   names = sheet.headings.map(heading => tidying.heading_name(heading))
-  Layout { ..find_columns(sheet.with_headings(names)), is_paper }
+  Layout { ..find_columns(sheet.with_headings(names), locality_headings), is_paper }
 }
 
-fn find_columns(sheet: Sheet) -> Layout {
+fn find_columns(sheet: Sheet, region: [Text]) -> Layout {
   Layout {
     width: sheet.headings.size,
     name: sheet.find_column(["specimen", "id", "voucher", "catalognumber"]),
     batch: sheet.find_column(["batch"]),
-    region: sheet.column(region_headings),
+    region: sheet.column(region),
     latitude: sheet.column(latitude_headings),
     longitude: sheet.column(longitude_headings),
   }
@@ -397,7 +398,7 @@ pub fn Tally.add_row(edit self, row: Row, line: Size, layout: Layout, atlas: Atl
 
   (latitude, longitude) = layout.tidy_coordinates(row)
   tidied = Cells { ..cells, latitude: latitude.bytes, longitude: longitude.bytes }
-  @add_cells(line, batch, name, tidied, atlas)
+  @add_cells(line, batch, tidying.region(name, atlas), tidied, atlas)
 }
 
 pub fn Tally.into_findings(take self) -> Findings {

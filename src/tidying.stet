@@ -1,6 +1,7 @@
 // Tidies the headings and cells of a table from a paper, as the editor would by hand. What comes
 // out is read by the same rules as any other table.
 import unicode
+import ./regions { Atlas, name_marks }
 
 // Returns what comes before a heading's ending in round brackets, and what's in them.
 fn cut_brackets(heading: Str) -> (Str, Str) {
@@ -18,6 +19,39 @@ fn cut_brackets(heading: Str) -> (Str, Str) {
 // Returns the part of a heading that's matched.
 pub fn heading_name(heading: Str) -> Text {
   unicode.trim(unicode.trim(cut_brackets(heading).0).trim_suffix("."))
+}
+
+// Returns the size of the longest start of the cell that has a box, and that ends at a mark or the
+// cell's end.
+fn longest_start(cell: Str, atlas: Atlas) -> Size? {
+  var longest: Size? = none, marks = 0
+  for end in 0..cell.size + 1 {
+    if end < cell.size and not name_marks.has(cell[end]) { continue }
+    if atlas.find(cell[..end]) is not none { longest = end }
+
+    // No longer start can have a box, and trying them all would take the square of a cell's size.
+    if marks == atlas.most_marks { break }
+    marks += 1
+  }
+
+  longest
+}
+
+// Returns the part of a locality that names its region. If no part has a box, it's the part that
+// the summary names.
+pub fn region(cell: Str, atlas: Atlas) -> Str {
+  from cell
+
+  if longest_start(cell, atlas) is some(end) { return unicode.trim(cell[..end]) }
+
+  if cell.bytes.find(':') is some(colon) {
+    start = unicode.trim(cell[..colon])
+    return if start.is_empty() { cell } else { start }
+  }
+
+  last_mark = cell.bytes.find_last_where(byte => name_marks.has(byte)) else return cell
+  ending = unicode.trim(cell[last_mark + 1..])
+  if atlas.find(ending) is none { cell } else { ending }
 }
 
 const placeholders: List<Text> = ["NA", "N/A", "unknown", "?", "-", "–", "—"]
