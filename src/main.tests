@@ -707,3 +707,110 @@ test "without the option, nothing is tidied" with scenarios {
     expect run_command("-r boxes -", input: "locality,lat,lon\n").exit_code == 2
   })
 }
+
+test "both coordinates may be in one cell" with scenarios {
+  with_tool(() => {
+    table = """
+      Species|Voucher|Locality|Coordinates (WGS84)
+      C. rex|M1|PERU: Cusco, Río Urubamba|12°49′S, 72°17′W
+      C. rex|M2|Río Urubamba, Peru|72°17′W 12°49′S
+      C. rex|M3|Madagascar; Andasibe|-18,93, 48,41
+      C. lis|M4|Peru|S 12 49 30 / W 72 17 05
+      C. lis|M5|Peru|n/a
+      C. lis|M6|Chile|—
+      """.replace("|", "\t")
+    expect run_paper(table) == CommandResult {
+      stdout: "standard input: 6 records\n  4 inside the stated region\n  2 without coordinates\n",
+    }
+  })
+}
+
+test "a cell that isn't one pair is queried" with scenarios {
+  with_tool(() => {
+    table = """
+      Voucher|Country|Coordinates
+      M1|Peru|-12 49 30 -72 17 05
+      M2|Peru|12 30 S
+      M3|Peru|12 49 72 17
+      M4|Peru|-12,83
+      M5|Peru|12°49′ S 72°17′
+      M6|Peru|12°49′S, 72°17′W, 250 m
+      M7|Peru|-12.83;-720.9
+      M8|Peru|-72.91,-12.83
+      M9|Peru|72.91 W; 12.83 N
+      M10|Peru
+      """.replace("|", "\t")
+    stdout = """
+      standard input: 10 records
+        1 inside the stated region
+        2 outside, where a slip would explain it
+        7 unreadable or incomplete
+
+      Queries for the author
+
+      Line 3, M2: the coordinates "12 30 S" can't be read as one pair.
+        Could you give the coordinates again?
+
+      Line 4, M3: the coordinates "12 49 72 17" can't be read as one pair.
+        Could you give the coordinates again?
+
+      Line 5, M4: the coordinates "-12,83" can't be read as one pair.
+        Could you give the coordinates again?
+
+      Line 6, M5: the coordinates "12°49′ S 72°17′" can't be read as one pair.
+        Could you give the coordinates again?
+
+      Line 7, M6: the coordinates "12°49′S, 72°17′W, 250 m" can't be read as one pair.
+        Could you give the coordinates again?
+
+      Line 8, M7: the coordinates "-12.83;-720.9" can't be read as one pair.
+        Could you give the coordinates again?
+
+      Line 9, M8: -72.91, -12.83 is outside Peru.
+        Should it be 12.83°S, 72.91°W (latitude and longitude swapped)?
+
+      Line 10, M9: 12.83 N, 72.91 W is outside Peru.
+        Should it be 12.83°S, 72.91°W (wrong sign in the latitude)?
+
+      Line 11, M10: the row ends before its coordinates.
+        Is part of it missing?
+
+      """
+    expect run_paper(table) == CommandResult { exit_code: 1, stdout }
+    expect run_paper("locality,coordinates\n,\"1\n\u{1b}\"\n").stdout
+      .contains("Line 2: the coordinates \"1\u{fffd}\u{fffd}\" can't be read")
+  })
+}
+
+test "locality and coordinates are only used in place of missing columns" with scenarios {
+  with_tool(() => {
+    write_file(
+      "a.csv",
+      """
+        id,Locality,Country,Coordinates,Latitude (N/S),Longitude (decimal degrees)
+        M1,Madagascar,Peru: Cusco,nonsense,-12.83,-72.29
+        M2,Peru,Chile,"-12.83, -72.29",-12.83,-72.29
+        """,
+    )
+    write_file("b.csv", "id,Locality,Latitude,Coordinates\nM3,Peru,45,\"-12.83, -72.29\"\n")
+    stdout = """
+      a.csv: 2 records
+        1 inside the stated region
+        1 not checked, as there's no box for "Chile" (first on line 3)
+
+      b.csv: 1 record
+        1 inside the stated region
+
+      """
+    expect run_command("--paper -r boxes a.csv b.csv") == CommandResult { exit_code: 1, stdout }
+    expect run_paper("Locality,Lat.\n").stderr.ends_with(": no column is headed \"longitude\"\n")
+  })
+}
+
+test "commas in a heading's brackets don't change a paper's separator" with scenarios {
+  with_tool(() => {
+    table = "Locality (site, region, country, park);Coordinates (datum, lat, etc.)\nPeru;-12, -72\n"
+    expect run_paper(table.replace(";", each(";", "\t")))
+      == CommandResult { stdout: "standard input: 1 record\n  1 inside the stated region\n" }
+  })
+}

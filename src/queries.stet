@@ -59,6 +59,7 @@ pub type Reason =
   | extra_cells
   | too_few_cells
   | bad_cells
+  | bad_pair  // Both coordinates share a cell, which is kept as the latitude.
   | no_region
   | wrong_letter  // The numbers are inside the region, so nothing is suggested.
   | outside(region: Size, angles: Angles)
@@ -66,10 +67,11 @@ pub type Reason =
 // A record's cells, as the author typed them, in UTF-8.
 pub data Cells { name: [u8], latitude: [u8], longitude: [u8] }
 
-const plain_reasons: [Reason; 5] = [
+const plain_reasons: [Reason; 6] = [
   :extra_cells,
   :too_few_cells,
   :bad_cells,
+  :bad_pair,
   :no_region,
   :wrong_letter,
 ]

@@ -69,8 +69,11 @@ pub data Layout {
 const region_headings: List<Text> = ["region", "country"]
 const latitude_headings: List<Text> = ["latitude", "lat", "decimallatitude"]
 const longitude_headings: List<Text> = ["longitude", "lon", "long", "lng", "decimallongitude"]
-const locality_headings: List<Text> = region_headings + ["locality"]
 const known_headings: List<Text> = region_headings + latitude_headings + longitude_headings
+
+// A paper may use these.
+const locality_headings: List<Text> = region_headings + ["locality"]
+const pair_headings: List<Text> = ["coordinates"]
 
 // Says how well some headings suit a table of specimens.
 pub fn score(headings: [Text], is_paper: Bool) -> Int {
@@ -79,33 +82,49 @@ pub fn score(headings: [Text], is_paper: Bool) -> Int {
   // Synonyms count once, since a wrong separator can find several in one heading's brackets.
   names = headings.map(heading => tidying.heading_name(heading))
   Int(has_any(names, locality_headings))
-    + Int(has_any(names, latitude_headings))
-    + Int(has_any(names, longitude_headings))
+    + if has_any(names, pair_headings) { 2 } else { coordinate_columns(names) }
 }
 
 fn has_any(names: [Text], wanted: [Text]) -> Bool { wanted.any(name => names.has(name)) }
 
-pub fn find_layout(sheet: Sheet, is_paper: Bool) -> Layout {
-  if not is_paper { return find_columns(sheet, region_headings) }
-
-  names = sheet.headings.map(heading => tidying.heading_name(heading))
-  Layout { ..find_columns(sheet.with_headings(names), locality_headings), is_paper }
+fn coordinate_columns(names: [Text]) -> Int {
+  Int(has_any(names, latitude_headings)) + Int(has_any(names, longitude_headings))
 }
 
-fn find_columns(sheet: Sheet, region: [Text]) -> Layout {
+pub fn find_layout(sheet: Sheet, is_paper: Bool) -> Layout {
+  if not is_paper {
+    return find_columns(sheet, region_headings, latitude_headings, longitude_headings)
+  }
+
+  names = sheet.headings.map(heading => tidying.heading_name(heading))
+  has_pairs = coordinate_columns(names) < 2 and has_any(names, pair_headings)
+  named = sheet.with_headings(names)
+  layout = if has_pairs {
+    find_columns(named, locality_headings, pair_headings, pair_headings)
+  } else {
+    find_columns(named, locality_headings, latitude_headings, longitude_headings)
+  }
+
+  Layout { ..layout, is_paper }
+}
+
+fn find_columns(sheet: Sheet, region: [Text], latitude: [Text], longitude: [Text]) -> Layout {
   Layout {
     width: sheet.headings.size,
     name: sheet.find_column(["specimen", "id", "voucher", "catalognumber"]),
     batch: sheet.find_column(["batch"]),
     region: sheet.column(region),
-    latitude: sheet.column(latitude_headings),
-    longitude: sheet.column(longitude_headings),
+    latitude: sheet.column(latitude),
+    longitude: sheet.column(longitude),
   }
 }
 
 pub fn Layout.last_column(self) -> Size {
   max(max(@latitude, @longitude), max(@region, max(@name else 0, @batch else 0)))
 }
+
+// Whether both coordinates are in one cell, as they may be in a paper.
+pub fn Layout.has_pairs(self) -> Bool { @latitude == @longitude }
 
 pub fn Layout.cells_of(self, row: Row) -> Cells {
   Cells {
@@ -115,8 +134,9 @@ pub fn Layout.cells_of(self, row: Row) -> Cells {
   }
 }
 
-// Returns the latitude and longitude of a paper's row.
-fn Layout.tidy_coordinates(self, row: Row) -> (Text, Text) {
+// Returns the latitude and longitude of a paper's row, or none if its pair can't be read.
+fn Layout.tidy_coordinates(self, row: Row) -> (Text, Text)? {
+  if @has_pairs() { return tidying.coordinates(row.cell(@latitude)) }
   (tidying.coordinate(row.cell(@latitude)), tidying.coordinate(row.cell(@longitude)))
 }
 
@@ -397,6 +417,7 @@ pub fn Tally.add_row(edit self, row: Row, line: Size, layout: Layout, atlas: Atl
   if not layout.is_paper { return @add_cells(line, batch, name, cells, atlas) }
 
   (latitude, longitude) = layout.tidy_coordinates(row)
+    else return @add_untested(line, :bad_pair, Cells { ..cells, longitude: [] })
   tidied = Cells { ..cells, latitude: latitude.bytes, longitude: longitude.bytes }
   @add_cells(line, batch, tidying.region(name, atlas), tidied, atlas)
 }

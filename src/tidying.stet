@@ -1,6 +1,8 @@
 // Tidies the headings and cells of a table from a paper, as the editor would by hand. What comes
 // out is read by the same rules as any other table.
 import unicode
+import ./notation
+import ./outlines
 import ./regions { Atlas, name_marks }
 
 // Returns what comes before a heading's ending in round brackets, and what's in them.
@@ -64,4 +66,63 @@ fn is_blank(cell: Str) -> Bool {
 // Tidies a cell of a latitude or longitude column.
 pub fn coordinate(cell: Str) -> Text {
   if is_blank(cell) { "" } else { cell }
+}
+
+const pair_marks = ascii_set(",;/")
+
+// Returns the two sides of the cut at this byte, if there is one. A run of spaces is cut at its
+// first.
+fn cut_at(cell: Str, at: Size) -> (Str, Str)? {
+  from cell
+
+  if pair_marks.has(cell[at]) {
+    return (unicode.trim(cell[..at]), unicode.trim(cell[at + 1..]))
+  }
+
+  if not (try cell.bytes.decode_char(at)).0.is_space() { return none }
+
+  var earlier = cell[..at]
+  if (try earlier.next_back()).is_space() { return none }
+
+  // Spaces before a comma are part of its cut, though ",5" could be read as a coordinate.
+  second = unicode.trim(cell[at..])
+  if second.starts_with(",") { none } else { (cell[..at], second) }
+}
+
+fn working_cut_at(cell: Str, at: Size) -> (Str, Str)? {
+  from cell
+
+  // Few cuts have a second side that can be read, so a long first side is seldom read again.
+  (first, second) = try cut_at(cell, at)
+  if notation.is_coordinate(second) and notation.is_coordinate(first) {
+    (first, second)
+  } else {
+    none
+  }
+}
+
+// Returns the cell's two coordinates as they're typed, if there's just one way to read it.
+fn cut_pair(cell: Str) -> (Str, Str)? {
+  from cell
+
+  if notation.is_coordinate(cell) { return none }
+
+  var pair: (Str, Str)? = none
+  for at in 0..cell.size {
+    sides = working_cut_at(cell, at) else continue
+    if pair is not none { return none }
+    pair = sides
+  }
+
+  pair
+}
+
+// Returns the latitude and longitude in a cell that has both, or none if it can't be read.
+pub fn coordinates(cell: Str) -> (Text, Text)? {
+  if is_blank(cell) { return ("", "") }
+
+  (first, second) = try cut_pair(cell)
+  is_reversed =
+    outlines.outline_of(first).axis == :longitude and outlines.outline_of(second).axis == :latitude
+  if is_reversed { (second, first) } else { (first, second) }
 }

@@ -49,3 +49,41 @@ test "a cell that just says there are no coordinates is blank" {
   cell = each("N.A.", "N / A", "??", "--", "−", "unknown?", "none", "-1")
   expect coordinate(cell) == cell
 }
+
+test "a cell that can be cut in just one way is a pair" {
+  (first, second) = each(
+    ("-12.83", "-72.29"),
+    ("12,83", "72,29"),
+    ("12°49′S", "72°17′W"),
+    ("S 12 49 30", "W 72 17 05"),
+    ("-12 49 30", "-72 17 05"),
+  )
+  cut = each(", ", " , ", ";", "/", "\u{a0}/\t", ",\n")
+  expect coordinates("{first}{cut}{second}") == (first, second)
+}
+
+test "spaces alone can cut a pair" {
+  space = each(" ", "   ", "\t", "\u{a0} ", "\u{2003}", "\r\n")
+  expect coordinates("-12 49 30{space}-72 17 05") == ("-12 49 30", "-72 17 05")
+  expect coordinates("-12,83{space}-72,29") == ("-12,83", "-72,29")
+}
+
+test "but not those beside a comma" {
+  expect coordinates(each("12.5 ,70", "12.5  ,70", "12.5, 70")) == ("12.5", "70")
+}
+
+test "a cell that can be read in several ways, or in none, isn't a pair" {
+  expect coordinates(
+    each("12 30 S", "12,83", "12 75", "12 49 72 17", "12°49′ S 72°17′", "12,83,72", "1 2 3 4 5 6 7")
+  ) is none
+  expect coordinates("12,83 72,29") is none  // It might be 12, and 83°72.29′.
+  expect coordinates(each("12", "12;", "/", "NA, NA", "1.5, 720.9", "-12N, 3", "1; 2; 3")) is none
+}
+
+test "the latitude comes first, unless both letters say otherwise" {
+  expect coordinates(each("72°W 12°S", "12°S 72°W")) == ("12°S", "72°W")
+  expect coordinates("e 48; n 18") == ("n 18", "e 48")
+
+  (first, second) = each(("72 W", "-12"), ("-72", "12 S"), ("72 W", "12 E"), ("72 N", "12 S"))
+  expect coordinates("{first}; {second}") == (first, second)
+}

@@ -297,6 +297,8 @@ fn flaw_text(axis: Axis, cell: PaddedCell) -> Text? {
   none
 }
 
+const ask_again = ".\n  Could you give the coordinates again?\n"
+
 inline fn add_query(edit out: Output, query: Query, atlas: Atlas) {
   // A record is judged by its own angles, against its own region's boxes.
   claim before add_outside(_, angles, region) {
@@ -336,7 +338,13 @@ inline fn add_query(edit out: Output, query: Query, atlas: Atlas) {
     :bad_cells => {
       flaws = [flaw_text(:latitude, query.latitude), flaw_text(:longitude, query.longitude)]
       out.add_bytes(flaws.filter_map(flaw => flaw).join(", and "))
-      out.add_bytes(".\n  Could you give the coordinates again?\n")
+      out.add_bytes(ask_again)
+    }
+    :bad_pair => {
+      out.add_bytes(
+        "the coordinates \"{printable_cell(query.latitude)}\" can't be read as one pair"
+      )
+      out.add_bytes(ask_again)
     }
   }
 }
