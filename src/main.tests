@@ -814,3 +814,99 @@ test "commas in a heading's brackets don't change a paper's separator" with scen
       == CommandResult { stdout: "standard input: 1 record\n  1 inside the stated region\n" }
   })
 }
+
+test "a number takes the hemisphere in its heading" with scenarios {
+  with_tool(() => {
+    table = """
+      ID (museum),Country,Lat. (°S),Long (w)
+      M1,Peru,12.83,72.29
+      M2,Peru,-12.83,72°17′W
+      M3,Peru,+12.83,72.91
+      M4,Peru,72.91,12.83
+      M5,Peru,12°75′,70
+      M6,Peru,NA,72.29
+      M7,Peru,?,Unknown
+      M8,Peru,12..8,72.29
+      """
+    stdout = """
+      standard input: 8 records
+        2 inside the stated region
+        3 outside, where a slip would explain it
+        2 unreadable or incomplete
+        1 without coordinates
+
+      Queries for the author
+
+      Line 4, M3: +12.83, 72.91 W is outside Peru.
+        Should it be 12.83°S, 72.91°W (wrong sign in the latitude)?
+
+      Line 5, M4: 72.91 S, 12.83 W is outside Peru.
+        Should it be 12.83°S, 72.91°W (latitude and longitude swapped)?
+
+      Line 6, M5: 12°75′ S, 70 W is not a possible position in Peru.
+        Should it be 12.75°S, 70°W (decimals typed as minutes in the latitude)?
+
+      Line 7, M6: the latitude is missing.
+        Could you give the coordinates again?
+
+      Line 9, M8: the latitude "12..8" can't be read as a coordinate.
+        Could you give the coordinates again?
+
+      """
+    expect run_paper(table) == CommandResult { exit_code: 1, stdout }
+  })
+}
+
+test "so does each of a pair, by its own table's heading" with scenarios {
+  with_tool(() => {
+    write_file(
+      "a.csv",
+      """
+        Voucher;Locality;Coordinates (°S, °W);Batch
+        M1;Peru: Cusco;12.83, 72.91;Quispe
+        M2;"Madagascar:
+        Andasibe";18.93, 48.71;Rakoto
+        M3;Ranomafana, Madagascar;21.86 47.82;Rakoto
+        M4;Madagascar;18.93, 48.71 E;Rakoto
+        """,
+    )
+    write_file(
+      "b.csv",
+      """
+        Voucher,Locality,"Coordinates (E,N)"
+        M5,Madagascar,48.71 -18.93
+        M6,Madagascar,48.71/18.93
+        """,
+    )
+    stdout = """
+      a.csv: 4 records
+        2 inside the stated region
+        2 outside, where a slip would explain it
+        Rows of several lines, which may hide records: lines 3-4
+
+      Slips shared by a batch
+
+      Batch Rakoto: wrong sign in the longitude.
+        This would explain 2 of the 2 records outside, with 1 more inside as written.
+
+      Queries for the author
+
+      Line 3, M2: 18.93 S, 48.71 W is outside Madagascar.
+        Should it be 18.93°S, 48.71°E (wrong sign in the longitude)?
+
+      Line 5, M3: 21.86 S, 47.82 W is outside Madagascar.
+        Should it be 21.86°S, 47.82°E (wrong sign in the longitude)?
+
+      b.csv: 2 records
+        1 inside the stated region
+        1 outside, where a slip would explain it
+
+      Queries for the author
+
+      Line 3, M6: 18.93 N, 48.71 E is outside Madagascar.
+        Should it be 18.93°S, 48.71°E (wrong sign in the latitude)?
+
+      """
+    expect run_command("--paper -r boxes a.csv b.csv") == CommandResult { exit_code: 1, stdout }
+  })
+}

@@ -9,7 +9,7 @@ import ./queries { Angles, Cells, Queries, Reason, added }
 import ./regions { Atlas }
 import ./sheets { Row, Sheet }
 import ./slips { Position }
-import ./tidying
+import ./tidying { Letters }
 import ./verdicts { Outside, are_landings, is_inside }
 import ./notation { Coordinate }
 
@@ -63,6 +63,7 @@ pub data Layout {
   latitude: Size,
   longitude: Size,
   is_paper: Bool = false,  // Its cells are tidied before they're read.
+  letters: Letters = Letters {},
 }
 
 // The last names in each list are Darwin Core's, which museums' exports use.
@@ -105,7 +106,14 @@ pub fn find_layout(sheet: Sheet, is_paper: Bool) -> Layout {
     find_columns(named, locality_headings, latitude_headings, longitude_headings)
   }
 
-  Layout { ..layout, is_paper }
+  (first, second) = (sheet.headings[layout.latitude], sheet.headings[layout.longitude])
+  letters = if has_pairs {
+    tidying.pair_letters(first)
+  } else {
+    tidying.column_letters(first, second)
+  }
+
+  Layout { ..layout, is_paper, letters }
 }
 
 fn find_columns(sheet: Sheet, region: [Text], latitude: [Text], longitude: [Text]) -> Layout {
@@ -136,8 +144,11 @@ pub fn Layout.cells_of(self, row: Row) -> Cells {
 
 // Returns the latitude and longitude of a paper's row, or none if its pair can't be read.
 fn Layout.tidy_coordinates(self, row: Row) -> (Text, Text)? {
-  if @has_pairs() { return tidying.coordinates(row.cell(@latitude)) }
-  (tidying.coordinate(row.cell(@latitude)), tidying.coordinate(row.cell(@longitude)))
+  if @has_pairs() { return tidying.coordinates(row.cell(@latitude), @letters) }
+  (
+    tidying.coordinate(row.cell(@latitude), @letters.first),
+    tidying.coordinate(row.cell(@longitude), @letters.second),
+  )
 }
 
 // Whether the row has two coordinates, and a region that has a box.

@@ -1,7 +1,7 @@
 // Tidies the headings and cells of a table from a paper, as the editor would by hand. What comes
 // out is read by the same rules as any other table.
 import unicode
-import ./notation
+import ./notation { Axis }
 import ./outlines
 import ./regions { Atlas, name_marks }
 
@@ -21,6 +21,36 @@ fn cut_brackets(heading: Str) -> (Str, Str) {
 // Returns the part of a heading that's matched.
 pub fn heading_name(heading: Str) -> Text {
   unicode.trim(unicode.trim(cut_brackets(heading).0).trim_suffix("."))
+}
+
+pub table Letter | capital: Str | axis: Axis {
+  north          | "N"          | :latitude
+  south          | "S"          | :latitude
+  east           | "E"          | :longitude
+  west           | "W"          | :longitude
+}
+
+// The hemispheres that the headings give for the latitude and longitude columns, or for the first
+// and second in a cell that has both.
+pub data Letters { first: Letter? = none, second: Letter? = none }
+
+fn letter_in(text: Str) -> Letter? {
+  bare = unicode.words(text).join("")
+  Letter.all.first_where(letter => bare.trim_prefix("°").equals_no_case_ascii(letter.capital))
+}
+
+pub fn column_letters(latitude: Str, longitude: Str) -> Letters {
+  Letters {
+    first: letter_in(cut_brackets(latitude).1),
+    second: letter_in(cut_brackets(longitude).1),
+  }
+}
+
+// The heading of a column of pairs gives both letters or neither.
+pub fn pair_letters(heading: Str) -> Letters {
+  (first, rest) = cut_brackets(heading).1.cut(',')
+  letters = Letters { first: letter_in(first), second: letter_in(rest else "") }
+  if letters.first is none or letters.second is none { Letters {} } else { letters }
 }
 
 // Returns the size of the longest start of the cell that has a box, and that ends at a mark or the
@@ -63,9 +93,17 @@ fn is_blank(cell: Str) -> Bool {
   cell.is_empty() or placeholders.any(word => cell.equals_no_case_ascii(word))
 }
 
-// Tidies a cell of a latitude or longitude column.
-pub fn coordinate(cell: Str) -> Text {
-  if is_blank(cell) { "" } else { cell }
+fn with_letter(cell: Str, letter: Letter?) -> Text {
+  if letter is some(given) and outlines.is_bare_number(cell) {
+    "{cell} {given.capital}"
+  } else {
+    cell
+  }
+}
+
+// Tidies a cell of a latitude or longitude column, whose heading may give a letter.
+pub fn coordinate(cell: Str, letter: Letter? = none) -> Text {
+  if is_blank(cell) { "" } else { with_letter(cell, letter) }
 }
 
 const pair_marks = ascii_set(",;/")
@@ -117,12 +155,18 @@ fn cut_pair(cell: Str) -> (Str, Str)? {
   pair
 }
 
+// The heading's letter counts here even for a signed number, which doesn't take it.
+fn marked_axis(side: Str, letter: Letter?) -> Axis? {
+  outlines.outline_of(side).axis else letter?.axis
+}
+
 // Returns the latitude and longitude in a cell that has both, or none if it can't be read.
-pub fn coordinates(cell: Str) -> (Text, Text)? {
+pub fn coordinates(cell: Str, letters: Letters = Letters {}) -> (Text, Text)? {
   if is_blank(cell) { return ("", "") }
 
   (first, second) = try cut_pair(cell)
-  is_reversed =
-    outlines.outline_of(first).axis == :longitude and outlines.outline_of(second).axis == :latitude
-  if is_reversed { (second, first) } else { (first, second) }
+  is_reversed = marked_axis(first, letters.first) == :longitude
+    and marked_axis(second, letters.second) == :latitude
+  (one, other) = (with_letter(first, letters.first), with_letter(second, letters.second))
+  if is_reversed { (other, one) } else { (one, other) }
 }

@@ -87,3 +87,35 @@ test "the latitude comes first, unless both letters say otherwise" {
   (first, second) = each(("72 W", "-12"), ("-72", "12 S"), ("72 W", "12 E"), ("72 N", "12 S"))
   expect coordinates("{first}; {second}") == (first, second)
 }
+
+test "a heading's brackets may give a hemisphere" {
+  expect column_letters(each("lat (s)", "Lat.(°S)", "lat ( °\u{a0}\ns )"), "long (n)")
+    == Letters { first: :south, second: :north }
+  expect pair_letters(each("coordinates (e,n)", "coordinates ( °E , ° n)"))
+    == Letters { first: :east, second: :north }
+}
+
+test "anything else in them is ignored" {
+  ending = each("", "()", "(°)", "(s°)", "(°°s)", "(ºs)", "(south)", "(n/s)", "((s))", "(s, wgs84)")
+  expect column_letters("lat {ending}", "long (s, w)") == Letters {}
+  expect pair_letters("coordinates {ending}") == Letters {}
+  expect pair_letters("coordinates ({each("s", "s,", ",w", "s w", "s; w", "s, w, e")})")
+    == Letters {}
+}
+
+test "only a number with no sign or letter takes the heading's" {
+  number = each("12.83", ",5", "0", "12°49′", "12 49 30", "12°75′", "200")
+  expect coordinate(number, :south) == "{number} S"
+
+  other = each("", "-12", "+12", "−12", "– 12", "12N", "s 12", "12..8", "12 m", "x")
+  expect coordinate(other, :south) == other
+}
+
+test "a pair takes its letters after it's cut, and is put in order by them" {
+  letters = Letters { first: :east, second: :north }
+  expect coordinates("48.71/18.93", letters) == ("18.93 N", "48.71 E")
+  expect coordinates("-48.71 -18.93", letters) == ("-18.93", "-48.71")
+  expect coordinates("18 S, 48 W", letters) == ("18 S", "48 W")
+  expect coordinates("18 S, 48", letters) == ("18 S", "48 N")
+  expect coordinates("48 18", letters) is none
+}
