@@ -910,3 +910,30 @@ test "so does each of a pair, by its own table's heading" with scenarios {
     expect run_command("--paper -r boxes a.csv b.csv") == CommandResult { exit_code: 1, stdout }
   })
 }
+
+test "a stray quote can't hide a paper's record" with scenarios {
+  with_tool(() => {
+    table = each(
+      """
+        Voucher|Locality|Coordinates|Note
+        M1|Peru: Cusco|-12.83, -72.29|"old road
+        M2|Peru: Loreto|3.75, -73.85|litter
+        M3|Peru: Cusco|-12.83, -72.29|pipe 5"
+        """,
+      "Locality|Lat. (S)|Long. (W)|Note\nPeru|NA|NA|\"old road\nLima, Peru|12|77|pipe 5\"\n",
+    )
+    expect run_paper(table.replace("|", "\t")) == CommandResult {
+      exit_code: 2,
+      stderr: "proofread: standard input, line 2: a stray quote joins this row to the next\n",
+    }
+  })
+}
+
+test "a bad pair that's rightly quoted gets a query, and doesn't stop the run" with scenarios {
+  with_tool(() => {
+    cell = each("12°S 72°W, 250 m", "12°S/72°W, 13°S/73°W", "12,83,72")
+    run = run_paper("Locality,Coordinates,Note\nPeru,\"{cell}\"{each("", ",\"a\nb\"")}\n")
+    expect run.exit_code == 1
+    expect run.stdout.contains("Line 2: the coordinates \"{cell}\" can't be read as one pair.")
+  })
+}

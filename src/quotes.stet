@@ -7,6 +7,7 @@
 import csv
 import ./notation
 import ./sheets { Row, Unusable }
+import ./tidying
 
 // Whether the quote that opened the cell stood alone between two separators.
 fn starts_with_ditto(cell: Str, separator: csv.Separator) -> Bool {
@@ -14,12 +15,23 @@ fn starts_with_ditto(cell: Str, separator: csv.Separator) -> Bool {
   rest is not none and first.cut('\n').0.is_blank()
 }
 
+// A quote before a number is trusted, as in "12,5". So is one before a pair, if the table has them.
+fn is_trusted(cell: Str, separator: csv.Separator, has_pairs: Bool) -> Bool {
+  start = cell.cut(separator).0
+  notation.is_coordinate(start) or has_pairs and tidying.is_pair(start)
+}
+
 // Returns the rows that there would be if the cells of several lines hadn't been quoted, or with
-// `is_all`, if no others had either. A quote before a number is trusted, as in "12,5".
-fn unquoted_rows(row: Row, separator: csv.Separator, is_all: Bool) -> List<List<Text>> {
+// `is_all`, if no others had either.
+fn unquoted_rows(
+  row: Row,
+  separator: csv.Separator,
+  has_pairs: Bool,
+  is_all: Bool,
+) -> List<List<Text>> {
   var rows = List<List<Text>>(), cells = List<Text>()
   for cell in row.cells {
-    is_cut = cell.has('\n') or is_all and not notation.is_coordinate(cell.cut(separator).0)
+    is_cut = cell.has('\n') or is_all and not is_trusted(cell, separator, has_pairs)
     if not is_cut {
       cells.push(cell)
       continue
@@ -50,6 +62,7 @@ pub fn check(
   separator: csv.Separator,
   width: Size,
   is_record: fn(Row) -> Bool,
+  has_pairs: Bool,
 ) {
   // A stray quote that's closed on its own line leaves the row short of cells.
   is_short = row.cells.size < width
@@ -67,7 +80,8 @@ pub fn check(
   }
 
   for is_all in [false, true] {
-    count = unquoted_rows(row, separator, is_all).count(cells => is_record(Row { cells }))
+    count =
+      unquoted_rows(row, separator, has_pairs, is_all).count(cells => is_record(Row { cells }))
     if count > 1 or count == 1 and not is_record(row) {
       fail Unusable { line, reason: "a stray quote {harm}" }
     }

@@ -55,7 +55,7 @@ fn Scanner.add_rows(edit self, edit sheet: Sheet, atlas: Atlas) {
   while sheet.next() {
     invariant @is_for(atlas) and @row_count() == (old self).row_count() + Sheet.next.calls.size
 
-    sheet.check_quotes(row => @format.layout.is_record(row, atlas))
+    sheet.check_quotes(row => @format.layout.is_record(row, atlas), @format.layout.has_pairs())
     @tally.add_extent(sheet.extent())
     @tally.add_row(sheet.row(), sheet.line(), @format.layout, atlas)
   }
@@ -67,7 +67,9 @@ pub fn Scanner.of_head(head: [u8], is_paper: Bool, atlas: Atlas) -> Scanner {
   source = Source.new(head, headings => specimens.score(headings, is_paper))
   var sheet = source.open()
   layout = specimens.find_layout(sheet, is_paper)
-  sheet.check_quotes(row => layout.is_record(row, atlas))  // The headings may have a stray one too.
+
+  // The headings may have a stray quote too.
+  sheet.check_quotes(row => layout.is_record(row, atlas), layout.has_pairs())
   var scanner = Scanner.new(Format { separator: source.separator, layout })
   scanner.tally.add_extent(sheet.extent())
   scanner.add_rows(edit sheet, atlas)
@@ -221,7 +223,14 @@ fn Scanner.check_quotes(self, text: [u8], lines_before: Size, atlas: Atlas) {
 
     @grid.read_row(text, at, edit cells)
     line = lines_before + at + 1
-    quotes.check(Row { cells }, line, separator, layout.width, row => layout.is_record(row, atlas))
+    quotes.check(
+      Row { cells },
+      line,
+      separator,
+      layout.width,
+      row => layout.is_record(row, atlas),
+      layout.has_pairs(),
+    )
   }
 }
 

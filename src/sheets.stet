@@ -212,11 +212,11 @@ pub fn Sheet.next(edit self) -> Bool {
 }
 
 // See `quotes.check`.
-pub fn Sheet.check_quotes(self, is_record: fn(Row) -> Bool) {
+pub fn Sheet.check_quotes(self, is_record: fn(Row) -> Bool, has_pairs: Bool = false) {
   // Nearly every row is one line with all its cells, and this saves looking through them again.
   if @line_breaks == 0 and @reader.row.size >= @width { return }
 
-  quotes.check(@row(), @line(), @separator, @width, is_record)
+  quotes.check(@row(), @line(), @separator, @width, is_record, has_pairs)
 }
 
 pub fn Sheet.line(self) -> Size { @reader.line + @line_shift }

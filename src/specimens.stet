@@ -153,6 +153,13 @@ fn Layout.tidy_coordinates(self, row: Row) -> (Text, Text)? {
 
 // Whether the row has two coordinates, and a region that has a box.
 pub fn Layout.is_record(self, row: Row, atlas: Atlas) -> Bool {
+  if @is_paper {
+    (latitude, longitude) = @tidy_coordinates(row) else return false
+    return notation.is_coordinate(latitude)
+      and notation.is_coordinate(longitude)
+      and atlas.find(tidying.region(row.cell(@region), atlas)) is not none
+  }
+
   notation.is_coordinate(row.cell(@latitude))
     and notation.is_coordinate(row.cell(@longitude))
     and atlas.find(row.cell(@region)) is not none

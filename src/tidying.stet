@@ -155,6 +155,8 @@ fn cut_pair(cell: Str) -> (Str, Str)? {
   pair
 }
 
+pub fn is_pair(text: Str) -> Bool { cut_pair(unicode.trim(text)) is not none }
+
 // The heading's letter counts here even for a signed number, which doesn't take it.
 fn marked_axis(side: Str, letter: Letter?) -> Axis? {
   outlines.outline_of(side).axis else letter?.axis
