@@ -52,3 +52,25 @@ test "every row is accounted for exactly once" (rows: List<List<Sample>>) {
   expect lines.size == explained + unexplained + untested
   expect lines.is_sorted() and Set.of(lines).size == lines.size
 }
+
+test "a paper's localities aren't remembered, but only their regions" {
+  atlas = regions.read_atlas("region,south,north,west,east\nA,0,1,0,1\n")
+  layout = Layout {
+    width: 2,
+    name: none,
+    batch: none,
+    region: 0,
+    latitude: 1,
+    longitude: 1,
+    is_paper: true,
+  }
+
+  var tally = Tally.new()
+  for line in 1..=100 {
+    cells: List<Text> = [if line % 2 == 0 { "A: site {line}" } else { "site {line}, A" }, "1; 1"]
+    tally.add_row(Row { cells }, line, layout, atlas)
+  }
+
+  expect tally.regions.keys() == ["A"]
+  expect tally.into_findings().counts == Counts { rows: 100, inside: 100 }
+}

@@ -51,6 +51,44 @@ test "a table gets the plain version's report, wherever it's cut" (
   })
 }
 
+// Returns a row as a paper prints it, and as it would be tidied.
+fn any_printed_row() -> (List<Text>, List<Text>) {
+  name = sim.one_of(["A", "\"B\nC\""])
+  (locality, region) = sim.one_of([
+    ("KENYA: Nairobi, 3 km N", "Kenya"),
+    ("\"Suva;\nFiji\"", "\"\nFiji\""),
+    ("Congo, Republic of the; Sangha", "Congo, Republic of the"),
+    ("Chad: Fada", "Chad"),
+    ("", ""),
+  ])
+  (pair, tidied) = sim.one_of([
+    ("1.5, 36,5", "1.5 S\t36,5 E"),
+    ("36°30′ / 1°2'3\"", "36°30′ S\t1°2'3\" E"),
+    ("179 W;17 S", "17 S\t179 W"),
+    ("+17 -179", "+17\t-179"),
+    ("1 N, 36 N", "1 N\t36 N"),
+    ("N/A", "\t"),
+  ])
+  ([name, locality, pair], [name, region, tidied])
+}
+
+test "a paper gets the plain report on its tidied table, wherever it's cut" (
+  count: u8,
+  buffer: u8,
+  section: u8,
+) {
+  rows = List.filled_by(count % 24, _ => any_printed_row())
+  printed = "ID\tLocality\tCoordinates (°S, °E)\n" + typed(rows.map(row => row.0), "\t")
+  tidied = "id\tregion\tlat\tlon\n" + typed(rows.map(row => row.1), "\t")
+  trace(printed)
+  io.save("table", printed)
+  atlas = regions.read_atlas(samples.boxes)
+  sizes = Sizes { buffer: 1 + Int(buffer), min_section: 1 + Int(section) }
+  expected = plain.report("table", tidied, atlas).0
+  expect report_from(read("table", atlas, sizes, true), atlas) == expected
+  expect report_from(read_stream(io.reader("table"), atlas, sizes, true), atlas) == expected
+}
+
 // Makes some of the LFs into CRs, other than where that would make or break a CR LF.
 fn with_some_crs(take table: List<u8>) -> List<u8> {
   for at in reverse 0..table.size {
