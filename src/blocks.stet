@@ -518,6 +518,11 @@ pub fn Tester.test_rows(
   claim input.has_sorted(0, rows.row_count, @outcomes, tally, old tally, lines_before)
   claim every row: Int { 0 <= row < rows.row_count or @outcomes.get(row) is none }
 
+  // A paper's rows are never tested as they're typed.
+  claim if layout.is_paper {
+    every row in 0..rows.row_count { @outcomes.get(row) == :unusual }
+  }
+
   @outcomes.reset(rows.row_count)
 
   // The blocks read cells just as they're typed, and a paper's have to be tidied first.

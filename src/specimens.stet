@@ -378,6 +378,22 @@ fn Tally.add_record(
 fn Tally.add_cells(edit self, line: Size, batch: Str, name: Str, cells: Cells, atlas: Atlas) {
   proved require @is_for(atlas)
   claim @is_for(atlas) and @follows(old self)
+  claim @found.counts.rows == old @found.counts.rows + 1
+  claim every other: Int {
+    @times_counted(other) == (old self).times_counted(other) + Int(other == line)
+  }
+
+  claim if notation.parse(cells.latitude) returns latitude
+      and notation.parse(cells.longitude) returns longitude
+      and not name.is_empty()
+      and atlas.find(name) is some(region) {
+    @has_tested(
+      old self,
+      line,
+      Reading { batch: batch.bytes, region, angles: queries.angles_of(latitude, longitude) },
+      atlas,
+    )
+  }
 
   if cells.latitude.is_empty() and cells.longitude.is_empty() { return @add_unlocated(line) }
 
@@ -423,6 +439,37 @@ pub fn Tally.add_row(edit self, row: Row, line: Size, layout: Layout, atlas: Atl
     )
   }
 
+  // So is a paper's, by its tidied cells.
+  claim if layout.is_paper
+      and not row.has_extra_cells(layout.width)
+      and layout.tidy_coordinates(row) is some(tidied)
+      and notation.parse(tidied.0.bytes) returns latitude
+      and notation.parse(tidied.1.bytes) returns longitude
+      and not tidying.region(row.cell(layout.region), atlas).is_empty()
+      and atlas.find(tidying.region(row.cell(layout.region), atlas)) is some(region) {
+    @has_tested(
+      old self,
+      line,
+      Reading {
+        batch: row.cell(layout.batch).bytes,
+        region,
+        angles: queries.angles_of(latitude, longitude),
+      },
+      atlas,
+    )
+  }
+
+  // A pair that could be read in several ways is never tested. It's queried.
+  claim if layout.is_paper
+      and layout.has_pairs()
+      and not tidying.is_blank(row.cell(layout.latitude))
+      and tidying.is_ambiguous(row.cell(layout.latitude)) {
+    @groups.records == old @groups.records
+      and @found.queries.held().last() is some(query)
+      and query.line == line
+      and is_untested(query.reason)
+  }
+
   cells = layout.cells_of(row)
   if row.has_extra_cells(layout.width) { return @add_untested(line, :extra_cells, cells) }
 
@@ -436,8 +483,8 @@ pub fn Tally.add_row(edit self, row: Row, line: Size, layout: Layout, atlas: Atl
 
   (latitude, longitude) = layout.tidy_coordinates(row)
     else return @add_untested(line, :bad_pair, Cells { ..cells, longitude: [] })
-  tidied = Cells { ..cells, latitude: latitude.bytes, longitude: longitude.bytes }
-  @add_cells(line, batch, tidying.region(name, atlas), tidied, atlas)
+  tidy_cells = Cells { ..cells, latitude: latitude.bytes, longitude: longitude.bytes }
+  @add_cells(line, batch, tidying.region(name, atlas), tidy_cells, atlas)
 }
 
 pub fn Tally.into_findings(take self) -> Findings {

@@ -89,7 +89,7 @@ pub fn region(cell: Str, atlas: Atlas) -> Str {
 const placeholders: List<Text> = ["NA", "N/A", "unknown", "?", "-", "–", "—"]
 
 // Whether the cell gives no coordinates, or just says that there are none.
-fn is_blank(cell: Str) -> Bool {
+pub fn is_blank(cell: Str) -> Bool {
   cell.is_empty() or placeholders.any(word => cell.equals_no_case_ascii(word))
 }
 
@@ -139,17 +139,40 @@ fn working_cut_at(cell: Str, at: Size) -> (Str, Str)? {
   }
 }
 
+// Whether the cell could be one coordinate, or can be cut into two in several ways.
+pub spec fn is_ambiguous(cell: Str) -> Bool {
+  notation.is_coordinate(cell) or any one in 0..cell.size {
+    any other in 0..one {
+      working_cut_at(cell, one) is not none and working_cut_at(cell, other) is not none
+    }
+  }
+}
+
 // Returns the cell's two coordinates as they're typed, if there's just one way to read it.
 fn cut_pair(cell: Str) -> (Str, Str)? {
   from cell
 
+  claim if is_ambiguous(cell) { result is none }
+  claim is_ambiguous(cell) or every at in 0..cell.size {
+    working_cut_at(cell, at) is none or result == working_cut_at(cell, at)
+  }
+
+  claim result is none or any at in 0..cell.size { result == working_cut_at(cell, at) }
+
   if notation.is_coordinate(cell) { return none }
 
   var pair: (Str, Str)? = none
+  spec var found_at = 0
   for at in 0..cell.size {
+    invariant pair is none or 0 <= found_at < at and pair == working_cut_at(cell, found_at)
+    invariant every other in 0..at {
+      working_cut_at(cell, other) is none or pair is not none and other == found_at
+    }
+
     sides = working_cut_at(cell, at) else continue
     if pair is not none { return none }
     pair = sides
+    spec found_at = at
   }
 
   pair
@@ -164,6 +187,8 @@ fn marked_axis(side: Str, letter: Letter?) -> Axis? {
 
 // Returns the latitude and longitude in a cell that has both, or none if it can't be read.
 pub fn coordinates(cell: Str, letters: Letters = Letters {}) -> (Text, Text)? {
+  claim if not is_blank(cell) and is_ambiguous(cell) { result is none }
+
   if is_blank(cell) { return ("", "") }
 
   (first, second) = try cut_pair(cell)
