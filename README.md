@@ -61,6 +61,52 @@ It gives the first and last lines of the first ten, and counts the rest, as in `
 
 The run stops instead if the quote looks like a ditto mark, or if the row would be more records without its quotes, each with two coordinates and a region that has a box. That's a guess, with two limits. A valid note that reads as such a record is refused. And a hidden row that couldn't be tested, as it's unreadable or has no box, isn't counted or queried, and is only pointed to by this line.
 
+## A paper's table
+With `--paper`, all the run's tables are read as papers print them. The boxes are read as ever. Given example/paper.csv,
+
+    Voucher,Locality,"Coordinates (°S, °W)"
+    M1,"PERU: Cusco, Río Urubamba","12°49′, 72°17′"
+    M2,"Iquitos, Peru",73.85 / 3.75
+    M3,Peru; Loreto,12 49 72 17
+    M4,Madagascar: Andasibe,"48,41 E; 18,93 S"
+    M5,Peru,N/A
+
+`tmp/proofread --paper --regions example/regions.csv example/paper.csv` prints:
+
+    example/paper.csv: 5 records
+      2 inside the stated region
+      1 outside, where a slip would explain it
+      1 unreadable or incomplete
+      1 without coordinates
+
+    Queries for the author
+
+    Line 3, M2: 73.85 S, 3.75 W is outside Peru.
+      Should it be 3.75°S, 73.85°W (latitude and longitude swapped)?
+
+    Line 4, M3: the coordinates "12 49 72 17" can't be read as one pair.
+      Could you give the coordinates again?
+
+Each row is tidied by these rules, and is then treated as any other, including for batches, line numbers and stray quotes.
+
+**Headings** are matched without any ending in round brackets, and then without a final full stop, so `Lat. (WGS84)` is `lat`. A table with no region or country column may have `locality`. One that lacks a latitude or a longitude column may have `coordinates` instead of both.
+
+**The region** is the longest start of its cell that has a box, and that ends at a colon, semicolon, comma or the cell's end. So `PERU: Cusco, Río Urubamba` is in `Peru: Cusco` if that has a box, and otherwise in `Peru`. Failing that, a cell with no colon is tried by what follows its last comma or semicolon. Failing that, the record isn't checked, and the summary names the text before the first colon, or else the whole cell.
+
+**No coordinates** may be written as `NA`, `N/A`, `unknown`, `?`, `-`, `–` or `—`, in any case. Such a cell is blank.
+
+**Both coordinates in one cell** are cut at a comma, semicolon or slash, with any spaces around it, or at spaces alone. They're a pair if just one cut leaves a readable coordinate on each side, and the whole cell can't be read as one coordinate. Any other cell that isn't blank is queried. The latitude comes first, unless the first is marked E or W and the second N or S, by its own letter or else the heading's. Queries quote the latitude first.
+
+**A hemisphere in the heading** is just N, S, E or W in its brackets, with or without a ° before it, as in `Latitude (°S)`. `Coordinates (°S, °W)` gives those of the cell's first and second. Case and spaces don't matter. A number with no sign or letter of its own takes the heading's, and is quoted as `12.83 S`.
+
+### Limits of these rules
+- A locality is matched by its text alone. `Atlanta, Georgia` is tested against the box for Georgia, and `Peru, Indiana, USA` against Peru's.
+- A name is missed if it's in the middle of a cell, has anything else attached, or ends the cell and has a comma of its own. So `Lima, Peru, 200 m`, `Lima, Peru.` and `Jeju, Korea, South` aren't checked, and nor is `Peru:Cusco` tested against `Peru: Cusco`, but only against `Peru`.
+- Some pairs that a person could read are queried: `12 49 72 17`, `12°49′ S 72°17′` and `12,83 72,29` can each be cut in several ways, and `12,45` or `12 45` could be one coordinate. So is a pair with anything else in its cell, such as brackets or a height. `12,83, 72,29` is read.
+- A single coordinate that can't be read may pass for a pair. `12,30,5 S` is queried as it has two cuts, but `12.5 30 S` is tested as 12.5 and 30 S.
+- Anything else in a heading's brackets is ignored without a warning, as in `Lat (south)`, `Lat (°S, WGS84)` or `Coordinates (°S)`. Its numbers then count as north and east. `Coordinates (long, lat)` is still read latitude first.
+- A sign outranks the heading, so `-12.83` is south under both `Lat (°N)` and `Lat (°S)`.
+
 ## The slips
 - Latitude and longitude swapped.
 - A wrong sign or hemisphere, in either coordinate.
@@ -72,6 +118,8 @@ These make 32 combinations. Each one that lands inside the region is listed, sim
 A table of five million records (500 MB), one in twenty of them outside its region, takes about 0.1 s and 30 MB on four cores with AVX-512. It takes 0.12 s with AVX2, 0.3 s on one core, and 0.35 s through a pipe, which can't be read on several cores. `python3 test/museum.py FOLDER` writes such a table.
 
 A table passes through a small buffer, so memory grows with the number of queries, at about 50 bytes each, and with the number of batches.
+
+With `--paper`, rows are tidied and tested one at a time. The same table takes about 1.6 s, and one with accented localities and pairs in degrees, minutes and seconds about 4 s, or 11 s through a pipe. Memory doesn't grow with the number of localities in regions that have a box. It does with each different name that has none, since the summary lists them.
 
 ## What's proved, and what's tested
 The proofs are about runs that finish. That the program doesn't panic or hang is only tested.
@@ -92,6 +140,10 @@ The proofs are about runs that finish. That the program doesn't panic or hang is
 - The rows of several lines that were found in a table's sections are all counted, and the first ten are kept to be named, in order. Any of them marks the table for following up. Finding those rows, numbering their lines and printing them are only tested, and so is the rule that no line is passed over in silence.
 - The text that's read passes through the buffer and on to be cut once and in order. A file's sections cover it with no gap or overlap, which holds because it's checked as each section is added. Filling the buffer from a file or a pipe, reading a pipe to its end, noticing that a file has changed and the guess at where a section's first row starts are only tested.
 
+**Proved about a paper's table:**
+- A `coordinates` cell that isn't blank, and that has several working cuts or reads as one coordinate, is never tested, and its row gets a query. Any other cell with a working cut is split at that cut. Where a cell can be cut is only tested.
+- A row whose tidied coordinates can be read, whose tidied region has a box and that has no extra cells is tested by those, with the plain version's verdict. The tidying itself is only tested: headings, regions, blank cells, letters and the order of a pair.
+
 **Proved about batches:**
 - A shared slip's counts are those of its batch's records that really are outside and inside, or of the ones from the region that it names. It explains at least two of those outside, and more than half.
 - Every combination that's shared, as NOTES.md defines that, is found, for the whole batch and for each of its regions. A single slip that explains most of the records outside, and at least two, is always one of those.
@@ -105,4 +157,4 @@ The proofs are about runs that finish. That the program doesn't panic or hang is
 
 The claims are at the top of the functions that they're about, and the longer proofs are in src/proofs.
 
-src/plain.tests has a plain version of the whole report, which the tests compare with the program's on generated tables. It cuts rows with the program's own code, so src/tables.tests also checks line ends, separators, stray quotes and rows of several lines on tables whose answers are known. test/planted.py compares the built program's queries with an independent model's, on 50,000 records with planted slips. test/long_table.py checks that the built program's vector code reads tables as its plain code does, and runs it on five million rows.
+src/plain.tests has a plain version of the whole report, which the tests compare with the program's on generated tables. It cuts rows with the program's own code, so src/tables.tests also checks line ends, separators, stray quotes and rows of several lines on tables whose answers are known. test/planted.py compares the built program's queries with an independent model's, on 50,000 records with planted slips. test/long_table.py checks that the built program's vector code reads tables as its plain code does, and runs it on five million rows. test/paper.py tidies generated tables with an independent model, and checks that `--paper` gives each the report that its tidied table gets without.

@@ -16,7 +16,7 @@ import ./tables { Section }
 // would explain them, and writes queries for the author.
 data Options {
   regions: cli.File,  // bounding boxes, under the headings region, south, north, west and east
-  paper: Bool,        // read the tables as a paper prints them
+  paper: Bool,        // read tables as papers print them, with locality and coordinates columns
   // specimens, under region, latitude, longitude, and optionally specimen and batch
   tables: Tables,
 }

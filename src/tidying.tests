@@ -119,3 +119,8 @@ test "a pair takes its letters after it's cut, and is put in order by them" {
   expect coordinates("18 S, 48", letters) == ("18 S", "48 N")
   expect coordinates("48 18", letters) is none
 }
+
+test "one coordinate that can't be read may pass for a pair" {
+  expect coordinates("12.5 30 S") == ("12.5", "30 S")
+  expect coordinates(each("12,30,5 S", "12,45", "12 45", "(12.5, 30.5)")) is none
+}
