@@ -203,6 +203,3 @@ pub fn outline_of(cell: [u8]) -> Outline {
 
   Outline { numbers, is_negative, axis: hemisphere?.axis }
 }
-
-// Whether the cell is a number with no sign or letter. It may be out of range.
-pub fn is_bare_number(cell: [u8]) -> Bool { numbers_at(cell, skip_spaces(cell, 0)).1 == cell.size }

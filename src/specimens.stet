@@ -228,7 +228,7 @@ pub fn Tally.new() -> Tally {
   Tally {}
 }
 
-fn Tally.region(edit self, name: Str, atlas: Atlas) -> Size? {
+inline fn Tally.region(edit self, name: Str, atlas: Atlas) -> Size? {
   proved require @is_for(atlas)
   claim @is_for(atlas) and result == atlas.find(name)
 
@@ -375,7 +375,14 @@ fn Tally.add_record(
 }
 
 // Adds a row that has the right number of cells. `name` is its region's.
-fn Tally.add_cells(edit self, line: Size, batch: Str, name: Str, cells: Cells, atlas: Atlas) {
+inline fn Tally.add_cells(
+  edit self,
+  line: Size,
+  batch: Str,
+  name: Str,
+  cells: Cells,
+  atlas: Atlas,
+) {
   proved require @is_for(atlas)
   claim @is_for(atlas) and @follows(old self)
   claim @found.counts.rows == old @found.counts.rows + 1

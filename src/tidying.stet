@@ -93,12 +93,14 @@ pub fn is_blank(cell: Str) -> Bool {
   cell.is_empty() or placeholders.any(word => cell.equals_no_case_ascii(word))
 }
 
+// Whether the cell is a number with no sign or letter. It may be out of range.
+fn is_bare_number(cell: Str) -> Bool {
+  outline = outlines.outline_of(cell)
+  outline.flaw is none and outline.axis is none and outline.numbers.degrees.start == 0
+}
+
 fn with_letter(cell: Str, letter: Letter?) -> Text {
-  if letter is some(given) and outlines.is_bare_number(cell) {
-    "{cell} {given.capital}"
-  } else {
-    cell
-  }
+  if letter is some(given) and is_bare_number(cell) { "{cell} {given.capital}" } else { cell }
 }
 
 // Tidies a cell of a latitude or longitude column, whose heading may give a letter.
