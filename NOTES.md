@@ -1,12 +1,11 @@
 # Notes
 
 ## Open questions
-1. With `--paper`, is a row that holds nothing but `NA` or `-` in its coordinates a blank row? For now it's counted as a record without coordinates, so that rule 5 holds of the table as it's printed. Tidied by hand, it would be blank and not counted.
-2. Should `º` and `˚` do for `°` in a heading, as they do in a coordinate? The ticket names only `°` and ignores anything else, so for now `Lat (ºS)` gives no hemisphere.
+1. With `--decimals`, what should a suggestion be if rounding would take it outside its region? At one place, 20.46°S would be 20.5°S, which a box that ends at 20.48°S doesn't hold. Rule 2 outranks the rounding, so for now just those suggestions get more places, and this one is printed as 20.46°S. The other choices are to round toward the box, which a narrow box may not allow, or to give up rule 2.
 
 ## Rules that must always hold
 1. A record that is already inside its region never gets a suggested correction.
-2. Every suggestion lands inside the region.
+2. Every suggestion lands inside the region, as it's printed.
 3. When several slips fit, all are listed.
 4. The vector code gives exactly the verdicts of a plain version, on whole-number coordinates.
 5. No record goes missing: each is inside, queried, or reported as not checked. If a report is printed, each line of a table is a counted record, the headings or part of a blank row, or belongs to a row of several lines that the summary names or counts.
@@ -14,6 +13,7 @@
 7. The summary's line on rows of several lines is the same from a file of any length and through a pipe.
 8. With `--paper`, a cell that can be cut into coordinates in several ways is never tested. It's queried.
 9. With `--paper`, each record gets just the verdict and suggestions that it would get without, had it been tidied by README.md's rules.
+10. `--decimals` changes only the coordinates on suggestion lines. Verdicts, counts, shared slips and the exit code are the same with it as without.
 
 ## Other rules
 - Coordinates and edges are rounded to the nearest unit in the same way, so a record less than 12 mm outside may count as inside. A suggestion's seventh decimal may differ from the author's.
@@ -40,6 +40,8 @@
 - If a table's file changes or grows while it's read, the run stops with 2 and says so. The boxes are read again instead. A change is known by the file's size and time, so one that keeps both can be missed.
 
 With `--paper`:
+- A row that holds nothing but `NA`, `-` or the like in its coordinates is a record without coordinates, and not a blank row.
+- `º` and `˚` do for `°` in a heading's brackets.
 - A heading loses only its last pair of brackets, with any that are nested in it. Two headings that then match, such as `Lat (°S)` and `Lat. (decimal)`, stop the run if that column is needed.
 - The separator is the one that gives the most of a region, a latitude and a longitude. `coordinates` gives the last two.
 - A locality with no box and nothing before its first colon is named whole in the summary.
@@ -47,3 +49,8 @@ With `--paper`:
 - A signed number doesn't take the heading's letter, but that letter still says which of a pair is the latitude. Separate latitude and longitude columns are never exchanged.
 - A number that's out of range takes the heading's letter too, so its query quotes `200 W`.
 - In the check for stray quotes, a record is one that has two coordinates and a region with a box once it's tidied. A quote before a pair is trusted, as one before a number is.
+
+With `--decimals N`:
+- Each coordinate of a suggestion is in decimal degrees, and is rounded to N places with a half going away from zero. None has fewer places, and one that comes to zero keeps its letter.
+- If that point is in none of the region's boxes, it gets the fewest extra places that put it in one, counting both coordinates' together. In a tie, the longitude gets them. A coordinate never needs more than seven.
+- What's rounded is the coordinate in whole units, which is the one suggested without the option. So one that's less than 6 mm short of a half may count as a half: 12.82499999 is suggested as 12.825 without the option, and as 12.83 at two places.
