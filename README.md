@@ -97,7 +97,7 @@ Each row is tidied by these rules, and is then treated as any other, including f
 
 **Both coordinates in one cell** are cut at a comma, semicolon or slash, with any spaces around it, or at spaces alone. They're a pair if just one cut leaves a readable coordinate on each side, and the whole cell can't be read as one coordinate. Any other cell that isn't blank is queried. The latitude comes first, unless the first is marked E or W and the second N or S, by its own letter or else the heading's. Queries quote the latitude first.
 
-**A hemisphere in the heading** is just N, S, E or W in its brackets, with or without a ° before it, as in `Latitude (°S)`. `Coordinates (°S, °W)` gives those of the cell's first and second. Case and spaces don't matter. A number with no sign or letter of its own takes the heading's, and is quoted as `12.83 S`.
+**A hemisphere in the heading** is just N, S, E or W in its brackets, with or without a ° before it, as in `Latitude (°S)`. `º` and `˚` do for `°`. `Coordinates (°S, °W)` gives those of the cell's first and second. Case and spaces don't matter. A number with no sign or letter of its own takes the heading's, and is quoted as `12.83 S`.
 
 ### Limits of these rules
 - A locality is matched by its text alone. `Atlanta, Georgia` is tested against the box for Georgia, and `Peru, Indiana, USA` against Peru's.

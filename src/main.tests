@@ -911,6 +911,29 @@ test "so does each of a pair, by its own table's heading" with scenarios {
   })
 }
 
+test "a heading's degree sign may be a look-alike, and a row of just NA is a record"
+    with scenarios {
+  with_tool(() => {
+    table = each(
+      "Voucher,Locality,Lat. (ºS),Long. (˚W)\nM1,PERU: Cusco,12.83,72.29\n,,NA,-\nM2,Peru,73.85,3.75\n",
+      "Voucher;Locality;Coordinates (˚S, ºW)\nM1;Peru;12.83/72.29\n;;NA\nM2;Peru;73.85/3.75\n",
+    )
+    stdout = """
+      standard input: 3 records
+        1 inside the stated region
+        1 outside, where a slip would explain it
+        1 without coordinates
+
+      Queries for the author
+
+      Line 4, M2: 73.85 S, 3.75 W is outside Peru.
+        Should it be 3.75°S, 73.85°W (latitude and longitude swapped)?
+
+      """
+    expect run_paper(table) == CommandResult { exit_code: 1, stdout }
+  })
+}
+
 test "a stray quote can't hide a paper's record" with scenarios {
   with_tool(() => {
     table = each(

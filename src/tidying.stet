@@ -35,7 +35,7 @@ pub table Letter | capital: Str | axis: Axis {
 pub data Letters { first: Letter? = none, second: Letter? = none }
 
 fn letter_in(text: Str) -> Letter? {
-  bare = unicode.words(text).join("")
+  bare = unicode.words(text).join("").replace("º", "°").replace("˚", "°")
   Letter.all.first_where(letter => bare.trim_prefix("°").equals_no_case_ascii(letter.capital))
 }
 

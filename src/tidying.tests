@@ -95,8 +95,28 @@ test "a heading's brackets may give a hemisphere" {
     == Letters { first: :east, second: :north }
 }
 
+test "a look-alike does for the degree sign" {
+  (one, other) = (each("°", "º", "˚"), each("°", "º", "˚ "))
+  letters = Letters { first: :south, second: :west }
+  expect column_letters("lat ({one}s)", "long ({other}W)") == letters
+  expect pair_letters("coordinates ({one}S, {other}w)") == letters
+  expect column_letters("lat ({one}{other}s)", "long (w{one})") == Letters {}
+}
+
 test "anything else in them is ignored" {
-  ending = each("", "()", "(°)", "(s°)", "(°°s)", "(ºs)", "(south)", "(n/s)", "((s))", "(s, wgs84)")
+  ending = each(
+    "",
+    "()",
+    "(°)",
+    "(s°)",
+    "(°°s)",
+    "(os)",
+    "(:s)",
+    "(south)",
+    "(n/s)",
+    "((s))",
+    "(s, wgs84)",
+  )
   expect column_letters("lat {ending}", "long (s, w)") == Letters {}
   expect pair_letters("coordinates {ending}") == Letters {}
   expect pair_letters("coordinates ({each("s", "s,", ",w", "s w", "s; w", "s, w, e")})")

@@ -106,7 +106,7 @@ def report_on_file(path, *options):
 
 def check_table(rng, count, has_pairs):
     letters = rng.choice([["", ""], ["S", "W"], rng.choices("NSEW", k=2), ["E", "N"]])
-    marks = [rng.choice(["{}", "°{}", " ° {} "]).format(letter or "WGS84") for letter in letters]
+    marks = [rng.choice(["{}", "°{}", " ° {} ", "º{}", "˚ {}"]).format(letter or "WGS84") for letter in letters]
     headings = [f"Coordinates ({','.join(marks)})"] if has_pairs else [f"Lat. ({marks[0]})", f"Long({marks[1]})"]
     printed, tidied = [["ID.", "Batch", "Locality", *headings]], [["id", "batch", "region", "lat", "lon"]]
     bad_pairs = []
