@@ -1,4 +1,4 @@
-// proofread [--paper] --regions FILE TABLE...
+// proofread [--paper] [--decimals N] --regions FILE TABLE...
 //
 // Exits with 0 if there's nothing to follow up, 1 if there is, 2 if an input can't be used, and 3
 // if output was lost.
@@ -9,6 +9,7 @@ import ./printer { Printer }
 import ./regions { Atlas }
 import ./report
 import ./review
+import ./rounding { Places }
 import ./sheets { Unusable }
 import ./tables { Section }
 
@@ -17,13 +18,17 @@ import ./tables { Section }
 data Options {
   regions: cli.File,  // bounding boxes, under the headings region, south, north, west and east
   paper: Bool,        // read tables as papers print them, with locality and coordinates columns
+  // give suggestions in decimal degrees, to N places, or more if needed to stay in the region
+  decimals: Places?,
   // specimens, under region, latitude, longitude, and optionally specimen and batch
   tables: Tables,
 }
 
 type Tables = List<cli.FileOrDash> where it.size > 0
 
-Options is cli.Cli { regions as "-r --regions FILE", tables as "TABLE" }
+Options is cli.Cli {
+  regions as "-r --regions FILE", decimals as "--decimals N", tables as "TABLE"
+}
 
 // The ways that a run can fail. A Text is the message for the user.
 type Failure = bad_input(Text) | write_failed(Text) | output_closed
@@ -49,7 +54,11 @@ fn read_atlas(file: cli.File) -> Atlas {
 }
 
 // Returns whether there's anything to follow up.
-fn write_reports(take papers: List<(Text, List<Section>)>, atlas: Atlas) -> Bool {
+fn write_reports(
+  take papers: List<(Text, List<Section>)>,
+  atlas: Atlas,
+  decimals: Places?,
+) -> Bool {
   proved require every paper in papers {
     every section in paper.1 { section.found.adds_up() }
   }
@@ -59,7 +68,7 @@ fn write_reports(take papers: List<(Text, List<Section>)>, atlas: Atlas) -> Bool
     if at > 0 { out.add("\n") }
     paper = review.review(sections)
     if paper.needs_attention() { needs_attention = true }
-    report.write(name, paper, take sections, atlas, edit out)
+    report.write(name, paper, take sections, atlas, decimals, edit out)
   }
 
   out.finish()
@@ -79,7 +88,7 @@ fn run(options: Options) -> Bool {
     )
   }
 
-  write_reports(papers, atlas) catch e {
+  write_reports(papers, atlas, options.decimals) catch e {
     if e.reason is :closed { fail Failure.output_closed }
     fail Failure.write_failed("the output is incomplete: {e.text()}")
   }

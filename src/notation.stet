@@ -279,12 +279,12 @@ inline fn decimals_for(size: u32, unit: u32, step: u32) -> u64 {
   eight_digits(decimals)
 }
 
-inline fn add_decimals(edit out: AngleText, size: u32, unit: u32, step: u32) {
-  proved require size < unit and is_step_for(step, unit)
+inline fn add_decimals(edit out: AngleText, size: u32, unit: u32, step: u32, min_places: Size = 0) {
+  proved require size < unit and is_step_for(step, unit) and min_places <= max_decimals(unit)
   claim continues(out, old out) and has_decimals(out.bytes, old out.size, out.size, size, unit)
 
   digits = decimals_for(size, unit, step)
-  count = 8 - digits.leading_zeros() / 8
+  count = max(8 - digits.leading_zeros() / 8, min_places)
   proof digits_become_text(digits)
   out.add_word('.', min(count, 1))
   out.add_word(digits | zeros, count)
@@ -317,14 +317,16 @@ inline fn add_mark(edit out: AngleText, part: Notation) {
 }
 
 // Returns the angle's size. Its sign is left to a hemisphere's letter, which is harder to overlook.
-pub inline fn angle_text(angle: Angle, notation: Notation) -> AngleText {
+// Decimal degrees are padded with zeros to `min_places`.
+pub inline fn angle_text(angle: Angle, notation: Notation, min_places: Size = 0) -> AngleText {
+  require min_places <= 8
   claim is_written(result.text(), Int(angle).abs(), notation)
 
   var out = AngleText { bytes: [0; 32], size: 0 }
   size = u32(Int(angle).abs())
   add_degrees(edit out, size)
   if notation is :degrees {
-    add_decimals(edit out, size % degree, degree, 9)
+    add_decimals(edit out, size % degree, degree, 9, min_places)
     add_mark(edit out, :degrees)
     return out
   }
@@ -351,9 +353,11 @@ pub proof fn reads_back(
   notation: Notation,
   axis: Axis,
   is_negative: Bool,
+  min_places: Size,
 ) {
+  require min_places <= 8
   require cell
-    == angle_text(angle, notation).text()
+    == angle_text(angle, notation, min_places).text()
       + (if is_negative { axis.negative } else { axis.positive }).bytes
   claim not (parse(cell) fails _)
   claim if parse(cell) returns back {
@@ -361,7 +365,7 @@ pub proof fn reads_back(
       and back.axis == axis
   }
 
-  text = angle_text(angle, notation).text()
+  text = angle_text(angle, notation, min_places).text()
   numbers = numbers_for(text.size, Int(angle).abs(), notation)
   figures_are_written(cell, text, Int(angle).abs(), notation)
   outlines.finds_printed_numbers(cell, numbers, axis, is_negative)

@@ -6,6 +6,7 @@ import ./printer { Printer }
 import ./queries { Page }
 import ./regions { Atlas }
 import ./review { Pattern, Review }
+import ./rounding { Places }
 import ./slips { combinations }
 import ./tables { Section }
 import ./wording { printable }
@@ -93,6 +94,7 @@ pub fn write(
   paper: Review,
   take sections: List<Section>,
   atlas: Atlas,
+  decimals: Places?,
   edit out: Printer,
 ) {
   out.add(opening(name, paper, atlas))
@@ -109,7 +111,7 @@ pub fn write(
     pages,
     :in_order,
     replace(edit out, Printer.new()),
-    ((lines_before, page)) => wording.page_text(page, lines_before, atlas),
+    ((lines_before, page)) => wording.page_text(page, lines_before, atlas, decimals),
     (edit writer, take text) => writer.add(text),
   )
 }

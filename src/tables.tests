@@ -24,7 +24,7 @@ fn report_from(sections: [Section], atlas: Atlas) -> Text {
   var out = report.opening("table", review.review(sections), atlas).into_bytes()
   for section in sections {
     for page in section.found.queries.pages {
-      out += wording.page_text(page, section.lines_before, atlas)
+      out += wording.page_text(page, section.lines_before, atlas, none)
     }
   }
 

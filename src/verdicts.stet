@@ -30,7 +30,7 @@ spec fn lists_fits(suggested: Combinations, position: Position, region: [Bounds]
   }
 }
 
-pub fn judge(position: Position, region: [Bounds]) -> Verdict {
+pub inline fn judge(position: Position, region: [Bounds]) -> Verdict {
   // The verdict is exactly the plain version's.
   claim every n: Slips { includes(result.landings, n) == position.lands(n, region) }
   claim position.lands(as_written, region) or lists_fits(result.suggested, position, region)

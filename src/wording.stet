@@ -6,9 +6,10 @@ import ./notation { AngleText, Axis }
 import ./output { Output, Snippet, snippet }
 import ./queries { Angles, Choice, PaddedCell, Page, Query }
 import ./regions { Atlas, Region }
+import ./rounding { Places }
 import ./slips { Position, Slips, combinations, has }
 import ./verdicts { Verdict }
-import ./globe
+import ./globe { Bounds }
 
 // Cells come from strangers, so they mustn't break a line or control the terminal.
 pub fn printable(cell: Str) -> Text { printf.replace_control_chars(cell) }
@@ -140,8 +141,8 @@ inline fn reading_texts(angles: Angles) -> [AngleText; 4] {
   ]
 }
 
-spec fn coordinate_text(texts: [AngleText; 4], choice: Choice, axis: Axis) -> [u8] {
-  texts[choice.at].text() + (if choice.is_negative { axis.negative } else { axis.positive }).bytes
+spec fn coordinate_text(size: AngleText, choice: Choice, axis: Axis) -> [u8] {
+  size.text() + (if choice.is_negative { axis.negative } else { axis.positive }).bytes
 }
 
 // Each coordinate that's printed for a suggestion reads back as that of its point.
@@ -153,7 +154,7 @@ pub proof fn suggestions_read_back(angles: Angles, combination: Slips, axis: Axi
   }
 
   require angles.position().corrected(combination) is not none
-  require cell == coordinate_text(reading_texts(angles), choice, axis)
+  require cell == coordinate_text(reading_texts(angles)[choice.at], choice, axis)
 
   claim not (notation.parse(cell) fails _)
   claim if notation.parse(cell) returns back
@@ -163,24 +164,58 @@ pub proof fn suggestions_read_back(angles: Angles, combination: Slips, axis: Axi
   }
 
   angle = lanes.from_lane(angles.values[choice.at]) else 0
-  notation.reads_back(cell, angle, angles.notations[choice.at], axis, choice.is_negative)
+  notation.reads_back(cell, angle, angles.notations[choice.at], axis, choice.is_negative, 0)
 }
 
-spec fn suggestion_text(combination: Slips, angles: Angles, texts: [AngleText; 4]) -> [u8] {
+// The text of a suggestion's latitude and longitude with `--decimals`. Their letters are those of
+// the exact point, so one that comes to zero keeps its own.
+fn rounded_texts(
+  combination: Slips,
+  angles: Angles,
+  places: Places,
+  boxes: [Bounds],
+) -> (AngleText, AngleText) {
+  exact = angles.position().corrected(combination) else panic("a suggestion is a position")
+  point = rounding.round_inside(exact, places, boxes)
+  (
+    notation.angle_text(point.latitude, :degrees, places),
+    notation.angle_text(point.longitude, :degrees, places),
+  )
+}
+
+spec fn suggestion_text(
+  combination: Slips,
+  angles: Angles,
+  texts: [AngleText; 4],
+  decimals: Places?,
+  boxes: [Bounds],
+) -> [u8] {
   opaque
 
   (y, x) = angles.choose(combination)
-  coordinate_text(texts, y, :latitude)
+  (latitude, longitude) = if decimals is some(places) {
+    rounded_texts(combination, angles, places, boxes)
+  } else {
+    (texts[y.at], texts[x.at])
+  }
+
+  coordinate_text(latitude, y, :latitude)
     + ", ".bytes
-    + coordinate_text(texts, x, :longitude)
+    + coordinate_text(longitude, x, :longitude)
     + explanations[explanation_index(combination, angles, y, x)].text()
 }
 
-spec fn suggestion_lines(listed: [Slips], angles: Angles, texts: [AngleText; 4]) -> [u8] {
+spec fn suggestion_lines(
+  listed: [Slips],
+  angles: Angles,
+  texts: [AngleText; 4],
+  decimals: Places?,
+  boxes: [Bounds],
+) -> [u8] {
   last = listed.last() else return []
-  suggestion_lines(listed[..listed.size - 1], angles, texts)
+  suggestion_lines(listed[..listed.size - 1], angles, texts, decimals, boxes)
     + (if listed.size == 1 { first_opening } else { later_opening }).text()
-    + suggestion_text(last, angles, texts)
+    + suggestion_text(last, angles, texts, decimals, boxes)
 }
 
 inline fn explanation_index(combination: Slips, angles: Angles, y: Choice, x: Choice) -> Int {
@@ -195,13 +230,21 @@ inline fn add_suggestion(
   combination: Slips,
   angles: Angles,
   texts: [AngleText; 4],
+  decimals: Places?,
+  boxes: [Bounds],
 ) {
-  claim out.bytes == old out.bytes + suggestion_text(combination, angles, texts)
+  claim out.bytes == old out.bytes + suggestion_text(combination, angles, texts, decimals, boxes)
 
   (y, x) = angles.choose(combination)
-  out.add(texts[y.at])
+  (latitude, longitude) = if decimals is some(places) {
+    rounded_texts(combination, angles, places, boxes)
+  } else {
+    (texts[y.at], texts[x.at])
+  }
+
+  out.add(latitude)
   out.add(latitude_letters[Int(y.is_negative)])
-  out.add(texts[x.at])
+  out.add(longitude)
   out.add(longitude_letters[Int(x.is_negative)])
   out.add(explanations[explanation_index(combination, angles, y, x)])
 }
@@ -212,8 +255,11 @@ inline fn add_suggestions(
   suggested: Combinations,
   angles: Angles,
   texts: [AngleText; 4],
+  decimals: Places?,
+  boxes: [Bounds],
 ) {
-  claim out.bytes == old out.bytes + suggestion_lines(in_order(suggested), angles, texts)
+  claim out.bytes
+    == old out.bytes + suggestion_lines(in_order(suggested), angles, texts, decimals, boxes)
 
   var ranks = rank_set(suggested), opening = first_opening
   spec var done = 0
@@ -225,7 +271,7 @@ inline fn add_suggestions(
       has_bit32(ranks, rank) == (rank >= done and lanes.includes(suggested, by_rank[rank]))
     }
 
-    invariant out.bytes == old out.bytes + suggestion_lines(listed, angles, texts)
+    invariant out.bytes == old out.bytes + suggestion_lines(listed, angles, texts, decimals, boxes)
     invariant opening == if listed.size == 0 { first_opening } else { later_opening }
 
     rank = ranks.trailing_zeros()
@@ -236,7 +282,7 @@ inline fn add_suggestions(
     prove ranked(suggested, rank + 1) == ranked(suggested, done) + [by_rank[rank]]
     ranks &= ranks - 1
     out.add(opening)
-    add_suggestion(edit out, by_rank[rank], angles, texts)
+    add_suggestion(edit out, by_rank[rank], angles, texts, decimals, boxes)
     opening = later_opening
     spec done = rank + 1
   }
@@ -266,17 +312,24 @@ const no_suggestion =
   "  No common slip explains it. Could you check the coordinates and the region?\n"
 
 // A query ends with a line for each of its verdict's suggestions, and has no others.
-spec fn outside_text(angles: Angles, region: Region, verdict: Verdict) -> [u8] {
+spec fn outside_text(angles: Angles, region: Region, verdict: Verdict, decimals: Places?) -> [u8] {
   whereabouts[Int(is_possible(angles.position()))].text()
     + region.printable_name.bytes
     + ".\n".bytes
     + (if verdict.suggested == 0 { no_suggestion } else { "" }).bytes
-    + suggestion_lines(in_order(verdict.suggested), angles, reading_texts(angles))
+    + suggestion_lines(
+      in_order(verdict.suggested),
+      angles,
+      reading_texts(angles),
+      decimals,
+      region.boxes,
+    )
 }
 
-inline fn add_outside(edit out: Output, angles: Angles, region: Region) {
+inline fn add_outside(edit out: Output, angles: Angles, region: Region, decimals: Places?) {
   claim out.bytes
-    == old out.bytes + outside_text(angles, region, verdicts.judge(angles.position(), region.boxes))
+    == old out.bytes
+      + outside_text(angles, region, verdicts.judge(angles.position(), region.boxes), decimals)
 
   texts = reading_texts(angles)
   position = angles.position()
@@ -285,7 +338,7 @@ inline fn add_outside(edit out: Output, angles: Angles, region: Region) {
   out.add_bytes(region.printable_name)
   out.add_bytes(".\n")
   if suggested == 0 { out.add_bytes(no_suggestion) }
-  add_suggestions(edit out, suggested, angles, texts)
+  add_suggestions(edit out, suggested, angles, texts, decimals, region.boxes)
 }
 
 fn flaw_text(axis: Axis, cell: PaddedCell) -> Text? {
@@ -299,13 +352,14 @@ fn flaw_text(axis: Axis, cell: PaddedCell) -> Text? {
 
 const ask_again = ".\n  Could you give the coordinates again?\n"
 
-inline fn add_query(edit out: Output, query: Query, atlas: Atlas) {
+inline fn add_query(edit out: Output, query: Query, atlas: Atlas, decimals: Places?) {
   // A record is judged by its own angles, against its own region's boxes.
-  claim before add_outside(_, angles, region) {
+  claim before add_outside(_, angles, region, places) {
     query.reason is :outside(at, kept)
       and angles == kept
       and at < atlas.regions.size
       and region == atlas.regions[at]
+      and places == decimals
   }
 
   claim add_outside.calls.size <= 1
@@ -322,7 +376,7 @@ inline fn add_query(edit out: Output, query: Query, atlas: Atlas) {
   match query.reason {
     :outside(region, angles) => {
       add_coordinates(edit out, query)
-      add_outside(edit out, angles, atlas.regions[region])
+      add_outside(edit out, angles, atlas.regions[region], decimals)
     }
     :wrong_letter => {
       add_coordinates(edit out, query)
@@ -349,10 +403,17 @@ inline fn add_query(edit out: Output, query: Query, atlas: Atlas) {
   }
 }
 
-pub simd fn page_text(page: Page, lines_before: Size, atlas: Atlas) -> List<u8> {
+pub simd fn page_text(page: Page, lines_before: Size, atlas: Atlas, decimals: Places?) -> List<u8> {
   claim if succeeds { add_query.calls.size == page.held.size }
 
   var out = Output.new(8 * page.size)
-  page.each_query(lines_before, query => add_query(edit out, query, atlas))
+
+  // The first loop is inlined without the rounding, which would slow it even if it's unused.
+  if decimals is none {
+    page.each_query(lines_before, query => add_query(edit out, query, atlas, none))
+  } else {
+    page.each_query(lines_before, query => add_query(edit out, query, atlas, decimals))
+  }
+
   out.into_bytes()
 }
