@@ -467,9 +467,13 @@ test "a reader that goes away ends the tool with 141" with scenarios {
   })
 }
 
-fn plain_result(table: [u8]) -> CommandResult {
-  atlas = regions.read_atlas(samples.boxes) catch _ { panic("the boxes are valid") }
-  (stdout, needs_attention) = plain.report("table", table, atlas) catch e {
+fn plain_result(
+  table: [u8],
+  boxes_text: Str = samples.boxes,
+  decimals: Int? = none,
+) -> CommandResult {
+  atlas = regions.read_atlas(boxes_text) catch _ { panic("the boxes are valid") }
+  (stdout, needs_attention) = plain.report("table", table, atlas, decimals) catch e {
     return CommandResult { exit_code: 2, stderr: "proofread: table, line {e.line}: {e.reason}\n" }
   }
 
@@ -482,6 +486,25 @@ test "any table gets the plain version's report" (row_count: u8) with scenarios 
   files = [("boxes", samples.boxes.bytes), ("table", table[..])]
   scenarios.run(main, autostart: false, files: files, () => {
     expect run_command("-r boxes table") == plain_result(table)
+  })
+}
+
+// Many of the samples' coordinates are on these edges, or a rounding away from them.
+const ragged_boxes = """
+  region,south,north,west,east
+  Kenya,-4°59′59\u{2033},3°59′,-36°05′,70.0599
+  Gulf of Guinea,-0°05′,4.0959,1°59′,17°30′59\u{2033}
+  Gulf of Guinea,-13.06,-0°05′,-179.9996,0.00009
+  Fiji,-17°59′,13°05′,179°05′,-179°59′
+  """
+
+test "and so does any with --decimals" (row_count: u8, places: Places) with scenarios {
+  table = samples.any_table(row_count % 64)
+  trace(table.utf8_lossy())
+  files = [("boxes", ragged_boxes.bytes), ("table", table[..])]
+  scenarios.run(main, autostart: false, files: files, () => {
+    expect run_command("--decimals {places} -r boxes table")
+      == plain_result(table, ragged_boxes, places)
   })
 }
 

@@ -2,7 +2,7 @@
 // table whole with the CSV library, and tests one record and one combination at a time.
 import printf
 import unicode
-import ./globe { Angle, Bounds }
+import ./globe { Angle, Bounds, Point }
 import ./notation { Axis, Coordinate, Flaw, Notation }
 import ./regions { Atlas }
 import ./sheets { Row, Sheet }
@@ -38,6 +38,34 @@ pub fn angle_text(angle: Angle, notation: Notation, axis: Axis) -> Text {
   out + if angle < 0 { axis.negative } else { axis.positive }
 }
 
+fn fixed_text(angle: Angle, places: Int, axis: Axis) -> Text {
+  scale = 10.pow(places)
+  digits = (2 * Int(angle).abs() * scale + globe.degree) / (2 * globe.degree)
+  letter = if angle < 0 { axis.negative } else { axis.positive }
+  "{digits / scale}.{(digits % scale).zero_pad(places)}°{letter}"
+}
+
+fn read_back(cell: Str) -> Angle {
+  written = notation.parse(cell).readings.written catch _ { none }
+  written else panic("a suggestion can be read")
+}
+
+// Tries ever more places, until what's printed reads back as a point in the region.
+fn rounded_texts(point: Point, places: Int, boxes: [Bounds]) -> (Text, Text) {
+  var extra = 0
+  loop {
+    for share in 0..=extra {
+      y = fixed_text(point.latitude, places + share, :latitude)
+      x = fixed_text(point.longitude, places + extra - share, :longitude)
+      if globe.is_inside(Point { latitude: read_back(y), longitude: read_back(x) }, boxes) {
+        return (y, x)
+      }
+    }
+
+    extra += 1
+  }
+}
+
 fn slip_names(slip: Str, in_latitude: Bool, in_longitude: Bool) -> List<Text> {
   match (in_latitude, in_longitude) {
     (false, false) => []
@@ -62,14 +90,24 @@ fn slips_text(n: Slips, are_decimal: (Bool, Bool)?) -> Text {
   names.join("; ")
 }
 
-fn suggestion_text(n: Slips, first: Coordinate, second: Coordinate) -> Text {
+fn suggestion_text(
+  n: Slips,
+  first: Coordinate,
+  second: Coordinate,
+  decimals: Int?,
+  boxes: [Bounds],
+) -> Text {
   point = Position { latitude: first.readings, longitude: second.readings }.corrected(n)
     else panic("only a possible reading lands")
   (y, x) = if has(n, :swapped) { (second, first) } else { (first, second) }
   y_in = if has(n, :latitude_minutes) { y.misread_in } else { y.written_in }
   x_in = if has(n, :longitude_minutes) { x.misread_in } else { x.written_in }
-  latitude = angle_text(point.latitude, y_in, :latitude)
-  longitude = angle_text(point.longitude, x_in, :longitude)
+  (latitude, longitude) = if decimals is some(places) {
+    rounded_texts(point, places, boxes)
+  } else {
+    (angle_text(point.latitude, y_in, :latitude), angle_text(point.longitude, x_in, :longitude))
+  }
+
   "{latitude}, {longitude} ({slips_text(n, (y.written_in == :degrees, x.written_in == :degrees))})"
 }
 
@@ -136,7 +174,7 @@ fn Paper.note_lines(edit self, sheet: Sheet) {
 }
 
 // Returns what to ask about the row, if anything.
-fn Paper.add_row(edit self, sheet: Sheet, layout: Layout, atlas: Atlas) -> Text? {
+fn Paper.add_row(edit self, sheet: Sheet, layout: Layout, atlas: Atlas, decimals: Int?) -> Text? {
   @row_count += 1
   if problem_in(sheet, layout) is some(problem) {
     @untested += 1
@@ -183,9 +221,8 @@ fn Paper.add_row(edit self, sheet: Sheet, layout: Layout, atlas: Atlas) -> Text?
   }
 
   for at, n in listed {
-    text.add(
-      "  {if at == 0 { "Should it be" } else { "Or" }} {suggestion_text(n, first, second)}?\n"
-    )
+    suggestion = suggestion_text(n, first, second, decimals, atlas.regions[region].boxes)
+    text.add("  {if at == 0 { "Should it be" } else { "Or" }} {suggestion}?\n")
   }
 
   text
@@ -254,7 +291,7 @@ fn long_rows_line(rows: [Text]) -> Text {
 }
 
 // Returns the report, and whether there's anything to follow up.
-pub fn report(name: Str, bytes: [u8], atlas: Atlas) -> (Text, Bool) {
+pub fn report(name: Str, bytes: [u8], atlas: Atlas, decimals: Int? = none) -> (Text, Bool) {
   source = sheets.Source.new(bytes, headings => specimens.score(headings, false))
   var sheet = source.open(), paper = Paper {}
   layout = Layout {
@@ -270,7 +307,7 @@ pub fn report(name: Str, bytes: [u8], atlas: Atlas) -> (Text, Bool) {
   while sheet.next() {
     sheet.check_quotes(row => is_record(row, layout, atlas))
     paper.note_lines(sheet)
-    query = paper.add_row(sheet, layout, atlas) else continue
+    query = paper.add_row(sheet, layout, atlas, decimals) else continue
     specimen = sheet.row().cell(layout.name)
     paper.queries.add("\nLine {sheet.line()}")
     if not specimen.is_empty() { paper.queries.add(", {printable(specimen)}") }

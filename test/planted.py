@@ -2,8 +2,10 @@
 """Plants slips in a long table, and compares the built program's queries with a plain model's.
 
 This is the test that runs the real vector instructions, and that reads suggestions back from the
-printed report. It runs in an empty folder. An argument sets the number of records.
+printed report, with --decimals and without. It runs in an empty folder. An argument sets the number
+of records.
 """
+import functools
 import itertools
 import os
 import random
@@ -21,7 +23,9 @@ BOXES = [
     ("Ecuador", "-5", "1.5", "-81.1", "-75.2"),
     ("Ecuador", "-1.5", "1.7", "-92", "-89.2"),
     ("Gulf of Guinea", "-2", "6", "-2", "9"),
+    ("Aldabra", "-9.4975", "-9.3625", "46.1925", "46.5275"),
 ]
+SUGGESTION = re.compile(r"^(  Should it be|  Or) (\S+[NS]), (\S+[EW]) ", re.MULTILINE)
 REGIONS = {}
 for name, *edges in BOXES:
     REGIONS.setdefault(name, []).append([int(Fraction(edge) * DEGREE) for edge in edges])
@@ -74,10 +78,38 @@ def expected_points(region, cells):
     )
 
 
+@functools.cache
 def read_angle(text):
     parts = re.findall(r"[\d.]+", text)
     size = sum(Fraction(part) * DEGREE / 60**i for i, part in enumerate(parts))
+    size = size.numerator if size.denominator == 1 else size  # Whole numbers are quicker.
     return -size if text[-1] in "SW" else size
+
+
+@functools.cache
+def rounded(text, places):
+    digits = (2 * abs(read_angle(text)) * 10**places + DEGREE) // (2 * DEGREE)
+    return f"{digits // 10**places}.{digits % 10**places:0{places}}°{text[-1]}"
+
+
+def check_decimals(command, plain, places):
+    """Returns how many suggestions needed more places."""
+    run = subprocess.run(command + ["--decimals", str(places)], capture_output=True, encoding="utf-8")
+    assert (run.returncode, run.stderr) == (1, ""), (run.returncode, run.stderr)
+    assert SUGGESTION.sub(r"\1 ", run.stdout) == SUGGESTION.sub(r"\1 ", plain)
+
+    longer = 0
+    for before, after in zip(plain.split("\nLine ")[1:], run.stdout.split("\nLine ")[1:]):
+        region = re.search(r" is (?:outside|not a possible position in) (.*)\.\n", before)[1]
+        for (_, *exact), (_, *printed) in zip(SUGGESTION.findall(before), SUGGESTION.findall(after)):
+            assert is_inside(region, *map(read_angle, printed)), after
+            usual = [rounded(text, places) for text in exact]
+            if printed != usual:
+                assert not is_inside(region, *map(read_angle, usual)), after
+                for text, shown in zip(exact, printed):
+                    assert shown in [rounded(text, more) for more in range(places, 8)], after
+                longer += 1
+    return longer
 
 
 def main():
@@ -110,11 +142,12 @@ def main():
 
     found = {}
     for query in run.stdout.split("\nLine ")[1:]:
-        points = re.findall(r"^  (?:Should it be|Or) (\S+[NS]), (\S+[EW]) ", query, re.MULTILINE)
-        found[int(query.split(",")[0])] = sorted((read_angle(y), read_angle(x)) for y, x in points)
+        points = SUGGESTION.findall(query)
+        found[int(query.split(",")[0])] = sorted((read_angle(y), read_angle(x)) for _, y, x in points)
     assert list(found) == list(expected), sorted(found.keys() ^ expected.keys())[:10]
     for line, points in expected.items():
         assert found[line] == points, (rows[line - 1], found[line], points)
+    assert sum(check_decimals(command, run.stdout, places) for places in range(1, 7)) > 0
 
 
 main()
