@@ -17,16 +17,53 @@ table step_of(places: Int) -> Int {
   else => 1
 }
 
-// A half goes away from zero.
+// Whether `near` is the closest angle that has no more places, with a half going away from zero.
+spec fn is_rounded(near: Int, angle: Int, places: Places) -> Bool {
+  scale = 10.pow(places)
+  (size, near_size) = if angle < 0 { (-angle, -near) } else { (angle, near) }
+  near_size * scale % degree == 0 and -degree < 2 * (near_size - size) * scale <= degree
+}
+
 fn rounded(angle: Angle, places: Int) -> Angle {
+  claim if Places.of(places) is some(count) {
+    is_rounded(result, angle, count)
+  } else {
+    result == angle
+  }
+
   step = step_of(places)
   size = (Int(angle).abs() + step / 2) / step * step
   Angle(if angle < 0 { -size } else { size })
 }
 
+spec fn is_at_least(near: Angle, angle: Angle, places: Int) -> Bool {
+  near == angle or any more in places..all_places { near == rounded(angle, more) }
+}
+
+spec fn keeps_sign(near: Angle, angle: Angle) -> Bool { near == 0 or near.sign() == angle.sign() }
+
 // Returns the point rounded to `places`, or if that's outside the region, to as few more as it
 // takes.
 pub fn round_inside(point: Point, places: Places, region: [Bounds]) -> Point {
+  // Rounding never takes a point out of its region.
+  claim if is_inside(point, region) { is_inside(result, region) }
+
+  // It's the usual rounding, whenever that's inside.
+  spec usual = Point {
+    latitude: rounded(point.latitude, places),
+    longitude: rounded(point.longitude, places),
+  }
+
+  claim if is_inside(usual, region) { result == usual }
+
+  // Otherwise each coordinate is still the point's own, to at least as many places.
+  claim is_at_least(result.latitude, point.latitude, places)
+    and is_at_least(result.longitude, point.longitude, places)
+
+  // Neither changes its hemisphere.
+  claim keeps_sign(result.latitude, point.latitude)
+    and keeps_sign(result.longitude, point.longitude)
+
   for total in 2 * places..2 * all_places {
     for first in max(places, total - all_places)..min(all_places, total - places) + 1 {
       near = Point {

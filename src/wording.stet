@@ -9,7 +9,7 @@ import ./regions { Atlas, Region }
 import ./rounding { Places }
 import ./slips { Position, Slips, combinations, has }
 import ./verdicts { Verdict }
-import ./globe { Bounds }
+import ./globe { Point }
 
 // Cells come from strangers, so they mustn't break a line or control the terminal.
 pub fn printable(cell: Str) -> Text { printf.replace_control_chars(cell) }
@@ -169,18 +169,46 @@ pub proof fn suggestions_read_back(angles: Angles, combination: Slips, axis: Axi
 
 // The text of a suggestion's latitude and longitude with `--decimals`. Their letters are those of
 // the exact point, so one that comes to zero keeps its own.
-fn rounded_texts(
-  combination: Slips,
-  angles: Angles,
-  places: Places,
-  boxes: [Bounds],
-) -> (AngleText, AngleText) {
-  exact = angles.position().corrected(combination) else panic("a suggestion is a position")
-  point = rounding.round_inside(exact, places, boxes)
+fn rounded_texts(exact: Point, places: Places, region: Region) -> (AngleText, AngleText) {
+  point = rounding.round_inside(exact, places, region.boxes)
   (
     notation.angle_text(point.latitude, :degrees, places),
     notation.angle_text(point.longitude, :degrees, places),
   )
+}
+
+// Each of those reads back as that of the rounded point, which is inside the region.
+pub proof fn rounded_suggestions_read_back(
+  angles: Angles,
+  combination: Slips,
+  exact: Point,
+  places: Places,
+  region: Region,
+  axis: Axis,
+  cell: [u8],
+) {
+  point = rounding.round_inside(exact, places, region.boxes)
+  (angle, size, choice) = (
+    if axis is :latitude { point.latitude } else { point.longitude },
+    if axis is :latitude {
+      rounded_texts(exact, places, region).0
+    } else {
+      rounded_texts(exact, places, region).1
+    },
+    if axis is :latitude { angles.choose(combination).0 } else { angles.choose(combination).1 },
+  )
+
+  require angles.position().lands(combination, region.boxes)
+  require exact == angles.position().corrected(combination)
+  require cell == coordinate_text(size, choice, axis)
+
+  claim globe.is_inside(point, region.boxes)
+  claim not (notation.parse(cell) fails _)
+  claim if notation.parse(cell) returns back {
+    back.axis == axis and back.readings.written == angle
+  }
+
+  notation.reads_back(cell, angle, :degrees, axis, choice.is_negative, places)
 }
 
 spec fn suggestion_text(
@@ -188,13 +216,14 @@ spec fn suggestion_text(
   angles: Angles,
   texts: [AngleText; 4],
   decimals: Places?,
-  boxes: [Bounds],
+  region: Region,
 ) -> [u8] {
   opaque
 
   (y, x) = angles.choose(combination)
-  (latitude, longitude) = if decimals is some(places) {
-    rounded_texts(combination, angles, places, boxes)
+  (latitude, longitude) = if decimals is some(places)
+      and angles.position().corrected(combination) is some(exact) {
+    rounded_texts(exact, places, region)
   } else {
     (texts[y.at], texts[x.at])
   }
@@ -210,12 +239,12 @@ spec fn suggestion_lines(
   angles: Angles,
   texts: [AngleText; 4],
   decimals: Places?,
-  boxes: [Bounds],
+  region: Region,
 ) -> [u8] {
   last = listed.last() else return []
-  suggestion_lines(listed[..listed.size - 1], angles, texts, decimals, boxes)
+  suggestion_lines(listed[..listed.size - 1], angles, texts, decimals, region)
     + (if listed.size == 1 { first_opening } else { later_opening }).text()
-    + suggestion_text(last, angles, texts, decimals, boxes)
+    + suggestion_text(last, angles, texts, decimals, region)
 }
 
 inline fn explanation_index(combination: Slips, angles: Angles, y: Choice, x: Choice) -> Int {
@@ -231,13 +260,14 @@ inline fn add_suggestion(
   angles: Angles,
   texts: [AngleText; 4],
   decimals: Places?,
-  boxes: [Bounds],
+  region: Region,
 ) {
-  claim out.bytes == old out.bytes + suggestion_text(combination, angles, texts, decimals, boxes)
+  claim out.bytes == old out.bytes + suggestion_text(combination, angles, texts, decimals, region)
 
   (y, x) = angles.choose(combination)
   (latitude, longitude) = if decimals is some(places) {
-    rounded_texts(combination, angles, places, boxes)
+    exact = angles.position().corrected(combination) else panic("a suggestion is a position")
+    rounded_texts(exact, places, region)
   } else {
     (texts[y.at], texts[x.at])
   }
@@ -256,10 +286,10 @@ inline fn add_suggestions(
   angles: Angles,
   texts: [AngleText; 4],
   decimals: Places?,
-  boxes: [Bounds],
+  region: Region,
 ) {
   claim out.bytes
-    == old out.bytes + suggestion_lines(in_order(suggested), angles, texts, decimals, boxes)
+    == old out.bytes + suggestion_lines(in_order(suggested), angles, texts, decimals, region)
 
   var ranks = rank_set(suggested), opening = first_opening
   spec var done = 0
@@ -271,7 +301,7 @@ inline fn add_suggestions(
       has_bit32(ranks, rank) == (rank >= done and lanes.includes(suggested, by_rank[rank]))
     }
 
-    invariant out.bytes == old out.bytes + suggestion_lines(listed, angles, texts, decimals, boxes)
+    invariant out.bytes == old out.bytes + suggestion_lines(listed, angles, texts, decimals, region)
     invariant opening == if listed.size == 0 { first_opening } else { later_opening }
 
     rank = ranks.trailing_zeros()
@@ -282,7 +312,7 @@ inline fn add_suggestions(
     prove ranked(suggested, rank + 1) == ranked(suggested, done) + [by_rank[rank]]
     ranks &= ranks - 1
     out.add(opening)
-    add_suggestion(edit out, by_rank[rank], angles, texts, decimals, boxes)
+    add_suggestion(edit out, by_rank[rank], angles, texts, decimals, region)
     opening = later_opening
     spec done = rank + 1
   }
@@ -317,13 +347,7 @@ spec fn outside_text(angles: Angles, region: Region, verdict: Verdict, decimals:
     + region.printable_name.bytes
     + ".\n".bytes
     + (if verdict.suggested == 0 { no_suggestion } else { "" }).bytes
-    + suggestion_lines(
-      in_order(verdict.suggested),
-      angles,
-      reading_texts(angles),
-      decimals,
-      region.boxes,
-    )
+    + suggestion_lines(in_order(verdict.suggested), angles, reading_texts(angles), decimals, region)
 }
 
 inline fn add_outside(edit out: Output, angles: Angles, region: Region, decimals: Places?) {
@@ -338,7 +362,7 @@ inline fn add_outside(edit out: Output, angles: Angles, region: Region, decimals
   out.add_bytes(region.printable_name)
   out.add_bytes(".\n")
   if suggested == 0 { out.add_bytes(no_suggestion) }
-  add_suggestions(edit out, suggested, angles, texts, decimals, region.boxes)
+  add_suggestions(edit out, suggested, angles, texts, decimals, region)
 }
 
 fn flaw_text(axis: Axis, cell: PaddedCell) -> Text? {
