@@ -107,6 +107,17 @@ Each row is tidied by these rules, and is then treated as any other, including f
 - Anything else in a heading's brackets is ignored without a warning, as in `Lat (south)`, `Lat (°S, WGS84)` or `Coordinates (°S)`. Its numbers then count as north and east. `Coordinates (long, lat)` is still read latitude first.
 - A sign outranks the heading, so `-12.83` is south under both `Lat (°N)` and `Lat (°S)`.
 
+## Suggestions in house style
+With `--decimals N`, where N is from 1 to 6, both coordinates of each suggestion are in decimal degrees, whatever the author typed. Any other value stops the run with 2. It works with or without `--paper`. With `--decimals 3`, the first example's query on B-04 is:
+
+    Line 5, B-04: 21.26, 47.82 is outside Madagascar.
+      Should it be 21.260°S, 47.820°E (wrong sign in the latitude)?
+      Or 21.433°S, 47.820°E (wrong sign in the latitude; minutes typed as decimals in the latitude)?
+
+They're rounded to N places, with a half going away from zero, and none has fewer. One that comes to zero keeps its letter, as in `0.000°S`. Nothing else in the report changes, so the author's coordinates are quoted as ever, and two suggestions that now look alike are both listed.
+
+**A suggestion gets more places if rounding would take it out of its region,** and as few more as it takes. The example's box for Mauritius ends at 57°49′E, so at two places 57.8164 is suggested as `57.816°E`, and not as `57.82°E`. Trimming that by hand would put the specimen outside again. It can't happen if the region's edges have at most N decimal places themselves.
+
 ## The slips
 - Latitude and longitude swapped.
 - A wrong sign or hemisphere, in either coordinate.
@@ -118,6 +129,8 @@ These make 32 combinations. Each one that lands inside the region is listed, sim
 A table of five million records (500 MB), one in twenty of them outside its region, takes about 0.1 s and 30 MB on four cores with AVX-512. It takes 0.12 s with AVX2, 0.3 s on one core, and 0.35 s through a pipe, which can't be read on several cores. `python3 test/museum.py FOLDER` writes such a table.
 
 A table passes through a small buffer, so memory grows with the number of queries, at about 50 bytes each, and with the number of batches.
+
+`--decimals` adds about a tenth to that table's time.
 
 With `--paper`, rows are tidied and tested one at a time. The same table takes about 1.6 s, and one with accented localities and pairs in degrees, minutes and seconds about 4 s, or 11 s through a pipe. Memory doesn't grow with the number of localities in regions that have a box. It does with each different name that has none, since the summary lists them.
 
@@ -152,9 +165,10 @@ The proofs are about runs that finish. That the program doesn't panic or hang is
 **Proved about queries:**
 - A query comes out of its page once and in order, with the line, region, angles and cells that went in, and is judged by that region's boxes.
 - The text for a record that's outside has one line for each suggestion of its verdict, and no others. That other kinds of query suggest nothing is only tested.
-- Each coordinate on such a line reads back, by the plain parser, as exactly that of the suggested point.
+- Without `--decimals`, each coordinate on such a line reads back, by the plain parser, as exactly that of the suggested point.
+- With `--decimals`, it reads back as that of the rounded point, which is inside the region. That's the suggested point rounded to N places in the usual way, whenever that's inside, and otherwise to N or more. That it takes the fewest more, how many zeros are printed, and that the option changes nothing but those coordinates are only tested.
 - The rest of the report's wording is only tested, including the names of the slips, the order of suggestions and the printing of counts and shared slips. So is sending every page to the output.
 
 The claims are at the top of the functions that they're about, and the longer proofs are in src/proofs.
 
-src/plain.tests has a plain version of the whole report, which the tests compare with the program's on generated tables. It cuts rows with the program's own code, so src/tables.tests also checks line ends, separators, stray quotes and rows of several lines on tables whose answers are known. test/planted.py compares the built program's queries with an independent model's, on 50,000 records with planted slips. test/long_table.py checks that the built program's vector code reads tables as its plain code does, and runs it on five million rows. test/paper.py tidies generated tables with an independent model, and checks that `--paper` gives each the report that its tidied table gets without.
+src/plain.tests has a plain version of the whole report, which the tests compare with the program's on generated tables. It cuts rows with the program's own code, so src/tables.tests also checks line ends, separators, stray quotes and rows of several lines on tables whose answers are known. test/planted.py compares the built program's queries with an independent model's, on 50,000 records with planted slips, and checks what each value of `--decimals` changes in that report. test/long_table.py checks that the built program's vector code reads tables as its plain code does, and runs it on five million rows. test/paper.py tidies generated tables with an independent model, and checks that `--paper` gives each the report that its tidied table gets without.
