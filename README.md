@@ -116,7 +116,7 @@ With `--decimals N`, where N is from 1 to 6, both coordinates of each suggestion
 
 They're rounded to N places, with a half going away from zero, and none has fewer. One that comes to zero keeps its letter, as in `0.000°S`. Nothing else in the report changes, so the author's coordinates are quoted as ever, and two suggestions that now look alike are both listed.
 
-**A suggestion gets more places if rounding would take it out of its region,** and as few more as it takes. The example's box for Mauritius ends at 57°49′E, so at two places 57.8164 is suggested as `57.816°E`, and not as `57.82°E`. Trimming that by hand would put the specimen outside again. It can't happen if the region's edges have at most N decimal places themselves.
+**A suggestion gets more places if rounding would take it out of its region,** and as few more as it takes. The example's box for Mauritius ends at 57°49′E, so at two places 57.8164 is suggested as `57.816°E`, and not as `57.82°E`. Trimming that by hand would put the specimen outside again. It can't happen if the region's edges are themselves in decimal degrees, to at most N places.
 
 ## The slips
 - Latitude and longitude swapped.
@@ -166,7 +166,7 @@ The proofs are about runs that finish. That the program doesn't panic or hang is
 - A query comes out of its page once and in order, with the line, region, angles and cells that went in, and is judged by that region's boxes.
 - The text for a record that's outside has one line for each suggestion of its verdict, and no others. That other kinds of query suggest nothing is only tested.
 - Without `--decimals`, each coordinate on such a line reads back, by the plain parser, as exactly that of the suggested point.
-- With `--decimals`, it reads back as that of the rounded point, which is inside the region. That's the suggested point rounded to N places in the usual way, whenever that's inside, and otherwise to N or more. That it takes the fewest more, how many zeros are printed, and that the option changes nothing but those coordinates are only tested.
+- With `--decimals`, it reads back as that of the rounded point, which is inside the region. That's the suggested point rounded to N places in the usual way, whenever that's inside, and otherwise to N or more. Passing N on from the command line, that it takes the fewest more, how many zeros are printed, and that the option changes nothing but those coordinates are only tested.
 - The rest of the report's wording is only tested, including the names of the slips, the order of suggestions and the printing of counts and shared slips. So is sending every page to the output.
 
 The claims are at the top of the functions that they're about, and the longer proofs are in src/proofs.
