@@ -135,39 +135,44 @@ A table passes through a small buffer, so memory grows with the number of querie
 With `--paper`, rows are tidied and tested one at a time. The same table takes about 1.6 s, and one with accented localities and pairs in degrees, minutes and seconds about 4 s, or 11 s through a pipe. Memory doesn't grow with the number of localities in regions that have a box. It does with each different name that has none, since the summary lists them.
 
 ## What's proved, and what's tested
-The proofs are about runs that finish. That the program doesn't panic or hang is only tested.
+Each proof covers one step of a run that finishes. The rules below also rely on these steps, which are only tested:
+- **Reading the text:** getting it from a file or a pipe, noticing that a file has changed, cutting it into rows and cells, catching stray quotes, telling which rows are blank and numbering the lines.
+- **Understanding the cells:** finding columns by their headings, which spellings of a region or a batch are the same, which notations are accepted, and what a coordinate's sign or letter means.
+- **Finishing the run:** the report's wording, counts and order as they're printed, that all of it is written out, the exit code, and that the program doesn't panic or hang.
 
-**Proved about a record,** for any coordinates and boxes:
+**Proved about a record:**
 - A record that's inside its region as written gets no suggestion.
 - Every suggested point is inside the region.
-- For a record that's outside, every slip that fits by itself is suggested, and so is every point inside the region that a combination would give. One that the summary counts as explained has a suggestion.
-- The vector code that tests a block of records gives exactly the verdicts of the plain version, `Position.lands`. That this does what each slip's name says is only tested.
-- A box covers exactly the area between its edges, even across the 180th meridian, and is added to the region that its row names and to no other. Reading the name and the edges from their columns is only tested.
+- For a record that's outside, every slip that fits by itself is suggested, and so is every point inside the region that a combination would give. One that's counted as explained has a suggestion.
+- The vector code gives exactly the verdicts of a plain version, `Position.lands`. That the plain version does what each slip's name says is only tested.
+- A box covers exactly the area between its edges, even across the 180th meridian, and is added to its own region and no other. That each row of the boxes' file becomes the box that it describes is only tested.
 
-**Proved about reading a table:**
-- The vector code reads a coordinate just as the plain parser does, or leaves it to that parser. For a cell in quotes or with spaces around it, this takes for granted that removing those leaves its digits alone, which is tested. Which notations the plain parser accepts is only tested.
+**Proved about a table:**
+- Each row that isn't blank is counted exactly once, and the summary's counts add up to the number of records.
+- A record that can be read, has no extra cells and names a region with a box is tested by its own coordinates against that region's boxes, and counts toward its own batch. It's counted as inside just if the plain version says so, and otherwise gets a query. Carrying each count to the right line of the summary is only tested.
+- The vector code reads a coordinate just as the plain parser does, or leaves it to that parser. That taking off a cell's quotes and spaces leaves its digits alone is only tested.
 - Minutes and seconds that come to more than a degree are never read as a position. That's proved for as many digits as 179°59′59.9999″ or 179°59.999999′ has, and only tested for more.
-- Each record that the vector code tests has a lane to itself, in a block for its own batch and region.
-- On both the vector path and the plain one, a record is tested with its own coordinates against its own region's boxes. It's counted as inside just if the plain version says so, and otherwise gets a query with its own region and angles. Finding the columns by their headings, and which spellings of a name are the same, are only tested.
-- Once text has been cut into rows, each row that isn't blank is counted exactly once, also where blocks meet. The summary's counts add up to the number of records. Cutting text into rows and cells, catching stray quotes, telling which rows are blank and numbering the lines are only tested.
-- The rows of several lines that were found in a table's sections are all counted, and the first ten are kept to be named, in order. Any of them marks the table for following up. Finding those rows, numbering their lines and printing them are only tested, and so is the rule that no line is passed over in silence.
-- The text that's read passes through the buffer and on to be cut once and in order. A file's sections cover it with no gap or overlap, which holds because it's checked as each section is added. Filling the buffer from a file or a pipe, reading a pipe to its end, noticing that a file has changed and the guess at where a section's first row starts are only tested.
+- Every row of several lines that's found is counted, the first ten are kept to be named, and any of them marks the table for following up. Finding those rows is only tested, and so is the rule that no line is passed over in silence.
+- Text that has been read is passed on to be cut into rows once, and in order. A long file is read in parts, and each run checks that they cover it with no gap or overlap.
 
-**Proved about a paper's table:**
-- A `coordinates` cell that isn't blank, and that has several working cuts or reads as one coordinate, is never tested, and its row gets a query. Any other cell with a working cut is split at that cut. Where a cell can be cut is only tested.
-- A row whose tidied coordinates can be read, whose tidied region has a box and that has no extra cells is tested by those, with the plain version's verdict. The tidying itself is only tested: headings, regions, blank cells, letters and the order of a pair.
+**Proved with `--paper`:**
+- A `coordinates` cell that can be cut into a pair in several ways, or could be one coordinate, is queried and never tested.
+- Once a row has been tidied into two coordinates and a region with a box, it's tested by those, as any other record is.
+
+The tidying itself is only tested: headings, regions, blank cells, letters, where a pair can be cut, which half is the latitude, and that a good pair is accepted.
 
 **Proved about batches:**
-- A shared slip's counts are those of its batch's records that really are outside and inside, or of the ones from the region that it names. It explains at least two of those outside, and more than half.
+- A shared slip's counts are the true ones for its batch, or for the batch's records from the region that it names. It explains at least two of the records outside, and more than half.
 - Every combination that's shared, as NOTES.md defines that, is found, for the whole batch and for each of its regions. A single slip that explains most of the records outside, and at least two, is always one of those.
-- Each spelling of a batch's name, in each section, goes into just one batch. That it's the right one is only tested.
+- Each record that's tested goes into just one batch. That differently typed names go into the right one is only tested.
 
 **Proved about queries:**
-- A query comes out of its page once and in order, with the line, region, angles and cells that went in, and is judged by that region's boxes.
-- The text for a record that's outside has one line for each suggestion of its verdict, and no others. That other kinds of query suggest nothing is only tested.
-- Without `--decimals`, each coordinate on such a line reads back, by the plain parser, as exactly that of the suggested point.
-- With `--decimals`, it reads back as that of the rounded point, which is inside the region. That's the suggested point rounded to N places in the usual way, whenever that's inside, and otherwise to N or more. Passing N on from the command line, that it takes the fewest more, how many zeros are printed, and that the option changes nothing but those coordinates are only tested.
-- The rest of the report's wording is only tested, including the names of the slips, the order of suggestions and the printing of counts and shared slips. So is sending every page to the output.
+- Queries are kept until the report is written without any being lost, repeated, changed or reordered. Each is judged by its own region's boxes.
+- The query on a record that's outside has one line for each of its suggestions, and no other suggestion. That those lines name the right slips, and that other kinds of query suggest nothing, are only tested.
+- Without `--decimals`, a suggestion as it's printed reads back as exactly the suggested point.
+- With `--decimals`, it reads back as a point inside the region. That's the suggested point rounded to N places in the usual way, whenever that's inside, and otherwise to N or more. The point is already in steps of 12 mm, so 12.82499999 counts as 12.825, and gives 12.83 at two places.
+
+The rest of `--decimals` is only tested: that the N you give is the one used, that any extra places are the fewest, how many zeros are printed, and that nothing else in the report changes.
 
 The claims are at the top of the functions that they're about, and the longer proofs are in src/proofs.
 
