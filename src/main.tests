@@ -445,6 +445,57 @@ test "two quotes in one row can't shift its coordinates" with scenarios {
   })
 }
 
+const nigeria = "region,south,north,west,east\nNigeria,4,14,2.6,14.7\n"
+const two_dittos = "a lone quote, such as a ditto mark, joins two of this row's cells"
+
+test "two ditto marks stop the run, however many cells their row has" with scenarios {
+  with_tool(() => {
+    write_file("more", "{nigeria}Kenya,-4.7,5,33.9,41.9\n")
+    row = each(
+      `b,Nigeria,",",27,5,10,`,
+      `b,Kenya,",",-1.9,36.9,2,`,
+      `b,Nigeria,",2020,",5,10,wet, dark`,
+    )
+    table = "id,region,collector,date,lat,lon,elev\na,Nigeria,Li,2020,7,5,10,\n{row}\n"
+    expect run_command("{each("", "--paper ")}-r more -", input: table)
+      == CommandResult { exit_code: 2, stderr: "proofread: standard input, line 3: {two_dittos}\n" }
+  })
+}
+
+test "in the boxes too" with scenarios {
+  with_tool(() => {
+    write_file(
+      "marked",
+      "region,source,year,south,north,west,east,area\nKenya,\",\",-4.7,5,33.9,41.9,58,\n",
+    )
+    expect run_command("-r marked -", input: "region,lat,lon\nKenya,-1.9,36.9\n")
+      == CommandResult { exit_code: 2, stderr: "proofread: marked, line 2: {two_dittos}\n" }
+  })
+}
+
+test "a full row's cell may begin or end with the separator" with scenarios {
+  with_tool(() => {
+    write_file("more", nigeria)
+    table = """
+      id,region,collector,date,lat,lon,elev
+      a,Nigeria,", near river",2020,7,5,10,
+      b,Nigeria,"Li, Wu,",2020,27,5,10,
+      """
+    stdout = """
+      standard input: 2 records
+        1 inside the stated region
+        1 outside, where no slip would
+
+      Queries for the author
+
+      Line 3, b: 27, 5 is outside Nigeria.
+        No common slip explains it. Could you check the coordinates and the region?
+
+      """
+    expect run_command("-r more -", input: table) == CommandResult { exit_code: 1, stdout }
+  })
+}
+
 test "another column's heading doesn't change the separator" with scenarios {
   with_tool(() => {
     (heading, exit_code, last_line) = each(
