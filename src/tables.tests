@@ -117,6 +117,11 @@ fn records_in(table: Str) -> Int? {
   review.review(sections).counts.rows
 }
 
+fn refusal_of<T: Owned>(attempt: fn() -> T fails io.Error | Unusable) -> Unusable? {
+  _ = attempt() catch Unusable(fault) { return fault }
+  none
+}
+
 fn any_headings() -> List<Text> {
   var headings: List<Text> = ["region", "lat", "lon"]
   for n in 0..1 + Sim.below(4) { headings.insert(Sim.below(headings.size + 1), "notes {n}") }
@@ -256,6 +261,83 @@ test "ditto marks beside a record's cells never change its verdict" (count: u8) 
 
   (sizes, atlas) = (Sizes {}, regions.read_atlas(samples.boxes))
   expect report_on(table, sizes, atlas) == report_on(in_words, sizes, atlas)
+}
+
+// Returns what may be typed beside a quote within a cell. It's usually nothing.
+fn any_padding(separator: Str) -> Text {
+  spaces = ["", "", "", " ", "  ", "\t", "\u{a0}", "\u{2009} ", "\u{3000}", "\u{200b}"]
+  sim.one_of(spaces).replace(separator, " ")
+}
+
+// Makes two of the cells ditto marks, and then ends the row in any way.
+fn add_two_dittos(edit cells: List<Text>, separator: Str) {
+  second = 1 + Sim.below(cells.size - 1)
+  first = Sim.below(second)
+  for edit cell in cells[first..second] { cell = cell.replace("\"", "") }
+
+  cells[first] = sim.one_of(["\"", "\"", " \""]) + any_padding(separator)
+  cells[second] = any_padding(separator) + sim.one_of(["\"", "\"", "\" "])
+  if Sim.below(4) == 0 { cells.truncate(second + 1) }
+  for _ in 0..Sim.below(2 * cells.size) { cells.push(sim.one_of(["", "", "1", "5\"", "\"a\""])) }
+}
+
+fn ditto_fault(line: Size) -> Unusable {
+  Unusable { line, reason: "a lone quote, such as a ditto mark, joins two of this row's cells" }
+}
+
+test "two ditto marks on one line stop the run, whatever follows them" (
+  count: u8,
+  buffer: u8,
+  section: u8,
+  is_paper: Bool,
+) {
+  (headings, separator) = (any_headings(), sim.one_of([",", ";", "\t", "|"]))
+  var rows = [headings] + List.filled_by(count % 8, _ => any_record(headings, ["", "1", "Åberg"]))
+  at = Sim.below(rows.size)
+  if at > 0 and Sim.below(4) == 0 { rows[at] = headings.map(_ => "") }
+
+  // Without any of these, nothing would show which separator the table has.
+  if at == 0 {
+    rows[0].remove(headings.find("lon") else panic("there's a longitude"))
+  }
+
+  add_two_dittos(edit rows[at], separator)
+  if at == 0 { rows[0].push("lon") }
+
+  table = typed(rows, separator)
+  trace(table)
+  io.save("table", table)
+  atlas = regions.read_atlas(samples.boxes)
+  sizes = Sizes { buffer: 1 + Int(buffer), min_section: 1 + Int(section) }
+  expect refusal_of(() => read("table", atlas, sizes, is_paper)) == ditto_fault(at + 1)
+  expect refusal_of(() => read_stream(io.reader("table"), atlas, sizes, is_paper))
+    == ditto_fault(at + 1)
+}
+
+test "and so do two in any row of the boxes" (count: u8) {
+  separator = sim.one_of([",", ";", "\t", "|"])
+  headings: List<Text> = ["region", "source", "year", "south", "north", "west", "east"]
+  box: List<Text> = ["Kenya", "atlas", "2020", "1", "2", "3", "4"]
+  var rows = [headings] + List.filled(1 + count % 3, box)
+  at = Sim.below(rows.size)
+  add_two_dittos(edit rows[at], separator)
+  if at == 0 { rows[0].push("south") }
+
+  text = typed(rows, separator)
+  trace(text)
+  expect refusal_of(() => regions.read_atlas(text)) == ditto_fault(at + 1)
+}
+
+test "a full row is accepted if its cell has the separator at just one end" (count: u8) {
+  (headings, separator) = (any_headings(), sim.one_of([",", ";", "\t", "|"]))
+  (start, end) = (any_padding(separator), any_padding(separator))
+  notes = ["{separator} near river", "Li{separator} Wu{separator}", "é{separator}é", ""].map(
+    text => "\"{start}{text}{end}\""
+  )
+  rows = List.filled_by(count % 4, _ => any_record(headings, notes.map(text => text[..])))
+  table = typed([headings] + rows, separator)
+  trace(table)
+  expect records_in(table) == rows.size
 }
 
 test "a cell that really has several lines or separators is accepted" (count: u8) {
