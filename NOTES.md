@@ -14,6 +14,7 @@
 8. With `--paper`, a cell that can be cut into coordinates in several ways is never tested. It's queried.
 9. With `--paper`, each record gets just the verdict and suggestions that it would get without, had it been tidied by README.md's rules.
 10. `--decimals` changes only the coordinates on suggestion lines. Verdicts, counts, shared slips and the exit code are the same with it as without.
+11. Two ditto marks on one line stop the run, whatever follows them. README.md says how they're known, and when one can be missed.
 
 ## Other rules
 - Coordinates and edges are rounded to the nearest unit in the same way, so a record less than 12 mm outside may count as inside. A suggestion's seventh decimal may differ from the author's.
@@ -37,6 +38,7 @@
 - A bad box, broken quoting or a quote used as a ditto mark stops the run before any report is printed.
 - So does a row that has several lines or is short of cells, if it would be more records without its quotes. A record here has two coordinates and a region with a box, or in the boxes' file has four edges.
 - Any other row of several lines is named in the last line of its table's summary, whatever its verdict and whichever cell has the line break. That includes the headings, but not a blank row or a row of the boxes' file. It changes no count, query or shared slip.
+- Two ditto marks stop the run even in a row that's otherwise blank, and are reported before a heading that's missing. Any kind of space beside them is ignored, even one of no width. If the row's quoting is broken too, as by a third mark, the message is about that.
 - If a table's file changes or grows while it's read, the run stops with 2 and says so. The boxes are read again instead. A change is known by the file's size and time, so one that keeps both can be missed.
 
 With `--paper`:

@@ -52,6 +52,11 @@ Name one or more tables, or `-` for standard input. Files are UTF-8, with commas
 
 A coordinate can be written as `-18.9137`, `18,9137 S`, `18°54.8′S`, `18°54'49"S` or `S 18 54 49`. Exactly 60 minutes or seconds is taken as rounding, but `12°75′` and `12°60′30″` are no positions. A box includes its edges, and runs east from `west`, so it can cross the 180th meridian. Give a scattered region several rows.
 
+### Ditto marks
+Two ditto marks on one line look like a quoted cell, and would move the row's later cells into the wrong columns. So a quoted cell that both begins and ends with the separator, spaces aside, stops the run with 2. That includes `","` and `",2020,"`, however many cells the row has, and in the headings and the boxes too. `", near river"` is accepted in a full row.
+
+This has two limits. A real cell like `","` is refused. And a ditto mark that's closed by a mark for seconds, as in `",12°30'45"`, can be missed, so that the wrong cells are tested.
+
 ### Rows of several lines
 A stray quote, as in `"old road`, starts a cell that runs on to the next quote, and takes in any records between. Nothing in a file tells that from a real note of several lines, so a table's summary ends by naming every such row for the editor to look at:
 

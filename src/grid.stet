@@ -17,6 +17,7 @@ pub type Grid {
   pub readonly cell_starts: List<u16> = [],  // Offsets from the start of the first row.
   pub readonly row_starts: List<u16> = [],   // Indexes into `cell_starts`.
   pub readonly row_count: Size = 0,
+  has_odd_start: Bool = false,  // Whether any quoted cell may start with a separator or a space.
 }
 
 pub fn Grid.new() -> Grid { Grid {} }
@@ -98,13 +99,22 @@ inline fn Encoding.is_surely_fine(self) -> Bool {
   bitmask_x64(k => (@wrong[k] >= 0x80) | (@highest[k] >= 0xed) | (@lowest[k] == 0)) == 0
 }
 
-// Lists twice the offset after each cell's end, plus one if it's also a row's end. Returns their
-// number, and whether the text is surely UTF-8 with no lone CR. `text` starts two bytes early.
-simd fn mark_cells(text: [u8], size: Size, separator: u8, edit marks: [u16]) -> (Size, Bool) {
+// Whether the byte is the separator, or may be the first of some kind of space.
+inline fn is_odd(byte: u8, separator: u8) -> Bool {
+  (byte == separator) | (byte <= ' ') | (byte == 0xc2) | (byte >= 0xe1)
+}
+
+// `is_fine` says that the text is surely UTF-8, with no lone CR.
+data Marked { count: Size, is_fine: Bool, has_odd_start: Bool }
+
+// Lists twice the offset after each cell's end, plus one if it's also a row's end. `text` starts
+// two bytes early.
+simd fn mark_cells(text: [u8], size: Size, separator: u8, edit marks: [u16]) -> Marked {
   require size <= window, size + 66 <= text.size
 
   simd512.enable()
   var count: Size = 0, before = Quoting {}, encoding = Encoding {}, packed = [u8(0); 128]
+  var odd_starts: u64 = 0
   for at in 0..size by 64 {
     block = text[at..at + 66]
     encoding.add(block)
@@ -130,6 +140,9 @@ simd fn mark_cells(text: [u8], size: Size, separator: u8, edit marks: [u16]) -> 
       }
     }
 
+    odd_starts |= quoting.quoted
+      & bitmask_x64(k => (block[k + 1] == '"') & is_odd(block[k + 2], separator))
+
     var places = [u8(0); 64]
     for k in 0..64 {
       places[k] = if block[k + 2] == '\n' { u8(2 * k + 3) } else { u8(2 * k + 2) }
@@ -147,7 +160,7 @@ simd fn mark_cells(text: [u8], size: Size, separator: u8, edit marks: [u16]) -> 
     before = quoting
   }
 
-  (count, encoding.is_surely_fine())
+  Marked { count, is_fine: encoding.is_surely_fine(), has_odd_start: odd_starts != 0 }
 }
 
 // Turns the marks into offsets, and lists the index of each that starts a row. Returns their
@@ -179,7 +192,9 @@ pub fn Grid.cut(edit self, bytes: [u8], start: Size, end: Size, separator: csv.S
   @row_starts.grow_to(size + 192, 0)
 
   @cell_starts[0] = 1
-  (count, is_fine) = mark_cells(bytes[start - 2..], size, separator, edit @cell_starts[1..])
+  Marked { count, is_fine, has_odd_start } =
+    mark_cells(bytes[start - 2..], size, separator, edit @cell_starts[1..])
+  @has_odd_start = has_odd_start
   @cell_starts[count + 1..count + 33].fill(0)
   @row_count = find_rows(edit @cell_starts, count + 1, edit @row_starts) - 1
 
@@ -222,4 +237,24 @@ pub inline fn Grid.cell(self, text: [u8], row: Size, column: Size) -> [u8] {
 
   at = @row_starts[row] + column
   text[@cell_starts[at]..@cell_starts[at + 1] - 1]
+}
+
+// Whether the cell is quoted, and starts with the separator or a space.
+inline fn may_be_dittos(cell: [u8], separator: csv.Separator) -> Bool {
+  ['"', first, ..] = cell else return false
+  if not is_odd(first, separator) { return false }
+
+  (_, size) = cell.decode_char(1) else panic("a Grid's rows are UTF-8")
+  first == separator or cell[1..1 + size].utf8()?.is_blank() == true
+}
+
+// A quick test, which is true of every row that has two ditto marks, and of few others.
+pub inline fn Grid.may_have_dittos(self, text: [u8], row: Size, separator: csv.Separator) -> Bool {
+  if not @has_odd_start { return false }
+
+  for column in 0..@cell_count(row) {
+    if may_be_dittos(@cell(text, row, column), separator) { return true }
+  }
+
+  false
 }

@@ -64,6 +64,27 @@ test "a long text is cut a window at a time" {
   expect cut_rows(("x".repeat(window) + "\n").bytes).0 == []
 }
 
+test "no kind of space is missed after an opening quote" {
+  for code in 0..=0xffff {
+    char = Char.of(u32(code)) else continue
+    if "{char}".is_blank() { expect is_odd("{char}"[0], ',') }
+  }
+}
+
+test "two ditto marks are noticed at every place in a block" {
+  cell = each(`","`, `",a,"`, `" , "`, "\"\u{a0},\u{3000}\"", `","","`)
+  text = "x".repeat(each(0..66)) + ",{cell},\n\"Åberg, J\",\"a,\",\"\",5\",\n"
+  var grid = Grid.new()
+  grid.cut(
+    concat(["\n".repeat(margin), text, "\n".repeat(margin)]),
+    margin,
+    margin + text.size,
+    ',',
+  )
+  expect grid.row_count == 0 or grid.may_have_dittos(text, 0, ',')
+  expect grid.row_count < 2 or not grid.may_have_dittos(text, 1, ',')
+}
+
 fn any_cell(separator: Str) -> Text {
   words = List
     .filled_by(Sim.below(4), _ => sim.one_of([

@@ -9,6 +9,32 @@ import ./notation
 import ./sheets { Row, Unusable }
 import ./tidying
 
+fn harm_of(cells: [Text]) -> Str {
+  if cells.any(cell => cell.has('\n')) {
+    "joins this row to the next"
+  } else {
+    "joins two of this row's cells"
+  }
+}
+
+fn ditto_fault(cells: [Text], line: Size) -> Unusable {
+  Unusable { line, reason: "a lone quote, such as a ditto mark, {harm_of(cells)}" }
+}
+
+// Whether both of the cell's quotes stood alone between two separators.
+fn is_two_dittos(cell: Str, separator: csv.Separator) -> Bool {
+  cell.cut(separator) is (start, some(_))
+    and start.is_blank()
+    and cell.cut_last(separator) is (_, some(end))
+    and end.is_blank()
+}
+
+// Fails if a cell is two ditto marks. Unlike `check`, this is for every row, even a blank one.
+pub fn check_two_dittos(row: Row, line: Size, separator: csv.Separator) {
+  at = row.cells.find_where(cell => is_two_dittos(cell, separator)) else return
+  fail ditto_fault(row.cells[at..at + 1], line)
+}
+
 // Whether the quote that opened the cell stood alone between two separators.
 fn starts_with_ditto(cell: Str, separator: csv.Separator) -> Bool {
   (first, rest) = cell.cut(separator)
@@ -64,26 +90,18 @@ pub fn check(
   is_record: fn(Row) -> Bool,
   has_pairs: Bool,
 ) {
-  // A stray quote that's closed on its own line leaves the row short of cells.
+  // A stray quote that's closed on its own line usually leaves the row short of cells.
   is_short = row.cells.size < width
   suspects = row.cells.filter(cell => cell.has('\n') or is_short and cell.has(separator))
   if suspects.is_empty() { return }
 
-  harm = if suspects.any(cell => cell.has('\n')) {
-    "joins this row to the next"
-  } else {
-    "joins two of this row's cells"
-  }
-
-  if suspects.any(cell => starts_with_ditto(cell, separator)) {
-    fail Unusable { line, reason: "a lone quote, such as a ditto mark, {harm}" }
-  }
+  if suspects.any(cell => starts_with_ditto(cell, separator)) { fail ditto_fault(suspects, line) }
 
   for is_all in [false, true] {
     count =
       unquoted_rows(row, separator, has_pairs, is_all).count(cells => is_record(Row { cells }))
     if count > 1 or count == 1 and not is_record(row) {
-      fail Unusable { line, reason: "a stray quote {harm}" }
+      fail Unusable { line, reason: "a stray quote {harm_of(suspects)}" }
     }
   }
 }

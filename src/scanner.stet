@@ -213,16 +213,19 @@ inline fn Scanner.add_outcome(
   }
 }
 
-// Each of the grid's rows is one line, so only one that's short of cells can have a stray quote.
+// Each of the grid's rows is one line, so it's only refused if it's short of cells or has two ditto
+// marks.
 fn Scanner.check_quotes(self, text: [u8], lines_before: Size, atlas: Atlas) {
   Format { separator, layout } = @format
   var cells = List<Text>()
   for at in 0..@grid.row_count {
-    if @grid.cell_count(at) >= layout.width { continue }
+    is_short = @grid.cell_count(at) < layout.width
+    if not is_short and not @grid.may_have_dittos(text, at, separator) { continue }
     if not text[@grid.row_offset(at)..@grid.row_offset(at + 1)].has('"') { continue }
 
     @grid.read_row(text, at, edit cells)
     line = lines_before + at + 1
+    quotes.check_two_dittos(Row { cells }, line, separator)
     quotes.check(
       Row { cells },
       line,

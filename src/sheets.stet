@@ -125,10 +125,10 @@ fn Source.start(self) -> Sheet {
   Sheet { reader: csv.reader(@text, @separator), separator: @separator }
 }
 
-// Reads the headings. The rows follow, by `Sheet.next`.
-pub fn Source.open(self) -> Sheet {
+// Reads the headings. The rows follow, by `Sheet.next`, which explains `is_trial`.
+pub fn Source.open(self, is_trial: Bool = false) -> Sheet {
   var sheet = @start()
-  if not sheet.next() { fail Unusable { line: 1, reason: "the file is empty" } }
+  if not sheet.next(is_trial) { fail Unusable { line: 1, reason: "the file is empty" } }
   sheet.headings = sheet.reader.row.map(heading => unicode.name_key(heading))
   (sheet.heading_line, sheet.width) = (sheet.line(), sheet.headings.size)
   sheet
@@ -145,7 +145,7 @@ fn head_with(separator: csv.Separator, lines: [u8], is_last: Bool) -> [u8]? {
     size = repair_rows(edit repairer, lines, 2 * size, edit out) else break
     source = Source.of_text(to_text(lines[..size]), separator)
     var sheet = source.start()
-    if sheet.next() { return lines[..size] }
+    if sheet.next(is_trial: true) { return lines[..size] }
   }
 
   if is_last { lines } else { none }
@@ -159,7 +159,7 @@ fn score_with(
   score: fn([Text]) -> Int,
 ) -> Int? {
   source = Source.of_text(to_text(try head_with(separator, lines, is_last)), separator)
-  sheet = source.open()
+  sheet = source.open(is_trial: true)
   score(sheet.headings)
 }
 
@@ -187,8 +187,9 @@ pub fn find_head(lines: [u8], is_last: Bool, score: fn([Text]) -> Int) -> [u8]? 
   head_with(try find_separator(lines, is_last, score), lines, is_last)
 }
 
-// Moves to the next row that isn't blank, or returns false at the end.
-pub fn Sheet.next(edit self) -> Bool {
+// Moves to the next row that isn't blank, or returns false at the end. It fails at two ditto marks,
+// except in a trial of a separator, where that would rule out the right one.
+pub fn Sheet.next(edit self, is_trial: Bool = false) -> Bool {
   // It only moves past a row that it has found to be blank, and only gives up at the end.
   claim before csv.Reader.next(_) {
     Row.is_blank.calls.size == csv.Reader.next.calls.size
@@ -203,6 +204,7 @@ pub fn Sheet.next(edit self) -> Bool {
     }
 
     if not has_row { return false }
+    if not is_trial { quotes.check_two_dittos(@row(), @line(), @separator) }
     if not @row().is_blank() { break }
   }
 
