@@ -316,6 +316,26 @@ test "input that can't be used" with scenarios {
   })
 }
 
+test "a box that goes the long way around is used, with a warning" with scenarios {
+  with_tool(() => {
+    write_file("fiji", "region,south,north,west,east\nFiji,-21,-12.4,-178,176.8\n")
+    stdout = """
+      standard input: 2 records
+        1 inside the stated region
+        1 outside, where no slip would
+
+      Queries for the author
+
+      Line 3: -17.8, 178.4 is outside Fiji.
+        No common slip explains it. Could you check the coordinates and the region?
+
+      """
+    stderr = "proofread: fiji, line 2: warning: this box goes more than halfway around the globe, so check its west and east\n"
+    expect run_command("-r fiji -", input: "region,lat,lon\nFiji,-17.8,48\nFiji,-17.8,178.4\n")
+      == CommandResult { exit_code: 1, stdout, stderr }
+  })
+}
+
 test "a CR ends a line, however the first line ends" with scenarios {
   with_tool(() => {
     start = each("\nregion,lat,lon,notes\r", "\rregion,lat,lon,notes\n")

@@ -36,6 +36,14 @@ test "a box whose west and east look mixed up is noted" {
   expect atlas_of("A,0,1,89.9,-90\nB,0,1,90,-90\nC,0,1,1,1\n").doubtful_lines == [2]
 }
 
+test "so is any that's over 180° wide, apart from the whole circle" {
+  edges = each("-178,176.8", "-90,90.000001", "-180,179.9", "-179.9,180", "180,179")
+  expect atlas_of("A,0,1,{edges}\n").doubtful_lines == [2]
+
+  others = each("-90,90", "0,180", "-180,180", "180°W,180°E", "180,-180")
+  expect atlas_of("A,0,1,{others}\n").doubtful_lines == []
+}
+
 test "a box that makes no sense is refused" {
   expect refusal("A,2,1,3,4") == "the south edge is north of the north edge"
   expect refusal(each("A,1,91,3,4", "A,1,2°75',3,4")) == "the north edge is out of range"
