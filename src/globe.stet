@@ -32,6 +32,22 @@ spec fn is_on_the_way(longitude: Int, west: Int, east: Int) -> Bool {
     or west <= longitude - 2 * half_turn <= end
 }
 
+// Whether the way east from `west` to `east` is over 180°, and isn't the whole circle.
+pub fn is_long_way(west: Angle, east: Angle) -> Bool {
+  // It goes past the meridian that's opposite its start.
+  claim result
+    == (is_on_the_way(west + half_turn + 1, west, east) and (west, east) != (-half_turn, half_turn))
+
+  0 < Int(west) - east < half_turn
+}
+
+// Wherever a box is, mixing up its west and east is noticed, and the right order isn't doubted.
+pub proof fn a_mix_up_is_noticed(west: Angle, east: Angle) {
+  claim if 0 < (Int(east) - west).floor_mod(2 * half_turn) < half_turn {
+    is_long_way(east, west) and not is_long_way(west, east)
+  }
+}
+
 // Returns boxes that cover the area from `west` eastward to `east`. Dealing with the 180th meridian
 // here leaves the vector code with nothing but plain ranges.
 pub fn boxes_between(south: Latitude, north: Latitude, west: Angle, east: Angle) -> List<Bounds> {

@@ -98,7 +98,7 @@ fn Atlas.add_row(edit self, name: Str, sheet: Sheet) {
     fail Unusable { line, reason: "the south edge is north of the north edge" }
   }
 
-  if 0 < Int(west) - east < globe.half_turn { @doubtful_lines.push(line) }
+  if globe.is_long_way(west, east) { @doubtful_lines.push(line) }
   @add_boxes(name, unicode.name_key(name), globe.boxes_between(south, north, west, east))
 }
 
