@@ -31,7 +31,6 @@
 - A record with both coordinates blank is counted, and not queried. One with a single coordinate, no region, too many cells or a row that ends before its coordinates is queried.
 - A region with no box is reported once in the summary, since that's for the editor to mend.
 - Accents count in names, so Perú isn't Peru.
-- A box that crosses the 180th meridian and is over 180° wide is used, with a warning that its west and east may be mixed up.
 - A batch is a table, or the rows of a table that share a value in its `batch` column.
 - A combination of slips is shared if it explains more than half of a batch's records that are outside, and at least two more than any part of it does. That holds in a small batch too, so if both signs explain two records and one sign explains one of them, nothing is said. A batch's records from each region are also tested alone.
 - A line ends at an LF, a CR LF or a lone CR, in any mix. A query's line number counts line breaks inside quotes too.

@@ -50,7 +50,7 @@ Name one or more tables, or `-` for standard input. Files are UTF-8, with commas
 | | `specimen` (optional) | `id`, `voucher`, `catalogNumber` |
 | | `batch` (optional) | |
 
-A coordinate can be written as `-18.9137`, `18,9137 S`, `18°54.8′S`, `18°54'49"S` or `S 18 54 49`. Exactly 60 minutes or seconds is taken as rounding, but `12°75′` and `12°60′30″` are no positions. A box includes its edges, and runs east from `west`, so it can cross the 180th meridian. Give a scattered region several rows.
+A coordinate can be written as `-18.9137`, `18,9137 S`, `18°54.8′S`, `18°54'49"S` or `S 18 54 49`. Exactly 60 minutes or seconds is taken as rounding, but `12°75′` and `12°60′30″` are no positions. A box includes its edges, and runs east from `west`, so it can cross the 180th meridian. Give a scattered region several rows. A box that's over 180° wide gets a warning, since its west and east may be mixed up, unless it's the whole circle from -180 to 180. It's still used, and the warning doesn't change the report or the exit code.
 
 ### Ditto marks
 Two ditto marks on one line look like a quoted cell, and would move the row's later cells into the wrong columns. So a quoted cell that both begins and ends with the separator, spaces aside, stops the run with 2. That includes `","` and `",2020,"`, however many cells the row has, and in the headings and the boxes too. `", near river"` is accepted in a full row.
@@ -151,6 +151,7 @@ Each proof covers one step of a run that finishes. The rules below also rely on 
 - For a record that's outside, every slip that fits by itself is suggested, and so is every point inside the region that a combination would give. One that's counted as explained has a suggestion.
 - The vector code gives exactly the verdicts of a plain version, `Position.lands`. That the plain version does what each slip's name says is only tested.
 - A box covers exactly the area between its edges, even across the 180th meridian, and is added to its own region and no other. That each row of the boxes' file becomes the box that it describes is only tested.
+- A box is doubted just if it's over 180° wide and isn't the whole circle, so a mix-up of west and east is noticed in any box that should be under 180° wide and isn't just a line. That the warning is then printed, with the box's line, is only tested.
 
 **Proved about a table:**
 - Each row that isn't blank is counted exactly once, and the summary's counts add up to the number of records.

@@ -38,7 +38,8 @@ pub fn is_long_way(west: Angle, east: Angle) -> Bool {
   claim result
     == (is_on_the_way(west + half_turn + 1, west, east) and (west, east) != (-half_turn, half_turn))
 
-  0 < Int(west) - east < half_turn
+  width = Int(east) - west + if east < west { 2 * half_turn } else { 0 }
+  half_turn < width < 2 * half_turn
 }
 
 // Wherever a box is, mixing up its west and east is noticed, and the right order isn't doubted.
