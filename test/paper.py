@@ -87,6 +87,11 @@ def any_locality(rng):
     return text.strip()
 
 
+def is_two_dittos(cell, separator):
+    text = cell.strip(" \xa0")
+    return text.startswith(separator) and text.endswith(separator)
+
+
 def write(path, rows, separator):
     with open(path, "w", encoding="utf-8", newline="") as file:
         csv.writer(file, delimiter=separator).writerows(rows)
@@ -109,13 +114,16 @@ def check_table(rng, count, has_pairs):
     marks = [rng.choice(["{}", "°{}", " ° {} ", "º{}", "˚ {}"]).format(letter or "WGS84") for letter in letters]
     headings = [f"Coordinates ({','.join(marks)})"] if has_pairs else [f"Lat. ({marks[0]})", f"Long({marks[1]})"]
     printed, tidied = [["ID.", "Batch", "Locality", *headings]], [["id", "batch", "region", "lat", "lon"]]
-    bad_pairs = []
+    bad_pairs, separator = [], rng.choice(",;\t")
     for n in range(count):
         start, locality = [f"M{n}", rng.choice(["Li", "Wu"])], any_locality(rng)
         cells = [any_coordinate(rng), any_coordinate(rng)]
         if has_pairs:
             cut = rng.choice([",", ", ", " ,", ";", " / ", " ", " ", " \xa0"])
             cells = [cut.join(cells[: rng.choice([1] + [2] * 9)]).strip()]
+        if any(is_two_dittos(cell, separator) for cell in [locality, *cells]):
+            continue  # It would stop the run. Tables with other separators have such cells.
+        if has_pairs:
             pair = tidy_pair(cells[0], letters)
             if pair is None:
                 bad_pairs.append(cells[0])
@@ -124,8 +132,8 @@ def check_table(rng, count, has_pairs):
         printed.append([*start, locality, *cells])
         tidied.append([*start, tidy_region(locality), *(pair or ["BAD", "0"])])
 
-    write("printed.csv", printed, rng.choice(",;\t"))
-    write("tidied.csv", tidied, ",")
+    write("printed.csv", printed, separator)
+    write("tidied.csv", tidied, "\t")
     queries = (f'the coordinates "{cell}" can\'t be read as one pair' for cell in bad_pairs)
     stand_in = 'the latitude "BAD" can\'t be read as a coordinate'
     expected = re.sub(stand_in, lambda _: next(queries), report_on_file("tidied.csv"))
