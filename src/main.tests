@@ -876,6 +876,34 @@ test "a cell that isn't one pair is queried" with scenarios {
   })
 }
 
+test "so is a pair whose dash may not be a minus sign" with scenarios {
+  with_tool(() => {
+    table = """
+      id,region,coordinates
+      a,Kenya,0.9 – 39.9
+      b,Peru,-12.83 - 72.29
+      c,Peru,12.83 S – 72.29 W
+      d,Peru,-12.83 –72.29
+      e,Peru,"-12.83, – 72.29"
+      """
+    stdout = """
+      standard input: 5 records
+        3 inside the stated region
+        2 unreadable or incomplete
+
+      Queries for the author
+
+      Line 2, a: the coordinates "0.9 – 39.9" can't be read as one pair.
+        Could you give the coordinates again?
+
+      Line 3, b: the coordinates "-12.83 - 72.29" can't be read as one pair.
+        Could you give the coordinates again?
+
+      """
+    expect run_paper(table) == CommandResult { exit_code: 1, stdout }
+  })
+}
+
 test "locality and coordinates are only used in place of missing columns" with scenarios {
   with_tool(() => {
     write_file(
