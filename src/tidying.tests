@@ -1,3 +1,6 @@
+import sim
+import ./slips { Readings }
+
 test "a heading loses its ending in brackets, and then a full stop" {
   expect heading_name(
     each("lat", "lat.", "lat(s)", "lat. (wgs84)", "lat\n()", "lat .\u{a0}(°)", "lat (deg. (wgs84))")
@@ -78,6 +81,36 @@ test "a cell that can be read in several ways, or in none, isn't a pair" {
   ) is none
   expect coordinates("12,83 72,29") is none  // It might be 12, and 83°72.29′.
   expect coordinates(each("12", "12;", "/", "NA, NA", "1.5, 720.9", "-12N, 3", "1; 2; 3")) is none
+}
+
+// Returns what a cell's latitude and longitude come to, if it's a pair.
+fn position_in(cell: Str, letters: Letters) -> (Readings, Readings)? {
+  (latitude, longitude) = try coordinates(cell, letters)
+  (notation.parse(latitude).readings, notation.parse(longitude).readings) catch _ {
+    panic("a pair can be read")
+  }
+}
+
+test "a dash between spaces is only read if it makes no difference what it meant" (
+  heading: Letter?,
+) {
+  letters = Letters { first: heading.map(_ => Letter.north), second: heading }
+  (first, second) = (
+    sim.one_of(["0.9", "-12.83", "− 12", "12°49′", "S 12 49 30", "W 72.5"]),
+    sim.one_of(["39.9", "72,29", "72°17′", "72.29 W", "12.5s", "39.9 E", "0.9N"]),
+  )
+  (before, after) = (sim.one_of([" ", "\u{a0} ", "\n"]), sim.one_of([" ", "  ", "\t", "\u{202f}"]))
+  dash = sim.one_of(["-", "–", "−"])
+
+  as_a_cut = position_in("{first}; {second}", letters)
+  as_a_sign = position_in("{first}; -{second}", letters)
+  expect position_in("{first}{before}{dash}{after}{second}", letters)
+    == if as_a_cut == as_a_sign { as_a_sign } else { none }
+
+  // It can only be a sign if it touches its number, or follows a cut.
+  expect position_in("{first}{before}{dash}{second}", letters) == as_a_sign
+  cut = sim.one_of([",", ";", " /"])
+  expect position_in("{first}{cut}{before}{dash}{after}{second}", letters) == as_a_sign
 }
 
 test "the latitude comes first, unless both letters say otherwise" {

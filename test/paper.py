@@ -61,12 +61,14 @@ def tidy_pair(cell, letters):
     """Returns None if the cell has to be queried."""
     if cell.lower() in BLANKS:
         return ["", ""]
-    cuts = [[cell[: cut.start()], cell[cut.end() :]] for cut in re.finditer(r"\s*[,;/]\s*|\s+", cell)]
-    working = [sides for sides in cuts if all(is_readable(side.strip()) for side in sides)]
+    cuts = [(cell[: cut.start()], cut[0], cell[cut.end() :]) for cut in re.finditer(r"\s*[,;/]\s*|\s+", cell)]
+    working = [cut for cut in cuts if all(is_readable(side.strip()) for side in cut[::2])]
     if len(working) != 1 or is_readable(cell):
         return None
-    sides = [side.strip() for side in working[0]]
+    sides = [side.strip() for side in working[0][::2]]
     marks = [(re.findall("[NSEW]", side.upper()) + [letter])[0] for side, letter in zip(sides, letters)]
+    if working[0][1].isspace() and re.match(r"[-–−]\s", sides[1]) and marks[1] not in ("S", "W"):
+        return None
     pair = [with_letter(side, letter) for side, letter in zip(sides, letters)]
     return pair[::-1] if marks[0] in ("E", "W") and marks[1] in ("N", "S") else pair
 
@@ -76,7 +78,7 @@ def any_coordinate(rng):
         return rng.choice([word.upper() for word in BLANKS] + BLANKS + ["12..8", "N.A.", ",5", "250 m"])
     whole, part = rng.choice([0, 3, 12, 15, 36, 70, 72, 126, 200]), rng.choice([5, 30, 49, 75, 125])
     size = rng.choice(["{}", "{}.{}", "{}.{}", "{},{}", "{} {}", "{}°{}′", "{} {} 30", "{}°{}'05\""])
-    sign = rng.choice(["{}", "{}", "-{}", "-{}", "+{}", "− {}", "{}L", "{} L", "L {}", "-{}L"])
+    sign = rng.choice(["{}", "{}", "-{}", "-{}", "+{}", "− {}", "- {}", "– {} L", "{}L", "{} L", "L {}", "-{}L"])
     return sign.format(size.format(whole, part)).replace("L", rng.choice("NSEWs"))
 
 
