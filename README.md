@@ -100,7 +100,7 @@ Each row is tidied by these rules, and is then treated as any other, including f
 
 **No coordinates** may be written as `NA`, `N/A`, `unknown`, `?`, `-`, `–` or `—`, in any case. Such a cell is blank.
 
-**Both coordinates in one cell** are cut at a comma, semicolon or slash, with any spaces around it, or at spaces alone. They're a pair if just one cut leaves a readable coordinate on each side, and the whole cell can't be read as one coordinate. Any other cell that isn't blank is queried. The latitude comes first, unless the first is marked E or W and the second N or S, by its own letter or else the heading's. Queries quote the latitude first.
+**Both coordinates in one cell** are cut at a comma, semicolon or slash, with any spaces around it, or at spaces alone. They're a pair if just one cut leaves a readable coordinate on each side, and the whole cell can't be read as one coordinate. Any other cell that isn't blank is queried, and so is a pair with a doubtful dash, as the limits below say. The latitude comes first, unless the first is marked E or W and the second N or S, by its own letter or else the heading's. Queries quote the latitude first.
 
 **A hemisphere in the heading** is just N, S, E or W in its brackets, with or without a ° before it, as in `Latitude (°S)`. `º` and `˚` do for `°`. `Coordinates (°S, °W)` gives those of the cell's first and second. Case and spaces don't matter. A number with no sign or letter of its own takes the heading's, and is quoted as `12.83 S`.
 
@@ -108,6 +108,7 @@ Each row is tidied by these rules, and is then treated as any other, including f
 - A locality is matched by its text alone. `Atlanta, Georgia` is tested against the box for Georgia, and `Peru, Indiana, USA` against Peru's.
 - A name is missed if it's in the middle of a cell, has anything else attached, or ends the cell and has a comma of its own. So `Lima, Peru, 200 m`, `Lima, Peru.` and `Jeju, Korea, South` aren't checked, and nor is `Peru:Cusco` tested against `Peru: Cusco`, but only against `Peru`.
 - Some pairs that a person could read are queried: `12 49 72 17`, `12°49′ S 72°17′` and `12,83 72,29` can each be cut in several ways, and `12,45` or `12 45` could be one coordinate. So is a pair with anything else in its cell, such as brackets or a height. `12,83, 72,29` is read.
+- A dash between a pair may or may not be a minus sign. So if the one cut is at spaces alone, and the second coordinate begins with `-`, `–` or `−` and then a space, the cell is queried, as `0.9 – 39.9` and `-12.83 - 72.29` are. It's read if that coordinate is marked S or W, by its own letter or else the heading's, since the dash then changes nothing. In `0.9 –39.9` and `0.9, – 39.9` it's a minus sign, whatever was meant.
 - A single coordinate that can't be read may pass for a pair. `12,30,5 S` is queried as it has two cuts, but `12.5 30 S` is tested as 12.5 and 30 S.
 - Anything else in a heading's brackets is ignored without a warning, as in `Lat (south)`, `Lat (°S, WGS84)` or `Coordinates (°S)`. Its numbers then count as north and east. `Coordinates (long, lat)` is still read latitude first.
 - A sign outranks the heading, so `-12.83` is south under both `Lat (°N)` and `Lat (°S)`.
@@ -165,7 +166,7 @@ Each proof covers one step of a run that finishes. The rules below also rely on 
 - A `coordinates` cell that can be cut into a pair in several ways, or could be one coordinate, is queried and never tested.
 - Once a row has been tidied into two coordinates and a region with a box, it's tested by those, as any other record is.
 
-The tidying itself is only tested: headings, regions, blank cells, letters, where a pair can be cut, which half is the latitude, and that a good pair is accepted.
+The tidying itself is only tested: headings, regions, blank cells, letters, where a pair can be cut, a dash between its halves, which half is the latitude, and that a good pair is accepted.
 
 **Proved about batches:**
 - A shared slip's counts are the true ones for its batch, or for the batch's records from the region that it names. It explains at least two of the records outside, and more than half.

@@ -6,7 +6,7 @@ import ./notation { Axis, Flaw, Notation }
 
 // Word processors and scanned pages put look-alikes in place of the real characters.
 const spaces: List<Text> = [" ", "\t", "\u{a0}", "\u{2009}", "\u{202f}"]
-const minus_signs: List<Text> = ["-", "−", "–"]
+pub const minus_signs: List<Text> = ["-", "−", "–"]
 const degree_marks: List<Text> = ["°", "º", "˚", ":"]
 const minute_marks: List<Text> = ["'", "′", "’", "´", ":"]
 const second_marks: List<Text> = ["\"", "\u{2033}", "”", "''", "′′", "’’", "´´"]

@@ -187,6 +187,22 @@ fn marked_axis(side: Str, letter: Letter?) -> Axis? {
   outlines.outline_of(side).axis else letter?.axis
 }
 
+// Whether the pair is cut at spaces alone, and its second side starts with a dash and a space. That
+// dash may be a minus sign, or may just stand between the two.
+fn has_loose_dash(cell: Str, first: Str, second: Str) -> Bool {
+  outlines.minus_signs.any(
+    dash => second.strip_prefix(dash) is some(rest)
+      and rest.bytes.decode_char(0) is some((next, _))
+      and next.is_space()
+  ) and unicode.trim(cell.trim_suffix(second)) == first
+}
+
+// Whether it's marked S or W, by its own letter or else the heading's.
+fn is_marked_negative(side: Str, letter: Letter?) -> Bool {
+  outline = outlines.outline_of(side)
+  if outline.axis is none { letter is some(:south | :west) } else { outline.is_negative }
+}
+
 // Returns the latitude and longitude in a cell that has both, or none if it can't be read.
 pub fn coordinates(cell: Str, letters: Letters = Letters {}) -> (Text, Text)? {
   claim if not is_blank(cell) and is_ambiguous(cell) { result is none }
@@ -194,6 +210,10 @@ pub fn coordinates(cell: Str, letters: Letters = Letters {}) -> (Text, Text)? {
   if is_blank(cell) { return ("", "") }
 
   (first, second) = try cut_pair(cell)
+  if has_loose_dash(cell, first, second) and not is_marked_negative(second, letters.second) {
+    return none
+  }
+
   is_reversed = marked_axis(first, letters.first) == :longitude
     and marked_axis(second, letters.second) == :latitude
   (one, other) = (with_letter(first, letters.first), with_letter(second, letters.second))
