@@ -208,6 +208,68 @@ test "case doesn't matter in a batch's name, in any alphabet" with scenarios {
   })
 }
 
+const costa_rica = "region,south,north,west,east\nCosta Rica,8,11.3,-86,-82.5\n"
+
+test "any run of spaces in the name of a region or a batch matches one space" with scenarios {
+  with_tool(() => {
+    write_file("more", costa_rica)
+    table = """
+      id,region,batch,lat,lon
+      a,Costa\u{a0}Rica,A. Li,10.75,84.75
+      b,Costa  Rica,A.\u{a0}Li,9.8,83.9
+      c,CostaRica,A. Li,10,-84
+      """
+    stdout = """
+      standard input: 3 records
+        2 outside, where a slip would explain it
+        1 not checked, as there's no box for "CostaRica" (first on line 4)
+
+      Slips shared by a batch
+
+      Batch A. Li: wrong sign in the longitude.
+        This would explain 2 of the 2 records outside.
+
+      Queries for the author
+
+      Line 2, a: 10.75, 84.75 is outside Costa Rica.
+        Should it be 10.75°N, 84.75°W (wrong sign in the longitude)?
+
+      Line 3, b: 9.8, 83.9 is outside Costa Rica.
+        Should it be 9.8°N, 83.9°W (wrong sign in the longitude)?
+
+      """
+    expect run_command("-r more -", input: table) == CommandResult { exit_code: 1, stdout }
+  })
+}
+
+test "so does one in the boxes, or in a paper's locality" with scenarios {
+  with_tool(() => {
+    write_file("more", "{costa_rica}Costa\u{a0}Rica,5.4,5.6,-87.2,-87\n")
+    table = """
+      id,locality,"Coordinates (°N, °W)"
+      a,"COSTA  RICA: Isla del Coco",5.53 – 87.06
+      b,"Heredia, Costa\u{202f}Rica",10.43 – 84.01
+      """
+    expect run_command("--paper -r more -", input: table)
+      == CommandResult { stdout: "standard input: 2 records\n  2 inside the stated region\n" }
+  })
+}
+
+test "a name is shown as it's first typed, and its line break is still pointed out" with scenarios {
+  with_tool(() => {
+    write_file("more", costa_rica)
+    table = "region,lat,lon\n\"Costa\r\nRica\",10,-84\nEl  Salvador,1,2\nEl\tSalvador,1,2\n"
+    stdout = """
+      standard input: 3 records
+        1 inside the stated region
+        2 not checked, as there's no box for "El  Salvador" (first on line 4)
+        Rows of several lines, which may hide records: lines 2-3
+
+      """
+    expect run_command("-r more -", input: table) == CommandResult { exit_code: 1, stdout }
+  })
+}
+
 test "minutes typed as decimals may be hidden in the rest of a batch" with scenarios {
   with_tool(() => {
     expect patterns_in(["Mauritius,-20.1,57.22", "Mauritius,-20.2,57.25", "Mauritius,-20.3,57.4"])
