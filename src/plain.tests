@@ -11,6 +11,24 @@ import ./slips { Position, Slips, as_written, has }
 
 fn printable(cell: Str) -> Text { printf.replace_control_chars(cell) }
 
+// Names match if they differ only in case, or in how their runs of spaces are typed.
+fn key_of(name: Str) -> Text {
+  var spaced = ""
+  for char in name.chars {
+    if not char.is_space() {
+      spaced.push_char(char)
+    } else if not spaced.ends_with(" ") {
+      spaced.add(" ")
+    }
+  }
+
+  unicode.name_key(spaced)
+}
+
+fn region_named(name: Str, atlas: Atlas) -> Size? {
+  atlas.regions.find_where(region => key_of(region.name) == key_of(name))
+}
+
 fn all_slips() -> List<Slips> { List.filled_by(slips.combinations, n => u8(n)) }
 
 // Returns as few decimals as will read back as exactly `size`.
@@ -138,7 +156,7 @@ data Paper {
 data Layout { name: Size?, batch: Size?, region: Size, latitude: Size, longitude: Size }
 
 fn is_record(row: Row, layout: Layout, atlas: Atlas) -> Bool {
-  atlas.find(row.cell(layout.region)) is not none
+  region_named(row.cell(layout.region), atlas) is not none
     and flaw_texts(:latitude, row.cell(layout.latitude)).is_empty()
     and flaw_texts(:longitude, row.cell(layout.longitude)).is_empty()
 }
@@ -188,8 +206,8 @@ fn Paper.add_row(edit self, sheet: Sheet, layout: Layout, atlas: Atlas, decimals
   }
 
   name = sheet.row().cell(layout.region)
-  region = atlas.find(name) else {
-    @unknown.get_or_insert(unicode.name_key(name), []).push((name, sheet.line()))
+  region = region_named(name, atlas) else {
+    @unknown.get_or_insert(key_of(name), []).push((name, sheet.line()))
     return none
   }
 
@@ -257,7 +275,7 @@ fn shared_by(records: [Record]) -> List<(Slips, Text)> {
 
 fn patterns_text(records: [Record], atlas: Atlas) -> Text {
   var out = ""
-  batches = records.group_by(record => unicode.name_key(record.batch))
+  batches = records.group_by(record => key_of(record.batch))
   for _, batch in batches {
     title = if not batch[0].batch.is_empty() {
       "Batch {printable(batch[0].batch)}"

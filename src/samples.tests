@@ -62,6 +62,10 @@ fn any_region() -> Text {
     "PERÚ",
     " kenya",
     "Fiji",
+    "Gulf\u{a0}of  Guinea",
+    "gulf\tof\nguinea",
+    "Gulfof Guinea",
+    "Gulfof\u{2009} Guinea",
     "Congo, Republic of the",
     "Chad",
     "chad ",
@@ -92,7 +96,18 @@ fn any_words() -> Text {
 }
 
 fn any_batch() -> Text {
-  pick(["Li", "LI ", "Wu", "Åberg", "åBERG", "\u{1b}", "", "O\"Neil, J", "batch ".repeat(12)])
+  pick([
+    "Li",
+    "LI ",
+    "Wu",
+    "Åberg",
+    "åBERG",
+    "\u{1b}",
+    "",
+    "O\"Neil, J",
+    "O\"Neil,\u{a0} J",
+    "batch ".repeat(12),
+  ])
 }
 
 // How one table is typed.

@@ -396,6 +396,68 @@ test "a table is read with its own separator, whatever its other headings say" (
   expect report_on(table, sizes, regions.read_atlas(samples.boxes)).starts_with("table: 1 record\n")
 }
 
+// Types each of the name's spaces as a run of any kinds of space, and quotes it if need be.
+fn respaced(name: Str) -> Text {
+  spaces = [" ", " ", "\t", "\n", "\r\n", "\u{85}", "\u{a0}", "\u{2009}", "\u{2028}", "\u{3000}"]
+  var out = ""
+  for char in name.chars {
+    if char != ' ' {
+      out.push_char(char)
+      continue
+    }
+
+    for _ in 0..1 + Sim.below(3) { out.add(sim.one_of(spaces)) }
+  }
+
+  if out.has('\n') { "\"{out}\"" } else { out }
+}
+
+// What a report says, without any names or line numbers.
+fn findings_in(rows: [List<Text>], boxes: [List<Text>], sizes: Sizes, is_paper: Bool) -> Text {
+  atlas = regions.read_atlas("region,south,north,west,east\n" + typed(boxes, ","))
+  io.save("table", "region;batch;lat;lon\n" + typed(rows, ";"))
+  paper = review.review(read("table", atlas, sizes, is_paper))
+  unknown = paper.unknown_regions.map(region => region.count)
+  "{paper.counts} {unknown} {paper.batches.map(batch => batch.patterns)}"
+}
+
+test "how the spaces inside a name are typed never changes a verdict, a count or a shared slip" (
+  count: u8,
+  section: u8,
+  is_paper: Bool,
+) {
+  boxes: List<List<Text>> = [
+    ["Costa Rica", "8", "11", "-86", "-82"],
+    ["Costa Rica", "5", "6", "-88", "-87"],
+    ["Costa Rica: Isla del Caño", "8", "9", "-84", "-83"],
+  ]
+  names = [
+    "Costa Rica",
+    "CostaRica",
+    "El Salvador",
+    "COSTA RICA: Isla del Caño",
+    "La Selva, Costa Rica",
+  ]
+  rows = List.filled_by(count % 32, _ => {
+    cells: List<Text> = [
+      sim.one_of(names),
+      sim.one_of(["A. Li", "A.Li", "J. de la Peña"]),
+      sim.one_of(["10", "5.5"]),
+      sim.one_of(["-84", "84", "87.5"]),
+    ]
+    cells
+  })
+
+  sizes = Sizes { min_section: 1 + Int(section) }
+  (odd_rows, odd_boxes) = (
+    rows.map(row => row.map(cell => respaced(cell))),
+    boxes.map(row => row.map(cell => respaced(cell))),
+  )
+  trace((odd_rows, odd_boxes))
+  expect findings_in(odd_rows, odd_boxes, sizes, is_paper)
+    == findings_in(rows, boxes, sizes, is_paper)
+}
+
 test "a bad coordinate with a quoted comma gets a query, and doesn't stop the run" {
   coordinates = each("1,\"-180,79\"", "\"1,5\",", "\"1.5, 36.5\",")
   expect records_in("region,lat,lon,notes\nKenya,{coordinates}{each("", ",\"a\nb\"")}\n") == 1

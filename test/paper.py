@@ -47,7 +47,7 @@ def tidy_region(cell):
     tries = [cell[:end] for end in reversed(ends)]
     if ":" not in cell:
         tries.append(re.split("[;,]", cell)[-1])
-    known = [name for name in tries if name.strip().lower() in NAMES]
+    known = [name for name in tries if " ".join(name.lower().split()) in NAMES]
     return known[0] if known else cell.split(":")[0].strip() or cell
 
 
@@ -85,7 +85,7 @@ def any_coordinate(rng):
 def any_locality(rng):
     text = rng.choice(WORDS + list(BOXES))
     for _ in range(rng.randrange(4)):
-        text += rng.choice([": ", ": ", ", ", ", ", "; ", ",", " : ", " "]) + rng.choice(WORDS)
+        text += rng.choice([": ", ": ", ", ", ", ", "; ", ",", " : ", " ", ":\xa0", ",  "]) + rng.choice(WORDS)
     return text.strip()
 
 
