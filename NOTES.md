@@ -15,6 +15,7 @@
 9. With `--paper`, each record gets just the verdict and suggestions that it would get without, had it been tidied by README.md's rules.
 10. `--decimals` changes only the coordinates on suggestion lines. Verdicts, counts, shared slips and the exit code are the same with it as without.
 11. Two ditto marks on one line stop the run, whatever follows them. README.md says how they're known, and when one can be missed.
+12. How the spaces inside a name are typed never changes a verdict, a count or a shared slip.
 
 ## Other rules
 - Coordinates and edges are rounded to the nearest unit in the same way, so a record less than 12 mm outside may count as inside. A suggestion's seventh decimal may differ from the author's.
@@ -30,12 +31,13 @@
 - -12S is read as 12°S. -12N, +12S and anything beyond 180° get a query with no suggestion.
 - A record with both coordinates blank is counted, and not queried. One with a single coordinate, no region, too many cells or a row that ends before its coordinates is queried.
 - A region with no box is reported once in the summary, since that's for the editor to mend.
-- Accents count in names, so Perú isn't Peru.
+- Accents count in names, so Perú isn't Peru. A character of no width isn't a space in a name.
+- A region is shown as its first box spells it. A batch, or a region with no box, is shown as its first record spells it, with � for a tab or a line break.
 - A batch is a table, or the rows of a table that share a value in its `batch` column.
 - A combination of slips is shared if it explains more than half of a batch's records that are outside, and at least two more than any part of it does. That holds in a small batch too, so if both signs explain two records and one sign explains one of them, nothing is said. A batch's records from each region are also tested alone.
 - A line ends at an LF, a CR LF or a lone CR, in any mix. A query's line number counts line breaks inside quotes too.
 - A bad box, broken quoting or a quote used as a ditto mark stops the run before any report is printed.
-- So does a row that has several lines or is short of cells, if it would be more records without its quotes. A record here has two coordinates and a region with a box, or in the boxes' file has four edges.
+- So does a row that has several lines or is short of cells, if it would be more records without its quotes. A record here has two coordinates and a region with a box, or in the boxes' file has four edges. A line break or a tab in a region's name doesn't stop it, if the row would have just the same coordinates without its quotes.
 - Any other row of several lines is named in the last line of its table's summary, whatever its verdict and whichever cell has the line break. That includes the headings, but not a blank row or a row of the boxes' file. It changes no count, query or shared slip.
 - Two ditto marks stop the run even in a row that's otherwise blank, and are reported before a heading that's missing. Any kind of space beside them is ignored, even one of no width. If the row's quoting is broken too, as by a third mark, the message is about that.
 - If a table's file changes or grows while it's read, the run stops with 2 and says so. The boxes are read again instead. A change is known by the file's size and time, so one that keeps both can be missed.

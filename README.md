@@ -38,7 +38,7 @@ That prints:
 It exits with 0 if there's nothing to follow up, 1 if there are queries, a region has no box or a row has several lines, 2 if an input can't be used, 3 if output was lost, and 141 if its reader went away, as after `| head`.
 
 ## Input
-Name one or more tables, or `-` for standard input. Files are UTF-8, with commas, semicolons or tabs between cells and headings in the first row. Case doesn't matter in headings or names, and other columns are ignored.
+Name one or more tables, or `-` for standard input. Files are UTF-8, with commas, semicolons or tabs between cells and headings in the first row. Case doesn't matter in headings or names, and other columns are ignored. Any run of spaces inside the name of a region or a batch matches one space, including no-break spaces, tabs and line breaks, but `CostaRica` isn't `Costa Rica`.
 
 | File | Headings | Also accepted |
 |-|-|-|

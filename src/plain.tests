@@ -320,10 +320,11 @@ pub fn report(name: Str, bytes: [u8], atlas: Atlas, decimals: Int? = none) -> (T
     longitude: sheet.column(["longitude", "lon", "long", "lng", "decimallongitude"]),
   }
 
-  sheet.check_quotes(row => is_record(row, layout, atlas))
+  columns = specimens.find_layout(sheet, false)
+  sheet.check_quotes(row => is_record(row, layout, atlas), columns)
   paper.note_lines(sheet)
   while sheet.next() {
-    sheet.check_quotes(row => is_record(row, layout, atlas))
+    sheet.check_quotes(row => is_record(row, layout, atlas), columns)
     paper.note_lines(sheet)
     query = paper.add_row(sheet, layout, atlas, decimals) else continue
     specimen = sheet.row().cell(layout.name)

@@ -7,6 +7,7 @@
 import csv
 import ./notation
 import ./sheets { Row, Unusable }
+import ./specimens { Layout }
 import ./tidying
 
 fn harm_of(cells: [Text]) -> Str {
@@ -79,16 +80,27 @@ fn unquoted_rows(
   rows
 }
 
+// Whether the region's name has a line break or a tab, and the row would still have just its own
+// coordinates without its quotes. Part of a name may have a box, as in "Papua New\nGuinea", but
+// that's no other record.
+fn is_split_name(row: Row, unquoted: [List<Text>], layout: Layout) -> Bool {
+  name = row.cell(layout.region)
+  if not name.has('\n') and not name.has('\t') { return false }
+
+  [cells] = unquoted.filter(each => layout.has_coordinates(Row { cells: each })) else return false
+  [layout.latitude, layout.longitude].all(column => Row { cells }.cell(column) == row.cell(column))
+}
+
 // Fails if the row has a ditto mark, or would be more records without its quotes. `width` is the
 // number of headings. A cell may really have several lines, so `is_record` should only be true of
-// what prose wouldn't look like.
+// what prose wouldn't look like. The boxes have no `layout`.
 pub fn check(
   row: Row,
   line: Size,
   separator: csv.Separator,
   width: Size,
   is_record: fn(Row) -> Bool,
-  has_pairs: Bool,
+  layout: Layout?,
 ) {
   // A stray quote that's closed on its own line usually leaves the row short of cells.
   is_short = row.cells.size < width
@@ -98,10 +110,10 @@ pub fn check(
   if suspects.any(cell => starts_with_ditto(cell, separator)) { fail ditto_fault(suspects, line) }
 
   for is_all in [false, true] {
-    count =
-      unquoted_rows(row, separator, has_pairs, is_all).count(cells => is_record(Row { cells }))
-    if count > 1 or count == 1 and not is_record(row) {
-      fail Unusable { line, reason: "a stray quote {harm_of(suspects)}" }
-    }
+    unquoted = unquoted_rows(row, separator, layout?.has_pairs() else false, is_all)
+    count = unquoted.count(cells => is_record(Row { cells }))
+    if count == 0 or count == 1 and is_record(row) { continue }
+    if layout is some(columns) and is_split_name(row, unquoted, columns) { continue }
+    fail Unusable { line, reason: "a stray quote {harm_of(suspects)}" }
   }
 }

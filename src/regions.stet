@@ -1,7 +1,7 @@
 // The editor's bounding boxes, by the name of their region.
 import printf
-import unicode
 import ./globe { Angle, Bounds, Latitude }
+import ./names
 import ./notation { Axis }
 import ./sheets { Row, Sheet, Unusable }
 
@@ -25,9 +25,9 @@ pub type Atlas {
 // Returns an index into `regions`.
 pub fn Atlas.find(self, name: Str) -> Size? {
   // It finds the boxes that were added under this name.
-  claim @boxes_for(unicode.name_key(name)) == if result is some(at) { @boxes_of(at) } else { [] }
+  claim @boxes_for(names.key(name)) == if result is some(at) { @boxes_of(at) } else { [] }
 
-  @by_name.get(unicode.name_key(name))
+  @by_name.get(names.key(name))
 }
 
 // A region that isn't there has no boxes.
@@ -75,7 +75,7 @@ fn Atlas.add_boxes(edit self, name: Str, key: Text, take boxes: List<Bounds>) {
 
 fn Atlas.add_row(edit self, name: Str, sheet: Sheet) {
   // The region of this name gains a box and keeps those that it had, and no other changes.
-  spec key = unicode.name_key(name)
+  spec key = names.key(name)
   claim if succeeds {
     (old self).boxes_for(key).is_prefix_of(@boxes_for(key))
       and @boxes_for(key).size > (old self).boxes_for(key).size
@@ -99,7 +99,7 @@ fn Atlas.add_row(edit self, name: Str, sheet: Sheet) {
   }
 
   if globe.is_long_way(west, east) { @doubtful_lines.push(line) }
-  @add_boxes(name, unicode.name_key(name), globe.boxes_between(south, north, west, east))
+  @add_boxes(name, names.key(name), globe.boxes_between(south, north, west, east))
 }
 
 const edges: List<Text> = ["south", "north", "west", "east"]

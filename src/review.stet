@@ -1,10 +1,10 @@
 // Puts the sections of a table together by batch, and finds the slips that each batch shares.
 import parallel
-import unicode
 import ./batches { Inside, SharedSlip, deserves_mention, is_shared }
 import ./groups { Group, Share }
 import ./lanes { Landings }
 import ./long_rows { Extent, LongRows }
+import ./names
 import ./slips { Slips }
 import ./specimens { Counts, UnknownRegion }
 import ./tables { Section }
@@ -232,7 +232,7 @@ fn mentions_by_batch(sections: [Section]) -> List<List<Mention>> {
       name = found.name(batch)
       at = by_spelling.get_or_insert_by(
         name,
-        () => by_key.get_or_insert(unicode.name_key(name), by_key.size),
+        () => by_key.get_or_insert(names.key(name), by_key.size),
       )
       if at == mentions.size { mentions.push([]) }
       mentions[at].push(Mention { section, batch })

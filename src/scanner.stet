@@ -55,7 +55,7 @@ fn Scanner.add_rows(edit self, edit sheet: Sheet, atlas: Atlas) {
   while sheet.next() {
     invariant @is_for(atlas) and @row_count() == (old self).row_count() + Sheet.next.calls.size
 
-    sheet.check_quotes(row => @format.layout.is_record(row, atlas), @format.layout.has_pairs())
+    sheet.check_quotes(row => @format.layout.is_record(row, atlas), @format.layout)
     @tally.add_extent(sheet.extent())
     @tally.add_row(sheet.row(), sheet.line(), @format.layout, atlas)
   }
@@ -69,7 +69,7 @@ pub fn Scanner.of_head(head: [u8], is_paper: Bool, atlas: Atlas) -> Scanner {
   layout = specimens.find_layout(sheet, is_paper)
 
   // The headings may have a stray quote too.
-  sheet.check_quotes(row => layout.is_record(row, atlas), layout.has_pairs())
+  sheet.check_quotes(row => layout.is_record(row, atlas), layout)
   var scanner = Scanner.new(Format { separator: source.separator, layout })
   scanner.tally.add_extent(sheet.extent())
   scanner.add_rows(edit sheet, atlas)
@@ -232,7 +232,7 @@ fn Scanner.check_quotes(self, text: [u8], lines_before: Size, atlas: Atlas) {
       separator,
       layout.width,
       row => layout.is_record(row, atlas),
-      layout.has_pairs(),
+      layout,
     )
   }
 }

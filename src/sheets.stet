@@ -5,6 +5,7 @@ import system
 import unicode
 import ./long_rows { Extent }
 import ./quotes
+import ./specimens { Layout }
 
 // Why a file can't be used at all.
 pub data Unusable { line: Size, reason: Text }
@@ -214,11 +215,11 @@ pub fn Sheet.next(edit self, is_trial: Bool = false) -> Bool {
 }
 
 // See `quotes.check`.
-pub fn Sheet.check_quotes(self, is_record: fn(Row) -> Bool, has_pairs: Bool = false) {
+pub fn Sheet.check_quotes(self, is_record: fn(Row) -> Bool, layout: Layout? = none) {
   // Nearly every row is one line with all its cells, and this saves looking through them again.
   if @line_breaks == 0 and @reader.row.size >= @width { return }
 
-  quotes.check(@row(), @line(), @separator, @width, is_record, has_pairs)
+  quotes.check(@row(), @line(), @separator, @width, is_record, layout)
 }
 
 pub fn Sheet.line(self) -> Size { @reader.line + @line_shift }

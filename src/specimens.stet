@@ -1,10 +1,10 @@
 // Tests a table's rows, and keeps only what the report needs: counts, queries, and how each group
 // of records fared.
-import unicode
 import ./batches { Inside }
 import ./groups { Batches, Grouper, Tested }
 import ./lanes
 import ./long_rows { Extent, LongRows }
+import ./names
 import ./queries { Angles, Cells, Queries, Reason, added }
 import ./regions { Atlas }
 import ./sheets { Row, Sheet }
@@ -151,18 +151,21 @@ fn Layout.tidy_coordinates(self, row: Row) -> (Text, Text)? {
   )
 }
 
-// Whether the row has two coordinates, and a region that has a box.
-pub fn Layout.is_record(self, row: Row, atlas: Atlas) -> Bool {
+pub fn Layout.has_coordinates(self, row: Row) -> Bool {
   if @is_paper {
     (latitude, longitude) = @tidy_coordinates(row) else return false
-    return notation.is_coordinate(latitude)
-      and notation.is_coordinate(longitude)
-      and atlas.find(tidying.region(row.cell(@region), atlas)) is not none
+    return notation.is_coordinate(latitude) and notation.is_coordinate(longitude)
   }
 
-  notation.is_coordinate(row.cell(@latitude))
-    and notation.is_coordinate(row.cell(@longitude))
-    and atlas.find(row.cell(@region)) is not none
+  notation.is_coordinate(row.cell(@latitude)) and notation.is_coordinate(row.cell(@longitude))
+}
+
+// Whether the row has two coordinates, and a region that has a box.
+pub fn Layout.is_record(self, row: Row, atlas: Atlas) -> Bool {
+  if not @has_coordinates(row) { return false }
+
+  name = row.cell(@region)
+  atlas.find(if @is_paper { tidying.region(name, atlas) } else { name }) is not none
 }
 
 // Takes rows in order, and adds each to its findings.
@@ -271,7 +274,7 @@ fn Tally.add_unknown(edit self, line: Size, region: Str) {
 
   unknown = UnknownRegion { name: region, first_line: line }
   @found.counts.rows += 1
-  @found.unknown_regions.get_or_insert(unicode.name_key(region), unknown).count += 1
+  @found.unknown_regions.get_or_insert(names.key(region), unknown).count += 1
   @untested_lines = proof_only(@untested_lines + [line])
 }
 

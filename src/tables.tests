@@ -458,6 +458,24 @@ test "how the spaces inside a name are typed never changes a verdict, a count or
     == findings_in(rows, boxes, sizes, is_paper)
 }
 
+test "a line break or a tab in a name isn't a stray quote, though part of the name has a box" {
+  table = each(
+    "region;batch;lat;lon\n\"La Selva,\nKenya\";Li;1;36\n",
+    "lat,lon,region\n1,36,\"Kenya\r\nHighlands\"\n",
+    "lat\tlon\tregion\tnotes\n1\t36\t\"Kenya\tHighlands\"\n",
+  )
+  expect records_in(table) == 1
+}
+
+test "but a name that takes in other coordinates is one" {
+  table = each(
+    "region,lat,lon\n\"Chad,1,36\nKenya\",1,36\n",
+    "lat,lon,region,notes\n1,2,\"Chad,x\n9,36,Kenya,pipe 5\"\n",
+    "region\tsite\tlat\tlon\theight\n\"Kenya\tpipe 5\"\t1\t36\t20\n",
+  )
+  expect records_in(table) is none
+}
+
 test "a bad coordinate with a quoted comma gets a query, and doesn't stop the run" {
   coordinates = each("1,\"-180,79\"", "\"1,5\",", "\"1.5, 36.5\",")
   expect records_in("region,lat,lon,notes\nKenya,{coordinates}{each("", ",\"a\nb\"")}\n") == 1
