@@ -446,6 +446,34 @@ test "nor a box" with scenarios {
   })
 }
 
+test "text after a closing quote says where the quote was opened, if that's earlier"
+    with scenarios {
+  with_tool(() => {
+    message = "line 4: there's text after a cell's closing quote, which was opened on line 2\n"
+    write_file(
+      "t.csv",
+      "region,lat,lon,note\nPeru,-12,-72,\"old road\nPeru,-12,-72,litter\nPeru,-12,-72,\"wet, dark\"\n",
+    )
+    expect run_command("-r boxes t.csv")
+      == CommandResult { exit_code: 2, stderr: "proofread: t.csv, {message}" }
+
+    write_file(
+      "noted",
+      "region,south,north,west,east,note\nA,0,1,2,3,\"atlas\nB,0,1,2,3,\nC,0,1,2,3,\"map, old\"\n",
+    )
+    expect run_command("-r noted good")
+      == CommandResult { exit_code: 2, stderr: "proofread: noted, {message}" }
+  })
+}
+
+test "but not if it's just the row that began earlier" with scenarios {
+  with_tool(() => {
+    table = "region,lat,lon,a,b\nPeru,-12,-72,\"under\nbark\",\"old\" road\n"
+    expect run_command("-r boxes -", input: table).stderr
+      == "proofread: standard input, line 3: there's text after a cell's closing quote\n"
+  })
+}
+
 const several_lines = "  Rows of several lines, which may hide records: lines"
 
 test "a row that hides records which couldn't be tested is named" with scenarios {
