@@ -37,7 +37,7 @@ fn read_input<T: Owned>(name: Str, read: fn() -> T fails io.Error | Unusable) ->
   read() catch e {
     fail Failure.bad_input(match e {
       io.Error(error) => "{error}"
-      Unusable(fault) => "{name}, line {fault.line}: {fault.reason}"
+      Unusable(fault) => "{name}, {fault.message()}"
     })
   }
 }

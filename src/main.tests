@@ -635,7 +635,7 @@ fn plain_result(
 ) -> CommandResult {
   atlas = regions.read_atlas(boxes_text) catch _ { panic("the boxes are valid") }
   (stdout, needs_attention) = plain.report("table", table, atlas, decimals) catch e {
-    return CommandResult { exit_code: 2, stderr: "proofread: table, line {e.line}: {e.reason}\n" }
+    return CommandResult { exit_code: 2, stderr: "proofread: table, {e.message()}\n" }
   }
 
   CommandResult { exit_code: Int(needs_attention), stdout }

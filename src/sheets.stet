@@ -10,6 +10,8 @@ import ./specimens { Layout }
 // Why a file can't be used at all.
 pub data Unusable { line: Size, reason: Text }
 
+pub fn Unusable.message(self) -> Text { "line {@line}: {@reason}" }
+
 // For a fault in a part of a file, whose lines were counted from 1.
 pub fn Unusable.after(self, lines_before: Size) -> Unusable {
   Unusable { ..self, line: lines_before + @line }

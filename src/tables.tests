@@ -377,6 +377,39 @@ test "so is a row whose coordinates are bad, though they're rightly quoted" (cou
   expect records_in(table) == rows.size
 }
 
+test "broken quoting names the line of its opening quote, wherever the table is cut" (
+  count: u8,
+  buffer: u8,
+  section: u8,
+) {
+  (separator, line_end) = (sim.one_of([",", ";", "\t"]), sim.one_of(["\n", "\r\n", "\r"]))
+  good = ["x", "5\"", "\"\"", " \"a, b\" ", "\"a\n\"\"b\"\"\nc\""]
+  start = "Kenya,1,36"
+
+  // The broken cell may be in the headings, or may follow a good cell of several lines.
+  var before = sim.one_of(["", "\u{feff}", "\n"]) + "region,lat,lon,a,b,"
+  for _ in 0..count % 8 { before.add("{sim.one_of(good)}\n{start},") }
+  if Sim.below(2) == 0 { before.add("{sim.one_of(good)},") }
+
+  var broken: Text = sim.one_of(["\"old road", " \"old road", "\"", "\"the \"\"old\"\" road"])
+  for _ in 0..Sim.below(4) { broken.add("\n{start},{sim.one_of(["x", "\"\",", "\n"])}") }
+  broken.add(sim.one_of([" \"wet, dark\"", "3\"S", " \" wet\"", "x\" \"y\""]))
+
+  after = "\n{start},{sim.one_of(good)}\n"
+  text = (before + broken + after).replace(",", separator).replace("\n", line_end)
+  trace(text)
+  opened = 1 + before.count("\n")
+  closed = opened + broken.count("\n")
+  expected = "line {closed}: there's text after a cell's closing quote"
+    + if closed > opened { ", which was opened on line {opened}" } else { "" }
+
+  io.save("table", text)
+  atlas = regions.read_atlas(samples.boxes)
+  sizes = Sizes { buffer: 1 + Int(buffer), min_section: 1 + Int(section) }
+  expect refusal_of(() => read("table", atlas, sizes))?.message() == expected
+  expect refusal_of(() => read_stream(io.reader("table"), atlas, sizes))?.message() == expected
+}
+
 test "a table is read with its own separator, whatever its other headings say" (buffer: u8) {
   separator = sim.one_of([",", ";", "\t"])
   words = ["a", " ", ",", ",", ";", "\t", "|", "\n", "\"", "region", "lat"]
