@@ -40,6 +40,7 @@
 - So does a row that has several lines or is short of cells, if it would be more records without its quotes. A record here has two coordinates and a region with a box, or in the boxes' file has four edges. A line break or a tab in a region's name doesn't stop it, if the row would have just the same coordinates without its quotes.
 - Any other row of several lines is named in the last line of its table's summary, whatever its verdict and whichever cell has the line break. That includes the headings, but not a blank row or a row of the boxes' file. It changes no count, query or shared slip.
 - Two ditto marks stop the run even in a row that's otherwise blank, and are reported before a heading that's missing. Any kind of space beside them is ignored, even one of no width. If the row's quoting is broken too, as by a third mark, the message is about that.
+- The message on text after a closing quote names that quote's line, and also the line where the cell's quote was opened, if that's an earlier one.
 - If a table's file changes or grows while it's read, the run stops with 2 and says so. The boxes are read again instead. A change is known by the file's size and time, so one that keeps both can be missed.
 
 With `--paper`:

@@ -58,12 +58,17 @@ test "a box that makes no sense is refused" {
 test "a stray quote in the headings can't hide a box" {
   expect read_atlas(
     "region,south,north,west,east,\"notes\nA,0,1,2,3°0'0\"\nB,0,1,2,3\n"
-  ) fails Unusable { line: 1, reason: "a stray quote joins this row to the next" }
+  ) fails Unusable {
+    line: 1,
+    reason: "a stray quote joins this row to the next",
+    lines_in_quotes: 0,
+  }
 }
 
 test "nor can ditto marks shift a box's edges" {
   expect read_atlas("region,a,b,south,north,west,east,area\nA,\",\",0,1,2,3,4\n") fails Unusable {
     line: 2,
     reason: "a lone quote, such as a ditto mark, joins two of this row's cells",
+    lines_in_quotes: 0,
   }
 }

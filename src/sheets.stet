@@ -8,9 +8,16 @@ import ./quotes
 import ./specimens { Layout }
 
 // Why a file can't be used at all.
-pub data Unusable { line: Size, reason: Text }
+pub data Unusable {
+  line: Size,
+  reason: Text,
+  lines_in_quotes: Size = 0,  // How far back the quote that's at fault was opened.
+}
 
-pub fn Unusable.message(self) -> Text { "line {@line}: {@reason}" }
+pub fn Unusable.message(self) -> Text {
+  if @lines_in_quotes == 0 { return "line {@line}: {@reason}" }
+  "line {@line}: {@reason}, which was opened on line {@line - @lines_in_quotes}"
+}
 
 // For a fault in a part of a file, whose lines were counted from 1.
 pub fn Unusable.after(self, lines_before: Size) -> Unusable {
@@ -18,6 +25,7 @@ pub fn Unusable.after(self, lines_before: Size) -> Unusable {
 }
 
 pub type Sheet {
+  text: Str,
   reader: csv.Reader,
   separator: csv.Separator,
   line_shift: Int = 0,  // From the reader's line to the table's.
@@ -117,6 +125,7 @@ pub fn Source.of_rows(
 // For a Source that `of_rows` made. The rows follow, by `Sheet.next`.
 pub fn Source.resume(self, lines_before: Size, width: Size) -> Sheet {
   Sheet {
+    text: @text,
     reader: csv.reader(@text, @separator),
     separator: @separator,
     line_shift: lines_before - 1,
@@ -125,7 +134,7 @@ pub fn Source.resume(self, lines_before: Size, width: Size) -> Sheet {
 }
 
 fn Source.start(self) -> Sheet {
-  Sheet { reader: csv.reader(@text, @separator), separator: @separator }
+  Sheet { text: @text, reader: csv.reader(@text, @separator), separator: @separator }
 }
 
 // Reads the headings. The rows follow, by `Sheet.next`, which explains `is_trial`.
@@ -174,8 +183,14 @@ fn find_separator(lines: [u8], is_last: Bool, score: fn([Text]) -> Int) -> csv.S
   first_line = to_text(lines).trim_prefix("\u{feff}").trim_start().cut_in(line_ends).0
   var best = csv.guess_separator(first_line), best_score = 0
   for separator in separators {
-    // With the wrong separator, the quoting may well look broken.
-    points = try (score_with(separator, lines, is_last, score) catch Unusable(_) { continue })
+    // With the wrong separator, the quoting may well look broken. With the right one it really is,
+    // and that's the reason to give.
+    points = try (score_with(separator, lines, is_last, score) catch Unusable(_) {
+      unquoted = first_line.split(separator).map(cell => unicode.name_key(cell.replace("\"", "")))
+      if best_score == 0 and score(unquoted) > 0 { best = separator }
+      continue
+    })
+
     if points > best_score { (best, best_score) = (separator, points) }
   }
 
@@ -190,6 +205,37 @@ pub fn find_head(lines: [u8], is_last: Bool, score: fn([Text]) -> Int) -> [u8]? 
   head_with(try find_separator(lines, is_last, score), lines, is_last)
 }
 
+// Counts the line breaks in the first quoted cell that has text after it. The CSV library only
+// gives the line of its closing quote, which is often a good cell's opening one.
+fn breaks_in_broken_cell(text: [u8], separator: csv.Separator) -> Size {
+  var is_quoted = false, count: Size = 0
+  for at, byte in text {
+    if byte == '"' {
+      is_quoted = not is_quoted
+    } else if is_quoted {
+      count += Int(byte == '\n')
+    } else if byte == separator or line_ends.has(byte) {
+      count = 0
+    } else if text.get(at - 1) == '"' {
+      break
+    }
+  }
+
+  count
+}
+
+fn Sheet.fault(self, error: csv.ParseError) -> Unusable {
+  Unusable {
+    line: error.line + @line_shift,
+    reason: "{error.kind.message()}",
+    lines_in_quotes: if error.kind is :text_after_quote {
+      breaks_in_broken_cell(@text, @separator)
+    } else {
+      0
+    },
+  }
+}
+
 // Moves to the next row that isn't blank, or returns false at the end. It fails at two ditto marks,
 // except in a trial of a separator, where that would rule out the right one.
 pub fn Sheet.next(edit self, is_trial: Bool = false) -> Bool {
@@ -202,10 +248,7 @@ pub fn Sheet.next(edit self, is_trial: Bool = false) -> Bool {
   claim if succeeds and not result { last csv.Reader.next returned false }
 
   loop {
-    has_row = @reader.next() catch e {
-      fail Unusable { line: e.line + @line_shift, reason: "{e.kind.message()}" }
-    }
-
+    has_row = @reader.next() catch e { fail @fault(e) }
     if not has_row { return false }
     if not is_trial { quotes.check_two_dittos(@row(), @line(), @separator) }
     if not @row().is_blank() { break }

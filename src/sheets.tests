@@ -45,10 +45,25 @@ test "ditto marks can't swallow a row, though a cell may have several lines" {
   expect column_b("a,b\n\"Cusco,\nPeru\",1\n,2\n") == [(2, "1"), (4, "2")]
 }
 
+test "broken quoting in the headings is reported as such, whatever the separator" {
+  table = "a,b,\"old road\n1,2,3\"S\n".replace(",", each(",", ";", "\t", "|"))
+  expect column_b(table) fails Unusable { line: 2, lines_in_quotes: 1, .. }
+}
+
 test "a file that can't be used says where and why" {
-  expect column_b("") fails Unusable { line: 1, reason: "the file is empty" }
-  expect column_b("a,c\n") fails Unusable { line: 1, reason: "no column is headed \"b\"" }
-  expect column_b("b,B\n") fails Unusable { line: 1, reason: "two columns are headed \"b\"" }
+  expect column_b("") fails Unusable { line: 1, reason: "the file is empty", lines_in_quotes: 0 }
+  expect column_b("a,c\n") fails Unusable {
+    line: 1,
+    reason: "no column is headed \"b\"",
+    lines_in_quotes: 0,
+  }
+
+  expect column_b("b,B\n") fails Unusable {
+    line: 1,
+    reason: "two columns are headed \"b\"",
+    lines_in_quotes: 0,
+  }
+
   expect column_b("a,b\n1,\"2\n") fails Unusable { line: 2, .. }
   expect column_b(concat(["a,b\n1,2", [u8(0xb0)]])) fails Unusable { line: 2, .. }
 }
