@@ -1,7 +1,7 @@
 # Notes
 
 ## Open questions
-1. With `--decimals`, what should a suggestion be if rounding would take it outside its region? At one place, 20.46°S would be 20.5°S, which a box that ends at 20.48°S doesn't hold. Rule 2 outranks the rounding, so for now just those suggestions get more places, and this one is printed as 20.46°S. The other choices are to round toward the box, which a narrow box may not allow, or to give up rule 2.
+None.
 
 ## Rules that must always hold
 1. A record that is already inside its region never gets a suggested correction.
