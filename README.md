@@ -66,6 +66,21 @@ It gives the first and last lines of the first ten, and counts the rest, as in `
 
 The run stops instead if the quote looks like a ditto mark, or if the row would be more records without its quotes, each with two coordinates and a region that has a box. That's a guess, with two limits. A valid note that reads as such a record is refused. And a hidden row that couldn't be tested, as it's unreadable or has no box, isn't counted or queried, and is only pointed to by this line.
 
+### What can pass unnoticed
+Besides the limits above, each of these can pass a misplaced record or hide a bad box, even with exit code 0:
+- **A stray quote that's closed on its own line** moves the later cells left. Under `id,region,site,gear,lat,lon,elev`, the row `b,Nigeria,"old road,pipe 5",27,5,10` is tested as 5, 10.
+- **Decimal commas without quotes** move them right, if there are spare columns. Under `id,region,lat,lon,elev,note`, the row `a,Nigeria,5,10,27,30` is tested as 5, 10, though it means 5.10, 27.30.
+- **Only one column is used for each thing,** and the report doesn't say which:
+  - A row that leaves `latitude` and `longitude` blank is "without coordinates", even if it fills in `decimalLatitude` and `decimalLongitude`, or with `--paper`, `coordinates`.
+  - Hemispheres in their own columns are ignored, so under `lat,N/S,lon,E/W`, `4.9,S,39,E` is tested as 4.9°N.
+  - With `--paper`, measurements headed `Lat. (mm)` and `Long. (mm)` are tested in place of `Coordinates`.
+  - Under `region,country`, the boxes `Amazonas,Peru` and `Amazonas,Brazil` are one region, so a record from either passes in both.
+- **A stray quote in the boxes' file** can take in a row whose edges can't be read. That box is dropped without a word, since that file's rows of several lines aren't named.
+- **With `--paper`, a heading's brackets or a locality can be misread,** as the limits below say. A Kenyan `4.9` under `Lat (south)` passes as 4.9°N, and a record from `Atlanta, Georgia` passes if its coordinates are in the Caucasus.
+- **A table that's changed during the run** can be reported on as it was, if it keeps its size and time.
+
+A ditto mark that a spreadsheet has saved, as `""""`, is taken as a name. In the `batch` column it makes one batch of different collectors' rows, which can hide the slips that their own batches share.
+
 ## A paper's table
 With `--paper`, all the run's tables are read as papers print them. The boxes are read as ever. Given example/paper.csv,
 
@@ -142,7 +157,7 @@ With `--paper`, rows are tidied and tested one at a time. The same table takes a
 
 ## What's proved, and what's tested
 Each proof covers one step of a run that finishes. The rules below also rely on these steps, which are only tested:
-- **Reading the text:** getting it from a file or a pipe, noticing that a file has changed, cutting it into rows and cells, catching stray quotes, telling which rows are blank and numbering the lines.
+- **Reading the text:** getting it from a file or a pipe, noticing that a file has changed, cutting it into rows and cells, catching stray quotes and ditto marks, telling which rows are blank and numbering the lines.
 - **Understanding the cells:** finding columns by their headings, which spellings of a region or a batch are the same, which notations are accepted, and what a coordinate's sign or letter means.
 - **Finishing the run:** the report's wording, counts and order as they're printed, that all of it is written out, the exit code, and that the program doesn't panic or hang.
 
@@ -183,4 +198,4 @@ The rest of `--decimals` is only tested: that the N you give is the one used, th
 
 The claims are at the top of the functions that they're about, and the longer proofs are in src/proofs.
 
-src/plain.tests has a plain version of the whole report, which the tests compare with the program's on generated tables. It cuts rows with the program's own code, so src/tables.tests also checks line ends, separators, stray quotes and rows of several lines on tables whose answers are known. test/planted.py compares the built program's queries with an independent model's, on 50,000 records with planted slips, and checks what each value of `--decimals` changes in that report. test/long_table.py checks that the built program's vector code reads tables as its plain code does, and runs it on five million rows. test/paper.py tidies generated tables with an independent model, and checks that `--paper` gives each the report that its tidied table gets without.
+src/plain.tests has a plain version of the whole report, which the tests compare with the program's on generated tables. It cuts rows with the program's own code, so src/tables.tests also checks line ends, separators, stray quotes, ditto marks, the lines that a message names and rows of several lines on tables whose answers are known, and that retyping the spaces in names changes no finding. test/planted.py compares the built program's queries with an independent model's, on 50,000 records with planted slips, and checks what each value of `--decimals` changes in that report. test/long_table.py checks that the built program's vector code reads tables as its plain code does, and runs it on five million rows. test/paper.py tidies generated tables with an independent model, and checks that `--paper` gives each the report that its tidied table gets without.
