@@ -189,6 +189,48 @@ test "dropped minus signs are found in each region" with scenarios {
   })
 }
 
+test "rows with no batch may share a slip in each of their regions" with scenarios {
+  with_tool(() => {
+    table = """
+      region,lat,lon,batch
+      Peru,9,70,
+      Peru,8,71,
+      Madagascar,18,47,
+      Madagascar,19,46,
+      Peru,-9,-70,Li
+      """
+    stdout = """
+      standard input: 5 records
+        1 inside the stated region
+        4 outside, where a slip would explain it
+
+      Slips shared by a batch
+
+      Rows with no batch, in Peru: wrong sign in both.
+        This would explain 2 of the 2 records outside.
+
+      Rows with no batch, in Madagascar: wrong sign in the latitude.
+        This would explain 2 of the 2 records outside.
+
+      Queries for the author
+
+      Line 2: 9, 70 is outside Peru.
+        Should it be 9°S, 70°W (wrong sign in both)?
+
+      Line 3: 8, 71 is outside Peru.
+        Should it be 8°S, 71°W (wrong sign in both)?
+
+      Line 4: 18, 47 is outside Madagascar.
+        Should it be 18°S, 47°E (wrong sign in the latitude)?
+
+      Line 5: 19, 46 is outside Madagascar.
+        Should it be 19°S, 46°E (wrong sign in the latitude)?
+
+      """
+    expect run_command("-r boxes -", input: table) == CommandResult { exit_code: 1, stdout }
+  })
+}
+
 test "a batch's regions come in the order of their first records" with scenarios {
   with_tool(() => {
     // Peru's group is made first, for a row that then turns out to be unreadable.
@@ -263,6 +305,27 @@ test "a name is shown as it's first typed, and its line break is still pointed o
       standard input: 3 records
         1 inside the stated region
         2 not checked, as there's no box for "El  Salvador" (first on line 4)
+        Rows of several lines, which may hide records: lines 2-3
+
+      """
+    expect run_command("-r more -", input: table) == CommandResult { exit_code: 1, stdout }
+  })
+}
+
+test "a name with no box is shown with a mark for its line break" with scenarios {
+  with_tool(() => {
+    write_file("more", "{boxes}\nGuinea,7,13,-15,-7\n")
+    table = """
+      region,lat,lon
+      "Papua New
+      Guinea",-6,145
+      Papua New Guinea,-7,146
+      Guinea,10,-10
+      """
+    stdout = """
+      standard input: 3 records
+        1 inside the stated region
+        2 not checked, as there's no box for "Papua New\u{fffd}Guinea" (first on line 2)
         Rows of several lines, which may hide records: lines 2-3
 
       """
@@ -395,6 +458,31 @@ test "a box that goes the long way around is used, with a warning" with scenario
     stderr = "proofread: fiji, line 2: warning: this box goes more than halfway around the globe, so check its west and east\n"
     expect run_command("-r fiji -", input: "region,lat,lon\nFiji,-17.8,48\nFiji,-17.8,178.4\n")
       == CommandResult { exit_code: 1, stdout, stderr }
+  })
+}
+
+test "a suggestion on the 180th meridian is listed with each sign" with scenarios {
+  with_tool(() => {
+    write_file("fiji", "name;south;north;west;east\nFiji;21 S;12,4 S;176,8 E;178 W\n")
+    table = """
+      id,region,lat,lon
+      A,Fiji,-17.8,-179
+      B,Fiji,-17.8,180
+      C,Fiji,17.8,180
+      """
+    stdout = """
+      standard input: 3 records
+        2 inside the stated region
+        1 outside, where a slip would explain it
+
+      Queries for the author
+
+      Line 4, C: 17.8, 180 is outside Fiji.
+        Should it be 17.8°S, 180°E (wrong sign in the latitude)?
+        Or 17.8°S, 180°W (wrong sign in both)?
+
+      """
+    expect run_command("-r fiji -", input: table) == CommandResult { exit_code: 1, stdout }
   })
 }
 
@@ -583,6 +671,17 @@ test "in the boxes too" with scenarios {
   })
 }
 
+test "a fault in the headings' quotes is reported before a heading that's missing" with scenarios {
+  with_tool(() => {
+    (table, reason) = each(
+      ("region;\";\";lat\nPeru;a;b;-12\n", two_dittos),
+      ("region\tlat\tlon\t\"note\nPeru\t-12\t-70\tlitter\n", "a quote isn't closed"),
+    )
+    expect run_command("-r boxes -", input: table)
+      == CommandResult { exit_code: 2, stderr: "proofread: standard input, line 1: {reason}\n" }
+  })
+}
+
 test "a full row's cell may begin or end with the separator" with scenarios {
   with_tool(() => {
     write_file("more", nigeria)
@@ -603,6 +702,40 @@ test "a full row's cell may begin or end with the separator" with scenarios {
 
       """
     expect run_command("-r more -", input: table) == CommandResult { exit_code: 1, stdout }
+  })
+}
+
+test "a museum's export may have bars between its cells" with scenarios {
+  with_tool(() => {
+    table = """
+      \u{feff}catalogNumber|country|decimalLatitude|decimalLongitude
+      A|Peru|12,75|-70
+      B|Peru|12 W|70 W
+      C|Peru|-12N|200
+      D|Peru|-12|-70|300
+      """
+    stdout = """
+      standard input: 4 records
+        1 inside the stated region
+        1 outside, where a slip would explain it
+        2 unreadable or incomplete
+
+      Queries for the author
+
+      Line 2, A: 12,75, -70 is outside Peru.
+        Should it be 12.75°S, 70°W (wrong sign in the latitude)?
+
+      Line 3, B: 12 W, 70 W has a letter in the wrong column.
+        Could you check that the latitude has N or S, and the longitude E or W?
+
+      Line 4, C: the latitude "-12N" has a sign and a letter that disagree, and the longitude "200" is out of range.
+        Could you give the coordinates again?
+
+      Line 5, D: the row has more cells than there are headings.
+        Is there a stray separator in it?
+
+      """
+    expect run_command("-r boxes -", input: table) == CommandResult { exit_code: 1, stdout }
   })
 }
 
@@ -1173,6 +1306,28 @@ test "a bad pair that's rightly quoted gets a query, and doesn't stop the run" w
   })
 }
 
+test "a paper's short row may have quoted commas in its locality and its pair" with scenarios {
+  with_tool(() => {
+    table = """
+      Locality,Coordinates,Note
+      Peru,"12°S 72°W, 250 m"
+      "Lima, Peru","-12, -77"
+      """
+    stdout = """
+      standard input: 2 records
+        1 inside the stated region
+        1 unreadable or incomplete
+
+      Queries for the author
+
+      Line 2: the coordinates "12°S 72°W, 250 m" can't be read as one pair.
+        Could you give the coordinates again?
+
+      """
+    expect run_command("--paper -r boxes -", input: table) == CommandResult { exit_code: 1, stdout }
+  })
+}
+
 fn run_rounded(places: Int, rows: Str) -> CommandResult {
   run_command("--decimals {places} -r boxes -", input: headings + rows)
 }
@@ -1284,6 +1439,27 @@ test "one that rounding would take out of its region gets more places" with scen
       .ends_with("Mauritius.\n  Should it be 20.00°S, 57.816°E (wrong sign in the longitude)?\n")
     expect run_rounded(2, "A,Mauritius,20°S,57°49′W\n").stdout
       .contains("  Should it be 20.00°S, 57.8166667°E (wrong sign in the longitude)?\n")
+  })
+}
+
+test "a report doesn't mention the extra places that a suggestion gets" with scenarios {
+  with_tool(() => {
+    table = """
+      id,region,lat,lon
+      A,Mauritius,20°S,57.8164W
+      """
+    stdout = """
+      standard input: 1 record
+        1 outside, where a slip would explain it
+
+      Queries for the author
+
+      Line 2, A: 20°S, 57.8164W is outside Mauritius.
+        Should it be 20.00°S, 57.816°E (wrong sign in the longitude)?
+
+      """
+    expect run_command("--decimals 2 -r boxes -", input: table)
+      == CommandResult { exit_code: 1, stdout }
   })
 }
 
