@@ -5,12 +5,12 @@
 import cli
 import io
 import system
+import ./faults { Unusable }
 import ./printer { Printer }
 import ./regions { Atlas }
 import ./report
 import ./review
 import ./rounding { Places }
-import ./sheets { Unusable }
 import ./tables { Section }
 
 // Finds specimens whose coordinates are outside their stated region, tests whether a typing slip

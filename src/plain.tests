@@ -5,7 +5,8 @@ import unicode
 import ./globe { Angle, Bounds, Point }
 import ./notation { Axis, Coordinate, Flaw, Notation }
 import ./regions { Atlas }
-import ./sheets { Row, Sheet }
+import ./rows { Row }
+import ./sheets { Sheet }
 import ./specimens
 import ./slips { Position, Slips, as_written, has }
 

@@ -5,8 +5,9 @@
 // move a row's later cells into the wrong columns. This is only a guess, so a table's rows of
 // several lines that get past it are named in the report.
 import csv
+import ./faults { Unusable }
 import ./notation
-import ./sheets { Row, Unusable }
+import ./rows { Row }
 import ./specimens { Layout }
 import ./tidying
 

@@ -1,9 +1,11 @@
 // The editor's bounding boxes, by the name of their region.
 import printf
+import ./faults { Unusable }
 import ./globe { Angle, Bounds, Latitude }
 import ./names
 import ./notation { Axis }
-import ./sheets { Row, Sheet, Unusable }
+import ./rows { Row }
+import ./sheets { Sheet }
 
 pub data Region { name: Text, printable_name: Text, boxes: List<Bounds> }
 

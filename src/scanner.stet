@@ -8,7 +8,8 @@ import ./outcomes { Outcome }
 import ./queries { Cells }
 import ./quotes
 import ./regions { Atlas }
-import ./sheets { Row, Sheet, Source, Unusable }
+import ./rows { Row }
+import ./sheets { Sheet, Source }
 import ./specimens { Findings, Layout, Tally }
 
 // What the headings say about the rows.

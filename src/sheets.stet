@@ -3,26 +3,11 @@
 import csv
 import system
 import unicode
+import ./faults { Unusable, to_text }
 import ./long_rows { Extent }
 import ./quotes
+import ./rows { Row }
 import ./specimens { Layout }
-
-// Why a file can't be used at all.
-pub data Unusable {
-  line: Size,
-  reason: Text,
-  lines_in_quotes: Size = 0,  // How far back the quote that's at fault was opened.
-}
-
-pub fn Unusable.message(self) -> Text {
-  if @lines_in_quotes == 0 { return "line {@line}: {@reason}" }
-  "line {@line}: {@reason}, which was opened on line {@line - @lines_in_quotes}"
-}
-
-// For a fault in a part of a file, whose lines were counted from 1.
-pub fn Unusable.after(self, lines_before: Size) -> Unusable {
-  Unusable { ..self, line: lines_before + @line }
-}
 
 pub type Sheet {
   text: Str,
@@ -39,14 +24,6 @@ const line_ends = ascii_set("\r\n")
 
 // Authors type the mark for seconds as a bare quote, in a cell that isn't quoted.
 const leniency = csv.Leniency { quotes: :allow_bare, trim_around_quotes: true }
-
-pub fn to_text(bytes: [u8]) -> Str {
-  bytes.utf8() else {
-    index = bytes.split('\n').list().find_where(line => line.utf8() is none)
-      else panic("a line break is never inside a character")
-    fail Unusable { line: index + 1, reason: "the text isn't UTF-8, so save it again as CSV UTF-8" }
-  }
-}
 
 // This has no early exit, so that it's vectorized.
 pub simd fn has_lone_cr(text: [u8]) -> Bool {
@@ -295,20 +272,4 @@ pub fn Sheet.column(self, names: [Text]) -> Size {
     else fail Unusable { line: @heading_line, reason: "no column is headed \"{names[0]}\"" }
 }
 
-pub data Row { cells: [Text] }
-
 pub fn Sheet.row(self) -> Row { Row { cells: @reader.row } }
-
-pub fn Row.is_blank(self) -> Bool { @cells.all(cell => cell.is_blank()) }
-
-pub fn Row.has_cell(self, column: Size) -> Bool { column < @cells.size }
-
-// A row may leave off its last cells, which are then blank.
-pub fn Row.cell(self, column: Size?) -> Str {
-  if column is some(at) and @has_cell(at) { unicode.trim(@cells[at]) } else { "" }
-}
-
-// This usually means that a cell was split at a comma, and that the rest are in the wrong columns.
-pub fn Row.has_extra_cells(self, heading_count: Size) -> Bool {
-  @cells.size > heading_count and not Row { cells: @cells[heading_count..] }.is_blank()
-}

@@ -7,7 +7,8 @@ import ./long_rows { Extent, LongRows }
 import ./names
 import ./queries { Angles, Cells, Queries, Reason, added }
 import ./regions { Atlas }
-import ./sheets { Row, Sheet }
+import ./rows { Row }
+import ./sheets { Sheet }
 import ./slips { Position }
 import ./tidying { Letters }
 import ./verdicts { Outside, are_landings, is_inside }

@@ -6,10 +6,11 @@
 import cores
 import io
 import system { no_limit }
+import ./faults { Unusable }
 import ./feed { Feed, Progress }
 import ./regions { Atlas }
 import ./scanner { Format, Scanner }
-import ./sheets { Unusable }
+import ./sheets
 import ./specimens { Findings }
 
 // Tests make these small, so that a short table is cut in many places.
@@ -121,7 +122,7 @@ fn first_fault(
   while not input.is_finished() {
     input.refill(read)
     text = input.lines().text()
-    _ = sheets.to_text(text) catch e { return e.after(lines_before + input.line_count) }
+    _ = faults.to_text(text) catch e { return e.after(lines_before + input.line_count) }
     input.skip(Progress { size: text.size, line_count: text.count(byte => byte == '\n') })
   }
 
