@@ -7,7 +7,7 @@ import masks { bitmask_x32, bitmask_x64 }
 import unicode
 import cpu/filters
 import cpu/simd512
-import ./sheets
+import ./line_ends
 
 // The most bytes that are looked at together. Twice an offset into them has to fit in a u16.
 const window = 32 * 1024 - 64
@@ -202,7 +202,7 @@ pub fn Grid.cut(edit self, bytes: [u8], start: Size, end: Size, separator: csv.S
   while @size() > size { @row_count -= 1 }
   if is_fine { return }
 
-  is_usable = bytes[start..start + @size()].utf8() is some(text) and not sheets.has_lone_cr(text)
+  is_usable = bytes[start..start + @size()].utf8() is some(text) and not line_ends.has_lone_cr(text)
   if not is_usable { @row_count = 0 }
 }
 

@@ -311,8 +311,8 @@ fn long_rows_line(rows: [Text]) -> Text {
 
 // Returns the report, and whether there's anything to follow up.
 pub fn report(name: Str, bytes: [u8], atlas: Atlas, decimals: Int? = none) -> (Text, Bool) {
-  source = sheets.Source.new(bytes, headings => specimens.score(headings, false))
-  var sheet = source.open(), paper = Paper {}
+  source = sheets.source_of(bytes, headings => specimens.score(headings, false))
+  var sheet = sheets.open(source), paper = Paper {}
   layout = Layout {
     name: sheet.find_column(["specimen", "id", "voucher", "catalognumber"]),
     batch: sheet.find_column(["batch"]),

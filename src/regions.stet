@@ -112,8 +112,8 @@ fn is_box(row: Row, edge_columns: [Size]) -> Bool {
 
 // Each row is a box. A region has all the boxes whose rows name it.
 pub fn read_atlas(bytes: [u8]) -> Atlas {
-  source = sheets.Source.new(bytes, headings => edges.count(edge => headings.has(edge)))
-  var sheet = source.open(), atlas = Atlas {}
+  source = sheets.source_of(bytes, headings => edges.count(edge => headings.has(edge)))
+  var sheet = sheets.open(source), atlas = Atlas {}
   name_column = sheet.column(["region", "name", "country"])
   edge_columns = edges.map(heading => sheet.column([heading]))
   sheet.check_quotes(row => is_box(row, edge_columns))  // The headings may have a stray one too.

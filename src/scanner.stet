@@ -9,7 +9,8 @@ import ./queries { Cells }
 import ./quotes
 import ./regions { Atlas }
 import ./rows { Row }
-import ./sheets { Sheet, Source }
+import ./sheets { Sheet }
+import ./sources { Source }
 import ./specimens { Findings, Layout, Tally }
 
 // What the headings say about the rows.
@@ -57,7 +58,7 @@ fn Scanner.add_rows(edit self, edit sheet: Sheet, atlas: Atlas) {
     invariant @is_for(atlas) and @row_count() == (old self).row_count() + Sheet.next.calls.size
 
     sheet.check_quotes(row => @format.layout.is_record(row, atlas), @format.layout)
-    @tally.add_extent(sheet.extent())
+    @tally.add_extent(sheet.extent)
     @tally.add_row(sheet.row(), sheet.line(), @format.layout, atlas)
   }
 }
@@ -65,14 +66,14 @@ fn Scanner.add_rows(edit self, edit sheet: Sheet, atlas: Atlas) {
 pub fn Scanner.of_head(head: [u8], is_paper: Bool, atlas: Atlas) -> Scanner {
   claim if succeeds { result.is_for(atlas) and result.taken == head }
 
-  source = Source.new(head, headings => specimens.score(headings, is_paper))
-  var sheet = source.open()
+  source = sheets.source_of(head, headings => specimens.score(headings, is_paper))
+  var sheet = sheets.open(source)
   layout = specimens.find_layout(sheet, is_paper)
 
   // The headings may have a stray quote too.
   sheet.check_quotes(row => layout.is_record(row, atlas), layout)
   var scanner = Scanner.new(Format { separator: source.separator, layout })
-  scanner.tally.add_extent(sheet.extent())
+  scanner.tally.add_extent(sheet.extent)
   scanner.add_rows(edit sheet, atlas)
   scanner.taken = proof_only(head)
   scanner
@@ -102,7 +103,7 @@ fn Scanner.add_stretch(
     lines.is_last,
   ) else return Progress { size: 0, line_count: 0 }
 
-  var sheet = source.resume(lines_before, @format.layout.width)
+  var sheet = sheets.resume(source, lines_before, @format.layout.width)
   @add_rows(edit sheet, atlas)
   @taken = proof_only(@taken + lines.bytes[start..start + size])
   Progress { size, line_count: lines.bytes[start..start + size].count(byte => byte == '\n') }

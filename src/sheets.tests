@@ -1,7 +1,7 @@
 // Returns each row's line, and its cell in the column that's headed "b" or "bee".
 fn column_b(bytes: [u8]) -> List<(Int, Text)> {
-  source = Source.new(bytes, headings => ["b", "bee"].count(known => headings.has(known)))
-  var sheet = source.open(), cells = List<(Int, Text)>()
+  source = source_of(bytes, headings => ["b", "bee"].count(known => headings.has(known)))
+  var sheet = open(source), cells = List<(Int, Text)>()
   column = sheet.column(["b", "bee"])
   while sheet.next() {
     sheet.check_quotes(_ => false)

@@ -2,8 +2,8 @@ import ./queries { Kept, kept_in }
 
 fn table_of(text: Str) -> Findings {
   atlas = regions.read_atlas("region,south,north,west,east\nA,0,1,0,1\nB,2,3,2,3\n")
-  source = sheets.Source.new(text, headings => score(headings, false))
-  var sheet = source.open(), tally = Tally.new()
+  source = sheets.source_of(text, headings => score(headings, false))
+  var sheet = sheets.open(source), tally = Tally.new()
   layout = find_layout(sheet, false)
   while sheet.next() { tally.add_row(sheet.row(), sheet.line(), layout, atlas) }
   tally.into_findings()

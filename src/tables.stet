@@ -8,6 +8,7 @@ import io
 import system { no_limit }
 import ./faults { Unusable }
 import ./feed { Feed, Progress }
+import ./line_ends
 import ./regions { Atlas }
 import ./scanner { Format, Scanner }
 import ./sheets
@@ -167,7 +168,7 @@ fn fill_from_stream(edit reader: io.Reader, edit into: [u8]) -> Size {
   }
 
   is_lf_next = into[..size].last() == '\r' and reader.fill(1) > 0 and reader.buffered()[0] == '\n'
-  sheets.replace_lone_crs(edit into[..size], is_lf_next)
+  line_ends.replace_lone_crs(edit into[..size], is_lf_next)
   size
 }
 
@@ -198,7 +199,7 @@ fn TableFile.fill(self, at: Size, edit into: [u8]) -> Size {
   if @file.read_at(at, edit into[..size]) < size { fail @file.error(:changed) }
 
   is_lf_next = into[..size].last() == '\r' and @file.read_exact(at + size, 1)?.first() == '\n'
-  sheets.replace_lone_crs(edit into[..size], is_lf_next)
+  line_ends.replace_lone_crs(edit into[..size], is_lf_next)
   size
 }
 
