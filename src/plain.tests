@@ -6,6 +6,7 @@ import ./globe { Angle, Bounds, Point }
 import ./notation { Axis, Coordinate, Flaw, Notation }
 import ./regions { Atlas }
 import ./rows { Row }
+import ./separators
 import ./sheets { Sheet }
 import ./specimens
 import ./slips { Position, Slips, as_written, has }
@@ -154,7 +155,14 @@ data Paper {
   queries: Text = "",
 }
 
-data Layout { name: Size?, batch: Size?, region: Size, latitude: Size, longitude: Size }
+data Layout {
+  width: Size,
+  name: Size?,
+  batch: Size?,
+  region: Size,
+  latitude: Size,
+  longitude: Size,
+}
 
 fn is_record(row: Row, layout: Layout, atlas: Atlas) -> Bool {
   region_named(row.cell(layout.region), atlas) is not none
@@ -164,7 +172,7 @@ fn is_record(row: Row, layout: Layout, atlas: Atlas) -> Bool {
 
 fn problem_in(sheet: Sheet, layout: Layout) -> Text? {
   (latitude, longitude) = (sheet.row().cell(layout.latitude), sheet.row().cell(layout.longitude))
-  if sheet.row().has_extra_cells(sheet.headings.size) {
+  if sheet.row().has_extra_cells(layout.width) {
     return "the row has more cells than there are headings.\n  Is there a stray separator in it?\n"
   }
 
@@ -311,17 +319,19 @@ fn long_rows_line(rows: [Text]) -> Text {
 
 // Returns the report, and whether there's anything to follow up.
 pub fn report(name: Str, bytes: [u8], atlas: Atlas, decimals: Int? = none) -> (Text, Bool) {
-  source = sheets.source_of(bytes, headings => specimens.score(headings, false))
-  var sheet = sheets.open(source), paper = Paper {}
+  source = separators.source_of(bytes, headings => specimens.score(headings, false))
+  var (header, sheet) = sheets.open(source)
+  var paper = Paper {}
   layout = Layout {
-    name: sheet.find_column(["specimen", "id", "voucher", "catalognumber"]),
-    batch: sheet.find_column(["batch"]),
-    region: sheet.column(["region", "country"]),
-    latitude: sheet.column(["latitude", "lat", "decimallatitude"]),
-    longitude: sheet.column(["longitude", "lon", "long", "lng", "decimallongitude"]),
+    width: header.headings.size,
+    name: header.find_column(["specimen", "id", "voucher", "catalognumber"]),
+    batch: header.find_column(["batch"]),
+    region: header.column(["region", "country"]),
+    latitude: header.column(["latitude", "lat", "decimallatitude"]),
+    longitude: header.column(["longitude", "lon", "long", "lng", "decimallongitude"]),
   }
 
-  columns = specimens.find_layout(sheet, false)
+  columns = specimens.find_layout(header, false)
   sheet.check_quotes(row => is_record(row, layout, atlas), columns)
   paper.note_lines(sheet)
   while sheet.next() {

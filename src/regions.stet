@@ -2,9 +2,11 @@
 import printf
 import ./faults { Unusable }
 import ./globe { Angle, Bounds, Latitude }
+import ./headers { Header }
 import ./names
 import ./notation { Axis }
 import ./rows { Row }
+import ./separators
 import ./sheets { Sheet }
 
 pub data Region { name: Text, printable_name: Text, boxes: List<Bounds> }
@@ -37,9 +39,9 @@ pub spec fn Atlas.boxes_of(self, region: Size) -> [Bounds] {
   if region < @regions.size { @regions[region].boxes } else { [] }
 }
 
-fn read_edge(sheet: Sheet, heading: Str, axis: Axis) -> Angle {
+fn read_edge(sheet: Sheet, header: Header, heading: Str, axis: Axis) -> Angle {
   line = sheet.line()
-  edge = notation.parse(sheet.row().cell(sheet.column([heading]))) catch notation.Flaw(flaw) {
+  edge = notation.parse(sheet.row().cell(header.column([heading]))) catch notation.Flaw(flaw) {
     fail Unusable { line, reason: "the {heading} edge {flaw.message}" }
   }
 
@@ -50,8 +52,8 @@ fn read_edge(sheet: Sheet, heading: Str, axis: Axis) -> Angle {
   edge.readings.written else fail Unusable { line, reason: "the {heading} edge is out of range" }
 }
 
-fn read_latitude(sheet: Sheet, heading: Str) -> Latitude {
-  Latitude.of(read_edge(sheet, heading, :latitude))
+fn read_latitude(sheet: Sheet, header: Header, heading: Str) -> Latitude {
+  Latitude.of(read_edge(sheet, header, heading, :latitude))
     else fail Unusable { line: sheet.line(), reason: "the {heading} edge is out of range" }
 }
 
@@ -75,7 +77,7 @@ fn Atlas.add_boxes(edit self, name: Str, key: Text, take boxes: List<Bounds>) {
   @most_marks = max(@most_marks, key.bytes.count(byte => name_marks.has(byte)))
 }
 
-fn Atlas.add_row(edit self, name: Str, sheet: Sheet) {
+fn Atlas.add_row(edit self, name: Str, sheet: Sheet, header: Header) {
   // The region of this name gains a box and keeps those that it had, and no other changes.
   spec key = names.key(name)
   claim if succeeds {
@@ -88,14 +90,15 @@ fn Atlas.add_row(edit self, name: Str, sheet: Sheet) {
   }
 
   line = sheet.line()
-  if sheet.row().has_extra_cells(sheet.headings.size) {
+  if sheet.row().has_extra_cells(header.width()) {
     fail Unusable { line, reason: "the row has more cells than there are headings" }
   }
 
   if name.is_empty() { fail Unusable { line, reason: "the region has no name" } }
 
-  (south, north) = (read_latitude(sheet, "south"), read_latitude(sheet, "north"))
-  (west, east) = (read_edge(sheet, "west", :longitude), read_edge(sheet, "east", :longitude))
+  (south, north) = (read_latitude(sheet, header, "south"), read_latitude(sheet, header, "north"))
+  (west, east) =
+    (read_edge(sheet, header, "west", :longitude), read_edge(sheet, header, "east", :longitude))
   if south > north {
     fail Unusable { line, reason: "the south edge is north of the north edge" }
   }
@@ -112,14 +115,15 @@ fn is_box(row: Row, edge_columns: [Size]) -> Bool {
 
 // Each row is a box. A region has all the boxes whose rows name it.
 pub fn read_atlas(bytes: [u8]) -> Atlas {
-  source = sheets.source_of(bytes, headings => edges.count(edge => headings.has(edge)))
-  var sheet = sheets.open(source), atlas = Atlas {}
-  name_column = sheet.column(["region", "name", "country"])
-  edge_columns = edges.map(heading => sheet.column([heading]))
+  source = separators.source_of(bytes, headings => edges.count(edge => headings.has(edge)))
+  var (header, sheet) = sheets.open(source)
+  var atlas = Atlas {}
+  name_column = header.column(["region", "name", "country"])
+  edge_columns = edges.map(heading => header.column([heading]))
   sheet.check_quotes(row => is_box(row, edge_columns))  // The headings may have a stray one too.
   while sheet.next() {
     sheet.check_quotes(row => is_box(row, edge_columns))
-    atlas.add_row(sheet.row().cell(name_column), sheet)
+    atlas.add_row(sheet.row().cell(name_column), sheet, header)
   }
 
   if atlas.regions.is_empty() {

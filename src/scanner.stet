@@ -9,6 +9,7 @@ import ./queries { Cells }
 import ./quotes
 import ./regions { Atlas }
 import ./rows { Row }
+import ./separators
 import ./sheets { Sheet }
 import ./sources { Source }
 import ./specimens { Findings, Layout, Tally }
@@ -66,9 +67,9 @@ fn Scanner.add_rows(edit self, edit sheet: Sheet, atlas: Atlas) {
 pub fn Scanner.of_head(head: [u8], is_paper: Bool, atlas: Atlas) -> Scanner {
   claim if succeeds { result.is_for(atlas) and result.taken == head }
 
-  source = sheets.source_of(head, headings => specimens.score(headings, is_paper))
-  var sheet = sheets.open(source)
-  layout = specimens.find_layout(sheet, is_paper)
+  source = separators.source_of(head, headings => specimens.score(headings, is_paper))
+  var (header, sheet) = sheets.open(source)
+  layout = specimens.find_layout(header, is_paper)
 
   // The headings may have a stray quote too.
   sheet.check_quotes(row => layout.is_record(row, atlas), layout)

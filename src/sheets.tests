@@ -1,14 +1,17 @@
+import ./separators
+
 // Returns each row's line, and its cell in the column that's headed "b" or "bee".
 fn column_b(bytes: [u8]) -> List<(Int, Text)> {
-  source = source_of(bytes, headings => ["b", "bee"].count(known => headings.has(known)))
-  var sheet = open(source), cells = List<(Int, Text)>()
-  column = sheet.column(["b", "bee"])
+  source = separators.source_of(bytes, headings => ["b", "bee"].count(known => headings.has(known)))
+  var (header, sheet) = open(source)
+  var cells = List<(Int, Text)>()
+  column = header.column(["b", "bee"])
   while sheet.next() {
     sheet.check_quotes(_ => false)
     cells.push(
       (
         sheet.line(),
-        if sheet.row().has_extra_cells(sheet.headings.size) {
+        if sheet.row().has_extra_cells(header.width()) {
           "extra"
         } else {
           sheet.row().cell(column)

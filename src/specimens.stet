@@ -2,13 +2,13 @@
 // of records fared.
 import ./batches { Inside }
 import ./groups { Batches, Grouper, Tested }
+import ./headers { Header }
 import ./lanes
 import ./long_rows { Extent, LongRows }
 import ./names
 import ./queries { Angles, Cells, Queries, Reason, added }
 import ./regions { Atlas }
 import ./rows { Row }
-import ./sheets { Sheet }
 import ./slips { Position }
 import ./tidying { Letters }
 import ./verdicts { Outside, are_landings, is_inside }
@@ -93,21 +93,21 @@ fn coordinate_columns(names: [Text]) -> Int {
   Int(has_any(names, latitude_headings)) + Int(has_any(names, longitude_headings))
 }
 
-pub fn find_layout(sheet: Sheet, is_paper: Bool) -> Layout {
+pub fn find_layout(header: Header, is_paper: Bool) -> Layout {
   if not is_paper {
-    return find_columns(sheet, region_headings, latitude_headings, longitude_headings)
+    return find_columns(header, region_headings, latitude_headings, longitude_headings)
   }
 
-  names = sheet.headings.map(heading => tidying.heading_name(heading))
+  names = header.headings.map(heading => tidying.heading_name(heading))
   has_pairs = coordinate_columns(names) < 2 and has_any(names, pair_headings)
-  named = sheet.with_headings(names)
+  named = Header { ..header, headings: names }
   layout = if has_pairs {
     find_columns(named, locality_headings, pair_headings, pair_headings)
   } else {
     find_columns(named, locality_headings, latitude_headings, longitude_headings)
   }
 
-  (first, second) = (sheet.headings[layout.latitude], sheet.headings[layout.longitude])
+  (first, second) = (header.headings[layout.latitude], header.headings[layout.longitude])
   letters = if has_pairs {
     tidying.pair_letters(first)
   } else {
@@ -117,14 +117,14 @@ pub fn find_layout(sheet: Sheet, is_paper: Bool) -> Layout {
   Layout { ..layout, is_paper, letters }
 }
 
-fn find_columns(sheet: Sheet, region: [Text], latitude: [Text], longitude: [Text]) -> Layout {
+fn find_columns(header: Header, region: [Text], latitude: [Text], longitude: [Text]) -> Layout {
   Layout {
-    width: sheet.headings.size,
-    name: sheet.find_column(["specimen", "id", "voucher", "catalognumber"]),
-    batch: sheet.find_column(["batch"]),
-    region: sheet.column(region),
-    latitude: sheet.column(latitude),
-    longitude: sheet.column(longitude),
+    width: header.width(),
+    name: header.find_column(["specimen", "id", "voucher", "catalognumber"]),
+    batch: header.find_column(["batch"]),
+    region: header.column(region),
+    latitude: header.column(latitude),
+    longitude: header.column(longitude),
   }
 }
 

@@ -1,10 +1,13 @@
 import ./queries { Kept, kept_in }
+import ./separators
+import ./sheets
 
 fn table_of(text: Str) -> Findings {
   atlas = regions.read_atlas("region,south,north,west,east\nA,0,1,0,1\nB,2,3,2,3\n")
-  source = sheets.source_of(text, headings => score(headings, false))
-  var sheet = sheets.open(source), tally = Tally.new()
-  layout = find_layout(sheet, false)
+  source = separators.source_of(text, headings => score(headings, false))
+  var (header, sheet) = sheets.open(source)
+  var tally = Tally.new()
+  layout = find_layout(header, false)
   while sheet.next() { tally.add_row(sheet.row(), sheet.line(), layout, atlas) }
   tally.into_findings()
 }

@@ -11,7 +11,7 @@ import ./feed { Feed, Progress }
 import ./line_ends
 import ./regions { Atlas }
 import ./scanner { Format, Scanner }
-import ./sheets
+import ./separators
 import ./specimens { Findings }
 
 // Tests make these small, so that a short table is cut in many places.
@@ -69,7 +69,7 @@ fn read_head(
   loop {
     input.refill(read)
     lines = input.lines()
-    head = sheets.find_head(
+    head = separators.find_head(
       lines.text(),
       lines.is_last,
       headings => specimens.score(headings, is_paper),
