@@ -3,12 +3,14 @@
 import printf
 import unicode
 import ./globe { Angle, Bounds, Point }
+import ./headers { Header }
 import ./notation { Axis, Coordinate, Flaw, Notation }
+import ./quotes { Schema }
 import ./regions { Atlas }
 import ./rows { Row }
 import ./separators
 import ./sheets { Sheet }
-import ./specimens
+import ./specimens { SpecimenSchema }
 import ./slips { Position, Slips, as_written, has }
 
 fn printable(cell: Str) -> Text { printf.replace_control_chars(cell) }
@@ -164,13 +166,37 @@ data Layout {
   longitude: Size,
 }
 
-fn is_record(row: Row, layout: Layout, atlas: Atlas) -> Bool {
-  region_named(row.cell(layout.region), atlas) is not none
-    and flaw_texts(:latitude, row.cell(layout.latitude)).is_empty()
-    and flaw_texts(:longitude, row.cell(layout.longitude)).is_empty()
+fn layout_of(header: Header) -> Layout {
+  Layout {
+    width: header.headings.size,
+    name: header.find_column(["specimen", "id", "voucher", "catalognumber"]),
+    batch: header.find_column(["batch"]),
+    region: header.column(["region", "country"]),
+    latitude: header.column(["latitude", "lat", "decimallatitude"]),
+    longitude: header.column(["longitude", "lon", "long", "lng", "decimallongitude"]),
+  }
 }
 
-fn problem_in(sheet: Sheet, layout: Layout) -> Text? {
+// Quotes are checked as the program checks them, but this says for itself what a record is.
+data PlainSchema { layout: Layout, real: SpecimenSchema }
+
+PlainSchema is Schema {
+  fn width(self) -> Size { @layout.width }
+
+  fn region_column(self) -> Size { @layout.region }
+
+  fn coordinate_cells(self, row: Row) -> List<Text>? { @real.coordinate_cells(row) }
+
+  fn is_coordinate_cell(self, text: Str) -> Bool { @real.is_coordinate_cell(text) }
+
+  fn is_record(self, row: Row) -> Bool {
+    region_named(row.cell(@layout.region), @real.atlas) is not none
+      and flaw_texts(:latitude, row.cell(@layout.latitude)).is_empty()
+      and flaw_texts(:longitude, row.cell(@layout.longitude)).is_empty()
+  }
+}
+
+fn problem_in(sheet: Sheet<PlainSchema>, layout: Layout) -> Text? {
   (latitude, longitude) = (sheet.row().cell(layout.latitude), sheet.row().cell(layout.longitude))
   if sheet.row().has_extra_cells(layout.width) {
     return "the row has more cells than there are headings.\n  Is there a stray separator in it?\n"
@@ -193,7 +219,7 @@ fn problem_in(sheet: Sheet, layout: Layout) -> Text? {
   none
 }
 
-fn Paper.note_lines(edit self, sheet: Sheet) {
+fn Paper.note_lines(edit self, sheet: Sheet<PlainSchema>) {
   line_count = sheet.row().cells.join("").split('\n').count()
   if line_count > 1 {
     @long_rows.push("{sheet.line()}-{sheet.line() + line_count - 1}")
@@ -201,7 +227,13 @@ fn Paper.note_lines(edit self, sheet: Sheet) {
 }
 
 // Returns what to ask about the row, if anything.
-fn Paper.add_row(edit self, sheet: Sheet, layout: Layout, atlas: Atlas, decimals: Int?) -> Text? {
+fn Paper.add_row(
+  edit self,
+  sheet: Sheet<PlainSchema>,
+  layout: Layout,
+  atlas: Atlas,
+  decimals: Int?,
+) -> Text? {
   @row_count += 1
   if problem_in(sheet, layout) is some(problem) {
     @untested += 1
@@ -320,22 +352,15 @@ fn long_rows_line(rows: [Text]) -> Text {
 // Returns the report, and whether there's anything to follow up.
 pub fn report(name: Str, bytes: [u8], atlas: Atlas, decimals: Int? = none) -> (Text, Bool) {
   source = separators.source_of(bytes, headings => specimens.score(headings, false))
-  var (header, sheet) = sheets.open(source)
-  var paper = Paper {}
-  layout = Layout {
-    width: header.headings.size,
-    name: header.find_column(["specimen", "id", "voucher", "catalognumber"]),
-    batch: header.find_column(["batch"]),
-    region: header.column(["region", "country"]),
-    latitude: header.column(["latitude", "lat", "decimallatitude"]),
-    longitude: header.column(["longitude", "lon", "long", "lng", "decimallongitude"]),
-  }
+  var sheet = sheets.open(source, header => PlainSchema {
+    layout: layout_of(header),
+    real: SpecimenSchema { layout: specimens.find_layout(header, false), atlas },
+  })
 
-  columns = specimens.find_layout(header, false)
-  sheet.check_quotes(row => is_record(row, layout, atlas), columns)
+  layout = sheet.schema.layout
+  var paper = Paper {}
   paper.note_lines(sheet)
   while sheet.next() {
-    sheet.check_quotes(row => is_record(row, layout, atlas), columns)
     paper.note_lines(sheet)
     query = paper.add_row(sheet, layout, atlas, decimals) else continue
     specimen = sheet.row().cell(layout.name)

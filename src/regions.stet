@@ -5,6 +5,7 @@ import ./globe { Angle, Bounds, Latitude }
 import ./headers { Header }
 import ./names
 import ./notation { Axis }
+import ./quotes { Schema }
 import ./rows { Row }
 import ./separators
 import ./sheets { Sheet }
@@ -39,9 +40,39 @@ pub spec fn Atlas.boxes_of(self, region: Size) -> [Bounds] {
   if region < @regions.size { @regions[region].boxes } else { [] }
 }
 
-fn read_edge(sheet: Sheet, header: Header, heading: Str, axis: Axis) -> Angle {
+const edges: List<Text> = ["south", "north", "west", "east"]
+
+// The columns of the boxes' file. For the checks on quotes, a record is a row with four edges.
+data BoxSchema { header: Header, name_column: Size, edge_columns: List<Size> }
+
+fn BoxSchema.of(header: Header) -> BoxSchema {
+  BoxSchema {
+    header,
+    name_column: header.column(["region", "name", "country"]),
+    edge_columns: edges.map(heading => header.column([heading])),
+  }
+}
+
+BoxSchema is Schema {
+  fn width(self) -> Size { @header.width() }
+
+  fn region_column(self) -> Size { @name_column }
+
+  fn coordinate_cells(self, row: Row) -> List<Text>? {
+    if @is_record(row) { @edge_columns.map(column => copy row.cell(column)) } else { none }
+  }
+
+  fn is_coordinate_cell(self, text: Str) -> Bool { notation.is_coordinate(text) }
+
+  fn is_record(self, row: Row) -> Bool {
+    @edge_columns.all(column => notation.is_coordinate(row.cell(column)))
+  }
+}
+
+fn read_edge(sheet: Sheet<BoxSchema>, heading: Str, axis: Axis) -> Angle {
   line = sheet.line()
-  edge = notation.parse(sheet.row().cell(header.column([heading]))) catch notation.Flaw(flaw) {
+  edge = notation.parse(sheet.row()
+      .cell(sheet.schema.header.column([heading]))) catch notation.Flaw(flaw) {
     fail Unusable { line, reason: "the {heading} edge {flaw.message}" }
   }
 
@@ -52,8 +83,8 @@ fn read_edge(sheet: Sheet, header: Header, heading: Str, axis: Axis) -> Angle {
   edge.readings.written else fail Unusable { line, reason: "the {heading} edge is out of range" }
 }
 
-fn read_latitude(sheet: Sheet, header: Header, heading: Str) -> Latitude {
-  Latitude.of(read_edge(sheet, header, heading, :latitude))
+fn read_latitude(sheet: Sheet<BoxSchema>, heading: Str) -> Latitude {
+  Latitude.of(read_edge(sheet, heading, :latitude))
     else fail Unusable { line: sheet.line(), reason: "the {heading} edge is out of range" }
 }
 
@@ -77,7 +108,7 @@ fn Atlas.add_boxes(edit self, name: Str, key: Text, take boxes: List<Bounds>) {
   @most_marks = max(@most_marks, key.bytes.count(byte => name_marks.has(byte)))
 }
 
-fn Atlas.add_row(edit self, name: Str, sheet: Sheet, header: Header) {
+fn Atlas.add_row(edit self, name: Str, sheet: Sheet<BoxSchema>) {
   // The region of this name gains a box and keeps those that it had, and no other changes.
   spec key = names.key(name)
   claim if succeeds {
@@ -90,15 +121,14 @@ fn Atlas.add_row(edit self, name: Str, sheet: Sheet, header: Header) {
   }
 
   line = sheet.line()
-  if sheet.row().has_extra_cells(header.width()) {
+  if sheet.row().has_extra_cells(sheet.schema.width()) {
     fail Unusable { line, reason: "the row has more cells than there are headings" }
   }
 
   if name.is_empty() { fail Unusable { line, reason: "the region has no name" } }
 
-  (south, north) = (read_latitude(sheet, header, "south"), read_latitude(sheet, header, "north"))
-  (west, east) =
-    (read_edge(sheet, header, "west", :longitude), read_edge(sheet, header, "east", :longitude))
+  (south, north) = (read_latitude(sheet, "south"), read_latitude(sheet, "north"))
+  (west, east) = (read_edge(sheet, "west", :longitude), read_edge(sheet, "east", :longitude))
   if south > north {
     fail Unusable { line, reason: "the south edge is north of the north edge" }
   }
@@ -107,23 +137,12 @@ fn Atlas.add_row(edit self, name: Str, sheet: Sheet, header: Header) {
   @add_boxes(name, names.key(name), globe.boxes_between(south, north, west, east))
 }
 
-const edges: List<Text> = ["south", "north", "west", "east"]
-
-fn is_box(row: Row, edge_columns: [Size]) -> Bool {
-  edge_columns.all(column => notation.is_coordinate(row.cell(column)))
-}
-
 // Each row is a box. A region has all the boxes whose rows name it.
 pub fn read_atlas(bytes: [u8]) -> Atlas {
   source = separators.source_of(bytes, headings => edges.count(edge => headings.has(edge)))
-  var (header, sheet) = sheets.open(source)
-  var atlas = Atlas {}
-  name_column = header.column(["region", "name", "country"])
-  edge_columns = edges.map(heading => header.column([heading]))
-  sheet.check_quotes(row => is_box(row, edge_columns))  // The headings may have a stray one too.
+  var sheet = sheets.open(source, header => BoxSchema.of(header)), atlas = Atlas {}
   while sheet.next() {
-    sheet.check_quotes(row => is_box(row, edge_columns))
-    atlas.add_row(sheet.row().cell(name_column), sheet, header)
+    atlas.add_row(sheet.row().cell(sheet.schema.name_column), sheet)
   }
 
   if atlas.regions.is_empty() {

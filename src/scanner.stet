@@ -4,6 +4,7 @@ import ./blocks { Input, Tester, is_counted }
 import ./feed { Lines, Progress }
 import ./grid { Grid }
 import ./groups { Tested }
+import ./long_rows { Extent }
 import ./outcomes { Outcome }
 import ./queries { Cells }
 import ./quotes
@@ -12,7 +13,7 @@ import ./rows { Row }
 import ./separators
 import ./sheets { Sheet }
 import ./sources { Source }
-import ./specimens { Findings, Layout, Tally }
+import ./specimens { Findings, Layout, SpecimenSchema, Tally }
 
 // What the headings say about the rows.
 pub data Format { separator: csv.Separator, layout: Layout }
@@ -46,7 +47,7 @@ pub fn Scanner.new(format: Format) -> Scanner {
   Scanner { format }
 }
 
-fn Scanner.add_rows(edit self, edit sheet: Sheet, atlas: Atlas) {
+fn Scanner.add_rows(edit self, edit sheet: Sheet<SpecimenSchema>, atlas: Atlas) {
   proved require @is_for(atlas)
   claim @is_for(atlas)
 
@@ -58,7 +59,6 @@ fn Scanner.add_rows(edit self, edit sheet: Sheet, atlas: Atlas) {
   while sheet.next() {
     invariant @is_for(atlas) and @row_count() == (old self).row_count() + Sheet.next.calls.size
 
-    sheet.check_quotes(row => @format.layout.is_record(row, atlas), @format.layout)
     @tally.add_extent(sheet.extent)
     @tally.add_row(sheet.row(), sheet.line(), @format.layout, atlas)
   }
@@ -68,12 +68,12 @@ pub fn Scanner.of_head(head: [u8], is_paper: Bool, atlas: Atlas) -> Scanner {
   claim if succeeds { result.is_for(atlas) and result.taken == head }
 
   source = separators.source_of(head, headings => specimens.score(headings, is_paper))
-  var (header, sheet) = sheets.open(source)
-  layout = specimens.find_layout(header, is_paper)
+  var sheet = sheets.open(source, header => SpecimenSchema {
+    layout: specimens.find_layout(header, is_paper),
+    atlas,
+  })
 
-  // The headings may have a stray quote too.
-  sheet.check_quotes(row => layout.is_record(row, atlas), layout)
-  var scanner = Scanner.new(Format { separator: source.separator, layout })
+  var scanner = Scanner.new(Format { separator: source.separator, layout: sheet.schema.layout })
   scanner.tally.add_extent(sheet.extent)
   scanner.add_rows(edit sheet, atlas)
   scanner.taken = proof_only(head)
@@ -104,7 +104,7 @@ fn Scanner.add_stretch(
     lines.is_last,
   ) else return Progress { size: 0, line_count: 0 }
 
-  var sheet = sheets.resume(source, lines_before, @format.layout.width)
+  var sheet = sheets.resume(source, lines_before, SpecimenSchema { layout: @format.layout, atlas })
   @add_rows(edit sheet, atlas)
   @taken = proof_only(@taken + lines.bytes[start..start + size])
   Progress { size, line_count: lines.bytes[start..start + size].count(byte => byte == '\n') }
@@ -216,10 +216,12 @@ inline fn Scanner.add_outcome(
   }
 }
 
-// Each of the grid's rows is one line, so it's only refused if it's short of cells or has two ditto
+// Picks out the few of the grid's rows that `quotes.check` could refuse, since unquoting them all
+// would be slow. Each is one line, so those are the ones that are short or may have two ditto
 // marks.
-fn Scanner.check_quotes(self, text: [u8], lines_before: Size, atlas: Atlas) {
+fn Scanner.check_grid(self, text: [u8], lines_before: Size, atlas: Atlas) {
   Format { separator, layout } = @format
+  schema = SpecimenSchema { layout, atlas }
   var cells = List<Text>()
   for at in 0..@grid.row_count {
     is_short = @grid.cell_count(at) < layout.width
@@ -228,15 +230,7 @@ fn Scanner.check_quotes(self, text: [u8], lines_before: Size, atlas: Atlas) {
 
     @grid.read_row(text, at, edit cells)
     line = lines_before + at + 1
-    quotes.check_two_dittos(Row { cells }, line, separator)
-    quotes.check(
-      Row { cells },
-      line,
-      separator,
-      layout.width,
-      row => layout.is_record(row, atlas),
-      layout,
-    )
+    quotes.check(Row { cells }, Extent { first: line, last: line }, separator, schema)
   }
 }
 
@@ -313,7 +307,7 @@ pub fn Scanner.add(
     @grid.cut(lines.bytes, at, end, @format.separator)
     if @grid.row_count >= 8 { stretch = 1 }
     progress = if @grid.row_count > 0 {
-      @check_quotes(lines.bytes[at..], lines_before + line_count, atlas)
+      @check_grid(lines.bytes[at..], lines_before + line_count, atlas)
       @add_grid(lines.bytes[at..], lines_before + line_count, atlas)
     } else {
       goal = min(at + stretch, end)

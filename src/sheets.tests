@@ -1,23 +1,29 @@
 import ./separators
 
+// A table in which nothing looks like a record.
+data Prose { heading_count: Size, column_b: Size }
+
+Prose is Schema {
+  fn width(self) -> Size { @heading_count }
+  fn region_column(self) -> Size { 0 }
+  fn coordinate_cells(self, _row: Row) -> List<Text>? { none }
+  fn is_coordinate_cell(self, _text: Str) -> Bool { false }
+  fn is_record(self, _row: Row) -> Bool { false }
+}
+
 // Returns each row's line, and its cell in the column that's headed "b" or "bee".
 fn column_b(bytes: [u8]) -> List<(Int, Text)> {
   source = separators.source_of(bytes, headings => ["b", "bee"].count(known => headings.has(known)))
-  var (header, sheet) = open(source)
+  var sheet = open(source, header => Prose {
+    heading_count: header.width(),
+    column_b: header.column(["b", "bee"]),
+  })
+
   var cells = List<(Int, Text)>()
-  column = header.column(["b", "bee"])
   while sheet.next() {
-    sheet.check_quotes(_ => false)
-    cells.push(
-      (
-        sheet.line(),
-        if sheet.row().has_extra_cells(header.width()) {
-          "extra"
-        } else {
-          sheet.row().cell(column)
-        },
-      )
-    )
+    (row, schema) = (sheet.row(), sheet.schema)
+    cell = if row.has_extra_cells(schema.width()) { "extra" } else { row.cell(schema.column_b) }
+    cells.push((sheet.line(), cell))
   }
 
   cells

@@ -7,6 +7,7 @@ import ./lanes
 import ./long_rows { Extent, LongRows }
 import ./names
 import ./queries { Angles, Cells, Queries, Reason, added }
+import ./quotes { Schema }
 import ./regions { Atlas }
 import ./rows { Row }
 import ./slips { Position }
@@ -152,7 +153,7 @@ fn Layout.tidy_coordinates(self, row: Row) -> (Text, Text)? {
   )
 }
 
-pub fn Layout.has_coordinates(self, row: Row) -> Bool {
+fn Layout.has_coordinates(self, row: Row) -> Bool {
   if @is_paper {
     (latitude, longitude) = @tidy_coordinates(row) else return false
     return notation.is_coordinate(latitude) and notation.is_coordinate(longitude)
@@ -161,12 +162,29 @@ pub fn Layout.has_coordinates(self, row: Row) -> Bool {
   notation.is_coordinate(row.cell(@latitude)) and notation.is_coordinate(row.cell(@longitude))
 }
 
-// Whether the row has two coordinates, and a region that has a box.
-pub fn Layout.is_record(self, row: Row, atlas: Atlas) -> Bool {
-  if not @has_coordinates(row) { return false }
+// Tells the checks on quotes what a record is: two coordinates, and a region that has a box.
+pub data SpecimenSchema { layout: Layout, atlas: read Atlas }
 
-  name = row.cell(@region)
-  atlas.find(if @is_paper { tidying.region(name, atlas) } else { name }) is not none
+pub SpecimenSchema is Schema {
+  fn width(self) -> Size { @layout.width }
+
+  fn region_column(self) -> Size { @layout.region }
+
+  fn coordinate_cells(self, row: Row) -> List<Text>? {
+    if not @layout.has_coordinates(row) { return none }
+    [row.cell(@layout.latitude), row.cell(@layout.longitude)]
+  }
+
+  fn is_coordinate_cell(self, text: Str) -> Bool {
+    notation.is_coordinate(text) or @layout.has_pairs() and tidying.is_pair(text)
+  }
+
+  fn is_record(self, row: Row) -> Bool {
+    if not @layout.has_coordinates(row) { return false }
+
+    name = row.cell(@layout.region)
+    @atlas.find(if @layout.is_paper { tidying.region(name, @atlas) } else { name }) is not none
+  }
 }
 
 // Takes rows in order, and adds each to its findings.

@@ -5,10 +5,13 @@ import ./sheets
 fn table_of(text: Str) -> Findings {
   atlas = regions.read_atlas("region,south,north,west,east\nA,0,1,0,1\nB,2,3,2,3\n")
   source = separators.source_of(text, headings => score(headings, false))
-  var (header, sheet) = sheets.open(source)
+  var sheet =
+    sheets.open(source, header => SpecimenSchema { layout: find_layout(header, false), atlas })
   var tally = Tally.new()
-  layout = find_layout(header, false)
-  while sheet.next() { tally.add_row(sheet.row(), sheet.line(), layout, atlas) }
+  while sheet.next() {
+    tally.add_row(sheet.row(), sheet.line(), sheet.schema.layout, atlas)
+  }
+
   tally.into_findings()
 }
 
