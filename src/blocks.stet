@@ -12,14 +12,15 @@ import ./batches { Inside }
 import ./grid { Grid }
 import ./groups { Grouper, Tested }
 import ./lanes { Columns, Landings, Lane, nowhere, width }
+import ./layouts { Layout }
 import ./notation { Axis }
 import ./outcomes { Outcome, Outcomes }
 import ./queries { Angles }
 import ./regions { Atlas }
 import ./shapes { Digits, Shapes, digits_of, is_marked, readings_in }
 import ./slips { Position }
-import ./specimens { Layout, Tally }
 import ./spellings { Pattern, Spellings, pattern_size }
+import ./tallies { Tally }
 import ./verdicts { Outside, are_landings, is_inside }
 
 // Blocks are tested once there are this many, while they're still in the fastest cache.

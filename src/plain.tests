@@ -4,13 +4,13 @@ import printf
 import unicode
 import ./globe { Angle, Bounds, Point }
 import ./headers { Header }
+import ./layouts { SpecimenSchema }
 import ./notation { Axis, Coordinate, Flaw, Notation }
 import ./quotes { Schema }
 import ./regions { Atlas }
 import ./rows { Row }
 import ./separators
 import ./sheets { Sheet }
-import ./specimens { SpecimenSchema }
 import ./slips { Position, Slips, as_written, has }
 
 fn printable(cell: Str) -> Text { printf.replace_control_chars(cell) }
@@ -351,10 +351,10 @@ fn long_rows_line(rows: [Text]) -> Text {
 
 // Returns the report, and whether there's anything to follow up.
 pub fn report(name: Str, bytes: [u8], atlas: Atlas, decimals: Int? = none) -> (Text, Bool) {
-  source = separators.source_of(bytes, headings => specimens.score(headings, false))
+  source = separators.source_of(bytes, headings => layouts.score(headings, false))
   var sheet = sheets.open(source, header => PlainSchema {
     layout: layout_of(header),
-    real: SpecimenSchema { layout: specimens.find_layout(header, false), atlas },
+    real: SpecimenSchema { layout: layouts.find_layout(header, false), atlas },
   })
 
   layout = sheet.schema.layout

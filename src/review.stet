@@ -6,8 +6,8 @@ import ./lanes { Landings }
 import ./long_rows { Extent, LongRows }
 import ./names
 import ./slips { Slips }
-import ./specimens { Counts, UnknownRegion }
 import ./tables { Section }
+import ./tallies { Counts, UnknownRegion }
 import ./verdicts { Outside }
 
 // A slip that's shared by a whole batch, or just by its records from one region.

@@ -4,6 +4,7 @@ import ./blocks { Input, Tester, is_counted }
 import ./feed { Lines, Progress }
 import ./grid { Grid }
 import ./groups { Tested }
+import ./layouts { Layout, SpecimenSchema }
 import ./long_rows { Extent }
 import ./outcomes { Outcome }
 import ./queries { Cells }
@@ -13,7 +14,7 @@ import ./rows { Row }
 import ./separators
 import ./sheets { Sheet }
 import ./sources { Source }
-import ./specimens { Findings, Layout, SpecimenSchema, Tally }
+import ./tallies { Findings, Tally }
 
 // What the headings say about the rows.
 pub data Format { separator: csv.Separator, layout: Layout }
@@ -67,9 +68,9 @@ fn Scanner.add_rows(edit self, edit sheet: Sheet<SpecimenSchema>, atlas: Atlas) 
 pub fn Scanner.of_head(head: [u8], is_paper: Bool, atlas: Atlas) -> Scanner {
   claim if succeeds { result.is_for(atlas) and result.taken == head }
 
-  source = separators.source_of(head, headings => specimens.score(headings, is_paper))
+  source = separators.source_of(head, headings => layouts.score(headings, is_paper))
   var sheet = sheets.open(source, header => SpecimenSchema {
-    layout: specimens.find_layout(header, is_paper),
+    layout: layouts.find_layout(header, is_paper),
     atlas,
   })
 

@@ -8,11 +8,12 @@ import io
 import system { no_limit }
 import ./faults { Unusable }
 import ./feed { Feed, Progress }
+import ./layouts
 import ./line_ends
 import ./regions { Atlas }
 import ./scanner { Format, Scanner }
 import ./separators
-import ./specimens { Findings }
+import ./tallies { Findings }
 
 // Tests make these small, so that a short table is cut in many places.
 pub data Sizes {
@@ -72,7 +73,7 @@ fn read_head(
     head = separators.find_head(
       lines.text(),
       lines.is_last,
-      headings => specimens.score(headings, is_paper),
+      headings => layouts.score(headings, is_paper),
     ) else continue
     scanner = Scanner.of_head(head, is_paper, atlas)
     input.skip(Progress { size: head.size, line_count: head.count(byte => byte == '\n') })

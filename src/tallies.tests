@@ -1,3 +1,4 @@
+import ./layouts { SpecimenSchema, find_layout, score }
 import ./queries { Kept, kept_in }
 import ./separators
 import ./sheets
