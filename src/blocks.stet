@@ -520,14 +520,14 @@ pub fn Tester.test_rows(
   claim every row: Int { 0 <= row < rows.row_count or @outcomes.get(row) is none }
 
   // A paper's rows are never tested as they're typed.
-  claim if layout.is_paper {
+  claim if layout.form is not :as_typed {
     every row in 0..rows.row_count { @outcomes.get(row) == :unusual }
   }
 
   @outcomes.reset(rows.row_count)
 
   // The blocks read cells just as they're typed, and a paper's have to be tidied first.
-  if layout.is_paper {
+  if layout.form is not :as_typed {
     for row in 0..rows.row_count { @outcomes.add(row, :unusual) }
     return
   }

@@ -7,6 +7,12 @@ import ./regions { Atlas }
 import ./rows { Row }
 import ./tidying { Letters }
 
+// How a table's cells are to be read. A paper's are tidied first, and take their headings' letters.
+pub type Form =
+  | as_typed
+  | paper_columns(Letters)
+  | paper_pairs(Letters)  // Both coordinates are in one column.
+
 // Which cell of a row is which, and how many headings there are.
 pub data Layout {
   width: Size,
@@ -15,8 +21,7 @@ pub data Layout {
   region: Size,
   latitude: Size,
   longitude: Size,
-  is_paper: Bool = false,  // Its cells are tidied before they're read.
-  letters: Letters = Letters {},
+  form: Form = :as_typed,
 }
 
 // The last names in each list are Darwin Core's, which museums' exports use.
@@ -60,13 +65,13 @@ pub fn find_layout(header: Header, is_paper: Bool) -> Layout {
   }
 
   (first, second) = (header.headings[layout.latitude], header.headings[layout.longitude])
-  letters = if has_pairs {
-    tidying.pair_letters(first)
+  form: Form = if has_pairs {
+    :paper_pairs(tidying.pair_letters(first))
   } else {
-    tidying.column_letters(first, second)
+    :paper_columns(tidying.column_letters(first, second))
   }
 
-  Layout { ..layout, is_paper, letters }
+  Layout { ..layout, form }
 }
 
 fn find_columns(header: Header, region: [Text], latitude: [Text], longitude: [Text]) -> Layout {
@@ -84,9 +89,7 @@ pub fn Layout.last_column(self) -> Size {
   max(max(@latitude, @longitude), max(@region, max(@name else 0, @batch else 0)))
 }
 
-// Whether both coordinates are in one cell, as they may be in a paper.
-pub fn Layout.has_pairs(self) -> Bool { @latitude == @longitude }
-
+// Returns the cells that a query shows, without tidying them.
 pub fn Layout.cells_of(self, row: Row) -> Cells {
   Cells {
     name: row.cell(@name).bytes,
@@ -95,22 +98,40 @@ pub fn Layout.cells_of(self, row: Row) -> Cells {
   }
 }
 
-// Returns the latitude and longitude of a paper's row, or none if its pair can't be read.
-pub fn Layout.tidy_coordinates(self, row: Row) -> (Text, Text)? {
-  if @has_pairs() { return tidying.coordinates(row.cell(@latitude), @letters) }
-  (
-    tidying.coordinate(row.cell(@latitude), @letters.first),
-    tidying.coordinate(row.cell(@longitude), @letters.second),
-  )
+// A row's latitude and longitude. Those that need no tidying aren't copied.
+pub type Coordinates = typed(Str, Str) | tidied(Text, Text)
+
+pub fn Coordinates.cells(self) -> (Str, Str) {
+  match self {
+    :typed(latitude, longitude) => (latitude, longitude)
+    :tidied(latitude, longitude) => (latitude, longitude)
+  }
+}
+
+// Returns none if the row's pair can't be read.
+pub inline fn Layout.coordinates(self, row: Row) -> Coordinates? {
+  match @form {
+    :as_typed => Coordinates.typed(row.cell(@latitude), row.cell(@longitude))
+    :paper_columns(letters) => Coordinates.tidied(
+      tidying.coordinate(row.cell(@latitude), letters.first),
+      tidying.coordinate(row.cell(@longitude), letters.second),
+    )
+    :paper_pairs(letters) => {
+      (latitude, longitude) = try tidying.coordinates(row.cell(@latitude), letters)
+      Coordinates.tidied(latitude, longitude)
+    }
+  }
+}
+
+// Returns the name that the row's boxes are looked for under.
+pub inline fn Layout.region_name(self, row: Row, atlas: Atlas) -> Str {
+  if @form is :as_typed { row.cell(@region) } else { tidying.region(row.cell(@region), atlas) }
 }
 
 fn Layout.has_coordinates(self, row: Row) -> Bool {
-  if @is_paper {
-    (latitude, longitude) = @tidy_coordinates(row) else return false
-    return notation.is_coordinate(latitude) and notation.is_coordinate(longitude)
-  }
-
-  notation.is_coordinate(row.cell(@latitude)) and notation.is_coordinate(row.cell(@longitude))
+  coordinates = @coordinates(row) else return false
+  (latitude, longitude) = coordinates.cells()
+  notation.is_coordinate(latitude) and notation.is_coordinate(longitude)
 }
 
 // Tells the checks on quotes what a record is: two coordinates, and a region that has a box.
@@ -127,13 +148,10 @@ pub SpecimenSchema is Schema {
   }
 
   fn is_coordinate_cell(self, text: Str) -> Bool {
-    notation.is_coordinate(text) or @layout.has_pairs() and tidying.is_pair(text)
+    notation.is_coordinate(text) or @layout.form is :paper_pairs(_) and tidying.is_pair(text)
   }
 
   fn is_record(self, row: Row) -> Bool {
-    if not @layout.has_coordinates(row) { return false }
-
-    name = row.cell(@layout.region)
-    @atlas.find(if @layout.is_paper { tidying.region(name, @atlas) } else { name }) is not none
+    @layout.has_coordinates(row) and @atlas.find(@layout.region_name(row, @atlas)) is not none
   }
 }

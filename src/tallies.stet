@@ -318,7 +318,7 @@ pub fn Tally.add_row(edit self, row: Row, line: Size, layout: Layout, atlas: Atl
   }
 
   // It's tested if it can be read and its region has a box.
-  claim if not layout.is_paper
+  claim if layout.form is :as_typed
       and not row.has_extra_cells(layout.width)
       and notation.parse(row.cell(layout.latitude).bytes) returns latitude
       and notation.parse(row.cell(layout.longitude).bytes) returns longitude
@@ -337,11 +337,11 @@ pub fn Tally.add_row(edit self, row: Row, line: Size, layout: Layout, atlas: Atl
   }
 
   // So is a paper's, by its tidied cells.
-  claim if layout.is_paper
+  claim if layout.form is not :as_typed
       and not row.has_extra_cells(layout.width)
-      and layout.tidy_coordinates(row) is some(tidied)
-      and notation.parse(tidied.0.bytes) returns latitude
-      and notation.parse(tidied.1.bytes) returns longitude
+      and layout.coordinates(row) is some(tidied)
+      and notation.parse(tidied.cells().0.bytes) returns latitude
+      and notation.parse(tidied.cells().1.bytes) returns longitude
       and not tidying.region(row.cell(layout.region), atlas).is_empty()
       and atlas.find(tidying.region(row.cell(layout.region), atlas)) is some(region) {
     @has_tested(
@@ -357,8 +357,7 @@ pub fn Tally.add_row(edit self, row: Row, line: Size, layout: Layout, atlas: Atl
   }
 
   // A pair that could be read in several ways is never tested. It's queried.
-  claim if layout.is_paper
-      and layout.has_pairs()
+  claim if layout.form is :paper_pairs(_)
       and not tidying.is_blank(row.cell(layout.latitude))
       and tidying.is_ambiguous(row.cell(layout.latitude)) {
     @groups.records == old @groups.records
@@ -367,21 +366,25 @@ pub fn Tally.add_row(edit self, row: Row, line: Size, layout: Layout, atlas: Atl
       and is_untested(query.reason)
   }
 
-  cells = layout.cells_of(row)
-  if row.has_extra_cells(layout.width) { return @add_untested(line, :extra_cells, cells) }
+  if row.has_extra_cells(layout.width) {
+    return @add_untested(line, :extra_cells, layout.cells_of(row))
+  }
 
   // This isn't taken as a record without coordinates, since its separators may just be wrong.
   if not row.has_cell(min(layout.latitude, layout.longitude)) {
-    return @add_untested(line, :too_few_cells, cells)
+    return @add_untested(line, :too_few_cells, layout.cells_of(row))
   }
 
-  (batch, name) = (row.cell(layout.batch), row.cell(layout.region))
-  if not layout.is_paper { return @add_cells(line, batch, name, cells, atlas) }
+  coordinates = layout.coordinates(row)
+    else return @add_untested(line, :bad_pair, Cells { ..layout.cells_of(row), longitude: [] })
+  (latitude, longitude) = coordinates.cells()
+  cells = Cells {
+    name: row.cell(layout.name).bytes,
+    latitude: latitude.bytes,
+    longitude: longitude.bytes,
+  }
 
-  (latitude, longitude) = layout.tidy_coordinates(row)
-    else return @add_untested(line, :bad_pair, Cells { ..cells, longitude: [] })
-  tidy_cells = Cells { ..cells, latitude: latitude.bytes, longitude: longitude.bytes }
-  @add_cells(line, batch, tidying.region(name, atlas), tidy_cells, atlas)
+  @add_cells(line, row.cell(layout.batch), layout.region_name(row, atlas), cells, atlas)
 }
 
 pub fn Tally.into_findings(take self) -> Findings {

@@ -69,7 +69,7 @@ test "a paper's localities aren't remembered, but only their regions" {
     region: 0,
     latitude: 1,
     longitude: 1,
-    is_paper: true,
+    form: :paper_pairs(tidying.Letters {}),
   }
 
   var tally = Tally.new()
