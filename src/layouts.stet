@@ -1,5 +1,4 @@
 // Says which cell of a specimen's row is which, and what those cells come to.
-import ./headers { Header }
 import ./notation
 import ./queries { Cells }
 import ./quotes { Schema }
@@ -22,67 +21,6 @@ pub data Layout {
   latitude: Size,
   longitude: Size,
   form: Form = :as_typed,
-}
-
-// The last names in each list are Darwin Core's, which museums' exports use.
-const region_headings: List<Text> = ["region", "country"]
-const latitude_headings: List<Text> = ["latitude", "lat", "decimallatitude"]
-const longitude_headings: List<Text> = ["longitude", "lon", "long", "lng", "decimallongitude"]
-const known_headings: List<Text> = region_headings + latitude_headings + longitude_headings
-
-// A paper may use these.
-const locality_headings: List<Text> = region_headings + ["locality"]
-const pair_headings: List<Text> = ["coordinates"]
-
-// Says how well some headings suit a table of specimens.
-pub fn score(headings: [Text], is_paper: Bool) -> Int {
-  if not is_paper { return known_headings.count(known => headings.has(known)) }
-
-  // Synonyms count once, since a wrong separator can find several in one heading's brackets.
-  names = headings.map(heading => tidying.heading_name(heading))
-  Int(has_any(names, locality_headings))
-    + if has_any(names, pair_headings) { 2 } else { coordinate_columns(names) }
-}
-
-fn has_any(names: [Text], wanted: [Text]) -> Bool { wanted.any(name => names.has(name)) }
-
-fn coordinate_columns(names: [Text]) -> Int {
-  Int(has_any(names, latitude_headings)) + Int(has_any(names, longitude_headings))
-}
-
-pub fn find_layout(header: Header, is_paper: Bool) -> Layout {
-  if not is_paper {
-    return find_columns(header, region_headings, latitude_headings, longitude_headings)
-  }
-
-  names = header.headings.map(heading => tidying.heading_name(heading))
-  has_pairs = coordinate_columns(names) < 2 and has_any(names, pair_headings)
-  named = Header { ..header, headings: names }
-  layout = if has_pairs {
-    find_columns(named, locality_headings, pair_headings, pair_headings)
-  } else {
-    find_columns(named, locality_headings, latitude_headings, longitude_headings)
-  }
-
-  (first, second) = (header.headings[layout.latitude], header.headings[layout.longitude])
-  form: Form = if has_pairs {
-    :paper_pairs(tidying.pair_letters(first))
-  } else {
-    :paper_columns(tidying.column_letters(first, second))
-  }
-
-  Layout { ..layout, form }
-}
-
-fn find_columns(header: Header, region: [Text], latitude: [Text], longitude: [Text]) -> Layout {
-  Layout {
-    width: header.width(),
-    name: header.find_column(["specimen", "id", "voucher", "catalognumber"]),
-    batch: header.find_column(["batch"]),
-    region: header.column(region),
-    latitude: header.column(latitude),
-    longitude: header.column(longitude),
-  }
 }
 
 pub fn Layout.last_column(self) -> Size {

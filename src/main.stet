@@ -11,7 +11,7 @@ import ./regions { Atlas }
 import ./report
 import ./review
 import ./rounding { Places }
-import ./tables { Section }
+import ./tables { Section, TableReader }
 
 // Finds specimens whose coordinates are outside their stated region, tests whether a typing slip
 // would explain them, and writes queries for the author.
@@ -78,14 +78,13 @@ fn write_reports(
 // Returns whether there's anything to follow up.
 fn run(options: Options) -> Bool {
   atlas = read_atlas(options.regions)
+  reader = TableReader { atlas, dialect: if options.paper { :paper } else { :standard } }
 
   // Everything is read first, so that a bad file doesn't leave half a report.
   var papers = List<(Text, List<Section>)>()
   for file in options.tables {
     name = if file.path() is none { "standard input" } else { file.text() }
-    papers.push(
-      (name, read_input(name, () => tables.read(file.path(), atlas, is_paper: options.paper)))
-    )
+    papers.push((name, read_input(name, () => reader.read(file.path()))))
   }
 
   write_reports(papers, atlas, options.decimals) catch e {

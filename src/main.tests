@@ -804,8 +804,9 @@ test "and so does any with --decimals" (row_count: u8, places: Places) with scen
 
 // A command that prints how many of the table's records are inside, or exits with 2 if it changed.
 fn count_inside() -> u8 {
+  atlas = regions.read_atlas(samples.boxes) catch _ { panic("the boxes are valid") }
   sizes = tables.Sizes { min_section: 20 }
-  sections = tables.read("table", regions.read_atlas(samples.boxes), sizes) catch e {
+  sections = TableReader { atlas, sizes }.read("table") catch e {
     return if e is io.Error(error) and error.reason is :changed { 2 } else { 1 }
   }
 

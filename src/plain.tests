@@ -2,6 +2,7 @@
 // table whole with the CSV library, and tests one record and one combination at a time.
 import printf
 import unicode
+import ./dialects { Dialect }
 import ./globe { Angle, Bounds, Point }
 import ./headers { Header }
 import ./layouts { SpecimenSchema }
@@ -351,10 +352,10 @@ fn long_rows_line(rows: [Text]) -> Text {
 
 // Returns the report, and whether there's anything to follow up.
 pub fn report(name: Str, bytes: [u8], atlas: Atlas, decimals: Int? = none) -> (Text, Bool) {
-  source = separators.source_of(bytes, headings => layouts.score(headings, false))
+  source = separators.source_of(bytes, headings => Dialect.standard.score(headings))
   var sheet = sheets.open(source, header => PlainSchema {
     layout: layout_of(header),
-    real: SpecimenSchema { layout: layouts.find_layout(header, false), atlas },
+    real: SpecimenSchema { layout: Dialect.standard.find_layout(header), atlas },
   })
 
   layout = sheet.schema.layout

@@ -1,6 +1,7 @@
 // Cuts lines into rows, and has each row tested.
 import csv
 import ./blocks { Input, Tester, is_counted }
+import ./dialects { Dialect }
 import ./feed { Lines, Progress }
 import ./grid { Grid }
 import ./groups { Tested }
@@ -65,14 +66,12 @@ fn Scanner.add_rows(edit self, edit sheet: Sheet<SpecimenSchema>, atlas: Atlas) 
   }
 }
 
-pub fn Scanner.of_head(head: [u8], is_paper: Bool, atlas: Atlas) -> Scanner {
+pub fn Scanner.of_head(head: [u8], dialect: Dialect, atlas: Atlas) -> Scanner {
   claim if succeeds { result.is_for(atlas) and result.taken == head }
 
-  source = separators.source_of(head, headings => layouts.score(headings, is_paper))
-  var sheet = sheets.open(source, header => SpecimenSchema {
-    layout: layouts.find_layout(header, is_paper),
-    atlas,
-  })
+  source = separators.source_of(head, headings => dialect.score(headings))
+  var sheet =
+    sheets.open(source, header => SpecimenSchema { layout: dialect.find_layout(header), atlas })
 
   var scanner = Scanner.new(Format { separator: source.separator, layout: sheet.schema.layout })
   scanner.tally.add_extent(sheet.extent)

@@ -6,9 +6,9 @@
 import cores
 import io
 import system { no_limit }
+import ./dialects { Dialect }
 import ./faults { Unusable }
 import ./feed { Feed, Progress }
-import ./layouts
 import ./line_ends
 import ./regions { Atlas }
 import ./scanner { Format, Scanner }
@@ -20,6 +20,9 @@ pub data Sizes {
   buffer: Size = 256 * 1024,  // This fits in a core's own cache.
   min_section: Size = 1024 * 1024,
 }
+
+// What all of a run's tables are read with.
+pub data TableReader { atlas: read Atlas, dialect: Dialect = :standard, sizes: Sizes = Sizes {} }
 
 // Cuts the offsets from `start` to `end` into spans that get shorter, so that the cores finish at
 // nearly the same time.
@@ -57,25 +60,21 @@ spec fn reach(sections: [Section], end: Int) -> Bool {
 }
 
 // Reads the headings, and any rows that have to be read with them.
-fn read_head(
+fn TableReader.read_head(
+  self,
   edit input: Feed,
-  is_paper: Bool,
-  atlas: Atlas,
   read: fn(Size, edit [u8]) -> Size fails io.Error,
 ) -> Scanner {
   claim if succeeds {
-    result.is_for(atlas) and input.has_used(result.taken, old input)
+    result.is_for(@atlas) and input.has_used(result.taken, old input)
   }
 
   loop {
     input.refill(read)
     lines = input.lines()
-    head = separators.find_head(
-      lines.text(),
-      lines.is_last,
-      headings => layouts.score(headings, is_paper),
-    ) else continue
-    scanner = Scanner.of_head(head, is_paper, atlas)
+    head = separators.find_head(lines.text(), lines.is_last, headings => @dialect.score(headings))
+      else continue
+    scanner = Scanner.of_head(head, @dialect, @atlas)
     input.skip(Progress { size: head.size, line_count: head.count(byte => byte == '\n') })
     return scanner
   }
@@ -132,11 +131,10 @@ fn first_fault(
 }
 
 // Reads the headings, and then the rows that start before `limit`.
-fn read_start(
+fn TableReader.read_start(
+  self,
   edit input: Feed,
   limit: Size,
-  is_paper: Bool,
-  atlas: Atlas,
   read: fn(Size, edit [u8]) -> Size fails io.Error,
 ) -> Scanner {
   claim if succeeds {
@@ -144,8 +142,8 @@ fn read_start(
   }
 
   {
-    var scanner = read_head(edit input, is_paper, atlas, read)
-    read_rows(edit input, edit scanner, limit, atlas, read)
+    var scanner = @read_head(edit input, read)
+    read_rows(edit input, edit scanner, limit, @atlas, read)
     scanner
   } catch Unusable(fault) {
     fail first_fault(fault, 0, edit input, read)
@@ -173,27 +171,17 @@ fn fill_from_stream(edit reader: io.Reader, edit into: [u8]) -> Size {
   size
 }
 
-fn read_stream(
-  take reader: io.Reader,
-  atlas: Atlas,
-  sizes: Sizes,
-  is_paper: Bool = false,
-) -> List<Section> {
+fn TableReader.read_stream(self, take stream: io.Reader) -> List<Section> {
   claim if succeeds { result.size == 1 and reach(result, result[0].end()) }
 
-  var input = Feed.new(0, sizes.buffer)
-  scanner = read_start(
-    edit input,
-    no_limit,
-    is_paper,
-    atlas,
-    (_, edit into) => fill_from_stream(edit reader, edit into),
-  )
+  var input = Feed.new(0, @sizes.buffer)
+  scanner =
+    @read_start(edit input, no_limit, (_, edit into) => fill_from_stream(edit stream, edit into))
   [first_section(scanner)]
 }
 
 // It's only read up to the size that it had when it was opened, so that the input always ends.
-data TableFile { file: read io.File, size: Size, sizes: Sizes }
+data TableFile { file: read io.File, size: Size, reader: TableReader }
 
 fn TableFile.fill(self, at: Size, edit into: [u8]) -> Size {
   size = (@size - at).clamp(0, into.size)
@@ -204,7 +192,9 @@ fn TableFile.fill(self, at: Size, edit into: [u8]) -> Size {
   size
 }
 
-fn TableFile.feed(self, offset: Size) -> Feed { Feed.new(offset, min(@sizes.buffer, @size + 1)) }
+fn TableFile.feed(self, offset: Size) -> Feed {
+  Feed.new(offset, min(@reader.sizes.buffer, @size + 1))
+}
 
 // The result of reading from one offset up to another. After a fault, `end` is somewhere before it.
 type Attempt {
@@ -218,7 +208,7 @@ type Attempt {
   claim @fault is not none or @found.adds_up() and @end == @start + @text.size
 
 // Reads the rows that start after a line feed at or after `offset - 1`, and before `limit`.
-fn TableFile.attempt(self, offset: Size, limit: Size, format: Format, atlas: Atlas) -> Attempt {
+fn TableFile.attempt(self, offset: Size, limit: Size, format: Format) -> Attempt {
   var input = @feed(offset - 1), scanner = Scanner.new(format), fault: Unusable? = none
   while input.offset < limit and not input.is_finished() {
     input.refill((at, edit into) => @fill(at, edit into))
@@ -230,7 +220,7 @@ fn TableFile.attempt(self, offset: Size, limit: Size, format: Format, atlas: Atl
     edit input,
     edit scanner,
     limit,
-    atlas,
+    @reader.atlas,
     (at, edit into) => @fill(at, edit into),
   ) catch Unusable(e) {
     fault = e
@@ -247,19 +237,17 @@ fn TableFile.attempt(self, offset: Size, limit: Size, format: Format, atlas: Atl
   }
 }
 
-fn TableFile.read(self, atlas: Atlas, is_paper: Bool = false) -> List<Section> {
+fn TableFile.read(self) -> List<Section> {
   // The sections cover the file, with no gap or overlap.
   claim if succeeds {
     result.last() is some(last) and last.end() >= @size and reach(result, last.end())
   }
 
   var input = @feed(0)
-  is_short = @size < 2 * @sizes.min_section
-  head = read_start(
+  is_short = @size < 2 * @reader.sizes.min_section
+  head = @reader.read_start(
     edit input,
     if is_short { no_limit } else { 0 },
-    is_paper,
-    atlas,
     (at, edit into) => @fill(at, edit into),
   )
   format = head.format
@@ -267,15 +255,15 @@ fn TableFile.read(self, atlas: Atlas, is_paper: Bool = false) -> List<Section> {
   var end = input.offset, lines_before = input.line_count
   if end >= @size { return sections }
 
-  spans = spans_between(end, @size, @sizes.min_section)
-  attempts = cores.map(spans, span => @attempt(span.0, span.1, format, atlas))
+  spans = spans_between(end, @size, @reader.sizes.min_section)
+  attempts = cores.map(spans, span => @attempt(span.0, span.1, format))
   for n, guessed in take attempts {
     invariant reach(sections, end) and (n == 0 or end >= spans[n - 1].1)
 
     limit = spans[n].1
     if end >= limit { continue }
 
-    attempt = if guessed.start == end { take guessed } else { @attempt(end, limit, format, atlas) }
+    attempt = if guessed.start == end { take guessed } else { @attempt(end, limit, format) }
     if attempt.fault is some(fault) {
       var rest = @feed(attempt.end)
       fail first_fault(
@@ -303,27 +291,20 @@ fn TableFile.read(self, atlas: Atlas, is_paper: Bool = false) -> List<Section> {
 }
 
 // Reads standard input if there's no path.
-pub fn read(
-  path: Path?,
-  atlas: Atlas,
-  sizes: Sizes = Sizes {},
-  is_paper: Bool = false,
-) -> List<Section> {
+pub fn TableReader.read(self, path: Path?) -> List<Section> {
   claim if succeeds { result.last() is some(last) and reach(result, last.end()) }
 
   file = if path is some(name) {
     io.open(name)
   } else {
-    io.open_stdin() else return read_stream(io.stdin(), atlas, sizes, is_paper)
+    io.open_stdin() else return @read_stream(io.stdin())
   }
 
   // Some files, such as those in /proc, have contents but no size.
   stat = file.stat()
-  if stat.kind is not :file or stat.size == 0 {
-    return read_stream(file.into_reader(), atlas, sizes, is_paper)
-  }
+  if stat.kind is not :file or stat.size == 0 { return @read_stream(file.into_reader()) }
 
-  sections = TableFile { file, size: stat.size, sizes }.read(atlas, is_paper)
+  sections = TableFile { file, size: stat.size, reader: self }.read()
   if file.stat() != stat { fail file.error(:changed) }
   sections
 }

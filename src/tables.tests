@@ -10,13 +10,16 @@ with Fs, Disk, FileInfo, FileControl = FakeDisk.new()
 
 fn report_on(table: [u8], sizes: Sizes, atlas: Atlas) -> Text {
   io.save("table", table)
-  sections = read("table", atlas, sizes) catch Unusable(e) { return "{e}" }
+  sections = TableReader { atlas, sizes }.read("table") catch Unusable(e) { return "{e}" }
   report_from(sections, atlas)
 }
 
 fn report_on_stream(table: [u8], sizes: Sizes, atlas: Atlas) -> Text {
   io.save("table", table)
-  sections = read_stream(io.reader("table"), atlas, sizes) catch Unusable(e) { return "{e}" }
+  sections = TableReader { atlas, sizes }.read_stream(io.reader("table")) catch Unusable(e) {
+    return "{e}"
+  }
+
   report_from(sections, atlas)
 }
 
@@ -85,8 +88,11 @@ test "a paper gets the plain report on its tidied table, wherever it's cut" (
   atlas = regions.read_atlas(samples.boxes)
   sizes = Sizes { buffer: 1 + Int(buffer), min_section: 1 + Int(section) }
   expected = plain.report("table", tidied, atlas).0
-  expect report_from(read("table", atlas, sizes, true), atlas) == expected
-  expect report_from(read_stream(io.reader("table"), atlas, sizes, true), atlas) == expected
+  expect report_from(TableReader { atlas, sizes, dialect: :paper }.read("table"), atlas) == expected
+  expect report_from(
+    TableReader { atlas, sizes, dialect: :paper }.read_stream(io.reader("table")),
+    atlas,
+  ) == expected
 }
 
 // Makes some of the LFs into CRs, other than where that would make or break a CR LF.
@@ -113,7 +119,8 @@ test "a report doesn't depend on which lines end in CR" (row_count: u8, buffer: 
 // Returns how many records the report counts, or none if the table is refused.
 fn records_in(table: Str) -> Int? {
   io.save("table", table)
-  sections = read("table", regions.read_atlas(samples.boxes)) catch Unusable(_) { return none }
+  atlas = regions.read_atlas(samples.boxes)
+  sections = TableReader { atlas }.read("table") catch Unusable(_) { return none }
   review.review(sections).counts.rows
 }
 
@@ -289,7 +296,7 @@ test "two ditto marks on one line stop the run, whatever follows them" (
   count: u8,
   buffer: u8,
   section: u8,
-  is_paper: Bool,
+  dialect: Dialect,
 ) {
   (headings, separator) = (any_headings(), sim.one_of([",", ";", "\t", "|"]))
   var rows = [headings] + List.filled_by(count % 8, _ => any_record(headings, ["", "1", "Åberg"]))
@@ -309,8 +316,9 @@ test "two ditto marks on one line stop the run, whatever follows them" (
   io.save("table", table)
   atlas = regions.read_atlas(samples.boxes)
   sizes = Sizes { buffer: 1 + Int(buffer), min_section: 1 + Int(section) }
-  expect refusal_of(() => read("table", atlas, sizes, is_paper)) == ditto_fault(at + 1)
-  expect refusal_of(() => read_stream(io.reader("table"), atlas, sizes, is_paper))
+  expect refusal_of(() => TableReader { atlas, sizes, dialect }.read("table"))
+    == ditto_fault(at + 1)
+  expect refusal_of(() => TableReader { atlas, sizes, dialect }.read_stream(io.reader("table")))
     == ditto_fault(at + 1)
 }
 
@@ -406,8 +414,9 @@ test "broken quoting names the line of its opening quote, wherever the table is 
   io.save("table", text)
   atlas = regions.read_atlas(samples.boxes)
   sizes = Sizes { buffer: 1 + Int(buffer), min_section: 1 + Int(section) }
-  expect refusal_of(() => read("table", atlas, sizes))?.message() == expected
-  expect refusal_of(() => read_stream(io.reader("table"), atlas, sizes))?.message() == expected
+  expect refusal_of(() => TableReader { atlas, sizes }.read("table"))?.message() == expected
+  expect refusal_of(() => TableReader { atlas, sizes }.read_stream(io.reader("table")))?.message()
+    == expected
 }
 
 test "a table is read with its own separator, whatever its other headings say" (buffer: u8) {
@@ -446,10 +455,10 @@ fn respaced(name: Str) -> Text {
 }
 
 // What a report says, without any names or line numbers.
-fn findings_in(rows: [List<Text>], boxes: [List<Text>], sizes: Sizes, is_paper: Bool) -> Text {
+fn findings_in(rows: [List<Text>], boxes: [List<Text>], sizes: Sizes, dialect: Dialect) -> Text {
   atlas = regions.read_atlas("region,south,north,west,east\n" + typed(boxes, ","))
   io.save("table", "region;batch;lat;lon\n" + typed(rows, ";"))
-  paper = review.review(read("table", atlas, sizes, is_paper))
+  paper = review.review(TableReader { atlas, sizes, dialect }.read("table"))
   unknown = paper.unknown_regions.map(region => region.count)
   "{paper.counts} {unknown} {paper.batches.map(batch => batch.patterns)}"
 }
@@ -457,7 +466,7 @@ fn findings_in(rows: [List<Text>], boxes: [List<Text>], sizes: Sizes, is_paper: 
 test "how the spaces inside a name are typed never changes a verdict, a count or a shared slip" (
   count: u8,
   section: u8,
-  is_paper: Bool,
+  dialect: Dialect,
 ) {
   boxes: List<List<Text>> = [
     ["Costa Rica", "8", "11", "-86", "-82"],
@@ -487,8 +496,8 @@ test "how the spaces inside a name are typed never changes a verdict, a count or
     boxes.map(row => row.map(cell => respaced(cell))),
   )
   trace((odd_rows, odd_boxes))
-  expect findings_in(odd_rows, odd_boxes, sizes, is_paper)
-    == findings_in(rows, boxes, sizes, is_paper)
+  expect findings_in(odd_rows, odd_boxes, sizes, dialect)
+    == findings_in(rows, boxes, sizes, dialect)
 }
 
 test "a line break or a tab in a name isn't a stray quote, though part of the name has a box" {
@@ -548,7 +557,8 @@ test "text that isn't UTF-8 is reported before an earlier fault" {
   start = each("region,lat\nA,1\n", "region,lat,lon\n\"A\"B,1,2\n", "region,lat,lon\n\"A,1,2\n")
   io.save("table", concat([start, "A,1,2\n".repeat(20), [u8(0xb0)]]))
   sizes = Sizes { buffer: each(8, 999), min_section: each(9, 40, 999) }
-  expect read("table", regions.read_atlas(samples.boxes), sizes) fails Unusable { line: 23, .. }
+  atlas = regions.read_atlas(samples.boxes)
+  expect TableReader { atlas, sizes }.read("table") fails Unusable { line: 23, .. }
 }
 
 test "a file that's cut short while it's read isn't reported on" {
@@ -557,20 +567,20 @@ test "a file that's cut short while it's read isn't reported on" {
   io.save("table", table)
   file = io.open("table")
   sizes = Sizes { buffer: each(8, 999), min_section: each(9, 999) }
-  expect TableFile { file, size: table.size + 1, sizes }.read(atlas) fails io.Error {
-    reason: :changed,
-    ..,
-  }
+  expect TableFile {
+    file,
+    size: table.size + 1,
+    reader: TableReader { atlas, sizes },
+  }.read() fails io.Error { reason: :changed, .. }
 }
 
 test "whatever the disk does, no report is made from part of a table" {
   atlas = regions.read_atlas(samples.boxes)
   table = "id,region,lat,lon\n" + "A,Kenya,1,36\n\"B\nC\",Kenya,36,1\n".repeat(3)
   io.save("table", table)
-  sections = simulate(() => read("table", atlas, Sizes {
-    buffer: 32,
-    min_section: 20,
-  })) catch io.Error(_) {
+  sections = simulate(
+    () => TableReader { atlas, sizes: Sizes { buffer: 32, min_section: 20 } }.read("table")
+  ) catch io.Error(_) {
     return
   }
 

@@ -1,13 +1,17 @@
-import ./layouts { SpecimenSchema, find_layout, score }
+import ./dialects { Dialect }
+import ./layouts { SpecimenSchema }
 import ./queries { Kept, kept_in }
 import ./separators
 import ./sheets
 
 fn table_of(text: Str) -> Findings {
   atlas = regions.read_atlas("region,south,north,west,east\nA,0,1,0,1\nB,2,3,2,3\n")
-  source = separators.source_of(text, headings => score(headings, false))
-  var sheet =
-    sheets.open(source, header => SpecimenSchema { layout: find_layout(header, false), atlas })
+  source = separators.source_of(text, headings => Dialect.standard.score(headings))
+  var sheet = sheets.open(source, header => SpecimenSchema {
+    layout: Dialect.standard.find_layout(header),
+    atlas,
+  })
+
   var tally = Tally.new()
   while sheet.next() {
     tally.add_row(sheet.row(), sheet.line(), sheet.schema.layout, atlas)
