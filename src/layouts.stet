@@ -47,7 +47,7 @@ pub fn Coordinates.cells(self) -> (Str, Str) {
 }
 
 // Returns none if the row's pair can't be read.
-pub inline fn Layout.coordinates(self, row: Row) -> Coordinates? {
+pub fn Layout.coordinates(self, row: Row) -> Coordinates? {
   match @form {
     :as_typed => Coordinates.typed(row.cell(@latitude), row.cell(@longitude))
     :paper_columns(letters) => Coordinates.tidied(
@@ -62,7 +62,7 @@ pub inline fn Layout.coordinates(self, row: Row) -> Coordinates? {
 }
 
 // Returns the name that the row's boxes are looked for under.
-pub inline fn Layout.region_name(self, row: Row, atlas: Atlas) -> Str {
+pub fn Layout.region_name(self, row: Row, atlas: Atlas) -> Str {
   if @form is :as_typed { row.cell(@region) } else { tidying.region(row.cell(@region), atlas) }
 }
 
