@@ -4,7 +4,7 @@
 // reads a whole block's coordinates and tests them, and only the rows that need more than a count
 // are looked at again. Each stage is a short loop of its own, so that the processor can overlap
 // many of its passes.
-part places, sorting, proofs/blocks
+part places, proofs/judging, proofs/blocks
 
 import masks { bitmask_x16 }
 import cpu/simd512
@@ -19,7 +19,7 @@ import ./queries { Angles }
 import ./regions { Atlas }
 import ./shapes { Digits, Shapes, digits_of, is_marked, readings_in }
 import ./slips { Position }
-import ./spellings { Pattern, Spellings, pattern_size }
+import ./spellings { Matcher, Spellings, matcher_size }
 import ./tallies { Tally }
 import ./verdicts { Outside, are_landings, is_inside }
 
@@ -121,7 +121,7 @@ pub type Tester {
   pub readonly outcomes: Outcomes = Outcomes.new(),
   places: Spellings<Place> = Spellings.new(Place {}),
   batch_cell: List<u8> = [],
-  batch_pattern: Pattern = spellings.no_pattern,
+  batch_matcher: Matcher = spellings.no_matcher,
   batch: Size? = none,  // What `batch_cell` names, once that has been looked up.
   run: Int = 0,         // Goes up whenever the batch changes.
   records: [Record; lane_count] = [Record {}; lane_count],
@@ -402,7 +402,7 @@ simd fn Tester.finish_blocks(edit self, lines_before: Size, edit tally: Tally) {
     if (old self).knows_batch(groups) { @knows_batch(groups) }
   }
 
-  // Each record is sorted by its own verdict.
+  // Each record is judged by its own verdict.
   claim (old self).has_counted(tally, old tally, lines_before, 0, lane_count)
   claim every row: Int {
     @outcomes.get(row)
@@ -488,7 +488,7 @@ inline fn Tester.test_blocks(
     first_row <= row < result or @outcomes.get(row) == (old @outcomes).get(row)
   }
 
-  claim input.has_sorted(first_row, result, @outcomes, tally, old tally, lines_before)
+  claim input.has_judged(first_row, result, @outcomes, tally, old tally, lines_before)
 
   end = @assign_lanes(rows, first_row, text, layout, edit tally, atlas)
   if @record_count == 0 { return end }  // These were all unusual, and may lack the columns.
@@ -516,7 +516,7 @@ pub fn Tester.test_rows(
     and tally.has_same_queries(old tally)
 
   // Each row is either counted once, because it's inside, or else left with the right outcome.
-  claim input.has_sorted(0, rows.row_count, @outcomes, tally, old tally, lines_before)
+  claim input.has_judged(0, rows.row_count, @outcomes, tally, old tally, lines_before)
   claim every row: Int { 0 <= row < rows.row_count or @outcomes.get(row) is none }
 
   // A paper's rows are never tested as they're typed.
@@ -540,7 +540,7 @@ pub fn Tester.test_rows(
       and tally.extends(old tally)
       and tally.has_same_queries(old tally)
     invariant row <= rows.row_count
-      and input.has_sorted(0, row, @outcomes, tally, old tally, lines_before)
+      and input.has_judged(0, row, @outcomes, tally, old tally, lines_before)
     invariant every other: Int { 0 <= other < row or @outcomes.get(other) is none }
 
     row = @test_blocks(rows, row, text, lines_before, layout, edit tally, atlas)

@@ -29,7 +29,7 @@ fn test_text(text: Str, boxes: Str) -> (Size, List<(Size, Text)>) {
 }
 
 test "ordinary rows are answered by the vector code" {
-  long_name = "B".repeat(2 * pattern_size)
+  long_name = "B".repeat(2 * matcher_size)
   text = """
     Li,A,1.5,3
     Li,A,1°30'N,3°0'0"E

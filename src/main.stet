@@ -10,7 +10,7 @@ import ./printer { Printer }
 import ./regions { Atlas }
 import ./report
 import ./review
-import ./rounding { Places }
+import ./rounding { DecimalPlaces }
 import ./tables { Section, TableReader }
 
 // Finds specimens whose coordinates are outside their stated region, tests whether a typing slip
@@ -19,7 +19,7 @@ data Options {
   regions: cli.File,  // bounding boxes, under the headings region, south, north, west and east
   paper: Bool,        // read tables as papers print them, with locality and coordinates columns
   // give suggestions in decimal degrees, to N places, or more if needed to stay in the region
-  decimals: Places?,
+  decimals: DecimalPlaces?,
   // specimens, under region, latitude, longitude, and optionally specimen and batch
   tables: Tables,
 }
@@ -57,7 +57,7 @@ fn read_atlas(file: cli.File) -> Atlas {
 fn write_reports(
   take papers: List<(Text, List<Section>)>,
   atlas: Atlas,
-  decimals: Places?,
+  decimals: DecimalPlaces?,
 ) -> Bool {
   proved require every paper in papers {
     every section in paper.1 { section.found.adds_up() }

@@ -792,7 +792,7 @@ const ragged_boxes = """
   Fiji,-17°59′,13°05′,179°05′,-179°59′
   """
 
-test "and so does any with --decimals" (row_count: u8, places: Places) with scenarios {
+test "and so does any with --decimals" (row_count: u8, places: DecimalPlaces) with scenarios {
   table = samples.any_table(row_count % 64)
   trace(table.utf8_lossy())
   files = [("boxes", ragged_boxes.bytes), ("table", table[..])]
@@ -805,7 +805,7 @@ test "and so does any with --decimals" (row_count: u8, places: Places) with scen
 // A command that prints how many of the table's records are inside, or exits with 2 if it changed.
 fn count_inside() -> u8 {
   atlas = regions.read_atlas(samples.boxes) catch _ { panic("the boxes are valid") }
-  sizes = tables.Sizes { min_section: 20 }
+  sizes = tables.ReadSizes { min_section: 20 }
   sections = TableReader { atlas, sizes }.read("table") catch e {
     return if e is io.Error(error) and error.reason is :changed { 2 } else { 1 }
   }

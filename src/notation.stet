@@ -100,7 +100,7 @@ fn Part.is_within_sixty(self) -> Bool {
 }
 
 // How far a coordinate is from zero, in each reading.
-data Sizes { written: Int?, misread: Int?, written_in: Notation, misread_in: Notation }
+data Magnitudes { written: Int?, misread: Int?, written_in: Notation, misread_in: Notation }
 
 // Returns the next two decimals as a number, and those that follow. Spreadsheets drop trailing
 // zeros, so a single 3 is 30.
@@ -120,7 +120,7 @@ fn two_decimals(decimals: [u8]) -> (Int, [u8]) {
 }
 
 // 12.3045 may be 12°30′45". 12.3075 can't have 75 seconds, so it may be 12°30.75′.
-fn decimal_sizes(degrees: Part) -> Sizes {
+fn decimal_magnitudes(degrees: Part) -> Magnitudes {
   claim if degrees.is_short(8) {
     result.follow(decimal_figures(degrees), :degrees)
       and result.misread_in
@@ -140,7 +140,7 @@ fn decimal_sizes(degrees: Part) -> Sizes {
     fraction_of(minute, after_minutes)
   }
 
-  Sizes {
+  Magnitudes {
     written: degrees.times(degree),
     misread: if minutes < 60 { degrees.whole * degree + minutes * minute + rest } else { none },
     written_in: :degrees,
@@ -149,7 +149,7 @@ fn decimal_sizes(degrees: Part) -> Sizes {
 }
 
 // 12°30′45" may be 12.3045.
-fn sexagesimal_sizes(degrees: Part, minutes: Part, seconds: Part?) -> Sizes {
+fn sexagesimal_magnitudes(degrees: Part, minutes: Part, seconds: Part?) -> Magnitudes {
   claim result.misread_in == :degrees
   claim if minutes.whole < 100 and minutes.is_short(6) and seconds is none {
     result.follow(sexagesimal_figures(degrees, minutes, seconds), :minutes)
@@ -170,7 +170,7 @@ fn sexagesimal_sizes(degrees: Part, minutes: Part, seconds: Part?) -> Sizes {
   is_possible = minutes.is_within_sixty()
     and if minutes.whole == 60 { last.is_zero() } else { last.is_within_sixty() }
   are_decimals = minutes.whole < 100 and last.whole < 100
-  Sizes {
+  Magnitudes {
     written: if is_possible { start + minutes.times(minute) + last.times(second) } else { none },
     misread: if are_decimals {
       start + minutes.times(degree / 100) + last.times(degree / 10_000)
@@ -182,7 +182,7 @@ fn sexagesimal_sizes(degrees: Part, minutes: Part, seconds: Part?) -> Sizes {
   }
 }
 
-fn read_sizes(cell: [u8], numbers: Numbers) -> Sizes {
+fn read_magnitudes(cell: [u8], numbers: Numbers) -> Magnitudes {
   proved require numbers.are_in(cell)
   spec figures = figures_in(cell, numbers)
   claim if have_places(numbers) {
@@ -196,12 +196,12 @@ fn read_sizes(cell: [u8], numbers: Numbers) -> Sizes {
   }
 
   degrees = read_part(cell, numbers.degrees)
-  if numbers.last is :degrees { return decimal_sizes(degrees) }
+  if numbers.last is :degrees { return decimal_magnitudes(degrees) }
 
   minutes = read_part(cell, numbers.minutes)
-  if numbers.last is :minutes { return sexagesimal_sizes(degrees, minutes, none) }
+  if numbers.last is :minutes { return sexagesimal_magnitudes(degrees, minutes, none) }
 
-  sexagesimal_sizes(degrees, minutes, read_part(cell, numbers.seconds))
+  sexagesimal_magnitudes(degrees, minutes, read_part(cell, numbers.seconds))
 }
 
 fn to_angle(size: Int?, is_negative: Bool) -> Angle? {
@@ -233,19 +233,19 @@ pub fn parse(cell: [u8]) -> Coordinate {
   }
 
   outline = outlines.outline_of(cell)
-  sizes = read_sizes(cell, outline.numbers)
+  magnitudes = read_magnitudes(cell, outline.numbers)
   if outline.flaw is some(flaw) { fail flaw }
 
   readings = Readings {
-    written: to_angle(sizes.written, outline.is_negative),
-    misread: to_angle(sizes.misread, outline.is_negative),
+    written: to_angle(magnitudes.written, outline.is_negative),
+    misread: to_angle(magnitudes.misread, outline.is_negative),
   }
 
   if readings.written is none and readings.misread is none { fail Flaw.too_large }
   Coordinate {
     readings,
-    written_in: sizes.written_in,
-    misread_in: sizes.misread_in,
+    written_in: magnitudes.written_in,
+    misread_in: magnitudes.misread_in,
     axis: outline.axis,
   }
 }

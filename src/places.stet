@@ -11,7 +11,7 @@ fn region_named(cell: [u8], atlas: Atlas) -> Size? { atlas.find(try name_in(cell
 
 // One spelling of a region's name, and where its next record goes.
 data Place {
-  name: Pattern = spellings.no_pattern,
+  name: Matcher = spellings.no_matcher,
   region: Size = 0,
   run: Int = -1,  // The last run of a batch that it was in, which `group` is for.
   group: Size = 0,
@@ -20,7 +20,7 @@ data Place {
 
 // Mixes the first and last eight bytes, without any that are past the end of a short name.
 inline fn name_hash(text: [u8], size: Int) -> u64 {
-  require text.size >= pattern_size, 0 <= size <= pattern_size
+  require text.size >= matcher_size, 0 <= size <= matcher_size
 
   tail = max(size - 8, 0)
   (text.load_le64(0) *% 31 +% text.load_le64(tail)) <<% ((8 * (tail - size)) & 63)
@@ -51,7 +51,7 @@ fn Tester.start_run(edit self, text: [u8], start: Size, size: Int) {
   }
 
   cell = text[start..start + size]
-  @batch_pattern = spellings.pattern_for(cell, false)
+  @batch_matcher = spellings.matcher_for(cell, false)
   if cell == @batch_cell { return }
 
   @close_blocks()
@@ -74,8 +74,8 @@ fn Tester.find_place(edit self, text: [u8], start: Size, size: Int, atlas: Atlas
   }
 
   cell = text[start..start + size]
-  at = @places.find(name_hash(text[start..], min(cell.size, pattern_size)), cell, () => Place {
-    name: spellings.pattern_for(cell, false),
+  at = @places.find(name_hash(text[start..], min(cell.size, matcher_size)), cell, () => Place {
+    name: spellings.matcher_for(cell, false),
     region: try region_named(cell, atlas),
   })
 
@@ -109,7 +109,7 @@ inline fn Tester.place_of(
   atlas: Atlas,
 ) -> Size? {
   proved require are_places(@places, atlas) and @has_open_blocks() and @run >= 0
-  proved require @batch_pattern == spellings.no_pattern or @batch_pattern.is_for(@batch_cell, false)
+  proved require @batch_matcher == spellings.no_matcher or @batch_matcher.is_for(@batch_cell, false)
   claim are_places(@places, atlas)
     and @has_open_blocks()
     and keeps_places(@places.entries, old @places.entries)
@@ -132,14 +132,14 @@ inline fn Tester.place_of(
 
   if layout.batch is some(column) {
     (start, size) = span(rows.cell_starts, first_cell + column)
-    if not @batch_pattern.matches(text[start..start + pattern_size], size) {
+    if not @batch_matcher.matches(text[start..start + matcher_size], size) {
       @start_run(text, start, size)
     }
   }
 
   (start, size) = span(rows.cell_starts, first_cell + layout.region)
-  if 0 <= size <= pattern_size {
-    name = text[start..start + pattern_size]
+  if 0 <= size <= matcher_size {
+    name = text[start..start + matcher_size]
     at = @places.guess(name_hash(name, size))
     if @places.entries[at].name.matches(name, size) { return at }
   }

@@ -6,7 +6,7 @@ import ./printer { Printer }
 import ./queries { Page }
 import ./regions { Atlas }
 import ./review { Pattern, Review }
-import ./rounding { Places }
+import ./rounding { DecimalPlaces }
 import ./slips { combinations }
 import ./tables { Section }
 import ./wording { printable }
@@ -94,7 +94,7 @@ pub fn write(
   paper: Review,
   take sections: List<Section>,
   atlas: Atlas,
-  decimals: Places?,
+  decimals: DecimalPlaces?,
   edit out: Printer,
 ) {
   out.add(opening(name, paper, atlas))

@@ -1,7 +1,7 @@
 // Rounds a suggestion to the journal's number of decimal places, and keeps it inside its region.
 import ./globe { Angle, Bounds, Point, degree, is_inside }
 
-pub type Places = Int where 1 <= it <= 6
+pub type DecimalPlaces = Int where 1 <= it <= 6
 
 // A unit is more than a ten-millionth of a degree, so this many places give any angle exactly.
 const all_places = 7
@@ -18,14 +18,14 @@ table step_of(places: Int) -> Int {
 }
 
 // Whether `near` is the closest angle that has no more places, with a half going away from zero.
-spec fn is_rounded(near: Int, angle: Int, places: Places) -> Bool {
+spec fn is_rounded(near: Int, angle: Int, places: DecimalPlaces) -> Bool {
   scale = 10.pow(places)
   (size, near_size) = if angle < 0 { (-angle, -near) } else { (angle, near) }
   near_size * scale % degree == 0 and -degree < 2 * (near_size - size) * scale <= degree
 }
 
 fn rounded(angle: Angle, places: Int) -> Angle {
-  claim if Places.of(places) is some(count) {
+  claim if DecimalPlaces.of(places) is some(count) {
     is_rounded(result, angle, count)
   } else {
     result == angle
@@ -44,7 +44,7 @@ spec fn keeps_sign(near: Angle, angle: Angle) -> Bool { near == 0 or near.sign()
 
 // Returns the point rounded to `places`, or if that's outside the region, to as few more as it
 // takes.
-pub fn round_inside(point: Point, places: Places, region: [Bounds]) -> Point {
+pub fn round_inside(point: Point, places: DecimalPlaces, region: [Bounds]) -> Point {
   // Rounding never takes a point out of its region.
   claim if is_inside(point, region) { is_inside(result, region) }
 

@@ -52,7 +52,7 @@ test "a coordinate gets more places only if its region needs them" {
 test "a box may be too small to hold any round number" {
   region = [box("1°20′", "1°20′", "2°40′", "2°40′")]
   point = at("1°20′", "2°40′")
-  expect round_inside(point, Places(each(1..=6)), region) == point
+  expect round_inside(point, DecimalPlaces(each(1..=6)), region) == point
 }
 
 test "any of the region's boxes will do" {

@@ -252,10 +252,10 @@ fn Scanner.add_grid(edit self, text: [u8], lines_before: Size, atlas: Atlas) -> 
   }
 
   @tester.test_rows(@grid, text, lines_before, @format.layout, edit @tally, atlas)
-  spec sorted = @tally
+  spec judged = @tally
   var start: Size = 0
   while @tester.outcomes.next_row(start) is some(at) {
-    invariant @tally.is_for(atlas) and @tally.follows(sorted)
+    invariant @tally.is_for(atlas) and @tally.follows(judged)
     invariant every line: Int {
       row = line - lines_before - 1
       @times_seen(line)

@@ -12,7 +12,7 @@ import ./globe { degree, half_turn, minute, second }
 import ./lanes { Lane, nowhere }
 import ./notation { Axis, Coordinate, Notation }
 import ./outlines { Outline, has_shape }
-import ./spellings { Pattern, Spellings, pattern_size }
+import ./spellings { Matcher, Spellings, matcher_size }
 import ./grid
 
 // A cell's Figures, a digit to each byte, and then its flags.
@@ -31,25 +31,25 @@ const unread: Digits = [9, 9, 9, 9, 0, 0, 0, 0, 0, 0, 0, 0, 0, 0, 0, 0]
 
 // Each of the Digits is the cell's digit at `sources`, masked by `kept`, with `fixed` added.
 data Shape {
-  pattern: Pattern = spellings.no_pattern,
-  sources: [u8; pattern_size] = [0; pattern_size],
+  matcher: Matcher = spellings.no_matcher,
+  sources: [u8; matcher_size] = [0; matcher_size],
   kept: [u8; 16] = [0; 16],
   fixed: Digits = unread,
 }
 
 inline fn Shape.digits(self, text: [u8]) -> Digits {
-  require text.size >= pattern_size
+  require text.size >= matcher_size
   claim every k in 0..16 {
     result[k]
-      == ((text[@sources[k] % pattern_size] -% @pattern.lowest[@sources[k] % pattern_size])
+      == ((text[@sources[k] % matcher_size] -% @matcher.lowest[@sources[k] % matcher_size])
           & @kept[k])
         | @fixed[k]
   }
 
-  var values = [u8(0); pattern_size], digits = [u8(0); 16]
-  for k in 0..pattern_size { values[k] = text[k] -% @pattern.lowest[k] }
-  var picked = [u8(0); pattern_size]
-  for k in 0..pattern_size { picked[k] = values[Int(@sources[k] % pattern_size)] }
+  var values = [u8(0); matcher_size], digits = [u8(0); 16]
+  for k in 0..matcher_size { values[k] = text[k] -% @matcher.lowest[k] }
+  var picked = [u8(0); matcher_size]
+  for k in 0..matcher_size { picked[k] = values[Int(@sources[k] % matcher_size)] }
   for k in 0..16 { digits[k] = (picked[k] & @kept[k]) | @fixed[k] }
   digits
 }
@@ -58,7 +58,7 @@ inline fn Shape.digits(self, text: [u8]) -> Digits {
 pub spec fn digits_of(cell: [u8]) -> Digits {
   opaque
 
-  if not 0 < cell.size <= pattern_size { return unread }
+  if not 0 < cell.size <= matcher_size { return unread }
   shape = learn(shape_of(cell)) else return unread
   shape.pick_all(cell)
 }
@@ -73,12 +73,12 @@ pub type Shapes { known: Spellings<Shape> = Spellings.new(Shape {}) }
   claim @known.entries.size > 0 and @known.entries[0] == Shape {}
   claim every at in 1..@known.entries.size { @known.entries[at].is_learned() }
   claim every spelling, at in @known.by_spelling {
-    spelling.size <= pattern_size
+    spelling.size <= matcher_size
       and at < @known.entries.size
       and if at == 0 {
         learn(spelling) is none
       } else {
-        @known.entries[at].pattern.example() == spelling
+        @known.entries[at].matcher.example() == spelling
       }
   }
 
@@ -87,7 +87,7 @@ pub fn Shapes.new() -> Shapes { Shapes {} }
 // All digits have the bit 0x10 set, and it tells them from signs, points and most marks. It also
 // tells N from S, and E from W.
 inline fn shape_hash(text: [u8], size: Int) -> u64 {
-  require text.size >= pattern_size
+  require text.size >= matcher_size
 
   end = u64(1) << (size & 63)
   (u64(masks.bitmask_x32(k => text[k] & 0x10 == 0)) & (end - 1)) | end
@@ -96,12 +96,12 @@ inline fn shape_hash(text: [u8], size: Int) -> u64 {
 fn Shapes.find_digits(edit self, text: [u8], start: Size, size: Int) -> Digits {
   claim result == digits_of(cell_at(text, start, size))
 
-  if not 0 < size <= pattern_size { return unread }
+  if not 0 < size <= matcher_size { return unread }
   if @known.is_full() { @known = Spellings.new(Shape {}) }
 
-  cell = text[start..start + pattern_size]
-  var shape = [u8(0); pattern_size]
-  for k in 0..pattern_size {
+  cell = text[start..start + matcher_size]
+  var shape = [u8(0); matcher_size]
+  for k in 0..matcher_size {
     shape[k] = if cell[k].is_digit() { '0' } else { cell[k] }
   }
 
@@ -115,9 +115,9 @@ fn Shapes.find_digits(edit self, text: [u8], start: Size, size: Int) -> Digits {
 pub inline fn Shapes.digits_at(edit self, text: [u8], start: Size, size: Int) -> Digits {
   claim result == digits_of(cell_at(text, start, size))
 
-  cell = text[start..start + pattern_size]
+  cell = text[start..start + matcher_size]
   guess = @known.entries[@known.guess(shape_hash(cell, size))]
-  if guess.pattern.matches(cell, size) {
+  if guess.matcher.matches(cell, size) {
     proof if size > 0 { picks_its_digits(guess, cell, size) }
 
     return guess.digits(cell)
@@ -148,7 +148,7 @@ fn digit_positions(cell: [u8]) -> List<Size> {
 
 // Returns none if the shape isn't a coordinate, or has too many digits.
 fn learn(cell: [u8]) -> Shape? {
-  require cell.size <= pattern_size
+  require cell.size <= matcher_size
   claim if result is some(shape) { shape.is_for(cell) }
   claim if result is some(shape) { learn_from(cell, grid.text_of(cell).bytes) == shape }
 
@@ -157,7 +157,7 @@ fn learn(cell: [u8]) -> Shape? {
 
 // `text` is the cell without any quotes or spaces around it, so it has the same digits.
 fn learn_from(cell: [u8], text: [u8]) -> Shape? {
-  require cell.size <= pattern_size
+  require cell.size <= matcher_size
   claim if result is some(shape) {
     shape.is_for(cell) and shape.reads(cell, text, outlines.outline_of(text))
   }
@@ -166,7 +166,7 @@ fn learn_from(cell: [u8], text: [u8]) -> Shape? {
   if outline.flaw is not none or not have_places(outline.numbers) { return none }
 
   positions = digit_positions(cell)
-  var shape = Shape { pattern: spellings.pattern_for(cell, true), fixed: [0; 16] }
+  var shape = Shape { matcher: spellings.matcher_for(cell, true), fixed: [0; 16] }
   for place in 0..place_count {
     invariant every k in 0..16 {
       if k < place { shape.takes(k, cell, text, outline) } else { shape.kept[k] == 0 }
@@ -315,7 +315,7 @@ pub proof fn agrees_with_the_parser(cell: [u8], text: [u8]) {
   claim if notation.parse(text) fails _ { are_unread(digits_of(cell)) }
 
   unfold digits_of(cell)
-  if 0 < cell.size <= pattern_size and learn(shape_of(cell)) is some(shape) {
+  if 0 < cell.size <= matcher_size and learn(shape_of(cell)) is some(shape) {
     shape_text = grid.text_of(shape_of(cell)).bytes
     outlines.same_outline(text, shape_text)
     outline = outlines.outline_of(text)

@@ -2,56 +2,56 @@
 // and one vector comparison.
 import masks
 
-// A Pattern is one vector of AVX2.
-pub const pattern_size = 32
+// A Matcher is one vector of AVX2.
+pub const matcher_size = 32
 
 // Matches the cells of one size whose every byte is from `lowest` to `lowest + spread`.
-pub data Pattern { lowest: [u8; pattern_size], spread: [u8; pattern_size], size: Int }
+pub data Matcher { lowest: [u8; matcher_size], spread: [u8; matcher_size], size: Int }
 
-pub const no_pattern = Pattern {
-  lowest: [0; pattern_size],
-  spread: [0; pattern_size],
+pub const no_matcher = Matcher {
+  lowest: [0; matcher_size],
+  spread: [0; matcher_size],
   size: Int.min_value(),
 }
 
 // The cell that it was made from.
-pub spec fn Pattern.example(self) -> [u8] {
-  if 0 <= @size <= pattern_size { @lowest[..@size] } else { [] }
+pub spec fn Matcher.example(self) -> [u8] {
+  if 0 <= @size <= matcher_size { @lowest[..@size] } else { [] }
 }
 
-pub spec fn Pattern.is_for(self, cell: [u8], any_digits: Bool) -> Bool {
-  @size == cell.size <= pattern_size and @example() == cell and every k in 0..pattern_size {
+pub spec fn Matcher.is_for(self, cell: [u8], any_digits: Bool) -> Bool {
+  @size == cell.size <= matcher_size and @example() == cell and every k in 0..matcher_size {
     @spread[k] == if k >= cell.size { 255 } else if any_digits and cell[k] == '0' { 9 } else { 0 }
   }
 }
 
-// With `any_digits`, each of the cell's zeros stands for any digit. A long cell's pattern matches
+// With `any_digits`, each of the cell's zeros stands for any digit. A long cell's matcher accepts
 // nothing.
-pub fn pattern_for(cell: [u8], any_digits: Bool) -> Pattern {
-  claim if cell.size > pattern_size {
-    result == no_pattern
+pub fn matcher_for(cell: [u8], any_digits: Bool) -> Matcher {
+  claim if cell.size > matcher_size {
+    result == no_matcher
   } else {
     result.is_for(cell, any_digits)
   }
 
-  if cell.size > pattern_size { return no_pattern }
+  if cell.size > matcher_size { return no_matcher }
 
-  var pattern = Pattern { ..no_pattern, spread: [255; pattern_size], size: cell.size }
+  var matcher = Matcher { ..no_matcher, spread: [255; matcher_size], size: cell.size }
   for k, byte in cell {
-    pattern.lowest[k] = byte
-    pattern.spread[k] = if any_digits and byte == '0' { 9 } else { 0 }
+    matcher.lowest[k] = byte
+    matcher.spread[k] = if any_digits and byte == '0' { 9 } else { 0 }
   }
 
-  pattern
+  matcher
 }
 
 // `text` starts with a cell of `size` bytes, and may go on past it.
-pub inline fn Pattern.matches(self, text: [u8], size: Int) -> Bool {
-  require text.size >= pattern_size
+pub inline fn Matcher.matches(self, text: [u8], size: Int) -> Bool {
+  require text.size >= matcher_size
   claim result
-    == (size == @size and every k in 0..pattern_size { text[k] -% @lowest[k] <= @spread[k] })
+    == (size == @size and every k in 0..matcher_size { text[k] -% @lowest[k] <= @spread[k] })
 
-  // A name's pattern matches only that name.
+  // A name's matcher accepts only that name.
   claim if result and @is_for(@example(), false) { text[..size] == @example() }
 
   masks.bitmask_x32(k => text[k] -% @lowest[k] <= @spread[k]) == u32.max_value() and size == @size
@@ -66,7 +66,7 @@ pub inline fn slot_for(hash: u64) -> Int {
 }
 
 // A slot holds the entry that was last asked for with its hash. That's only a guess, which the
-// caller checks by a Pattern, so a poor hash can cost time but can't give a wrong answer.
+// caller checks by a Matcher, so a poor hash can cost time but can't give a wrong answer.
 pub type Spellings<T> {
   slots: [u16; slot_count] = [0; slot_count],
   pub readonly by_spelling: Map<List<u8>, u16> = Map(),

@@ -1,16 +1,16 @@
 fn fits(cell: Str, example: Str, any_digits: Bool) -> Bool {
-  pattern_for(example.bytes, any_digits).matches((cell + ",".repeat(32)).bytes, cell.size)
+  matcher_for(example.bytes, any_digits).matches((cell + ",".repeat(32)).bytes, cell.size)
 }
 
-test "a name's pattern matches only the same cell" {
+test "a name's matcher accepts only the same cell" {
   cells = ["", "a", "a\u{0}", "a,", "a0", "a1", "x".repeat(32)]
   (cell, example) = (each(cells), each(cells))
   expect fits(cell, example, false) == (cell == example)
-  expect not no_pattern.matches([u8(0); 32], each(0..=32))
+  expect not no_matcher.matches([u8(0); 32], each(0..=32))
   expect not fits("x".repeat(33), "x".repeat(33), false)
 }
 
-test "a shape's pattern matches any digits, and nothing else" {
+test "a shape's matcher accepts any digits, and nothing else" {
   expect fits(each("-0.0", "-9.5"), "-0.0", true)
   expect not fits(each("-/.0", "-:.0", "+1.0", "-1,0", "-1.00", "-1."), "-0.0", true)
 }

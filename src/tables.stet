@@ -16,13 +16,17 @@ import ./separators
 import ./tallies { Findings }
 
 // Tests make these small, so that a short table is cut in many places.
-pub data Sizes {
+pub data ReadSizes {
   buffer: Size = 256 * 1024,  // This fits in a core's own cache.
   min_section: Size = 1024 * 1024,
 }
 
 // What all of a run's tables are read with.
-pub data TableReader { atlas: read Atlas, dialect: Dialect = :standard, sizes: Sizes = Sizes {} }
+pub data TableReader {
+  atlas: read Atlas,
+  dialect: Dialect = :standard,
+  sizes: ReadSizes = ReadSizes {},
+}
 
 // Cuts the offsets from `start` to `end` into spans that get shorter, so that the cores finish at
 // nearly the same time.

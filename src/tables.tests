@@ -8,13 +8,13 @@ import ./wording
 
 with Fs, Disk, FileInfo, FileControl = FakeDisk.new()
 
-fn report_on(table: [u8], sizes: Sizes, atlas: Atlas) -> Text {
+fn report_on(table: [u8], sizes: ReadSizes, atlas: Atlas) -> Text {
   io.save("table", table)
   sections = TableReader { atlas, sizes }.read("table") catch Unusable(e) { return "{e}" }
   report_from(sections, atlas)
 }
 
-fn report_on_stream(table: [u8], sizes: Sizes, atlas: Atlas) -> Text {
+fn report_on_stream(table: [u8], sizes: ReadSizes, atlas: Atlas) -> Text {
   io.save("table", table)
   sections = TableReader { atlas, sizes }.read_stream(io.reader("table")) catch Unusable(e) {
     return "{e}"
@@ -34,7 +34,7 @@ fn report_from(sections: [Section], atlas: Atlas) -> Text {
   out.into_text() else panic("a report is text")
 }
 
-fn expect_plain_report(table: [u8], sizes: Sizes) {
+fn expect_plain_report(table: [u8], sizes: ReadSizes) {
   atlas = regions.read_atlas(samples.boxes)
   expected = plain.report("table", table, atlas).0 catch e { "{e}" }
   expect report_on(table, sizes, atlas) == expected
@@ -48,7 +48,7 @@ test "a table gets the plain version's report, wherever it's cut" (
 ) {
   table = samples.any_table(row_count % 64)
   trace(table.utf8_lossy())
-  expect_plain_report(table, Sizes {
+  expect_plain_report(table, ReadSizes {
     buffer: 1 + 4 * Int(buffer),
     min_section: 1 + 4 * Int(section),
   })
@@ -86,7 +86,7 @@ test "a paper gets the plain report on its tidied table, wherever it's cut" (
   trace(printed)
   io.save("table", printed)
   atlas = regions.read_atlas(samples.boxes)
-  sizes = Sizes { buffer: 1 + Int(buffer), min_section: 1 + Int(section) }
+  sizes = ReadSizes { buffer: 1 + Int(buffer), min_section: 1 + Int(section) }
   expected = plain.report("table", tidied, atlas).0
   expect report_from(TableReader { atlas, sizes, dialect: :paper }.read("table"), atlas) == expected
   expect report_from(
@@ -107,7 +107,7 @@ fn with_some_crs(take table: List<u8>) -> List<u8> {
 
 test "a report doesn't depend on which lines end in CR" (row_count: u8, buffer: u8, section: u8) {
   atlas = regions.read_atlas(samples.boxes)
-  sizes = Sizes { buffer: 1 + Int(buffer), min_section: 1 + Int(section) }
+  sizes = ReadSizes { buffer: 1 + Int(buffer), min_section: 1 + Int(section) }
   table = samples.any_table(row_count % 16)
   mixed = with_some_crs(table)
   trace(mixed.utf8_lossy())
@@ -199,7 +199,7 @@ test "whatever quotes hide, no line is passed over in silence" (
   trace(table)
   if records_in(table) is none { return }
 
-  sizes = Sizes { buffer: 1 + Int(buffer), min_section: 1 + Int(section) }
+  sizes = ReadSizes { buffer: 1 + Int(buffer), min_section: 1 + Int(section) }
   report = report_on(table, sizes, regions.read_atlas(samples.boxes))
   named = named_rows(report)
 
@@ -247,7 +247,7 @@ test "the same rows are named wherever a table is cut, and through a pipe" (
   table = typed(rows, sim.one_of([",", ";", "\t"]))
   trace(table)
   atlas = regions.read_atlas(samples.boxes)
-  sizes = Sizes { buffer: 1 + Int(buffer), min_section: 1 + Int(section) }
+  sizes = ReadSizes { buffer: 1 + Int(buffer), min_section: 1 + Int(section) }
   report = report_on(table, sizes, atlas)
   expect report_on_stream(table, sizes, atlas) == report
   expect named_rows(report) == expected.first_items(10)
@@ -266,7 +266,7 @@ test "ditto marks beside a record's cells never change its verdict" (count: u8) 
   trace(table)
   if records_in(table) is none { return }
 
-  (sizes, atlas) = (Sizes {}, regions.read_atlas(samples.boxes))
+  (sizes, atlas) = (ReadSizes {}, regions.read_atlas(samples.boxes))
   expect report_on(table, sizes, atlas) == report_on(in_words, sizes, atlas)
 }
 
@@ -315,7 +315,7 @@ test "two ditto marks on one line stop the run, whatever follows them" (
   trace(table)
   io.save("table", table)
   atlas = regions.read_atlas(samples.boxes)
-  sizes = Sizes { buffer: 1 + Int(buffer), min_section: 1 + Int(section) }
+  sizes = ReadSizes { buffer: 1 + Int(buffer), min_section: 1 + Int(section) }
   expect refusal_of(() => TableReader { atlas, sizes, dialect }.read("table"))
     == ditto_fault(at + 1)
   expect refusal_of(() => TableReader { atlas, sizes, dialect }.read_stream(io.reader("table")))
@@ -413,7 +413,7 @@ test "broken quoting names the line of its opening quote, wherever the table is 
 
   io.save("table", text)
   atlas = regions.read_atlas(samples.boxes)
-  sizes = Sizes { buffer: 1 + Int(buffer), min_section: 1 + Int(section) }
+  sizes = ReadSizes { buffer: 1 + Int(buffer), min_section: 1 + Int(section) }
   expect refusal_of(() => TableReader { atlas, sizes }.read("table"))?.message() == expected
   expect refusal_of(() => TableReader { atlas, sizes }.read_stream(io.reader("table")))?.message()
     == expected
@@ -434,7 +434,7 @@ test "a table is read with its own separator, whatever its other headings say" (
   record = any_record(headings, ["x"])
   table = start + typed([headings, record], separator)
   trace(table)
-  sizes = Sizes { buffer: 1 + Int(buffer) }
+  sizes = ReadSizes { buffer: 1 + Int(buffer) }
   expect report_on(table, sizes, regions.read_atlas(samples.boxes)).starts_with("table: 1 record\n")
 }
 
@@ -455,7 +455,12 @@ fn respaced(name: Str) -> Text {
 }
 
 // What a report says, without any names or line numbers.
-fn findings_in(rows: [List<Text>], boxes: [List<Text>], sizes: Sizes, dialect: Dialect) -> Text {
+fn findings_in(
+  rows: [List<Text>],
+  boxes: [List<Text>],
+  sizes: ReadSizes,
+  dialect: Dialect,
+) -> Text {
   atlas = regions.read_atlas("region,south,north,west,east\n" + typed(boxes, ","))
   io.save("table", "region;batch;lat;lon\n" + typed(rows, ";"))
   paper = review.review(TableReader { atlas, sizes, dialect }.read("table"))
@@ -490,7 +495,7 @@ test "how the spaces inside a name are typed never changes a verdict, a count or
     cells
   })
 
-  sizes = Sizes { min_section: 1 + Int(section) }
+  sizes = ReadSizes { min_section: 1 + Int(section) }
   (odd_rows, odd_boxes) = (
     rows.map(row => row.map(cell => respaced(cell))),
     boxes.map(row => row.map(cell => respaced(cell))),
@@ -550,13 +555,13 @@ test "awkward tables, cut in every place" {
     "id,region,lat,lon\nA,Kenya,1,2\n\",Kenya,3,4\n\",Kenya,5,6\n",
     "id,region,lat,lon\nA,Kenya,1,2\n\"B,Kenya,3,4\nC,Kenya,5,6\n",
   )
-  expect_plain_report(table, Sizes { buffer: each(1, 7, 99), min_section: each(1..40) })
+  expect_plain_report(table, ReadSizes { buffer: each(1, 7, 99), min_section: each(1..40) })
 }
 
 test "text that isn't UTF-8 is reported before an earlier fault" {
   start = each("region,lat\nA,1\n", "region,lat,lon\n\"A\"B,1,2\n", "region,lat,lon\n\"A,1,2\n")
   io.save("table", concat([start, "A,1,2\n".repeat(20), [u8(0xb0)]]))
-  sizes = Sizes { buffer: each(8, 999), min_section: each(9, 40, 999) }
+  sizes = ReadSizes { buffer: each(8, 999), min_section: each(9, 40, 999) }
   atlas = regions.read_atlas(samples.boxes)
   expect TableReader { atlas, sizes }.read("table") fails Unusable { line: 23, .. }
 }
@@ -566,7 +571,7 @@ test "a file that's cut short while it's read isn't reported on" {
   table = "region,lat,lon\n" + "Kenya,1,36\n".repeat(9)
   io.save("table", table)
   file = io.open("table")
-  sizes = Sizes { buffer: each(8, 999), min_section: each(9, 999) }
+  sizes = ReadSizes { buffer: each(8, 999), min_section: each(9, 999) }
   expect TableFile {
     file,
     size: table.size + 1,
@@ -579,7 +584,7 @@ test "whatever the disk does, no report is made from part of a table" {
   table = "id,region,lat,lon\n" + "A,Kenya,1,36\n\"B\nC\",Kenya,36,1\n".repeat(3)
   io.save("table", table)
   sections = simulate(
-    () => TableReader { atlas, sizes: Sizes { buffer: 32, min_section: 20 } }.read("table")
+    () => TableReader { atlas, sizes: ReadSizes { buffer: 32, min_section: 20 } }.read("table")
   ) catch io.Error(_) {
     return
   }

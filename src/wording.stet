@@ -6,7 +6,7 @@ import ./notation { AngleText, Axis }
 import ./output { Output, Snippet, snippet }
 import ./queries { Angles, Choice, PaddedCell, Page, Query }
 import ./regions { Atlas, Region }
-import ./rounding { Places }
+import ./rounding { DecimalPlaces }
 import ./slips { Position, Slips, combinations, has }
 import ./verdicts { Verdict }
 import ./globe { Point }
@@ -169,7 +169,7 @@ pub proof fn suggestions_read_back(angles: Angles, combination: Slips, axis: Axi
 
 // The text of a suggestion's latitude and longitude with `--decimals`. Their letters are those of
 // the exact point, so one that comes to zero keeps its own.
-fn rounded_texts(exact: Point, places: Places, region: Region) -> (AngleText, AngleText) {
+fn rounded_texts(exact: Point, places: DecimalPlaces, region: Region) -> (AngleText, AngleText) {
   point = rounding.round_inside(exact, places, region.boxes)
   (
     notation.angle_text(point.latitude, :degrees, places),
@@ -182,7 +182,7 @@ pub proof fn rounded_suggestions_read_back(
   angles: Angles,
   combination: Slips,
   exact: Point,
-  places: Places,
+  places: DecimalPlaces,
   region: Region,
   axis: Axis,
   cell: [u8],
@@ -215,7 +215,7 @@ spec fn suggestion_text(
   combination: Slips,
   angles: Angles,
   texts: [AngleText; 4],
-  decimals: Places?,
+  decimals: DecimalPlaces?,
   region: Region,
 ) -> [u8] {
   opaque
@@ -238,7 +238,7 @@ spec fn suggestion_lines(
   listed: [Slips],
   angles: Angles,
   texts: [AngleText; 4],
-  decimals: Places?,
+  decimals: DecimalPlaces?,
   region: Region,
 ) -> [u8] {
   last = listed.last() else return []
@@ -259,7 +259,7 @@ inline fn add_suggestion(
   combination: Slips,
   angles: Angles,
   texts: [AngleText; 4],
-  decimals: Places?,
+  decimals: DecimalPlaces?,
   region: Region,
 ) {
   claim out.bytes == old out.bytes + suggestion_text(combination, angles, texts, decimals, region)
@@ -285,7 +285,7 @@ inline fn add_suggestions(
   suggested: Combinations,
   angles: Angles,
   texts: [AngleText; 4],
-  decimals: Places?,
+  decimals: DecimalPlaces?,
   region: Region,
 ) {
   claim out.bytes
@@ -342,7 +342,12 @@ const no_suggestion =
   "  No common slip explains it. Could you check the coordinates and the region?\n"
 
 // A query ends with a line for each of its verdict's suggestions, and has no others.
-spec fn outside_text(angles: Angles, region: Region, verdict: Verdict, decimals: Places?) -> [u8] {
+spec fn outside_text(
+  angles: Angles,
+  region: Region,
+  verdict: Verdict,
+  decimals: DecimalPlaces?,
+) -> [u8] {
   whereabouts[Int(is_possible(angles.position()))].text()
     + region.printable_name.bytes
     + ".\n".bytes
@@ -350,7 +355,7 @@ spec fn outside_text(angles: Angles, region: Region, verdict: Verdict, decimals:
     + suggestion_lines(in_order(verdict.suggested), angles, reading_texts(angles), decimals, region)
 }
 
-inline fn add_outside(edit out: Output, angles: Angles, region: Region, decimals: Places?) {
+inline fn add_outside(edit out: Output, angles: Angles, region: Region, decimals: DecimalPlaces?) {
   claim out.bytes
     == old out.bytes
       + outside_text(angles, region, verdicts.judge(angles.position(), region.boxes), decimals)
@@ -376,7 +381,7 @@ fn flaw_text(axis: Axis, cell: PaddedCell) -> Text? {
 
 const ask_again = ".\n  Could you give the coordinates again?\n"
 
-inline fn add_query(edit out: Output, query: Query, atlas: Atlas, decimals: Places?) {
+inline fn add_query(edit out: Output, query: Query, atlas: Atlas, decimals: DecimalPlaces?) {
   // A record is judged by its own angles, against its own region's boxes.
   claim before add_outside(_, angles, region, places) {
     query.reason is :outside(at, kept)
@@ -427,7 +432,12 @@ inline fn add_query(edit out: Output, query: Query, atlas: Atlas, decimals: Plac
   }
 }
 
-pub simd fn page_text(page: Page, lines_before: Size, atlas: Atlas, decimals: Places?) -> List<u8> {
+pub simd fn page_text(
+  page: Page,
+  lines_before: Size,
+  atlas: Atlas,
+  decimals: DecimalPlaces?,
+) -> List<u8> {
   claim if succeeds { add_query.calls.size == page.held.size }
 
   var out = Output.new(8 * page.size)

@@ -19,9 +19,9 @@ spec fn batch_named(cell: [u8]) -> [u8] {
 // Whether each remembered spelling has the region that looking it up again would give.
 spec fn are_places(places: Spellings<Place>, atlas: Atlas) -> Bool {
   places.entries.size > 0
-    and places.entries[0].name == spellings.no_pattern
+    and places.entries[0].name == spellings.no_matcher
     and (every place in places.entries {
-      place.name == spellings.no_pattern
+      place.name == spellings.no_matcher
         or place.name.is_for(place.name.example(), false)
           and region_named(place.name.example(), atlas) == place.region
     })
@@ -33,7 +33,7 @@ spec fn are_places(places: Spellings<Place>, atlas: Atlas) -> Bool {
 
 // Whether what it remembers of the current batch is true.
 spec fn Tester.knows_batch(self, groups: Grouper) -> Bool {
-  (@batch_pattern == spellings.no_pattern or @batch_pattern.is_for(@batch_cell, false))
+  (@batch_matcher == spellings.no_matcher or @batch_matcher.is_for(@batch_cell, false))
     and (if @batch is some(batch) { groups.is_batch(batch, batch_named(@batch_cell)) })
     and @run >= 0
     and every place in @places.entries {

@@ -76,7 +76,7 @@ spec fn sexagesimal_figures(degrees: Part, minutes: Part, seconds: Part?) -> Fig
   Figures { whole: degrees.whole, first_pair: minutes.whole, second_pair, rest }
 }
 
-spec fn Sizes.follow(self, figures: Figures, notation: Notation) -> Bool {
+spec fn Magnitudes.follow(self, figures: Figures, notation: Notation) -> Bool {
   @written == figures.written(notation)
     and @misread == figures.misread(notation)
     and @written_in == notation

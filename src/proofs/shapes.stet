@@ -18,7 +18,7 @@ spec fn shape_of(cell: [u8]) -> [u8] {
 
 // Whether it matches the cells of this shape, and takes nothing from them but digits.
 spec fn Shape.is_for(self, cell: [u8]) -> Bool {
-  @pattern.is_for(cell, true) and every k in 0..16 {
+  @matcher.is_for(cell, true) and every k in 0..16 {
     @kept[k] == 0
       or @kept[k] == 15
         and @fixed[k] == 0
@@ -28,7 +28,7 @@ spec fn Shape.is_for(self, cell: [u8]) -> Bool {
 }
 
 spec fn Shape.is_learned(self) -> Bool {
-  example = @pattern.example()
+  example = @matcher.example()
   example.size > 0 and has_shape(example, example) and @is_for(example) and learn(example) == self
 }
 
@@ -47,8 +47,8 @@ spec fn Shape.pick_all(self, cell: [u8]) -> Digits {
 }
 
 proof fn picks_its_digits(shape: Shape, text: [u8], size: Int) {
-  require shape.is_learned(), 0 < size <= text.size == pattern_size
-  require shape_of(text[..size]) == shape.pattern.example()
+  require shape.is_learned(), 0 < size <= text.size == matcher_size
+  require shape_of(text[..size]) == shape.matcher.example()
   claim shape.digits(text) == digits_of(text[..size])
 
   prove every k in 0..16 { shape.digits(text)[k] == shape.pick(text[..size], k) }

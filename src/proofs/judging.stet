@@ -1,7 +1,8 @@
-// What it means for a Tester to have sorted a Grid's rows. Only claims use this.
+// What it means for a Tester to have judged a Grid's rows: each is counted as inside, or is left
+// with the right outcome. Only claims use this.
 part of blocks
 
-import ./outcomes
+import ../outcomes
 
 // What `test_rows` is given, for claims.
 pub spec data Input { rows: Grid, text: List<u8>, layout: Layout, atlas: Atlas }
@@ -78,7 +79,7 @@ pub spec fn Input.allows(self, row: Int, outcome: Outcome?, groups: Grouper) -> 
 
 // Whether the rows from `first` to `end` have their outcomes, and those without one, or with just a
 // wrong letter, are what the tally has gained since `earlier`.
-pub spec fn Input.has_sorted(
+pub spec fn Input.has_judged(
   self,
   first: Int,
   end: Int,
