@@ -55,20 +55,20 @@ fn read_atlas(file: cli.File) -> Atlas {
 
 // Returns whether there's anything to follow up.
 fn write_reports(
-  take papers: List<(Text, List<Section>)>,
+  take named_tables: List<(Text, List<Section>)>,
   atlas: Atlas,
   decimals: DecimalPlaces?,
 ) -> Bool {
-  proved require every paper in papers {
-    every section in paper.1 { section.found.adds_up() }
+  proved require every named in named_tables {
+    every section in named.1 { section.found.adds_up() }
   }
 
   var out = Printer.new(), needs_attention = false
-  for at, (name, sections) in take papers {
+  for at, (name, sections) in take named_tables {
     if at > 0 { out.add("\n") }
-    paper = review.review(sections)
-    if paper.needs_attention() { needs_attention = true }
-    report.write(name, paper, take sections, atlas, decimals, edit out)
+    reviewed = review.review(sections)
+    if reviewed.needs_attention() { needs_attention = true }
+    report.write(name, reviewed, take sections, atlas, decimals, edit out)
   }
 
   out.finish()
@@ -81,13 +81,13 @@ fn run(options: Options) -> Bool {
   reader = TableReader { atlas, dialect: if options.paper { :paper } else { :standard } }
 
   // Everything is read first, so that a bad file doesn't leave half a report.
-  var papers = List<(Text, List<Section>)>()
+  var named_tables = List<(Text, List<Section>)>()
   for file in options.tables {
     name = if file.path() is none { "standard input" } else { file.text() }
-    papers.push((name, read_input(name, () => reader.read(file.path()))))
+    named_tables.push((name, read_input(name, () => reader.read(file.path()))))
   }
 
-  write_reports(papers, atlas, options.decimals) catch e {
+  write_reports(named_tables, atlas, options.decimals) catch e {
     if e.reason is :closed { fail Failure.output_closed }
     fail Failure.write_failed("the output is incomplete: {e.text()}")
   }

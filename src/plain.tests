@@ -146,7 +146,7 @@ fn flaw_texts(axis: Axis, cell: Str) -> List<Text> {
 // A record that was tested, with the combinations under which it's inside.
 data Record { batch: Text, region: Size, fits: List<Slips> }
 
-data Paper {
+data Findings {
   row_count: Int = 0,
   explained: Int = 0,
   unexplained: Int = 0,
@@ -220,7 +220,7 @@ fn problem_in(sheet: Sheet<PlainSchema>, layout: Layout) -> Text? {
   none
 }
 
-fn Paper.note_lines(edit self, sheet: Sheet<PlainSchema>) {
+fn Findings.note_lines(edit self, sheet: Sheet<PlainSchema>) {
   line_count = sheet.row().cells.join("").split('\n').count()
   if line_count > 1 {
     @long_rows.push("{sheet.line()}-{sheet.line() + line_count - 1}")
@@ -228,7 +228,7 @@ fn Paper.note_lines(edit self, sheet: Sheet<PlainSchema>) {
 }
 
 // Returns what to ask about the row, if anything.
-fn Paper.add_row(
+fn Findings.add_row(
   edit self,
   sheet: Sheet<PlainSchema>,
   layout: Layout,
@@ -359,33 +359,33 @@ pub fn report(name: Str, bytes: [u8], atlas: Atlas, decimals: Int? = none) -> (T
   })
 
   layout = sheet.schema.layout
-  var paper = Paper {}
-  paper.note_lines(sheet)
+  var found = Findings {}
+  found.note_lines(sheet)
   while sheet.next() {
-    paper.note_lines(sheet)
-    query = paper.add_row(sheet, layout, atlas, decimals) else continue
+    found.note_lines(sheet)
+    query = found.add_row(sheet, layout, atlas, decimals) else continue
     specimen = sheet.row().cell(layout.name)
-    paper.queries.add("\nLine {sheet.line()}")
-    if not specimen.is_empty() { paper.queries.add(", {printable(specimen)}") }
-    paper.queries.add(": {query}")
+    found.queries.add("\nLine {sheet.line()}")
+    if not specimen.is_empty() { found.queries.add(", {printable(specimen)}") }
+    found.queries.add(": {query}")
   }
 
-  inside = paper.records.count(record => record.fits.has(as_written))
-  var out = "{printable(name)}: {paper.row_count.with_noun("record")}\n"
+  inside = found.records.count(record => record.fits.has(as_written))
+  var out = "{printable(name)}: {found.row_count.with_noun("record")}\n"
   out.add(count_line(inside, "inside the stated region"))
-  out.add(count_line(paper.explained, "outside, where a slip would explain it"))
-  out.add(count_line(paper.unexplained, "outside, where no slip would"))
-  out.add(count_line(paper.untested, "unreadable or incomplete"))
-  out.add(count_line(paper.unlocated, "without coordinates"))
-  for _, rows in paper.unknown {
+  out.add(count_line(found.explained, "outside, where a slip would explain it"))
+  out.add(count_line(found.unexplained, "outside, where no slip would"))
+  out.add(count_line(found.untested, "unreadable or incomplete"))
+  out.add(count_line(found.unlocated, "without coordinates"))
+  for _, rows in found.unknown {
     (region, line) = rows[0]
     label = "not checked, as there's no box for \"{printable(region)}\" (first on line {line})"
     out.add(count_line(rows.size, label))
   }
 
-  out.add(long_rows_line(paper.long_rows))
-  patterns = patterns_text(paper.records, atlas)
+  out.add(long_rows_line(found.long_rows))
+  patterns = patterns_text(found.records, atlas)
   if not patterns.is_empty() { out.add("\nSlips shared by a batch\n{patterns}") }
-  if not paper.queries.is_empty() { out.add("\nQueries for the author\n{paper.queries}") }
-  (out, not (paper.queries.is_empty() and paper.unknown.is_empty() and paper.long_rows.is_empty()))
+  if not found.queries.is_empty() { out.add("\nQueries for the author\n{found.queries}") }
+  (out, not (found.queries.is_empty() and found.unknown.is_empty() and found.long_rows.is_empty()))
 }

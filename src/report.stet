@@ -25,14 +25,14 @@ fn add_long_rows(edit out: Text, rows: LongRows) {
   out.add("\n")
 }
 
-fn add_summary(edit out: Text, name: Str, paper: Review) {
-  out.add("{printable(name)}: {paper.counts.rows.with_noun("record")}\n")
-  add_count(edit out, paper.counts.inside, "inside the stated region")
-  add_count(edit out, paper.counts.explained, "outside, where a slip would explain it")
-  add_count(edit out, paper.counts.unexplained, "outside, where no slip would")
-  add_count(edit out, paper.counts.untested, "unreadable or incomplete")
-  add_count(edit out, paper.counts.unlocated, "without coordinates")
-  for region in paper.unknown_regions {
+fn add_summary(edit out: Text, name: Str, reviewed: Review) {
+  out.add("{printable(name)}: {reviewed.counts.rows.with_noun("record")}\n")
+  add_count(edit out, reviewed.counts.inside, "inside the stated region")
+  add_count(edit out, reviewed.counts.explained, "outside, where a slip would explain it")
+  add_count(edit out, reviewed.counts.unexplained, "outside, where no slip would")
+  add_count(edit out, reviewed.counts.untested, "unreadable or incomplete")
+  add_count(edit out, reviewed.counts.unlocated, "without coordinates")
+  for region in reviewed.unknown_regions {
     add_count(
       edit out,
       region.count,
@@ -40,16 +40,16 @@ fn add_summary(edit out: Text, name: Str, paper: Review) {
     )
   }
 
-  add_long_rows(edit out, paper.long_rows)
+  add_long_rows(edit out, reviewed.long_rows)
 }
 
 const shared_names: List<Text> = List.filled_by(combinations, n => wording.slip_names(u8(n), none))
 
-fn add_pattern(edit out: Text, batch: Str, pattern: Pattern, paper: Review, atlas: Atlas) {
+fn add_pattern(edit out: Text, batch: Str, pattern: Pattern, reviewed: Review, atlas: Atlas) {
   if not batch.is_empty() {
     out.add("\nBatch {printable(batch)}")
   } else {
-    out.add(if paper.batches.size == 1 { "\nThe table" } else { "\nRows with no batch" })
+    out.add(if reviewed.batches.size == 1 { "\nThe table" } else { "\nRows with no batch" })
   }
 
   if pattern.region is some(region) { out.add(", in {atlas.regions[region].printable_name}") }
@@ -69,35 +69,35 @@ fn add_pattern(edit out: Text, batch: Str, pattern: Pattern, paper: Review, atla
 }
 
 // Returns all that comes before the queries.
-pub fn opening(name: Str, paper: Review, atlas: Atlas) -> Text {
+pub fn opening(name: Str, reviewed: Review, atlas: Atlas) -> Text {
   var out = ""
-  add_summary(edit out, name, paper)
-  if paper.batches.any(batch => not batch.patterns.is_empty()) {
+  add_summary(edit out, name, reviewed)
+  if reviewed.batches.any(batch => not batch.patterns.is_empty()) {
     out.add("\nSlips shared by a batch\n")
   }
 
-  texts = parallel.map(paper.batches, batch => {
+  texts = parallel.map(reviewed.batches, batch => {
     var text = ""
-    for pattern in batch.patterns { add_pattern(edit text, batch.name, pattern, paper, atlas) }
+    for pattern in batch.patterns { add_pattern(edit text, batch.name, pattern, reviewed, atlas) }
     text
   })
 
   for text in texts { out.add(text) }
 
-  if paper.has_queries { out.add("\nQueries for the author\n") }
+  if reviewed.has_queries { out.add("\nQueries for the author\n") }
   out
 }
 
 // Pages of queries are put into words on all cores, while earlier ones are being written.
 pub fn write(
   name: Str,
-  paper: Review,
+  reviewed: Review,
   take sections: List<Section>,
   atlas: Atlas,
   decimals: DecimalPlaces?,
   edit out: Printer,
 ) {
-  out.add(opening(name, paper, atlas))
+  out.add(opening(name, reviewed, atlas))
 
   // The rest of each section is freed here, which makes room for the pages' text.
   var pages = List<(Size, Page)>()

@@ -463,9 +463,9 @@ fn findings_in(
 ) -> Text {
   atlas = regions.read_atlas("region,south,north,west,east\n" + typed(boxes, ","))
   io.save("table", "region;batch;lat;lon\n" + typed(rows, ";"))
-  paper = review.review(TableReader { atlas, sizes, dialect }.read("table"))
-  unknown = paper.unknown_regions.map(region => region.count)
-  "{paper.counts} {unknown} {paper.batches.map(batch => batch.patterns)}"
+  reviewed = review.review(TableReader { atlas, sizes, dialect }.read("table"))
+  unknown = reviewed.unknown_regions.map(region => region.count)
+  "{reviewed.counts} {unknown} {reviewed.batches.map(batch => batch.patterns)}"
 }
 
 test "how the spaces inside a name are typed never changes a verdict, a count or a shared slip" (
