@@ -12,12 +12,20 @@ import ./line_ends
 // The most bytes that are looked at together. Twice an offset into them has to fit in a u16.
 const window = 32 * 1024 - 64
 
+// `find_rows` takes this many marks at a time, which is one vector of AVX-512.
+const marks_per_step = 32
+
+// Each byte gives at most one mark, but the lists need more room than that. The last block may run
+// past the text, and whole vectors are stored past the last mark. Each of those takes up to 64
+// more, and a third 64 covers the mark before the first row.
+const spare_marks = 3 * 64
+
 // A cell ends one byte before the next one starts, and each row's last cell keeps any CR.
 pub type Grid {
   pub readonly cell_starts: List<u16> = [],  // Offsets from the start of the first row.
   pub readonly row_starts: List<u16> = [],   // Indexes into `cell_starts`.
   pub readonly row_count: Size = 0,
-  has_odd_start: Bool = false,  // Whether any quoted cell may start with a separator or a space.
+  has_suspect_cell: Bool = false,  // Whether any quoted cell may start with a separator or a space.
 }
 
 pub fn Grid.new() -> Grid { Grid {} }
@@ -35,9 +43,9 @@ pub inline fn Grid.cell_count(self, row: Size) -> Int {
 data Kinds {
   line_feeds: u64,
   quotes: u64,
-  first_quotes: u64,   // Those that follow a separator or a line feed.
-  spaced_quotes: u64,  // Those that follow a space, a tab or the like.
-  cell_ends: u64,      // Separators and line ends, which are what may follow a closing quote.
+  first_quotes: u64,  // Those that follow a separator or a line feed.
+  after_spaces: u64,  // Any bytes that follow a space, a tab or the like.
+  cell_ends: u64,     // Separators and line ends, which are what may follow a closing quote.
 }
 
 // What a block's quotes mean. `quoted` has each opening quote, and the bytes up to its closing one.
@@ -52,7 +60,7 @@ inline fn with_bare_quotes(kinds: Kinds, before: Quoting) -> Quoting {
   (quoted, closing) = (borrowed & ~others, others & ~borrowed)
   after_closing = (closing <<% 1) | (before.closing >> 63)
   doubts = (kinds.first_quotes & ~quoted)
-    | (kinds.spaced_quotes & others)
+    | (kinds.after_spaces & others)
     | (after_closing & ~kinds.cell_ends)
     | (kinds.line_feeds & quoted)
   Quoting { quoted, closing, doubts }
@@ -99,13 +107,14 @@ inline fn Encoding.is_surely_fine(self) -> Bool {
   bitmask_x64(k => (@wrong[k] >= 0x80) | (@highest[k] >= 0xed) | (@lowest[k] == 0)) == 0
 }
 
-// Whether the byte is the separator, or may be the first of some kind of space.
-inline fn is_odd(byte: u8, separator: u8) -> Bool {
+// A ditto mark is followed by the separator or by some kind of space. This is true of the first
+// byte of each.
+inline fn may_follow_ditto(byte: u8, separator: u8) -> Bool {
   (byte == separator) | (byte <= ' ') | (byte == 0xc2) | (byte >= 0xe1)
 }
 
 // `is_fine` says that the text is surely UTF-8, with no lone CR.
-data Marked { count: Size, is_fine: Bool, has_odd_start: Bool }
+data Marked { count: Size, is_fine: Bool, has_suspect_cell: Bool }
 
 // Lists twice the offset after each cell's end, plus one if it's also a row's end. `text` starts
 // two bytes early.
@@ -114,7 +123,7 @@ simd fn mark_cells(text: [u8], size: Size, separator: u8, edit marks: [u16]) -> 
 
   simd512.enable()
   var count: Size = 0, before = Quoting {}, encoding = Encoding {}, packed = [u8(0); 128]
-  var odd_starts: u64 = 0
+  var suspect_starts: u64 = 0
   for at in 0..size by 64 {
     block = text[at..at + 66]
     encoding.add(block)
@@ -126,7 +135,7 @@ simd fn mark_cells(text: [u8], size: Size, separator: u8, edit marks: [u16]) -> 
       first_quotes: bitmask_x64(
         k => (block[k + 2] == '"') & ((block[k + 1] == separator) | (block[k + 1] == '\n'))
       ),
-      spaced_quotes: bitmask_x64(k => block[k + 1] <= ' '),
+      after_spaces: bitmask_x64(k => block[k + 1] <= ' '),
       cell_ends: stops | bitmask_x64(k => block[k + 2] == '\r'),
     }
 
@@ -140,15 +149,15 @@ simd fn mark_cells(text: [u8], size: Size, separator: u8, edit marks: [u16]) -> 
       }
     }
 
-    odd_starts |= quoting.quoted
-      & bitmask_x64(k => (block[k + 1] == '"') & is_odd(block[k + 2], separator))
+    suspect_starts |= quoting.quoted
+      & bitmask_x64(k => (block[k + 1] == '"') & may_follow_ditto(block[k + 2], separator))
 
-    var places = [u8(0); 64]
+    var block_marks = [u8(0); 64]
     for k in 0..64 {
-      places[k] = if block[k + 2] == '\n' { u8(2 * k + 3) } else { u8(2 * k + 2) }
+      block_marks[k] = if block[k + 2] == '\n' { u8(2 * k + 3) } else { u8(2 * k + 2) }
     }
 
-    found = filters.append_selected_u8(places, cuts, edit packed, 0)
+    found = filters.append_selected_u8(block_marks, cuts, edit packed, 0)
     edit out = marks[count..count + 64]
     for k in 0..16 { out[k] = u16(2 * at) +% u16(packed[k]) }
     if found > 16 {
@@ -160,7 +169,7 @@ simd fn mark_cells(text: [u8], size: Size, separator: u8, edit marks: [u16]) -> 
     before = quoting
   }
 
-  Marked { count, is_fine: encoding.is_surely_fine(), has_odd_start: odd_starts != 0 }
+  Marked { count, is_fine: encoding.is_surely_fine(), has_suspect_cell: suspect_starts != 0 }
 }
 
 // Turns the marks into offsets, and lists the index of each that starts a row. Returns their
@@ -170,13 +179,13 @@ simd fn find_rows(edit marks: [u16], count: Size, edit row_starts: [u16]) -> Siz
 
   simd512.enable()
   var found: Size = 0
-  for at in 0..count by 32 {
-    edit some_marks = marks[at..at + 32]
-    var indexes = [u16(0); 32]
-    for k in 0..32 { indexes[k] = u16(at) +% u16(k) }
+  for at in 0..count by marks_per_step {
+    edit some_marks = marks[at..at + marks_per_step]
+    var indexes = [u16(0); marks_per_step]
+    for k in 0..marks_per_step { indexes[k] = u16(at) +% u16(k) }
     ends_row = bitmask_x32(k => some_marks[k] & 1 == 1)
     found = filters.append_selected_u16(indexes, u64(ends_row), edit row_starts, found)
-    for k in 0..32 { some_marks[k] >>= 1 }
+    for k in 0..marks_per_step { some_marks[k] >>= 1 }
   }
 
   found
@@ -188,14 +197,19 @@ pub fn Grid.cut(edit self, bytes: [u8], start: Size, end: Size, separator: csv.S
   claim @row_count == 0 or @size() <= end - start
 
   size = min(end - start, window)
-  @cell_starts.grow_to(size + 192, 0)
-  @row_starts.grow_to(size + 192, 0)
+  @cell_starts.grow_to(size + spare_marks, 0)
+  @row_starts.grow_to(size + spare_marks, 0)
 
+  // This is the mark of a row that ended just before offset 0, so the first row is found as the
+  // others are.
   @cell_starts[0] = 1
-  Marked { count, is_fine, has_odd_start } =
+  Marked { count, is_fine, has_suspect_cell } =
     mark_cells(bytes[start - 2..], size, separator, edit @cell_starts[1..])
-  @has_odd_start = has_odd_start
-  @cell_starts[count + 1..count + 33].fill(0)
+  @has_suspect_cell = has_suspect_cell
+
+  // `find_rows` reads past the last mark, where what's left from before could look like a row's
+  // end.
+  @cell_starts[count + 1..count + 1 + marks_per_step].fill(0)
   @row_count = find_rows(edit @cell_starts, count + 1, edit @row_starts) - 1
 
   // The last block may have run past the end.
@@ -242,7 +256,7 @@ pub inline fn Grid.cell(self, text: [u8], row: Size, column: Size) -> [u8] {
 // Whether the cell is quoted, and starts with the separator or a space.
 inline fn may_be_dittos(cell: [u8], separator: csv.Separator) -> Bool {
   ['"', first, ..] = cell else return false
-  if not is_odd(first, separator) { return false }
+  if not may_follow_ditto(first, separator) { return false }
 
   (_, size) = cell.decode_char(1) else panic("a Grid's rows are UTF-8")
   first == separator or cell[1..1 + size].utf8()?.is_blank() == true
@@ -250,7 +264,7 @@ inline fn may_be_dittos(cell: [u8], separator: csv.Separator) -> Bool {
 
 // A quick test, which is true of every row that has two ditto marks, and of few others.
 pub inline fn Grid.may_have_dittos(self, text: [u8], row: Size, separator: csv.Separator) -> Bool {
-  if not @has_odd_start { return false }
+  if not @has_suspect_cell { return false }
 
   for column in 0..@cell_count(row) {
     if may_be_dittos(@cell(text, row, column), separator) { return true }

@@ -67,7 +67,7 @@ test "a long text is cut a window at a time" {
 test "no kind of space is missed after an opening quote" {
   for code in 0..=0xffff {
     char = Char.of(u32(code)) else continue
-    if "{char}".is_blank() { expect is_odd("{char}"[0], ',') }
+    if "{char}".is_blank() { expect may_follow_ditto("{char}"[0], ',') }
   }
 }
 

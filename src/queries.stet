@@ -347,8 +347,11 @@ pub fn Queries.new() -> Queries {
 
 pub fn Queries.into_pages(take self) -> List<Page> { take @pages }
 
+// An Int that isn't negative has 63 bits, and each byte takes seven.
+const max_number_size = 9
+
 // What a query takes at most, apart from its cells: five numbers, its Angles and the padding.
-const max_overhead = 5 * 9 + 17 + padding
+const max_overhead = 5 * max_number_size + packed_size + padding
 
 inline fn put_cell(edit bytes: List<u8>, cell: [u8]) {
   claim bytes == old bytes + cell_bytes(cell)

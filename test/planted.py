@@ -1,9 +1,8 @@
 #!/usr/bin/env python3
 """Plants slips in a long table, and compares the built program's queries with a plain model's.
 
-This is the test that runs the real vector instructions, and that reads suggestions back from the
-printed report, with --decimals and without. It runs in an empty folder. An argument sets the number
-of records.
+It reads suggestions back from the printed report, with --decimals and without. It runs in an empty
+folder. An argument sets the number of records.
 """
 import functools
 import itertools
