@@ -1,18 +1,17 @@
-import ./feed { margin }
+import ./margins { cut_padded }
 
 const layout = Layout { width: 4, name: none, batch: 0, region: 1, latitude: 2, longitude: 3 }
 
 // Returns the number of rows that were counted as inside, and the others' outcomes.
 fn test_text(text: Str, boxes: Str) -> (Size, List<(Size, Text)>) {
   atlas = regions.read_atlas("region,south,north,west,east\n{boxes}")
-  bytes = concat(["\n".repeat(margin), text, "\n".repeat(margin)])
   var rows = Grid.new(), tester = Tester.new(), tally = Tally.new(), left = List<(Size, Text)>()
-  rows.cut(bytes, margin, margin + text.size, ',')
+  padded = cut_padded(edit rows, text)
   expect rows.size() == text.size
 
   // The second time, the spellings are already known.
-  tester.test_rows(rows, bytes[margin..], 0, layout, edit tally, atlas)
-  tester.test_rows(rows, bytes[margin..], 0, layout, edit tally, atlas)
+  tester.test_rows(rows, padded, 0, layout, edit tally, atlas)
+  tester.test_rows(rows, padded, 0, layout, edit tally, atlas)
   var start: Size = 0
   while tester.outcomes.next_row(start) is some(row) {
     outcome: Text = match tester.outcomes.by_row[row] {
@@ -66,9 +65,8 @@ test "once too many regions have been seen, room is made for those that come nex
   var rows = Grid.new(), tester = Tester.new(), tally = Tally.new()
   for (first, count) in [(0, 1024), (1024, 76)] {
     text = List.filled_by(count, n => ",R{first + n},0,0\n").join("")
-    bytes = concat(["\n".repeat(margin), text, "\n".repeat(margin)])
-    rows.cut(bytes, margin, margin + text.size, ',')
-    tester.test_rows(rows, bytes[margin..], first, layout, edit tally, atlas)
+    padded = cut_padded(edit rows, text)
+    tester.test_rows(rows, padded, first, layout, edit tally, atlas)
   }
 
   expect tally.into_findings().counts.inside == 1100

@@ -1,5 +1,5 @@
 import sim
-import ./feed { margin }
+import ./margins { cut_padded }
 
 // Returns the rows that the vector code finds, and their size.
 fn cut_rows(
@@ -7,9 +7,8 @@ fn cut_rows(
   separator: csv.Separator = ',',
   after: [u8] = [],
 ) -> (List<List<Text>>, Size) {
-  bytes = concat(["\n".repeat(margin), text, after, "\n".repeat(margin)])
   var grid = Grid.new(), rows = List<List<Text>>(), cells = List<Text>()
-  grid.cut(bytes, margin, margin + text.size, separator)
+  _ = cut_padded(edit grid, text, separator, after)
   for row in 0..grid.row_count {
     grid.read_row(text, row, edit cells)
     rows.push(cells)
@@ -75,12 +74,7 @@ test "two ditto marks are noticed at every place in a block" {
   cell = each(`","`, `",a,"`, `" , "`, "\"\u{a0},\u{3000}\"", `","","`)
   text = "x".repeat(each(0..66)) + ",{cell},\n\"Åberg, J\",\"a,\",\"\",5\",\n"
   var grid = Grid.new()
-  grid.cut(
-    concat(["\n".repeat(margin), text, "\n".repeat(margin)]),
-    margin,
-    margin + text.size,
-    ',',
-  )
+  _ = cut_padded(edit grid, text)
   expect grid.row_count == 0 or grid.may_have_dittos(text, 0, ',')
   expect grid.row_count < 2 or not grid.may_have_dittos(text, 1, ',')
 }

@@ -1,15 +1,4 @@
-// With so few values, records often sit on an edge, on zero or on each other.
-type Small = i32 where -3 <= it <= 3
-data SmallPosition { cells: [Small?; 4] }
-data SmallBox { south: Small, north: Small, west: Small, east: Small }
-
-fn SmallPosition.position(self) -> Position {
-  [a, b, c, d] = @cells
-  Position {
-    latitude: Readings { written: a, misread: b },
-    longitude: Readings { written: c, misread: d },
-  }
-}
+import ./crowds { SmallBox, SmallCells }
 
 // Fills the lanes with these positions, over and over.
 fn columns_of(positions: [Position]) -> Columns {
@@ -45,12 +34,10 @@ fn expect_plain_answers(positions: [Position], region: [Bounds]) {
 }
 
 test "crowded records get the plain version's answers" (
-  positions: List<SmallPosition>,
+  records: List<SmallCells>,
   boxes: List<SmallBox>,
 ) {
-  region =
-    boxes.map(box => Bounds { south: box.south, north: box.north, west: box.west, east: box.east })
-  expect_plain_answers(positions.map(small => small.position()), region)
+  expect_plain_answers(records.map(cells => crowds.position_of(cells)), crowds.region_of(boxes))
 }
 
 test "any records get the plain version's answers" (

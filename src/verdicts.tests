@@ -1,20 +1,7 @@
-import ./slips { Readings }
+import ./crowds { Small, SmallBox, SmallCells, position_of, region_of }
 
-// With so few values, records often sit on an edge, on zero or on each other.
-type Small = i32 where -3 <= it <= 3
-data SmallBox { south: Small, north: Small, west: Small, east: Small }
-type Cells = [Small?; 4]  // The latitude as written and misread, and then the longitude.
-
-fn position_of(cells: Cells) -> Position {
-  Position {
-    latitude: Readings { written: cells[0], misread: cells[1] },
-    longitude: Readings { written: cells[2], misread: cells[3] },
-  }
-}
-
-fn judge_cells(cells: Cells, boxes: [SmallBox]) -> Verdict {
-  region = boxes.map(b => Bounds { south: b.south, north: b.north, west: b.west, east: b.east })
-  judge(position_of(cells), region)
+fn judge_cells(cells: SmallCells, boxes: [SmallBox]) -> Verdict {
+  judge(position_of(cells), region_of(boxes))
 }
 
 fn Verdict.listed(self) -> List<Slips> {
@@ -23,7 +10,7 @@ fn Verdict.listed(self) -> List<Slips> {
 
 // The model shares nothing with the code. It lists every point inside the region that the cells
 // could stand for, with the number of its combination of slips.
-fn model_fits(cells: Cells, boxes: [SmallBox]) -> List<(Int, Int, Int)> {
+fn model_fits(cells: SmallCells, boxes: [SmallBox]) -> List<(Int, Int, Int)> {
   var fits = List<(Int, Int, Int)>()
   for n in 0..32 {
     (swap, flip_y, flip_x, minutes_y, minutes_x) = (n % 2, n / 2 % 2, n / 4 % 2, n / 8 % 2, n / 16)
@@ -35,7 +22,7 @@ fn model_fits(cells: Cells, boxes: [SmallBox]) -> List<(Int, Int, Int)> {
   fits
 }
 
-test "verdicts match a plain model" (records: List<Cells>, boxes: List<SmallBox>) {
+test "verdicts match a plain model" (records: List<SmallCells>, boxes: List<SmallBox>) {
   for cells in records {
     verdict = judge_cells(cells, boxes)
     fits = model_fits(cells, boxes)
