@@ -8,19 +8,29 @@ import ./wording
 
 with Fs, Disk, FileInfo, FileControl = FakeDisk.new()
 
-fn report_on(table: [u8], sizes: ReadSizes, atlas: Atlas) -> Text {
-  io.save("table", table)
-  sections = TableReader { atlas, sizes }.read("table") catch Unusable(e) { return "{e}" }
+fn report_or_fault(atlas: Atlas, read: fn() -> List<Section> fails io.Error | Unusable) -> Text {
+  sections = read() catch Unusable(fault) { return fault.message() }
   report_from(sections, atlas)
 }
 
-fn report_on_stream(table: [u8], sizes: ReadSizes, atlas: Atlas) -> Text {
+// Returns the report on a table with the samples' boxes, or the message that refuses it. That has
+// to be the same from a file as through a pipe.
+pub fn report_on(
+  table: [u8],
+  sizes: ReadSizes = ReadSizes {},
+  dialect: Dialect = :standard,
+) -> Text {
   io.save("table", table)
-  sections = TableReader { atlas, sizes }.read_stream(io.reader("table")) catch Unusable(e) {
-    return "{e}"
-  }
+  atlas = regions.read_atlas(samples.boxes)
+  reader = TableReader { atlas, dialect, sizes }
+  from_file = report_or_fault(atlas, () => reader.read("table"))
+  expect report_or_fault(atlas, () => reader.read_stream(io.reader("table"))) == from_file
+  from_file
+}
 
-  report_from(sections, atlas)
+// With these, a short table is cut in many places.
+pub fn small_sizes(buffer: u8, section: u8) -> ReadSizes {
+  ReadSizes { buffer: 1 + Int(buffer), min_section: 1 + Int(section) }
 }
 
 fn report_from(sections: [Section], atlas: Atlas) -> Text {
@@ -36,9 +46,8 @@ fn report_from(sections: [Section], atlas: Atlas) -> Text {
 
 fn expect_plain_report(table: [u8], sizes: ReadSizes) {
   atlas = regions.read_atlas(samples.boxes)
-  expected = plain.report("table", table, atlas).0 catch e { "{e}" }
-  expect report_on(table, sizes, atlas) == expected
-  expect report_on_stream(table, sizes, atlas) == expected
+  expected = plain.report("table", table, atlas).0 catch e { e.message() }
+  expect report_on(table, sizes) == expected
 }
 
 test "a table gets the plain version's report, wherever it's cut" (
@@ -84,15 +93,9 @@ test "a paper gets the plain report on its tidied table, wherever it's cut" (
   printed = "ID\tLocality\tCoordinates (°S, °E)\n" + typed(rows.map(row => row.0), "\t")
   tidied = "id\tregion\tlat\tlon\n" + typed(rows.map(row => row.1), "\t")
   trace(printed)
-  io.save("table", printed)
   atlas = regions.read_atlas(samples.boxes)
-  sizes = ReadSizes { buffer: 1 + Int(buffer), min_section: 1 + Int(section) }
-  expected = plain.report("table", tidied, atlas).0
-  expect report_from(TableReader { atlas, sizes, dialect: :paper }.read("table"), atlas) == expected
-  expect report_from(
-    TableReader { atlas, sizes, dialect: :paper }.read_stream(io.reader("table")),
-    atlas,
-  ) == expected
+  expect report_on(printed, small_sizes(buffer, section), :paper)
+    == plain.report("table", tidied, atlas).0
 }
 
 // Makes some of the LFs into CRs, other than where that would make or break a CR LF.
@@ -106,14 +109,12 @@ fn with_some_crs(take table: List<u8>) -> List<u8> {
 }
 
 test "a report doesn't depend on which lines end in CR" (row_count: u8, buffer: u8, section: u8) {
-  atlas = regions.read_atlas(samples.boxes)
-  sizes = ReadSizes { buffer: 1 + Int(buffer), min_section: 1 + Int(section) }
+  sizes = small_sizes(buffer, section)
   table = samples.any_table(row_count % 16)
   mixed = with_some_crs(table)
   trace(mixed.utf8_lossy())
-  expected = report_on(table, sizes, atlas)
-  expect report_on(mixed, sizes, atlas) == expected
-  expect report_on_stream(mixed, sizes, atlas) == expected
+  expected = report_on(table, sizes)
+  expect report_on(mixed, sizes) == expected
 }
 
 // Returns how many records the report counts, or none if the table is refused.
@@ -122,11 +123,6 @@ fn records_in(table: Str) -> Int? {
   atlas = regions.read_atlas(samples.boxes)
   sections = TableReader { atlas }.read("table") catch Unusable(_) { return none }
   review.review(sections).counts.rows
-}
-
-fn refusal_of<T: Owned>(attempt: fn() -> T fails io.Error | Unusable) -> Unusable? {
-  _ = attempt() catch Unusable(fault) { return fault }
-  none
 }
 
 fn any_headings() -> List<Text> {
@@ -199,8 +195,7 @@ test "whatever quotes hide, no line is passed over in silence" (
   trace(table)
   if records_in(table) is none { return }
 
-  sizes = ReadSizes { buffer: 1 + Int(buffer), min_section: 1 + Int(section) }
-  report = report_on(table, sizes, regions.read_atlas(samples.boxes))
+  report = report_on(table, small_sizes(buffer, section))
   named = named_rows(report)
 
   // Each line that isn't blank starts the headings or a counted record, or carries on a named row.
@@ -246,10 +241,7 @@ test "the same rows are named wherever a table is cut, and through a pipe" (
 
   table = typed(rows, sim.one_of([",", ";", "\t"]))
   trace(table)
-  atlas = regions.read_atlas(samples.boxes)
-  sizes = ReadSizes { buffer: 1 + Int(buffer), min_section: 1 + Int(section) }
-  report = report_on(table, sizes, atlas)
-  expect report_on_stream(table, sizes, atlas) == report
+  report = report_on(table, small_sizes(buffer, section))
   expect named_rows(report) == expected.first_items(10)
   if expected.size > 10 {
     expect report.contains(" and {expected.size - 10} more\n")
@@ -266,8 +258,7 @@ test "ditto marks beside a record's cells never change its verdict" (count: u8) 
   trace(table)
   if records_in(table) is none { return }
 
-  (sizes, atlas) = (ReadSizes {}, regions.read_atlas(samples.boxes))
-  expect report_on(table, sizes, atlas) == report_on(in_words, sizes, atlas)
+  expect report_on(table) == report_on(in_words)
 }
 
 // Returns what may be typed beside a quote within a cell. It's usually nothing.
@@ -313,13 +304,7 @@ test "two ditto marks on one line stop the run, whatever follows them" (
 
   table = typed(rows, separator)
   trace(table)
-  io.save("table", table)
-  atlas = regions.read_atlas(samples.boxes)
-  sizes = ReadSizes { buffer: 1 + Int(buffer), min_section: 1 + Int(section) }
-  expect refusal_of(() => TableReader { atlas, sizes, dialect }.read("table"))
-    == ditto_fault(at + 1)
-  expect refusal_of(() => TableReader { atlas, sizes, dialect }.read_stream(io.reader("table")))
-    == ditto_fault(at + 1)
+  expect report_on(table, small_sizes(buffer, section), dialect) == ditto_fault(at + 1).message()
 }
 
 test "and so do two in any row of the boxes" (count: u8) {
@@ -333,7 +318,7 @@ test "and so do two in any row of the boxes" (count: u8) {
 
   text = typed(rows, separator)
   trace(text)
-  expect refusal_of(() => regions.read_atlas(text)) == ditto_fault(at + 1)
+  expect regions.read_atlas(text) fails fault and fault == ditto_fault(at + 1)
 }
 
 test "a full row is accepted if its cell has the separator at just one end" (count: u8) {
@@ -411,12 +396,7 @@ test "broken quoting names the line of its opening quote, wherever the table is 
   expected = "line {closed}: there's text after a cell's closing quote"
     + if closed > opened { ", which was opened on line {opened}" } else { "" }
 
-  io.save("table", text)
-  atlas = regions.read_atlas(samples.boxes)
-  sizes = ReadSizes { buffer: 1 + Int(buffer), min_section: 1 + Int(section) }
-  expect refusal_of(() => TableReader { atlas, sizes }.read("table"))?.message() == expected
-  expect refusal_of(() => TableReader { atlas, sizes }.read_stream(io.reader("table")))?.message()
-    == expected
+  expect report_on(text, small_sizes(buffer, section)) == expected
 }
 
 test "a table is read with its own separator, whatever its other headings say" (buffer: u8) {
@@ -435,7 +415,7 @@ test "a table is read with its own separator, whatever its other headings say" (
   table = start + typed([headings, record], separator)
   trace(table)
   sizes = ReadSizes { buffer: 1 + Int(buffer) }
-  expect report_on(table, sizes, regions.read_atlas(samples.boxes)).starts_with("table: 1 record\n")
+  expect report_on(table, sizes).starts_with("table: 1 record\n")
 }
 
 // Types each of the name's spaces as a run of any kinds of space, and quotes it if need be.
