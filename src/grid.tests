@@ -39,7 +39,7 @@ test "doubtful rows are left to the library" {
   expect second_row(each("\"a\nb\"", `a, "b"`, `"a" ,b`, `"a"b`, `"a`).bytes) is none
 }
 
-test "so are lone CRs and bytes that aren't UTF-8" {
+test "lone CRs and bytes that aren't UTF-8 are left to the library" {
   wrong: List<List<u8>> = [
     ['\r', 'a'],
     [0x80],

@@ -117,7 +117,7 @@ test "60 minutes and then some seconds are queried, as decimals typed as minutes
   })
 }
 
-test "such an edge of a box stops the run" with scenarios {
+test "a box's edge of 60 minutes and then some seconds stops the run" with scenarios {
   with_tool(() => {
     write_file("sixty", "region,south,north,west,east\nPeru,12°60′30\u{2033}S,0,-81.4,-68.6\n")
     expect run_command("-r sixty good") == CommandResult {
@@ -284,7 +284,7 @@ test "any run of spaces in the name of a region or a batch matches one space" wi
   })
 }
 
-test "so does one in the boxes, or in a paper's locality" with scenarios {
+test "a run of spaces matches one space in the boxes, and in a paper's locality" with scenarios {
   with_tool(() => {
     write_file("more", "{costa_rica}Costa\u{a0}Rica,5.4,5.6,-87.2,-87\n")
     table = """
@@ -384,7 +384,7 @@ test "a cell can't forge a line or control the terminal" with scenarios {
   })
 }
 
-test "nor can the name of a batch or a region" with scenarios {
+test "the name of a batch or a region can't control the terminal" with scenarios {
   with_tool(() => {
     write_file("odd", "region,south,north,west,east\nP\u{1b},-18.4,0,-81.4,-68.6\n")
     rows = "P\u{1b},9,-70,B\u{1b}\n".repeat(2) + "Q\u{1b},1,1,\n"
@@ -521,7 +521,7 @@ test "a stray quote can't hide a record" with scenarios {
   })
 }
 
-test "nor a box" with scenarios {
+test "a stray quote can't hide a box" with scenarios {
   with_tool(() => {
     write_file(
       "two",
@@ -554,7 +554,7 @@ test "text after a closing quote says where the quote was opened, if that's earl
   })
 }
 
-test "but not if it's just the row that began earlier" with scenarios {
+test "text after a closing quote names no other line if just the row began earlier" with scenarios {
   with_tool(() => {
     table = "region,lat,lon,a,b\nPeru,-12,-72,\"under\nbark\",\"old\" road\n"
     expect run_command("-r boxes -", input: table).stderr
@@ -580,7 +580,8 @@ test "a row that hides records which couldn't be tested is named" with scenarios
   })
 }
 
-test "so are the headings and any record, whichever cell has the line break" with scenarios {
+test "headings and records of several lines are named, whichever cell has the break"
+    with scenarios {
   with_tool(() => {
     table = "\r\nid;region;note;lat;lon;\"Height\r\n(m)\"\r\n"
       + "A;Peru;\"under bark\r\n\r\nat night\";12,75;-70;200\r\n"
@@ -660,7 +661,7 @@ test "two ditto marks stop the run, however many cells their row has" with scena
   })
 }
 
-test "in the boxes too" with scenarios {
+test "two ditto marks in a box's row stop the run, though it has a spare cell" with scenarios {
   with_tool(() => {
     write_file(
       "marked",
@@ -792,7 +793,10 @@ const ragged_boxes = """
   Fiji,-17°59′,13°05′,179°05′,-179°59′
   """
 
-test "and so does any with --decimals" (row_count: u8, places: DecimalPlaces) with scenarios {
+test "any table gets the plain version's report with --decimals" (
+  row_count: u8,
+  places: DecimalPlaces,
+) with scenarios {
   table = samples.any_table(row_count % 64)
   trace(table.utf8_lossy())
   files = [("boxes", ragged_boxes.bytes), ("table", table[..])]
@@ -908,7 +912,7 @@ fn two_boxes(at: Int) -> Text {
   "region,south,north,west,east\n" + rows.join("\n".repeat(10_000))
 }
 
-test "and of one version of the boxes" with scenarios {
+test "a report is true of one version of the boxes" with scenarios {
   with_tool(() => expect_one_version("-r two good", "two", two_boxes(1), two_boxes(0)))
 }
 
@@ -937,7 +941,7 @@ test "two of a paper's headings can't match one name" with scenarios {
   })
 }
 
-test "the boxes' headings are read as ever" with scenarios {
+test "--paper doesn't tidy the boxes' headings" with scenarios {
   with_tool(() => {
     write_file("noted", "region,south (°),north,west,east\nPeru,-18.4,0,-81.4,-68.6\n")
     expect run_command("--paper -r noted good").stderr
@@ -1003,7 +1007,7 @@ test "a paper's region is found in its locality" with scenarios {
   })
 }
 
-test "without the option, nothing is tidied" with scenarios {
+test "without --paper, nothing is tidied" with scenarios {
   with_tool(() => {
     table = """
       Voucher,Country,Lat,Long,Lat (°S)
@@ -1100,7 +1104,7 @@ test "a cell that isn't one pair is queried" with scenarios {
   })
 }
 
-test "so is a pair whose dash may not be a minus sign" with scenarios {
+test "a pair is queried if its dash may not be a minus sign" with scenarios {
   with_tool(() => {
     table = """
       id,region,coordinates
@@ -1203,7 +1207,7 @@ test "a number takes the hemisphere in its heading" with scenarios {
   })
 }
 
-test "so does each of a pair, by its own table's heading" with scenarios {
+test "each of a pair takes the hemisphere in its own table's heading" with scenarios {
   with_tool(() => {
     write_file(
       "a.csv",
@@ -1369,7 +1373,7 @@ test "--decimals pads or rounds each suggestion, and changes nothing else" with 
   })
 }
 
-test "it gives decimal degrees, whatever the author typed" with scenarios {
+test "--decimals gives decimal degrees, whatever the author typed" with scenarios {
   with_tool(() => {
     rows = "M1,Peru,12°49′30\u{2033}N,72.85 W\nM2,Peru,-71.9996,-9.9951\nM3,Peru,12°75′S,72.9 W\n"
     stdout = """
@@ -1393,7 +1397,7 @@ test "it gives decimal degrees, whatever the author typed" with scenarios {
   })
 }
 
-test "suggestions that now look alike are both listed" with scenarios {
+test "suggestions that look alike once they're rounded are both listed" with scenarios {
   with_tool(() => {
     rows = "A,Madagascar,20.01,46.7\nB,Madagascar,-18.9,48.7\nC,Madagascar,47.75,-19.649\n"
     stdout = """
@@ -1415,7 +1419,7 @@ test "suggestions that now look alike are both listed" with scenarios {
   })
 }
 
-test "a coordinate that comes to zero keeps its letter" with scenarios {
+test "a coordinate that's rounded to zero keeps its letter" with scenarios {
   with_tool(() => {
     stdout = """
       standard input: 1 record
@@ -1434,7 +1438,7 @@ test "a coordinate that comes to zero keeps its letter" with scenarios {
   })
 }
 
-test "one that rounding would take out of its region gets more places" with scenarios {
+test "a suggestion that rounding would take out of its region gets more places" with scenarios {
   with_tool(() => {
     expect run_rounded(2, "A,Mauritius,20°S,57.8164W\n").stdout
       .ends_with("Mauritius.\n  Should it be 20.00°S, 57.816°E (wrong sign in the longitude)?\n")
@@ -1464,7 +1468,7 @@ test "a report doesn't mention the extra places that a suggestion gets" with sce
   })
 }
 
-test "a paper's suggestions are rounded too" with scenarios {
+test "--decimals rounds a paper's suggestions" with scenarios {
   with_tool(() => {
     table = """
       Voucher|Locality|Coordinates (°S, °W)

@@ -143,7 +143,7 @@ test "what's written reads back as the same angle" (angle: Angle, notation: Nota
   expect written(shown(angle, notation, axis)) == angle
 }
 
-test "so does an angle that's just short of a whole degree" {
+test "an angle that's just short of a whole degree reads back the same" {
   angle = dms(13, 0, 0) - i32(each(1..20))
   expect written(shown(angle, each(Notation.all), :latitude)) == angle
 }

@@ -36,7 +36,7 @@ test "a box whose west and east look mixed up is noted" {
   expect atlas_of("A,0,1,89.9,-90\nB,0,1,90,-90\nC,0,1,1,1\n").doubtful_lines == [2]
 }
 
-test "so is any that's over 180° wide, apart from the whole circle" {
+test "any box that's over 180° wide is noted, apart from the whole circle" {
   edges = each("-178,176.8", "-90,90.000001", "-180,179.9", "-179.9,180", "180,179")
   expect atlas_of("A,0,1,{edges}\n").doubtful_lines == [2]
 
@@ -65,7 +65,7 @@ test "a stray quote in the headings can't hide a box" {
   }
 }
 
-test "nor can ditto marks shift a box's edges" {
+test "ditto marks can't shift a box's edges" {
   expect read_atlas("region,a,b,south,north,west,east,area\nA,\",\",0,1,2,3,4\n") fails Unusable {
     line: 2,
     reason: "a lone quote, such as a ditto mark, joins two of this row's cells",

@@ -55,7 +55,7 @@ test "a box may be too small to hold any round number" {
   expect round_inside(point, DecimalPlaces(each(1..=6)), region) == point
 }
 
-test "any of the region's boxes will do" {
+test "a rounded point may be in any of the region's boxes" {
   (point, own) = (at("1.26", "2.26"), box("1", "1.28", "2", "2.28"))
   (north, east) = (box("1.28", "2", "2", "2.28"), box("1", "1.28", "2.28", "3"))
   expect round_inside(point, 1, [own]) == point

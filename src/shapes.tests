@@ -48,7 +48,7 @@ test "the usual notations have shapes" {
   expect_plain_reading(cell)
 }
 
-test "other cells are left to the plain parser" {
+test "a cell with no usual shape is left to the plain parser" {
   expect digits_in(each("", "?", ".5", "1.123456789", "0003", "1°100'", "1 2 3.12345", "-1N"))
     is none
 }

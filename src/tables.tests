@@ -307,7 +307,7 @@ test "two ditto marks on one line stop the run, whatever follows them" (
   expect report_on(table, small_sizes(buffer, section), dialect) == ditto_fault(at + 1).message()
 }
 
-test "and so do two in any row of the boxes" (count: u8) {
+test "two ditto marks in any row of the boxes stop the run" (count: u8) {
   separator = sim.one_of([",", ";", "\t", "|"])
   headings: List<Text> = ["region", "source", "year", "south", "north", "west", "east"]
   box: List<Text> = ["Kenya", "atlas", "2020", "1", "2", "3", "4"]
@@ -352,7 +352,7 @@ test "a cell that really has several lines or separators is accepted" (count: u8
   expect records_in(table) == rows.size
 }
 
-test "so is a row whose coordinates are bad, though they're rightly quoted" (count: u8) {
+test "a row is accepted if its coordinates are bad, but are rightly quoted" (count: u8) {
   headings = any_headings()
   notes: List<Str> = ["", "x", "\"Nairobi, Kenya\"", "\"Nairobi,\nKenya\""]
   var rows = List.filled_by(count % 4, _ => any_record(headings, notes))
@@ -494,7 +494,7 @@ test "a line break or a tab in a name isn't a stray quote, though part of the na
   expect records_in(table) == 1
 }
 
-test "but a name that takes in other coordinates is one" {
+test "a quoted name that takes in other coordinates is a stray quote" {
   table = each(
     "region,lat,lon\n\"Chad,1,36\nKenya\",1,36\n",
     "lat,lon,region,notes\n1,2,\"Chad,x\n9,36,Kenya,pipe 5\"\n",
@@ -518,7 +518,7 @@ test "a hidden record is found even if it has a stray quote of its own" {
   expect records_in(table) is none
 }
 
-test "or a cell that's rightly quoted" {
+test "a hidden record is found even if its row has a cell that's rightly quoted" {
   table = "a,region,lat,lon,b\n\"Nairobi, 3 km N\",Kenya,1,36,\"old road\nx,Kenya,9,36,5\"\n"
   expect records_in(table) is none
 }

@@ -10,7 +10,7 @@ test "a heading loses its ending in brackets, and then a full stop" {
   expect heading_name("lat (s) (wgs84)") == "lat (s)"
 }
 
-test "other brackets stay" {
+test "a heading keeps any brackets that aren't a round pair at its end" {
   heading = each("", ")", "lat (s", "lat s)", "lat (s))", "(s) lat", "lat [s]")
   expect heading_name(heading) == heading
 }
@@ -38,7 +38,7 @@ test "a locality's region is its longest start that has a box, or else its endin
   expect region(cell, atlas) == name
 }
 
-test "one with no box is named by what's before its first colon, or else whole" {
+test "a locality with no box is named by what's before its first colon, or else whole" {
   atlas = atlas_of(["Peru", "Korea, South", "Georgia"])
   expect region(each("USA: Atlanta, Georgia", "USA : Georgia: Atlanta"), atlas) == "USA"
 
@@ -71,7 +71,7 @@ test "spaces alone can cut a pair" {
   expect coordinates("-12,83{space}-72,29") == ("-12,83", "-72,29")
 }
 
-test "but not those beside a comma" {
+test "spaces beside a comma aren't a cut of their own" {
   expect coordinates(each("12.5 ,70", "12.5  ,70", "12.5, 70")) == ("12.5", "70")
 }
 
@@ -136,7 +136,7 @@ test "a look-alike does for the degree sign" {
   expect column_letters("lat ({one}{other}s)", "long (w{one})") == Letters {}
 }
 
-test "anything else in them is ignored" {
+test "anything but a hemisphere in a heading's brackets is ignored" {
   ending = each(
     "",
     "()",
