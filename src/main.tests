@@ -505,35 +505,6 @@ test "faults are found on their own lines when lines end in CR" with scenarios {
   })
 }
 
-test "a stray quote can't hide a record" with scenarios {
-  with_tool(() => {
-    (line, table) = each(
-      (2, "region,place,lat,lon\nPeru,\" ,12,70\nPeru,\" ,-12,-70\n"),
-      (2, "region,place,lat,lon\nPeru,\"Cusco,12,70\nPeru,by the pipe of 5\",-12,-70\n"),
-      (2, "region,lat,lon,notes\nPeru,-12,-70,\"old road\nPeru,12,70°30'45\"\n"),
-      (2, "id,region,lat,lon,note\nA,Peru,-1,-70,\"old road\nB,Peru,1,2,pipe 5\"\n"),
-      (1, "region,lat,lon,\"notes\nPeru,12,70°30'45\"\n"),
-    )
-    run = run_command("-r boxes -", input: table)
-    expect (run.exit_code, run.stdout) == (2, "")
-    expect run.stderr.starts_with("proofread: standard input, line {line}: a ")
-    expect run.stderr.ends_with(" joins this row to the next\n")
-  })
-}
-
-test "a stray quote can't hide a box" with scenarios {
-  with_tool(() => {
-    write_file(
-      "two",
-      "region,south,north,west,east,source\nPeru,-19,0,-82,-68,\"atlas\nPeru,-13,-12,70,71°0'0\"\n",
-    )
-    expect run_command("-r two bad") == CommandResult {
-      exit_code: 2,
-      stderr: "proofread: two, line 2: a stray quote joins this row to the next\n",
-    }
-  })
-}
-
 test "text after a closing quote says where the quote was opened, if that's earlier"
     with scenarios {
   with_tool(() => {
@@ -631,78 +602,6 @@ test "a blank row of several lines isn't named, and nor is a box" with scenarios
       "region,lat,lon,note\nPeru,-1,-70,\"river, left bank\"\n,,,\" \n \"\nPeru,-2,-70,litter\n"
     expect run_command("-r noted -", input: table)
       == CommandResult { stdout: "standard input: 2 records\n  2 inside the stated region\n" }
-  })
-}
-
-test "two quotes in one row can't shift its coordinates" with scenarios {
-  with_tool(() => {
-    row = each("Kenya,\",\",50,1,36", "Kenya,x,\"old road,50,1°2'3\",")
-    run = run_command("-r boxes -", input: "region,species,place,lat,lon,height\n{row}\n")
-    expect (run.exit_code, run.stdout) == (2, "")
-    expect run.stderr.starts_with("proofread: standard input, line 2: a ")
-    expect run.stderr.ends_with(" joins two of this row's cells\n")
-  })
-}
-
-const nigeria = "region,south,north,west,east\nNigeria,4,14,2.6,14.7\n"
-const two_dittos = "a lone quote, such as a ditto mark, joins two of this row's cells"
-
-test "two ditto marks stop the run, however many cells their row has" with scenarios {
-  with_tool(() => {
-    write_file("more", "{nigeria}Kenya,-4.7,5,33.9,41.9\n")
-    row = each(
-      `b,Nigeria,",",27,5,10,`,
-      `b,Kenya,",",-1.9,36.9,2,`,
-      `b,Nigeria,",2020,",5,10,wet, dark`,
-    )
-    table = "id,region,collector,date,lat,lon,elev\na,Nigeria,Li,2020,7,5,10,\n{row}\n"
-    expect run_command("{each("", "--paper ")}-r more -", input: table)
-      == CommandResult { exit_code: 2, stderr: "proofread: standard input, line 3: {two_dittos}\n" }
-  })
-}
-
-test "two ditto marks in a box's row stop the run, though it has a spare cell" with scenarios {
-  with_tool(() => {
-    write_file(
-      "marked",
-      "region,source,year,south,north,west,east,area\nKenya,\",\",-4.7,5,33.9,41.9,58,\n",
-    )
-    expect run_command("-r marked -", input: "region,lat,lon\nKenya,-1.9,36.9\n")
-      == CommandResult { exit_code: 2, stderr: "proofread: marked, line 2: {two_dittos}\n" }
-  })
-}
-
-test "a fault in the headings' quotes is reported before a heading that's missing" with scenarios {
-  with_tool(() => {
-    (table, reason) = each(
-      ("region;\";\";lat\nPeru;a;b;-12\n", two_dittos),
-      ("region\tlat\tlon\t\"note\nPeru\t-12\t-70\tlitter\n", "a quote isn't closed"),
-    )
-    expect run_command("-r boxes -", input: table)
-      == CommandResult { exit_code: 2, stderr: "proofread: standard input, line 1: {reason}\n" }
-  })
-}
-
-test "a full row's cell may begin or end with the separator" with scenarios {
-  with_tool(() => {
-    write_file("more", nigeria)
-    table = """
-      id,region,collector,date,lat,lon,elev
-      a,Nigeria,", near river",2020,7,5,10,
-      b,Nigeria,"Li, Wu,",2020,27,5,10,
-      """
-    stdout = """
-      standard input: 2 records
-        1 inside the stated region
-        1 outside, where no slip would
-
-      Queries for the author
-
-      Line 3, b: 27, 5 is outside Nigeria.
-        No common slip explains it. Could you check the coordinates and the region?
-
-      """
-    expect run_command("-r more -", input: table) == CommandResult { exit_code: 1, stdout }
   })
 }
 

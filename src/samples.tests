@@ -163,3 +163,25 @@ pub fn any_table(row_count: Int) -> List<u8> {
 
   bytes
 }
+
+// The rest make simple tables, for a test to alter in a way whose answer it knows.
+
+pub fn any_headings() -> List<Text> {
+  var headings: List<Text> = ["region", "lat", "lon"]
+  for n in 0..1 + Sim.below(4) { headings.insert(Sim.below(headings.size + 1), "notes {n}") }
+  headings
+}
+
+// Returns a record that can be tested, with `notes` in its other cells.
+pub fn any_record(headings: [Text], notes: [Str]) -> List<Text> {
+  headings.map(heading => match heading {
+    "region" => sim.one_of(["Kenya", "Fiji"])
+    "lat" | "lon" => sim.one_of(["1", "36.5", "1°2'3", "1°2'3\""])
+    else => sim.one_of(notes)
+  })
+}
+
+pub fn typed(rows: [List<Text>], separator: Str) -> Text {
+  line_end = sim.one_of(["\n", "\r\n", "\r"])
+  rows.map(row => row.join(separator) + line_end).join("")
+}

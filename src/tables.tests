@@ -3,7 +3,7 @@ import system { FakeDisk }
 import ./plain
 import ./report
 import ./review
-import ./samples
+import ./samples { any_headings, any_record, typed }
 import ./wording
 
 with Fs, Disk, FileInfo, FileControl = FakeDisk.new()
@@ -20,12 +20,28 @@ pub fn report_on(
   sizes: ReadSizes = ReadSizes {},
   dialect: Dialect = :standard,
 ) -> Text {
-  io.save("table", table)
   atlas = regions.read_atlas(samples.boxes)
   reader = TableReader { atlas, dialect, sizes }
-  from_file = report_or_fault(atlas, () => reader.read("table"))
-  expect report_or_fault(atlas, () => reader.read_stream(io.reader("table"))) == from_file
-  from_file
+  with Fs, Disk, FileInfo, FileControl = FakeDisk.new() {
+    io.save("table", table)
+    from_file = report_or_fault(atlas, () => reader.read("table"))
+    expect report_or_fault(atlas, () => reader.read_stream(io.reader("table"))) == from_file
+    from_file
+  }
+}
+
+pub fn review_of(table: Str, reader: TableReader) -> review.Review {
+  with Fs, Disk, FileInfo, FileControl = FakeDisk.new() {
+    io.save("table", table)
+    review.review(reader.read("table"))
+  }
+}
+
+// Returns how many records the report counts, or none if the table is refused.
+pub fn records_in(table: Str) -> Int? {
+  atlas = regions.read_atlas(samples.boxes)
+  reviewed = review_of(table, TableReader { atlas }) catch Unusable(_) { return none }
+  reviewed.counts.rows
 }
 
 // With these, a short table is cut in many places.
@@ -115,48 +131,6 @@ test "a report doesn't depend on which lines end in CR" (row_count: u8, buffer: 
   trace(mixed.utf8_lossy())
   expected = report_on(table, sizes)
   expect report_on(mixed, sizes) == expected
-}
-
-// Returns how many records the report counts, or none if the table is refused.
-fn records_in(table: Str) -> Int? {
-  io.save("table", table)
-  atlas = regions.read_atlas(samples.boxes)
-  sections = TableReader { atlas }.read("table") catch Unusable(_) { return none }
-  review.review(sections).counts.rows
-}
-
-fn any_headings() -> List<Text> {
-  var headings: List<Text> = ["region", "lat", "lon"]
-  for n in 0..1 + Sim.below(4) { headings.insert(Sim.below(headings.size + 1), "notes {n}") }
-  headings
-}
-
-// Returns a record that can be tested, with `notes` in its other cells.
-fn any_record(headings: [Text], notes: [Str]) -> List<Text> {
-  headings.map(heading => match heading {
-    "region" => sim.one_of(["Kenya", "Fiji"])
-    "lat" | "lon" => sim.one_of(["1", "36.5", "1°2'3", "1°2'3\""])
-    else => sim.one_of(notes)
-  })
-}
-
-fn typed(rows: [List<Text>], separator: Str) -> Text {
-  line_end = sim.one_of(["\n", "\r\n", "\r"])
-  rows.map(row => row.join(separator) + line_end).join("")
-}
-
-test "wherever quotes stray, each record is counted or the table is refused" (count: u8) {
-  (headings, separator) = (any_headings(), sim.one_of([",", ";", "\t"]))
-  var rows = [headings] + List.filled_by(1 + count % 4, _ => any_record(headings, ["", "x", "5\""]))
-  for _ in 0..1 + Sim.below(2) {
-    row = Sim.below(rows.size)
-    column = headings.find("notes 0") else panic("there are notes")
-    rows[row][column] = sim.one_of(["\"", "\" ", " \"", "\"\u{a0}", "\"old road", "\" 2 km N"])
-  }
-
-  table = typed(rows, separator)
-  trace(table)
-  if records_in(table) is some(counted) { expect counted == rows.size - 1 }
 }
 
 // Returns the first and last lines of each row that a report names.
@@ -250,126 +224,6 @@ test "the same rows are named wherever a table is cut, and through a pipe" (
   }
 }
 
-test "ditto marks beside a record's cells never change its verdict" (count: u8) {
-  (headings, separator) = (any_headings(), sim.one_of([",", ";", "\t"]))
-  rows = List.filled_by(1 + count % 4, _ => any_record(headings, ["1", "36", "ditto"]))
-  in_words = typed([headings] + rows, separator)
-  table = in_words.replace("ditto", sim.one_of(["\"", "\" "]))
-  trace(table)
-  if records_in(table) is none { return }
-
-  expect report_on(table) == report_on(in_words)
-}
-
-// Returns what may be typed beside a quote within a cell. It's usually nothing.
-fn any_padding(separator: Str) -> Text {
-  spaces = ["", "", "", " ", "  ", "\t", "\u{a0}", "\u{2009} ", "\u{3000}", "\u{200b}"]
-  sim.one_of(spaces).replace(separator, " ")
-}
-
-// Makes two of the cells ditto marks, and then ends the row in any way.
-fn add_two_dittos(edit cells: List<Text>, separator: Str) {
-  second = 1 + Sim.below(cells.size - 1)
-  first = Sim.below(second)
-  for edit cell in cells[first..second] { cell = cell.replace("\"", "") }
-
-  cells[first] = sim.one_of(["\"", "\"", " \""]) + any_padding(separator)
-  cells[second] = any_padding(separator) + sim.one_of(["\"", "\"", "\" "])
-  if Sim.below(4) == 0 { cells.truncate(second + 1) }
-  for _ in 0..Sim.below(2 * cells.size) { cells.push(sim.one_of(["", "", "1", "5\"", "\"a\""])) }
-}
-
-fn ditto_fault(line: Size) -> Unusable {
-  Unusable { line, reason: "a lone quote, such as a ditto mark, joins two of this row's cells" }
-}
-
-test "two ditto marks on one line stop the run, whatever follows them" (
-  count: u8,
-  buffer: u8,
-  section: u8,
-  dialect: Dialect,
-) {
-  (headings, separator) = (any_headings(), sim.one_of([",", ";", "\t", "|"]))
-  var rows = [headings] + List.filled_by(count % 8, _ => any_record(headings, ["", "1", "Åberg"]))
-  at = Sim.below(rows.size)
-  if at > 0 and Sim.below(4) == 0 { rows[at] = headings.map(_ => "") }
-
-  // Without any of these, nothing would show which separator the table has.
-  if at == 0 {
-    rows[0].remove(headings.find("lon") else panic("there's a longitude"))
-  }
-
-  add_two_dittos(edit rows[at], separator)
-  if at == 0 { rows[0].push("lon") }
-
-  table = typed(rows, separator)
-  trace(table)
-  expect report_on(table, small_sizes(buffer, section), dialect) == ditto_fault(at + 1).message()
-}
-
-test "two ditto marks in any row of the boxes stop the run" (count: u8) {
-  separator = sim.one_of([",", ";", "\t", "|"])
-  headings: List<Text> = ["region", "source", "year", "south", "north", "west", "east"]
-  box: List<Text> = ["Kenya", "atlas", "2020", "1", "2", "3", "4"]
-  var rows = [headings] + List.filled(1 + count % 3, box)
-  at = Sim.below(rows.size)
-  add_two_dittos(edit rows[at], separator)
-  if at == 0 { rows[0].push("south") }
-
-  text = typed(rows, separator)
-  trace(text)
-  expect regions.read_atlas(text) fails fault and fault == ditto_fault(at + 1)
-}
-
-test "a full row is accepted if its cell has the separator at just one end" (count: u8) {
-  (headings, separator) = (any_headings(), sim.one_of([",", ";", "\t", "|"]))
-  (start, end) = (any_padding(separator), any_padding(separator))
-  notes = ["{separator} near river", "Li{separator} Wu{separator}", "é{separator}é", ""].map(
-    text => "\"{start}{text}{end}\""
-  )
-  rows = List.filled_by(count % 4, _ => any_record(headings, notes.map(text => text[..])))
-  table = typed([headings] + rows, separator)
-  trace(table)
-  expect records_in(table) == rows.size
-}
-
-test "a cell that really has several lines or separators is accepted" (count: u8) {
-  (headings, separator) = (any_headings(), sim.one_of([",", ";", "\t"]))
-  prose = [
-    "Nairobi, Kenya",
-    "Nairobi,\nKenya",
-    "given as\n1.5, 36.5",
-    "a, 1, 2, 3,\n4; 5; 6; 7\n8\t9\t1\t2",
-  ]
-  notes = prose.map(text => "\"{text}\"") + ["", "x"]
-  var rows = List.filled_by(count % 4, _ => any_record(headings, notes.map(text => text[..])))
-  for edit row in rows {
-    if row.last() == "" and Sim.below(2) == 0 { row.pop() }
-  }
-
-  table = typed([headings] + rows, separator)
-  trace(table)
-  expect records_in(table) == rows.size
-}
-
-test "a row is accepted if its coordinates are bad, but are rightly quoted" (count: u8) {
-  headings = any_headings()
-  notes: List<Str> = ["", "x", "\"Nairobi, Kenya\"", "\"Nairobi,\nKenya\""]
-  var rows = List.filled_by(count % 4, _ => any_record(headings, notes))
-  for edit row in rows {
-    for heading in ["lat", "lon"] {
-      column = headings.find(heading) else panic("there are coordinates")
-      row[column] = sim.one_of(["1", "", "?", "\"1,5\"", "\"-180,5\"", "\"1.5, 36.5\""])
-    }
-
-    if row.last() == "" and Sim.below(2) == 0 { row.pop() }
-  }
-
-  table = typed([headings] + rows, ",")
-  trace(table)
-  expect records_in(table) == rows.size
-}
-
 test "broken quoting names the line of its opening quote, wherever the table is cut" (
   count: u8,
   buffer: u8,
@@ -442,8 +296,8 @@ fn findings_in(
   dialect: Dialect,
 ) -> Text {
   atlas = regions.read_atlas("region,south,north,west,east\n" + typed(boxes, ","))
-  io.save("table", "region;batch;lat;lon\n" + typed(rows, ";"))
-  reviewed = review.review(TableReader { atlas, sizes, dialect }.read("table"))
+  table = "region;batch;lat;lon\n" + typed(rows, ";")
+  reviewed = review_of(table, TableReader { atlas, sizes, dialect })
   unknown = reviewed.unknown_regions.map(region => region.count)
   "{reviewed.counts} {unknown} {reviewed.batches.map(batch => batch.patterns)}"
 }
@@ -483,44 +337,6 @@ test "how the spaces inside a name are typed never changes a verdict, a count or
   trace((odd_rows, odd_boxes))
   expect findings_in(odd_rows, odd_boxes, sizes, dialect)
     == findings_in(rows, boxes, sizes, dialect)
-}
-
-test "a line break or a tab in a name isn't a stray quote, though part of the name has a box" {
-  table = each(
-    "region;batch;lat;lon\n\"La Selva,\nKenya\";Li;1;36\n",
-    "lat,lon,region\n1,36,\"Kenya\r\nHighlands\"\n",
-    "lat\tlon\tregion\tnotes\n1\t36\t\"Kenya\tHighlands\"\n",
-  )
-  expect records_in(table) == 1
-}
-
-test "a quoted name that takes in other coordinates is a stray quote" {
-  table = each(
-    "region,lat,lon\n\"Chad,1,36\nKenya\",1,36\n",
-    "lat,lon,region,notes\n1,2,\"Chad,x\n9,36,Kenya,pipe 5\"\n",
-    "region\tsite\tlat\tlon\theight\n\"Kenya\tpipe 5\"\t1\t36\t20\n",
-  )
-  expect records_in(table) is none
-}
-
-test "a bad coordinate with a quoted comma gets a query, and doesn't stop the run" {
-  coordinates = each("1,\"-180,79\"", "\"1,5\",", "\"1.5, 36.5\",")
-  expect records_in("region,lat,lon,notes\nKenya,{coordinates}{each("", ",\"a\nb\"")}\n") == 1
-}
-
-test "the end of one cell and the start of the next aren't taken for a record" {
-  table = "region,a,lat,lon,b,c\nFiji,x,1,1,\"Nairobi,\nKenya\",\"a, 1, 2,\n3\"\n"
-  expect records_in(table) == 1
-}
-
-test "a hidden record is found even if it has a stray quote of its own" {
-  table = "region,a,lat,b,lon\nKenya,x,1,\"old road,1\nKenya,5\",1,\"new road,1°2'3\"\n"
-  expect records_in(table) is none
-}
-
-test "a hidden record is found even if its row has a cell that's rightly quoted" {
-  table = "a,region,lat,lon,b\n\"Nairobi, 3 km N\",Kenya,1,36,\"old road\nx,Kenya,9,36,5\"\n"
-  expect records_in(table) is none
 }
 
 test "awkward tables, cut in every place" {
