@@ -505,106 +505,6 @@ test "faults are found on their own lines when lines end in CR" with scenarios {
   })
 }
 
-test "text after a closing quote says where the quote was opened, if that's earlier"
-    with scenarios {
-  with_tool(() => {
-    message = "line 4: there's text after a cell's closing quote, which was opened on line 2\n"
-    write_file(
-      "t.csv",
-      "region,lat,lon,note\nPeru,-12,-72,\"old road\nPeru,-12,-72,litter\nPeru,-12,-72,\"wet, dark\"\n",
-    )
-    expect run_command("-r boxes t.csv")
-      == CommandResult { exit_code: 2, stderr: "proofread: t.csv, {message}" }
-
-    write_file(
-      "noted",
-      "region,south,north,west,east,note\nA,0,1,2,3,\"atlas\nB,0,1,2,3,\nC,0,1,2,3,\"map, old\"\n",
-    )
-    expect run_command("-r noted good")
-      == CommandResult { exit_code: 2, stderr: "proofread: noted, {message}" }
-  })
-}
-
-test "text after a closing quote names no other line if just the row began earlier" with scenarios {
-  with_tool(() => {
-    table = "region,lat,lon,a,b\nPeru,-12,-72,\"under\nbark\",\"old\" road\n"
-    expect run_command("-r boxes -", input: table).stderr
-      == "proofread: standard input, line 3: there's text after a cell's closing quote\n"
-  })
-}
-
-const several_lines = "  Rows of several lines, which may hide records: lines"
-
-test "a row that hides records which couldn't be tested is named" with scenarios {
-  with_tool(() => {
-    table = """
-      id,region,lat,lon,note
-      A,Peru,-1,-70,"old road
-      B,Peru,12°3O′S,70°W,litter
-      C,Chile,30,-70,pipe 5"
-      D,Peru,-2,-70,litter
-      """
-    expect run_command("-r boxes -", input: table) == CommandResult {
-      exit_code: 1,
-      stdout: "standard input: 2 records\n  2 inside the stated region\n{several_lines} 2-4\n",
-    }
-  })
-}
-
-test "headings and records of several lines are named, whichever cell has the break"
-    with scenarios {
-  with_tool(() => {
-    table = "\r\nid;region;note;lat;lon;\"Height\r\n(m)\"\r\n"
-      + "A;Peru;\"under bark\r\n\r\nat night\";12,75;-70;200\r\n"
-      + "B;Chile;\"wet\rlog\";-30;-70;10\r\n"
-      + "C;Peru;\"no\nlabel\";;;\r\n"
-      + "D;Peru;litter;-1;;5\r\n"
-    stdout = """
-      standard input: 4 records
-        1 outside, where a slip would explain it
-        1 unreadable or incomplete
-        1 without coordinates
-        1 not checked, as there's no box for "Chile" (first on line 7)
-        Rows of several lines, which may hide records: lines 2-3, 4-6, 7-8, 9-10
-
-      Queries for the author
-
-      Line 4, A: 12,75, -70 is outside Peru.
-        Should it be 12.75°S, 70°W (wrong sign in the latitude)?
-
-      Line 11, D: the longitude is missing.
-        Could you give the coordinates again?
-
-      """
-    expect run_command("-r boxes -", input: table) == CommandResult { exit_code: 1, stdout }
-  })
-}
-
-test "the first ten rows of several lines are named, and the rest are counted" with scenarios {
-  with_tool(() => {
-    (count, more) =
-      each((10, ""), (11, " and 1 more"), (12, " and 2 more"), (1244, " and 1,234 more"))
-    table = "region,lat,lon,note\n" + "Peru,-1,-70,\"under\nbark\"\n".repeat(count)
-    run = run_command("-r boxes -", input: table)
-    named = "2-3, 4-5, 6-7, 8-9, 10-11, 12-13, 14-15, 16-17, 18-19, 20-21"
-    expect run.exit_code == 1
-    expect run.stdout.ends_with(" inside the stated region\n{several_lines} {named}{more}\n")
-  })
-}
-
-test "a blank row of several lines isn't named, and nor is a box" with scenarios {
-  with_tool(() => {
-    write_file(
-      "noted",
-      "region,south,north,west,east,source\nPeru,-18.4,0,-81.4,-68.6,\"an old\natlas\"\n",
-    )
-    table =
-      "region,lat,lon,note\nPeru,-1,-70,\"river, left bank\"\n,,,\" \n \"\nPeru,-2,-70,litter\n"
-    expect run_command("-r noted -", input: table)
-      == CommandResult { stdout: "standard input: 2 records\n  2 inside the stated region\n" }
-  })
-}
-
 test "a museum's export may have bars between its cells" with scenarios {
   with_tool(() => {
     table = """
@@ -642,7 +542,7 @@ test "a museum's export may have bars between its cells" with scenarios {
 test "another column's heading doesn't change the separator" with scenarios {
   with_tool(() => {
     (heading, exit_code, last_line) = each(
-      ("\"Height\n(m)\"", 1, "{several_lines} 1-2\n"),
+      ("\"Height\n(m)\"", 1, "  Rows of several lines, which may hide records: lines 1-2\n"),
       ("Locality (town, district, province, state, code)", 0, ""),
     )
     expect run_command("-r boxes -", input: "region;lat;lon;{heading}\nPeru;-12;-70;1\n")

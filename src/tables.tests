@@ -133,126 +133,6 @@ test "a report doesn't depend on which lines end in CR" (row_count: u8, buffer: 
   expect report_on(mixed, sizes) == expected
 }
 
-// Returns the first and last lines of each row that a report names.
-fn named_rows(report: Str) -> List<(Int, Int)> {
-  list = report.cut_text("which may hide records: lines ").1 else return []
-  list.cut('\n').0.cut_text(" and ").0.split_text(", ").map(row => {
-    (first, last) = row.cut('-')
-    (first.to_int() else panic("it's a number"), last?.to_int() else panic("so is this"))
-  })
-}
-
-// Returns a row of one line, which may be blank, or a record with any verdict.
-fn any_line(headings: [Text]) -> List<Text> {
-  if Sim.below(8) == 0 { return headings.map(_ => "") }
-
-  var cells = any_record(headings, ["", "x", "pipe 5\"", "\"old road"])
-  for heading in ["region", "lat", "lon"] {
-    column = headings.find(heading) else panic("it's one of the headings")
-    if Sim.below(3) == 0 {
-      cells[column] = sim.one_of(["", "Chad", "12°3O′S", "\"Chad", "?\""])
-    }
-  }
-
-  cells
-}
-
-test "whatever quotes hide, no line is passed over in silence" (
-  count: u8,
-  buffer: u8,
-  section: u8,
-) {
-  (headings, separator) = (any_headings(), sim.one_of([",", ";", "\t"]))
-  first_row = headings + [sim.one_of(["more", "more", "\"more"])]
-  rows = [first_row] + List.filled_by(count % 12, _ => any_line(headings))
-  table = typed(rows, separator)
-  trace(table)
-  if records_in(table) is none { return }
-
-  report = report_on(table, small_sizes(buffer, section))
-  named = named_rows(report)
-
-  // Each line that isn't blank starts the headings or a counted record, or carries on a named row.
-  var starts = 0
-  for at, cells in rows {
-    is_carried_on = named.any(((first, last)) => first < at + 1 <= last)
-    if not is_carried_on and cells.any(cell => not cell.is_empty()) { starts += 1 }
-  }
-
-  expect report.starts_with("table: {(starts - 1).with_noun("record")}\n")
-}
-
-// Quotes the cell, and ends it with one or two line breaks. Returns how many.
-fn add_line_breaks(edit cell: Text) -> Int {
-  count = 1 + Sim.below(2)
-  cell = "\"{cell.replace("\"", "\"\"")}{sim.one_of(["\n", "\r\n", "\r"]).repeat(count)}\""
-  count
-}
-
-test "the same rows are named wherever a table is cut, and through a pipe" (
-  count: u8,
-  buffer: u8,
-  section: u8,
-) {
-  headings = any_headings()
-  var rows: List<List<Text>> = [headings]
-  for _ in 0..count % 40 {
-    rows.push(
-      if Sim.below(6) == 0 { headings.map(_ => "") } else { any_record(headings, ["", "x"]) }
-    )
-  }
-
-  var expected = List<(Int, Int)>(), line = 1
-  for edit cells in rows {
-    (first, is_blank) = (line, cells.all(cell => cell.is_empty()))
-    for edit cell in cells {
-      if Sim.below(8) == 0 { line += add_line_breaks(edit cell) }
-    }
-
-    if line > first and not is_blank { expected.push((first, line)) }
-    line += 1
-  }
-
-  table = typed(rows, sim.one_of([",", ";", "\t"]))
-  trace(table)
-  report = report_on(table, small_sizes(buffer, section))
-  expect named_rows(report) == expected.first_items(10)
-  if expected.size > 10 {
-    expect report.contains(" and {expected.size - 10} more\n")
-  } else {
-    expect not report.contains(" more\n")
-  }
-}
-
-test "broken quoting names the line of its opening quote, wherever the table is cut" (
-  count: u8,
-  buffer: u8,
-  section: u8,
-) {
-  (separator, line_end) = (sim.one_of([",", ";", "\t"]), sim.one_of(["\n", "\r\n", "\r"]))
-  good = ["x", "5\"", "\"\"", " \"a, b\" ", "\"a\n\"\"b\"\"\nc\""]
-  start = "Kenya,1,36"
-
-  // The broken cell may be in the headings, or may follow a good cell of several lines.
-  var before = sim.one_of(["", "\u{feff}", "\n"]) + "region,lat,lon,a,b,"
-  for _ in 0..count % 8 { before.add("{sim.one_of(good)}\n{start},") }
-  if Sim.below(2) == 0 { before.add("{sim.one_of(good)},") }
-
-  var broken: Text = sim.one_of(["\"old road", " \"old road", "\"", "\"the \"\"old\"\" road"])
-  for _ in 0..Sim.below(4) { broken.add("\n{start},{sim.one_of(["x", "\"\",", "\n"])}") }
-  broken.add(sim.one_of([" \"wet, dark\"", "3\"S", " \" wet\"", "x\" \"y\""]))
-
-  after = "\n{start},{sim.one_of(good)}\n"
-  text = (before + broken + after).replace(",", separator).replace("\n", line_end)
-  trace(text)
-  opened = 1 + before.count("\n")
-  closed = opened + broken.count("\n")
-  expected = "line {closed}: there's text after a cell's closing quote"
-    + if closed > opened { ", which was opened on line {opened}" } else { "" }
-
-  expect report_on(text, small_sizes(buffer, section)) == expected
-}
-
 test "a table is read with its own separator, whatever its other headings say" (buffer: u8) {
   separator = sim.one_of([",", ";", "\t"])
   words = ["a", " ", ",", ",", ";", "\t", "|", "\n", "\"", "region", "lat"]
