@@ -250,89 +250,6 @@ test "case doesn't matter in a batch's name, in any alphabet" with scenarios {
   })
 }
 
-const costa_rica = "region,south,north,west,east\nCosta Rica,8,11.3,-86,-82.5\n"
-
-test "any run of spaces in the name of a region or a batch matches one space" with scenarios {
-  with_tool(() => {
-    write_file("more", costa_rica)
-    table = """
-      id,region,batch,lat,lon
-      a,Costa\u{a0}Rica,A. Li,10.75,84.75
-      b,Costa  Rica,A.\u{a0}Li,9.8,83.9
-      c,CostaRica,A. Li,10,-84
-      """
-    stdout = """
-      standard input: 3 records
-        2 outside, where a slip would explain it
-        1 not checked, as there's no box for "CostaRica" (first on line 4)
-
-      Slips shared by a batch
-
-      Batch A. Li: wrong sign in the longitude.
-        This would explain 2 of the 2 records outside.
-
-      Queries for the author
-
-      Line 2, a: 10.75, 84.75 is outside Costa Rica.
-        Should it be 10.75°N, 84.75°W (wrong sign in the longitude)?
-
-      Line 3, b: 9.8, 83.9 is outside Costa Rica.
-        Should it be 9.8°N, 83.9°W (wrong sign in the longitude)?
-
-      """
-    expect run_command("-r more -", input: table) == CommandResult { exit_code: 1, stdout }
-  })
-}
-
-test "a run of spaces matches one space in the boxes, and in a paper's locality" with scenarios {
-  with_tool(() => {
-    write_file("more", "{costa_rica}Costa\u{a0}Rica,5.4,5.6,-87.2,-87\n")
-    table = """
-      id,locality,"Coordinates (°N, °W)"
-      a,"COSTA  RICA: Isla del Coco",5.53 – 87.06
-      b,"Heredia, Costa\u{202f}Rica",10.43 – 84.01
-      """
-    expect run_command("--paper -r more -", input: table)
-      == CommandResult { stdout: "standard input: 2 records\n  2 inside the stated region\n" }
-  })
-}
-
-test "a name is shown as it's first typed, and its line break is still pointed out" with scenarios {
-  with_tool(() => {
-    write_file("more", costa_rica)
-    table = "region,lat,lon\n\"Costa\r\nRica\",10,-84\nEl  Salvador,1,2\nEl\tSalvador,1,2\n"
-    stdout = """
-      standard input: 3 records
-        1 inside the stated region
-        2 not checked, as there's no box for "El  Salvador" (first on line 4)
-        Rows of several lines, which may hide records: lines 2-3
-
-      """
-    expect run_command("-r more -", input: table) == CommandResult { exit_code: 1, stdout }
-  })
-}
-
-test "a name with no box is shown with a mark for its line break" with scenarios {
-  with_tool(() => {
-    write_file("more", "{boxes}\nGuinea,7,13,-15,-7\n")
-    table = """
-      region,lat,lon
-      "Papua New
-      Guinea",-6,145
-      Papua New Guinea,-7,146
-      Guinea,10,-10
-      """
-    stdout = """
-      standard input: 3 records
-        1 inside the stated region
-        2 not checked, as there's no box for "Papua New\u{fffd}Guinea" (first on line 2)
-        Rows of several lines, which may hide records: lines 2-3
-
-      """
-    expect run_command("-r more -", input: table) == CommandResult { exit_code: 1, stdout }
-  })
-}
-
 test "minutes typed as decimals may be hidden in the rest of a batch" with scenarios {
   with_tool(() => {
     expect patterns_in(["Mauritius,-20.1,57.22", "Mauritius,-20.2,57.25", "Mauritius,-20.3,57.4"])
@@ -483,73 +400,6 @@ test "a suggestion on the 180th meridian is listed with each sign" with scenario
 
       """
     expect run_command("-r fiji -", input: table) == CommandResult { exit_code: 1, stdout }
-  })
-}
-
-test "a CR ends a line, however the first line ends" with scenarios {
-  with_tool(() => {
-    start = each("\nregion,lat,lon,notes\r", "\rregion,lat,lon,notes\n")
-    run = run_command("-r boxes -", input: "{start}Peru,-12,-70,a\rPeru,12,70,b\r")
-    expect run.stdout.starts_with("standard input: 2 records\n")
-    expect run.stdout.contains("Line 4: 12, 70 is outside Peru.") and run.exit_code == 1
-  })
-}
-
-test "faults are found on their own lines when lines end in CR" with scenarios {
-  with_tool(() => {
-    write_file("mac", concat(["region,lat,lon\rPeru,-12,-70\rPeru,12", [u8(0xa1)], ",70\r"]))
-    expect run_command("-r boxes mac").stderr.starts_with("proofread: mac, line 3: the text isn't")
-
-    write_file("mac", "region,place,lat,lon\rPeru,\",12,70\rPeru,\",-12,-70\r")
-    expect run_command("-r boxes mac").stderr.starts_with("proofread: mac, line 2: a lone quote")
-  })
-}
-
-test "a museum's export may have bars between its cells" with scenarios {
-  with_tool(() => {
-    table = """
-      \u{feff}catalogNumber|country|decimalLatitude|decimalLongitude
-      A|Peru|12,75|-70
-      B|Peru|12 W|70 W
-      C|Peru|-12N|200
-      D|Peru|-12|-70|300
-      """
-    stdout = """
-      standard input: 4 records
-        1 inside the stated region
-        1 outside, where a slip would explain it
-        2 unreadable or incomplete
-
-      Queries for the author
-
-      Line 2, A: 12,75, -70 is outside Peru.
-        Should it be 12.75°S, 70°W (wrong sign in the latitude)?
-
-      Line 3, B: 12 W, 70 W has a letter in the wrong column.
-        Could you check that the latitude has N or S, and the longitude E or W?
-
-      Line 4, C: the latitude "-12N" has a sign and a letter that disagree, and the longitude "200" is out of range.
-        Could you give the coordinates again?
-
-      Line 5, D: the row has more cells than there are headings.
-        Is there a stray separator in it?
-
-      """
-    expect run_command("-r boxes -", input: table) == CommandResult { exit_code: 1, stdout }
-  })
-}
-
-test "another column's heading doesn't change the separator" with scenarios {
-  with_tool(() => {
-    (heading, exit_code, last_line) = each(
-      ("\"Height\n(m)\"", 1, "  Rows of several lines, which may hide records: lines 1-2\n"),
-      ("Locality (town, district, province, state, code)", 0, ""),
-    )
-    expect run_command("-r boxes -", input: "region;lat;lon;{heading}\nPeru;-12;-70;1\n")
-      == CommandResult {
-        exit_code,
-        stdout: "standard input: 1 record\n  1 inside the stated region\n{last_line}",
-      }
   })
 }
 

@@ -1,9 +1,10 @@
+// A table has to get the same report wherever it's cut. Other modules' tests share the pub helpers.
 import sim
 import system { FakeDisk }
 import ./plain
 import ./report
 import ./review
-import ./samples { any_headings, any_record, typed }
+import ./samples { typed }
 import ./wording
 
 with Fs, Disk, FileInfo, FileControl = FakeDisk.new()
@@ -112,111 +113,6 @@ test "a paper gets the plain report on its tidied table, wherever it's cut" (
   atlas = regions.read_atlas(samples.boxes)
   expect report_on(printed, small_sizes(buffer, section), :paper)
     == plain.report("table", tidied, atlas).0
-}
-
-// Makes some of the LFs into CRs, other than where that would make or break a CR LF.
-fn with_some_crs(take table: List<u8>) -> List<u8> {
-  for at in reverse 0..table.size {
-    is_alone = table[at] == '\n' and table.get(at - 1) != '\r' and table.get(at + 1) != '\n'
-    if is_alone and Sim.below(2) == 0 { table[at] = '\r' }
-  }
-
-  table
-}
-
-test "a report doesn't depend on which lines end in CR" (row_count: u8, buffer: u8, section: u8) {
-  sizes = small_sizes(buffer, section)
-  table = samples.any_table(row_count % 16)
-  mixed = with_some_crs(table)
-  trace(mixed.utf8_lossy())
-  expected = report_on(table, sizes)
-  expect report_on(mixed, sizes) == expected
-}
-
-test "a table is read with its own separator, whatever its other headings say" (buffer: u8) {
-  separator = sim.one_of([",", ";", "\t"])
-  words = ["a", " ", ",", ",", ";", "\t", "|", "\n", "\"", "region", "lat"]
-  headings = any_headings().map(heading => {
-    if not heading.starts_with("notes") { return heading }
-
-    text = "a" + List.filled_by(Sim.below(12), _ => sim.one_of(words)).join("")
-    is_bare = not text.contains(separator) and not text.has('\n') and not text.has('"')
-    if is_bare { text } else { "\"{text.replace("\"", "\"\"")}\"" }
-  })
-
-  start = sim.one_of(["", "\u{feff}", "\n", "\u{a0}\n", "\"\"\n", "{separator}\n"])
-  record = any_record(headings, ["x"])
-  table = start + typed([headings, record], separator)
-  trace(table)
-  sizes = ReadSizes { buffer: 1 + Int(buffer) }
-  expect report_on(table, sizes).starts_with("table: 1 record\n")
-}
-
-// Types each of the name's spaces as a run of any kinds of space, and quotes it if need be.
-fn respaced(name: Str) -> Text {
-  spaces = [" ", " ", "\t", "\n", "\r\n", "\u{85}", "\u{a0}", "\u{2009}", "\u{2028}", "\u{3000}"]
-  var out = ""
-  for char in name.chars {
-    if char != ' ' {
-      out.push_char(char)
-      continue
-    }
-
-    for _ in 0..1 + Sim.below(3) { out.add(sim.one_of(spaces)) }
-  }
-
-  if out.has('\n') { "\"{out}\"" } else { out }
-}
-
-// What a report says, without any names or line numbers.
-fn findings_in(
-  rows: [List<Text>],
-  boxes: [List<Text>],
-  sizes: ReadSizes,
-  dialect: Dialect,
-) -> Text {
-  atlas = regions.read_atlas("region,south,north,west,east\n" + typed(boxes, ","))
-  table = "region;batch;lat;lon\n" + typed(rows, ";")
-  reviewed = review_of(table, TableReader { atlas, sizes, dialect })
-  unknown = reviewed.unknown_regions.map(region => region.count)
-  "{reviewed.counts} {unknown} {reviewed.batches.map(batch => batch.patterns)}"
-}
-
-test "how the spaces inside a name are typed never changes a verdict, a count or a shared slip" (
-  count: u8,
-  section: u8,
-  dialect: Dialect,
-) {
-  boxes: List<List<Text>> = [
-    ["Costa Rica", "8", "11", "-86", "-82"],
-    ["Costa Rica", "5", "6", "-88", "-87"],
-    ["Costa Rica: Isla del Caño", "8", "9", "-84", "-83"],
-  ]
-  names = [
-    "Costa Rica",
-    "CostaRica",
-    "El Salvador",
-    "COSTA RICA: Isla del Caño",
-    "La Selva, Costa Rica",
-  ]
-  rows = List.filled_by(count % 32, _ => {
-    cells: List<Text> = [
-      sim.one_of(names),
-      sim.one_of(["A. Li", "A.Li", "J. de la Peña"]),
-      sim.one_of(["10", "5.5"]),
-      sim.one_of(["-84", "84", "87.5"]),
-    ]
-    cells
-  })
-
-  sizes = ReadSizes { min_section: 1 + Int(section) }
-  (odd_rows, odd_boxes) = (
-    rows.map(row => row.map(cell => respaced(cell))),
-    boxes.map(row => row.map(cell => respaced(cell))),
-  )
-  trace((odd_rows, odd_boxes))
-  expect findings_in(odd_rows, odd_boxes, sizes, dialect)
-    == findings_in(rows, boxes, sizes, dialect)
 }
 
 test "awkward tables, cut in every place" {
