@@ -82,6 +82,9 @@ spec fn spaces_end(text: [u8], at: Int) -> Int {
 fn skip_spaces(text: [u8], start: Size) -> Size {
   claim result == spaces_end(text, start)
 
+  // There's usually no space, and this saves trying each kind.
+  if text.get(start) is some('!'..='~') { return start }
+
   var at = start
   loop {
     next = skip_mark(text, at, spaces)
